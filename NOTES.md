@@ -1,0 +1,18 @@
+# Notes
+
+## Open questions
+- **Is a field common to both orders if its direction changes?** SPEC.md doesn't mention directions.
+  Turning sessions from oldest first to newest first has to move whole sessions, or the result
+  wouldn't be sorted. So a leading field counts as common, and an order as a prefix, only where the
+  directions match too.
+
+## Rules that must always hold
+1. I get exactly what a stable sort by my new fields would give: no record is lost or repeated, and
+   records that tie stay in the order that they had.
+2. No record leaves its group, which is the records that agree on the leading fields common to both
+   orders.
+3. If I ask for a prefix of the order that I already have, nothing moves.
+4. Every code says where its record first differs from the one before it, so I can re-sort a result
+   again without coding it afresh.
+5. If my records aren't in the order that I say they're in, I'm told, and don't get a wrong answer.
+6. Merges skip most field comparisons, and the explanation tells me truthfully what was done.
