@@ -1,0 +1,52 @@
+// Sort orders: which fields decide, and in which direction.
+
+// A code has 16 bits to say which key differs, and keeps one value for "none of them".
+pub const max_keys = 65_535
+
+pub type Direction = ascending | descending
+
+// F is anything that names a field, such as a variant's case, a column number or a heading.
+pub data SortKey<F: Key + Copy> { field: F, direction: Direction }
+
+pub fn SortKey.ascending(take field: F) -> SortKey<F> { SortKey { field, direction: :ascending } }
+
+pub fn SortKey.descending(take field: F) -> SortKey<F> { SortKey { field, direction: :descending } }
+
+// The first key decides, and each later one breaks the ties that are left.
+pub type Order<F: Key + Copy> { pub readonly keys: List<SortKey<F>> } where keys.size <= max_keys
+  // No field appears twice.
+  claim every i in 0..@keys.size {
+    every j in 0..i { @keys[j].field != @keys[i].field }
+  }
+
+// A field that's named again can't break a tie, so only its first key is kept.
+pub fn Order.of(keys: [SortKey<F>]) -> Order<F> {
+  require keys.size <= max_keys
+
+  var kept = List<SortKey<F>>(), seen = Set<F>()
+  for key in keys {
+    if not seen.has(key.field) {
+      seen.add(key.field)
+      kept.push(key)
+    }
+  }
+
+  Order { keys: kept }
+}
+
+// An order in which every field ascends.
+pub fn Order.by(fields: [F]) -> Order<F> {
+  require fields.size <= max_keys
+
+  Order.of(fields.map(field => SortKey.ascending(field)))
+}
+
+// Lists keys for a reader, as in "session, date descending".
+pub fn describe<F: Key + Copy + Shown>(keys: [SortKey<F>]) -> Text {
+  keys
+    .map(key => match key.direction {
+      :ascending => "{key.field}"
+      :descending => "{key.field} descending"
+    })
+    .join(", ")
+}
