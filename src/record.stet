@@ -1,0 +1,51 @@
+// How the package reads a caller's records, and how it cuts their fields into words.
+
+// What a field holds. In an ascending field, `absent` comes first, then numbers, and then text.
+// Text is compared byte by byte, and needn't be UTF-8.
+pub type Value = absent | int(Int) | text([u8])
+
+// A record only hands over its values. The comparing is all done here, so it can't disagree with
+// the codes.
+pub trait Record {
+  type Field: Key + Copy + Shown
+  value(self, field: Self.Field) -> Value uses nothing
+}
+
+// A word of text has seven bytes, padded with zeros, and then a byte that says how many of them are
+// real, or `more_follows`. So words sort as their texts do, even where a text has zeros in it.
+pub const text_bytes_per_word = 7
+const more_follows: u64 = 8
+
+// A piece of a value. Two values sort as their first unequal words do, by kind and then by bits.
+pub data Word { kind: u8, bits: u64 }
+
+const text_kind: u8 = 2
+
+// Every value has a word 0, and only text can have more.
+pub inline fn Value.word(self, number: Size) -> Word {
+  match self {
+    :absent => Word { kind: 0, bits: 0 }
+    :int(n) => Word { kind: 1, bits: u64.wrap(n) ^ (1 << 63) }
+    :text(bytes) => Word { kind: text_kind, bits: pack(bytes, number * text_bytes_per_word) }
+  }
+}
+
+inline fn pack(bytes: [u8], start: Int) -> u64 {
+  require 0 <= start <= bytes.size
+
+  left = bytes.size - start
+  if left >= 8 { return (bytes.load_be64(start) & ~0xff) | more_follows }
+
+  var bits = u64(left)
+  for i in 0..left { bits |= u64(bytes[start + i]) << (56 - 8 * i) }
+  bits
+}
+
+pub fn Word.is_last(self) -> Bool { @kind != text_kind or (@bits & 0xff) != more_follows }
+
+// A word that sorts the opposite way. Doing this twice gives the word back.
+pub fn Word.reversed(self) -> Word {
+  require @kind <= text_kind
+
+  Word { kind: text_kind - @kind, bits: ~@bits }
+}

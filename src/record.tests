@@ -1,0 +1,33 @@
+fn words(value: Value) -> List<(u8, u64)> {
+  var found = List<(u8, u64)>()
+  loop {
+    word = value.word(found.size)
+    found.push((word.kind, word.bits))
+    if word.is_last() { return found }
+  }
+}
+
+test "numbers sort as their words do" (a: Int, b: Int) {
+  expect (words(:int(a)) < words(:int(b))) == (a < b)
+}
+
+test "texts sort as their words do" (stem: List<u8>, a: List<u8>, b: List<u8>) {
+  expect (words(:text(stem + a)) < words(:text(stem + b))) == (a < b)
+}
+
+test "padding isn't mistaken for zeros, at any length" {
+  byte = each(u8(0), 8, 255)
+  size = each(0..24)
+  expect words(:text(List.filled(size, byte))) < words(:text(List.filled(size + 1, byte)))
+}
+
+test "absent values come before numbers, and numbers before text" {
+  expect words(:absent) < words(:int(Int.min_value()))
+  expect words(:int(Int.max_value())) < words(:text(""))
+}
+
+test "a text's last word may be full" {
+  expect words(:text("Burke")) == [(2, 0x4275_726b_6500_0005)]
+  expect words(:text("Walpole")) == [(2, 0x5761_6c70_6f6c_6507)]
+  expect words(:text("Disraeli")) == [(2, 0x4469_7372_6165_6c08), (2, 0x6900_0000_0000_0001)]
+}
