@@ -1,0 +1,109 @@
+// Offset-value codes.
+//
+// A record is a row of words: those of its first key, then those of its second, and so on. Its code
+// is relative to a base, which is a record that doesn't sort after it. The code has the offset of
+// the first word in which the two differ, and the record's own value of that word.
+//
+// If two records have the same base and different codes, then the one with the smaller code sorts
+// first, and the other's code is still right with that one as its base. Neither has to be read.
+
+import ./order { Direction, SortKey, max_keys }
+import ./record { Record, Value, Word }
+
+// Enough for any text that fits in memory.
+const max_word = (1 << 46) - 1
+
+// From the top, `place` has 16 bits for the key, 46 for the word's number and 2 for its kind. The
+// first two count down, since a record that differs from its base sooner sorts later.
+pub type Code { place: u64, bits: u64 }
+
+pub Code is Equal
+
+// The code of a record that ties with its base on every key.
+pub fn Code.duplicate() -> Code { Code { place: 0, bits: 0 } }
+
+inline fn Code.of(value: Value, direction: Direction, key: Int, number: Int) -> Code {
+  require 0 <= key < max_keys, 0 <= number <= max_word
+
+  word = directed(value.word(number), direction)
+  offset = (u64(max_keys - key) << 46) | u64(max_word - number)
+  Code { place: (offset << 2) | word.kind, bits: word.bits }
+}
+
+inline fn directed(word: Word, direction: Direction) -> Word {
+  match direction {
+    :ascending => word
+    :descending => word.reversed()
+  }
+}
+
+// The position in the order of the first key that differs, or none if they all tie.
+pub fn Code.offset(self) -> Int? {
+  if @place == 0 { none } else { @key() }
+}
+
+// Which word of that key differs. It's 0 unless two texts share their first seven bytes.
+pub fn Code.word_offset(self) -> Int? {
+  if @place == 0 { none } else { @word_number() }
+}
+
+// That word of the record. It's inverted if the key descends, and 0 for a duplicate.
+pub fn Code.value(self) -> u64 { @bits }
+
+// For records with the same base and different codes, says whether this one sorts first.
+pub inline fn Code.is_before(self, other: Code) -> Bool {
+  (@place < other.place) | ((@place == other.place) & (@bits < other.bits))
+}
+
+// A duplicate's is max_keys, which is past the end of every order.
+internal fn Code.key(self) -> Int { max_keys - Int(@place >> 48) }
+
+fn Code.word_number(self) -> Int { max_word - Int((@place >> 2) & max_word) }
+
+inline fn Code.ends_field(self, direction: Direction) -> Bool {
+  directed(Word { kind: u8(@place & 3), bits: @bits }, direction).is_last()
+}
+
+// The code of a record that starts a run. Its base is an imagined record that has the same values
+// before `key`, and there sorts before any real one.
+internal fn leading_code<R: Record>(record: R, keys: [SortKey<R.Field>], key: Int) -> Code {
+  SortKey { field, direction } = keys.get(key) else return Code.duplicate()
+  Code.of(record.value(field), direction, key, 0)
+}
+
+// `code` is for whichever record sorts later, with the other as its base.
+internal data Comparison { is_in_order: Bool, code: Code, fields_compared: Int }
+
+// Compares two records that are known to agree on everything before the given word of the given
+// key.
+internal fn compare<R: Record>(
+  a: R,
+  b: R,
+  keys: [SortKey<R.Field>],
+  first_key: Int = 0,
+  first_word: Int = 0,
+) -> Comparison {
+  var number = first_word, fields_compared = 0
+  for key in first_key..keys.size {
+    SortKey { field, direction } = keys[key]
+    a_value = a.value(field)
+    b_value = b.value(field)
+    fields_compared += 1
+    loop {
+      a_code = Code.of(a_value, direction, key, number)
+      b_code = Code.of(b_value, direction, key, number)
+      if a_code != b_code {
+        is_in_order = a_code.is_before(b_code)
+        code = if is_in_order { b_code } else { a_code }
+        return Comparison { is_in_order, code, fields_compared }
+      }
+
+      if a_code.ends_field(direction) { break }
+      number += 1
+    }
+
+    number = 0
+  }
+
+  Comparison { is_in_order: true, code: Code.duplicate(), fields_compared }
+}

@@ -1,0 +1,75 @@
+// Records for the tests, and slow, plain versions of what the package does with them. These are
+// written from SPEC.md, and use none of the package's comparing, coding or planning.
+import random
+import ./order { SortKey }
+import ./record { Record, Value }
+
+pub type Cell = blank | number(Int) | words(List<u8>)
+
+// A field is named by its column's number.
+pub data Row { cells: List<Cell> }
+
+pub Row is Record {
+  Field = Int
+
+  fn value(self, field: Int) -> Value {
+    match @cells[field] {
+      :blank => :absent
+      :number(n) => :int(n)
+      :words(bytes) => :text(bytes)
+    }
+  }
+}
+
+pub fn numbers(cells: [Int]) -> Row { Row { cells: cells.map(n => Cell.number(n)) } }
+
+pub fn text(words: Str) -> Cell { :words(copy words.bytes) }
+
+fn is_less(a: Cell, b: Cell) -> Bool {
+  match (a, b) {
+    (_, :blank) => false
+    (:blank, _) => true
+    (:number(x), :number(y)) => x < y
+    (:number(_), :words(_)) => true
+    (:words(_), :number(_)) => false
+    (:words(x), :words(y)) => x < y
+  }
+}
+
+pub fn first_difference(a: Row, b: Row, keys: [SortKey<Int>]) -> Int? {
+  keys.find_where(key => a.cells[key.field] != b.cells[key.field])
+}
+
+pub fn sorts_before(a: Row, b: Row, keys: [SortKey<Int>]) -> Bool {
+  SortKey { field, direction } = keys[first_difference(a, b, keys) else return false]
+  match direction {
+    :ascending => is_less(a.cells[field], b.cells[field])
+    :descending => is_less(b.cells[field], a.cells[field])
+  }
+}
+
+// Cells that are easy to confuse: the ends of each kind, and texts that differ around a word's end.
+fn awkward_cells() -> List<Cell> {
+  ints = [Int.min_value(), -1, 0, 1, 8, 247, Int.max_value()]
+  texts = ["", "a", "Walpol", "Walpole", "Walpole\0", "Walpole, H", "Walpole, R", "Walpoles", "é"]
+  long = ["", "n", "nce", "nce Pitt the Elder", "nce Pitt the Younger"].map(
+    end => "Walpole, R, the{end}"
+  )
+  [Cell.blank].list() + ints.map(n => Cell.number(n)) + texts.map(text) + long.map(end => text(end))
+}
+
+// Each column draws on a few cells, so that ties and runs are common.
+pub fn random_rows(edit rng: random.Rng, count: Int, columns: Int) -> List<Row> {
+  all = awkward_cells()
+  pools = List.filled_by(columns, _ => rng.sample(all, 1 + rng.below(1 + rng.below(all.size))))
+  List.filled_by(count, _ => Row { cells: pools.map(pool => pool[rng.below(pool.size)]) })
+}
+
+pub fn random_key(edit rng: random.Rng, columns: Int) -> SortKey<Int> {
+  field = rng.below(columns)
+  if rng.chance(0.2) { SortKey.descending(field) } else { SortKey.ascending(field) }
+}
+
+pub fn random_keys(edit rng: random.Rng, columns: Int) -> List<SortKey<Int>> {
+  List.filled_by(rng.below(2 * columns), _ => random_key(edit rng, columns))
+}
