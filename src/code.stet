@@ -107,3 +107,22 @@ internal fn compare<R: Record>(
 
   Comparison { is_in_order: true, code: Code.duplicate(), fields_compared }
 }
+
+// The record at this position sorts before the one ahead of it.
+pub data OutOfOrder { position: Int }
+
+OutOfOrder is Shown {
+  fn text(self) -> Text { "record {@position} sorts before the one ahead of it" }
+}
+
+// Codes each record with its predecessor as the base.
+pub fn encode<R: Record>(records: [R], keys: [SortKey<R.Field>]) -> List<Code> fails OutOfOrder {
+  claim if succeeds { result.size == records.size }
+
+  List.filled_by(records.size, position => {
+    if position == 0 { return leading_code(records[0], keys, 0) }
+    found = compare(records[position - 1], records[position], keys)
+    if not found.is_in_order { fail OutOfOrder { position } }
+    found.code
+  })
+}

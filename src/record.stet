@@ -13,16 +13,16 @@ pub trait Record {
 
 // A word of text has seven bytes, padded with zeros, and then a byte that says how many of them are
 // real, or `more_follows`. So words sort as their texts do, even where a text has zeros in it.
-pub const text_bytes_per_word = 7
+const text_bytes_per_word = 7
 const more_follows: u64 = 8
 
 // A piece of a value. Two values sort as their first unequal words do, by kind and then by bits.
-pub data Word { kind: u8, bits: u64 }
+internal data Word { kind: u8, bits: u64 }
 
 const text_kind: u8 = 2
 
 // Every value has a word 0, and only text can have more.
-pub inline fn Value.word(self, number: Size) -> Word {
+internal inline fn Value.word(self, number: Size) -> Word {
   match self {
     :absent => Word { kind: 0, bits: 0 }
     :int(n) => Word { kind: 1, bits: u64.wrap(n) ^ (1 << 63) }
@@ -41,10 +41,10 @@ inline fn pack(bytes: [u8], start: Int) -> u64 {
   bits
 }
 
-pub fn Word.is_last(self) -> Bool { @kind != text_kind or (@bits & 0xff) != more_follows }
+internal fn Word.is_last(self) -> Bool { @kind != text_kind or (@bits & 0xff) != more_follows }
 
 // A word that sorts the opposite way. Doing this twice gives the word back.
-pub fn Word.reversed(self) -> Word {
+internal fn Word.reversed(self) -> Word {
   require @kind <= text_kind
 
   Word { kind: text_kind - @kind, bits: ~@bits }
