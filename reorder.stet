@@ -5,6 +5,7 @@ pub module
 
 import ./src/code
 import ./src/order as orders
+import ./src/plan as plans
 import ./src/record
 
 pub trait Record = record.Record
@@ -16,6 +17,7 @@ pub type Order<F: Key + Copy> = orders.Order<F>
 
 pub type Code = code.Code
 pub type OutOfOrder = code.OutOfOrder
+pub type Plan<F: Key + Copy> = plans.Plan<F>
 
 // Records in a known order, each with its code. Other code can't change them, since a stale code
 // would lead to a wrong order without anyone noticing.

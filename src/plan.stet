@@ -1,0 +1,99 @@
+// Works out, from two orders alone, how much of the old one can be reused.
+//
+// The new keys fall into three parts. In going from (session, speaker, date) to (session, date,
+// speaker), the session is a group key, the date is a merge key, and the speaker is a kept key,
+// which a stable merge gets right without looking.
+
+import ./order { Order, SortKey }
+
+// What the old order says about two neighbors, given the old key in which they first differ. The
+// numbers are positions in the new order.
+internal type Step =
+  | new_group
+  | tie            // They agree on all of the group keys and merge keys.
+  | in_order(Int)  // They first differ in this merge key, and the right way round.
+  | unknown(Int)   // They agree before this merge key, and have to be compared from there.
+
+pub type Plan<F: Key + Copy> {
+  pub readonly old_order: Order<F>,
+  pub readonly new_order: Order<F>,
+
+  // The merge keys are the new keys in this range.
+  internal merge_start: Int,
+  internal merge_end: Int,
+
+  // There's a step for each old key, and a last one for neighbors that differ in none.
+  internal steps: List<Step>,
+} where 0 <= merge_start <= merge_end <= new_order.keys.size
+
+pub fn Plan.new(take old_order: Order<F>, take new_order: Order<F>) -> Plan<F> {
+  old_keys = old_order.keys
+  new_keys = new_order.keys
+  old_positions = positions_in(old_keys, new_keys)
+  merge_start = old_keys.common_prefix(new_keys).size
+  merge_end = kept_start(old_keys, new_keys, old_positions, merge_start)
+
+  var steps = List<Step>(), key = merge_start
+  for offset in 0..=old_keys.size {
+    // Neighbors with this offset agree on the old keys before it, so those can't separate them.
+    while key < merge_end and old_positions[key] is some(position) and position < offset {
+      key += 1
+    }
+
+    steps.push(
+      if offset < merge_start {
+        :new_group
+      } else if key == merge_end {
+        :tie
+      } else if old_keys.get(offset) == new_keys[key] {
+        :in_order(key)
+      } else {
+        :unknown(key)
+      }
+    )
+  }
+
+  Plan { old_order, new_order, merge_start, merge_end, steps }
+}
+
+// For each of `keys`, where `order` has the same field.
+fn positions_in<F: Key + Copy>(order: [SortKey<F>], keys: [SortKey<F>]) -> List<Int?> {
+  var positions = Map<F, Int>()
+  for position, key in order { positions[key.field] = position }
+  keys.map(key => positions.get(key.field))
+}
+
+// Records that tie on some of the new keys are still sorted by the old keys that those leave out.
+// So a new key is free if it's the first of these, and the kept keys are the free ones at the end.
+fn kept_start<F: Key + Copy>(
+  old_keys: [SortKey<F>],
+  new_keys: [SortKey<F>],
+  old_positions: [Int?],
+  group_keys: Int,
+) -> Int {
+  var is_used = List.filled(old_keys.size, false), first_unused = group_keys, start = group_keys
+  for key in group_keys..new_keys.size {
+    if old_keys.get(first_unused) != new_keys[key] { start = key + 1 }
+    if old_positions[key] is some(position) { is_used[position] = true }
+    while first_unused < old_keys.size and is_used[first_unused] { first_unused += 1 }
+  }
+
+  start
+}
+
+// The leading keys that both orders have. Records that agree on them are a group, and stay in it.
+pub fn Plan.group_keys(self) -> [SortKey<F>] { @new_order.keys[..@merge_start] }
+
+// The keys that a group's runs are merged by. If there are none, nothing moves.
+pub fn Plan.merge_keys(self) -> [SortKey<F>] { @new_order.keys[@merge_start..@merge_end] }
+
+// The last of the new keys, by which the old order has already sorted the ties of a merge.
+pub fn Plan.kept_keys(self) -> [SortKey<F>] { @new_order.keys[@merge_end..] }
+
+// The records of a group that agree on these old keys are a run, which is already in the new order.
+// It's none if the old order promises no runs, as when it lacks one of the new fields.
+pub fn Plan.run_keys(self) -> [SortKey<F>]? {
+  last_unknown =
+    @steps.find_last_where(step => step is :unknown(_)) else return @old_order.keys[..0]
+  @old_order.keys.slice(@merge_start, last_unknown + 1)
+}
