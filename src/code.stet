@@ -126,3 +126,19 @@ pub fn encode<R: Record>(records: [R], keys: [SortKey<R.Field>]) -> List<Code> f
     found.code
   })
 }
+
+// Compares two records that have the same base and the same code. They agree up to and including
+// the word that the code holds, so this starts after it.
+internal fn compare_past<R: Record>(
+  code: Code,
+  a: R,
+  b: R,
+  keys: [SortKey<R.Field>],
+) -> Comparison {
+  key = code.key()
+  if key >= keys.size or code.ends_field(keys[key].direction) {
+    compare(a, b, keys, key + 1)
+  } else {
+    compare(a, b, keys, key, code.word_number() + 1)
+  }
+}
