@@ -7,6 +7,8 @@ import ./src/code
 import ./src/order as orders
 import ./src/plan as plans
 import ./src/record
+import ./src/resort
+import ./src/work
 
 pub trait Record = record.Record
 pub type Value = record.Value
@@ -18,6 +20,8 @@ pub type Order<F: Key + Copy> = orders.Order<F>
 pub type Code = code.Code
 pub type OutOfOrder = code.OutOfOrder
 pub type Plan<F: Key + Copy> = plans.Plan<F>
+pub type Work = work.Work
+pub type Reordering<F: Key + Copy> = resort.Reordering<F>
 
 // Records in a known order, each with its code. Other code can't change them, since a stale code
 // would lead to a wrong order without anyone noticing.
@@ -34,6 +38,12 @@ pub fn Sorted.new(take records: List<R>, take order: Order<R.Field>) -> Sorted<R
 
   codes = code.encode(records, order.keys)
   Sorted { records, order, codes }
+}
+
+// Works out where a stable sort by the new order would put each record, and leaves them where they
+// are.
+pub fn Sorted.reordering(self, new_order: Order<R.Field>) -> Reordering<R.Field> {
+  resort.run(@records, @codes, Plan(@order, new_order))
 }
 
 pub fn Sorted.into_records(take self) -> List<R> { @records }

@@ -42,3 +42,72 @@ test "records may borrow their text" {
   sorted = Sorted(file.lines().map(text => Line { text }), Order<Text>.by(["vote"]))
   expect sorted.codes.map(code => code.offset()) == [some(0), none, 0]
 }
+
+// Sorts the rows by the old keys, re-sorts them by the new ones, and checks the rules in NOTES.md.
+fn check_against_model(rows: [Row], old_keys: [SortKey<Int>], new_keys: [SortKey<Int>]) {
+  var before = copy rows
+  before.sort_with((a, b) => model.sorts_before(a, b, old_keys))
+  found = Sorted(before, Order.of(old_keys)).reordering(Order.of(new_keys))
+  expect found.positions == before.sorted_indexes((a, b) => model.sorts_before(a, b, new_keys))
+
+  after = found.positions.map(position => before[position])
+  expect found.codes == Sorted(after, Order.of(new_keys)).codes
+
+  common = old_keys.common_prefix(new_keys)
+  for at, row in after {
+    expect model.first_difference(row, before[at], common) is none
+  }
+}
+
+test "speeches go from session, speaker and date to session, date and speaker" {
+  rows = [[1, 1, 3], [1, 1, 9], [1, 2, 3], [1, 2, 3], [1, 2, 5], [2, 1, 2], [2, 2, 1]]
+  found =
+    Sorted(rows.map(cells => numbers(cells)), Order.by([0, 1, 2])).reordering(Order.by([0, 2, 1]))
+  expect found.positions == [0, 2, 3, 4, 1, 6, 5]
+  expect found.codes.map(code => code.offset()) == [some(0), 2, none, 1, 1, 0, 1]
+  expect found.work.groups == 2 and found.work.runs == 4
+}
+
+test "no records, one record and empty orders" {
+  rows = [numbers([2, 1]), numbers([1, 1])][..each(0..=2)]
+  orders: List<List<Int>> = [[], [0], [1], [1, 0]]
+  check_against_model(rows, Order.by(orders[each(0..4)]).keys, Order.by(orders[each(0..4)]).keys)
+}
+
+test "any two orders agree with the model" (seed: u32) {
+  var rng = random.new(seed)
+  for _ in 0..10 {
+    rows = model.random_rows(edit rng, rng.below(80), 4)
+    check_against_model(rows, model.random_keys(edit rng, 4), model.random_keys(edit rng, 4))
+  }
+}
+
+// Two orders that are drawn separately seldom have much to reuse.
+test "related orders agree with the model" (seed: u32) {
+  var rng = random.new(seed)
+  for _ in 0..10 {
+    var old_keys = List.filled_by(5, field => SortKey { ..model.random_key(edit rng, 5), field })
+    var new_keys = copy old_keys
+    for _ in 0..rng.below(3) {
+      moved = new_keys.remove(rng.below(5))
+      new_keys.insert(rng.below(5), moved)
+    }
+
+    old_keys.truncate(3 + rng.below(3))
+    new_keys.truncate(2 + rng.below(4))
+    check_against_model(model.random_rows(edit rng, rng.below(120), 5), old_keys, new_keys)
+  }
+}
+
+test "a prefix of the order moves nothing, and compares nothing" (seed: u32) {
+  var rng = random.new(seed)
+  keys = model.random_keys(edit rng, 4)
+  var rows = model.random_rows(edit rng, 40, 4)
+  rows.sort_with((a, b) => model.sorts_before(a, b, keys))
+  for size in 0..=keys.size {
+    found = Sorted(rows, Order.of(keys)).reordering(Order.of(keys[..size]))
+    expect found.positions == List.filled_by(40, position => position)
+    expect found.work.merge_comparisons == 0 and found.work.field_comparisons == 0
+    check_against_model(rows, keys, keys[..size])
+  }
+}

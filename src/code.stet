@@ -58,6 +58,13 @@ pub inline fn Code.is_before(self, other: Code) -> Bool {
 // A duplicate's is max_keys, which is past the end of every order.
 internal fn Code.key(self) -> Int { max_keys - Int(@place >> 48) }
 
+// The same difference, for an order that has its key in another position.
+internal fn Code.with_key(self, key: Int) -> Code {
+  require 0 <= key < max_keys
+
+  Code { place: (u64(max_keys - key) << 48) | (@place & ((1 << 48) - 1)), bits: @bits }
+}
+
 fn Code.word_number(self) -> Int { max_word - Int((@place >> 2) & max_word) }
 
 inline fn Code.ends_field(self, direction: Direction) -> Bool {

@@ -4,6 +4,7 @@
 // speaker), the session is a group key, the date is a merge key, and the speaker is a kept key,
 // which a stable merge gets right without looking.
 
+import ./code { Code }
 import ./order { Order, SortKey }
 
 // What the old order says about two neighbors, given the old key in which they first differ. The
@@ -80,6 +81,9 @@ fn kept_start<F: Key + Copy>(
 
   start
 }
+
+// The step from a record's predecessor to the record, given its old code.
+internal fn Plan.step(self, code: Code) -> Step { @steps[min(code.key(), @steps.size - 1)] }
 
 // The leading keys that both orders have. Records that agree on them are a group, and stay in it.
 pub fn Plan.group_keys(self) -> [SortKey<F>] { @new_order.keys[..@merge_start] }
