@@ -58,6 +58,9 @@ pub inline fn Code.is_before(self, other: Code) -> Bool {
 // A duplicate's is max_keys, which is past the end of every order.
 internal fn Code.key(self) -> Int { max_keys - Int(@place >> 48) }
 
+// Whether this code's offset, counting words as well as keys, is smaller than the other's.
+internal fn Code.differs_sooner(self, other: Code) -> Bool { (@place >> 2) > (other.place >> 2) }
+
 // The same difference, for an order that has its key in another position.
 internal fn Code.with_key(self, key: Int) -> Code {
   require 0 <= key < max_keys

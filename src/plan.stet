@@ -25,6 +25,9 @@ pub type Plan<F: Key + Copy> {
 
   // There's a step for each old key, and a last one for neighbors that differ in none.
   internal steps: List<Step>,
+
+  // Where the new order has each old key's field.
+  new_positions: List<Int?>,
 } where 0 <= merge_start <= merge_end <= new_order.keys.size
 
 pub fn Plan.new(take old_order: Order<F>, take new_order: Order<F>) -> Plan<F> {
@@ -54,7 +57,8 @@ pub fn Plan.new(take old_order: Order<F>, take new_order: Order<F>) -> Plan<F> {
     )
   }
 
-  Plan { old_order, new_order, merge_start, merge_end, steps }
+  new_positions = positions_in(new_keys, old_keys)
+  Plan { old_order, new_order, merge_start, merge_end, steps, new_positions }
 }
 
 // For each of `keys`, where `order` has the same field.
@@ -84,6 +88,19 @@ fn kept_start<F: Key + Copy>(
 
 // The step from a record's predecessor to the record, given its old code.
 internal fn Plan.step(self, code: Code) -> Step { @steps[min(code.key(), @steps.size - 1)] }
+
+internal fn Plan.has_kept_keys(self) -> Bool { @merge_end < @new_order.keys.size }
+
+// Turns an old code into a new one, for a record that ties with its base on the merge keys. The
+// kept keys are the first of the old keys that are left, so if the old code's key isn't one of
+// them, the two records tie on them all.
+internal fn Plan.kept_code(self, code: Code) -> Code {
+  if @new_positions.get(code.key()) is some(some(key)) {
+    code.with_key(key)
+  } else {
+    Code.duplicate()
+  }
+}
 
 // The leading keys that both orders have. Records that agree on them are a group, and stay in it.
 pub fn Plan.group_keys(self) -> [SortKey<F>] { @new_order.keys[..@merge_start] }

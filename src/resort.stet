@@ -5,6 +5,7 @@
 // goes through the merge.
 
 import ./code { Code, compare, leading_code }
+import ./links { Links }
 import ./merge { Entry, merge_runs }
 import ./order { SortKey }
 import ./plan { Plan }
@@ -36,7 +37,8 @@ pub fn run<R: Record>(
   while group.end < records.size {
     group.read_next(records, codes, output.plan, edit output.work)
     group.merge(records, output.plan, edit output.work)
-    group.write(records, codes, output.plan, edit output.positions, edit output.codes)
+    if output.plan.has_kept_keys() { group.links.build(codes, group.start, group.end) }
+    group.write(codes, output.plan, edit output.positions, edit output.codes)
   }
 
   output
@@ -49,6 +51,7 @@ type Group {
   entries: List<Entry> = [],  // One for each block.
   run_bounds: List<Int> = [],
   spare: List<Entry> = [],
+  links: Links = Links.new(),
 }
 
 // The keys that an entry's code is about. Ties on these are left in their old order.
@@ -106,11 +109,10 @@ fn Group.merge<R: Record>(edit self, records: [R], plan: Plan<R.Field>, edit wor
 }
 
 // Adds the merged blocks' records to the output.
-fn Group.write<R: Record>(
+fn Group.write<F: Key + Copy>(
   self,
-  records: [R],
   codes: [Code],
-  plan: Plan<R.Field>,
+  plan: Plan<F>,
   edit positions: List<Int>,
   edit new_codes: List<Code>,
 ) {
@@ -120,8 +122,8 @@ fn Group.write<R: Record>(
     if at == 0 {
       // All of a group's records differ from the group before in the same way.
       if plan.merge_start > 0 { code = codes[@start] }
-    } else if code == Code.duplicate() {
-      code = kept_code(records, plan, positions[positions.size - 1], position)
+    } else if code == Code.duplicate() and plan.has_kept_keys() {
+      code = plan.kept_code(@links.code_between(codes, positions[positions.size - 1], position))
     }
 
     loop {
@@ -129,12 +131,7 @@ fn Group.write<R: Record>(
       new_codes.push(code)
       position += 1
       if position == @end or plan.step(codes[position]) is not :tie { break }
-      code = kept_code(records, plan, position - 1, position)
+      code = plan.kept_code(codes[position])
     }
   }
-}
-
-// The code of a record that ties with its base on the merge keys.
-fn kept_code<R: Record>(records: [R], plan: Plan<R.Field>, base: Int, position: Int) -> Code {
-  compare(records[base], records[position], plan.new_order.keys, plan.merge_end).code
 }

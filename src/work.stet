@@ -10,6 +10,6 @@ pub data Work {
   merge_comparisons: Int = 0,
   settled_by_codes: Int = 0,
 
-  // How often a field of one record was compared with another's, in finding runs or merging them.
+  // How often a field of one record was compared with another's, for any purpose.
   field_comparisons: Int = 0,
 }
