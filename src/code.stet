@@ -139,16 +139,17 @@ pub fn encode<R: Record>(records: [R], keys: [SortKey<R.Field>]) -> List<Code> f
 
 // Compares two records that have the same base and the same code. They agree up to and including
 // the word that the code holds, so this starts after it.
-internal fn compare_past<R: Record>(
+internal inline fn compare_past<R: Record>(
   code: Code,
   a: R,
   b: R,
   keys: [SortKey<R.Field>],
 ) -> Comparison {
   key = code.key()
-  if key >= keys.size or code.ends_field(keys[key].direction) {
-    compare(a, b, keys, key + 1)
-  } else {
-    compare(a, b, keys, key, code.word_number() + 1)
+  if not code.ends_field(keys[key].direction) {
+    return compare(a, b, keys, key, code.word_number() + 1)
   }
+
+  if key + 1 < keys.size { return compare(a, b, keys, key + 1) }
+  Comparison { is_in_order: true, code: Code.duplicate(), fields_compared: 0 }
 }

@@ -3,7 +3,7 @@ import ./code { encode }
 import ./model { Row, numbers }
 import ./order { Order }
 
-data Merged { rows: List<Row>, entries: List<Entry>, work: Work }
+data Merged { entries: List<Entry>, leaders: List<Int>, work: Work }
 
 fn merged(runs: [List<Row>], keys: [SortKey<Int>]) -> Merged {
   var entries = List<Entry>(), spare = List<Entry>(), bounds: List<Int> = [0], work = Work {}
@@ -12,25 +12,34 @@ fn merged(runs: [List<Row>], keys: [SortKey<Int>]) -> Merged {
     bounds.push(entries.size)
   }
 
-  rows = runs.flatten()
-  merge_runs(edit entries, edit spare, bounds, rows, keys, edit work)
-  Merged { rows: entries.map(entry => rows[entry.position]), entries, work }
+  var leaders = List.filled_by(entries.size, position => position)
+  merge_runs(edit entries, edit spare, bounds, runs.flatten(), keys, edit leaders, edit work)
+  Merged { entries, leaders, work }
 }
 
-test "merging is a stable sort, and leaves the right codes" (seed: u32) {
+// The position of the first row of each set that ties, in sorted order.
+fn sorted_firsts(rows: [Row], keys: [SortKey<Int>]) -> List<Int> {
+  rows
+    .sorted_indexes((a, b) => model.sorts_before(a, b, keys))
+    .filter(at => rows[..at].all(row => model.first_difference(row, rows[at], keys) is not none))
+}
+
+test "merging sorts and codes the first of each tie, and leads the others to it" (seed: u32) {
   var rng = random.new(seed)
-  keys = model.random_keys(edit rng, 3)
-  var runs = List<List<Row>>()
-  for chunk in model.random_rows(edit rng, rng.below(60), 4).chunks(1 + rng.below(9)) {
-    var run = copy chunk[..1 + rng.below(chunk.size)]
-    run.sort_with((a, b) => model.sorts_before(a, b, keys))
-    runs.push(run)
-  }
+  keys = [model.random_key(edit rng, 3)].list() + model.random_keys(edit rng, 3)
+  runs = model.random_rows(edit rng, rng.below(60), 3)
+    .chunks(1 + rng.below(9))
+    .map(chunk => sorted_firsts(chunk, keys).map(at => chunk[at]))
+  rows = runs.flatten()
 
   found = merged(runs, keys)
-  expected = runs.flatten().sorted_indexes((a, b) => model.sorts_before(a, b, keys))
-  expect found.entries.map(entry => entry.position) == expected
-  expect found.entries.map(entry => entry.code) == encode(found.rows, keys)
+  firsts = sorted_firsts(rows, keys)
+  expect found.entries.map(entry => entry.position) == firsts
+  expect found.entries.map(entry => entry.code) == encode(firsts.map(at => rows[at]), keys)
+  for at, leader in found.leaders {
+    expect if firsts.has(at) { leader == at } else { leader < at }
+    expect model.first_difference(rows[leader], rows[at], keys) is none
+  }
 }
 
 test "only equal codes with more to come make a merge read its records" {

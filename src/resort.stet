@@ -1,11 +1,11 @@
 // Carries out a plan, one group at a time.
 //
-// The old codes cut a group into runs, and its runs into blocks. A block is a stretch of records
-// that the codes show to tie on the merge keys. They can't be parted, so only the first of them
-// goes through the merge.
+// The old codes cut a group into runs, which are merged. Of the records that tie on the merge keys,
+// only the first, their leader, comes out of the merge. The others are then placed after it in
+// their old order, which is what makes the sort stable.
 
 import ./code { Code, compare, leading_code }
-import ./links { Links }
+import ./trail { Trail }
 import ./merge { Entry, merge_runs }
 import ./order { SortKey }
 import ./plan { Plan }
@@ -31,107 +31,143 @@ pub fn run<R: Record>(
 ) -> Reordering<R.Field> {
   require codes.size == records.size
 
-  var output = Reordering { positions: [], codes: [], plan, work: Work {} }, group = Group {}
-  output.positions.reserve(records.size)
-  output.codes.reserve(records.size)
-  while group.end < records.size {
-    group.read_next(records, codes, output.plan, edit output.work)
-    group.merge(records, output.plan, edit output.work)
-    if output.plan.has_kept_keys() { group.links.build(codes, group.start, group.end) }
-    group.write(codes, output.plan, edit output.positions, edit output.codes)
+  var positions = List.filled(records.size, 0)
+  var new_codes = List.filled(records.size, Code.duplicate())
+  var group = Group {}, work = Work {}, start = 0
+  while start < records.size {
+    end = start + group.find_runs(records[start..], codes[start..], plan, edit work)
+    group.merge(records[start..end], plan, edit work)
+    group.place(
+      codes[start..end],
+      plan,
+      start,
+      edit positions[start..end],
+      edit new_codes[start..end],
+    )
+    start = end
   }
 
-  output
+  Reordering { positions, codes: new_codes, plan, work }
 }
 
-// The group that's being worked on. Its lists are reused for the next one.
+// The group that's being worked on. Positions in here count from its first record, and its lists
+// are reused for the next group.
 type Group {
-  start: Int = 0,
-  end: Int = 0,
-  entries: List<Entry> = [],  // One for each block.
+  entries: List<Entry> = [],
   run_bounds: List<Int> = [],
   spare: List<Entry> = [],
-  links: Links = Links.new(),
+
+  // For each record, an earlier one that it ties with on the merge keys, or else itself.
+  leaders: List<Int> = [],
+
+  // For each leader, first how many records it leads, and then where the next of them goes.
+  slots: List<Int> = [],
+
+  trail: Trail = Trail.new(),
 }
 
-// The keys that an entry's code is about. Ties on these are left in their old order.
+// The keys that an entry's code is about.
 fn deciding_keys<F: Key + Copy>(plan: Plan<F>) -> [SortKey<F>] {
   plan.new_order.keys[..plan.merge_end]
 }
 
-// Moves on to the next group, and finds its blocks and runs.
-fn Group.read_next<R: Record>(
+// Reads the group that `records` start with, and returns its size.
+fn Group.find_runs<R: Record>(
   edit self,
   records: [R],
   codes: [Code],
   plan: Plan<R.Field>,
   edit work: Work,
-) {
+) -> Int {
   keys = deciding_keys(plan)
-  @start = @end
   @entries.clear()
   @run_bounds.clear()
-  @start_run(leading_code(records[@start], keys, plan.merge_start), @start)
+  @leaders.clear()
+  @start_run(leading_code(records[0], keys, plan.merge_start))
 
-  var position = @start + 1
-  while position < records.size {
+  for position in 1..codes.size {
     match plan.step(codes[position]) {
       :new_group => break
-      :tie => {}
-      :in_order(key) => @entries.push(Entry { code: codes[position].with_key(key), position })
+      :tie => @follow_previous()
+      :in_order(key) => @extend_run(codes[position].with_key(key))
       :unknown(key) => {
         found = compare(records[position - 1], records[position], keys, key)
         work.field_comparisons += found.fields_compared
-        if found.is_in_order {
-          @entries.push(Entry { code: found.code, position })
+        if not found.is_in_order {
+          @start_run(leading_code(records[position], keys, plan.merge_start))
+        } else if found.code == Code.duplicate() {
+          @follow_previous()
         } else {
-          @start_run(leading_code(records[position], keys, plan.merge_start), position)
+          @extend_run(found.code)
         }
       }
     }
-
-    position += 1
   }
 
-  @end = position
   work.groups += 1
   work.runs += @run_bounds.size
   @run_bounds.push(@entries.size)
+  @leaders.size
 }
 
-fn Group.start_run(edit self, code: Code, position: Int) {
+inline fn Group.start_run(edit self, code: Code) {
   @run_bounds.push(@entries.size)
-  @entries.push(Entry { code, position })
+  @extend_run(code)
 }
+
+inline fn Group.extend_run(edit self, code: Code) {
+  position = @leaders.size
+  @entries.push(Entry { code, position })
+  @leaders.push(position)
+}
+
+inline fn Group.follow_previous(edit self) { @leaders.push(@leaders.size - 1) }
 
 fn Group.merge<R: Record>(edit self, records: [R], plan: Plan<R.Field>, edit work: Work) {
-  merge_runs(edit @entries, edit @spare, @run_bounds, records, deciding_keys(plan), edit work)
+  keys = deciding_keys(plan)
+  merge_runs(edit @entries, edit @spare, @run_bounds, records, keys, edit @leaders, edit work)
 }
 
-// Adds the merged blocks' records to the output.
-fn Group.write<F: Key + Copy>(
-  self,
+// Writes the group's part of the output, as a counting sort would. It's only given that part, so it
+// can't put a record outside its group.
+fn Group.place<F: Key + Copy>(
+  edit self,
   codes: [Code],
   plan: Plan<F>,
-  edit positions: List<Int>,
-  edit new_codes: List<Code>,
+  start: Int,
+  edit positions: [Int],
+  edit new_codes: [Code],
 ) {
-  for at, entry in @entries {
-    var position = entry.position
-    var code = entry.code
-    if at == 0 {
-      // All of a group's records differ from the group before in the same way.
-      if plan.merge_start > 0 { code = codes[@start] }
-    } else if code == Code.duplicate() and plan.has_kept_keys() {
-      code = plan.kept_code(@links.code_between(codes, positions[positions.size - 1], position))
-    }
+  // A leader that lost its place to an earlier one passes its followers on.
+  @slots.clear()
+  @slots.grow_to(codes.size, 0)
+  for position in 0..codes.size {
+    leader = @leaders[@leaders[position]]
+    @leaders[position] = leader
+    @slots[leader] += 1
+  }
 
-    loop {
-      positions.push(position)
-      new_codes.push(code)
-      position += 1
-      if position == @end or plan.step(codes[position]) is not :tie { break }
-      code = plan.kept_code(codes[position])
+  var next_slot = 0
+  for entry in @entries {
+    new_codes[next_slot] = entry.code
+    next_slot += replace(edit @slots[entry.position], next_slot)
+  }
+
+  // All of a group's records differ from the group before in the same way.
+  if plan.merge_start > 0 { new_codes[0] = codes[0] }
+
+  // Followers were coded as duplicates from the start, which is right if no keys are kept.
+  has_kept_keys = plan.has_kept_keys()
+  @trail.clear()
+  for position, leader in @leaders {
+    slot = @slots[leader]
+    @slots[leader] = slot + 1
+    positions[slot] = start + position
+    if has_kept_keys {
+      @trail.push(codes[position], start + position)
+      if leader != position {
+        new_codes[slot] = plan.kept_code(@trail.code_since(positions[slot - 1]))
+      }
     }
   }
 }
