@@ -8,7 +8,7 @@
 // first, and the other's code is still right with that one as its base. Neither has to be read.
 
 import ./order { Direction, SortKey, max_keys }
-import ./record { Record, Value, Word }
+import ./record { Record, Value, Word, first_unequal_word }
 
 // Enough for any text that fits in memory.
 const max_word = (1 << 46) - 1
@@ -93,29 +93,21 @@ internal fn compare<R: Record>(
   first_key: Int = 0,
   first_word: Int = 0,
 ) -> Comparison {
-  var number = first_word, fields_compared = 0
   for key in first_key..keys.size {
     SortKey { field, direction } = keys[key]
     a_value = a.value(field)
     b_value = b.value(field)
-    fields_compared += 1
-    loop {
-      a_code = Code.of(a_value, direction, key, number)
-      b_code = Code.of(b_value, direction, key, number)
-      if a_code != b_code {
-        is_in_order = a_code.is_before(b_code)
-        code = if is_in_order { b_code } else { a_code }
-        return Comparison { is_in_order, code, fields_compared }
-      }
+    start = if key == first_key { first_word } else { 0 }
+    number = first_unequal_word(a_value, b_value, start) else continue
 
-      if a_code.ends_field(direction) { break }
-      number += 1
-    }
-
-    number = 0
+    a_code = Code.of(a_value, direction, key, number)
+    b_code = Code.of(b_value, direction, key, number)
+    is_in_order = a_code.is_before(b_code)
+    code = if is_in_order { b_code } else { a_code }
+    return Comparison { is_in_order, code, fields_compared: key + 1 - first_key }
   }
 
-  Comparison { is_in_order: true, code: Code.duplicate(), fields_compared }
+  Comparison { is_in_order: true, code: Code.duplicate(), fields_compared: keys.size - first_key }
 }
 
 // The record at this position sorts before the one ahead of it.

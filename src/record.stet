@@ -30,11 +30,37 @@ internal inline fn Value.word(self, number: Size) -> Word {
   }
 }
 
+// The number of the first word in which two values differ. They're known to agree before `start`.
+internal inline fn first_unequal_word(a: Value, b: Value, start: Size) -> Size? {
+  match (a, b) {
+    (:int(x), :int(y)) => if x == y { none } else { 0 }
+    (:text(x), :text(y)) => first_unequal_text_word(x, y, start)
+    (:absent, :absent) => none
+    else => 0
+  }
+}
+
+inline fn first_unequal_text_word(a: [u8], b: [u8], start: Size) -> Size? {
+  var number = start, at = start * text_bytes_per_word
+  while at + 8 <= min(a.size, b.size) {
+    if (a.load_be64(at) ^ b.load_be64(at)) >> 8 != 0 { return number }
+    number += 1
+    at += text_bytes_per_word
+  }
+
+  // This word is the last of at least one of them.
+  if a.size == b.size and pack(a, at) == pack(b, at) { none } else { number }
+}
+
 inline fn pack(bytes: [u8], start: Int) -> u64 {
   require 0 <= start <= bytes.size
 
   left = bytes.size - start
   if left >= 8 { return (bytes.load_be64(start) & ~0xff) | more_follows }
+
+  if left > 0 and bytes.size >= 8 {
+    return (bytes.load_be64(bytes.size - 8) <<% (64 - 8 * left)) | u64(left)
+  }
 
   var bits = u64(left)
   for i in 0..left { bits |= u64(bytes[start + i]) << (56 - 8 * i) }

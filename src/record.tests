@@ -31,3 +31,34 @@ test "a text's last word may be full" {
   expect words(:text("Walpole")) == [(2, 0x5761_6c70_6f6c_6507)]
   expect words(:text("Disraeli")) == [(2, 0x4469_7372_6165_6c08), (2, 0x6900_0000_0000_0001)]
 }
+
+// The plain version, which packs one byte at a time.
+fn plain_words(bytes: [u8]) -> List<(u8, u64)> {
+  var bits: u64 = 0
+  for at in 0..7 { bits = bits * 256 + (bytes.get(at) else 0) }
+  if bytes.size <= 7 { return [(2, bits * 256 + u64(bytes.size))] }
+  [(u8(2), bits * 256 + 8)].list() + plain_words(bytes[7..])
+}
+
+test "texts of every length are packed as the plain version packs them" {
+  bytes = List.filled_by(each(0..32), at => u8(255 - at))
+  expect words(:text(bytes)) == plain_words(bytes)
+}
+
+test "the first unequal word is found wherever a text changes or ends" {
+  for size in 0..24 {
+    whole = List.filled(size, u8(0))
+    expect first_unequal_word(:text(whole), :text(whole), 0) is none
+    for at in 0..size {
+      var changed = copy whole
+      changed[at] = 1
+      for other in [changed[..], whole[..at]] {
+        expected = plain_words(whole).common_prefix(plain_words(other)).size
+        for start in 0..=expected {
+          expect first_unequal_word(:text(whole), :text(other), start) == expected
+          expect first_unequal_word(:text(other), :text(whole), start) == expected
+        }
+      }
+    }
+  }
+}
