@@ -4,11 +4,11 @@
 pub module
 
 import ./src/code
+import ./src/explanation as explanations
 import ./src/order as orders
 import ./src/plan as plans
 import ./src/record
 import ./src/resort
-import ./src/work
 
 pub trait Record = record.Record
 pub type Value = record.Value
@@ -20,7 +20,8 @@ pub type Order<F: Key + Copy> = orders.Order<F>
 pub type Code = code.Code
 pub type OutOfOrder = code.OutOfOrder
 pub type Plan<F: Key + Copy> = plans.Plan<F>
-pub type Work = work.Work
+pub type Work = explanations.Work
+pub type Explanation<F: Key + Copy> = explanations.Explanation<F>
 pub type Reordering<F: Key + Copy> = resort.Reordering<F>
 
 // Records in a known order, each with its code. Other code can't change them, since a stale code

@@ -65,7 +65,14 @@ test "speeches go from session, speaker and date to session, date and speaker" {
     Sorted(rows.map(cells => numbers(cells)), Order.by([0, 1, 2])).reordering(Order.by([0, 2, 1]))
   expect found.positions == [0, 2, 3, 4, 1, 6, 5]
   expect found.codes.map(code => code.offset()) == [some(0), 2, none, 1, 1, 0, 1]
-  expect found.work.groups == 2 and found.work.runs == 4
+  expect "{found.explanation}" == """
+    From (0, 1, 2) to (0, 2, 1):
+    - Records with the same (0) are a group, which is handled separately.
+    - In a group, records with the same (1) are already a sorted run.
+    - Runs are merged by (2).
+    - Ties keep their old order, which already sorts them by (1).
+    Found 4 runs in 2 groups. Codes settled 3 of 3 merge comparisons. Made 2 field comparisons.
+    """
 }
 
 test "no records, one record and empty orders" {
@@ -107,7 +114,40 @@ test "a prefix of the order moves nothing, and compares nothing" (seed: u32) {
   for size in 0..=keys.size {
     found = Sorted(rows, Order.of(keys)).reordering(Order.of(keys[..size]))
     expect found.positions == List.filled_by(40, position => position)
-    expect found.work.merge_comparisons == 0 and found.work.field_comparisons == 0
+    expect found.explanation.work.merge_comparisons == 0
+      and found.explanation.work.field_comparisons == 0
     check_against_model(rows, keys, keys[..size])
   }
+}
+
+// Three sessions, in each of which 32 speakers give 10 speeches on any of 20 days.
+fn speeches() -> List<Row> {
+  var rng = random.new(1)
+  var cells = List.filled_by(960, n => [n / 320, n / 10 % 32, rng.below(20)].list())
+  cells.sort()
+  cells.map(row => numbers(row))
+}
+
+test "going to session, date and speaker compares only the dates at the ends of runs" {
+  found = Sorted(speeches(), Order.by([0, 1, 2])).reordering(Order.by([0, 2, 1]))
+  work = found.explanation.work
+  expect work.field_comparisons == 3 * 31
+  expect work.merge_comparisons > 960 and work.settled_by_codes == work.merge_comparisons
+}
+
+test "even with no old order to reuse, codes skip most of a plain sort's field comparisons" {
+  var rng = random.new(1)
+  rows = List.filled_by(4000, _ => numbers(List.filled_by(4, _ => rng.below(8))))
+  work = Sorted(rows, Order<Int>.by([])).reordering(Order.by([0, 1, 2, 3])).explanation.work
+  expect work.field_comparisons <= 4 * rows.size
+  expect work.settled_by_codes * 2 > work.merge_comparisons
+
+  keys = Order.by([0, 1, 2, 3]).keys
+  var plain_comparisons = 0
+  _ = rows.sorted_indexes((a, b) => {
+    plain_comparisons += 1 + (model.first_difference(a, b, keys) else 3)
+    model.sorts_before(a, b, keys)
+  })
+
+  expect work.field_comparisons * 2 < plain_comparisons
 }

@@ -58,7 +58,9 @@ fn race<K: Ordered>(archive: Sorted<Speech>, fields: [Field], key: fn(Speech) ->
   if found.positions != expected { fail Disagreement { title } }
 
   times = "{milliseconds(middle - start)} against {milliseconds(end - middle)}"
-  Console.print("{title.pad_end(26)}{times}, {found.work.field_comparisons} field comparisons")
+  Console.print(
+    "{title.pad_end(26)}{times}, {found.explanation.work.field_comparisons} field comparisons"
+  )
 }
 
 fn milliseconds(time: Duration) -> Text { "{time.ms()} ms".pad_start(9) }

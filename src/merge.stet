@@ -5,9 +5,9 @@
 // for.
 
 import ./code { Code, compare_past }
+import ./explanation { Work }
 import ./order { SortKey }
 import ./record { Record }
-import ./work { Work }
 
 // Stands for the record at `position`. Its code's base is the entry before it in its run, and the
 // first entries of all runs have one base in common. No two entries of a run tie.

@@ -5,7 +5,7 @@
 // which a stable merge gets right without looking.
 
 import ./code { Code }
-import ./order { Order, SortKey }
+import ./order { Order, SortKey, describe }
 
 // What the old order says about two neighbors, given the old key in which they first differ. The
 // numbers are positions in the new order.
@@ -117,4 +117,36 @@ pub fn Plan.run_keys(self) -> [SortKey<F>]? {
   last_unknown =
     @steps.find_last_where(step => step is :unknown(_)) else return @old_order.keys[..0]
   @old_order.keys.slice(@merge_start, last_unknown + 1)
+}
+
+pub Plan<F: Key + Copy + Shown> is Shown {
+  fn text(self) -> Text {
+    heading = "From ({describe(@old_order.keys)}) to ({describe(@new_order.keys)}):"
+    ([heading].list() + @sentences()).join("\n- ")
+  }
+}
+
+fn Plan.sentences<F: Key + Copy + Shown>(self) -> List<Text> {
+  if @merge_keys().is_empty() {
+    return ["The new order is a prefix of the old one, so nothing moves."]
+  }
+
+  var sentences = List<Text>()
+  sentences.push(match @group_keys() {
+    [] => "The orders start differently, so all of the records are one group."
+    keys => "Records with the same ({describe(keys)}) are a group, which is handled separately."
+  })
+
+  sentences.push(match @run_keys() {
+    some(keys) => "In a group, records with the same ({describe(keys)}) are already a sorted run."
+    none => "The old order promises no sorted runs, so any that happen to be there are used."
+  })
+
+  sentences.push("Runs are merged by ({describe(@merge_keys())}).")
+  sentences.push(match @kept_keys() {
+    [] => "Ties keep their old order."
+    keys => "Ties keep their old order, which already sorts them by ({describe(keys)})."
+  })
+
+  sentences
 }

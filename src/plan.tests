@@ -91,3 +91,20 @@ fn is_right_about(plan: Plan<Int>, a: model.Row, b: model.Row) -> Bool {
     :unknown(key) => new_offset >= key >= plan.merge_start
   }
 }
+
+test "a prefix is explained in one line" {
+  expect "{Plan(order_of("ab"), order_of("a"))}" == """
+    From (a, b) to (a):
+    - The new order is a prefix of the old one, so nothing moves.
+    """
+}
+
+test "a plan admits it when there's nothing to reuse" {
+  expect "{Plan(order_of("a"), order_of("B"))}" == """
+    From (a) to (b descending):
+    - The orders start differently, so all of the records are one group.
+    - The old order promises no sorted runs, so any that happen to be there are used.
+    - Runs are merged by (b descending).
+    - Ties keep their old order.
+    """
+}

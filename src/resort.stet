@@ -6,11 +6,11 @@
 
 import ./code { Code, compare, leading_code }
 import ./trail { Trail }
+import ./explanation { Explanation, Work }
 import ./merge { Entry, merge_runs }
 import ./order { SortKey }
 import ./plan { Plan }
 import ./record { Record }
-import ./work { Work }
 
 pub data Reordering<F: Key + Copy> {
   // The record that comes i-th in the new order was at positions[i] in the old one.
@@ -19,8 +19,7 @@ pub data Reordering<F: Key + Copy> {
   // The fresh codes, in the new order.
   codes: List<Code>,
 
-  plan: Plan<F>,
-  work: Work,
+  explanation: Explanation<F>,
 }
 
 // The records have to be in the plan's old order, and `codes` have to be theirs.
@@ -47,7 +46,7 @@ pub fn run<R: Record>(
     start = end
   }
 
-  Reordering { positions, codes: new_codes, plan, work }
+  Reordering { positions, codes: new_codes, explanation: Explanation { plan, work } }
 }
 
 // The group that's being worked on. Positions in here count from its first record, and its lists
