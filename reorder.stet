@@ -47,4 +47,13 @@ pub fn Sorted.reordering(self, new_order: Order<R.Field>) -> Reordering<R.Field>
   resort.run(@records, @codes, Plan(@order, new_order))
 }
 
+// Puts the records in the new order, as a stable sort would, and gives them fresh codes.
+pub fn Sorted.resort(edit self, take new_order: Order<R.Field>) -> Explanation<R.Field> {
+  Reordering { positions, codes, explanation } = @reordering(new_order)
+  resort.permute(edit @records, positions)
+  @codes = codes
+  @order = new_order
+  explanation
+}
+
 pub fn Sorted.into_records(take self) -> List<R> { @records }

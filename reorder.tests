@@ -151,3 +151,42 @@ test "even with no old order to reuse, codes skip most of a plain sort's field c
 
   expect work.field_comparisons * 2 < plain_comparisons
 }
+
+test "one re-sort after another matches one stable sort after another" (seed: u32) {
+  var rng = random.new(seed)
+  var rows = model.random_rows(edit rng, rng.below(80), 4)
+  var sorted = Sorted(rows, Order<Int>.by([]))
+  for _ in 0..12 {
+    kept = sorted.order.keys.first_items(rng.below(3))
+    keys = kept + model.random_keys(edit rng, 4)
+    _ = sorted.resort(Order.of(keys))
+    rows.sort_with((a, b) => model.sorts_before(a, b, keys))
+    expect sorted.records == rows
+    expect sorted.order.keys == Order.of(keys).keys
+    expect sorted.codes == Sorted(rows, Order.of(keys)).codes
+  }
+}
+
+test "an order may have as many keys as a code can name" {
+  fields = List.filled_by(orders.max_keys, field => field)
+  rows = List.filled_by(4, n => {
+    var cells = List.filled(fields.size, 0)
+    cells[0] = n / 2
+    cells[fields.size - 1] = n % 2
+    numbers(cells)
+  })
+
+  var sorted = Sorted(rows, Order.by(fields))
+  expect sorted.codes.map(code => code.offset()) == [some(0), 65_534, 0, 65_534]
+  _ = sorted.resort(Order.by(fields.reversed()))
+  expect sorted.records == [rows[0], rows[2], rows[1], rows[3]]
+  expect sorted.codes.map(code => code.offset()) == [some(0), 65_534, 0, 65_534]
+}
+
+test "texts that differ only after a megabyte are told apart" {
+  stem = "hear, hear! ".repeat(100_000)
+  rows = ["c", "a", "", "b", "a"].map(end => Row { cells: [model.text(stem + end)] })
+  found = Sorted(rows, Order<Int>.by([])).reordering(Order.by([0]))
+  expect found.positions == [2, 1, 4, 3, 0]
+  expect found.codes.map(code => code.word_offset()) == [some(0), 171_428, none, 171_428, 171_428]
+}

@@ -75,6 +75,17 @@ fn race_all(archive: Sorted<Speech>) {
   race(archive, [:words, :speaker], s => (s.words, s.speaker[..]))
 }
 
+fn move_there_and_back(archive: Sorted<Speech>) {
+  var moved = copy archive
+  start = Clock.monotonic()
+  _ = moved.resort(Order.by([:session, :date, :speaker]))
+  _ = moved.resort(archive.order)
+  Console.print("{"moving there and back".pad_end(26)}{milliseconds(Clock.monotonic() - start)}")
+  if moved.records != archive.records or moved.codes != archive.codes {
+    fail Disagreement { title: "there and back" }
+  }
+}
+
 fn requested_count() -> Size? {
   match Env.args() {
     [] => 1_000_000
@@ -94,5 +105,6 @@ fn main() -> u8 {
   archive = Sorted(speeches, Order<Field>.by([:session, :speaker, :date]))
   Console.print("{"checking and coding".pad_end(26)}{milliseconds(Clock.monotonic() - start)}")
   race_all(archive)
+  move_there_and_back(archive)
   0
 }

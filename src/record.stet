@@ -7,7 +7,7 @@ pub type Value = absent | int(Int) | text([u8])
 // A record only hands over its values. The comparing is all done here, so it can't disagree with
 // the codes.
 pub trait Record {
-  type Field: Key + Copy + Shown
+  type Field: Key + Copy + Owned + Shown
   value(self, field: Self.Field) -> Value uses nothing
 }
 

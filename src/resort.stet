@@ -49,6 +49,23 @@ pub fn run<R: Record>(
   Reordering { positions, codes: new_codes, explanation: Explanation { plan, work } }
 }
 
+// Moves items[positions[i]] to items[i] for each i, without copying any. It follows each cycle of
+// the positions, so an item never leaves its group, even on the way.
+pub fn permute<T>(edit items: [T], take positions: List<Int>) {
+  require positions.size == items.size
+
+  var sources = positions
+  for start in 0..items.size {
+    var at = start
+    loop {
+      source = replace(edit sources[at], at)  // An item that's in place is its own source.
+      if source == start { break }
+      items.swap(at, source)
+      at = source
+    }
+  }
+}
+
 // The group that's being worked on. Positions in here count from its first record, and its lists
 // are reused for the next group.
 type Group {
