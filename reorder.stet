@@ -44,13 +44,26 @@ pub fn Sorted.new(take records: List<R>, take order: Order<R.Field>) -> Sorted<R
 // Works out where a stable sort by the new order would put each record, and leaves them where they
 // are.
 pub fn Sorted.reordering(self, new_order: Order<R.Field>) -> Reordering<R.Field> {
+  claim result.positions.size == @records.size and result.codes.size == @records.size
+
+  // Asking for a prefix of the existing order moves nothing.
+  claim if @order.keys.starts_with(new_order.keys) { resort.is_unmoved(result.positions) }
+
   resort.run(@records, @codes, Plan(@order, new_order))
 }
 
 // Puts the records in the new order, as a stable sort would, and gives them fresh codes.
 pub fn Sorted.resort(edit self, take new_order: Order<R.Field>) -> Explanation<R.Field> {
+  claim @order.keys == (old new_order).keys
+
+  // No record is lost, repeated or changed.
+  claim is_permutation(@records, old @records)
+
+  // Asking for a prefix of the existing order moves nothing.
+  claim if (old @order).keys.starts_with(@order.keys) { identical(@records, old @records) }
+
   Reordering { positions, codes, explanation } = @reordering(new_order)
-  resort.permute(edit @records, positions)
+  if not explanation.plan.merge_keys().is_empty() { resort.permute(edit @records, positions) }
   @codes = codes
   @order = new_order
   explanation

@@ -44,9 +44,15 @@ fn merge_into<R: Record>(
   edit leaders: [Int],
   edit work: Work,
 ) -> Int {
+  require bounds.size >= 2
+  claim terminates
+  decreases bounds.size
+
   if bounds.size == 2 { return bounds[1] }
 
   split = middle_bound(bounds)
+
+  // allow(deep-input): Every two levels halve the entries or reach a single run.
   left_end = merge_into(
     edit source,
     edit target,

@@ -31,6 +31,15 @@ pub type Plan<F: Key + Copy> {
 } where 0 <= merge_start <= merge_end <= new_order.keys.size
 
 pub fn Plan.new(take old_order: Order<F>, take new_order: Order<F>) -> Plan<F> {
+  claim result.old_order.keys == (old old_order).keys
+    and result.new_order.keys == (old new_order).keys
+
+  // The group keys are all of the leading keys that the orders have in common.
+  claim result.group_keys() == result.old_order.keys.common_prefix(result.new_order.keys)
+
+  // There's nothing to merge for a prefix of the old order, and something for every other order.
+  claim result.merge_keys().is_empty() == result.old_order.keys.starts_with(result.new_order.keys)
+
   old_keys = old_order.keys
   new_keys = new_order.keys
   old_positions = positions_in(old_keys, new_keys)

@@ -29,6 +29,10 @@ pub fn run<R: Record>(
   take plan: Plan<R.Field>,
 ) -> Reordering<R.Field> {
   require codes.size == records.size
+  claim result.positions.size == records.size and result.codes.size == records.size
+  claim if (old plan).merge_keys().is_empty() { is_unmoved(result.positions) }
+
+  if plan.merge_keys().is_empty() { return shorten(codes, plan) }
 
   var positions = List.filled(records.size, 0)
   var new_codes = List.filled(records.size, Code.duplicate())
@@ -49,10 +53,27 @@ pub fn run<R: Record>(
   Reordering { positions, codes: new_codes, explanation: Explanation { plan, work } }
 }
 
+pub spec fn is_unmoved(positions: [Int]) -> Bool {
+  every at, position in positions { position == at }
+}
+
+// For a prefix of the old order, all that changes is that some records become duplicates.
+fn shorten<F: Key + Copy>(codes: [Code], take plan: Plan<F>) -> Reordering<F> {
+  key_count = plan.new_order.keys.size
+  new_codes = codes.map(code => if code.key() < key_count { code } else { Code.duplicate() })
+  groups = if codes.is_empty() { 0 } else { 1 + codes[1..].count(code => code.key() < key_count) }
+  Reordering {
+    positions: List.filled_by(codes.size, position => position),
+    codes: new_codes,
+    explanation: Explanation { plan, work: Work { groups, runs: groups } },
+  }
+}
+
 // Moves items[positions[i]] to items[i] for each i, without copying any. It follows each cycle of
 // the positions, so an item never leaves its group, even on the way.
 pub fn permute<T>(edit items: [T], take positions: List<Int>) {
   require positions.size == items.size
+  claim is_permutation(items, old items)
 
   var sources = positions
   for start in 0..items.size {
