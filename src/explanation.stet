@@ -25,8 +25,8 @@ pub data Work {
 pub Work is Shown {
   fn text(self) -> Text {
     found = "{@runs.with_noun("run", "runs")} in {@groups.with_noun("group", "groups")}"
-    settled = "{@settled_by_codes} of {@merge_comparisons.with_noun("merge comparison", "merge comparisons")}"
+    merged = @merge_comparisons.with_noun("merge comparison", "merge comparisons")
     compared = @field_comparisons.with_noun("field comparison", "field comparisons")
-    "Found {found}. Codes settled {settled}. Made {compared}."
+    "Found {found}. Codes settled {@settled_by_codes} of {merged}. Made {compared}."
   }
 }

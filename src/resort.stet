@@ -5,12 +5,12 @@
 // their old order, which is what makes the sort stable.
 
 import ./code { Code, compare, leading_code }
-import ./trail { Trail }
 import ./explanation { Explanation, Work }
 import ./merge { Entry, merge_runs }
 import ./order { SortKey }
 import ./plan { Plan }
 import ./record { Record }
+import ./trail { Trail }
 
 pub data Reordering<F: Key + Copy> {
   // The record that comes i-th in the new order was at positions[i] in the old one.
@@ -69,8 +69,8 @@ fn shorten<F: Key + Copy>(codes: [Code], take plan: Plan<F>) -> Reordering<F> {
   }
 }
 
-// Moves items[positions[i]] to items[i] for each i, without copying any. It follows each cycle of
-// the positions, so an item never leaves its group, even on the way.
+// Moves items[positions[i]] to items[i] for each i, without copying any. Each position has to
+// appear once. It follows their cycles, so an item never leaves its group, even on the way.
 pub fn permute<T>(edit items: [T], take positions: List<Int>) {
   require positions.size == items.size
   claim is_permutation(items, old items)
