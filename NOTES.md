@@ -16,3 +16,14 @@
    again without coding it afresh.
 5. If my records aren't in the order that I say they're in, I'm told, and don't get a wrong answer.
 6. Merges skip most field comparisons, and the explanation tells me truthfully what was done.
+
+## Other rules
+- "Stable" is relative to the order that the records are in now, so a tie remembers earlier re-sorts.
+- A field that an order names twice keeps its first key, and `order.keys` and code offsets leave the
+  repeat out.
+- An order may list up to 65,535 keys, which is what a code can name. Listing more panics.
+- A descending key reverses everything, so absent values come last. Ties still keep their old order.
+- The first record has no predecessor, and its code has offset 0. In the empty order, every code is a
+  tie.
+- Codes can't be supplied from outside. Checking them would cost as much as making them.
+- Two runs that happen to be in order are counted and merged as one.
