@@ -1,48 +1,7 @@
 // Times re-sorts of a made-up archive of speeches beside a plain stable sort, and fails if the two
 // ever disagree. Its one argument is the number of speeches.
-import random
-import reorder { Order, Record, Sorted, Value }
-
-const speeches_per_session = 50_000
-const members = 650
-const sitting_days = 160
-
-type Field = session | speaker | date | words
-
-data Speech { session: Int, speaker: Text, date: Int, words: Int }
-
-Speech is Record {
-  Field = Field
-
-  fn value(self, field: Field) -> Value {
-    match field {
-      :session => :int(@session)
-      :speaker => :text(@speaker)
-      :date => :int(@date)
-      :words => :int(@words)
-    }
-  }
-}
-
-fn made_up_archive(count: Size) -> List<Speech> {
-  var rng = random.new(1)
-  surnames = ["Burke", "Cavendish-Bentinck", "Fox", "Gladstone", "Pitt", "Walpole", "Wilberforce"]
-  names = List.filled_by(members, n => "{surnames[n % surnames.size]}, member {n}")
-  var speeches = List.filled_by(count, n => {
-    session = n / speeches_per_session
-    Speech {
-      session,
-      speaker: names[rng.below(1 + rng.below(members))],  // Some members speak far more often.
-      date: session * 365 + rng.below(sitting_days),
-      words: rng.below(5000),
-    }
-  })
-
-  speeches.sort_by(speech => (speech.session, speech.speaker[..], speech.date))
-
-  // Copying lays the names out in memory in order, as reading a sorted file would.
-  speeches.map(speech => copy speech)
-}
+import reorder { Order, Sorted }
+import ./speeches { Field, Speech, made_up_archive, requested_count }
 
 data Disagreement { title: Text }
 
@@ -86,23 +45,15 @@ fn move_there_and_back(archive: Sorted<Speech>) {
   }
 }
 
-fn requested_count() -> Size? {
-  match Env.args() {
-    [] => 1_000_000
-    [word] => Size.of(try word.to_int())
-    else => none
-  }
-}
-
 fn main() -> u8 {
-  count = requested_count() else {
+  count = requested_count(1_000_000) else {
     Log.line("usage: bench [NUMBER OF SPEECHES]")
     return 2
   }
 
-  speeches = made_up_archive(count)
+  records = made_up_archive(count)
   start = Clock.monotonic()
-  archive = Sorted(speeches, Order<Field>.by([:session, :speaker, :date]))
+  archive = Sorted(records, Order<Field>.by([:session, :speaker, :date]))
   Console.print("{"checking and coding".pad_end(26)}{milliseconds(Clock.monotonic() - start)}")
   race_all(archive)
   move_there_and_back(archive)
