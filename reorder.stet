@@ -6,6 +6,7 @@ pub module
 import ./src/code
 import ./src/explanation as explanations
 import ./src/order as orders
+import ./src/permute { permute }
 import ./src/plan as plans
 import ./src/record
 import ./src/resort
@@ -35,7 +36,7 @@ pub type Sorted<R: Record> {
 
 // Checks that the records are in this order, and codes them. Any records are in the empty order.
 pub fn Sorted.new(take records: List<R>, take order: Order<R.Field>) -> Sorted<R> fails OutOfOrder {
-  claim if succeeds { identical(result.records, old records) }
+  tested claim if succeeds { identical(result.records, old records) }
 
   codes = code.encode(records, order.keys)
   Sorted { records, order, codes }
@@ -44,29 +45,32 @@ pub fn Sorted.new(take records: List<R>, take order: Order<R.Field>) -> Sorted<R
 // Works out where a stable sort by the new order would put each record, and leaves them where they
 // are.
 pub fn Sorted.reordering(self, new_order: Order<R.Field>) -> Reordering<R.Field> {
-  claim result.positions.size == @records.size and result.codes.size == @records.size
+  tested claim result.positions.size == @records.size and result.codes.size == @records.size
 
   // Asking for a prefix of the existing order moves nothing.
-  claim if @order.keys.starts_with(new_order.keys) { resort.is_unmoved(result.positions) }
+  tested claim if @order.keys.starts_with(new_order.keys) { resort.is_unmoved(result.positions) }
 
   resort.run(@records, @codes, Plan(@order, new_order))
 }
 
 // Puts the records in the new order, as a stable sort would, and gives them fresh codes.
 pub fn Sorted.resort(edit self, take new_order: Order<R.Field>) -> Explanation<R.Field> {
-  claim @order.keys == (old new_order).keys
+  tested claim @order.keys == (old new_order).keys
 
   // No record is lost, repeated or changed.
-  claim is_permutation(@records, old @records)
+  tested claim is_permutation(@records, old @records)
 
   // Asking for a prefix of the existing order moves nothing.
-  claim if (old @order).keys.starts_with(@order.keys) { identical(@records, old @records) }
+  tested claim if (old @order).keys.starts_with(@order.keys) { identical(@records, old @records) }
 
-  Reordering { positions, codes, explanation } = @reordering(new_order)
-  if not explanation.plan.merge_keys().is_empty() { resort.permute(edit @records, positions) }
-  @codes = codes
+  var found = @reordering(new_order)
+  if not found.explanation.plan.merge_keys().is_empty() {
+    permute(edit @records, edit found.positions)
+  }
+
+  @codes = take found.codes
   @order = new_order
-  explanation
+  found.explanation
 }
 
 pub fn Sorted.into_records(take self) -> List<R> { @records }

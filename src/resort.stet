@@ -29,8 +29,8 @@ pub fn run<R: Record>(
   take plan: Plan<R.Field>,
 ) -> Reordering<R.Field> {
   require codes.size == records.size
-  claim result.positions.size == records.size and result.codes.size == records.size
-  claim if (old plan).merge_keys().is_empty() { is_unmoved(result.positions) }
+  tested claim result.positions.size == records.size and result.codes.size == records.size
+  tested claim if (old plan).merge_keys().is_empty() { is_unmoved(result.positions) }
 
   if plan.merge_keys().is_empty() { return shorten(codes, plan) }
 
@@ -66,24 +66,6 @@ fn shorten<F: Key + Copy>(codes: [Code], take plan: Plan<F>) -> Reordering<F> {
     positions: List.filled_by(codes.size, position => position),
     codes: new_codes,
     explanation: Explanation { plan, work: Work { groups, runs: groups } },
-  }
-}
-
-// Moves items[positions[i]] to items[i] for each i, without copying any. Each position has to
-// appear once. It follows their cycles, so an item never leaves its group, even on the way.
-pub fn permute<T>(edit items: [T], take positions: List<Int>) {
-  require positions.size == items.size
-  claim is_permutation(items, old items)
-
-  var sources = positions
-  for start in 0..items.size {
-    var at = start
-    loop {
-      source = replace(edit sources[at], at)  // An item that's in place is its own source.
-      if source == start { break }
-      items.swap(at, source)
-      at = source
-    }
   }
 }
 
