@@ -8,10 +8,16 @@
 // first, and the other's code is still right with that one as its base. Neither has to be read.
 
 import ./order { Direction, SortKey, max_keys }
-import ./record { Record, Value, Word, first_unequal_word }
+import ./record { Record, Value, Word, first_unequal_word, is_same_text }
 
 // Enough for any text that fits in memory.
 const max_word = (1 << 46) - 1
+
+// Enough work to be worth handing to another core.
+const codes_per_job = 1 << 17
+
+// Few enough for their records to stay in the nearest cache.
+const codes_per_block = 128
 
 // From the top, `place` has 16 bits for the key, 46 for the word's number and 2 for its kind. The
 // first two count down, since a record that differs from its base sooner sorts later.
@@ -119,14 +125,75 @@ OutOfOrder is Shown {
 
 // Codes each record with its predecessor as the base.
 pub fn encode<R: Record>(records: [R], keys: [SortKey<R.Field>]) -> List<Code> fails OutOfOrder {
-  claim if succeeds { result.size == records.size }
+  tested claim if succeeds { result.size == records.size }
 
-  List.filled_by(records.size, position => {
-    if position == 0 { return leading_code(records[0], keys, 0) }
-    found = compare(records[position - 1], records[position], keys)
-    if not found.is_in_order { fail OutOfOrder { position } }
-    found.code
+  var codes = List.filled(records.size, Code.duplicate())
+  if records.is_empty() { return codes }
+
+  codes[0] = leading_code(records[0], keys, 0)
+  codes[1..].parallel_chunks(codes_per_job, (job_start, edit chunk) => {
+    for at in 0..chunk.size by codes_per_block {
+      end = min(at + codes_per_block, chunk.size)
+      if encode_block(records[job_start + at..], keys, edit chunk[at..end]) is some(pair) {
+        fail OutOfOrder { position: job_start + at + pair + 1 }
+      }
+    }
   })
+
+  codes
+}
+
+// Sets codes[i] to the code of records[i + 1], with records[i] as its base. Returns the first such
+// pair that's out of order.
+//
+// It goes key by key, so that the inner loop always reads the same field, and its branches can be
+// predicted.
+fn encode_block<R: Record>(records: [R], keys: [SortKey<R.Field>], edit codes: [Code]) -> Int? {
+  require codes.size <= codes_per_block, codes.size < records.size, keys.size <= max_keys
+
+  var tied = [u8(0); codes_per_block], tied_count = codes.size, first_wrong = codes.size
+  for pair in 0..codes.size { tied[pair] = u8(pair) }
+  for key, SortKey { field, direction } in keys {
+    var still_tied = 0
+    for at in 0..tied_count {
+      pair = Int(tied[at])
+      if key == 0 { records.prefetch(pair + 2 * codes_per_block) }
+      if records.get(pair + codes_per_block) is some(later) { later.value(field).prefetch() }
+      (code, is_in_order) =
+        code_after(records[pair].value(field), records[pair + 1].value(field), direction, key)
+      if not is_in_order { first_wrong = min(first_wrong, pair) }
+      codes[pair] = code
+      tied[still_tied] = u8(pair)
+      still_tied += Int(code.place == 0)
+    }
+
+    tied_count = still_tied
+    if tied_count == 0 { break }
+  }
+
+  if first_wrong < codes.size { first_wrong } else { none }
+}
+
+// The code of `value` for one key, and whether it may follow `base`.
+inline fn code_after(base: Value, value: Value, direction: Direction, key: Int) -> (Code, Bool) {
+  if (base, value) is (:int(x), :int(y)) {
+    is_in_order = if direction is :ascending { x <= y } else { y <= x }
+    return (Code.of(:int(y), direction, key, 0).unless(x == y), is_in_order)
+  }
+
+  if (base, value) is (:text(x), :text(y)) and is_same_text(x, y) {
+    return (Code.duplicate(), true)
+  }
+
+  number = first_unequal_word(base, value, 0) else return (Code.duplicate(), true)
+  code = Code.of(value, direction, key, number)
+  (code, Code.of(base, direction, key, number).is_before(code))
+}
+
+// This code, or a duplicate's if `is_tie`. Ties are hard to predict, so it doesn't branch.
+inline fn Code.unless(self, is_tie: Bool) -> Code {
+  mask = u64(Int(is_tie)) -% 1
+  Code { place: @place & mask, bits: @bits & mask }
 }
 
 // Compares two records that have the same base and the same code. They agree up to and including

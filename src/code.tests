@@ -43,3 +43,44 @@ test "different codes with one base settle the order, and the later code stays r
     }
   }
 }
+
+// The plain version, which compares one pair of records at a time.
+fn plain_encode(rows: [Row], keys: [SortKey<Int>]) -> List<Code> {
+  List.filled_by(rows.size, position => {
+    if position == 0 { return leading_code(rows[0], keys, 0) }
+    found = compare(rows[position - 1], rows[position], keys)
+    if not found.is_in_order { fail OutOfOrder { position } }
+    found.code
+  })
+}
+
+test "coding key by key gives the plain version's codes, or its first complaint" (seed: u32) {
+  var rng = random.new(seed)
+  keys = model.random_keys(edit rng, 3)
+  var rows = model.random_rows(edit rng, 1 + rng.below(3 * codes_per_block), 3)
+  rows.sort_with((a, b) => model.sorts_before(a, b, keys))
+  for _ in 0..rng.below(3) { rows.swap(rng.below(rows.size), rng.below(rows.size)) }
+
+  expected = plain_encode(rows, keys) catch complaint {
+    expect encode(rows, keys) fails OutOfOrder { position: complaint.position }
+    return
+  }
+
+  expect encode(rows, keys) == expected
+}
+
+test "a record that's out of order where two jobs meet is the one that's reported" {
+  position = codes_per_job + each(0..3)
+  var ticks = List.filled_by(codes_per_job + 9, n => Tick { n })
+  ticks[position].n = -1
+  ticks[codes_per_job + 7].n = -1
+  expect encode(ticks, Order.by([0]).keys) fails OutOfOrder { position }
+}
+
+data Tick { n: Int }
+
+Tick is Record {
+  Field = Int
+
+  fn value(self, _field: Int) -> Value { :int(@n) }
+}

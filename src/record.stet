@@ -52,6 +52,26 @@ inline fn first_unequal_text_word(a: [u8], b: [u8], start: Size) -> Size? {
   if a.size == b.size and pack(a, at) == pack(b, at) { none } else { number }
 }
 
+// A text of 8 to 32 bytes is covered by four loads that may overlap, so that its exact size causes
+// no branch.
+internal inline fn is_same_text(a: [u8], b: [u8]) -> Bool {
+  if a.size != b.size { return false }
+  if not (8 <= a.size <= 32) { return a == b }
+
+  last = a.size - 8
+  var difference: u64 = 0
+  for at in [0, min(8, last), min(16, last), last] {
+    difference |= a.load_le64(at) ^ b.load_le64(at)
+  }
+
+  difference == 0
+}
+
+// Starts to fetch a text that will soon be read.
+internal inline fn Value.prefetch(self) {
+  if self is :text(bytes) { bytes.prefetch(0) }
+}
+
 inline fn pack(bytes: [u8], start: Int) -> u64 {
   require 0 <= start <= bytes.size
 

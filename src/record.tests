@@ -62,3 +62,15 @@ test "the first unequal word is found wherever a text changes or ends" {
     }
   }
 }
+
+test "two texts are the same only if every byte is, at any length" {
+  for size in 0..40 {
+    whole = List.filled(size, u8(0))
+    expect is_same_text(whole, whole)
+    for at in 0..size {
+      var changed = copy whole
+      changed[at] = 1
+      expect not is_same_text(whole, changed) and not is_same_text(whole, whole[..at])
+    }
+  }
+}
