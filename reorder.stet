@@ -6,7 +6,6 @@ pub module
 import ./src/code
 import ./src/explanation as explanations
 import ./src/order as orders
-import ./src/permute { permute }
 import ./src/plan as plans
 import ./src/record
 import ./src/resort
@@ -63,14 +62,9 @@ pub fn Sorted.resort(edit self, take new_order: Order<R.Field>) -> Explanation<R
   // Asking for a prefix of the existing order moves nothing.
   tested claim if (old @order).keys.starts_with(@order.keys) { identical(@records, old @records) }
 
-  var found = @reordering(new_order)
-  if not found.explanation.plan.merge_keys().is_empty() {
-    permute(edit @records, edit found.positions)
-  }
-
-  @codes = take found.codes
+  explanation = resort.run_in_place(edit @records, edit @codes, Plan(@order, new_order))
   @order = new_order
-  found.explanation
+  explanation
 }
 
 pub fn Sorted.into_records(take self) -> List<R> { @records }

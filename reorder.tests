@@ -1,3 +1,4 @@
+import io
 import random
 import ./src/model { Row, numbers }
 
@@ -41,6 +42,22 @@ test "records may borrow their text" {
   file: Text = "aye\naye\nno"
   sorted = Sorted(file.lines().map(text => Line { text }), Order<Text>.by(["vote"]))
   expect sorted.codes.map(code => code.offset()) == [some(0), none, 0]
+}
+
+// An open file has to stay on its own thread.
+type Volume { number: Int, file: io.File? = none }
+
+Volume is Record {
+  Field = Int
+
+  fn value(self, _field: Int) -> Value { :int(@number) }
+}
+
+test "records may hold what cores can't share" {
+  var sorted = Sorted([2, 3, 1].map(number => Volume { number }), Order<Int>.by([]))
+  expect sorted.reordering(Order.by([0])).positions == [2, 0, 1]
+  _ = sorted.resort(Order.by([0]))
+  expect sorted.records.map(volume => volume.number) == [1, 2, 3]
 }
 
 // Sorts the rows by the old keys, re-sorts them by the new ones, and checks the rules in NOTES.md.

@@ -12,6 +12,7 @@ data Item { a: Int = 0, b: Int = 0, c: Int = 0, name: Text = "" }
 
 Item is Record {
   Field = Field
+  is_shareable = true
 
   fn value(self, field: Field) -> Value {
     match field {

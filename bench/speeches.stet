@@ -12,6 +12,7 @@ pub data Speech { session: Int, speaker: Text, date: Int, subject: Text, words: 
 
 pub Speech is Record {
   Field = Field
+  is_shareable = true
 
   fn value(self, field: Field) -> Value {
     match field {

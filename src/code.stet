@@ -7,6 +7,7 @@
 // If two records have the same base and different codes, then the one with the smaller code sorts
 // first, and the other's code is still right with that one as its base. Neither has to be read.
 
+import ./jobs { Cores }
 import ./order { Direction, SortKey, max_keys }
 import ./record { Record, Value, Word, first_unequal_word, is_same_text }
 
@@ -131,7 +132,7 @@ pub fn encode<R: Record>(records: [R], keys: [SortKey<R.Field>]) -> List<Code> f
   if records.is_empty() { return codes }
 
   codes[0] = leading_code(records[0], keys, 0)
-  codes[1..].parallel_chunks(codes_per_job, (job_start, edit chunk) => {
+  Cores<R>.in_chunks(edit codes[1..], codes_per_job, (job_start, edit chunk) => {
     for at in 0..chunk.size by codes_per_block {
       end = min(at + codes_per_block, chunk.size)
       if encode_block(records[job_start + at..], keys, edit chunk[at..end]) is some(pair) {

@@ -81,6 +81,7 @@ data Tick { n: Int }
 
 Tick is Record {
   Field = Int
+  is_shareable = true
 
   fn value(self, _field: Int) -> Value { :int(@n) }
 }

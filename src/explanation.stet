@@ -30,3 +30,13 @@ pub Work is Shown {
     "Found {found}. Codes settled {@settled_by_codes} of {merged}. Made {compared}."
   }
 }
+
+internal fn Work.plus(self, other: Work) -> Work {
+  Work {
+    groups: @groups + other.groups,
+    runs: @runs + other.runs,
+    merge_comparisons: @merge_comparisons + other.merge_comparisons,
+    settled_by_codes: @settled_by_codes + other.settled_by_codes,
+    field_comparisons: @field_comparisons + other.field_comparisons,
+  }
+}

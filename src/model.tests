@@ -11,6 +11,7 @@ pub data Row { cells: List<Cell> }
 
 pub Row is Record {
   Field = Int
+  is_shareable = true
 
   fn value(self, field: Int) -> Value {
     match @cells[field] {

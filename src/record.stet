@@ -8,6 +8,11 @@ pub type Value = absent | int(Int) | text([u8])
 // the codes.
 pub trait Record {
   type Field: Key + Copy + Owned + Shown
+
+  // Whether several cores may read and move these records. It's off unless a type asks for it,
+  // since a record that holds an open file or a connection wouldn't compile with it on.
+  const is_shareable: Bool = false
+
   value(self, field: Self.Field) -> Value uses nothing
 }
 

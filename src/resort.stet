@@ -1,16 +1,13 @@
-// Carries out a plan, one group at a time.
-//
-// The old codes cut a group into runs, which are merged. Of the records that tie on the merge keys,
-// only the first, their leader, comes out of the merge. The others are then placed after it in
-// their old order, which is what makes the sort stable.
+// Carries out a plan. The groups are shared among cores, and each is handled separately.
 
-import ./code { Code, compare, leading_code }
+import parallel
+import ./code { Code }
 import ./explanation { Explanation, Work }
-import ./merge { Entry, merge_runs }
-import ./order { SortKey }
+import ./group { Group }
+import ./jobs { Cores, Grain }
+import ./permute { permute }
 import ./plan { Plan }
 import ./record { Record }
-import ./trail { Trail }
 
 pub data Reordering<F: Key + Copy> {
   // The record that comes i-th in the new order was at positions[i] in the old one.
@@ -27,28 +24,44 @@ pub fn run<R: Record>(
   records: [R],
   codes: [Code],
   take plan: Plan<R.Field>,
+  grain: Grain = Grain {},
 ) -> Reordering<R.Field> {
   require codes.size == records.size
   tested claim result.positions.size == records.size and result.codes.size == records.size
   tested claim if (old plan).merge_keys().is_empty() { is_unmoved(result.positions) }
 
-  if plan.merge_keys().is_empty() { return shorten(codes, plan) }
+  var new_codes = List.filled(records.size, Code.duplicate())
+  if plan.merge_keys().is_empty() {
+    work = shorten(edit new_codes, plan.merge_start, grain, (start, edit chunk) => {
+      chunk.copy_from(codes[start..start + chunk.size])
+    })
+
+    unmoved = parallel.filled_by(codes.size, position => position)
+    return Reordering {
+      positions: unmoved,
+      codes: new_codes,
+      explanation: Explanation { plan, work },
+    }
+  }
 
   var positions = List.filled(records.size, 0)
-  var new_codes = List.filled(records.size, Code.duplicate())
-  var group = Group {}, work = Work {}, start = 0
-  while start < records.size {
-    end = start + group.find_runs(records[start..], codes[start..], plan, edit work)
-    group.merge(records[start..end], plan, edit work)
-    group.place(
-      codes[start..end],
-      plan,
-      start,
-      edit positions[start..end],
-      edit new_codes[start..end],
-    )
-    start = end
-  }
+  bounds = job_bounds(codes, plan.merge_start, grain)
+  work = Cores<R>.in_parts(
+    edit positions,
+    edit new_codes,
+    bounds,
+    (job, edit job_positions, edit job_codes) => {
+      (start, end) = (bounds[job], bounds[job + 1])
+      sort_groups(
+        records[start..end],
+        codes[start..end],
+        plan,
+        start,
+        edit job_positions,
+        edit job_codes,
+      )
+    },
+  )
 
   Reordering { positions, codes: new_codes, explanation: Explanation { plan, work } }
 }
@@ -57,136 +70,142 @@ pub spec fn is_unmoved(positions: [Int]) -> Bool {
   every at, position in positions { position == at }
 }
 
-// For a prefix of the old order, all that changes is that some records become duplicates.
-fn shorten<F: Key + Copy>(codes: [Code], take plan: Plan<F>) -> Reordering<F> {
-  key_count = plan.new_order.keys.size
-  new_codes = codes.map(code => if code.key() < key_count { code } else { Code.duplicate() })
-  groups = if codes.is_empty() { 0 } else { 1 + codes[1..].count(code => code.key() < key_count) }
-  Reordering {
-    positions: List.filled_by(codes.size, position => position),
-    codes: new_codes,
-    explanation: Explanation { plan, work: Work { groups, runs: groups } },
+// Like `run`, but moves the records and replaces their codes. It only needs room for the groups
+// that are being worked on.
+pub fn run_in_place<R: Record>(
+  edit records: [R],
+  edit codes: [Code],
+  take plan: Plan<R.Field>,
+  grain: Grain = Grain {},
+) -> Explanation<R.Field> {
+  require codes.size == records.size
+  tested claim is_permutation(records, old records)
+  tested claim if (old plan).merge_keys().is_empty() { identical(records, old records) }
+
+  work = if plan.merge_keys().is_empty() {
+    shorten(edit codes, plan.merge_start, grain, (_, edit _chunk) => {})
+  } else {
+    bounds = job_bounds(codes, plan.merge_start, grain)
+    Cores<R>.in_parts(edit records, edit codes, bounds, (_, edit job_records, edit job_codes) => {
+      move_groups(edit job_records, edit job_codes, plan, grain)
+    })
   }
+
+  Explanation { plan, work }
 }
 
-// The group that's being worked on. Positions in here count from its first record, and its lists
-// are reused for the next group.
-type Group {
-  entries: List<Entry> = [],
-  run_bounds: List<Int> = [],
-  spare: List<Entry> = [],
+// For a prefix of the old order, all that changes is that some records become duplicates. `load`
+// puts the old codes in a chunk, given where it starts.
+fn shorten(
+  edit codes: [Code],
+  key_count: Int,
+  grain: Grain,
+  load: pure fn(Int, edit [Code]),
+) -> Work {
+  var counts = List.filled(codes.size.ceil_div(grain.job), 0)
+  size = grain.job
+  parallel.each_index(counts.size, job => {
+    edit chunk = codes.chunk_up_to(job, size)
+    load(job * size, edit chunk)
+    var count = 0
+    for edit code in chunk {
+      if code.key() < key_count { count += 1 } else { code = Code.duplicate() }
+    }
 
-  // For each record, an earlier one that it ties with on the merge keys, or else itself.
-  leaders: List<Int> = [],
+    counts[job] = count
+  })
 
-  // For each leader, first how many records it leads, and then where the next of them goes.
-  slots: List<Int> = [],
-
-  trail: Trail = Trail.new(),
+  // In the empty order, even the first code is a duplicate.
+  groups = if key_count == 0 { min(codes.size, 1) } else { counts.sum() }
+  Work { groups, runs: groups }
 }
 
-// The keys that an entry's code is about.
-fn deciding_keys<F: Key + Copy>(plan: Plan<F>) -> [SortKey<F>] {
-  plan.new_order.keys[..plan.merge_end]
+// The first position from `start` on at which a group begins, or else the end.
+fn next_group(codes: [Code], start: Int, group_keys: Int) -> Int {
+  if group_keys == 0 { return codes.size }
+
+  for position in start..codes.size {
+    if codes[position].key() < group_keys { return position }
+  }
+
+  codes.size
 }
 
-// Reads the group that `records` start with, and returns its size.
-fn Group.find_runs<R: Record>(
-  edit self,
+// Cuts the records into jobs, each of which is some whole groups.
+fn job_bounds(codes: [Code], group_keys: Int, grain: Grain) -> List<Int> {
+  if codes.size <= grain.job { return [0, codes.size] }
+
+  cuts = parallel.filled_by(codes.size / grain.job, job => {
+    start = (job + 1) * grain.job
+    end = min(start + grain.job, codes.size)
+    cut = next_group(codes[..end], start, group_keys)
+    if cut < end { some(cut) } else { none }
+  })
+
+  [0].list() + cuts.filter_map(cut => cut) + [codes.size]
+}
+
+// Writes the new order of some whole groups, which begin at position `first`. `new_codes` have to
+// start as duplicates.
+fn sort_groups<R: Record>(
   records: [R],
   codes: [Code],
   plan: Plan<R.Field>,
-  edit work: Work,
-) -> Int {
-  keys = deciding_keys(plan)
-  @entries.clear()
-  @run_bounds.clear()
-  @leaders.clear()
-  @start_run(leading_code(records[0], keys, plan.merge_start))
-
-  for position in 1..codes.size {
-    match plan.step(codes[position]) {
-      :new_group => break
-      :tie => @follow_previous()
-      :in_order(key) => @extend_run(codes[position].with_key(key))
-      :unknown(key) => {
-        found = compare(records[position - 1], records[position], keys, key)
-        work.field_comparisons += found.fields_compared
-        if not found.is_in_order {
-          @start_run(leading_code(records[position], keys, plan.merge_start))
-        } else if found.code == Code.duplicate() {
-          @follow_previous()
-        } else {
-          @extend_run(found.code)
-        }
-      }
-    }
-  }
-
-  work.groups += 1
-  work.runs += @run_bounds.size
-  @run_bounds.push(@entries.size)
-  @leaders.size
-}
-
-inline fn Group.start_run(edit self, code: Code) {
-  @run_bounds.push(@entries.size)
-  @extend_run(code)
-}
-
-inline fn Group.extend_run(edit self, code: Code) {
-  position = @leaders.size
-  @entries.push(Entry { code, position })
-  @leaders.push(position)
-}
-
-inline fn Group.follow_previous(edit self) { @leaders.push(@leaders.size - 1) }
-
-fn Group.merge<R: Record>(edit self, records: [R], plan: Plan<R.Field>, edit work: Work) {
-  keys = deciding_keys(plan)
-  merge_runs(edit @entries, edit @spare, @run_bounds, records, keys, edit @leaders, edit work)
-}
-
-// Writes the group's part of the output, as a counting sort would. It's only given that part, so it
-// can't put a record outside its group.
-fn Group.place<F: Key + Copy>(
-  edit self,
-  codes: [Code],
-  plan: Plan<F>,
-  start: Int,
+  first: Int,
   edit positions: [Int],
   edit new_codes: [Code],
-) {
-  // A leader that lost its place to an earlier one passes its followers on.
-  @slots.clear()
-  @slots.grow_to(codes.size, 0)
-  for position in 0..codes.size {
-    leader = @leaders[@leaders[position]]
-    @leaders[position] = leader
-    @slots[leader] += 1
+) -> Work {
+  var group = Group.new(), work = Work {}, start = 0
+  while start < records.size {
+    end = next_group(codes, start + 1, plan.merge_start)
+    group.sort(
+      records[start..end],
+      codes[start..end],
+      plan,
+      first + start,
+      edit positions[start..end],
+      edit new_codes[start..end],
+      edit work,
+    )
+
+    // All of a group's records differ from the group before in the same way.
+    if plan.merge_start > 0 { new_codes[start] = codes[start] }
+    work.groups += 1
+    start = end
   }
 
-  var next_slot = 0
-  for entry in @entries {
-    new_codes[next_slot] = entry.code
-    next_slot += replace(edit @slots[entry.position], next_slot)
-  }
+  work
+}
 
-  // All of a group's records differ from the group before in the same way.
-  if plan.merge_start > 0 { new_codes[0] = codes[0] }
+fn move_groups<R: Record>(
+  edit records: [R],
+  edit codes: [Code],
+  plan: Plan<R.Field>,
+  grain: Grain,
+) -> Work {
+  var work = Work {}, start = 0, old_codes = List<Code>(), positions = List<Int>()
+  while start < records.size {
+    end = next_group(codes, start + grain.move, plan.merge_start)
+    old_codes.clear()
+    old_codes.extend(codes[start..end])
+    codes[start..end].fill(Code.duplicate())
+    positions.grow_to(end - start, 0)
 
-  // Followers were coded as duplicates from the start, which is right if no keys are kept.
-  has_kept_keys = plan.has_kept_keys()
-  @trail.clear()
-  for position, leader in @leaders {
-    slot = @slots[leader]
-    @slots[leader] = slot + 1
-    positions[slot] = start + position
-    if has_kept_keys {
-      @trail.push(codes[position], start + position)
-      if leader != position {
-        new_codes[slot] = plan.kept_code(@trail.code_since(positions[slot - 1]))
-      }
+    done = sort_groups(
+      records[start..end],
+      old_codes,
+      plan,
+      0,
+      edit positions[..end - start],
+      edit codes[start..end],
+    )
+    if done.runs > done.groups {
+      permute(edit records[start..end], edit positions[..end - start])
     }
+
+    work = work.plus(done)
+    start = end
   }
+
+  work
 }

@@ -1,0 +1,63 @@
+import random
+import ./code { encode }
+import ./model { Row }
+import ./order { Order, SortKey }
+
+fn small_grain(edit rng: random.Rng) -> Grain {
+  Grain { job: 1 + rng.below(60), move: 1 + rng.below(20) }
+}
+
+// Checks both kinds of re-sort against a plain stable sort, with their counts of groups and runs.
+fn check(unsorted: [Row], old_keys: [SortKey<Int>], new_keys: [SortKey<Int>], grain: Grain) {
+  var rows = copy unsorted
+  rows.sort_with((a, b) => model.sorts_before(a, b, old_keys))
+  plan = Plan(Order.of(old_keys), Order.of(new_keys))
+  var codes = encode(rows, plan.old_order.keys)
+
+  found = run(rows, codes, plan, grain)
+  expect found.positions == rows.sorted_indexes((a, b) => model.sorts_before(a, b, new_keys))
+  after = found.positions.map(position => rows[position])
+  expect found.codes == encode(after, plan.new_order.keys)
+
+  var groups = 0, runs = 0
+  for at, row in rows {
+    starts_group =
+      at == 0 or model.first_difference(rows[at - 1], row, plan.group_keys()) is not none
+    groups += Int(starts_group)
+    runs += Int(starts_group or model.sorts_before(row, rows[at - 1], new_keys))
+  }
+
+  expect found.explanation.work.groups == groups and found.explanation.work.runs == runs
+
+  explanation = run_in_place(edit rows, edit codes, plan, grain)
+  expect rows == after and codes == found.codes
+  expect explanation.work == found.explanation.work
+}
+
+test "however the work is divided, any two orders agree with the model" (seed: u32) {
+  var rng = random.new(seed)
+  for _ in 0..5 {
+    rows = model.random_rows(edit rng, rng.below(120), 4)
+    check(
+      rows,
+      model.random_keys(edit rng, 4),
+      model.random_keys(edit rng, 4),
+      small_grain(edit rng),
+    )
+  }
+}
+
+test "however the work is divided, related orders agree with the model" (seed: u32) {
+  var rng = random.new(seed)
+  for _ in 0..5 {
+    old_keys = List.filled_by(5, field => SortKey { ..model.random_key(edit rng, 5), field })
+    var new_keys = copy old_keys
+    for _ in 0..rng.below(3) {
+      field = new_keys.remove(rng.below(5)).field
+      new_keys.insert(rng.below(5), SortKey { ..model.random_key(edit rng, 5), field })
+    }
+
+    rows = model.random_rows(edit rng, rng.below(160), 5)
+    check(rows, old_keys[..3 + rng.below(3)], new_keys[..2 + rng.below(4)], small_grain(edit rng))
+  }
+}
