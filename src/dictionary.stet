@@ -1,0 +1,91 @@
+// Gives each distinct value of a field a number, in the order that they're first seen.
+
+import hint
+import ./record { Value, Word, is_same_text }
+
+// Most slots are kept empty, since a collision costs a mispredicted branch.
+const slots_per_value = 8
+
+// The hash isn't keyed, so values could be chosen to collide. A lookup gives up after this many.
+const max_probes = 32
+
+// A text of several words is filed under its hash, with a kind that no real word has.
+const hash_kind: u8 = 3
+
+const golden_ratio: u64 = 0x9e37_79b9_7f4a_7c15
+
+internal type Dictionary {
+  internal values: List<Value> = [],
+  words: List<Word> = [],
+
+  // Each is a value's number plus one, or 0 if it's empty. There are a power of two of them.
+  slots: List<u32> = List.filled(256, 0),
+}
+
+internal fn Dictionary.new() -> Dictionary { Dictionary {} }
+
+// Returns the value's number, adding it if it's new. It's none if too many values collide.
+internal inline fn Dictionary.number(edit self, take value: Value) -> Int? {
+  if value is :text(bytes) and bytes.size >= 8 {
+    hash = Word { kind: hash_kind, bits: text_hash(bytes) }
+    found = @find(hash, number => @values[number] is :text(known) and is_same_text(known, bytes))
+    return found else @add(hash, value)
+  }
+
+  word = value.word(0)
+  @find_word(word) else @add(word, value)
+}
+
+// The number of a known value that has only this one word.
+internal inline fn Dictionary.find_word(self, word: Word) -> Int? { @find(word, _ => true) }
+
+inline fn Dictionary.find(self, word: Word, is_match: fn(Int) -> Bool) -> Int? {
+  var slot = home_slot(word, @slots.size)
+  loop {
+    number = Int(@slots[slot]) - 1
+    if number < 0 { return none }
+    if @words[number] == word and is_match(number) { return number }
+    slot = (slot + 1) & (@slots.size - 1)
+  }
+}
+
+fn Dictionary.add(edit self, word: Word, take value: Value) -> Int? {
+  hint.no_inline()
+  number = @words.size
+  if number * slots_per_value >= @slots.size {
+    var slots = List.filled(4 * @slots.size, u32(0))
+    for earlier, known in @words { slots[try empty_slot(slots, known)] = u32(earlier + 1) }
+    @slots = slots
+  }
+
+  @slots[try empty_slot(@slots, word)] = try u32.of(number + 1)
+  @words.push(word)
+  @values.push(value)
+  number
+}
+
+fn empty_slot(slots: [u32], word: Word) -> Int? {
+  for probe in 0..max_probes {
+    slot = (home_slot(word, slots.size) + probe) & (slots.size - 1)
+    if slots[slot] == 0 { return slot }
+  }
+
+  none
+}
+
+inline fn home_slot(word: Word, slots: Size) -> Int {
+  Int((word.bits *% golden_ratio).mul_high(u64(slots)))
+}
+
+// Up to 32 bytes take four loads that may overlap, so that a name's exact size causes no branch.
+inline fn text_hash(bytes: [u8]) -> u64 {
+  require bytes.size >= 8
+
+  last = bytes.size - 8
+  var hash = u64(bytes.size)
+  for at in [0, min(8, last), min(16, last), last] { hash = mix(hash, bytes.load_le64(at)) }
+  for at in 24..last by 8 { hash = mix(hash, bytes.load_le64(at)) }
+  hash
+}
+
+inline fn mix(hash: u64, bits: u64) -> u64 { ((hash ^ bits) *% golden_ratio).rotate_left(29) }
