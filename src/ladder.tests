@@ -1,0 +1,22 @@
+import random
+import ./code { compare, encode }
+import ./model
+
+test "the ladder gives the code that comparing would, whatever is below the base" (seed: u32) {
+  var rng = random.new(seed), ladder = Ladder.new()
+  for _ in 0..2 {
+    keys = model.random_keys(edit rng, 3)
+    var rows = model.random_rows(edit rng, 25, 3)
+    rows.sort_with((a, b) => model.sorts_before(a, b, keys))
+    first = ladder.size()
+    for code in encode(rows, keys) { ladder.push(code) }
+
+    for at, row in rows {
+      for base in 0..at {
+        expect ladder.code_between(first + base, first + at) == compare(rows[base], row, keys).code
+      }
+    }
+  }
+
+  expect ladder.code_between(0, 0) == Code.duplicate()
+}
