@@ -68,17 +68,25 @@ internal fn Code.key(self) -> Int { max_keys - Int(@place >> 48) }
 // Whether this code's offset, counting words as well as keys, is smaller than the other's.
 internal fn Code.differs_sooner(self, other: Code) -> Bool { (@place >> 2) > (other.place >> 2) }
 
-// The same difference, for an order that has its key in another position.
-internal fn Code.with_key(self, key: Int) -> Code {
-  require 0 <= key < max_keys
+// The same difference, for an order that has its key in another position. max_keys gives a
+// duplicate.
+internal inline fn Code.with_key(self, key: Int) -> Code {
+  require 0 <= key <= max_keys
 
-  Code { place: (u64(max_keys - key) << 48) | (@place & ((1 << 48) - 1)), bits: @bits }
+  place = (u64(max_keys - key) << 48) | (@place & ((1 << 48) - 1))
+  Code { place, bits: @bits }.unless(key == max_keys)
+}
+
+// The record's value for this key, if the code holds all of it.
+internal inline fn Code.whole_value(self, key: Int, direction: Direction) -> Word? {
+  word = @word(direction)
+  if (@key() == key) & (@word_number() == 0) & word.is_last() { word } else { none }
 }
 
 fn Code.word_number(self) -> Int { max_word - Int((@place >> 2) & max_word) }
 
-inline fn Code.ends_field(self, direction: Direction) -> Bool {
-  directed(Word { kind: u8(@place & 3), bits: @bits }, direction).is_last()
+inline fn Code.word(self, direction: Direction) -> Word {
+  directed(Word { kind: u8(@place & 3), bits: @bits }, direction)
 }
 
 // The code of a record that starts a run. Its base is an imagined record that has the same values
@@ -206,7 +214,7 @@ internal inline fn compare_past<R: Record>(
   keys: [SortKey<R.Field>],
 ) -> Comparison {
   key = code.key()
-  if not code.ends_field(keys[key].direction) {
+  if not code.word(keys[key].direction).is_last() {
     return compare(a, b, keys, key, code.word_number() + 1)
   }
 

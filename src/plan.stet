@@ -5,7 +5,7 @@
 // which a stable merge gets right without looking.
 
 import ./code { Code }
-import ./order { Order, SortKey, describe }
+import ./order { Order, SortKey, describe, max_keys }
 
 // What the old order says about two neighbors, given the old key in which they first differ. The
 // numbers are positions in the new order.
@@ -26,8 +26,11 @@ pub type Plan<F: Key + Copy> {
   // There's a step for each old key, and a last one for neighbors that differ in none.
   internal steps: List<Step>,
 
-  // Where the new order has each old key's field.
-  new_positions: List<Int?>,
+  // Where the old order has each new key's field.
+  internal old_positions: List<Int?>,
+
+  // For each step, the kept key that has its old key's field, or else max_keys.
+  kept_positions: List<u16>,
 } where 0 <= merge_start <= merge_end <= new_order.keys.size
 
 pub fn Plan.new(take old_order: Order<F>, take new_order: Order<F>) -> Plan<F> {
@@ -66,8 +69,12 @@ pub fn Plan.new(take old_order: Order<F>, take new_order: Order<F>) -> Plan<F> {
     )
   }
 
-  new_positions = positions_in(new_keys, old_keys)
-  Plan { old_order, new_order, merge_start, merge_end, steps, new_positions }
+  var kept_positions = List.filled(steps.size, u16(max_keys))
+  for kept in merge_end..new_keys.size {
+    if old_positions[kept] is some(position) { kept_positions[position] = u16(kept) }
+  }
+
+  Plan { old_order, new_order, merge_start, merge_end, steps, old_positions, kept_positions }
 }
 
 // For each of `keys`, where `order` has the same field.
@@ -98,17 +105,16 @@ fn kept_start<F: Key + Copy>(
 // The step from a record's predecessor to the record, given its old code.
 internal fn Plan.step(self, code: Code) -> Step { @steps[min(code.key(), @steps.size - 1)] }
 
+// Neighbors tie on the merge keys if their code's key is this one or a later one.
+internal fn Plan.first_tie(self) -> Int { @steps.find(:tie) else (max_keys + 1) }
+
 internal fn Plan.has_kept_keys(self) -> Bool { @merge_end < @new_order.keys.size }
 
 // Turns an old code into a new one, for a record that ties with its base on the merge keys. The
 // kept keys are the first of the old keys that are left, so if the old code's key isn't one of
 // them, the two records tie on them all.
-internal fn Plan.kept_code(self, code: Code) -> Code {
-  if @new_positions.get(code.key()) is some(some(key)) {
-    code.with_key(key)
-  } else {
-    Code.duplicate()
-  }
+internal inline fn Plan.kept_code(self, code: Code) -> Code {
+  code.with_key(@kept_positions[min(code.key(), @kept_positions.size - 1)])
 }
 
 // The leading keys that both orders have. Records that agree on them are a group, and stay in it.

@@ -1,0 +1,144 @@
+// Finds the distinct values that a chunk of a group has for each merge key. The old codes give most
+// of them away, and a record is only read where they don't.
+//
+// A stretch is some neighbors that the old codes show to tie on the merge keys. It moves as one.
+
+import hint
+import ./code { Code }
+import ./dictionary { Dictionary }
+import ./plan { Plan }
+import ./record { Record, Value }
+
+// With fewer records than this for each distinct value, it's quicker to merge the records
+// themselves.
+const records_per_value = 4
+
+// How many reads ahead a text is fetched. Its record is fetched twice as early.
+const prefetch_distance = 24
+
+// In place of a value's number, for a stretch that has the same value as the one before it.
+internal const unchanged: u16 = 0xffff
+
+internal data Survey {
+  // Where each stretch starts in the chunk, and then where the last one ends.
+  bounds: List<u32>,
+
+  // For each merge key, the number of each stretch's value.
+  numbers: List<List<u16>> = [],
+
+  marks: List<Mark> = [],
+  longest_stretch: Int = 0,
+  field_comparisons: Int = 0,
+}
+
+// A stretch that first differs from the one before it in a kept key, and its new code.
+internal data Mark { stretch: Int, code: Code }
+
+// Also returns the values that the numbers stand for, or none if there are too many.
+internal fn survey<R: Record>(
+  records: [R],
+  codes: [Code],
+  plan: Plan<R.Field>,
+) -> (Survey, List<List<Value>>?) {
+  from records, plan
+
+  var found = Survey { bounds: stretch_bounds(codes, plan.first_tie()) }
+  var values = List<List<Value>>()
+  starts = found.bounds[..found.bounds.size - 1]
+  for key in plan.merge_start..plan.merge_end {
+    var numbers = List.filled(starts.size, unchanged)
+    distinct =
+      number_values(records, codes, starts, plan, key, edit numbers, edit found.field_comparisons)
+    values.push(distinct else return (found, none))
+    found.numbers.push(numbers)
+  }
+
+  if plan.has_kept_keys() { found.marks = find_marks(codes, starts, plan) }
+  found.longest_stretch = longest_gap(found.bounds)
+  (found, values)
+}
+
+fn stretch_bounds(codes: [Code], first_tie: Int) -> List<u32> {
+  hint.no_inline()
+  var bounds = List.filled(codes.size + 1, u32(0)), count = 1
+  for position in 1..codes.size {
+    bounds[count] = u32(position)
+    count += Int(codes[position].key() < first_tie)
+  }
+
+  bounds[count] = u32(codes.size)
+  bounds.truncate(count + 1)
+  bounds
+}
+
+fn longest_gap(bounds: [u32]) -> Int {
+  var longest: u32 = 0
+  for at in 1..bounds.size { longest = max(longest, bounds[at] - bounds[at - 1]) }
+  longest
+}
+
+fn find_marks<F: Key + Copy>(codes: [Code], starts: [u32], plan: Plan<F>) -> List<Mark> {
+  hint.no_inline()
+  var marks = List<Mark>()
+  for stretch, start in starts {
+    code = plan.kept_code(codes[start])
+    if code.offset() is not none { marks.push(Mark { stretch, code }) }
+  }
+
+  marks
+}
+
+// Looking up a value that was read from a record counts as one field comparison.
+fn number_values<R: Record>(
+  records: [R],
+  codes: [Code],
+  starts: [u32],
+  plan: Plan<R.Field>,
+  key: Int,
+  edit numbers: [u16],
+  edit field_comparisons: Int,
+) -> List<Value>? {
+  from records, plan
+  require numbers.size == starts.size
+
+  hint.no_inline()
+  field = plan.new_order.keys[key].field
+  limit = min(records.size.ceil_div(records_per_value), Int(unchanged))
+  var dictionary = Dictionary.new(), unread = List.filled(starts.size, u32(0)), unread_count = 1
+  if plan.old_positions[key] is some(old_key) {
+    direction = plan.old_order.keys[old_key].direction
+    for stretch in 1..starts.size {
+      code = codes[starts[stretch]]
+      if code.whole_value(old_key, direction) is some(word) {
+        number = dictionary.find_word(word)
+          else try dictionary.number(records[starts[stretch]].value(field))
+        if number >= limit { return none }
+        numbers[stretch] = u16(number)
+      } else {
+        unread[unread_count] = u32(stretch)
+        unread_count += Int(code.key() <= old_key)
+      }
+    }
+  } else {
+    for stretch in 0..starts.size { unread[stretch] = u32(stretch) }
+    unread_count = starts.size
+  }
+
+  for at, stretch in unread[..unread_count] {
+    if at + 2 * prefetch_distance < unread_count {
+      records.prefetch(starts[unread[at + 2 * prefetch_distance]])
+      records[starts[unread[at + prefetch_distance]]].value(field).prefetch()
+    }
+
+    number = dictionary.number(records[starts[stretch]].value(field)) else limit
+    if number >= limit {
+      field_comparisons += at + 1
+      return none
+    }
+
+    numbers[stretch] = u16(number)
+  }
+
+  field_comparisons += unread_count
+  take dictionary.values
+}
