@@ -13,10 +13,17 @@ pub data Grain {
 
   // Small groups are moved together, at least this many records at a time.
   move: Int where it > 0 = 1 << 10,
+
+  // A group that's smaller than this isn't worth ranking.
+  rank: Int = 1 << 10,
 }
 
 // The cores that may touch records of type R.
 internal type Cores<R: Record> {}
+
+internal inline fn Cores.filled_by<R: Record, T>(count: Size, f: pure fn(Int) -> T) -> List<T> {
+  if R.is_shareable { parallel.filled_by(count, f) } else { List.filled_by(count, f) }
+}
 
 // Calls `f` with each chunk's start, and the chunk. It fails with the first failure in order.
 internal inline fn Cores.in_chunks<R: Record, T, E>(

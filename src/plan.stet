@@ -110,6 +110,11 @@ internal fn Plan.first_tie(self) -> Int { @steps.find(:tie) else (max_keys + 1) 
 
 internal fn Plan.has_kept_keys(self) -> Bool { @merge_end < @new_order.keys.size }
 
+// Whether neighbors that the old order shows to tie on the merge keys can differ in a kept key.
+internal fn Plan.has_kept_keys_within_ties(self) -> Bool {
+  @kept_positions.find_last_where(key => key != max_keys) is some(last) and last >= @first_tie()
+}
+
 // Turns an old code into a new one, for a record that ties with its base on the merge keys. The
 // kept keys are the first of the old keys that are left, so if the old code's key isn't one of
 // them, the two records tie on them all.

@@ -7,6 +7,7 @@ import ./group { Group }
 import ./jobs { Cores, Grain }
 import ./permute { permute }
 import ./plan { Plan }
+import ./ranked { sort_by_ranks }
 import ./record { Record }
 
 pub data Reordering<F: Key + Copy> {
@@ -56,6 +57,7 @@ pub fn run<R: Record>(
         records[start..end],
         codes[start..end],
         plan,
+        grain,
         start,
         edit job_positions,
         edit job_codes,
@@ -151,6 +153,7 @@ fn sort_groups<R: Record>(
   records: [R],
   codes: [Code],
   plan: Plan<R.Field>,
+  grain: Grain,
   first: Int,
   edit positions: [Int],
   edit new_codes: [Code],
@@ -158,15 +161,30 @@ fn sort_groups<R: Record>(
   var group = Group.new(), work = Work {}, start = 0
   while start < records.size {
     end = next_group(codes, start + 1, plan.merge_start)
-    group.sort(
-      records[start..end],
-      codes[start..end],
+    (members, old_codes) = (records[start..end], codes[start..end])
+    edit group_positions = positions[start..end]
+    edit group_codes = new_codes[start..end]
+    is_ranked = sort_by_ranks(
+      members,
+      old_codes,
       plan,
+      grain,
       first + start,
-      edit positions[start..end],
-      edit new_codes[start..end],
+      edit group_positions,
+      edit group_codes,
       edit work,
     )
+    if not is_ranked {
+      group.sort(
+        members,
+        old_codes,
+        plan,
+        first + start,
+        edit group_positions,
+        edit group_codes,
+        edit work,
+      )
+    }
 
     // All of a group's records differ from the group before in the same way.
     if plan.merge_start > 0 { new_codes[start] = codes[start] }
@@ -195,6 +213,7 @@ fn move_groups<R: Record>(
       records[start..end],
       old_codes,
       plan,
+      grain,
       0,
       edit positions[..end - start],
       edit codes[start..end],

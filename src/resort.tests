@@ -4,7 +4,7 @@ import ./model { Row }
 import ./order { Order, SortKey }
 
 fn small_grain(edit rng: random.Rng) -> Grain {
-  Grain { job: 1 + rng.below(60), move: 1 + rng.below(20) }
+  Grain { job: 1 + rng.below(100), move: 1 + rng.below(20), rank: rng.below(12) }
 }
 
 // Checks both kinds of re-sort against a plain stable sort, with their counts of groups and runs.

@@ -88,7 +88,7 @@ fn find_marks<F: Key + Copy>(codes: [Code], starts: [u32], plan: Plan<F>) -> Lis
   marks
 }
 
-// Looking up a value that was read from a record counts as one field comparison.
+// Matching a value that was read from a record with a known one counts as a field comparison.
 fn number_values<R: Record>(
   records: [R],
   codes: [Code],
@@ -124,6 +124,7 @@ fn number_values<R: Record>(
     unread_count = starts.size
   }
 
+  from_codes = dictionary.values.size
   for at, stretch in unread[..unread_count] {
     if at + 2 * prefetch_distance < unread_count {
       records.prefetch(starts[unread[at + 2 * prefetch_distance]])
@@ -132,13 +133,13 @@ fn number_values<R: Record>(
 
     number = dictionary.number(records[starts[stretch]].value(field)) else limit
     if number >= limit {
-      field_comparisons += at + 1
+      field_comparisons += at + 1 - (dictionary.values.size - from_codes)
       return none
     }
 
     numbers[stretch] = u16(number)
   }
 
-  field_comparisons += unread_count
+  field_comparisons += unread_count - (dictionary.values.size - from_codes)
   take dictionary.values
 }

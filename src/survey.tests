@@ -4,7 +4,7 @@ import ./order { Order }
 
 // Each of three speakers speaks twice on day 7, and then once on day 9.
 fn speeches() -> List<Row> {
-  List.filled_by(9, n => numbers([n / 3, [7, 7, 9][n % 3], n]))
+  List.filled_by(9, n => numbers([n / 3, [7, 7, 9][n % 3], max(n, 2)]))
 }
 
 test "only the first date of each speaker's run is read" {
@@ -15,7 +15,7 @@ test "only the first date of each speaker's run is read" {
   expect values is some([[:int(9), :int(7)]])
   expect found.numbers == [[1, 0, 1, 0, 1, 0]]
   expect found.marks.map(mark => (mark.stretch, mark.code.key())) == [(0, 1), (2, 1), (4, 1)]
-  expect found.field_comparisons == 3
+  expect found.field_comparisons == 2
 }
 
 test "a speaker is only looked up where it changes" {
@@ -25,9 +25,9 @@ test "a speaker is only looked up where it changes" {
   expect found.numbers[1] == [2, unchanged, 0, unchanged, 1, unchanged]
 }
 
-test "it gives up on a field that seldom repeats, and counts what it read" {
+test "it gives up on a field that seldom repeats, and counts what it compared" {
   rows = speeches()
   plan = Plan(Order.by([0, 1]), Order.by([2]))
   (found, values) = survey(rows, encode(rows, plan.old_order.keys), plan)
-  expect values is none and found.field_comparisons == 4
+  expect values is none and found.field_comparisons == 2
 }
