@@ -9,7 +9,7 @@
 
 import ./jobs { Cores }
 import ./order { Direction, SortKey, max_keys }
-import ./record { Record, Value, Word, first_unequal_word, is_same_text }
+import ./record { Record, Value, Word, first_unequal_word, is_same_text, number_kind, text_kind }
 
 // Enough for any text that fits in memory.
 const max_word = (1 << 46) - 1
@@ -65,6 +65,11 @@ pub inline fn Code.is_before(self, other: Code) -> Bool {
 // A duplicate's is max_keys, which is past the end of every order.
 internal fn Code.key(self) -> Int { max_keys - Int(@place >> 48) }
 
+// The same as `@key() < key`, but quicker in a loop.
+internal inline fn Code.differs_before(self, key: Int) -> Bool {
+  Int(@place >> 48) > max_keys - key
+}
+
 // Whether this code's offset, counting words as well as keys, is smaller than the other's.
 internal fn Code.differs_sooner(self, other: Code) -> Bool { (@place >> 2) > (other.place >> 2) }
 
@@ -77,10 +82,24 @@ internal inline fn Code.with_key(self, key: Int) -> Code {
   Code { place, bits: @bits }.unless(key == max_keys)
 }
 
-// The record's value for this key, if the code holds all of it.
-internal inline fn Code.whole_value(self, key: Int, direction: Direction) -> Word? {
-  word = @word(direction)
-  if (@key() == key) & (@word_number() == 0) & word.is_last() { word } else { none }
+// Gets one key's values out of the codes that hold them whole.
+internal type Decoder { number_place: u64, text_place: u64, flipped_bits: u64 }
+
+internal fn Decoder.new(key: Int, direction: Direction) -> Decoder {
+  empty_text = Code.of(:text(""), direction, key, 0)
+  Decoder {
+    number_place: Code.of(:int(0), direction, key, 0).place,
+    text_place: empty_text.place,
+    flipped_bits: empty_text.bits,
+  }
+}
+
+internal inline fn Decoder.whole_value(self, code: Code) -> Word? {
+  bits = code.bits ^ @flipped_bits
+  if code.place == @number_place { return Word { kind: number_kind, bits } }
+
+  text = Word { kind: text_kind, bits }
+  if (code.place == @text_place) & text.is_last() { text } else { none }
 }
 
 fn Code.word_number(self) -> Int { max_word - Int((@place >> 2) & max_word) }

@@ -1,7 +1,7 @@
 // Gives each distinct value of a field a number, in the order that they're first seen.
 
 import hint
-import ./record { Value, Word, is_same_text }
+import ./record { Outline, Value, Word, max_outlined }
 
 // Most slots are kept empty, since a collision costs a mispredicted branch.
 const slots_per_value = 8
@@ -18,6 +18,9 @@ internal type Dictionary {
   internal values: List<Value> = [],
   words: List<Word> = [],
 
+  // These lie side by side, so they're much quicker to compare with than the texts themselves.
+  outlines: List<Outline> = [],
+
   // Each is a value's number plus one, or 0 if it's empty. There are a power of two of them.
   slots: List<u32> = List.filled(256, 0),
 }
@@ -27,9 +30,13 @@ internal fn Dictionary.new() -> Dictionary { Dictionary {} }
 // Returns the value's number, adding it if it's new. It's none if too many values collide.
 internal inline fn Dictionary.number(edit self, take value: Value) -> Int? {
   if value is :text(bytes) and bytes.size >= 8 {
-    hash = Word { kind: hash_kind, bits: text_hash(bytes) }
-    found = @find(hash, number => @values[number] is :text(known) and is_same_text(known, bytes))
-    return found else @add(hash, value)
+    outline = Outline.of(bytes)
+    hash = text_hash(outline, bytes)
+    found = @find(hash, number => {
+      @outlines[number] == outline and (bytes.size <= max_outlined or @has_text(number, bytes))
+    })
+
+    return found else @add(Word { kind: hash_kind, bits: hash }, value)
   }
 
   word = value.word(0)
@@ -37,16 +44,24 @@ internal inline fn Dictionary.number(edit self, take value: Value) -> Int? {
 }
 
 // The number of a known value that has only this one word.
-internal inline fn Dictionary.find_word(self, word: Word) -> Int? { @find(word, _ => true) }
+internal inline fn Dictionary.find_word(self, word: Word) -> Int? {
+  @find(word.bits, number => @words[number] == word)
+}
 
-inline fn Dictionary.find(self, word: Word, is_match: fn(Int) -> Bool) -> Int? {
-  var slot = home_slot(word, @slots.size)
+inline fn Dictionary.find(self, bits: u64, is_match: fn(Int) -> Bool) -> Int? {
+  var slot = home_slot(bits, @slots.size)
   loop {
     number = Int(@slots[slot]) - 1
     if number < 0 { return none }
-    if @words[number] == word and is_match(number) { return number }
+    if is_match(number) { return number }
+
+    hint.cold_path()
     slot = (slot + 1) & (@slots.size - 1)
   }
+}
+
+fn Dictionary.has_text(self, number: Int, bytes: [u8]) -> Bool {
+  @values[number] is :text(known) and known == bytes
 }
 
 fn Dictionary.add(edit self, word: Word, take value: Value) -> Int? {
@@ -60,32 +75,34 @@ fn Dictionary.add(edit self, word: Word, take value: Value) -> Int? {
 
   @slots[try empty_slot(@slots, word)] = try u32.of(number + 1)
   @words.push(word)
+  @outlines.push(
+    if value is :text(bytes) and bytes.size >= 8 { Outline.of(bytes) } else { Outline {} }
+  )
   @values.push(value)
   number
 }
 
 fn empty_slot(slots: [u32], word: Word) -> Int? {
   for probe in 0..max_probes {
-    slot = (home_slot(word, slots.size) + probe) & (slots.size - 1)
+    slot = (home_slot(word.bits, slots.size) + probe) & (slots.size - 1)
     if slots[slot] == 0 { return slot }
   }
 
   none
 }
 
-inline fn home_slot(word: Word, slots: Size) -> Int {
-  Int((word.bits *% golden_ratio).mul_high(u64(slots)))
+inline fn home_slot(bits: u64, slots: Size) -> Int {
+  Int((bits *% golden_ratio).mul_high(u64(slots)))
 }
 
-// Up to 32 bytes take four loads that may overlap, so that a name's exact size causes no branch.
-inline fn text_hash(bytes: [u8]) -> u64 {
-  require bytes.size >= 8
-
-  last = bytes.size - 8
+inline fn text_hash(outline: Outline, bytes: [u8]) -> u64 {
   var hash = u64(bytes.size)
-  for at in [0, min(8, last), min(16, last), last] { hash = mix(hash, bytes.load_le64(at)) }
-  for at in 24..last by 8 { hash = mix(hash, bytes.load_le64(at)) }
+  for piece in [outline.first, outline.second, outline.third, outline.last] {
+    hash = mix(hash, piece)
+  }
+
+  for at in 24..bytes.size - 8 by 8 { hash = mix(hash, bytes.load_le64(at)) }
   hash
 }
 
-inline fn mix(hash: u64, bits: u64) -> u64 { ((hash ^ bits) *% golden_ratio).rotate_left(29) }
+inline fn mix(hash: u64, bits: u64) -> u64 { (hash ^ (bits *% golden_ratio)).rotate_left(29) }

@@ -115,6 +115,10 @@ internal fn Plan.has_kept_keys_within_ties(self) -> Bool {
   @kept_positions.find_last_where(key => key != max_keys) is some(last) and last >= @first_tie()
 }
 
+internal inline fn Plan.is_kept(self, old_key: Int) -> Bool {
+  @kept_positions.get(old_key) is some(key) and key != max_keys
+}
+
 // Turns an old code into a new one, for a record that ties with its base on the merge keys. The
 // kept keys are the first of the old keys that are left, so if the old code's key isn't one of
 // them, the two records tie on them all.

@@ -24,13 +24,14 @@ const more_follows: u64 = 8
 // A piece of a value. Two values sort as their first unequal words do, by kind and then by bits.
 internal data Word { kind: u8, bits: u64 }
 
-const text_kind: u8 = 2
+internal const number_kind: u8 = 1
+internal const text_kind: u8 = 2
 
 // Every value has a word 0, and only text can have more.
 internal inline fn Value.word(self, number: Size) -> Word {
   match self {
     :absent => Word { kind: 0, bits: 0 }
-    :int(n) => Word { kind: 1, bits: u64.wrap(n) ^ (1 << 63) }
+    :int(n) => Word { kind: number_kind, bits: u64.wrap(n) ^ (1 << 63) }
     :text(bytes) => Word { kind: text_kind, bits: pack(bytes, number * text_bytes_per_word) }
   }
 }
@@ -57,19 +58,36 @@ inline fn first_unequal_text_word(a: [u8], b: [u8], start: Size) -> Size? {
   if a.size == b.size and pack(a, at) == pack(b, at) { none } else { number }
 }
 
-// A text of 8 to 32 bytes is covered by four loads that may overlap, so that its exact size causes
-// no branch.
+// A text's size, its first 24 bytes and its last 8. That's all of a text of up to `max_outlined`
+// bytes.
+// The pieces aren't an array, which would be compared as a vector, and more slowly.
+internal data Outline {
+  size: Int = 0,
+  first: u64 = 0,
+  second: u64 = 0,
+  third: u64 = 0,
+  last: u64 = 0,
+}
+
+internal const max_outlined = 32
+
+// The four loads may overlap, so that a name's exact size causes no branch.
+internal inline fn Outline.of(bytes: [u8]) -> Outline {
+  require bytes.size >= 8
+
+  last = bytes.size - 8
+  Outline {
+    size: bytes.size,
+    first: bytes.load_le64(0),
+    second: bytes.load_le64(min(8, last)),
+    third: bytes.load_le64(min(16, last)),
+    last: bytes.load_le64(last),
+  }
+}
+
 internal inline fn is_same_text(a: [u8], b: [u8]) -> Bool {
   if a.size != b.size { return false }
-  if not (8 <= a.size <= 32) { return a == b }
-
-  last = a.size - 8
-  var difference: u64 = 0
-  for at in [0, min(8, last), min(16, last), last] {
-    difference |= a.load_le64(at) ^ b.load_le64(at)
-  }
-
-  difference == 0
+  if 8 <= a.size <= max_outlined { Outline.of(a) == Outline.of(b) } else { a == b }
 }
 
 // Starts to fetch a text that will soon be read.

@@ -127,7 +127,7 @@ fn next_group(codes: [Code], start: Int, group_keys: Int) -> Int {
   if group_keys == 0 { return codes.size }
 
   for position in start..codes.size {
-    if codes[position].key() < group_keys { return position }
+    if codes[position].differs_before(group_keys) { return position }
   }
 
   codes.size

@@ -4,7 +4,7 @@
 // A stretch is some neighbors that the old codes show to tie on the merge keys. It moves as one.
 
 import hint
-import ./code { Code }
+import ./code { Code, Decoder }
 import ./dictionary { Dictionary }
 import ./plan { Plan }
 import ./record { Record, Value }
@@ -63,7 +63,7 @@ fn stretch_bounds(codes: [Code], first_tie: Int) -> List<u32> {
   var bounds = List.filled(codes.size + 1, u32(0)), count = 1
   for position in 1..codes.size {
     bounds[count] = u32(position)
-    count += Int(codes[position].key() < first_tie)
+    count += Int(codes[position].differs_before(first_tie))
   }
 
   bounds[count] = u32(codes.size)
@@ -81,8 +81,8 @@ fn find_marks<F: Key + Copy>(codes: [Code], starts: [u32], plan: Plan<F>) -> Lis
   hint.no_inline()
   var marks = List<Mark>()
   for stretch, start in starts {
-    code = plan.kept_code(codes[start])
-    if code.offset() is not none { marks.push(Mark { stretch, code }) }
+    code = codes[start]
+    if plan.is_kept(code.key()) { marks.push(Mark { stretch, code: plan.kept_code(code) }) }
   }
 
   marks
@@ -106,17 +106,17 @@ fn number_values<R: Record>(
   limit = min(records.size.ceil_div(records_per_value), Int(unchanged))
   var dictionary = Dictionary.new(), unread = List.filled(starts.size, u32(0)), unread_count = 1
   if plan.old_positions[key] is some(old_key) {
-    direction = plan.old_order.keys[old_key].direction
+    decoder = Decoder(old_key, plan.old_order.keys[old_key].direction)
     for stretch in 1..starts.size {
       code = codes[starts[stretch]]
-      if code.whole_value(old_key, direction) is some(word) {
+      if decoder.whole_value(code) is some(word) {
         number = dictionary.find_word(word)
           else try dictionary.number(records[starts[stretch]].value(field))
         if number >= limit { return none }
         numbers[stretch] = u16(number)
       } else {
         unread[unread_count] = u32(stretch)
-        unread_count += Int(code.key() <= old_key)
+        unread_count += Int(code.differs_before(old_key + 1))
       }
     }
   } else {
