@@ -31,3 +31,20 @@ internal inline fn Ladder.code_between(self, base: Int, rung: Int) -> Code {
   while @rungs[at].parent > base { at = @rungs[at].parent }
   @rungs[at].code
 }
+
+// Rung 0, and then the top rung, its parent and so on.
+internal type Top { rungs: [Int; 5] }
+
+internal inline fn Ladder.top(self) -> Top {
+  var rungs = [0, @rungs.size - 1, 0, 0, 0]
+  for at in 2..5 { rungs[at] = @rungs[rungs[at - 1]].parent }
+  Top { rungs }
+}
+
+// The top rung's code, or a duplicate if it's the base. How far down to go is hard to predict, so
+// the first few steps are counted without a branch.
+internal inline fn Ladder.code_of_top(self, top: Top, base: Int) -> Code {
+  rungs = top.rungs
+  if rungs[4] > base { return @code_between(base, rungs[4]) }
+  @rungs[rungs[Int(rungs[1] > base) + Int(rungs[2] > base) + Int(rungs[3] > base)]].code
+}

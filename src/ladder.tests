@@ -1,6 +1,7 @@
 import random
 import ./code { compare, encode }
 import ./model
+import ./order
 
 test "the ladder gives the code that comparing would, whatever is below the base" (seed: u32) {
   var rng = random.new(seed), ladder = Ladder.new()
@@ -19,4 +20,16 @@ test "the ladder gives the code that comparing would, whatever is below the base
   }
 
   expect ladder.code_between(0, 0) == Code.duplicate()
+}
+
+test "the top's code is found however many steps down it is" {
+  keys = order.Order.by(List.filled_by(8, field => field)).keys
+  rows = List.filled_by(9, n => model.numbers(List.filled_by(8, field => Int(field < n))))
+  var ladder = Ladder.new()
+  for at, code in encode(rows, keys) {
+    ladder.push(code)
+    for base in 0..=at {
+      expect ladder.code_of_top(ladder.top(), 1 + base) == compare(rows[base], rows[at], keys).code
+    }
+  }
 }

@@ -132,20 +132,22 @@ internal fn Packing.unpack<F: Key + Copy>(
       @ladder.code_between(first_rung + bits.of(previous), first_rung + bits.of(stretch))
     previous = stretch
 
-    // A short stretch's size is hard to predict, so it writes too many positions, and the next
-    // stretch writes over the extra ones.
-    start = first + @start.of(stretch)
     size = @followers.of(stretch) + 1
-    if size <= 4 and slot + 4 <= positions.size {
-      for at in 0..4 { positions[slot + at] = start + at }
-    } else {
-      for at in 0..size { positions[slot + at] = start + at }
-    }
-
+    write_positions(edit positions[slot..], first + @start.of(stretch), size)
     slot += size
   }
 
   if plan.has_kept_keys_within_ties() { @code_followers(stretches, codes, plan, edit new_codes) }
+}
+
+// A short stretch's size is hard to predict, so this may write too many positions. The next stretch
+// has to write over the extra ones.
+internal inline fn write_positions(edit room: [Int], start: Size, size: Int) {
+  if size <= 4 and room.size >= 4 {
+    for at in 0..4 { room[at] = start + at }
+  } else {
+    for at in 0..size { room[at] = start + at }
+  }
 }
 
 // Within a stretch, each record has the same base as it had in the old order.

@@ -6,6 +6,7 @@
 
 import parallel
 import ./code { Code, compare, leading_code }
+import ./deal { deal }
 import ./dictionary { Dictionary }
 import ./explanation { Work }
 import ./group { Group }
@@ -56,6 +57,11 @@ internal fn sort_by_ranks<R: Record>(
     ranking =
       rank(values.map(chunk => chunk[at][..]), plan.merge_start + at, key.direction, edit work)
     rankings.push(ranking else return false)
+  }
+
+  if surveys is [only] and rankings is [ranking] and not plan.has_kept_keys_within_ties() {
+    work.runs += deal(only, ranking, first, edit positions, edit new_codes)
+    return true
   }
 
   packing = Packing.new(records.size, surveys, rankings) else return false
