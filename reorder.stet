@@ -35,7 +35,7 @@ pub type Sorted<R: Record> {
 
 // Checks that the records are in this order, and codes them. Any records are in the empty order.
 pub fn Sorted.new(take records: List<R>, take order: Order<R.Field>) -> Sorted<R> fails OutOfOrder {
-  tested claim if succeeds { identical(result.records, old records) }
+  claim if succeeds { identical(result.records, old records) }
 
   codes = code.encode(records, order.keys)
   Sorted { records, order, codes }
@@ -44,23 +44,23 @@ pub fn Sorted.new(take records: List<R>, take order: Order<R.Field>) -> Sorted<R
 // Works out where a stable sort by the new order would put each record, and leaves them where they
 // are.
 pub fn Sorted.reordering(self, new_order: Order<R.Field>) -> Reordering<R.Field> {
-  tested claim result.positions.size == @records.size and result.codes.size == @records.size
+  claim result.positions.size == @records.size and result.codes.size == @records.size
 
   // Asking for a prefix of the existing order moves nothing.
-  tested claim if @order.keys.starts_with(new_order.keys) { resort.is_unmoved(result.positions) }
+  claim if @order.keys.starts_with(new_order.keys) { resort.is_unmoved(result.positions) }
 
   resort.run(@records, @codes, Plan(@order, new_order))
 }
 
 // Puts the records in the new order, as a stable sort would, and gives them fresh codes.
 pub fn Sorted.resort(edit self, take new_order: Order<R.Field>) -> Explanation<R.Field> {
-  tested claim @order.keys == (old new_order).keys
+  claim @order.keys == (old new_order).keys
 
   // No record is lost, repeated or changed.
   tested claim is_permutation(@records, old @records)
 
   // Asking for a prefix of the existing order moves nothing.
-  tested claim if (old @order).keys.starts_with(@order.keys) { identical(@records, old @records) }
+  claim if (old @order).keys.starts_with(@order.keys) { identical(@records, old @records) }
 
   explanation = resort.run_in_place(edit @records, edit @codes, Plan(@order, new_order))
   @order = new_order

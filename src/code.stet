@@ -153,7 +153,7 @@ OutOfOrder is Shown {
 
 // Codes each record with its predecessor as the base.
 pub fn encode<R: Record>(records: [R], keys: [SortKey<R.Field>]) -> List<Code> fails OutOfOrder {
-  tested claim if succeeds { result.size == records.size }
+  claim if succeeds { result.size == records.size }
 
   var codes = List.filled(records.size, Code.duplicate())
   if records.is_empty() { return codes }

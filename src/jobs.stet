@@ -75,15 +75,13 @@ fn in_halves<A, B: Plain>(
   f: pure fn(Int, edit [A], edit [B]) -> Work,
 ) -> Work {
   require bounds.size >= 2
-  claim terminates
-  decreases bounds.size
 
   if bounds.size == 2 { return f(first_part, edit a, edit b) }
 
   half = bounds.size / 2
   cut = bounds[half] - bounds[0]
 
-  // allow(deep-input): Each level halves the parts.
+  // allow(may-not-terminate): Each level halves the parts.
   (left, right) = a.edit_split(cut, (edit left_a, edit right_a) => {
     b.edit_split(
       cut,

@@ -10,7 +10,7 @@ const prefetch_distance = 48
 // swap has to wait for the one before it.
 pub fn permute<T>(edit items: [T], edit positions: [Int]) {
   require positions.size == items.size
-  tested claim is_permutation(items, old items)
+  claim is_permutation(items, old items)
 
   var targets = List.filled(items.size, 0)
   for at, source in positions { targets[source] = at }

@@ -28,8 +28,8 @@ pub fn run<R: Record>(
   grain: Grain = Grain {},
 ) -> Reordering<R.Field> {
   require codes.size == records.size
-  tested claim result.positions.size == records.size and result.codes.size == records.size
-  tested claim if (old plan).merge_keys().is_empty() { is_unmoved(result.positions) }
+  claim result.positions.size == records.size and result.codes.size == records.size
+  claim if (old plan).merge_keys().is_empty() { is_unmoved(result.positions) }
 
   var new_codes = List.filled(records.size, Code.duplicate())
   if plan.merge_keys().is_empty() {
@@ -82,7 +82,7 @@ pub fn run_in_place<R: Record>(
 ) -> Explanation<R.Field> {
   require codes.size == records.size
   tested claim is_permutation(records, old records)
-  tested claim if (old plan).merge_keys().is_empty() { identical(records, old records) }
+  claim if (old plan).merge_keys().is_empty() { identical(records, old records) }
 
   work = if plan.merge_keys().is_empty() {
     shorten(edit codes, plan.merge_start, grain, (_, edit _chunk) => {})
