@@ -1,7 +1,6 @@
 // Deals a group's stretches out to one pile for each value. This is the short way for a group that
 // has one merge key and fits in one chunk, where there's no need to pack and unpack them.
 
-import hint
 import ./code { Code }
 import ./ladder { Ladder }
 import ./packing { Ranking, write_positions }
@@ -63,7 +62,6 @@ fn deal_between_marks(
 ) {
   require bounds.size == numbers.size + 1, positions.size == new_codes.size
 
-  hint.no_inline()
   top = ladder.top()
   for stretch, number in numbers {
     edit pile = piles[number]

@@ -1,6 +1,5 @@
 // Gives each distinct value of a field a number, in the order that they're first seen.
 
-import hint
 import ./record { Outline, Value, Word, max_outlined }
 
 // Most slots are kept empty, since a collision costs a mispredicted branch.
@@ -55,7 +54,6 @@ inline fn Dictionary.find(self, bits: u64, is_match: fn(Int) -> Bool) -> Int? {
     if number < 0 { return none }
     if is_match(number) { return number }
 
-    hint.cold_path()
     slot = (slot + 1) & (@slots.size - 1)
   }
 }
@@ -65,7 +63,6 @@ fn Dictionary.has_text(self, number: Int, bytes: [u8]) -> Bool {
 }
 
 fn Dictionary.add(edit self, word: Word, take value: Value) -> Int? {
-  hint.no_inline()
   number = @words.size
   if number * slots_per_value >= @slots.size {
     var slots = List.filled(4 * @slots.size, u32(0))

@@ -4,7 +4,6 @@
 // From the top, a number has the rank of the stretch's value for each merge key, how many marks the
 // group has up to the stretch, where the stretch starts, and how many records follow its first.
 
-import hint
 import ./code { Code }
 import ./ladder { Ladder }
 import ./plan { Plan }
@@ -86,7 +85,6 @@ internal fn Packing.pack(
   records_before: Int,
   marks_before: Int,
 ) -> List<u64> {
-  hint.no_inline()
   bounds = survey.bounds
   var stretches = List.filled(bounds.size - 1, u64(0)), done = 0
   for marks in 0..=survey.marks.size {
@@ -124,7 +122,6 @@ internal fn Packing.unpack<F: Key + Copy>(
 ) {
   require positions.size == new_codes.size
 
-  hint.no_inline()
   var slot = 0, previous = stretches[0]
   for stretch in stretches {
     Column { bits, first_rung } = @columns[(stretch ^ previous).bit_width()]
@@ -158,7 +155,6 @@ fn Packing.code_followers<F: Key + Copy>(
   plan: Plan<F>,
   edit new_codes: [Code],
 ) {
-  hint.no_inline()
   var slot = 0
   for stretch in stretches {
     start = @start.of(stretch)

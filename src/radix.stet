@@ -1,7 +1,5 @@
 // Stable sorting of numbers by some of their bits.
 
-import hint
-
 // The counts of a digit this wide still fit in the nearest cache.
 const max_digit_bits = 11
 
@@ -41,7 +39,6 @@ internal fn sort_by_bits(edit numbers: List<u64>, bits: Bits) {
 internal type Buckets { numbers: List<u64>, ends: List<Int> }
 
 internal fn Buckets.new(unsorted: [u64], digit: Bits) -> Buckets {
-  hint.no_inline()
   var ends = List.filled(Int(digit.mask) + 1, 0), total = 0
   for number in unsorted { ends[digit.of(number)] += 1 }
   for edit end in ends { total += replace(edit end, total) }

@@ -3,7 +3,6 @@
 //
 // A stretch is some neighbors that the old codes show to tie on the merge keys. It moves as one.
 
-import hint
 import ./code { Code, Decoder }
 import ./dictionary { Dictionary }
 import ./plan { Plan }
@@ -59,7 +58,6 @@ internal fn survey<R: Record>(
 }
 
 fn stretch_bounds(codes: [Code], first_tie: Int) -> List<u32> {
-  hint.no_inline()
   var bounds = List.filled(codes.size + 1, u32(0)), count = 1
   for position in 1..codes.size {
     bounds[count] = u32(position)
@@ -78,7 +76,6 @@ fn longest_gap(bounds: [u32]) -> Int {
 }
 
 fn find_marks<F: Key + Copy>(codes: [Code], starts: [u32], plan: Plan<F>) -> List<Mark> {
-  hint.no_inline()
   var marks = List<Mark>()
   for stretch, start in starts {
     code = codes[start]
@@ -101,7 +98,6 @@ fn number_values<R: Record>(
   from records, plan
   require numbers.size == starts.size
 
-  hint.no_inline()
   field = plan.new_order.keys[key].field
   limit = min(records.size.ceil_div(records_per_value), Int(unchanged))
   var dictionary = Dictionary.new(), unread = List.filled(starts.size, u32(0)), unread_count = 1
