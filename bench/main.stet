@@ -1,37 +1,47 @@
 // Times re-sorts of a made-up archive of speeches beside a plain stable sort, and fails if the two
 // ever disagree. Its one argument is the number of speeches.
-import reorder { Order, Sorted }
-import ./speeches { Field, Speech, made_up_archive, requested_count }
+import reorder { Order, SortKey, Sorted }
+import ./speeches { Field, Speech, down, made_up_archive, requested_count, up }
 
 data Disagreement { title: Text }
 
-// `key` is the same order as `fields`, for the plain sort.
-fn race<K: Ordered>(archive: Sorted<Speech>, fields: [Field], key: fn(Speech) -> K) {
-  title = fields.map(field => field.name).join(", ")
+// `key` is the same order as `keys`, for the plain sort.
+fn race<K: Ordered>(archive: Sorted<Speech>, keys: [SortKey<Field>], key: fn(Speech) -> K) {
+  order = Order.of(keys)
+  title = keys.map(key_name).join(", ")
   start = Clock.monotonic()
-  found = archive.reordering(Order.by(fields))
+  found = archive.reordering(order)
   middle = Clock.monotonic()
   var expected = List.filled_by(archive.records.size, position => position)
   expected.sort_by(position => key(archive.records[position]))
   end = Clock.monotonic()
   if found.positions != expected { fail Disagreement { title } }
 
+  afresh = Sorted(expected.map(position => archive.records[position]), order)
+  if found.codes != afresh.codes { fail Disagreement { title } }
+
   times = "{milliseconds(middle - start)} against {milliseconds(end - middle)}"
-  Console.print(
-    "{title.pad_end(26)}{times}, {found.explanation.work.field_comparisons} field comparisons"
-  )
+  print_row(title, "{times}, {found.explanation.work.field_comparisons} field comparisons")
+}
+
+fn key_name(key: SortKey<Field>) -> Text {
+  if key.direction is :descending { "{key.field} descending" } else { "{key.field}" }
 }
 
 fn milliseconds(time: Duration) -> Text { "{time.ms()} ms".pad_start(9) }
 
+fn print_row(title: Str, figures: Str) { Console.print("{title.pad_end(34)}{figures}") }
+
 fn race_all(archive: Sorted<Speech>) {
-  race(archive, [:session, :date, :speaker], s => (s.session, s.date, s.speaker[..]))
-  race(archive, [:session, :date], s => (s.session, s.date))
-  race(archive, [:session, :speaker], s => (s.session, s.speaker[..]))
-  race(archive, [:speaker, :session, :date], s => (s.speaker[..], s.session, s.date))
-  race(archive, [:date, :speaker], s => (s.date, s.speaker[..]))
-  race(archive, [:session, :speaker, :words], s => (s.session, s.speaker[..], s.words))
-  race(archive, [:words, :speaker], s => (s.words, s.speaker[..]))
+  race(archive, [up(:session), up(:date), up(:speaker)], s => (s.session, s.date, s.speaker[..]))
+  race(archive, [up(:session), down(:date), up(:speaker)], s => (s.session, -s.date, s.speaker[..]))
+  race(archive, [up(:session), up(:date)], s => (s.session, s.date))
+  race(archive, [up(:session), up(:speaker)], s => (s.session, s.speaker[..]))
+  race(archive, [up(:speaker), up(:session), up(:date)], s => (s.speaker[..], s.session, s.date))
+  race(archive, [up(:date), up(:speaker)], s => (s.date, s.speaker[..]))
+  race(archive, [up(:session), up(:speaker), up(:words)], s => (s.session, s.speaker[..], s.words))
+  race(archive, [up(:words), up(:speaker)], s => (s.words, s.speaker[..]))
+  race(archive, [down(:words), up(:speaker)], s => (-s.words, s.speaker[..]))
 }
 
 fn move_there_and_back(archive: Sorted<Speech>) {
@@ -39,7 +49,7 @@ fn move_there_and_back(archive: Sorted<Speech>) {
   start = Clock.monotonic()
   _ = moved.resort(Order.by([:session, :date, :speaker]))
   _ = moved.resort(archive.order)
-  Console.print("{"moving there and back".pad_end(26)}{milliseconds(Clock.monotonic() - start)}")
+  print_row("moving there and back", milliseconds(Clock.monotonic() - start))
   if moved.records != archive.records or moved.codes != archive.codes {
     fail Disagreement { title: "there and back" }
   }
@@ -54,7 +64,7 @@ fn main() -> u8 {
   records = made_up_archive(count)
   start = Clock.monotonic()
   archive = Sorted(records, Order<Field>.by([:session, :speaker, :date]))
-  Console.print("{"checking and coding".pad_end(26)}{milliseconds(Clock.monotonic() - start)}")
+  print_row("checking and coding", milliseconds(Clock.monotonic() - start))
   race_all(archive)
   move_there_and_back(archive)
   0

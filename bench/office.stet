@@ -2,7 +2,7 @@
 // five other orders. Its one argument is the number of speeches.
 import reorder { Order, SortKey, Sorted }
 import ./report { codes_digest, log_time, mix, print_answer }
-import ./speeches { Field, Speech, made_up_archive, requested_count }
+import ./speeches { Field, Speech, down, made_up_archive, requested_count, up }
 
 fn move_to(edit archive: Sorted<Speech>, fields: [Field]) -> Duration {
   start = Clock.monotonic()
@@ -23,10 +23,6 @@ fn ask(archive: Sorted<Speech>, title: Str, keys: [SortKey<Field>]) -> Duration 
   print_answer(title, found)
   time
 }
-
-fn up(field: Field) -> SortKey<Field> { SortKey.ascending(field) }
-
-fn down(field: Field) -> SortKey<Field> { SortKey.descending(field) }
 
 fn main() -> u8 {
   count = requested_count(5_000_000) else {

@@ -1,6 +1,6 @@
 // A made-up archive of speeches, for the benchmarks.
 import random
-import reorder { Record, Value }
+import reorder { Record, SortKey, Value }
 
 const speeches_per_session = 50_000
 const members = 650
@@ -23,6 +23,10 @@ pub Speech is Record {
     }
   }
 }
+
+pub fn up(field: Field) -> SortKey<Field> { SortKey.ascending(field) }
+
+pub fn down(field: Field) -> SortKey<Field> { SortKey.descending(field) }
 
 // Each is 10 to 30 bytes, and many start alike.
 fn member_names() -> List<Text> {

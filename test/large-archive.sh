@@ -2,4 +2,5 @@
 # Builds the benchmark, which fails if any of its re-sorts differs from a plain stable sort.
 set -e
 stet build bench/main.stet -o tmp/large-archive
-tmp/large-archive 1000000
+STET_CORES=1 tmp/large-archive 1000000
+STET_CORES=4 tmp/large-archive 1000000
