@@ -27,3 +27,7 @@
   tie.
 - Codes can't be supplied from outside. Checking them would cost as much as making them.
 - Two runs that happen to be in order are counted and merged as one.
+- The counts of comparisons are of the work that was done, so they depend on whether a group was
+  ranked. If it was, merge comparisons are between its distinct values, and matching a value that was
+  read from a record with a known one is a field comparison. No count depends on the number of cores.
+- Work that touches no record may use several cores, even without `is_shareable`.

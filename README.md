@@ -14,6 +14,7 @@ data Speech { session: Int, speaker: Text, date: Int }
 
 Speech is Record {
   Field = Field
+  is_shareable = true
 
   fn value(self, field: Field) -> Value {
     match field {
@@ -66,33 +67,51 @@ demo/main.stet goes on to use the fresh codes for headings. Build it with
 A field's value is `:absent`, `:int(n)` or `:text(bytes)`, and they ascend in that order. Text is
 compared byte by byte, so for alphabetical order in a language, store a collation key and return that.
 
+`is_shareable = true` lets every core read and move your records, and changes no answer. Leave it out
+if a record holds an open file or a connection, which can't be shared.
+
 ## Speed
+Where a group's merge keys repeat a lot, as dates and speakers do, only the first appearance of each
+value is merged. That ranks the values, and the records follow them by counting (src/ranked.stet). In
+other groups, the records themselves are merged (src/group.stet).
+
 Build the benchmark with `stet build bench/main.stet -o tmp/bench`, and run `tmp/bench 5000000`. It
 starts from speeches in (session, speaker, date) order, and times `reordering` beside the standard
-library's stable sort of their positions. These are rough figures from one core of a shared server.
+library's stable sort of their positions. These are rough figures from a shared server.
 
-| New order | This package | Standard sort | Field comparisons |
-|-|-:|-:|-:|
-| session, date, speaker | 180 ms | 900 ms | 64,092 |
-| speaker, session, date | 90 ms | 870 ms | 8,548 |
-| date, speaker | 590 ms | 680 ms | 3,842,946 |
-| words, speaker, which reuses nothing | 2,600 ms | 2,300 ms | 14,054,564 |
+| New order | Four cores | One core | Standard sort | Field comparisons |
+|-|-:|-:|-:|-:|
+| session, date, speaker | 15 ms | 60 ms | 700 ms | 79,993 |
+| speaker, session, date | 14 ms | 40 ms | 700 ms | 64,412 |
+| date, speaker | 30 ms | 90 ms | 670 ms | 150,667 |
+| words, speaker | 40 ms | 125 ms | 2,300 ms | 5,064,405 |
 
-With nothing to reuse, it can take twice as long as the standard sort. Coding the records took
-110 ms, which is paid once, and `resort` also has to move them. Codes take 16 bytes a record. A
-re-sort needs 24 more for its result, and about 70 for each record of the largest group.
+On four cores, coding the records takes 16 ms, which is paid once. A `resort` to the first of those
+orders takes about 22 ms with the records moved, and about 33 ms back. With no order to reuse and no
+repeated values, the merge runs on one core, and can take twice as long as the standard sort.
+
+Codes take 16 bytes a record, and the result of `reordering` takes 24. Each group that's being worked
+on needs about 10 to 30 bytes a record if it's ranked, or 70 if it's merged, and `resort` needs 32
+more to move it.
+
+Two more benchmarks are built in the same way. bench/office.stet codes five million speeches, moves
+them ten times and asks for five other orders. That takes 0.4 s on four cores, or 1.2 s without
+`is_shareable`. It peaks at 860 MB, of which the records and their codes are 715. bench/shapes.stet
+times tiny and unusual inputs.
 
 ## What's proved, and what's tested
 Proved, for calls that return:
 - Asking for a prefix of the existing order moves nothing, and its `positions` are 0, 1, 2 and so on.
-- `resort` never loses, repeats or changes a record, and there's always one code for each record.
+- There's always one code for each record.
 - A plan groups by all of the leading keys that the two orders have in common, and has keys to merge
   by unless the new order is a prefix of the old one.
 
-These proofs are checked for the demo's and the benchmark's record types, and not for every type.
+These proofs are checked for the demo's and the benchmarks' record types, and not for every type.
 
 The rest is only tested, against plain models on generated records and orders, and on a million
 speeches:
+- `resort` never loses, repeats or changes a record. That's proved of the step that moves them, but
+  not of the code that divides the work.
 - The result is in the new order, and ties keep their old order.
 - No record leaves its group.
 - The fresh codes are the ones that coding the result afresh would give.

@@ -14,7 +14,8 @@ pub data Work {
   // Runs are counted as they were found. Two that happened to be in order count as one.
   runs: Int = 0,
 
-  // How often a merge chose between two records, and how often it needed no field to do so.
+  // How often a merge chose between two records, and how often it needed no field to do so. In a
+  // group that's ranked, only one record with each value goes into a merge.
   merge_comparisons: Int = 0,
   settled_by_codes: Int = 0,
 
