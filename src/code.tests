@@ -75,6 +75,17 @@ test "a record that's out of order where two jobs meet is the one that's reporte
   ticks[position].n = -1
   ticks[codes_per_job + 7].n = -1
   expect encode(ticks, Order.by([0]).keys) fails OutOfOrder { position }
+  expect encode(ticks.map(tick => UnsharedTick { tick }), Order.by([0]).keys) fails OutOfOrder {
+    position,
+  }
+}
+
+test "each job codes its own records, whether or not they're shareable" {
+  ticks = List.filled_by(2 * codes_per_job + 9, n => Tick { n })
+  keys = Order.by([0]).keys
+  expected = ticks.map(tick => leading_code(tick, keys, 0))
+  expect encode(ticks, keys) == expected
+  expect encode(ticks.map(tick => UnsharedTick { tick }), keys) == expected
 }
 
 data Tick { n: Int }
@@ -84,4 +95,12 @@ Tick is Record {
   is_shareable = true
 
   fn value(self, _field: Int) -> Value { :int(@n) }
+}
+
+data UnsharedTick { tick: Tick }
+
+UnsharedTick is Record {
+  Field = Int
+
+  fn value(self, field: Int) -> Value { @tick.value(field) }
 }

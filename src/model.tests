@@ -22,6 +22,17 @@ pub Row is Record {
   }
 }
 
+// A row that doesn't say `is_shareable`, so that all the work on it stays on one core.
+pub data UnsharedRow { row: Row }
+
+pub UnsharedRow is Record {
+  Field = Int
+
+  fn value(self, field: Int) -> Value { @row.value(field) }
+}
+
+pub fn unshared(rows: [Row]) -> List<UnsharedRow> { rows.map(row => UnsharedRow { row }) }
+
 pub fn numbers(cells: [Int]) -> Row { Row { cells: cells.map(n => Cell.number(n)) } }
 
 pub fn text(words: Str) -> Cell { :words(copy words.bytes) }

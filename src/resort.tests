@@ -29,6 +29,12 @@ fn check(unsorted: [Row], old_keys: [SortKey<Int>], new_keys: [SortKey<Int>], gr
 
   expect found.explanation.work.groups == groups and found.explanation.work.runs == runs
 
+  // Without `is_shareable`, every answer and every count is the same.
+  var unshared = model.unshared(rows), unshared_codes = copy codes
+  expect run(unshared, codes, plan, grain) == found
+  expect run_in_place(edit unshared, edit unshared_codes, plan, grain) == found.explanation
+  expect unshared == model.unshared(after) and unshared_codes == found.codes
+
   explanation = run_in_place(edit rows, edit codes, plan, grain)
   expect rows == after and codes == found.codes
   expect explanation.work == found.explanation.work
