@@ -65,3 +65,47 @@ test "a group is ranked only while its stretches fit in a number" {
   plan = Plan(Order<Int>.by([]), Order.by(List.filled_by(keys, key => key)))
   expect is_ranked(rows, plan, 512) == (keys == 7)
 }
+
+// The work of ranking sorted rows as one group, or of trying to.
+fn ranking_work(rows: [Row], plan: Plan<Int>, job: Int) -> Work {
+  var positions = List.filled(rows.size, 0), work = Work {}
+  var new_codes = List.filled(rows.size, Code.duplicate())
+  codes = encode(rows, plan.old_order.keys)
+  grain = Grain { job, rank: 0 }
+  _ = sort_by_ranks(rows, codes, plan, grain, 0, edit positions, edit new_codes, edit work)
+  work
+}
+
+test "a ranked group counts the comparisons of its surveys, its merge and its seams" {
+  // Each of twelve speakers speaks on day 0 and on day 1.
+  rows = List.filled_by(24, n => numbers([n / 2, n % 2]))
+  plan = Plan(Order.by([0, 1]), Order.by([1, 0]))
+  merged = Work { runs: 12, merge_comparisons: 1, settled_by_codes: 1 }
+
+  // Each speaker's first day is read, and 11 match a known one. Then the two days are compared.
+  expect ranking_work(rows, plan, 24) == Work { ..merged, field_comparisons: 11 + 1 }
+
+  // In two chunks, the second's days are matched with the first's, and the days meet at a seam.
+  expect ranking_work(rows, plan, 12) == Work { ..merged, field_comparisons: 5 + 5 + 2 + 1 + 1 }
+}
+
+test "with no old order, every value but the first is compared once, for each key" {
+  keys = each(1..=3)
+  rows = List.filled_by(each(40, 99), n => numbers([n % 7, n % 3, 9 - n % 10]))
+  plan = Plan(Order<Int>.by([]), Order.by(List.filled_by(keys, key => key)))
+  expect ranking_work(rows, plan, 100).field_comparisons == keys * (rows.size - 1)
+}
+
+test "a merge of values that start alike counts the fields that it reads" {
+  names = ["Walpole, R", "Walpole, H"]
+  rows = List.filled_by(8, n => Row { cells: [model.text(names[n % 2])] })
+  expect ranking_work(rows, Plan(Order<Int>.by([]), Order.by([0])), 8)
+    == Work { runs: 5, merge_comparisons: 1, settled_by_codes: 0, field_comparisons: 6 + 1 + 1 }
+}
+
+test "the comparisons of a ranking that's given up are still counted" {
+  // Four repeats are matched before a fourth value shows that there are too many.
+  rows = [0, 0, 1, 1, 1, 2, 2, 3, 4, 5, 6, 7].map(n => numbers([n]))
+  expect ranking_work(rows, Plan(Order<Int>.by([]), Order.by([0])), 12)
+    == Work { field_comparisons: 4 }
+}
