@@ -57,7 +57,7 @@ pub fn Sorted.resort(edit self, take new_order: Order<R.Field>) -> Explanation<R
   claim @order.keys == (old new_order).keys
 
   // No record is lost, repeated or changed.
-  tested claim is_permutation(@records, old @records)
+  claim is_permutation(@records, old @records)
 
   // Asking for a prefix of the existing order moves nothing.
   claim if (old @order).keys.starts_with(@order.keys) { identical(@records, old @records) }

@@ -42,8 +42,42 @@ internal inline fn Cores.in_chunks<R: Record, T, E>(
   }
 }
 
-// Calls `f` with each part's number and its share of both lists, and adds up the work that it
-// reports. `bounds` has each part's start, and then the last one's end.
+// Cuts some parts into two halves, calls `f` with each half's bounds and its share of both lists,
+// and adds up the work that it reports. `bounds` has each part's start, and then the last one's
+// end, and the lists begin at bounds[0].
+//
+// The standard loops can only cut one list into parts of unequal size. Callers recurse for
+// themselves, since a proof can't follow a closure into a function that passes it to itself.
+internal inline fn Cores.in_halves<R: Record, A, B: Plain>(
+  edit a: [A],
+  edit b: [B],
+  bounds: [Int],
+  f: pure fn([Int], edit [A], edit [B]) -> Work,
+) -> Work {
+  require bounds.size >= 3
+
+  half = bounds.size / 2
+  cut = bounds[half] - bounds[0]
+  (left, right) = a.edit_split(cut, (edit left_a, edit right_a) => {
+    b.edit_split(cut, (edit left_b, edit right_b) => {
+      if R.is_shareable {
+        parallel.both_complete(
+          () => f(bounds[..half + 1], edit left_a, edit left_b),
+          () => f(bounds[half..], edit right_a, edit right_b),
+        )
+      } else {
+        (
+          f(bounds[..half + 1], edit left_a, edit left_b),
+          f(bounds[half..], edit right_a, edit right_b),
+        )
+      }
+    })
+  })
+
+  left.plus(right)
+}
+
+// Calls `f` with where each part starts, and its share of both lists.
 internal fn Cores.in_parts<R: Record, A, B: Plain>(
   edit a: [A],
   edit b: [B],
@@ -52,45 +86,10 @@ internal fn Cores.in_parts<R: Record, A, B: Plain>(
 ) -> Work {
   require bounds.size >= 2
 
-  if R.is_shareable {
-    in_halves(edit a, edit b, bounds, 0, f)
-  } else {
-    var work = Work {}
-    for part in 0..bounds.size - 1 {
-      (start, end) = (bounds[part], bounds[part + 1])
-      work = work.plus(f(part, edit a[start..end], edit b[start..end]))
-    }
+  if bounds.size == 2 { return f(bounds[0], edit a, edit b) }
 
-    work
-  }
-}
-
-// The lists begin at bounds[0]. The standard loops can only cut one list into parts of unequal
-// size.
-fn in_halves<A, B: Plain>(
-  edit a: [A],
-  edit b: [B],
-  bounds: [Int],
-  first_part: Int,
-  f: pure fn(Int, edit [A], edit [B]) -> Work,
-) -> Work {
-  require bounds.size >= 2
-
-  if bounds.size == 2 { return f(first_part, edit a, edit b) }
-
-  half = bounds.size / 2
-  cut = bounds[half] - bounds[0]
-
-  // allow(may-not-terminate): Each level halves the parts.
-  (left, right) = a.edit_split(cut, (edit left_a, edit right_a) => {
-    b.edit_split(
-      cut,
-      (edit left_b, edit right_b) => parallel.both_complete(
-        () => in_halves(edit left_a, edit left_b, bounds[..half + 1], first_part, f),
-        () => in_halves(edit right_a, edit right_b, bounds[half..], first_part + half, f),
-      ),
-    )
+  Cores<R>.in_halves(edit a, edit b, bounds, (half, edit half_a, edit half_b) => {
+    // allow(may-not-terminate): Each level halves the parts.
+    Cores<R>.in_parts(edit half_a, edit half_b, half, f)
   })
-
-  left.plus(right)
 }

@@ -82,7 +82,8 @@ internal fn sort_by_ranks<R: Record>(
       edit positions,
       edit new_codes,
       bounds,
-      (part, edit part_positions, edit part_codes) => {
+      (start, edit part_positions, edit part_codes) => {
+        part = bounds.partition_point(bound => bound < start)
         var stretches = List<u64>()
         stretches.reserve_exact(chunks.sum(chunk => chunk.buckets.get(digits[part]).size))
         for chunk in chunks { stretches.extend(chunk.buckets.get(digits[part])) }

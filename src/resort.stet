@@ -51,8 +51,8 @@ pub fn run<R: Record>(
     edit positions,
     edit new_codes,
     bounds,
-    (job, edit job_positions, edit job_codes) => {
-      (start, end) = (bounds[job], bounds[job + 1])
+    (start, edit job_positions, edit job_codes) => {
+      end = start + job_positions.size
       sort_groups(
         records[start..end],
         codes[start..end],
@@ -81,16 +81,14 @@ pub fn run_in_place<R: Record>(
   grain: Grain = Grain {},
 ) -> Explanation<R.Field> {
   require codes.size == records.size
-  tested claim is_permutation(records, old records)
+  claim is_permutation(records, old records)
   claim if (old plan).merge_keys().is_empty() { identical(records, old records) }
 
   work = if plan.merge_keys().is_empty() {
     shorten(edit codes, plan.merge_start, grain, (_, edit _chunk) => {})
   } else {
     bounds = job_bounds(codes, plan.merge_start, grain)
-    Cores<R>.in_parts(edit records, edit codes, bounds, (_, edit job_records, edit job_codes) => {
-      move_groups(edit job_records, edit job_codes, plan, grain)
-    })
+    move_jobs(edit records, edit codes, bounds, plan, grain)
   }
 
   Explanation { plan, work }
@@ -193,6 +191,30 @@ fn sort_groups<R: Record>(
   }
 
   work
+}
+
+// The records begin at bounds[0].
+fn move_jobs<R: Record>(
+  edit records: [R],
+  edit codes: [Code],
+  bounds: [Int],
+  plan: Plan<R.Field>,
+  grain: Grain,
+) -> Work {
+  require bounds.size >= 2
+  claim is_permutation(records, old records)
+
+  if bounds.size == 2 { return move_groups(edit records, edit codes, plan, grain) }
+
+  Cores<R>.in_halves(
+    edit records,
+    edit codes,
+    bounds,
+    (half, edit half_records, edit half_codes) => {
+      // allow(may-not-terminate): Each level halves the jobs.
+      move_jobs(edit half_records, edit half_codes, half, plan, grain)
+    },
+  )
 }
 
 fn move_groups<R: Record>(
