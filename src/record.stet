@@ -1,8 +1,19 @@
 // How the package reads a caller's records, and how it cuts their fields into words.
 
+part proofs/record
+
 // What a field holds. In an ascending field, `absent` comes first, then numbers, and then text.
 // Text is compared byte by byte, and needn't be UTF-8.
 pub type Value = absent | int(Int) | text([u8])
+
+pub spec fn Value.is_less(self, other: Value) -> Bool {
+  match (self, other) {
+    (:int(x), :int(y)) => x < y
+    (:text(x), :text(y)) => x < y
+    (:absent, :int(_) | :text(_)) | (:int(_), :text(_)) => true
+    else => false
+  }
+}
 
 // A record only hands over its values. The comparing is all done here, so it can't disagree with
 // the codes.
@@ -29,6 +40,8 @@ internal const text_kind: u8 = 2
 
 // Every value has a word 0, and only text can have more.
 internal inline fn Value.word(self, number: Size) -> Word {
+  claim result.kind == @kind() and result.bits == @bits(number)
+
   match self {
     :absent => Word { kind: 0, bits: 0 }
     :int(n) => Word { kind: number_kind, bits: u64.wrap(n) ^ (1 << 63) }
@@ -38,6 +51,11 @@ internal inline fn Value.word(self, number: Size) -> Word {
 
 // The number of the first word in which two values differ. They're known to agree before `start`.
 internal inline fn first_unequal_word(a: Value, b: Value, start: Size) -> Size? {
+  claim if start <= shared_words(a, b) {
+    if result is some(number) { a != b and number == shared_words(a, b) } else { a == b }
+  }
+
+  proof values_sort_as_their_words(a, b)
   match (a, b) {
     (:int(x), :int(y)) => if x == y { none } else { 0 }
     (:text(x), :text(y)) => first_unequal_text_word(x, y, start)
@@ -47,8 +65,19 @@ internal inline fn first_unequal_word(a: Value, b: Value, start: Size) -> Size? 
 }
 
 inline fn first_unequal_text_word(a: [u8], b: [u8], start: Size) -> Size? {
+  spec shared = shared_text_words(a, b, 0)
+
+  claim if start <= shared {
+    if result is some(found) { a != b and found == shared } else { a == b }
+  }
+
+  proof texts_sort_as_their_words(a, b, 0)
   var number = start, at = start * text_bytes_per_word
   while at + 8 <= min(a.size, b.size) {
+    invariant at == 7 * number
+    invariant if start <= shared { number <= shared }
+
+    proof loads_differ(a, b, at)
     if (a.load_be64(at) ^ b.load_be64(at)) >> 8 != 0 { return number }
     number += 1
     at += text_bytes_per_word
@@ -86,6 +115,9 @@ internal inline fn Outline.of(bytes: [u8]) -> Outline {
 }
 
 internal inline fn is_same_text(a: [u8], b: [u8]) -> Bool {
+  claim result == (a == b)
+
+  proof if 8 <= a.size <= max_outlined and 8 <= b.size { outline_is_whole(a, b) }
   if a.size != b.size { return false }
   if 8 <= a.size <= max_outlined { Outline.of(a) == Outline.of(b) } else { a == b }
 }
@@ -97,7 +129,9 @@ internal inline fn Value.prefetch(self) {
 
 inline fn pack(bytes: [u8], start: Int) -> u64 {
   require 0 <= start <= bytes.size
+  claim result == packed(bytes, start)
 
+  proof loads_pack(bytes, start)
   left = bytes.size - start
   if left >= 8 { return (bytes.load_be64(start) & ~0xff) | more_follows }
 
@@ -106,7 +140,13 @@ inline fn pack(bytes: [u8], start: Int) -> u64 {
   }
 
   var bits = u64(left)
-  for i in 0..left { bits |= u64(bytes[start + i]) << (56 - 8 * i) }
+  for i in 0..left {
+    invariant bits == seven_bytes(bytes[..start + i], start) * 256 + left
+
+    proof byte_is_added(bytes, start, i, bits)
+    bits |= u64(bytes[start + i]) << (56 - 8 * i)
+  }
+
   bits
 }
 
