@@ -7,9 +7,17 @@
 // If two records have the same base and different codes, then the one with the smaller code sorts
 // first, and the other's code is still right with that one as its base. Neither has to be read.
 
+part proofs/code
+
 import ./jobs { Cores }
 import ./order { Direction, SortKey, max_keys }
-import ./record { Record, Value, Word, first_unequal_word, is_same_text, number_kind, text_kind }
+import ./record {
+  Record, Value, Word, first_unequal_word, is_same_text, next_word_is_reached, number_kind,
+  shared_words, text_kind, values_sort_as_their_words,
+}
+import ./rules {
+  first_difference, first_difference_decides, order_is_total, sorts_before, value_sorts_before,
+}
 
 // Enough for any text that fits in memory.
 const max_word = (1 << 46) - 1
@@ -29,8 +37,49 @@ pub Code is Equal
 // The code of a record that ties with its base on every key.
 pub fn Code.duplicate() -> Code { Code { place: 0, bits: 0 } }
 
+// What a record's code has to be, given its base.
+pub spec fn code_between<R: Record>(base: R, record: R, keys: [SortKey<R.Field>]) -> Code {
+  opaque
+  spec first = first_difference(base, record, keys)
+  claim if first == keys.size {
+    result == Code.duplicate()
+  } else {
+    result.key() == min(first, max_keys)
+  }
+
+  key = first_difference(base, record, keys)
+  SortKey { field, direction } = keys.get(key) else return Code.duplicate()
+  value_code(base.value(field), record.value(field), direction, key)
+}
+
+// The same, for a record that has no base and starts to count at `key`.
+pub spec fn first_code<R: Record>(record: R, keys: [SortKey<R.Field>], key: Int) -> Code {
+  opaque
+
+  SortKey { field, direction } = keys.get(key) else return Code.duplicate()
+  word_code(record.value(field), direction, key, 0)
+}
+
+internal spec fn value_code(base: Value, value: Value, direction: Direction, key: Int) -> Code {
+  word_code(value, direction, key, shared_words(base, value))
+}
+
+internal spec fn word_code(value: Value, direction: Direction, key: Int, number: Int) -> Code {
+  if not (0 <= key < max_keys and 0 <= number <= max_word) { return Code.duplicate() }
+
+  offset = ((max_keys - key) << 46) + max_word - number
+  match direction {
+    :ascending => Code { place: u64(4 * offset + value.kind()), bits: u64(value.bits(number)) }
+    :descending => Code {
+      place: u64(4 * offset + 2 - value.kind()),
+      bits: u64((1 << 64) - 1 - value.bits(number)),
+    }
+  }
+}
+
 inline fn Code.of(value: Value, direction: Direction, key: Int, number: Int) -> Code {
   require 0 <= key < max_keys, 0 <= number <= max_word
+  claim result == word_code(value, direction, key, number)
 
   word = directed(value.word(number), direction)
   offset = (u64(max_keys - key) << 46) | u64(max_word - number)
@@ -111,12 +160,24 @@ inline fn Code.word(self, direction: Direction) -> Word {
 // The code of a record that starts a run. Its base is an imagined record that has the same values
 // before `key`, and there sorts before any real one.
 internal fn leading_code<R: Record>(record: R, keys: [SortKey<R.Field>], key: Int) -> Code {
+  claim result == first_code(record, keys, key)
+
   SortKey { field, direction } = keys.get(key) else return Code.duplicate()
   Code.of(record.value(field), direction, key, 0)
 }
 
 // `code` is for whichever record sorts later, with the other as its base.
 internal data Comparison { is_in_order: Bool, code: Code, fields_compared: Int }
+
+internal spec fn Comparison.is_right<R: Record>(
+  self,
+  a: R,
+  b: R,
+  keys: [SortKey<R.Field>],
+) -> Bool {
+  @is_in_order == not sorts_before(b, a, keys)
+    and @code == if @is_in_order { code_between(a, b, keys) } else { code_between(b, a, keys) }
+}
 
 // Compares two records that are known to agree on everything before the given word of the given
 // key.
@@ -127,13 +188,23 @@ internal fn compare<R: Record>(
   first_key: Int = 0,
   first_word: Int = 0,
 ) -> Comparison {
+  proved require keys.size <= max_keys, agree_before(a, b, keys, first_key, first_word)
+  claim result.is_right(a, b, keys)
+
+  proof first_difference_decides(a, b, keys)
+  proof order_is_total(a, b, keys)
   for key in first_key..keys.size {
+    invariant key <= first_difference(a, b, keys)
+
     SortKey { field, direction } = keys[key]
     a_value = a.value(field)
     b_value = b.value(field)
     start = if key == first_key { first_word } else { 0 }
     number = first_unequal_word(a_value, b_value, start) else continue
 
+    prove key == first_difference(a, b, keys) and number == shared_words(a_value, b_value)
+    proof values_sort_as_their_codes(a_value, b_value, direction, key)
+    proof values_sort_as_their_words(a_value, b_value)
     a_code = Code.of(a_value, direction, key, number)
     b_code = Code.of(b_value, direction, key, number)
     is_in_order = a_code.is_before(b_code)
@@ -232,6 +303,11 @@ internal inline fn compare_past<R: Record>(
   b: R,
   keys: [SortKey<R.Field>],
 ) -> Comparison {
+  proved require keys.size <= max_keys, share_code(code, a, b, keys)
+  claim result.is_right(a, b, keys)
+
+  proof shared_code_is_passed(code, a, b, keys)
+  proof order_is_total(a, b, keys)
   key = code.key()
   if not code.word(keys[key].direction).is_last() {
     return compare(a, b, keys, key, code.word_number() + 1)

@@ -1,0 +1,92 @@
+// What follows from the definition of an order.
+
+part of rules
+
+internal proof fn first_difference_decides<R: Record>(a: R, b: R, keys: [SortKey<R.Field>]) {
+  spec first = first_difference(a, b, keys)
+
+  claim every at in 0..first { a.value(keys[at].field) == b.value(keys[at].field) }
+  claim if keys.get(first) is some(SortKey { field, direction }) {
+    a.value(field) != b.value(field)
+      and sorts_before(a, b, keys) == value_sorts_before(a.value(field), b.value(field), direction)
+  } else {
+    not sorts_before(a, b, keys)
+  }
+
+  unfold first_difference(a, b, keys)
+  unfold sorts_before(a, b, keys)
+}
+
+// Two records either tie, or just one of them sorts before the other.
+internal proof fn order_is_total<R: Record>(a: R, b: R, keys: [SortKey<R.Field>]) {
+  claim first_difference(a, b, keys) == first_difference(b, a, keys)
+  claim if first_difference(a, b, keys) < keys.size {
+    sorts_before(a, b, keys) != sorts_before(b, a, keys)
+  } else {
+    not sorts_before(a, b, keys) and not sorts_before(b, a, keys)
+  }
+
+  first_difference_decides(a, b, keys)
+  first_difference_decides(b, a, keys)
+}
+
+internal proof fn ties_with_itself<R: Record>(a: R, keys: [SortKey<R.Field>]) {
+  claim first_difference(a, a, keys) == keys.size and not sorts_before(a, a, keys)
+
+  first_difference_decides(a, a, keys)
+}
+
+// Of three records' first differences, the two smallest are equal.
+internal proof fn agreement_is_transitive<R: Record>(a: R, b: R, c: R, keys: [SortKey<R.Field>]) {
+  spec ab = first_difference(a, b, keys)
+  spec bc = first_difference(b, c, keys)
+  spec ac = first_difference(a, c, keys)
+
+  claim ac >= min(ab, bc)
+  claim if ab < bc {
+    ac == ab and sorts_before(a, c, keys) == sorts_before(a, b, keys)
+  }
+
+  claim if bc < ab {
+    ac == bc and sorts_before(a, c, keys) == sorts_before(b, c, keys)
+  }
+
+  first_difference_decides(a, b, keys)
+  first_difference_decides(b, c, keys)
+  first_difference_decides(a, c, keys)
+}
+
+internal proof fn order_is_transitive<R: Record>(a: R, b: R, c: R, keys: [SortKey<R.Field>]) {
+  require not sorts_before(b, a, keys), not sorts_before(c, b, keys)
+  claim not sorts_before(c, a, keys)
+  claim first_difference(a, c, keys)
+    == min(first_difference(a, b, keys), first_difference(b, c, keys))
+  claim sorts_before(a, c, keys) == (sorts_before(a, b, keys) or sorts_before(b, c, keys))
+
+  agreement_is_transitive(a, b, c, keys)
+  order_is_total(a, b, keys)
+  order_is_total(b, c, keys)
+  order_is_total(a, c, keys)
+  first_difference_decides(a, b, keys)
+  first_difference_decides(b, c, keys)
+  first_difference_decides(a, c, keys)
+}
+
+// Two orders agree about records as far as their first `common` keys go.
+internal proof fn common_keys_agree<R: Record>(
+  a: R,
+  b: R,
+  keys: [SortKey<R.Field>],
+  others: [SortKey<R.Field>],
+  common: Int,
+) {
+  require 0 <= common <= min(keys.size, others.size),
+    every at in 0..common { keys[at] == others[at] }
+  claim min(first_difference(a, b, keys), common) == min(first_difference(a, b, others), common)
+  claim if first_difference(a, b, keys) < common {
+    sorts_before(a, b, keys) == sorts_before(a, b, others)
+  }
+
+  first_difference_decides(a, b, keys)
+  first_difference_decides(a, b, others)
+}

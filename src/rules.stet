@@ -1,0 +1,34 @@
+// The terms that the claims about order are stated in. They're written from SPEC.md, and use none
+// of the package's comparing, coding or planning.
+
+part proofs/rules
+
+import ./order { Direction, SortKey }
+import ./record { Record, Value }
+
+pub spec fn value_sorts_before(a: Value, b: Value, direction: Direction) -> Bool {
+  match direction {
+    :ascending => a.is_less(b)
+    :descending => b.is_less(a)
+  }
+}
+
+// The position of the first key in which two records differ, or else the number of keys.
+pub spec fn first_difference<R: Record>(a: R, b: R, keys: [SortKey<R.Field>]) -> Int {
+  opaque
+
+  claim 0 <= result <= keys.size
+
+  keys.find_where(key => a.value(key.field) != b.value(key.field)) else keys.size
+}
+
+pub spec fn sorts_before<R: Record>(a: R, b: R, keys: [SortKey<R.Field>]) -> Bool {
+  opaque
+
+  keys.get(first_difference(a, b, keys)) is some(key)
+    and value_sorts_before(a.value(key.field), b.value(key.field), key.direction)
+}
+
+pub spec fn is_in_order<R: Record>(records: [R], keys: [SortKey<R.Field>]) -> Bool {
+  every at in 1..records.size { not sorts_before(records[at], records[at - 1], keys) }
+}
