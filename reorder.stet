@@ -9,6 +9,7 @@ import ./src/order as orders
 import ./src/plan as plans
 import ./src/record
 import ./src/resort
+import ./src/rules
 
 pub trait Record = record.Record
 pub type Value = record.Value
@@ -36,6 +37,16 @@ pub type Sorted<R: Record> {
 // Checks that the records are in this order, and codes them. Any records are in the empty order.
 pub fn Sorted.new(take records: List<R>, take order: Order<R.Field>) -> Sorted<R> fails OutOfOrder {
   claim if succeeds { identical(result.records, old records) }
+  claim if succeeds {
+    code.is_coded(result.records, result.codes, result.order.keys)
+      and result.order.keys == (old order).keys
+  }
+
+  // It refuses just those records that are out of order, and names the first.
+  claim succeeds == rules.is_in_order(old records, (old order).keys)
+  claim if fails OutOfOrder { position } {
+    rules.is_first_out_of_order(old records, position, (old order).keys)
+  }
 
   codes = code.encode(records, order.keys)
   Sorted { records, order, codes }

@@ -222,51 +222,136 @@ OutOfOrder is Shown {
   fn text(self) -> Text { "record {@position} sorts before the one ahead of it" }
 }
 
+// The records are in order, and each has the right code.
+pub spec fn is_coded<R: Record>(records: [R], codes: [Code], keys: [SortKey<R.Field>]) -> Bool {
+  is_chain(records, codes, keys)
+    and (records.is_empty() or codes[0] == first_code(records[0], keys, 0))
+}
+
+// The same for some neighbors, which says nothing of the first one's code.
+pub spec fn is_chain<R: Record>(records: [R], codes: [Code], keys: [SortKey<R.Field>]) -> Bool {
+  codes.size == records.size
+    and every at in 1..records.size { is_link(records[at - 1], records[at], codes[at], keys) }
+}
+
+pub spec fn is_link<R: Record>(base: R, record: R, code: Code, keys: [SortKey<R.Field>]) -> Bool {
+  not sorts_before(record, base, keys) and code == code_between(base, record, keys)
+}
+
 // Codes each record with its predecessor as the base.
 pub fn encode<R: Record>(records: [R], keys: [SortKey<R.Field>]) -> List<Code> fails OutOfOrder {
+  require keys.size <= max_keys
   claim if succeeds { result.size == records.size }
+  claim if succeeds { is_coded(records, result, keys) }
+  claim if fails OutOfOrder { position } { rules.is_first_out_of_order(records, position, keys) }
 
   var codes = List.filled(records.size, Code.duplicate())
   if records.is_empty() { return codes }
 
   codes[0] = leading_code(records[0], keys, 0)
-  Cores<R>.in_chunks(edit codes[1..], codes_per_job, (job_start, edit chunk) => {
-    for at in 0..chunk.size by codes_per_block {
-      end = min(at + codes_per_block, chunk.size)
-      if encode_block(records[job_start + at..], keys, edit chunk[at..end]) is some(pair) {
-        fail OutOfOrder { position: job_start + at + pair + 1 }
-      }
-    }
+  var wrong = List<Int?>.filled((records.size - 1).ceil_div(codes_per_job), none)
+  edit rest = codes[1..]
+  Cores<R>.in_chunks(edit rest, codes_per_job, edit wrong, (job, edit chunk) => {
+    invariant every at in job * codes_per_job..rest.size { rest[at] == Code.duplicate() }
+    invariant are_jobs_coded(records, rest, keys, wrong, job)
+
+    start = job * codes_per_job
+    encode_job(records[start..], keys, edit chunk).map(pair => start + pair)
   })
+
+  for job, found in wrong {
+    invariant every earlier in 0..job { wrong[earlier] is none }
+
+    if found is some(pair) { fail OutOfOrder { position: pair + 1 } }
+  }
 
   codes
 }
 
 // Sets codes[i] to the code of records[i + 1], with records[i] as its base. Returns the first such
 // pair that's out of order.
+fn encode_job<R: Record>(records: [R], keys: [SortKey<R.Field>], edit codes: [Code]) -> Int? {
+  require codes.size < records.size, keys.size <= max_keys
+  claim if is_blank(old codes) { are_pairs_coded(records, codes, keys, result) }
+
+  for at in 0..codes.size by codes_per_block {
+    invariant if is_blank(old codes) {
+      is_blank(codes[at..]) and are_pairs_coded(records, codes[..at], keys, none)
+    }
+
+    end = min(at + codes_per_block, codes.size)
+    if encode_block(records[at..], keys, edit codes[at..end]) is some(pair) { return at + pair }
+  }
+
+  none
+}
+
+// The same, for one block.
 //
 // It goes key by key, so that the inner loop always reads the same field, and its branches can be
 // predicted.
 fn encode_block<R: Record>(records: [R], keys: [SortKey<R.Field>], edit codes: [Code]) -> Int? {
   require codes.size <= codes_per_block, codes.size < records.size, keys.size <= max_keys
+  claim if is_blank(old codes) { are_pairs_coded(records, codes, keys, result) }
 
   var tied = [u8(0); codes_per_block], tied_count = codes.size, first_wrong = codes.size
   for pair in 0..codes.size { tied[pair] = u8(pair) }
+  spec var slots = range_list(0, codes.size)  // Where `tied` has each pair that's in it.
   for key, SortKey { field, direction } in keys {
+    invariant if key == 0 { codes == old codes }
+    invariant 0 <= tied_count <= codes.size
+      and is_wrong_or_end(records, keys, first_wrong, codes.size)
+    invariant slots.size == codes.size and every pair in 0..codes.size {
+      if pair_offset(records, keys, pair) < key {
+        is_settled(records, keys, pair, codes[pair], first_wrong)
+      } else {
+        0 <= slots[pair] < tied_count
+          and tied[slots[pair]] == pair
+          and (key == 0 or codes[pair] == Code.duplicate())
+      }
+    }
+
+    invariant every at in 0..tied_count {
+      tied[at] < codes.size and pair_offset(records, keys, tied[at]) >= key
+    }
+
     var still_tied = 0
+    spec var next_slots = slots
     for at in 0..tied_count {
+      invariant 0 <= still_tied <= at and is_wrong_or_end(records, keys, first_wrong, codes.size)
+      invariant next_slots.size == codes.size and every other in 0..codes.size {
+        offset = pair_offset(records, keys, other)
+        if offset >= key and slots[other] >= at {
+          tied[slots[other]] == other
+        } else if offset > key {
+          0 <= next_slots[other] < still_tied
+            and tied[next_slots[other]] == other
+            and codes[other] == Code.duplicate()
+        } else {
+          is_settled(records, keys, other, codes[other], first_wrong)
+        }
+      }
+
+      invariant every slot in 0..tied_count {
+        tied[slot] < codes.size
+          and pair_offset(records, keys, tied[slot]) >= key + Int(slot < still_tied)
+      }
+
       pair = Int(tied[at])
       if key == 0 { records.prefetch(pair + 2 * codes_per_block) }
       if records.get(pair + codes_per_block) is some(later) { later.value(field).prefetch() }
       (code, is_in_order) =
         code_after(records[pair].value(field), records[pair + 1].value(field), direction, key)
+      proof key_settles_or_ties(records[pair], records[pair + 1], keys, key)
       if not is_in_order { first_wrong = min(first_wrong, pair) }
       codes[pair] = code
       tied[still_tied] = u8(pair)
+      spec next_slots = next_slots.with_item_at(pair, still_tied)
       still_tied += Int(code.place == 0)
     }
 
     tied_count = still_tied
+    spec slots = next_slots
     if tied_count == 0 { break }
   }
 
@@ -275,6 +360,10 @@ fn encode_block<R: Record>(records: [R], keys: [SortKey<R.Field>], edit codes: [
 
 // The code of `value` for one key, and whether it may follow `base`.
 inline fn code_after(base: Value, value: Value, direction: Direction, key: Int) -> (Code, Bool) {
+  claim result.0
+    == if base == value { Code.duplicate() } else { value_code(base, value, direction, key) }
+  claim result.1 == not value_sorts_before(value, base, direction)
+
   if (base, value) is (:int(x), :int(y)) {
     is_in_order = if direction is :ascending { x <= y } else { y <= x }
     return (Code.of(:int(y), direction, key, 0).unless(x == y), is_in_order)
@@ -286,11 +375,14 @@ inline fn code_after(base: Value, value: Value, direction: Direction, key: Int) 
 
   number = first_unequal_word(base, value, 0) else return (Code.duplicate(), true)
   code = Code.of(value, direction, key, number)
+  proof values_sort_as_their_codes(base, value, direction, key)
   (code, Code.of(base, direction, key, number).is_before(code))
 }
 
 // This code, or a duplicate's if `is_tie`. Ties are hard to predict, so it doesn't branch.
 inline fn Code.unless(self, is_tie: Bool) -> Code {
+  claim result == if is_tie { Code.duplicate() } else { self }
+
   mask = u64(Int(is_tie)) -% 1
   Code { place: @place & mask, bits: @bits & mask }
 }

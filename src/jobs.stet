@@ -25,20 +25,22 @@ internal inline fn Cores.filled_by<R: Record, T>(count: Size, f: pure fn(Int) ->
   if R.is_shareable { parallel.filled_by(count, f) } else { List.filled_by(count, f) }
 }
 
-// Calls `f` with each chunk's start, and the chunk. It fails with the first failure in order.
-internal inline fn Cores.in_chunks<R: Record, T, E>(
+// Calls `f` with each chunk's number and the chunk, and keeps its answers. It has no way to fail,
+// since an invariant can't describe a parallel loop that may.
+internal inline fn Cores.in_chunks<R: Record, T, A: Plain>(
   edit items: [T],
   size: Int,
-  f: pure fn(Int, edit [T]) fails E,
-) fails E {
-  require size > 0
+  edit answers: [A],
+  f: pure fn(Int, edit [T]) -> A,
+) {
+  require size > 0, answers.size == items.size.ceil_div(size)
 
   if R.is_shareable {
-    items.parallel_chunks(size, f)
+    parallel.each_index(answers.size, at => {
+      answers[at] = f(at, edit items.chunk_up_to(at, size))
+    })
   } else {
-    for start in 0..items.size by size {
-      f(start, edit items[start..min(start + size, items.size)])
-    }
+    for at in 0..answers.size { answers[at] = f(at, edit items.chunk_up_to(at, size)) }
   }
 }
 

@@ -32,3 +32,13 @@ pub spec fn sorts_before<R: Record>(a: R, b: R, keys: [SortKey<R.Field>]) -> Boo
 pub spec fn is_in_order<R: Record>(records: [R], keys: [SortKey<R.Field>]) -> Bool {
   every at in 1..records.size { not sorts_before(records[at], records[at - 1], keys) }
 }
+
+pub spec fn is_first_out_of_order<R: Record>(
+  records: [R],
+  position: Int,
+  keys: [SortKey<R.Field>],
+) -> Bool {
+  0 < position < records.size
+    and is_in_order(records[..position], keys)
+    and sorts_before(records[position], records[position - 1], keys)
+}
