@@ -151,3 +151,212 @@ proof fn key_settles_or_ties<R: Record>(a: R, b: R, keys: [SortKey<R.Field>], ke
   first_difference_decides(b, a, keys)
   unfold code_between(a, b, keys)
 }
+
+// The code of the last of some sorted records, whose base is the record before them all.
+internal spec fn combined(codes: [Code]) -> Code {
+  last = codes.last() else return Code.duplicate()
+  combined(codes[..codes.size - 1]).then(last)
+}
+
+internal spec fn Code.then(self, next: Code) -> Code {
+  if @differs_sooner(next) { self } else { next }
+}
+
+internal proof fn combined_grows(codes: [Code], start: Int, end: Int) {
+  require 0 <= start < end <= codes.size
+  claim combined(codes[start..end]) == combined(codes[start..end - 1]).then(codes[end - 1])
+}
+
+// Of the codes from `start` to `end`, it's the last with the smallest offset.
+internal spec fn is_peak(codes: [Code], start: Int, peak: Int, end: Int) -> Bool {
+  0 <= start <= peak < end <= codes.size
+    and (every at in start..peak { not codes[at].differs_sooner(codes[peak]) })
+    and every at in peak + 1..end { codes[peak].differs_sooner(codes[at]) }
+}
+
+internal proof fn peak_is_combined(codes: [Code], start: Int, peak: Int, end: Int) {
+  require is_peak(codes, start, peak, end)
+  decreases end
+  claim combined(codes[start..end]) == codes[peak]
+
+  combined_grows(codes, start, end)
+  if peak + 1 < end {
+    peak_is_combined(codes, start, peak, end - 1)
+  } else {
+    none_is_sooner(codes[start..peak], codes[peak])
+  }
+}
+
+proof fn none_is_sooner(codes: [Code], other: Code) {
+  require every code in codes { not code.differs_sooner(other) }
+  claim not combined(codes).differs_sooner(other)
+
+  if codes.size > 0 { none_is_sooner(codes[..codes.size - 1], other) }
+}
+
+internal proof fn chain_links<R: Record>(
+  records: [R],
+  codes: [Code],
+  keys: [SortKey<R.Field>],
+  base: Int,
+  at: Int,
+) {
+  require keys.size <= max_keys, is_chain(records, codes, keys), 0 <= base <= at < records.size
+  decreases at
+  claim is_link(records[base], records[at], combined(codes[base + 1..at + 1]), keys)
+
+  if base == at {
+    rules.ties_with_itself(records[at], keys)
+  } else {
+    chain_links(records, codes, keys, base, at - 1)
+    combined_grows(codes, base + 1, at + 1)
+    codes_combine(records[base], records[at - 1], records[at], keys)
+  }
+}
+
+// The theorem that offset-value codes rest on.
+internal proof fn codes_combine<R: Record>(a: R, b: R, c: R, keys: [SortKey<R.Field>]) {
+  spec ab = code_between(a, b, keys)
+  spec bc = code_between(b, c, keys)
+
+  require keys.size <= max_keys, not sorts_before(b, a, keys), not sorts_before(c, b, keys)
+
+  claim code_between(a, c, keys) == ab.then(bc)
+  claim ab.differs_sooner(bc) or ab.is_before(bc) or bc == Code.duplicate()
+
+  rules.order_is_transitive(a, b, c, keys)
+  key = first_difference(a, c, keys)
+  if key < keys.size {
+    key_settles_or_ties(a, b, keys, key)
+    key_settles_or_ties(b, c, keys, key)
+    key_settles_or_ties(a, c, keys, key)
+    SortKey { field, direction } = keys[key]
+    if first_difference(a, b, keys) == first_difference(b, c, keys) {
+      value_codes_combine(a.value(field), b.value(field), c.value(field), direction, key)
+    }
+  }
+}
+
+proof fn value_codes_combine(a: Value, b: Value, c: Value, direction: Direction, key: Int) {
+  spec ab = value_code(a, b, direction, key)
+  spec bc = value_code(b, c, direction, key)
+
+  require 0 <= key < max_keys,
+    value_sorts_before(a, b, direction),
+    value_sorts_before(b, c, direction)
+
+  claim value_code(a, c, direction, key) == ab.then(bc)
+    and (ab.differs_sooner(bc) or ab.is_before(bc))
+
+  first = min(min(shared_words(a, b), shared_words(b, c)), shared_words(a, c))
+  word_codes_rise(a, b, direction, key, first)
+  word_codes_rise(b, c, direction, key, first)
+  word_codes_rise(a, c, direction, key, first)
+}
+
+proof fn word_codes_rise(a: Value, b: Value, direction: Direction, key: Int, number: Int) {
+  spec a_code = word_code(a, direction, key, number)
+  spec b_code = word_code(b, direction, key, number)
+
+  require 0 <= key < max_keys,
+    value_sorts_before(a, b, direction),
+    0 <= number <= shared_words(a, b)
+
+  claim if number < shared_words(a, b) { a_code == b_code } else { a_code.is_before(b_code) }
+
+  values_sort_as_their_codes(a, b, direction, key)
+  record.word_is_shared(a, b, number)
+}
+
+// What a merge needs of its two heads: their codes decide between them, or else say where to look.
+internal spec fn are_rivals<R: Record>(
+  a: R,
+  a_code: Code,
+  b: R,
+  b_code: Code,
+  keys: [SortKey<R.Field>],
+) -> Bool {
+  if a_code == b_code {
+    share_code(a_code, a, b, keys)
+  } else if a_code.is_before(b_code) {
+    sorts_before(a, b, keys) and b_code == code_between(a, b, keys)
+  } else {
+    sorts_before(b, a, keys) and a_code == code_between(b, a, keys)
+  }
+}
+
+internal proof fn one_base_makes_rivals<R: Record>(base: R, a: R, b: R, keys: [SortKey<R.Field>]) {
+  require keys.size <= max_keys, sorts_before(base, a, keys), sorts_before(base, b, keys)
+  claim are_rivals(a, code_between(base, a, keys), b, code_between(base, b, keys), keys)
+
+  order_is_total(base, a, keys)
+  order_is_total(base, b, keys)
+  order_is_total(a, b, keys)
+  if code_between(base, a, keys) == code_between(base, b, keys) {
+    equal_codes_are_shared(base, a, b, keys)
+  } else if sorts_before(b, a, keys) {
+    codes_combine(base, b, a, keys)
+  } else {
+    codes_combine(base, a, b, keys)
+  }
+}
+
+proof fn equal_codes_are_shared<R: Record>(base: R, a: R, b: R, keys: [SortKey<R.Field>]) {
+  require first_difference(base, a, keys) < keys.size <= max_keys
+  require code_between(base, a, keys) == code_between(base, b, keys)
+  claim share_code(code_between(base, a, keys), a, b, keys)
+
+  key = first_difference(base, a, keys)
+  key_settles_or_ties(base, a, keys, key)
+  key_settles_or_ties(base, b, keys, key)
+  order_is_total(base, a, keys)
+  rules.agreement_is_transitive(a, base, b, keys)
+
+  SortKey { field, direction } = keys[key]
+  equal_value_codes_are_shared(base.value(field), a.value(field), b.value(field), direction, key)
+  unfold share_code(code_between(base, a, keys), a, b, keys)
+}
+
+proof fn equal_value_codes_are_shared(
+  base: Value,
+  a: Value,
+  b: Value,
+  direction: Direction,
+  key: Int,
+) {
+  spec code = value_code(base, a, direction, key)
+
+  require 0 <= key < max_keys, code == value_code(base, b, direction, key)
+
+  claim code.word_number() == shared_words(base, a) and code.word_number() == shared_words(base, b)
+  claim code.word_number() <= shared_words(a, b)
+
+  word_code_reads_back(a, direction, key, shared_words(base, a))
+  word_code_reads_back(b, direction, key, shared_words(base, b))
+  record.sharing_is_transitive(base, a, b)
+}
+
+internal proof fn first_codes_make_rivals<R: Record>(
+  a: R,
+  b: R,
+  keys: [SortKey<R.Field>],
+  key: Int,
+) {
+  require 0 <= key < keys.size <= max_keys, key <= first_difference(a, b, keys)
+  claim are_rivals(a, first_code(a, keys, key), b, first_code(b, keys, key), keys)
+
+  SortKey { field, direction } = keys[key]
+  prove first_code(a, keys, key) == word_code(a.value(field), direction, key, 0)
+  prove first_code(b, keys, key) == word_code(b.value(field), direction, key, 0)
+  if first_code(a, keys, key) == first_code(b, keys, key) {
+    word_code_reads_back(a.value(field), direction, key, 0)
+    unfold share_code(first_code(a, keys, key), a, b, keys)
+  } else {
+    record.word_is_shared(a.value(field), b.value(field), 0)
+    record.word_is_shared(b.value(field), a.value(field), 0)
+    order_is_total(a, b, keys)
+    key_settles_or_ties(a, b, keys, key)
+    key_settles_or_ties(b, a, keys, key)
+    values_sort_as_their_codes(a.value(field), b.value(field), direction, key)
+  }
+}

@@ -87,6 +87,16 @@ internal proof fn word_is_shared(a: Value, b: Value, number: Int) {
   if (a, b) is (:text(x), :text(y)) { text_word_is_shared(x, y, 0, number) }
 }
 
+internal proof fn sharing_is_transitive(base: Value, a: Value, b: Value) {
+  claim shared_words(a, b) >= min(shared_words(base, a), shared_words(base, b))
+
+  if (base, a, b) is (:text(z), :text(x), :text(y)) {
+    text_word_is_shared(z, x, 0, shared_words(a, b))
+    text_word_is_shared(z, y, 0, shared_words(a, b))
+    text_word_is_shared(x, y, 0, shared_words(a, b))
+  }
+}
+
 // If two values have the same word and it isn't their last, they share it.
 internal proof fn next_word_is_reached(a: Value, b: Value, number: Int) {
   require 0 <= number <= shared_words(a, b), a.kind() == b.kind(), a.bits(number) == b.bits(number)
