@@ -103,7 +103,16 @@ inline fn Group.follow_previous(edit self) { @leaders.push(@leaders.size - 1) }
 
 fn Group.merge<R: Record>(edit self, records: [R], plan: Plan<R.Field>, edit work: Work) {
   keys = deciding_keys(plan)
-  merge_runs(edit @entries, edit @spare, @run_bounds, records, keys, edit @leaders, edit work)
+  merge_runs(
+    edit @entries,
+    edit @spare,
+    @run_bounds,
+    records,
+    keys,
+    proof_only(plan.merge_start),
+    edit @leaders,
+    edit work,
+  )
 }
 
 // Writes the group's part of the output, as a counting sort would. It's only given that part, so it

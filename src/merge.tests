@@ -13,7 +13,16 @@ fn merged(runs: [List<Row>], keys: [SortKey<Int>]) -> Merged {
   }
 
   var leaders = List.filled_by(entries.size, position => position)
-  merge_runs(edit entries, edit spare, bounds, runs.flatten(), keys, edit leaders, edit work)
+  merge_runs(
+    edit entries,
+    edit spare,
+    bounds,
+    runs.flatten(),
+    keys,
+    proof_only(0),
+    edit leaders,
+    edit work,
+  )
   Merged { entries, leaders, work }
 }
 

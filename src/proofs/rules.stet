@@ -90,3 +90,16 @@ internal proof fn common_keys_agree<R: Record>(
   first_difference_decides(a, b, keys)
   first_difference_decides(a, b, others)
 }
+
+// All of these records agree on the first `count` keys.
+internal spec fn is_group<R: Record>(records: [R], keys: [SortKey<R.Field>], count: Int) -> Bool {
+  every a in 0..records.size {
+    every b in 0..records.size { first_difference(records[a], records[b], keys) >= count }
+  }
+}
+
+internal spec fn rises(numbers: [Int]) -> Bool {
+  every later in 0..numbers.size {
+    every at in 0..later { numbers[at] < numbers[later] }
+  }
+}
