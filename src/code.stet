@@ -126,6 +126,11 @@ internal fn Code.differs_sooner(self, other: Code) -> Bool { (@place >> 2) > (ot
 // duplicate.
 internal inline fn Code.with_key(self, key: Int) -> Code {
   require 0 <= key <= max_keys
+  claim if key == max_keys {
+    result == Code.duplicate()
+  } else {
+    result.place == ((max_keys - key) << 48) + @place % (1 << 48) and result.bits == @bits
+  }
 
   place = (u64(max_keys - key) << 48) | (@place & ((1 << 48) - 1))
   Code { place, bits: @bits }.unless(key == max_keys)

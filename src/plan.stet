@@ -4,8 +4,12 @@
 // speaker), the session is a group key, the date is a merge key, and the speaker is a kept key,
 // which a stable merge gets right without looking.
 
-import ./code { Code }
+part proofs/plan
+
+import ./code { Code, code_between, is_link, key_is_moved }
 import ./order { Order, SortKey, describe, max_keys }
+import ./record { Record }
+import ./rules { first_difference, first_difference_decides, sorts_before }
 
 // What the old order says about two neighbors, given the old key in which they first differ. The
 // numbers are positions in the new order.
@@ -20,18 +24,31 @@ pub type Plan<F: Key + Copy> {
   pub readonly new_order: Order<F>,
 
   // The merge keys are the new keys in this range.
-  internal merge_start: Int,
-  internal merge_end: Int,
+  internal readonly merge_start: Int,
+  internal readonly merge_end: Int,
 
   // There's a step for each old key, and a last one for neighbors that differ in none.
-  internal steps: List<Step>,
+  internal readonly steps: List<Step>,
 
   // Where the old order has each new key's field.
-  internal old_positions: List<Int?>,
+  internal readonly old_positions: List<Int?>,
 
   // For each step, the kept key that has its old key's field, or else max_keys.
   kept_positions: List<u16>,
 } where 0 <= merge_start <= merge_end <= new_order.keys.size
+  claim @merge_start <= @old_order.keys.size
+    and every key in 0..@merge_start { @old_order.keys[key] == @new_order.keys[key] }
+  claim are_positions(@old_positions, @old_order.keys, @new_order.keys)
+  claim @steps.size == @old_order.keys.size + 1 and every offset, step in @steps {
+    is_step(
+      step, offset, @old_order.keys, @new_order.keys, @old_positions, @merge_start, @merge_end,
+    )
+  }
+  claim every key in @merge_end..@new_order.keys.size {
+    is_free(key, @old_order.keys, @new_order.keys, @old_positions)
+  }
+  claim @kept_positions.size == @steps.size
+    and are_kept(@kept_positions, @old_positions, @merge_end, @new_order.keys.size)
 
 pub fn Plan.new(take old_order: Order<F>, take new_order: Order<F>) -> Plan<F> {
   claim result.old_order.keys == (old old_order).keys
@@ -50,9 +67,17 @@ pub fn Plan.new(take old_order: Order<F>, take new_order: Order<F>) -> Plan<F> {
   merge_end = kept_start(old_keys, new_keys, old_positions, merge_start)
 
   var steps = List<Step>(), key = merge_start
-  for offset in 0..=old_keys.size {
+  for offset in 0..old_keys.size + 1 {
+    invariant key <= merge_end
+      and are_before(old_positions, merge_start, key, max(offset, merge_start))
+    invariant steps.size == offset and every at, step in steps {
+      is_step(step, at, old_keys, new_keys, old_positions, merge_start, merge_end)
+    }
+
     // Neighbors with this offset agree on the old keys before it, so those can't separate them.
     while key < merge_end and old_positions[key] is some(position) and position < offset {
+      invariant are_before(old_positions, merge_start, key, max(offset, merge_start))
+
       key += 1
     }
 
@@ -71,6 +96,8 @@ pub fn Plan.new(take old_order: Order<F>, take new_order: Order<F>) -> Plan<F> {
 
   var kept_positions = List.filled(steps.size, u16(max_keys))
   for kept in merge_end..new_keys.size {
+    invariant are_kept(kept_positions, old_positions, merge_end, kept)
+
     if old_positions[kept] is some(position) { kept_positions[position] = u16(kept) }
   }
 
@@ -79,8 +106,17 @@ pub fn Plan.new(take old_order: Order<F>, take new_order: Order<F>) -> Plan<F> {
 
 // For each of `keys`, where `order` has the same field.
 fn positions_in<F: Key + Copy>(order: [SortKey<F>], keys: [SortKey<F>]) -> List<Int?> {
+  proved require order.all_distinct(key => key.field)
+  claim are_positions(result, order, keys)
+
   var positions = Map<F, Int>()
-  for position, key in order { positions[key.field] = position }
+  for position, key in order {
+    invariant every at in 0..position { positions.get(order[at].field) == at }
+    invariant every field, at in positions { 0 <= at < position and order[at].field == field }
+
+    positions[key.field] = position
+  }
+
   keys.map(key => positions.get(key.field))
 }
 
@@ -92,8 +128,32 @@ fn kept_start<F: Key + Copy>(
   old_positions: [Int?],
   group_keys: Int,
 ) -> Int {
+  proved require are_positions(old_positions, old_keys, new_keys),
+    0 <= group_keys <= min(old_keys.size, new_keys.size)
+  proved require every key in 0..group_keys { old_keys[key] == new_keys[key] }
+  claim group_keys <= result <= new_keys.size
+  claim every key in result..new_keys.size { is_free(key, old_keys, new_keys, old_positions) }
+  claim if group_keys < new_keys.size and old_keys.get(group_keys) != new_keys[group_keys] {
+    result > group_keys
+  }
+
+  prove every key in 0..group_keys {
+    old_positions[key] == key and is_used_before(old_positions, group_keys, key)
+  }
+
   var is_used = List.filled(old_keys.size, false), first_unused = group_keys, start = group_keys
   for key in group_keys..new_keys.size {
+    invariant if key == group_keys {
+      first_unused == key
+    } else {
+      start > group_keys or old_keys.get(group_keys) == new_keys[group_keys]
+    }
+
+    invariant every earlier in start..key { is_free(earlier, old_keys, new_keys, old_positions) }
+    invariant every old_key in 0..old_keys.size {
+      if old_key < first_unused or is_used[old_key] { is_used_before(old_positions, key, old_key) }
+    }
+
     if old_keys.get(first_unused) != new_keys[key] { start = key + 1 }
     if old_positions[key] is some(position) { is_used[position] = true }
     while first_unused < old_keys.size and is_used[first_unused] { first_unused += 1 }

@@ -360,3 +360,43 @@ internal proof fn first_codes_make_rivals<R: Record>(
     values_sort_as_their_codes(a.value(field), b.value(field), direction, key)
   }
 }
+
+// The key that decides between two records in one order is at `key` in another.
+internal proof fn key_is_moved<R: Record>(
+  a: R,
+  b: R,
+  keys: [SortKey<R.Field>],
+  others: [SortKey<R.Field>],
+  key: Int,
+) {
+  require first_difference(a, b, keys) < keys.size <= max_keys, not sorts_before(b, a, keys)
+  require 0 <= key < others.size <= max_keys, key <= first_difference(a, b, others)
+  require others[key] == keys[first_difference(a, b, keys)]
+  claim first_difference(a, b, others) == key and sorts_before(a, b, others)
+  claim is_link(a, b, code_between(a, b, keys).with_key(key), others)
+
+  SortKey { field, direction } = others[key]
+  old_key = first_difference(a, b, keys)
+  key_settles_or_ties(a, b, keys, old_key)
+  key_settles_or_ties(a, b, others, key)
+  order_is_total(a, b, others)
+  word_code_is_moved(
+    b.value(field),
+    direction,
+    old_key,
+    key,
+    shared_words(a.value(field), b.value(field)),
+  )
+}
+
+internal proof fn word_code_is_moved(
+  value: Value,
+  direction: Direction,
+  old_key: Int,
+  key: Int,
+  number: Int,
+) {
+  require 0 <= old_key < max_keys, 0 <= key < max_keys, 0 <= number <= max_word
+  claim word_code(value, direction, old_key, number).with_key(key)
+    == word_code(value, direction, key, number)
+}
