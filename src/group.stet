@@ -148,9 +148,9 @@ fn Group.place<F: Key + Copy>(
     @slots[leader] = slot + 1
     positions[slot] = start + position
     if has_kept_keys {
-      @trail.push(codes[position], start + position)
+      @trail.push(codes[position], position)
       if leader != position {
-        new_codes[slot] = plan.kept_code(@trail.code_since(positions[slot - 1]))
+        new_codes[slot] = plan.kept_code(@trail.code_since(positions[slot - 1] - start))
       }
     }
   }

@@ -13,9 +13,9 @@ test "the trail gives the code that comparing the two records would" (seed: u32)
   for (start, end) in [(0, 30), (rng.below(15), 15 + rng.below(15))] {
     trail.clear()
     for position in start..end {
-      trail.push(codes[position], position)
+      trail.push(codes[position], position - start)
       for base in start..position {
-        expect trail.code_since(base) == compare(rows[base], rows[position], keys).code
+        expect trail.code_since(base - start) == compare(rows[base], rows[position], keys).code
       }
     }
   }
