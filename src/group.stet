@@ -4,12 +4,16 @@
 // only the first, their leader, comes out of the merge. The others are then placed after it in
 // their old order, which is what makes the sort stable.
 
-import ./code { Code, compare, leading_code }
+part proofs/group
+
+import ./code { Code, code_between, combined, compare, first_code, is_blank, leading_code }
+import ./counting { first_slot, item_at, next_slot, tally }
 import ./explanation { Work }
-import ./merge { Entry, merge_runs }
-import ./order { SortKey }
-import ./plan { Plan }
+import ./merge { Entry, are_leaders, are_runs, has_entry, is_run, merge_runs }
+import ./order { SortKey, max_keys }
+import ./plan as plans { Plan, is_new_group, is_old_group }
 import ./record { Record }
+import ./rules { first_difference, rises, sorts_before }
 import ./trail { Trail }
 
 // The group that's being worked on. Positions in here count from its first record, and its lists
@@ -42,6 +46,8 @@ internal fn Group.sort<R: Record>(
   edit new_codes: [Code],
   edit work: Work,
 ) {
+  proved require is_old_group(records, codes, plan)
+
   @find_runs(records, codes, plan, edit work)
   @merge(records, plan, edit work)
   @place(codes, plan, start, edit positions, edit new_codes)
@@ -59,13 +65,23 @@ fn Group.find_runs<R: Record>(
   plan: Plan<R.Field>,
   edit work: Work,
 ) {
+  proved require is_old_group(records, codes, plan)
+  claim @has_runs(records, plan)
+
   keys = deciding_keys(plan)
   @entries.clear()
   @run_bounds.clear()
   @leaders.clear()
   @start_run(leading_code(records[0], keys, plan.merge_start))
 
+  proof rules.ties_with_itself(records[0], keys)
+  prove has_entry(@entries, 0, 1, @entries[0].position)
   for position in 1..codes.size {
+    invariant @leaders.size == position
+      and is_finding(@entries, @run_bounds, @leaders, records, keys, plan.merge_start)
+
+    spec before = self
+    proof neighbors_follow_the_plan(records, codes, plan, position)
     match plan.step(codes[position]) {
       :new_group => panic("a group was cut in the wrong place")
       :tie => @follow_previous()
@@ -82,6 +98,8 @@ fn Group.find_runs<R: Record>(
         }
       }
     }
+
+    proof record_is_taken(before, self, records, keys, plan.merge_start)
   }
 
   work.runs += @run_bounds.size
@@ -102,6 +120,12 @@ inline fn Group.extend_run(edit self, code: Code) {
 inline fn Group.follow_previous(edit self) { @leaders.push(@leaders.size - 1) }
 
 fn Group.merge<R: Record>(edit self, records: [R], plan: Plan<R.Field>, edit work: Work) {
+  proved require plan.merge_start < plan.merge_end,
+    rules.is_group(records, plan.new_order.keys, plan.merge_start),
+    @has_runs(records, plan)
+  claim is_merged(@entries, @leaders, records, deciding_keys(plan), plan.merge_start)
+
+  proof group_has_deciding_keys(records, plan)
   keys = deciding_keys(plan)
   merge_runs(
     edit @entries,

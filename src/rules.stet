@@ -42,3 +42,16 @@ pub spec fn is_first_out_of_order<R: Record>(
     and is_in_order(records[..position], keys)
     and sorts_before(records[position], records[position - 1], keys)
 }
+
+// A stable sort puts the record at position `a` somewhere before the one at `b`.
+pub spec fn comes_before<R: Record>(
+  records: [R],
+  a: Int,
+  b: Int,
+  keys: [SortKey<R.Field>],
+) -> Bool {
+  0 <= a < records.size
+    and 0 <= b < records.size
+    and not sorts_before(records[b], records[a], keys)
+    and (a < b or sorts_before(records[a], records[b], keys))
+}

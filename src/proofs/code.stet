@@ -400,3 +400,31 @@ internal proof fn word_code_is_moved(
   claim word_code(value, direction, old_key, number).with_key(key)
     == word_code(value, direction, key, number)
 }
+
+// The positions, which count from `first`, are these records' stable order. Each code but the first
+// is right.
+internal spec fn is_placed<R: Record>(
+  records: [R],
+  keys: [SortKey<R.Field>],
+  first: Int,
+  positions: [Int],
+  codes: [Code],
+) -> Bool {
+  positions.size == records.size
+    and codes.size == records.size
+    and (every position in positions { first <= position < first + records.size })
+    and every at in 1..records.size {
+      is_next(records, positions[at - 1] - first, positions[at] - first, codes[at], keys)
+    }
+}
+
+internal spec fn is_next<R: Record>(
+  records: [R],
+  base: Int,
+  at: Int,
+  code: Code,
+  keys: [SortKey<R.Field>],
+) -> Bool {
+  rules.comes_before(records, base, at, keys)
+    and code == code_between(records[base], records[at], keys)
+}

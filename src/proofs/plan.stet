@@ -157,3 +157,34 @@ internal proof fn kept_keys_keep_their_order<F: Key + Copy>(a: Code, b: Code, pl
   if b.key() < a.key() { prove is_used_before(plan.old_positions, a_key, b.key()) }
   prove (a_key < b_key) == (a.key() < b.key()) and (b_key < a_key) == (b.key() < a.key())
 }
+
+// These are one group's records and old codes, and the plan has something to merge.
+internal spec fn is_old_group<R: Record>(records: [R], codes: [Code], plan: Plan<R.Field>) -> Bool {
+  records.size > 0
+    and plan.merge_start < plan.merge_end
+    and code.is_chain(records, codes, plan.old_order.keys)
+    and rules.is_group(records, plan.new_order.keys, plan.merge_start)
+}
+
+// What both ways of sorting a group have to write.
+internal spec fn is_new_group<R: Record>(
+  records: [R],
+  plan: Plan<R.Field>,
+  first: Int,
+  positions: [Int],
+  codes: [Code],
+) -> Bool {
+  keys = plan.new_order.keys
+  records.size > 0
+    and code.is_placed(records, keys, first, positions, codes)
+    and codes[0] == code.first_code(records[positions[0] - first], keys, plan.merge_start)
+}
+
+internal proof fn nothing_is_kept<F: Key + Copy>(code: Code, plan: Plan<F>) {
+  claim if not plan.has_kept_keys() { not plan.is_kept(code.key()) }
+  claim if not plan.has_kept_keys_within_ties() and code.key() >= plan.first_tie() {
+    not plan.is_kept(code.key())
+  }
+
+  claim if not plan.is_kept(code.key()) { plan.kept_code(code) == Code.duplicate() }
+}
