@@ -6,7 +6,7 @@
 
 part proofs/group
 
-import ./code { Code, code_between, combined, compare, first_code, is_blank, leading_code }
+import ./code { Code, code_between, combined, compare, is_blank, leading_code }
 import ./counting { first_slot, item_at, next_slot, tally }
 import ./explanation { Work }
 import ./merge { Entry, are_leaders, are_runs, has_entry, is_run, merge_runs }
@@ -46,11 +46,26 @@ internal fn Group.sort<R: Record>(
   edit new_codes: [Code],
   edit work: Work,
 ) {
-  proved require is_old_group(records, codes, plan)
+  proved require is_old_group(records, codes, plan), is_blank(new_codes)
+  proved require positions.size == records.size, new_codes.size == records.size
+  claim is_new_group(records, plan, start, positions, new_codes)
 
   @find_runs(records, codes, plan, edit work)
   @merge(records, plan, edit work)
-  @place(codes, plan, start, edit positions, edit new_codes)
+  spec (entries, leaders) = (@entries, @leaders)
+  proof merge_gives_ranks(entries, leaders, records, deciding_keys(plan), plan.merge_start)
+  @count_slots(proof_only(ranks_of(entries, leaders)))
+  @place(codes, plan, start, proof_only(ranks_of(entries, leaders)), edit positions, edit new_codes)
+  proof slots_are_in_order(
+    records,
+    codes,
+    plan,
+    entries,
+    ranks_of(entries, leaders),
+    start,
+    positions,
+    new_codes,
+  )
 }
 
 // The keys that an entry's code is about.
@@ -139,43 +154,118 @@ fn Group.merge<R: Record>(edit self, records: [R], plan: Plan<R.Field>, edit wor
   )
 }
 
-// Writes the group's part of the output, as a counting sort would. It's only given that part, so it
-// can't put a record outside its group.
-fn Group.place<F: Key + Copy>(
-  edit self,
-  codes: [Code],
-  plan: Plan<F>,
-  start: Int,
-  edit positions: [Int],
-  edit new_codes: [Code],
-) {
+// Finds where each leader's records start, as a counting sort would. A record's rank is the number
+// of the entry that it ties with.
+inline fn Group.count_slots(edit self, ranks: ProofOnly<List<Int>>) {
+  proved require are_ranks(ranks, @entries), leads_to_ranks(@leaders, ranks, @entries)
+  claim @entries == old @entries and @leaders == ranks.map(rank => @entries[rank].position)
+  claim @slots.size == ranks.size
+    and every rank, entry in @entries { @slots[entry.position] == first_slot(ranks, rank) }
+
   // A leader that lost its place to an earlier one passes its followers on.
   @slots.clear()
-  @slots.grow_to(codes.size, 0)
-  for position in 0..codes.size {
+  @slots.grow_to(@leaders.size, 0)
+  for position in 0..@leaders.size {
+    invariant every at, rank in ranks {
+      @leaders[at] == if at < position { @entries[rank].position } else { (old @leaders)[at] }
+    }
+
+    invariant every rank, entry in @entries {
+      @slots[entry.position] == tally(ranks, rank, position)
+    }
+
     leader = @leaders[@leaders[position]]
     @leaders[position] = leader
     @slots[leader] += 1
   }
 
-  var next_slot = 0
-  for entry in @entries {
-    new_codes[next_slot] = entry.code
-    next_slot += replace(edit @slots[entry.position], next_slot)
+  var slot = 0
+  proof counting.piles_meet(ranks, 0)
+  for done, entry in @entries {
+    invariant slot == first_slot(ranks, done)
+    invariant every rank, other in @entries {
+      @slots[other.position]
+        == if rank < done { first_slot(ranks, rank) } else { tally(ranks, rank, ranks.size) }
+    }
+
+    proof counting.piles_meet(ranks, done)
+    slot += replace(edit @slots[entry.position], slot)
+  }
+}
+
+// Writes the group's part of the output. It's only given that part, so it can't put a record
+// outside its group.
+fn Group.place<F: Key + Copy>(
+  edit self,
+  codes: [Code],
+  plan: Plan<F>,
+  start: Int,
+  ranks: ProofOnly<List<Int>>,
+  edit positions: [Int],
+  edit new_codes: [Code],
+) {
+  proved require are_ranks(ranks, @entries), @leaders == ranks.map(rank => @entries[rank].position)
+  proved require @slots.size == ranks.size,
+    every rank, entry in @entries { @slots[entry.position] == first_slot(ranks, rank) }
+  proved require codes.size == ranks.size,
+    positions.size == ranks.size,
+    new_codes.size == ranks.size,
+    is_blank(new_codes)
+  claim every slot in 0..ranks.size {
+    positions[slot] == start + item_at(ranks, slot)
+      and new_codes[slot] == slot_code(codes, plan, old @entries, ranks, slot)
+  }
+
+  proof leaders_come_first(ranks, @entries)
+  for done, entry in @entries {
+    invariant every slot, new_code in new_codes {
+      rank = ranks[item_at(ranks, slot)]
+      new_code
+        == if rank < done and slot == first_slot(ranks, rank) {
+          @entries[rank].code
+        } else {
+          Code.duplicate()
+        }
+    }
+
+    new_codes[@slots[entry.position]] = entry.code
   }
 
   // Followers were coded as duplicates from the start, which is right if no keys are kept.
   has_kept_keys = plan.has_kept_keys()
   @trail.clear()
+  proof counting.slots_are_filled(ranks)
   for position, leader in @leaders {
+    invariant every rank, entry in @entries {
+      @slots[entry.position] == next_slot(ranks, rank, position)
+    }
+
+    invariant if has_kept_keys { @trail.codes == codes[..position] }
+    invariant every at in 0..ranks.size {
+      if item_at(ranks, at) < position { positions[at] == start + item_at(ranks, at) }
+    }
+
+    invariant every at, new_code in new_codes {
+      is_written =
+        item_at(ranks, at) < position or at == first_slot(ranks, ranks[item_at(ranks, at)])
+      new_code
+        == if is_written { slot_code(codes, plan, @entries, ranks, at) } else { Code.duplicate() }
+    }
+
+    proof counting.item_has_slot(ranks, position)
     slot = @slots[leader]
+    prove item_at(ranks, slot) == position
     @slots[leader] = slot + 1
     positions[slot] = start + position
+    proof plans.nothing_is_kept(code_since_previous(codes, ranks, slot), plan)
     if has_kept_keys {
       @trail.push(codes[position], position)
       if leader != position {
+        proof follower_has_a_tie(ranks, slot)
         new_codes[slot] = plan.kept_code(@trail.code_since(positions[slot - 1] - start))
       }
     }
+
+    prove new_codes[slot] == slot_code(codes, plan, @entries, ranks, slot)
   }
 }

@@ -171,3 +171,274 @@ proof fn group_has_deciding_keys<R: Record>(records: [R], plan: Plan<R.Field>) {
     deciding_keys_agree(records[a], records[b], plan)
   }
 }
+
+spec fn ranks_of(entries: [Entry], leaders: [Int]) -> [Int] {
+  claim result.size == leaders.size and every rank in result { 0 <= rank <= entries.size }
+
+  range_list(0, leaders.size).map(at => rank_of(entries, leaders, at))
+}
+
+spec fn rank_of(entries: [Entry], leaders: [Int], at: Int) -> Int {
+  decreases at
+  claim 0 <= result <= entries.size
+
+  if leaders.get(at) is some(leader) and 0 <= leader < at {
+    return rank_of(entries, leaders, leader)
+  }
+
+  entries.find_where(entry => entry.position == at) else 0
+}
+
+// Each entry is the first record that has its rank.
+spec fn are_ranks(ranks: [Int], entries: [Entry]) -> Bool {
+  (every at, rank in ranks { 0 <= rank < entries.size and entries[rank].position <= at })
+    and every rank, entry in entries {
+      0 <= entry.position < ranks.size and ranks[entry.position] == rank
+    }
+}
+
+spec fn leads_to_ranks(leaders: [Int], ranks: [Int], entries: [Entry]) -> Bool {
+  leaders.size == ranks.size and every at, leader in leaders {
+    0 <= leader <= at
+      and ranks[leader] == ranks[at]
+      and (leader < at or entries.get(ranks[at])?.position == at)
+  }
+}
+
+spec fn ties_with_entry<R: Record>(
+  records: [R],
+  keys: [SortKey<R.Field>],
+  entries: [Entry],
+  at: Int,
+  rank: Int,
+) -> Bool {
+  entries.get(rank) is some(entry)
+    and 0 <= entry.position <= at < records.size
+    and first_difference(records[entry.position], records[at], keys) == keys.size
+}
+
+proof fn leaders_reach_an_entry<R: Record>(
+  entries: [Entry],
+  leaders: [Int],
+  records: [R],
+  keys: [SortKey<R.Field>],
+  at: Int,
+) {
+  require are_leaders(leaders, records, keys),
+    are_leaders_entries(entries, leaders),
+    0 <= at < leaders.size
+  decreases at
+  claim ties_with_entry(records, keys, entries, at, rank_of(entries, leaders, at))
+  claim leaders[at] < at or entries[rank_of(entries, leaders, at)].position == at
+
+  if leaders[at] < at {
+    leaders_reach_an_entry(entries, leaders, records, keys, leaders[at])
+    rules.agreement_is_transitive(
+      records[entries[rank_of(entries, leaders, at)].position],
+      records[leaders[at]],
+      records[at],
+      keys,
+    )
+  }
+}
+
+proof fn merge_gives_ranks<R: Record>(
+  entries: [Entry],
+  leaders: [Int],
+  records: [R],
+  keys: [SortKey<R.Field>],
+  first_key: Int,
+) {
+  spec ranks = ranks_of(entries, leaders)
+
+  require is_merged(entries, leaders, records, keys, first_key)
+
+  claim every at in 0..leaders.size {
+    ties_with_entry(records, keys, entries, at, ranks[at])
+      and (leaders[at] < at or entries[ranks[at]].position == at)
+  } by {
+    leaders_reach_an_entry(entries, leaders, records, keys, at)
+  }
+
+  claim are_ranks(ranks, entries) and leads_to_ranks(leaders, ranks, entries)
+
+  merge.run_has_no_repeats(entries, 0, entries.size, records, keys)
+}
+
+spec fn slot_code<F: Key + Copy>(
+  codes: [Code],
+  plan: Plan<F>,
+  entries: [Entry],
+  ranks: [Int],
+  slot: Int,
+) -> Code {
+  rank = ranks.get(item_at(ranks, slot)) else 0
+  if slot == first_slot(ranks, rank) and entries.get(rank) is some(entry) { return entry.code }
+  plan.kept_code(code_since_previous(codes, ranks, slot))
+}
+
+spec fn code_since_previous(codes: [Code], ranks: [Int], slot: Int) -> Code {
+  (base, at) = (item_at(ranks, slot - 1), item_at(ranks, slot))
+  if 0 <= base < at < codes.size { combined(codes[base + 1..at + 1]) } else { Code.duplicate() }
+}
+
+proof fn follower_has_a_tie(ranks: [Int], slot: Int) {
+  spec at = item_at(ranks, slot)
+
+  require 0 <= slot < ranks.size, slot != first_slot(ranks, ranks[at])
+
+  claim slot > 0 and item_at(ranks, slot - 1) < at and ranks[item_at(ranks, slot - 1)] == ranks[at]
+
+  rank = ranks[item_at(ranks, slot)]
+  counting.pile_has_key(ranks, rank, slot)
+  counting.pile_has_key(ranks, rank, slot - 1)
+  counting.items_rise(ranks, slot - 1, slot)
+}
+
+proof fn leaders_come_first(ranks: [Int], entries: [Entry]) {
+  require are_ranks(ranks, entries)
+  claim every rank, entry in entries {
+    first_slot(ranks, rank) < ranks.size
+      and item_at(ranks, first_slot(ranks, rank)) == entry.position
+  } by {
+    counting.item_has_slot(ranks, entry.position)
+    slot = counting.slot_of(ranks, entry.position)
+    if slot != first_slot(ranks, rank) { follower_has_a_tie(ranks, slot) }
+  }
+}
+
+spec fn is_ranked<R: Record>(
+  records: [R],
+  codes: [Code],
+  plan: Plan<R.Field>,
+  entries: [Entry],
+  ranks: [Int],
+) -> Bool {
+  is_old_group(records, codes, plan)
+    and ranks.size == records.size
+    and are_ranks(ranks, entries)
+    and is_run(entries, 0, entries.size, records, deciding_keys(plan), plan.merge_start)
+    and every at, rank in ranks {
+      ties_with_entry(records, deciding_keys(plan), entries, at, rank)
+    }
+}
+
+proof fn slot_is_next<R: Record>(
+  records: [R],
+  codes: [Code],
+  plan: Plan<R.Field>,
+  entries: [Entry],
+  ranks: [Int],
+  slot: Int,
+) {
+  require is_ranked(records, codes, plan, entries, ranks), 0 < slot < records.size
+  claim code.is_next(
+    records,
+    item_at(ranks, slot - 1),
+    item_at(ranks, slot),
+    slot_code(codes, plan, entries, ranks, slot),
+    plan.new_order.keys,
+  )
+
+  (base, at) = (item_at(ranks, slot - 1), item_at(ranks, slot))
+  rank = ranks[at]
+  if slot == first_slot(ranks, rank) {
+    counting.pile_has_key(ranks, rank, slot - 1)
+    counting.item_has_slot(ranks, entries[rank - 1].position)
+    counting.pile_has_key(ranks, rank - 1, slot - 1)
+    prove ranks[base] == rank - 1 and entries[rank].position == at by {
+      leaders_come_first(ranks, entries)
+    }
+
+    leader_is_next(records, plan, entries[rank - 1].position, base, entries[rank])
+  } else {
+    follower_has_a_tie(ranks, slot)
+    follower_is_next(records, codes, plan, entries[rank].position, base, at)
+  }
+}
+
+proof fn leader_is_next<R: Record>(
+  records: [R],
+  plan: Plan<R.Field>,
+  previous: Int,
+  base: Int,
+  entry: Entry,
+) {
+  require 0 <= base < records.size, merge.follows(previous, entry, records, deciding_keys(plan))
+  require first_difference(records[previous], records[base], deciding_keys(plan)) == plan.merge_end
+  claim code.is_next(records, base, entry.position, entry.code, plan.new_order.keys)
+
+  keys = deciding_keys(plan)
+  rules.order_is_total(records[previous], records[base], keys)
+  merge.tie_is_as_good(base, previous, entry, records, keys)
+  rules.order_is_total(records[base], records[entry.position], keys)
+  rules.order_is_total(records[base], records[entry.position], plan.new_order.keys)
+  deciding_keys_agree(records[base], records[entry.position], plan)
+}
+
+proof fn follower_is_next<R: Record>(
+  records: [R],
+  codes: [Code],
+  plan: Plan<R.Field>,
+  leader: Int,
+  base: Int,
+  at: Int,
+) {
+  require code.is_chain(records, codes, plan.old_order.keys),
+    0 <= leader <= base < at < records.size
+  require first_difference(records[leader], records[base], deciding_keys(plan)) == plan.merge_end
+  require first_difference(records[leader], records[at], deciding_keys(plan)) == plan.merge_end
+  claim code.is_next(
+    records,
+    base,
+    at,
+    plan.kept_code(combined(codes[base + 1..at + 1])),
+    plan.new_order.keys,
+  )
+
+  rules.agreement_is_transitive(records[leader], records[base], records[at], deciding_keys(plan))
+  deciding_keys_agree(records[base], records[at], plan)
+  code.chain_links(records, codes, plan.old_order.keys, base, at)
+  plans.tie_is_kept(records[base], records[at], combined(codes[base + 1..at + 1]), plan)
+}
+
+proof fn slots_are_in_order<R: Record>(
+  records: [R],
+  codes: [Code],
+  plan: Plan<R.Field>,
+  entries: [Entry],
+  ranks: [Int],
+  start: Int,
+  positions: [Int],
+  new_codes: [Code],
+) {
+  require is_ranked(records, codes, plan, entries, ranks),
+    positions.size == ranks.size,
+    new_codes.size == ranks.size
+  require every slot in 0..ranks.size {
+    positions[slot] == start + item_at(ranks, slot)
+      and new_codes[slot] == slot_code(codes, plan, entries, ranks, slot)
+  }
+
+  claim is_new_group(records, plan, start, positions, new_codes)
+
+  prove every slot in 1..ranks.size {
+    code.is_next(
+      records,
+      positions[slot - 1] - start,
+      positions[slot] - start,
+      new_codes[slot],
+      plan.new_order.keys,
+    )
+  } by {
+    slot_is_next(records, codes, plan, entries, ranks, slot)
+  }
+
+  prove positions[0] == start + entries[0].position and new_codes[0] == entries[0].code by {
+    counting.piles_meet(ranks, 0)
+    leaders_come_first(ranks, entries)
+  }
+
+  unfold code.first_code(records[entries[0].position], deciding_keys(plan), plan.merge_start)
+  unfold code.first_code(records[entries[0].position], plan.new_order.keys, plan.merge_start)
+}
