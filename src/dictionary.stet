@@ -14,7 +14,7 @@ const hash_kind: u8 = 3
 const golden_ratio: u64 = 0x9e37_79b9_7f4a_7c15
 
 internal type Dictionary {
-  internal values: List<Value> = [],
+  internal readonly values: List<Value> = [],
   words: List<Word> = [],
 
   // These lie side by side, so they're much quicker to compare with than the texts themselves.
@@ -23,11 +23,32 @@ internal type Dictionary {
   // Each is a value's number plus one, or 0 if it's empty. There are a power of two of them.
   slots: List<u32> = List.filled(256, 0),
 }
+  claim @words.size == @values.size and @outlines.size == @values.size
+  claim every number, value in @values {
+    is_filed_under(value, @words[number]) and is_outlined(value, @outlines[number])
+  }
+
+spec fn is_filed_under(value: Value, word: Word) -> Bool {
+  word.kind == hash_kind or word.is_all_of(value)
+}
+
+spec fn is_outlined(value: Value, outline: Outline) -> Bool {
+  if value is :text(bytes) and bytes.size >= 8 {
+    outline == Outline.of(bytes)
+  } else {
+    outline.size == 0
+  }
+}
 
 internal fn Dictionary.new() -> Dictionary { Dictionary {} }
 
+internal fn Dictionary.into_values(take self) -> List<Value> { @values }
+
 // Returns the value's number, adding it if it's new. It's none if too many values collide.
 internal inline fn Dictionary.number(edit self, take value: Value) -> Int? {
+  claim (old @values).is_prefix_of(@values)
+  claim if result is some(number) { @values.get(number) == old value }
+
   if value is :text(bytes) and bytes.size >= 8 {
     outline = Outline.of(bytes)
     hash = text_hash(outline, bytes)
@@ -35,15 +56,28 @@ internal inline fn Dictionary.number(edit self, take value: Value) -> Int? {
       @outlines[number] == outline and (bytes.size <= max_outlined or @has_text(number, bytes))
     })
 
+    proof if found is some(number)
+        and @values[number] is :text(known)
+        and known.size >= 8
+        and bytes.size <= max_outlined {
+      record.outline_is_whole(bytes, known)
+    }
+
     return found else @add(Word { kind: hash_kind, bits: hash }, value)
   }
 
   word = value.word(0)
-  @find_word(word) else @add(word, value)
+  found = @find_word(word)
+  proof if found is some(number) { record.one_word_is_one_value(word, value, @values[number]) }
+  found else @add(word, value)
 }
 
 // The number of a known value that has only this one word.
 internal inline fn Dictionary.find_word(self, word: Word) -> Int? {
+  claim if result is some(number) {
+    0 <= number < @values.size and is_filed_under(@values[number], word)
+  }
+
   @find(word.bits, number => @words[number] == word)
 }
 
@@ -63,6 +97,13 @@ fn Dictionary.has_text(self, number: Int, bytes: [u8]) -> Bool {
 }
 
 fn Dictionary.add(edit self, word: Word, take value: Value) -> Int? {
+  proved require is_filed_under(value, word)
+  claim if result is some(number) {
+    number == old @values.size and @values == old @values + [old value]
+  } else {
+    @values == old @values
+  }
+
   number = @words.size
   if number * slots_per_value >= @slots.size {
     var slots = List.filled(4 * @slots.size, u32(0))

@@ -137,5 +137,5 @@ fn number_values<R: Record>(
   }
 
   field_comparisons += unread_count - (dictionary.values.size - from_codes)
-  take dictionary.values
+  dictionary.into_values()
 }

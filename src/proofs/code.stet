@@ -428,3 +428,35 @@ internal spec fn is_next<R: Record>(
   rules.comes_before(records, base, at, keys)
     and code == code_between(records[base], records[at], keys)
 }
+
+internal proof fn decoder_is_right<R: Record>(a: R, b: R, keys: [SortKey<R.Field>], key: Int) {
+  require 0 <= key < keys.size <= max_keys
+  claim if Decoder(key, keys[key].direction).whole_value(code_between(a, b, keys)) is some(word) {
+    word.is_all_of(b.value(keys[key].field))
+  }
+
+  SortKey { field, direction } = keys[key]
+  word_code_reads_back(:int(0), direction, key, 0)
+  word_code_reads_back(:text(""), direction, key, 0)
+  if first_difference(a, b, keys) == key {
+    key_settles_or_ties(a, b, keys, key)
+    word_code_is_decoded(
+      b.value(field),
+      direction,
+      key,
+      shared_words(a.value(field), b.value(field)),
+    )
+  }
+}
+
+proof fn word_code_is_decoded(value: Value, direction: Direction, key: Int, number: Int) {
+  require 0 <= key < max_keys, 0 <= number <= max_word
+  claim if Decoder(key, direction).whole_value(word_code(value, direction, key, number))
+      is some(word) {
+    word.is_all_of(value)
+  }
+
+  prove Value.text("").bits(0) == 0
+
+  cases direction
+}

@@ -110,6 +110,17 @@ internal proof fn next_word_is_reached(a: Value, b: Value, number: Int) {
   if (a, b) is (:text(x), :text(y)) { text_word_is_shared(x, y, 0, number) }
 }
 
+internal spec fn Word.is_all_of(self, value: Value) -> Bool {
+  @kind == value.kind() and @bits == value.bits(0) and @is_last()
+}
+
+internal proof fn one_word_is_one_value(word: Word, a: Value, b: Value) {
+  require word.is_all_of(a), word.is_all_of(b)
+  claim a == b
+
+  next_word_is_reached(a, b, 0)
+}
+
 proof fn text_word_is_shared(a: [u8], b: [u8], start: Int, number: Int) {
   require start >= 0
   decreases number - start
