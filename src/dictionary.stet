@@ -47,7 +47,9 @@ internal fn Dictionary.into_values(take self) -> List<Value> { @values }
 // Returns the value's number, adding it if it's new. It's none if too many values collide.
 internal inline fn Dictionary.number(edit self, take value: Value) -> Int? {
   claim (old @values).is_prefix_of(@values)
-  claim if result is some(number) { @values.get(number) == old value }
+  claim if result is some(number) {
+    @values.get(number) == old value and @values.size == max(old @values.size, number + 1)
+  }
 
   if value is :text(bytes) and bytes.size >= 8 {
     outline = Outline.of(bytes)

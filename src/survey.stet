@@ -3,10 +3,13 @@
 //
 // A stretch is some neighbors that the old codes show to tie on the merge keys. It moves as one.
 
-import ./code { Code, Decoder }
+part proofs/survey
+
+import ./code { Code, Decoder, is_chain }
 import ./dictionary { Dictionary }
-import ./plan { Plan }
+import ./plan as plans { Plan }
 import ./record { Record, Value }
+import ./rules
 
 // With fewer records than this for each distinct value, it's quicker to merge the records
 // themselves.
@@ -40,26 +43,46 @@ internal fn survey<R: Record>(
   plan: Plan<R.Field>,
 ) -> (Survey, List<List<Value>>?) {
   from records, plan
+  proved require records.size > 0, is_chain(records, codes, plan.old_order.keys)
+  claim if result.1 is some(values) {
+    result.0.is_cut_from(codes, plan)
+      and result.0.numbers_keys(records, plan, values, plan.merge_keys().size)
+  }
 
   var found = Survey { bounds: stretch_bounds(codes, plan.first_tie()) }
   var values = List<List<Value>>()
-  starts = found.bounds[..found.bounds.size - 1]
   for key in plan.merge_start..plan.merge_end {
-    var numbers = List.filled(starts.size, unchanged)
-    distinct =
-      number_values(records, codes, starts, plan, key, edit numbers, edit found.field_comparisons)
+    invariant found.numbers_keys(records, plan, values, key - plan.merge_start)
+
+    var numbers = List.filled(found.bounds.size - 1, unchanged)
+    distinct = number_values(
+      records,
+      codes,
+      found.bounds,
+      plan,
+      key,
+      edit numbers,
+      edit found.field_comparisons,
+    )
     values.push(distinct else return (found, none))
     found.numbers.push(numbers)
   }
 
-  if plan.has_kept_keys() { found.marks = find_marks(codes, starts, plan) }
+  if plan.has_kept_keys() { found.marks = find_marks(codes, found.bounds, plan) }
   found.longest_stretch = longest_gap(found.bounds)
   (found, values)
 }
 
 fn stretch_bounds(codes: [Code], first_tie: Int) -> List<u32> {
+  proved require codes.size > 0
+  claim are_bounds(result, codes, first_tie)
+
   var bounds = List.filled(codes.size + 1, u32(0)), count = 1
   for position in 1..codes.size {
+    invariant 0 < count <= position and bounds[0] == 0 and bounds[count - 1] < position
+    invariant every at in 1..count { is_gap(codes, first_tie, bounds[at - 1], bounds[at]) }
+    invariant every at in Int(bounds[count - 1]) + 1..position { codes[at].key() >= first_tie }
+
     bounds[count] = u32(position)
     count += Int(codes[position].differs_before(first_tie))
   }
@@ -70,14 +93,20 @@ fn stretch_bounds(codes: [Code], first_tie: Int) -> List<u32> {
 }
 
 fn longest_gap(bounds: [u32]) -> Int {
+  claim every at in 1..bounds.size { Int(bounds[at]) - bounds[at - 1] <= result }
+
   var longest: u32 = 0
   for at in 1..bounds.size { longest = max(longest, bounds[at] - bounds[at - 1]) }
   longest
 }
 
-fn find_marks<F: Key + Copy>(codes: [Code], starts: [u32], plan: Plan<F>) -> List<Mark> {
+fn find_marks<F: Key + Copy>(codes: [Code], bounds: [u32], plan: Plan<F>) -> List<Mark> {
+  claim result == marks_of(codes, bounds, plan, bounds.size - 1)
+
   var marks = List<Mark>()
-  for stretch, start in starts {
+  for stretch, start in bounds[..bounds.size - 1] {
+    invariant marks == marks_of(codes, bounds, plan, stretch)
+
     code = codes[start]
     if plan.is_kept(code.key()) { marks.push(Mark { stretch, code: plan.kept_code(code) }) }
   }
@@ -89,25 +118,48 @@ fn find_marks<F: Key + Copy>(codes: [Code], starts: [u32], plan: Plan<F>) -> Lis
 fn number_values<R: Record>(
   records: [R],
   codes: [Code],
-  starts: [u32],
+  bounds: [u32],
   plan: Plan<R.Field>,
   key: Int,
   edit numbers: [u16],
   edit field_comparisons: Int,
 ) -> List<Value>? {
   from records, plan
-  require numbers.size == starts.size
+  require numbers.size == bounds.size - 1
+  proved require is_chain(records, codes, plan.old_order.keys),
+    are_bounds(bounds, codes, plan.first_tie())
+  proved require 0 <= key < plan.merge_end, every number in numbers { number == unchanged }
+  claim if result is some(values) {
+    are_numbered(records, bounds, plan.new_order.keys[key].field, values, numbers)
+  }
 
+  starts = bounds[..bounds.size - 1]
   field = plan.new_order.keys[key].field
   limit = min(records.size.ceil_div(records_per_value), Int(unchanged))
   var dictionary = Dictionary.new(), unread = List.filled(starts.size, u32(0)), unread_count = 1
   if plan.old_positions[key] is some(old_key) {
     decoder = Decoder(old_key, plan.old_order.keys[old_key].direction)
     for stretch in 1..starts.size {
+      invariant 0 < unread_count <= stretch and dictionary.values.size <= limit
+      invariant every later in stretch..numbers.size { numbers[later] == unchanged }
+      invariant every done in 0..stretch {
+        unread[..unread_count].has(u32(done))
+          or is_numbered(records, bounds, field, dictionary.values, done, numbers[done])
+      }
+
+      proof code_gives_value_away(records, codes, bounds, plan, key, old_key, stretch)
       code = codes[starts[stretch]]
       if decoder.whole_value(code) is some(word) {
         number = dictionary.find_word(word)
           else try dictionary.number(records[starts[stretch]].value(field))
+        proof if word.is_all_of(dictionary.values[number]) {
+          record.one_word_is_one_value(
+            word,
+            dictionary.values[number],
+            first_value(records, bounds, field, stretch),
+          )
+        }
+
         if number >= limit { return none }
         numbers[stretch] = u16(number)
       } else {
@@ -118,10 +170,19 @@ fn number_values<R: Record>(
   } else {
     for stretch in 0..starts.size { unread[stretch] = u32(stretch) }
     unread_count = starts.size
+    prove every stretch in 0..starts.size {
+      unread[stretch] == stretch and unread.has(u32(stretch))
+    }
   }
 
   from_codes = dictionary.values.size
   for at, stretch in unread[..unread_count] {
+    invariant dictionary.values.size <= limit
+    invariant every other, known in numbers {
+      unread[at..unread_count].has(u32(other))
+        or is_numbered(records, bounds, field, dictionary.values, other, known)
+    }
+
     if at + 2 * prefetch_distance < unread_count {
       records.prefetch(starts[unread[at + 2 * prefetch_distance]])
       records[starts[unread[at + prefetch_distance]]].value(field).prefetch()

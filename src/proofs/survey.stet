@@ -1,0 +1,174 @@
+// What a survey finds in its own chunk.
+
+part of survey
+
+// The bounds cut the codes just where they differ before `first_tie`.
+spec fn are_bounds(bounds: [u32], codes: [Code], first_tie: Int) -> Bool {
+  bounds.size >= 2
+    and bounds[0] == 0
+    and bounds[bounds.size - 1] == codes.size
+    and every at in 1..bounds.size { is_gap(codes, first_tie, bounds[at - 1], bounds[at]) }
+}
+
+internal spec fn is_gap(codes: [Code], first_tie: Int, start: Int, end: Int) -> Bool {
+  0 <= start < end <= codes.size
+    and (end == codes.size or codes[end].key() < first_tie)
+    and every at in start + 1..end { codes[at].key() >= first_tie }
+}
+
+// The marks of the first `count` stretches.
+internal spec fn marks_of<F: Key + Copy>(
+  codes: [Code],
+  bounds: [u32],
+  plan: Plan<F>,
+  count: Int,
+) -> [Mark] {
+  decreases count
+  claim are_marks(result, count)
+
+  if not (0 < count <= bounds.size <= 1 << 56) { return [] }
+  earlier = marks_of(codes, bounds, plan, count - 1)
+  code = codes.get(bounds[count - 1]) else return earlier
+  if plan.is_kept(code.key()) {
+    earlier + [Mark { stretch: count - 1, code: plan.kept_code(code) }]
+  } else {
+    earlier
+  }
+}
+
+internal spec fn are_marks(marks: [Mark], stretches: Int) -> Bool {
+  every later, mark in marks {
+    0 <= mark.stretch < stretches and every at in 0..later { marks[at].stretch < mark.stretch }
+  }
+}
+
+internal spec fn Survey.is_cut_from<F: Key + Copy>(self, codes: [Code], plan: Plan<F>) -> Bool {
+  are_bounds(@bounds, codes, plan.first_tie())
+    and @marks == marks_of(codes, @bounds, plan, @bounds.size - 1)
+    and every at in 1..@bounds.size { Int(@bounds[at]) - @bounds[at - 1] <= @longest_stretch }
+}
+
+// The value that a stretch's first record has for a field.
+internal spec fn first_value<R: Record>(
+  records: [R],
+  bounds: [u32],
+  field: R.Field,
+  stretch: Int,
+) -> Value {
+  if bounds.get(stretch) is some(start) and start < records.size {
+    records[start].value(field)
+  } else {
+    :absent
+  }
+}
+
+internal spec fn is_numbered<R: Record>(
+  records: [R],
+  bounds: [u32],
+  field: R.Field,
+  values: [Value],
+  stretch: Int,
+  number: Int,
+) -> Bool {
+  value = first_value(records, bounds, field, stretch)
+  if number == unchanged {
+    return stretch > 0 and value == first_value(records, bounds, field, stretch - 1)
+  }
+
+  0 <= number < values.size and values[number] == value
+}
+
+internal spec fn are_numbered<R: Record>(
+  records: [R],
+  bounds: [u32],
+  field: R.Field,
+  values: [Value],
+  numbers: [u16],
+) -> Bool {
+  numbers.size == bounds.size - 1
+    and values.size <= unchanged
+    and every stretch, number in numbers {
+      is_numbered(records, bounds, field, values, stretch, number)
+    }
+}
+
+// There are numbers and values for the first `count` merge keys.
+internal spec fn Survey.numbers_keys<R: Record>(
+  self,
+  records: [R],
+  plan: Plan<R.Field>,
+  values: [List<Value>],
+  count: Int,
+) -> Bool {
+  @numbers.size == count
+    and values.size == count
+    and plan.merge_start + count <= plan.merge_end
+    and every key in 0..count {
+      are_numbered(
+        records,
+        @bounds,
+        plan.new_order.keys[plan.merge_start + key].field,
+        values[key],
+        @numbers[key],
+      )
+    }
+}
+
+internal proof fn gap_is_tied<R: Record>(
+  records: [R],
+  codes: [Code],
+  plan: Plan<R.Field>,
+  start: Int,
+  last: Int,
+) {
+  require is_chain(records, codes, plan.old_order.keys), 0 <= start <= last < records.size
+  require every at in start + 1..last + 1 { codes[at].key() >= plan.first_tie() }
+  decreases last
+  claim plans.are_tied(records[start], records[last], plan)
+
+  if start == last {
+    rules.ties_with_itself(records[last], plan.new_order.keys)
+  } else {
+    gap_is_tied(records, codes, plan, start, last - 1)
+    plans.late_code_is_a_tie(records[last - 1], records[last], codes[last], plan)
+    rules.agreement_is_transitive(
+      records[start],
+      records[last - 1],
+      records[last],
+      plan.new_order.keys,
+    )
+  }
+}
+
+// A stretch's old code may hold its value, or show that it's the same as the last stretch's.
+proof fn code_gives_value_away<R: Record>(
+  records: [R],
+  codes: [Code],
+  bounds: [u32],
+  plan: Plan<R.Field>,
+  key: Int,
+  old_key: Int,
+  stretch: Int,
+) {
+  spec field = plan.new_order.keys[key].field
+  spec value = first_value(records, bounds, field, stretch)
+  spec old_code = codes[bounds[stretch]]
+
+  require is_chain(records, codes, plan.old_order.keys), are_bounds(bounds, codes, plan.first_tie())
+  require 0 <= key < plan.merge_end,
+    plan.old_positions[key] == old_key,
+    0 < stretch < bounds.size - 1
+
+  claim if old_code.key() > old_key { value == first_value(records, bounds, field, stretch - 1) }
+  claim if Decoder(old_key, plan.old_order.keys[old_key].direction).whole_value(old_code)
+      is some(word) {
+    word.is_all_of(value)
+  }
+
+  (previous, start) = (Int(bounds[stretch - 1]), Int(bounds[stretch]))
+  prove start < bounds[stretch + 1]
+  gap_is_tied(records, codes, plan, previous, start - 1)
+  rules.first_difference_decides(records[previous], records[start - 1], plan.new_order.keys)
+  rules.first_difference_decides(records[start - 1], records[start], plan.old_order.keys)
+  code.decoder_is_right(records[start - 1], records[start], plan.old_order.keys, old_key)
+}
