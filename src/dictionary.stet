@@ -1,5 +1,7 @@
 // Gives each distinct value of a field a number, in the order that they're first seen.
 
+part proofs/dictionary
+
 import ./record { Outline, Value, Word, max_outlined }
 
 // Most slots are kept empty, since a collision costs a mispredicted branch.
@@ -24,21 +26,11 @@ internal type Dictionary {
   slots: List<u32> = List.filled(256, 0),
 }
   claim @words.size == @values.size and @outlines.size == @values.size
-  claim every number, value in @values {
-    is_filed_under(value, @words[number]) and is_outlined(value, @outlines[number])
-  }
+  claim every number, value in @values { is_filed_under(value, @words[number], @outlines[number]) }
+  claim are_found(@slots, @words, @words.size)
 
-spec fn is_filed_under(value: Value, word: Word) -> Bool {
-  word.kind == hash_kind or word.is_all_of(value)
-}
-
-spec fn is_outlined(value: Value, outline: Outline) -> Bool {
-  if value is :text(bytes) and bytes.size >= 8 {
-    outline == Outline.of(bytes)
-  } else {
-    outline.size == 0
-  }
-}
+  // No value has two numbers.
+  claim record.are_distinct(@values)
 
 internal fn Dictionary.new() -> Dictionary { Dictionary {} }
 
@@ -77,7 +69,9 @@ internal inline fn Dictionary.number(edit self, take value: Value) -> Int? {
 // The number of a known value that has only this one word.
 internal inline fn Dictionary.find_word(self, word: Word) -> Int? {
   claim if result is some(number) {
-    0 <= number < @values.size and is_filed_under(@values[number], word)
+    0 <= number < @values.size and (word.kind == hash_kind or word.is_all_of(@values[number]))
+  } else {
+    not @words.has(word)
   }
 
   @find(word.bits, number => @words[number] == word)
@@ -86,10 +80,15 @@ internal inline fn Dictionary.find_word(self, word: Word) -> Int? {
 inline fn Dictionary.find(self, bits: u64, is_match: fn(Int) -> Bool) -> Int? {
   var slot = home_slot(bits, @slots.size)
   loop {
+    invariant every known, word in @words {
+      if word.bits == bits and is_match(known) { is_found_from(@slots, slot, known) }
+    }
+
     number = Int(@slots[slot]) - 1
     if number < 0 { return none }
     if is_match(number) { return number }
 
+    proof mask_wraps_around(slot + 1, @slots.size)
     slot = (slot + 1) & (@slots.size - 1)
   }
 }
@@ -99,7 +98,7 @@ fn Dictionary.has_text(self, number: Int, bytes: [u8]) -> Bool {
 }
 
 fn Dictionary.add(edit self, word: Word, take value: Value) -> Int? {
-  proved require is_filed_under(value, word)
+  proved require is_filed_under(value, word, outline_of(value)), not @values.has(value)
   claim if result is some(number) {
     number == old @values.size and @values == old @values + [old value]
   } else {
@@ -109,22 +108,46 @@ fn Dictionary.add(edit self, word: Word, take value: Value) -> Int? {
   number = @words.size
   if number * slots_per_value >= @slots.size {
     var slots = List.filled(4 * @slots.size, u32(0))
-    for earlier, known in @words { slots[try empty_slot(slots, known)] = u32(earlier + 1) }
+    for earlier, known in @words {
+      invariant are_found(slots, @words, earlier)
+
+      slot = try empty_slot(slots, known)
+      entry = u32(earlier + 1)
+      proof next_word_is_found(slots, @words, earlier, slot)
+      slots[slot] = entry
+    }
+
     @slots = slots
   }
 
-  @slots[try empty_slot(@slots, word)] = try u32.of(number + 1)
+  slot = try empty_slot(@slots, word)
+  entry = try u32.of(number + 1)
+  proof next_word_is_found(@slots, @words + [word], number, slot)
+  @slots[slot] = entry
   @words.push(word)
-  @outlines.push(
-    if value is :text(bytes) and bytes.size >= 8 { Outline.of(bytes) } else { Outline {} }
-  )
+  @outlines.push(outline_of(value))
   @values.push(value)
   number
 }
 
+fn outline_of(value: Value) -> Outline {
+  if value is :text(bytes) and bytes.size >= 8 { Outline.of(bytes) } else { Outline {} }
+}
+
 fn empty_slot(slots: [u32], word: Word) -> Int? {
+  proved require is_table_size(slots.size)
+  claim if result is some(slot) {
+    slots.get(slot) == 0 and is_reached(slots, home_slot(word.bits, slots.size), slot)
+  }
+
+  home = home_slot(word.bits, slots.size)
   for probe in 0..max_probes {
-    slot = (home_slot(word.bits, slots.size) + probe) & (slots.size - 1)
+    invariant every at, taken in slots {
+      if home <= at < home + probe or at < home + probe - slots.size { taken != 0 }
+    }
+
+    proof mask_wraps_around(home + probe, slots.size)
+    slot = (home + probe) & (slots.size - 1)
     if slots[slot] == 0 { return slot }
   }
 
@@ -132,6 +155,8 @@ fn empty_slot(slots: [u32], word: Word) -> Int? {
 }
 
 inline fn home_slot(bits: u64, slots: Size) -> Int {
+  claim result >= 0 and (slots == 0 or result < slots)
+
   Int((bits *% golden_ratio).mul_high(u64(slots)))
 }
 

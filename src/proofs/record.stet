@@ -248,3 +248,9 @@ internal proof fn outline_is_whole(a: [u8], b: [u8]) {
     loads_same(a, last, b, last)
   }
 }
+
+internal spec fn are_distinct(values: [Value]) -> Bool {
+  every later, value in values {
+    every at in 0..later { values[at] != value }
+  }
+}
