@@ -8,6 +8,8 @@ import ./code { Code }
 import ./ladder { Ladder }
 import ./plan { Plan }
 import ./radix { Bits }
+import ./record { Value }
+import ./sketch { Sketch }
 import ./survey { Survey, unchanged }
 
 // A merge key's distinct values in a whole group.
@@ -17,6 +19,8 @@ internal data Ranking {
 
   // Each rank's code, with the rank before as its base.
   codes: List<Code>,
+
+  values: ProofOnly<List<Value>>,
 }
 
 // A rank or a count of marks, and the rung of the ladder that its 0 stands for.

@@ -149,6 +149,7 @@ fn rank(chunks: [[Value]], key: Int, direction: Direction, edit work: Work) -> R
   Ranking {
     ranks: numbers.map(chunk => chunk.map(number => ranks[number])),
     codes: codes.map(code => code.with_key(key)),
+    values: proof_only(sorted.map(number => dictionary.values.get(number) else :absent)),
   }
 }
 

@@ -55,3 +55,26 @@ pub spec fn comes_before<R: Record>(
     and not sorts_before(records[b], records[a], keys)
     and (a < b or sorts_before(records[a], records[b], keys))
 }
+
+// These are the positions that a stable sort would give. There's only one such list.
+pub spec fn is_stable_order<R: Record>(
+  positions: [Int],
+  records: [R],
+  keys: [SortKey<R.Field>],
+) -> Bool {
+  is_stable_from(positions, records, keys, 0)
+}
+
+// The same, for records that begin at position `first`.
+pub spec fn is_stable_from<R: Record>(
+  positions: [Int],
+  records: [R],
+  keys: [SortKey<R.Field>],
+  first: Int,
+) -> Bool {
+  positions.size == records.size
+    and (every position in positions { first <= position < first + records.size })
+    and every at in 1..records.size {
+      comes_before(records, positions[at - 1] - first, positions[at] - first, keys)
+    }
+}

@@ -134,7 +134,7 @@ spec fn is_settled<R: Record>(
   pair >= first_wrong or is_link(records[pair], records[pair + 1], code, keys)
 }
 
-proof fn key_settles_or_ties<R: Record>(a: R, b: R, keys: [SortKey<R.Field>], key: Int) {
+internal proof fn key_settles_or_ties<R: Record>(a: R, b: R, keys: [SortKey<R.Field>], key: Int) {
   spec field = keys[key].field
   spec direction = keys[key].direction
 
@@ -237,7 +237,13 @@ internal proof fn codes_combine<R: Record>(a: R, b: R, c: R, keys: [SortKey<R.Fi
   }
 }
 
-proof fn value_codes_combine(a: Value, b: Value, c: Value, direction: Direction, key: Int) {
+internal proof fn value_codes_combine(
+  a: Value,
+  b: Value,
+  c: Value,
+  direction: Direction,
+  key: Int,
+) {
   spec ab = value_code(a, b, direction, key)
   spec bc = value_code(b, c, direction, key)
 
@@ -410,11 +416,11 @@ internal spec fn is_placed<R: Record>(
   positions: [Int],
   codes: [Code],
 ) -> Bool {
-  positions.size == records.size
+  rules.is_stable_from(positions, records, keys, first)
     and codes.size == records.size
-    and (every position in positions { first <= position < first + records.size })
     and every at in 1..records.size {
-      is_next(records, positions[at - 1] - first, positions[at] - first, codes[at], keys)
+      codes[at]
+        == code_between(records[positions[at - 1] - first], records[positions[at] - first], keys)
     }
 }
 

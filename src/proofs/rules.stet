@@ -103,3 +103,84 @@ internal spec fn rises(numbers: [Int]) -> Bool {
     every at in 0..later { numbers[at] < numbers[later] }
   }
 }
+
+proof fn coming_before_is_transitive<R: Record>(
+  records: [R],
+  a: Int,
+  b: Int,
+  c: Int,
+  keys: [SortKey<R.Field>],
+) {
+  require comes_before(records, a, b, keys), comes_before(records, b, c, keys)
+  claim comes_before(records, a, c, keys)
+
+  order_is_transitive(records[a], records[b], records[c], keys)
+}
+
+internal proof fn stable_order_rises<R: Record>(
+  positions: [Int],
+  records: [R],
+  keys: [SortKey<R.Field>],
+  first: Int,
+  at: Int,
+  later: Int,
+) {
+  require is_stable_from(positions, records, keys, first), 0 <= at < later < records.size
+  decreases later
+  claim comes_before(records, positions[at] - first, positions[later] - first, keys)
+
+  if at < later - 1 {
+    stable_order_rises(positions, records, keys, first, at, later - 1)
+    coming_before_is_transitive(
+      records,
+      positions[at] - first,
+      positions[later - 1] - first,
+      positions[later] - first,
+      keys,
+    )
+  }
+}
+
+internal proof fn stable_order_is_complete<R: Record>(
+  positions: [Int],
+  records: [R],
+  keys: [SortKey<R.Field>],
+  first: Int,
+) {
+  require is_stable_from(positions, records, keys, first)
+  claim positions.all_distinct(position => position)
+  claim every position in first..first + records.size { positions.has(position) }
+
+  prove every later in 0..records.size {
+    every at in 0..later { positions[at] != positions[later] }
+  } by {
+    stable_order_rises(positions, records, keys, first, at, later)
+  }
+
+  pigeonhole_in_range(positions, position => position, first, first + records.size)
+}
+
+internal proof fn nothing_comes_between<R: Record>(
+  positions: [Int],
+  records: [R],
+  keys: [SortKey<R.Field>],
+  first: Int,
+  at: Int,
+  other: Int,
+) {
+  require is_stable_from(positions, records, keys, first), 0 < at < records.size
+  claim if comes_before(records, positions[at - 1] - first, other, keys) {
+    not comes_before(records, other, positions[at] - first, keys)
+  } by {
+    stable_order_is_complete(positions, records, keys, first)
+    prove positions.has(first + other)
+    slot = positions.find(first + other) else 0
+    if slot < at - 1 {
+      stable_order_rises(positions, records, keys, first, slot, at - 1)
+    }
+
+    if slot > at {
+      stable_order_rises(positions, records, keys, first, at, slot)
+    }
+  }
+}
