@@ -172,3 +172,160 @@ proof fn code_gives_value_away<R: Record>(
   rules.first_difference_decides(records[start - 1], records[start], plan.old_order.keys)
   code.decoder_is_right(records[start - 1], records[start], plan.old_order.keys, old_key)
 }
+
+// The survey has the sketch's stretches and marks, from record `first` up to `end`.
+internal spec fn Survey.is_chunk(self, sketch: Sketch, first: Int, end: Int) -> Bool {
+  count = @bounds.size - 1
+  count > 0
+    and @bounds[0] == 0
+    and first + @bounds[count] == end
+    and are_marks(@marks, count)
+    and sketch.marks_before(first) + @marks.map(mark => mark.code) == sketch.marks_before(end)
+    and every stretch in 0..count {
+      (start, next) = (first + @bounds[stretch], first + @bounds[stretch + 1])
+      sketch.is_stretch(start, next)
+        and next <= end
+        and next - start <= @longest_stretch
+        and sketch.marks_before(start + 1).size
+          == sketch.marks_before(first).size + marks_up_to(@marks, stretch)
+    }
+}
+
+spec fn marks_up_to(marks: [Mark], stretch: Int) -> Int {
+  marks.count(mark => mark.stretch <= stretch)
+}
+
+// The table turns the survey's numbers for one key into the sketch's ranks.
+internal spec fn Survey.has_ranks(
+  self,
+  sketch: Sketch,
+  first: Int,
+  key: Int,
+  table: [Int],
+) -> Bool {
+  0 <= key < @numbers.size
+    and @numbers[key].size == @bounds.size - 1
+    and table.size <= unchanged
+    and every stretch, number in @numbers[key] {
+      rank = sketch.rank(key, first + @bounds[stretch])
+      if number == unchanged {
+        stretch > 0 and rank == sketch.rank(key, first + @bounds[stretch - 1])
+      } else {
+        table.get(number) == rank
+      }
+    }
+}
+
+internal proof fn marks_are_counted(marks: [Mark], stretches: Int, count: Int) {
+  require are_marks(marks, stretches), 0 <= count <= marks.size
+  claim every stretch in (marks.get(count - 1)?.stretch else 0)..(marks.get(count)?.stretch
+      else stretches) {
+    marks_up_to(marks, stretch) == count
+  } by {
+    prove marks_up_to(marks[..count], stretch) == count
+      and marks_up_to(marks[count..], stretch) == 0
+  }
+}
+
+// The sketch cuts these records into stretches as a survey of them would.
+internal spec fn is_one_chunk<F: Key + Copy>(
+  sketch: Sketch,
+  codes: [Code],
+  plan: Plan<F>,
+  first: Int,
+  end: Int,
+) -> Bool {
+  sketch.follows_codes(codes, plan)
+    and 0 <= first < end <= codes.size
+    and (end == codes.size or sketch.is_start(end))
+    and every at in first..end {
+      sketch.is_start(at) == (at == first or codes[at].key() < plan.first_tie())
+    }
+}
+
+proof fn gap_is_a_stretch<F: Key + Copy>(
+  sketch: Sketch,
+  codes: [Code],
+  plan: Plan<F>,
+  first: Int,
+  end: Int,
+  start: Int,
+  next: Int,
+) {
+  require is_one_chunk(sketch, codes, plan, first, end),
+    is_gap(codes[first..end], plan.first_tie(), start, next)
+  require sketch.is_start(first + start)
+  claim sketch.is_stretch(first + start, first + next)
+  claim sketch.marks_before(first + next) == sketch.marks_before(first + start + 1)
+
+  prove every at in first + start + 1..first + next {
+    codes[first..end][at - first].key() >= plan.first_tie() and not sketch.is_start(at)
+  }
+
+  sketch.stretch_is_even(first + start, first + next, first + next - 1)
+}
+
+proof fn marks_match<F: Key + Copy>(
+  sketch: Sketch,
+  codes: [Code],
+  plan: Plan<F>,
+  first: Int,
+  end: Int,
+  bounds: [u32],
+  count: Int,
+) {
+  require is_one_chunk(sketch, codes, plan, first, end),
+    are_bounds(bounds, codes[first..end], plan.first_tie())
+  require 0 <= count < bounds.size <= 1 << 56
+  decreases count
+  claim sketch.marks_before(first + bounds[count])
+    == sketch.marks_before(first)
+      + marks_of(codes[first..end], bounds, plan, count).map(mark => mark.code)
+
+  if count > 0 {
+    marks_match(sketch, codes, plan, first, end, bounds, count - 1)
+    gap_is_a_stretch(sketch, codes, plan, first, end, bounds[count - 1], bounds[count])
+    plans.nothing_is_kept(codes[first + bounds[count - 1]], plan)
+  }
+}
+
+proof fn later_marks_are_left_out<F: Key + Copy>(
+  codes: [Code],
+  bounds: [u32],
+  plan: Plan<F>,
+  stretch: Int,
+  count: Int,
+) {
+  require 0 <= stretch < count <= bounds.size <= 1 << 56
+  decreases count
+  claim marks_up_to(marks_of(codes, bounds, plan, count), stretch)
+    == marks_of(codes, bounds, plan, stretch + 1).size
+
+  if stretch < count - 1 {
+    later_marks_are_left_out(codes, bounds, plan, stretch, count - 1)
+  }
+}
+
+internal proof fn Survey.matches_its_chunk<F: Key + Copy>(
+  self,
+  sketch: Sketch,
+  codes: [Code],
+  plan: Plan<F>,
+  first: Int,
+  end: Int,
+) {
+  require is_one_chunk(sketch, codes, plan, first, end), @is_cut_from(codes[first..end], plan)
+  claim @is_chunk(sketch, first, end)
+
+  count = @bounds.size - 1
+  marks_match(sketch, codes, plan, first, end, @bounds, count)
+  prove every stretch in 0..count {
+    sketch.is_stretch(first + @bounds[stretch], first + @bounds[stretch + 1])
+      and sketch.marks_before(first + @bounds[stretch] + 1).size
+        == sketch.marks_before(first).size + marks_up_to(@marks, stretch)
+  } by {
+    gap_is_a_stretch(sketch, codes, plan, first, end, @bounds[stretch], @bounds[stretch + 1])
+    marks_match(sketch, codes, plan, first, end, @bounds, stretch + 1)
+    later_marks_are_left_out(codes[first..end], @bounds, plan, stretch, count)
+  }
+}
