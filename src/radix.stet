@@ -9,7 +9,7 @@ const max_digit_bits = 11
 
 // Some neighboring bits of a number.
 internal type Bits { internal readonly shift: Int where 0 <= it < 64, internal readonly mask: u64 }
-  claim (@mask & (@mask +% 1)) == 0 and @shift + @mask.bit_width() < 64
+  claim (@mask & (@mask +% 1)) == 0 and @shift + @mask.bit_width() < 64 and @mask < 1 << 63
 
 // The bits from `shift` up that are needed to hold any number up to `largest`, if there's room.
 internal fn Bits.holding(largest: Int, shift: Int) -> Bits? {
@@ -30,8 +30,9 @@ internal fn Bits.end(self) -> Int { @shift + @mask.bit_width() }
 
 internal inline fn Bits.of(self, number: u64) -> Int { Int((number >> @shift) & @mask) }
 
-// A number that has `value` in these bits, and nothing in the others.
-internal inline fn Bits.with_value(self, value: Int) -> u64 { u64(value) << @shift }
+// A number that has `value` in these bits, and nothing in the others. Its callers prove that it
+// fits.
+internal inline fn Bits.with_value(self, value: Int) -> u64 { u64(value) <<% @shift }
 
 internal fn sort_by_bits(edit numbers: List<u64>, bits: Bits) {
   claim every number in numbers { (old numbers).has(number) }

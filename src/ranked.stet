@@ -16,6 +16,7 @@ import ./packing { Packing, Ranking }
 import ./plan { Plan }
 import ./radix { Bits, Buckets, sort_by_bits }
 import ./record { Record, Value }
+import ./sketch as sketches { Sketch }
 import ./survey { Survey, survey }
 
 // A large group is cut into buckets by this many of its keys' top bits.
@@ -59,12 +60,14 @@ internal fn sort_by_ranks<R: Record>(
     rankings.push(ranking else return false)
   }
 
+  spec cuts = range_list(0, surveys.size + 1).map(chunk => min(chunk * size, records.size))
+  sketch: ProofOnly<Sketch> = proof_only(Sketch.of(records, codes, plan, rankings, cuts))
   if surveys is [only] and rankings is [ranking] and not plan.has_kept_keys_within_ties() {
     work.runs += deal(only, ranking, first, edit positions, edit new_codes)
     return true
   }
 
-  packing = Packing.new(records.size, surveys, rankings) else return false
+  packing = Packing.new(records.size, surveys, rankings, sketch) else return false
   keys = plan.new_order.keys
   if surveys is [only] {
     var stretches = packing.pack(only, rankings, 0, 0, 0)

@@ -18,6 +18,26 @@ internal spec data Sketch {
   ranks: List<List<Int>>,
 }
 
+// `cuts` has where each chunk starts.
+internal spec fn Sketch.of<R: Record>(
+  records: [R],
+  codes: [Code],
+  plan: Plan<R.Field>,
+  rankings: [Ranking],
+  cuts: [Int],
+) -> Sketch {
+  Sketch {
+    starts: range_list(0, codes.size).map(at => cuts.has(at) or codes[at].key() < plan.first_tie()),
+    kept_codes: codes.map(code => plan.kept_code(code)),
+    rankings,
+    ranks: range_list(0, rankings.size).map(
+      key => records.map(
+        record => rankings[key].values.find(merge_value(record, plan, key)) else -1
+      )
+    ),
+  }
+}
+
 internal spec fn Sketch.size(self) -> Int { @starts.size }
 
 internal spec fn Sketch.is_start(self, at: Int) -> Bool { 0 <= at < @size() and @starts[at] }
@@ -399,5 +419,22 @@ internal proof fn Sketch.order_is_right<R: Record>(
     @is_right_about(records, plan, positions[slot - 1] - first, positions[slot] - first)
   } by {
     @pair_is_right(records, codes, plan, positions[slot - 1] - first, positions[slot] - first)
+  }
+}
+
+internal spec fn Sketch.has_blank_followers(self) -> Bool {
+  every at in 0..@size() { @is_start(at) or @kept_code(at) == Code.duplicate() }
+}
+
+internal proof fn Sketch.followers_are_duplicates<F: Key + Copy>(
+  self,
+  codes: [Code],
+  plan: Plan<F>,
+) {
+  require @follows_codes(codes, plan), not plan.has_kept_keys_within_ties()
+  claim @has_blank_followers()
+
+  prove every at in 0..@size() { @is_start(at) or @kept_code(at) == Code.duplicate() } by {
+    plans.nothing_is_kept(codes[at], plan)
   }
 }

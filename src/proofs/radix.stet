@@ -71,6 +71,7 @@ internal proof fn short_number_misses(bits: Bits, number: u64) {
 internal proof fn top_difference_decides(bits: Bits, a: u64, b: u64) {
   spec width = (b ^ a).bit_width()
 
+  claim a == b or width > 0
   claim if width <= bits.shift { bits.of(a) == bits.of(b) }
   claim if a < b and bits.shift < width <= bits.end() { bits.of(a) < bits.of(b) }
 
@@ -106,6 +107,11 @@ proof fn value_stays_inside(bits: Bits, value: u64) {
 
   claim bits.of(shifted) == value and low_bits(shifted, bits.shift) == 0 by { cases bits.shift }
   claim shifted.bit_width() <= bits.end() by { cases bits.shift }
+}
+
+internal proof fn difference_is_no_wider(a: u64, b: u64, width: Int) {
+  require a.bit_width() <= width <= 64, b.bit_width() <= width
+  claim (b ^ a).bit_width() <= width by { cases width }
 }
 
 proof fn union_is_no_wider(a: u64, b: u64, width: Int) {

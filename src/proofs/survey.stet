@@ -329,3 +329,9 @@ internal proof fn Survey.matches_its_chunk<F: Key + Copy>(
     later_marks_are_left_out(codes[first..end], @bounds, plan, stretch, count)
   }
 }
+
+internal spec fn Survey.has_all_ranks(self, sketch: Sketch, first: Int, chunk: Int) -> Bool {
+  every key, ranking in sketch.rankings {
+    0 <= chunk < ranking.ranks.size and @has_ranks(sketch, first, key, ranking.ranks[chunk])
+  }
+}
