@@ -148,3 +148,44 @@ internal proof fn pile_has_key(keys: [Int], key: Int, slot: Int) {
   piles_rise(keys, keys[item] + 1, key)
   piles_rise(keys, key, keys[item])
 }
+
+internal proof fn follower_has_a_tie(keys: [Int], slot: Int) {
+  spec at = item_at(keys, slot)
+
+  require 0 <= slot < keys.size, slot != first_slot(keys, keys[at])
+
+  claim slot > 0 and item_at(keys, slot - 1) < at and keys[item_at(keys, slot - 1)] == keys[at]
+
+  key = keys[item_at(keys, slot)]
+  pile_has_key(keys, key, slot)
+  pile_has_key(keys, key, slot - 1)
+  items_rise(keys, slot - 1, slot)
+}
+
+internal proof fn pile_is_filled(keys: [Int], key: Int) {
+  spec start = first_slot(keys, key)
+  spec end = first_slot(keys, key + 1)
+
+  require keys.has(key)
+
+  claim start < end and keys[item_at(keys, start)] == key and keys[item_at(keys, end - 1)] == key
+
+  slot_is_in_pile(keys, keys.find(key) else 0)
+  prove every slot in first_slot(keys, key)..first_slot(keys, key + 1) {
+    keys[item_at(keys, slot)] == key
+  } by {
+    pile_has_key(keys, key, slot)
+    pile_has_key(keys, key + 1, slot)
+  }
+}
+
+internal proof fn equal_keys_are_tallied(keys: [Int], key: Int, start: Int, end: Int) {
+  require 0 <= start <= end <= keys.size,
+    start < keys.size,
+    every item in start..end { keys[item] == keys[start] }
+  decreases end
+  claim tally(keys, key, end)
+    == tally(keys, key, start) + if key == keys[start] { end - start } else { 0 }
+
+  if start < end { equal_keys_are_tallied(keys, key, start, end - 1) }
+}

@@ -261,7 +261,7 @@ fn Group.place<F: Key + Copy>(
     if has_kept_keys {
       @trail.push(codes[position], position)
       if leader != position {
-        proof follower_has_a_tie(ranks, slot)
+        proof counting.follower_has_a_tie(ranks, slot)
         new_codes[slot] = plan.kept_code(@trail.code_since(positions[slot - 1] - start))
       }
     }

@@ -63,7 +63,7 @@ internal fn sort_by_ranks<R: Record>(
   spec cuts = range_list(0, surveys.size + 1).map(chunk => min(chunk * size, records.size))
   sketch: ProofOnly<Sketch> = proof_only(Sketch.of(records, codes, plan, rankings, cuts))
   if surveys is [only] and rankings is [ranking] and not plan.has_kept_keys_within_ties() {
-    work.runs += deal(only, ranking, first, edit positions, edit new_codes)
+    work.runs += deal(only, ranking, first, sketch, edit positions, edit new_codes)
     return true
   }
 

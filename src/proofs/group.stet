@@ -282,19 +282,6 @@ spec fn code_since_previous(codes: [Code], ranks: [Int], slot: Int) -> Code {
   if 0 <= base < at < codes.size { combined(codes[base + 1..at + 1]) } else { Code.duplicate() }
 }
 
-proof fn follower_has_a_tie(ranks: [Int], slot: Int) {
-  spec at = item_at(ranks, slot)
-
-  require 0 <= slot < ranks.size, slot != first_slot(ranks, ranks[at])
-
-  claim slot > 0 and item_at(ranks, slot - 1) < at and ranks[item_at(ranks, slot - 1)] == ranks[at]
-
-  rank = ranks[item_at(ranks, slot)]
-  counting.pile_has_key(ranks, rank, slot)
-  counting.pile_has_key(ranks, rank, slot - 1)
-  counting.items_rise(ranks, slot - 1, slot)
-}
-
 proof fn leaders_come_first(ranks: [Int], entries: [Entry]) {
   require are_ranks(ranks, entries)
   claim every rank, entry in entries {
@@ -303,7 +290,7 @@ proof fn leaders_come_first(ranks: [Int], entries: [Entry]) {
   } by {
     counting.item_has_slot(ranks, entry.position)
     slot = counting.slot_of(ranks, entry.position)
-    if slot != first_slot(ranks, rank) { follower_has_a_tie(ranks, slot) }
+    if slot != first_slot(ranks, rank) { counting.follower_has_a_tie(ranks, slot) }
   }
 }
 
@@ -352,7 +339,7 @@ proof fn slot_is_next<R: Record>(
 
     leader_is_next(records, plan, entries[rank - 1].position, base, entries[rank])
   } else {
-    follower_has_a_tie(ranks, slot)
+    counting.follower_has_a_tie(ranks, slot)
     follower_is_next(records, codes, plan, entries[rank].position, base, at)
   }
 }

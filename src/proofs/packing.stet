@@ -249,7 +249,7 @@ proof fn part_is_held(rungs: [Code], first: Int, codes: [Code], start: Int, end:
   prove rungs[first + start..first + end] == codes[start..end]
 }
 
-proof fn follower_may_follow(sketch: Sketch, at: Int) {
+internal proof fn follower_may_follow(sketch: Sketch, at: Int) {
   require sketch.is_ranked(), 0 < at < sketch.size(), not sketch.is_start(at)
   claim sketch.may_follow(at - 1, at) and sketch.code_after(at - 1, at) == sketch.kept_code(at)
 }
