@@ -22,9 +22,15 @@ pub type Order<F: Key + Copy> { pub readonly keys: List<SortKey<F>> } where keys
 // A field that's named again can't break a tie, so only its first key is kept.
 pub fn Order.of(keys: [SortKey<F>]) -> Order<F> {
   require keys.size <= max_keys
+  claim result.keys == first_keys(keys)
 
   var kept = List<SortKey<F>>(), seen = Set<F>()
-  for key in keys {
+  for done, key in keys {
+    invariant kept == first_keys(keys[..done])
+    invariant every other in keys {
+      seen.has(other.field) == has_field(keys[..done], other.field)
+    }
+
     if not seen.has(key.field) {
       seen.add(key.field)
       kept.push(key)
@@ -34,9 +40,20 @@ pub fn Order.of(keys: [SortKey<F>]) -> Order<F> {
   Order { keys: kept }
 }
 
+pub spec fn first_keys<F: Key + Copy>(keys: [SortKey<F>]) -> [SortKey<F>] {
+  last = keys.last() else return []
+  earlier = keys[..keys.size - 1]
+  if has_field(earlier, last.field) { first_keys(earlier) } else { first_keys(earlier) + [last] }
+}
+
+spec fn has_field<F: Key + Copy>(keys: [SortKey<F>], field: F) -> Bool {
+  keys.any(key => key.field == field)
+}
+
 // An order in which every field ascends.
 pub fn Order.by(fields: [F]) -> Order<F> {
   require fields.size <= max_keys
+  claim result.keys == first_keys(fields.map(field => SortKey { field, direction: :ascending }))
 
   Order.of(fields.map(field => SortKey.ascending(field)))
 }
