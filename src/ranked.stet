@@ -4,6 +4,8 @@
 // The records then follow their values by counting. A large group is surveyed in chunks and placed
 // in buckets, so that it can use every core.
 
+part proofs/ranked
+
 import parallel
 import ./code { Code, compare, leading_code }
 import ./deal { deal }
@@ -11,11 +13,12 @@ import ./dictionary { Dictionary }
 import ./explanation { Work }
 import ./group { Group }
 import ./jobs { Cores, Grain }
-import ./order { Direction, Order, SortKey }
+import ./order { Direction, Order, SortKey, max_keys }
 import ./packing { Packing, Ranking }
 import ./plan { Plan }
 import ./radix { Bits, Buckets, sort_by_bits }
 import ./record { Record, Value }
+import ./rules
 import ./sketch as sketches { Sketch }
 import ./survey { Survey, survey }
 
@@ -124,10 +127,22 @@ Sample is Record {
 // Merges the values that each chunk found for one key. They're in the order that they were met, so
 // those that came from one run of records are still a run.
 fn rank(chunks: [[Value]], key: Int, direction: Direction, edit work: Work) -> Ranking? {
+  proved require 0 <= key < max_keys, chunks.size > 0, chunks[0].size > 0
+  claim if result is some(ranking) {
+    sketches.is_ranking(ranking, direction, key)
+      and ranking.ranks.size == chunks.size
+      and are_tables(ranking.ranks, chunks, ranking.values)
+  }
+
   var dictionary = Dictionary.new(), numbers = List<List<Int>>()
-  for values in chunks {
+  for chunk, values in chunks {
+    invariant numbers.size == chunk and are_tables(numbers, chunks, dictionary.values)
+
     var chunk_numbers = List<Int>()
-    for value in values {
+    for done, value in values {
+      invariant are_tables(numbers, chunks, dictionary.values)
+        and is_table(chunk_numbers, values[..done], dictionary.values)
+
       known = dictionary.values.size
       number = try dictionary.number(value)
       work.field_comparisons += Int(number < known)
@@ -147,12 +162,35 @@ fn rank(chunks: [[Value]], key: Int, direction: Direction, edit work: Work) -> R
   group.sort(samples, unordered, plan, 0, edit sorted, edit codes, edit merging)
   work = work.plus(Work { ..merging, runs: 0 })
 
+  spec values = sorted.map(number => dictionary.values[number])
+  prove every at in 1..samples.size {
+    rules.value_sorts_before(values[at - 1], values[at], direction)
+      and codes[at].with_key(key) == code.value_code(values[at - 1], values[at], direction, key)
+  } by {
+    samples_are_ranked(samples, sorted, codes, plan.new_order.keys, key, at)
+  }
+
+  proof rules.stable_order_is_complete(sorted, samples, plan.new_order.keys, 0)
   var ranks = List.filled(samples.size, 0)
-  for place, number in sorted { ranks[number] = place }
+  for place, number in sorted {
+    invariant every at in 0..place { ranks[sorted[at]] == at }
+
+    ranks[number] = place
+  }
+
+  prove every number, value in dictionary.values {
+    sorted.has(number) and values.get(ranks[number]) == value
+  }
+
+  tables = numbers.map(chunk => chunk.map(number => ranks[number]))
+  prove every chunk, table in tables { is_table(table, chunks[chunk], values) } by {
+    tables_compose(numbers[chunk], ranks, table, chunks[chunk], dictionary.values, values)
+  }
+
   Ranking {
-    ranks: numbers.map(chunk => chunk.map(number => ranks[number])),
+    ranks: tables,
     codes: codes.map(code => code.with_key(key)),
-    values: proof_only(sorted.map(number => dictionary.values.get(number) else :absent)),
+    values: proof_only(values),
   }
 }
 

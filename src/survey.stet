@@ -141,7 +141,9 @@ fn number_values<R: Record>(
   if plan.old_positions[key] is some(old_key) {
     decoder = Decoder(old_key, plan.old_order.keys[old_key].direction)
     for stretch in 1..starts.size {
-      invariant 0 < unread_count <= stretch and dictionary.values.size <= limit
+      invariant 0 < unread_count <= stretch
+        and dictionary.values.size <= limit
+        and are_in_records(dictionary.values, records, field)
       invariant every later in stretch..numbers.size { numbers[later] == unchanged }
       invariant every done in 0..stretch {
         unread[..unread_count].has(u32(done))
@@ -178,7 +180,7 @@ fn number_values<R: Record>(
 
   from_codes = dictionary.values.size
   for at, stretch in unread[..unread_count] {
-    invariant dictionary.values.size <= limit
+    invariant dictionary.values.size <= limit and are_in_records(dictionary.values, records, field)
     invariant every other, known in numbers {
       unread[at..unread_count].has(u32(other))
         or is_numbered(records, bounds, field, dictionary.values, other, known)

@@ -86,10 +86,18 @@ internal spec fn are_numbered<R: Record>(
   numbers: [u16],
 ) -> Bool {
   numbers.size == bounds.size - 1
+    and record.are_distinct(values)
+    and are_in_records(values, records, field)
     and values.size <= unchanged
     and every stretch, number in numbers {
       is_numbered(records, bounds, field, values, stretch, number)
     }
+}
+
+spec fn are_in_records<R: Record>(values: [Value], records: [R], field: R.Field) -> Bool {
+  every value in values {
+    any member in records { member.value(field) == value }
+  }
 }
 
 // There are numbers and values for the first `count` merge keys.
@@ -333,5 +341,37 @@ internal proof fn Survey.matches_its_chunk<F: Key + Copy>(
 internal spec fn Survey.has_all_ranks(self, sketch: Sketch, first: Int, chunk: Int) -> Bool {
   every key, ranking in sketch.rankings {
     0 <= chunk < ranking.ranks.size and @has_ranks(sketch, first, key, ranking.ranks[chunk])
+  }
+}
+
+// The values of the first `count` stretches' records were all found.
+internal proof fn Survey.misses_no_value<R: Record>(
+  self,
+  records: [R],
+  codes: [Code],
+  plan: Plan<R.Field>,
+  values: [List<Value>],
+  key: Int,
+  count: Int,
+) {
+  require is_chain(records, codes, plan.old_order.keys), @is_cut_from(codes, plan)
+  require @numbers_keys(records, plan, values, values.size),
+    0 <= key < values.size,
+    0 <= count < @bounds.size
+  decreases count
+  claim every at in 0..Int(@bounds[count]) {
+    values[key].has(records[at].value(plan.new_order.keys[plan.merge_start + key].field))
+  }
+
+  if count > 0 {
+    @misses_no_value(records, codes, plan, values, key, count - 1)
+    (start, field) = (Int(@bounds[count - 1]), plan.new_order.keys[plan.merge_start + key].field)
+    prove is_numbered(records, @bounds, field, values[key], count - 1, @numbers[key][count - 1])
+    prove every at in start..Int(@bounds[count]) {
+      records[at].value(field) == records[start].value(field)
+    } by {
+      gap_is_tied(records, codes, plan, start, at)
+      rules.first_difference_decides(records[start], records[at], plan.new_order.keys)
+    }
   }
 }
