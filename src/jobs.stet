@@ -2,7 +2,6 @@
 // that it's shareable.
 
 import parallel
-import ./explanation { Work }
 import ./record { Record }
 
 // The sizes at which work is divided, in records. They change no position or code. Tests pass small
@@ -44,54 +43,32 @@ internal inline fn Cores.in_chunks<R: Record, T, A: Plain>(
   }
 }
 
-// Cuts some parts into two halves, calls `f` with each half's bounds and its share of both lists,
-// and adds up the work that it reports. `bounds` has each part's start, and then the last one's
-// end, and the lists begin at bounds[0].
+// Cuts some parts into two halves, and calls `f` with each half's range of parts and its share of
+// both lists. `bounds` has each part's start, and then the last one's end, and the lists begin at
+// bounds[0].
 //
 // The standard loops can only cut one list into parts of unequal size. Callers recurse for
 // themselves, since a proof can't follow a closure into a function that passes it to itself.
-internal inline fn Cores.in_halves<R: Record, A, B: Plain>(
+internal inline fn Cores.in_halves<R: Record, A, B: Plain, T: Owned>(
   edit a: [A],
   edit b: [B],
   bounds: [Int],
-  f: pure fn([Int], edit [A], edit [B]) -> Work,
-) -> Work {
+  f: pure fn(Int, Int, edit [A], edit [B]) -> T,
+) -> (T, T) {
   require bounds.size >= 3
 
-  half = bounds.size / 2
+  (half, parts) = (bounds.size / 2, bounds.size - 1)
   cut = bounds[half] - bounds[0]
-  (left, right) = a.edit_split(cut, (edit left_a, edit right_a) => {
+  a.edit_split(cut, (edit left_a, edit right_a) => {
     b.edit_split(cut, (edit left_b, edit right_b) => {
       if R.is_shareable {
         parallel.both_complete(
-          () => f(bounds[..half + 1], edit left_a, edit left_b),
-          () => f(bounds[half..], edit right_a, edit right_b),
+          () => f(0, half, edit left_a, edit left_b),
+          () => f(half, parts, edit right_a, edit right_b),
         )
       } else {
-        (
-          f(bounds[..half + 1], edit left_a, edit left_b),
-          f(bounds[half..], edit right_a, edit right_b),
-        )
+        (f(0, half, edit left_a, edit left_b), f(half, parts, edit right_a, edit right_b))
       }
     })
-  })
-
-  left.plus(right)
-}
-
-// Calls `f` with where each part starts, and its share of both lists.
-internal fn Cores.in_parts<R: Record, A, B: Plain>(
-  edit a: [A],
-  edit b: [B],
-  bounds: [Int],
-  f: pure fn(Int, edit [A], edit [B]) -> Work,
-) -> Work {
-  require bounds.size >= 2
-
-  if bounds.size == 2 { return f(bounds[0], edit a, edit b) }
-
-  Cores<R>.in_halves(edit a, edit b, bounds, (half, edit half_a, edit half_b) => {
-    // allow(may-not-terminate): Each level halves the parts.
-    Cores<R>.in_parts(edit half_a, edit half_b, half, f)
   })
 }

@@ -6,7 +6,6 @@
 
 part proofs/ranked
 
-import parallel
 import ./code { Code, compare, leading_code }
 import ./deal { deal }
 import ./dictionary { Dictionary }
@@ -16,10 +15,11 @@ import ./jobs { Cores, Grain }
 import ./order { Direction, Order, SortKey, max_keys }
 import ./packing { Packing, Ranking }
 import ./plan { Plan }
-import ./radix { Bits, Buckets, sort_by_bits }
+import ./radix { sort_by_bits }
 import ./record { Record, Value }
 import ./rules
 import ./sketch as sketches { Sketch }
+import ./spread { descents, spread }
 import ./survey { Survey, survey }
 
 // A large group is cut into buckets by this many of its keys' top bits.
@@ -42,10 +42,10 @@ internal fn sort_by_ranks<R: Record>(
 ) -> Bool {
   if records.size < grain.rank or plan.merge_keys().size > max_ranked_keys { return false }
 
-  // The chunks are of one size, since a short one would seem to have too few repeats.
-  size = records.size.ceil_div(records.size.ceil_div(grain.job))
-  found = Cores<R>.filled_by(records.size.ceil_div(size), chunk => {
-    survey(records.chunk_up_to(chunk, size), codes.chunk_up_to(chunk, size), plan)
+  cuts = chunk_bounds(records.size, grain.job)
+  found = Cores<R>.filled_by(cuts.size - 1, chunk => {
+    (start, end) = (cuts[chunk], cuts[chunk + 1])
+    survey(records[start..end], codes[start..end], plan)
   })
 
   work.field_comparisons += found.sum(((survey, _)) => survey.field_comparisons)
@@ -63,7 +63,6 @@ internal fn sort_by_ranks<R: Record>(
     rankings.push(ranking else return false)
   }
 
-  spec cuts = range_list(0, surveys.size + 1).map(chunk => min(chunk * size, records.size))
   sketch: ProofOnly<Sketch> = proof_only(Sketch.of(records, codes, plan, rankings, cuts))
   if surveys is [only] and rankings is [ranking] and not plan.has_kept_keys_within_ties() {
     work.runs += deal(only, ranking, first, sketch, edit positions, edit new_codes)
@@ -78,27 +77,18 @@ internal fn sort_by_ranks<R: Record>(
     sort_by_bits(edit stretches, packing.key_bits())
     packing.unpack(stretches, codes, plan, first, edit positions, edit new_codes)
   } else {
-    key_bits = packing.key_bits()
-    top = Bits.between(max(key_bits.shift, key_bits.end() - bucket_bits), key_bits.end())
-    chunks = pack_chunks(surveys, rankings, packing, top, size)
-    work.runs += count_runs(chunks)
-
-    (digits, bounds) = bucket_bounds(chunks, top)
-    _ = Cores<R>.in_parts(
+    bounds = spread<R>(
+      surveys,
+      rankings,
+      cuts,
+      packing,
+      codes,
+      plan,
+      first,
       edit positions,
       edit new_codes,
-      bounds,
-      (start, edit part_positions, edit part_codes) => {
-        part = bounds.partition_point(bound => bound < start)
-        var stretches = List<u64>()
-        stretches.reserve_exact(chunks.sum(chunk => chunk.buckets.get(digits[part]).size))
-        for chunk in chunks { stretches.extend(chunk.buckets.get(digits[part])) }
-        sort_by_bits(edit stretches, Bits.between(key_bits.shift, top.shift))
-        packing.unpack(stretches, codes, plan, first, edit part_positions, edit part_codes)
-        Work {}
-      },
+      edit work.runs,
     )
-
     for at in bounds[1..bounds.size - 1] {
       seam = compare(
         records[positions[at - 1] - first],
@@ -113,6 +103,16 @@ internal fn sort_by_ranks<R: Record>(
 
   new_codes[0] = leading_code(records[positions[0] - first], keys, plan.merge_start)
   true
+}
+
+// Each chunk's start, and then the last one's end. The chunks are of one size, since a short one
+// would seem to have too few repeats.
+fn chunk_bounds(count: Size, largest: Int) -> List<Int> {
+  require count > 0, largest > 0
+  claim result.first() == 0 and result.last() == count and rules.rises(result)
+
+  size = count.ceil_div(count.ceil_div(largest))
+  List.filled_by(count.ceil_div(size) + 1, chunk => min(chunk * size, count))
 }
 
 // A distinct value, as a record of one field.
@@ -192,72 +192,4 @@ fn rank(chunks: [[Value]], key: Int, direction: Direction, edit work: Work) -> R
     codes: codes.map(code => code.with_key(key)),
     values: proof_only(values),
   }
-}
-
-// Each of these starts a new run.
-fn descents(stretches: [u64]) -> Int {
-  var count = 0
-  for at in 1..stretches.size { count += Int(stretches[at] < stretches[at - 1]) }
-  count
-}
-
-// `first`, `last` and `descents` are about the chunk's stretches in their old order.
-data PackedChunk {
-  buckets: Buckets,
-  record_counts: List<Int>,
-  first: u64,
-  last: u64,
-  descents: Int,
-}
-
-fn pack_chunks(
-  take surveys: List<Survey>,
-  rankings: [Ranking],
-  packing: Packing,
-  top: Bits,
-  chunk_size: Int,
-) -> List<PackedChunk> {
-  var marks_before: List<Int> = [0], waiting = surveys
-  for chunk, found in waiting { marks_before.push(marks_before[chunk] + found.marks.size) }
-
-  // Each survey is freed once it's packed, so that the next chunk can have its memory.
-  parallel.map_parts(
-    edit waiting,
-    List.filled_by(waiting.size + 1, chunk => chunk),
-    (chunk, edit part) => {
-      found = replace(edit part[0], Survey { bounds: [] })
-      stretches = packing.pack(found, rankings, chunk, chunk * chunk_size, marks_before[chunk])
-      buckets = Buckets(stretches, top)
-      PackedChunk {
-        record_counts: List.filled_by(
-          Int(top.mask) + 1,
-          digit => packing.record_count(buckets.get(digit)),
-        ),
-        buckets,
-        first: stretches[0],
-        last: stretches[stretches.size - 1],
-        descents: descents(stretches),
-      }
-    },
-  )
-}
-
-fn count_runs(chunks: [PackedChunk]) -> Int {
-  var runs = 1 + chunks.sum(chunk => chunk.descents)
-  for at in 1..chunks.size { runs += Int(chunks[at].first < chunks[at - 1].last) }
-  runs
-}
-
-// The digits whose buckets aren't empty, and where their records start and end in the new order.
-fn bucket_bounds(chunks: [PackedChunk], top: Bits) -> (List<Int>, List<Int>) {
-  var digits = List<Int>(), bounds: List<Int> = [0]
-  for digit in 0..=Int(top.mask) {
-    count = chunks.sum(chunk => chunk.record_counts[digit])
-    if count > 0 {
-      bounds.push(bounds[digits.size] + count)
-      digits.push(digit)
-    }
-  }
-
-  (digits, bounds)
 }

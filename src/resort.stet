@@ -47,24 +47,7 @@ pub fn run<R: Record>(
 
   var positions = List.filled(records.size, 0)
   bounds = job_bounds(codes, plan.merge_start, grain)
-  work = Cores<R>.in_parts(
-    edit positions,
-    edit new_codes,
-    bounds,
-    (start, edit job_positions, edit job_codes) => {
-      end = start + job_positions.size
-      sort_groups(
-        records[start..end],
-        codes[start..end],
-        plan,
-        grain,
-        start,
-        edit job_positions,
-        edit job_codes,
-      )
-    },
-  )
-
+  work = sort_jobs(records, codes, bounds, plan, grain, edit positions, edit new_codes)
   Reordering { positions, codes: new_codes, explanation: Explanation { plan, work } }
 }
 
@@ -145,6 +128,46 @@ fn job_bounds(codes: [Code], group_keys: Int, grain: Grain) -> List<Int> {
   [0].list() + cuts.filter_map(cut => cut) + [codes.size]
 }
 
+// Writes the new order of some jobs. All four lists begin at bounds[0].
+fn sort_jobs<R: Record>(
+  records: [R],
+  codes: [Code],
+  bounds: [Int],
+  plan: Plan<R.Field>,
+  grain: Grain,
+  edit positions: [Int],
+  edit new_codes: [Code],
+) -> Work {
+  require bounds.size >= 2
+
+  first = bounds[0]
+  if bounds.size == 2 {
+    return sort_groups(records, codes, plan, grain, first, edit positions, edit new_codes)
+  }
+
+  (left, right) = Cores<R>.in_halves(
+    edit positions,
+    edit new_codes,
+    bounds,
+    (job, end_job, edit half_positions, edit half_codes) => {
+      (start, end) = (bounds[job] - first, bounds[end_job] - first)
+
+      // allow(may-not-terminate): Each level halves the jobs.
+      sort_jobs(
+        records[start..end],
+        codes[start..end],
+        bounds[job..=end_job],
+        plan,
+        grain,
+        edit half_positions,
+        edit half_codes,
+      )
+    },
+  )
+
+  left.plus(right)
+}
+
 // Writes the new order of some whole groups, which begin at position `first`. `new_codes` have to
 // start as duplicates.
 fn sort_groups<R: Record>(
@@ -206,15 +229,17 @@ fn move_jobs<R: Record>(
 
   if bounds.size == 2 { return move_groups(edit records, edit codes, plan, grain) }
 
-  Cores<R>.in_halves(
+  (left, right) = Cores<R>.in_halves(
     edit records,
     edit codes,
     bounds,
-    (half, edit half_records, edit half_codes) => {
+    (job, end, edit half_records, edit half_codes) => {
       // allow(may-not-terminate): Each level halves the jobs.
-      move_jobs(edit half_records, edit half_codes, half, plan, grain)
+      move_jobs(edit half_records, edit half_codes, bounds[job..=end], plan, grain)
     },
   )
+
+  left.plus(right)
 }
 
 fn move_groups<R: Record>(

@@ -375,3 +375,16 @@ internal proof fn Survey.misses_no_value<R: Record>(
     }
   }
 }
+
+// The surveys are of all the sketch's chunks. `cuts` has each one's start, and then the last one's
+// end.
+internal spec fn are_chunks(surveys: [Survey], sketch: Sketch, cuts: [Int]) -> Bool {
+  cuts.size == surveys.size + 1
+    and cuts[0] == 0
+    and cuts[surveys.size] == sketch.size()
+    and rules.rises(cuts)
+    and every chunk, found in surveys {
+      found.is_chunk(sketch, cuts[chunk], cuts[chunk + 1])
+        and found.has_all_ranks(sketch, cuts[chunk], chunk)
+    }
+}
