@@ -23,10 +23,7 @@ internal fn deal(
   edit positions: [Int],
   edit new_codes: [Code],
 ) -> Int {
-  proved require ranking.ranks.size == 1,
-    can_deal(sketch, ranking.ranks[0]),
-    sketch.rankings[0].codes == ranking.codes
-  proved require sketch.has_blank_followers(), uses_every_rank(sketch)
+  proved require suits_dealing(sketch), sketch.rankings == [ranking], sketch.has_blank_followers()
   proved require survey.is_chunk(sketch, 0, sketch.size()),
     survey.has_ranks(sketch, 0, 0, ranking.ranks[0])
   proved require positions.size == sketch.size(),

@@ -6,21 +6,21 @@
 
 part proofs/ranked
 
-import ./code { Code, compare, leading_code }
-import ./deal { deal }
+import ./code { Code, compare, is_blank, leading_code }
+import ./deal { deal, suits_dealing }
 import ./dictionary { Dictionary }
 import ./explanation { Work }
 import ./group { Group }
 import ./jobs { Cores, Grain }
 import ./order { Direction, Order, SortKey, max_keys }
-import ./packing { Packing, Ranking }
-import ./plan { Plan }
+import ./packing { Packing, Ranking, all_marks }
+import ./plan as plans { Plan, is_new_group, is_old_group }
 import ./radix { sort_by_bits }
 import ./record { Record, Value }
-import ./rules
+import ./rules { are_cuts }
 import ./sketch as sketches { Sketch }
 import ./spread { descents, spread }
-import ./survey { Survey, survey }
+import ./survey { Survey, are_chunks, survey }
 
 // A large group is cut into buckets by this many of its keys' top bits.
 const bucket_bits = 8
@@ -40,9 +40,72 @@ internal fn sort_by_ranks<R: Record>(
   edit new_codes: [Code],
   edit work: Work,
 ) -> Bool {
+  proved require is_old_group(records, codes, plan), is_blank(new_codes)
+  proved require positions.size == records.size, new_codes.size == records.size
+  claim if result {
+    is_new_group(records, plan, first, positions, new_codes)
+  } else {
+    is_blank(new_codes)
+  }
+
   if records.size < grain.rank or plan.merge_keys().size > max_ranked_keys { return false }
 
   cuts = chunk_bounds(records.size, grain.job)
+  (surveys, rankings) = survey_and_rank(records, codes, plan, cuts, edit work) else return false
+  sketch: ProofOnly<Sketch> = proof_only(Sketch.of(records, codes, plan, rankings, cuts))
+  if surveys is [only] and rankings is [ranking] and not plan.has_kept_keys_within_ties() {
+    proof sketch.followers_are_duplicates(codes, plan)
+    work.runs += deal(only, ranking, first, sketch, edit positions, edit new_codes)
+    proof sketch.order_is_right(records, codes, plan, positions, first)
+  } else {
+    proof chunks_have_all_marks(surveys, sketch, cuts, surveys.size)
+    packing = Packing.new(records.size, surveys, rankings, sketch) else return false
+    if surveys is [only] {
+      var stretches = packing.pack(only, rankings, 0, 0, 0)
+      work.runs += 1 + descents(stretches)
+      sort_by_bits(edit stretches, packing.key_bits())
+      packing.unpack(stretches, codes, plan, first, edit positions, edit new_codes)
+      proof sketch.order_is_right(records, codes, plan, positions, first)
+    } else {
+      bounds = spread<R>(
+        surveys,
+        rankings,
+        cuts,
+        packing,
+        codes,
+        plan,
+        first,
+        edit positions,
+        edit new_codes,
+        edit work.runs,
+      )
+      proof sketch.order_is_right(records, codes, plan, positions, first)
+      code_seams(records, plan, first, positions, bounds, edit new_codes, edit work)
+    }
+  }
+
+  prove code.is_placed(records, plan.new_order.keys, first, positions, new_codes)
+  new_codes[0] = leading_code(records[positions[0] - first], plan.new_order.keys, plan.merge_start)
+  true
+}
+
+// Surveys each chunk, and ranks each merge key's values. It's none if there are too many of those.
+fn survey_and_rank<R: Record>(
+  records: [R],
+  codes: [Code],
+  plan: Plan<R.Field>,
+  cuts: [Int],
+  edit work: Work,
+) -> (List<Survey>, List<Ranking>)? {
+  proved require is_old_group(records, codes, plan), are_cuts(cuts, records.size)
+  claim if result is some((surveyed, ranked)) {
+    sketch = Sketch.of(records, codes, plan, ranked, cuts)
+    sketch.is_of(records, codes, plan)
+      and sketch.is_ranked()
+      and are_chunks(surveyed, sketch, cuts)
+      and if surveyed.size == 1 and ranked.size == 1 { suits_dealing(sketch) }
+  }
+
   found = Cores<R>.filled_by(cuts.size - 1, chunk => {
     (start, end) = (cuts[chunk], cuts[chunk + 1])
     survey(records[start..end], codes[start..end], plan)
@@ -50,66 +113,81 @@ internal fn sort_by_ranks<R: Record>(
 
   work.field_comparisons += found.sum(((survey, _)) => survey.field_comparisons)
 
+  spec all = found
+  prove every chunk, pair in all {
+    if pair.1 is some(listed) { is_survey(pair.0, listed, records, codes, plan, cuts, chunk) }
+  }
+
   var surveys = List<Survey>(), values = List<List<List<Value>>>()
-  for (chunk_survey, chunk_values) in take found {
+  for done, (chunk_survey, chunk_values) in take found {
+    invariant surveys.size == done and are_surveys(surveys, values, records, codes, plan, cuts)
+
     surveys.push(chunk_survey)
-    values.push(chunk_values else return false)
+    values.push(try chunk_values)
   }
 
   var rankings = List<Ranking>()
   for at, key in plan.merge_keys() {
-    ranking =
-      rank(values.map(chunk => chunk[at][..]), plan.merge_start + at, key.direction, edit work)
-    rankings.push(ranking else return false)
+    invariant rankings.size == at and are_rankings(rankings, values, plan)
+
+    proof chunk_lists_its_values(surveys, values, records, codes, plan, cuts, 0, at)
+    prove values[0][at].has(sketches.merge_value(records[0], plan, at))
+    chunks = values.map(chunk => chunk[at][..])
+    rankings.push(try rank(chunks, plan.merge_start + at, key.direction, edit work))
   }
 
-  sketch: ProofOnly<Sketch> = proof_only(Sketch.of(records, codes, plan, rankings, cuts))
-  if surveys is [only] and rankings is [ranking] and not plan.has_kept_keys_within_ties() {
-    work.runs += deal(only, ranking, first, sketch, edit positions, edit new_codes)
-    return true
-  }
+  proof sketch_is_true(Findings { records, codes, plan, cuts, surveys, values, rankings })
+  (surveys, rankings)
+}
 
-  packing = Packing.new(records.size, surveys, rankings, sketch) else return false
-  keys = plan.new_order.keys
-  if surveys is [only] {
-    var stretches = packing.pack(only, rankings, 0, 0, 0)
-    work.runs += 1 + descents(stretches)
-    sort_by_bits(edit stretches, packing.key_bits())
-    packing.unpack(stretches, codes, plan, first, edit positions, edit new_codes)
-  } else {
-    bounds = spread<R>(
-      surveys,
-      rankings,
-      cuts,
-      packing,
-      codes,
-      plan,
+// Codes the first record of each bucket but the first, by comparing it with the one before.
+fn code_seams<R: Record>(
+  records: [R],
+  plan: Plan<R.Field>,
+  first: Int,
+  positions: [Int],
+  bounds: [Int],
+  edit new_codes: [Code],
+  edit work: Work,
+) {
+  proved require rules.is_group(records, plan.new_order.keys, plan.merge_start), bounds.size >= 2
+  proved require is_coded_but_for(
+    bounds[1..bounds.size - 1],
+    records,
+    plan.new_order.keys,
+    first,
+    positions,
+    new_codes,
+  )
+  claim code.is_placed(records, plan.new_order.keys, first, positions, new_codes)
+
+  seams = bounds[1..bounds.size - 1]
+  for done, at in seams {
+    invariant is_coded_but_for(
+      seams[done..],
+      records,
+      plan.new_order.keys,
       first,
-      edit positions,
-      edit new_codes,
-      edit work.runs,
+      positions,
+      new_codes,
     )
-    for at in bounds[1..bounds.size - 1] {
-      seam = compare(
-        records[positions[at - 1] - first],
-        records[positions[at] - first],
-        keys,
-        plan.merge_start,
-      )
-      work.field_comparisons += seam.fields_compared
-      new_codes[at] = seam.code
-    }
-  }
 
-  new_codes[0] = leading_code(records[positions[0] - first], keys, plan.merge_start)
-  true
+    seam = compare(
+      records[positions[at - 1] - first],
+      records[positions[at] - first],
+      plan.new_order.keys,
+      plan.merge_start,
+    )
+    work.field_comparisons += seam.fields_compared
+    new_codes[at] = seam.code
+  }
 }
 
 // Each chunk's start, and then the last one's end. The chunks are of one size, since a short one
 // would seem to have too few repeats.
 fn chunk_bounds(count: Size, largest: Int) -> List<Int> {
   require count > 0, largest > 0
-  claim result.first() == 0 and result.last() == count and rules.rises(result)
+  claim are_cuts(result, count)
 
   size = count.ceil_div(count.ceil_div(largest))
   List.filled_by(count.ceil_div(size) + 1, chunk => min(chunk * size, count))

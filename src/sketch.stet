@@ -26,6 +26,19 @@ internal spec fn Sketch.of<R: Record>(
   rankings: [Ranking],
   cuts: [Int],
 ) -> Sketch {
+  opaque
+
+  claim result.rankings == rankings and result.follows_codes(codes, plan)
+  claim every at, code in codes {
+    result.is_start(at) == (cuts.has(at) or code.key() < plan.first_tie())
+  }
+
+  claim result.ranks.size == rankings.size and every key, ranking in rankings {
+    result.ranks[key].size == records.size and every at in 0..records.size {
+      result.rank(key, at) == (ranking.values.find(merge_value(records[at], plan, key)) else -1)
+    }
+  }
+
   Sketch {
     starts: range_list(0, codes.size).map(at => cuts.has(at) or codes[at].key() < plan.first_tie()),
     kept_codes: codes.map(code => plan.kept_code(code)),

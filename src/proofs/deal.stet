@@ -211,3 +211,7 @@ proof fn piles_are_in_order(sketch: Sketch, table: [Int]) {
     prove sketch.rank(0, base) <= sketch.rank(0, at)
   }
 }
+
+internal spec fn suits_dealing(sketch: Sketch) -> Bool {
+  uses_every_rank(sketch) and sketch.rankings[0].ranks is [table] and can_deal(sketch, table)
+}

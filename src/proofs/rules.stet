@@ -184,3 +184,8 @@ internal proof fn nothing_comes_between<R: Record>(
     }
   }
 }
+
+// These cut `count` items into parts that aren't empty.
+internal spec fn are_cuts(cuts: [Int], count: Int) -> Bool {
+  cuts.first() == 0 and cuts.last() == count and rises(cuts)
+}

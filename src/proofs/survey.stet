@@ -388,3 +388,31 @@ internal spec fn are_chunks(surveys: [Survey], sketch: Sketch, cuts: [Int]) -> B
         and found.has_all_ranks(sketch, cuts[chunk], chunk)
     }
 }
+
+internal proof fn Survey.numbers_give_ranks<R: Record>(
+  self,
+  records: [R],
+  field: R.Field,
+  values: [Value],
+  sketch: Sketch,
+  first: Int,
+  key: Int,
+  table: [Int],
+  ranked: [Value],
+) {
+  require 0 <= key < @numbers.size, are_numbered(records, @bounds, field, values, @numbers[key])
+  require every at in 1..@bounds.size { @bounds[at - 1] < records.size }
+  require table.size == values.size,
+    every number, value in values { ranked.get(table[number]) == value }
+  require record.are_distinct(ranked),
+    every at, member in records {
+      ranked.get(sketch.rank(key, first + at)) == member.value(field)
+    }
+
+  claim @has_ranks(sketch, first, key, table)
+
+  prove every stretch in 0..@bounds.size - 1 {
+    ranked.get(sketch.rank(key, first + @bounds[stretch]))
+      == first_value(records, @bounds, field, stretch)
+  }
+}
