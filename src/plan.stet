@@ -38,6 +38,7 @@ pub type Plan<F: Key + Copy> {
 } where 0 <= merge_start <= merge_end <= new_order.keys.size
   claim @merge_start <= @old_order.keys.size
     and every key in 0..@merge_start { @old_order.keys[key] == @new_order.keys[key] }
+  claim @merge_start < @merge_end or @merge_start == @new_order.keys.size
   claim are_positions(@old_positions, @old_order.keys, @new_order.keys)
   claim @steps.size == @old_order.keys.size + 1 and every offset, step in @steps {
     is_step(

@@ -1,7 +1,9 @@
 // Carries out a plan. The groups are shared among cores, and each is handled separately.
 
+part proofs/resort
+
 import parallel
-import ./code { Code }
+import ./code { Code, is_blank, is_coded }
 import ./explanation { Explanation, Work }
 import ./group { Group }
 import ./jobs { Cores, Grain }
@@ -9,6 +11,7 @@ import ./permute { permute }
 import ./plan { Plan }
 import ./ranked { sort_by_ranks }
 import ./record { Record }
+import ./rules { is_stable_order, keeps_groups, picked }
 
 pub data Reordering<F: Key + Copy> {
   // The record that comes i-th in the new order was at positions[i] in the old one.
@@ -20,7 +23,6 @@ pub data Reordering<F: Key + Copy> {
   explanation: Explanation<F>,
 }
 
-// The records have to be in the plan's old order, and `codes` have to be theirs.
 pub fn run<R: Record>(
   records: [R],
   codes: [Code],
@@ -28,16 +30,17 @@ pub fn run<R: Record>(
   grain: Grain = Grain {},
 ) -> Reordering<R.Field> {
   require codes.size == records.size
+  proved require is_coded(records, codes, plan.old_order.keys)
+  claim is_right(records, old plan, result.positions, result.codes)
   claim result.positions.size == records.size and result.codes.size == records.size
   claim if (old plan).merge_keys().is_empty() { is_unmoved(result.positions) }
 
   var new_codes = List.filled(records.size, Code.duplicate())
   if plan.merge_keys().is_empty() {
-    work = shorten(edit new_codes, plan.merge_start, grain, (start, edit chunk) => {
-      chunk.copy_from(codes[start..start + chunk.size])
-    })
-
+    work = shorten(edit new_codes, codes, plan.merge_start, grain)
     unmoved = parallel.filled_by(codes.size, position => position)
+    proof prefix_is_resorted(records, codes, plan, unmoved, new_codes)
+    proof whole_is_right(records, codes, plan, unmoved, new_codes)
     return Reordering {
       positions: unmoved,
       codes: new_codes,
@@ -48,7 +51,19 @@ pub fn run<R: Record>(
   var positions = List.filled(records.size, 0)
   bounds = job_bounds(codes, plan.merge_start, grain)
   work = sort_jobs(records, codes, bounds, plan, grain, edit positions, edit new_codes)
+  proof whole_is_right(records, codes, plan, positions, new_codes)
   Reordering { positions, codes: new_codes, explanation: Explanation { plan, work } }
+}
+
+pub spec fn is_right<R: Record>(
+  records: [R],
+  plan: Plan<R.Field>,
+  positions: [Int],
+  new_codes: [Code],
+) -> Bool {
+  is_stable_order(positions, records, plan.new_order.keys)
+    and keeps_groups(picked(records, positions), records, plan.group_keys())
+    and is_coded(picked(records, positions), new_codes, plan.new_order.keys)
 }
 
 pub spec fn is_unmoved(positions: [Int]) -> Bool {
@@ -64,11 +79,12 @@ pub fn run_in_place<R: Record>(
   grain: Grain = Grain {},
 ) -> Explanation<R.Field> {
   require codes.size == records.size
+  proved require is_coded(records, codes, plan.old_order.keys)
   claim is_permutation(records, old records)
   claim if (old plan).merge_keys().is_empty() { identical(records, old records) }
 
   work = if plan.merge_keys().is_empty() {
-    shorten(edit codes, plan.merge_start, grain, (_, edit _chunk) => {})
+    shorten(edit codes, none, plan.merge_start, grain)
   } else {
     bounds = job_bounds(codes, plan.merge_start, grain)
     move_jobs(edit records, edit codes, bounds, plan, grain)
@@ -77,25 +93,24 @@ pub fn run_in_place<R: Record>(
   Explanation { plan, work }
 }
 
-// For a prefix of the old order, all that changes is that some records become duplicates. `load`
-// puts the old codes in a chunk, given where it starts.
-fn shorten(
-  edit codes: [Code],
-  key_count: Int,
-  grain: Grain,
-  load: pure fn(Int, edit [Code]),
-) -> Work {
+// For a prefix of the old order, all that changes is that some records become duplicates. The old
+// codes are copied from `source`, if they aren't in `codes` already.
+fn shorten(edit codes: [Code], source: [Code]?, key_count: Int, grain: Grain) -> Work {
+  proved require (source else codes).size == codes.size
+  claim every at, code in codes { code == shortened((source else old codes)[at], key_count) }
+
   var counts = List.filled(codes.size.ceil_div(grain.job), 0)
   size = grain.job
+  spec before = codes
   parallel.each_index(counts.size, job => {
-    edit chunk = codes.chunk_up_to(job, size)
-    load(job * size, edit chunk)
-    var count = 0
-    for edit code in chunk {
-      if code.key() < key_count { count += 1 } else { code = Code.duplicate() }
+    invariant every at, code in codes {
+      code
+        == if at < job * size { shortened((source else before)[at], key_count) } else { before[at] }
     }
 
-    counts[job] = count
+    edit chunk = codes.chunk_up_to(job, size)
+    if source is some(old_codes) { chunk.copy_from(old_codes.chunk_up_to(job, size)) }
+    counts[job] = shorten_chunk(edit chunk, key_count)
   })
 
   // In the empty order, even the first code is a duplicate.
@@ -103,8 +118,23 @@ fn shorten(
   Work { groups, runs: groups }
 }
 
+// Returns how many of the codes aren't duplicates.
+inline fn shorten_chunk(edit codes: [Code], key_count: Int) -> Int {
+  claim every at, code in codes { code == shortened((old codes)[at], key_count) }
+
+  var count = 0
+  for edit code in codes {
+    if code.key() < key_count { count += 1 } else { code = Code.duplicate() }
+  }
+
+  count
+}
+
 // The first position from `start` on at which a group begins, or else the end.
 fn next_group(codes: [Code], start: Int, group_keys: Int) -> Int {
+  claim min(start, codes.size) <= result <= codes.size and cuts_no_group(codes, group_keys, result)
+  claim every at in max(start, 0)..result { codes[at].key() >= group_keys }
+
   if group_keys == 0 { return codes.size }
 
   for position in start..codes.size {
@@ -116,6 +146,8 @@ fn next_group(codes: [Code], start: Int, group_keys: Int) -> Int {
 
 // Cuts the records into jobs, each of which is some whole groups.
 fn job_bounds(codes: [Code], group_keys: Int, grain: Grain) -> List<Int> {
+  claim result.first() == 0 and are_jobs(result, codes, group_keys)
+
   if codes.size <= grain.job { return [0, codes.size] }
 
   cuts = parallel.filled_by(codes.size / grain.job, job => {
@@ -139,6 +171,9 @@ fn sort_jobs<R: Record>(
   edit new_codes: [Code],
 ) -> Work {
   require bounds.size >= 2
+  proved require can_merge(records, codes, plan), are_jobs(bounds, codes, plan.merge_start)
+  proved require positions.size == records.size, new_codes.size == records.size, is_blank(new_codes)
+  claim is_resorted(records, codes, plan, bounds[0], positions, new_codes)
 
   first = bounds[0]
   if bounds.size == 2 {
@@ -165,6 +200,15 @@ fn sort_jobs<R: Record>(
     },
   )
 
+  proof sorted_parts_join(
+    records,
+    codes,
+    plan,
+    first,
+    positions,
+    new_codes,
+    bounds[bounds.size / 2] - first,
+  )
   left.plus(right)
 }
 
@@ -179,10 +223,27 @@ fn sort_groups<R: Record>(
   edit positions: [Int],
   edit new_codes: [Code],
 ) -> Work {
+  proved require can_merge(records, codes, plan)
+  proved require positions.size == records.size, new_codes.size == records.size, is_blank(new_codes)
+  claim is_resorted(records, codes, plan, first, positions, new_codes)
+
   var group = Group.new(), work = Work {}, start = 0
   while start < records.size {
+    invariant 0 <= start <= records.size
+      and cuts_no_group(codes, plan.merge_start, start)
+      and is_blank(new_codes[start..])
+    invariant is_resorted(
+      records[..start],
+      codes[..start],
+      plan,
+      first,
+      positions[..start],
+      new_codes[..start],
+    )
+
     end = next_group(codes, start + 1, plan.merge_start)
     (members, old_codes) = (records[start..end], codes[start..end])
+    proof codes_show_one_group(members, old_codes, plan)
     edit group_positions = positions[start..end]
     edit group_codes = new_codes[start..end]
     is_ranked = sort_by_ranks(
@@ -209,6 +270,23 @@ fn sort_groups<R: Record>(
 
     // All of a group's records differ from the group before in the same way.
     if plan.merge_start > 0 { new_codes[start] = codes[start] }
+    prove is_resorted(
+      members,
+      old_codes,
+      plan,
+      first + start,
+      positions[start..end],
+      new_codes[start..end],
+    )
+    proof sorted_parts_join(
+      records[..end],
+      codes[..end],
+      plan,
+      first,
+      positions[..end],
+      new_codes[..end],
+      start,
+    )
     work.groups += 1
     start = end
   }

@@ -78,3 +78,21 @@ pub spec fn is_stable_from<R: Record>(
       comes_before(records, positions[at - 1] - first, positions[at] - first, keys)
     }
 }
+
+// The records at these positions.
+pub spec fn picked<R: Record>(records: [R], positions: [Int]) -> [R] {
+  require every position in positions { 0 <= position < records.size }
+
+  positions.map(position => records[position])
+}
+
+// Each place has a record of the same group as before, so no record has left its group's places.
+pub spec fn keeps_groups<R: Record>(
+  after: [R],
+  before: [R],
+  group_keys: [SortKey<R.Field>],
+) -> Bool {
+  after.size == before.size and every at in 0..after.size {
+    every key in group_keys { after[at].value(key.field) == before[at].value(key.field) }
+  }
+}
