@@ -48,7 +48,8 @@ internal inline fn Cores.in_chunks<R: Record, T, A: Plain>(
 // bounds[0].
 //
 // The standard loops can only cut one list into parts of unequal size. Callers recurse for
-// themselves, since a proof can't follow a closure into a function that passes it to itself.
+// themselves, since a proof can't follow a closure into a function that passes it to itself. The
+// functions that lead to such a recursion are `inline`, or the prover can't use their claims.
 internal inline fn Cores.in_halves<R: Record, A, B: Plain, T: Owned>(
   edit a: [A],
   edit b: [B],

@@ -10,12 +10,37 @@ const prefetch_distance = 48
 // swap has to wait for the one before it.
 pub fn permute<T>(edit items: [T], edit positions: [Int]) {
   require positions.size == items.size
+  proved require positions.all_distinct(source => source),
+    every source in positions { 0 <= source < items.size }
+  proved require every source in 0..items.size { positions.has(source) }
   claim is_permutation(items, old items)
+  claim every at, source in old positions { identical(items[at], (old items)[source]) }
+
+  if every at, source in positions { source == at } { return }
 
   var targets = List.filled(items.size, 0)
-  for at, source in positions { targets[source] = at }
+  for at, source in positions {
+    invariant every done in 0..at { targets[positions[done]] == done }
+
+    targets[source] = at
+  }
+
+  prove every source, target in targets {
+    positions.has(source) and positions.get(target) == source
+  }
 
   for at in 0..items.size {
+    invariant every done in 0..at { identical(items[done], (old items)[(old positions)[done]]) }
+    invariant every later in at..items.size {
+      at <= positions[later] < items.size
+        and targets[positions[later]] == later
+        and identical(items[positions[later]], (old items)[(old positions)[later]])
+    }
+
+    invariant every later in at..items.size {
+      at <= targets[later] < items.size and positions[targets[later]] == later
+    }
+
     if at + prefetch_distance < items.size {
       items.prefetch(at + prefetch_distance)
       items.prefetch(positions[at + prefetch_distance])

@@ -22,15 +22,12 @@ import ./sketch as sketches { Sketch }
 import ./spread { descents, spread }
 import ./survey { Survey, are_chunks, survey }
 
-// A large group is cut into buckets by this many of its keys' top bits.
-const bucket_bits = 8
-
 // Ranking reads every merge key, where merging stops at the one that decides.
 const max_ranked_keys = 8
 
 // Does what `Group.sort` does. If ranking doesn't suit the group, it returns false and writes no
 // positions or codes.
-internal fn sort_by_ranks<R: Record>(
+internal inline fn sort_by_ranks<R: Record>(
   records: [R],
   codes: [Code],
   plan: Plan<R.Field>,

@@ -23,7 +23,7 @@ pub data Reordering<F: Key + Copy> {
   explanation: Explanation<F>,
 }
 
-pub fn run<R: Record>(
+pub inline fn run<R: Record>(
   records: [R],
   codes: [Code],
   take plan: Plan<R.Field>,
@@ -72,7 +72,7 @@ pub spec fn is_unmoved(positions: [Int]) -> Bool {
 
 // Like `run`, but moves the records and replaces their codes. It only needs room for the groups
 // that are being worked on.
-pub fn run_in_place<R: Record>(
+pub inline fn run_in_place<R: Record>(
   edit records: [R],
   edit codes: [Code],
   take plan: Plan<R.Field>,
@@ -82,16 +82,30 @@ pub fn run_in_place<R: Record>(
   proved require is_coded(records, codes, plan.old_order.keys)
   claim is_permutation(records, old records)
   claim if (old plan).merge_keys().is_empty() { identical(records, old records) }
+  claim any positions: List<Int> {
+    is_stable_order(positions, old records, (old plan).new_order.keys)
+      and identical(records, picked(old records, positions))
+  }
 
-  work = if plan.merge_keys().is_empty() {
-    shorten(edit codes, none, plan.merge_start, grain)
+  claim keeps_groups(records, old records, (old plan).group_keys())
+  claim is_coded(records, codes, (old plan).new_order.keys)
+
+  moved = if plan.merge_keys().is_empty() {
+    work = shorten(edit codes, none, plan.merge_start, grain)
+    proof prefix_is_resorted(records, old codes, plan, range_list(0, records.size), codes)
+    Moved { work, positions: proof_only(range_list(0, records.size)) }
   } else {
     bounds = job_bounds(codes, plan.merge_start, grain)
     move_jobs(edit records, edit codes, bounds, plan, grain)
   }
 
-  Explanation { plan, work }
+  proof whole_is_right(old records, old codes, plan, moved.positions, codes)
+  prove identical(records, picked(old records, moved.positions))
+  Explanation { plan, work: moved.work }
 }
+
+// The proofs need to know where each record came from, which the code has no room to keep.
+data Moved { work: Work, positions: ProofOnly<List<Int>> }
 
 // For a prefix of the old order, all that changes is that some records become duplicates. The old
 // codes are copied from `source`, if they aren't in `codes` already.
@@ -214,7 +228,7 @@ fn sort_jobs<R: Record>(
 
 // Writes the new order of some whole groups, which begin at position `first`. `new_codes` have to
 // start as duplicates.
-fn sort_groups<R: Record>(
+inline fn sort_groups<R: Record>(
   records: [R],
   codes: [Code],
   plan: Plan<R.Field>,
@@ -301,9 +315,11 @@ fn move_jobs<R: Record>(
   bounds: [Int],
   plan: Plan<R.Field>,
   grain: Grain,
-) -> Work {
+) -> Moved {
   require bounds.size >= 2
+  proved require can_merge(records, codes, plan), are_jobs(bounds, codes, plan.merge_start)
   claim is_permutation(records, old records)
+  claim is_moved(old records, old codes, plan, result.positions, records, codes)
 
   if bounds.size == 2 { return move_groups(edit records, edit codes, plan, grain) }
 
@@ -317,39 +333,95 @@ fn move_jobs<R: Record>(
     },
   )
 
-  left.plus(right)
+  proof moved_parts_join(
+    old records,
+    old codes,
+    plan,
+    left.positions,
+    right.positions,
+    records,
+    codes,
+  )
+  Moved {
+    work: left.work.plus(right.work),
+    positions: proof_only(joined(left.positions, right.positions)),
+  }
 }
 
-fn move_groups<R: Record>(
+inline fn move_groups<R: Record>(
   edit records: [R],
   edit codes: [Code],
   plan: Plan<R.Field>,
   grain: Grain,
-) -> Work {
-  var work = Work {}, start = 0, old_codes = List<Code>(), positions = List<Int>()
-  while start < records.size {
-    end = next_group(codes, start + grain.move, plan.merge_start)
-    old_codes.clear()
-    old_codes.extend(codes[start..end])
-    codes[start..end].fill(Code.duplicate())
-    positions.grow_to(end - start, 0)
+) -> Moved {
+  proved require can_merge(records, codes, plan)
+  claim is_permutation(records, old records)
+  claim is_moved(old records, old codes, plan, result.positions, records, codes)
 
-    done = sort_groups(
-      records[start..end],
-      old_codes,
+  var work = Work {}, start = 0, old_codes = List<Code>(), positions = List<Int>()
+  spec var so_far: List<Int> = []
+  while start < records.size {
+    invariant 0 <= start <= records.size and cuts_no_group(old codes, plan.merge_start, start)
+    invariant identical(records[start..], (old records)[start..])
+      and codes[start..] == (old codes)[start..]
+    invariant is_moved(
+      (old records)[..start],
+      (old codes)[..start],
+      plan,
+      so_far,
+      records[..start],
+      codes[..start],
+    )
+    invariant is_permutation(records, old records)
+
+    end = next_group(codes, start + grain.move, plan.merge_start)
+    done = move_together(
+      edit records[start..end],
+      edit codes[start..end],
       plan,
       grain,
-      0,
-      edit positions[..end - start],
-      edit codes[start..end],
+      edit old_codes,
+      edit positions,
     )
-    if done.runs > done.groups {
-      permute(edit records[start..end], edit positions[..end - start])
-    }
-
-    work = work.plus(done)
+    proof moved_parts_join(
+      (old records)[..end],
+      (old codes)[..end],
+      plan,
+      so_far,
+      done.positions,
+      records[..end],
+      codes[..end],
+    )
+    spec so_far = joined(so_far, done.positions)
+    work = work.plus(done.work)
     start = end
   }
 
-  work
+  Moved { work, positions: proof_only(so_far) }
+}
+
+// Moves a large group, or a few small ones. `old_codes` and `positions` are scratch space.
+inline fn move_together<R: Record>(
+  edit records: [R],
+  edit codes: [Code],
+  plan: Plan<R.Field>,
+  grain: Grain,
+  edit old_codes: List<Code>,
+  edit positions: List<Int>,
+) -> Moved {
+  proved require can_merge(records, codes, plan)
+  claim is_permutation(records, old records)
+  claim is_moved(old records, old codes, plan, result.positions, records, codes)
+
+  old_codes.clear()
+  old_codes.extend(codes)
+  codes.fill(Code.duplicate())
+  positions.grow_to(records.size, 0)
+
+  edit order = positions[..records.size]
+  work = sort_groups(records, old_codes, plan, grain, 0, edit order, edit codes)
+  moved = Moved { work, positions: proof_only(order) }
+  proof rules.stable_order_is_complete(order, records, plan.new_order.keys, 0)
+  permute(edit records, edit order)
+  moved
 }

@@ -19,7 +19,7 @@ const bucket_bits = 8
 
 // Writes the new order of a group that begins at position `first`, and adds up its runs. It returns
 // the buckets' bounds, and leaves the codes there for its caller, which can read the records.
-internal fn spread<R: Record>(
+internal inline fn spread<R: Record>(
   take surveys: List<Survey>,
   rankings: [Ranking],
   cuts: [Int],

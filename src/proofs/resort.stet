@@ -208,3 +208,45 @@ proof fn prefix_is_resorted<R: Record>(
     unfold code.first_code(records[0], keys, 0)
   }
 }
+
+// `positions` is the new order of some whole groups, and `after` has their records in that order.
+spec fn is_moved<R: Record>(
+  before: [R],
+  codes: [Code],
+  plan: Plan<R.Field>,
+  positions: [Int],
+  after: [R],
+  new_codes: [Code],
+) -> Bool {
+  is_resorted(before, codes, plan, 0, positions, new_codes)
+    and after.size == before.size
+    and every at, position in positions { identical(after[at], before[position]) }
+}
+
+// Each part's positions count from its own start.
+spec fn joined(left: [Int], right: [Int]) -> [Int] {
+  left + right.map(position => left.size + position)
+}
+
+proof fn moved_parts_join<R: Record>(
+  before: [R],
+  codes: [Code],
+  plan: Plan<R.Field>,
+  left: [Int],
+  right: [Int],
+  after: [R],
+  new_codes: [Code],
+) {
+  spec cut = left.size
+
+  require can_merge(before, codes, plan),
+    cut <= before.size,
+    cuts_no_group(codes, plan.merge_start, cut)
+  require after.size == before.size, new_codes.size == before.size
+  require is_moved(before[..cut], codes[..cut], plan, left, after[..cut], new_codes[..cut])
+  require is_moved(before[cut..], codes[cut..], plan, right, after[cut..], new_codes[cut..])
+
+  claim is_moved(before, codes, plan, joined(left, right), after, new_codes)
+
+  sorted_parts_join(before, codes, plan, 0, joined(left, right), new_codes, left.size)
+}
