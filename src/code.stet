@@ -52,7 +52,40 @@ pub spec fn code_between<R: Record>(base: R, record: R, keys: [SortKey<R.Field>]
   value_code(base.value(field), record.value(field), direction, key)
 }
 
-// The same, for a record that has no base and starts to count at `key`.
+// What a caller reads from a right code.
+pub proof fn code_says_where_records_differ<R: Record>(
+  base: R,
+  record: R,
+  keys: [SortKey<R.Field>],
+) {
+  spec code = code_between(base, record, keys)
+  spec first = first_difference(base, record, keys)
+
+  require keys.size <= max_keys
+
+  claim if keys.get(first) is some(key) {
+    word = shared_words(base.value(key.field), record.value(key.field))
+    bits = record.value(key.field).bits(word)
+    code.offset() == first
+      and code.word_offset() == word
+      and code.value() == if key.direction is :ascending { bits } else { (1 << 64) - 1 - bits }
+  } else {
+    code.offset() is none and code.word_offset() is none and code.value() == 0
+  }
+
+  at = first_difference(base, record, keys)
+  if keys.get(at) is some(SortKey { field, direction }) {
+    key_settles_or_ties(base, record, keys, at)
+    word_code_reads_back(
+      record.value(field),
+      direction,
+      at,
+      shared_words(base.value(field), record.value(field)),
+    )
+  }
+}
+
+// The code of a record that has no base, and starts to count at `key`.
 pub spec fn first_code<R: Record>(record: R, keys: [SortKey<R.Field>], key: Int) -> Code {
   opaque
 

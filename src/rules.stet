@@ -56,7 +56,7 @@ pub spec fn comes_before<R: Record>(
     and (a < b or sorts_before(records[a], records[b], keys))
 }
 
-// These are the positions that a stable sort would give. There's only one such list.
+// These are the positions that a stable sort would give.
 pub spec fn is_stable_order<R: Record>(
   positions: [Int],
   records: [R],
@@ -77,6 +77,18 @@ pub spec fn is_stable_from<R: Record>(
     and every at in 1..records.size {
       comes_before(records, positions[at - 1] - first, positions[at] - first, keys)
     }
+}
+
+pub proof fn there_is_one_stable_order<R: Record>(
+  positions: [Int],
+  others: [Int],
+  records: [R],
+  keys: [SortKey<R.Field>],
+) {
+  require is_stable_order(positions, records, keys), is_stable_order(others, records, keys)
+  claim positions == others
+
+  stable_orders_start_alike(positions, others, records, keys, records.size)
 }
 
 // The records at these positions.

@@ -189,3 +189,29 @@ internal proof fn nothing_comes_between<R: Record>(
 internal spec fn are_cuts(cuts: [Int], count: Int) -> Bool {
   cuts.first() == 0 and cuts.last() == count and rises(cuts)
 }
+
+proof fn stable_orders_start_alike<R: Record>(
+  a: [Int],
+  b: [Int],
+  records: [R],
+  keys: [SortKey<R.Field>],
+  count: Int,
+) {
+  require is_stable_order(a, records, keys),
+    is_stable_order(b, records, keys),
+    0 <= count <= records.size
+  decreases count
+  claim every at in 0..count { a[at] == b[at] }
+
+  if count == 0 { return }
+
+  last = count - 1
+  stable_orders_start_alike(a, b, records, keys, last)
+  stable_order_is_complete(a, records, keys, 0)
+  stable_order_is_complete(b, records, keys, 0)
+  if a[last] != b[last] {
+    prove a.has(b[last]) and b.has(a[last])
+    stable_order_rises(a, records, keys, 0, last, a.find(b[last]) else 0)
+    stable_order_rises(b, records, keys, 0, last, b.find(a[last]) else 0)
+  }
+}
