@@ -9,7 +9,7 @@ import ./src/order as orders
 import ./src/plan as plans
 import ./src/record
 import ./src/resort
-import ./src/rules
+import ./src/sorted as archives
 
 pub trait Record = record.Record
 pub type Value = record.Value
@@ -25,84 +25,4 @@ pub type Work = explanations.Work
 pub type Explanation<F: Key + Copy> = explanations.Explanation<F>
 pub type Reordering<F: Key + Copy> = resort.Reordering<F>
 
-// Records in a known order, each with its code. Other code can't change them, since a stale code
-// would lead to a wrong order without anyone noticing.
-pub type Sorted<R: Record> {
-  pub readonly records: List<R>,
-  pub readonly order: Order<R.Field>,
-  pub readonly codes: List<Code>,
-}
-  claim @codes.size == @records.size
-
-  // The records are in order, and each code says where its record first differs from the one
-  // before.
-  claim code.is_coded(@records, @codes, @order.keys)
-
-// Checks that the records are in this order, and codes them. Any records are in the empty order.
-pub fn Sorted.new(take records: List<R>, take order: Order<R.Field>) -> Sorted<R> fails OutOfOrder {
-  claim if succeeds { identical(result.records, old records) }
-  claim if succeeds { result.order.keys == (old order).keys }
-
-  // It refuses just those records that are out of order, and names the first.
-  claim succeeds == rules.is_in_order(old records, (old order).keys)
-  claim if fails OutOfOrder { position } {
-    rules.is_first_out_of_order(old records, position, (old order).keys)
-  }
-
-  codes = code.encode(records, order.keys)
-  Sorted { records, order, codes }
-}
-
-// Works out where a stable sort by the new order would put each record, and leaves them where they
-// are.
-pub fn Sorted.reordering(self, new_order: Order<R.Field>) -> Reordering<R.Field> {
-  claim result.positions.size == @records.size and result.codes.size == @records.size
-
-  // The positions are those of a stable sort, and each is given once.
-  claim rules.is_stable_order(result.positions, @records, new_order.keys)
-  claim result.positions.all_distinct(position => position)
-      and every position in 0..@records.size { result.positions.has(position) } by {
-    rules.stable_order_is_complete(result.positions, @records, new_order.keys, 0)
-  }
-
-  // No record leaves its group.
-  claim rules.keeps_groups(
-    rules.picked(@records, result.positions),
-    @records,
-    @order.keys.common_prefix(new_order.keys),
-  )
-
-  // The fresh codes are right for the new order.
-  claim code.is_coded(rules.picked(@records, result.positions), result.codes, new_order.keys)
-
-  // Asking for a prefix of the existing order moves nothing.
-  claim if @order.keys.starts_with(new_order.keys) { resort.is_unmoved(result.positions) }
-
-  resort.run(@records, @codes, Plan(@order, new_order))
-}
-
-// Puts the records in the new order, as a stable sort would, and gives them fresh codes.
-pub fn Sorted.resort(edit self, take new_order: Order<R.Field>) -> Explanation<R.Field> {
-  claim @order.keys == (old new_order).keys
-
-  // No record is lost, repeated or changed.
-  claim is_permutation(@records, old @records)
-
-  // The result equals a stable sort by the new order.
-  claim any positions: List<Int> {
-    rules.is_stable_order(positions, old @records, @order.keys)
-      and identical(@records, rules.picked(old @records, positions))
-  }
-
-  // No record leaves its group.
-  claim rules.keeps_groups(@records, old @records, (old @order).keys.common_prefix(@order.keys))
-
-  // Asking for a prefix of the existing order moves nothing.
-  claim if (old @order).keys.starts_with(@order.keys) { identical(@records, old @records) }
-
-  explanation = resort.run_in_place(edit @records, edit @codes, Plan(@order, new_order))
-  @order = new_order
-  explanation
-}
-
-pub fn Sorted.into_records(take self) -> List<R> { @records }
+pub type Sorted<R: Record> = archives.Sorted<R>

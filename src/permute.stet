@@ -8,7 +8,7 @@ const prefetch_distance = 48
 //
 // It fills the places from left to right. Following each cycle would be simpler, but there every
 // swap has to wait for the one before it.
-pub fn permute<T>(edit items: [T], edit positions: [Int]) {
+internal fn permute<T>(edit items: [T], edit positions: [Int]) {
   require positions.size == items.size
   proved require positions.all_distinct(source => source),
     every source in positions { 0 <= source < items.size }

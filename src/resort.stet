@@ -23,7 +23,7 @@ pub data Reordering<F: Key + Copy> {
   explanation: Explanation<F>,
 }
 
-pub inline fn run<R: Record>(
+internal inline fn run<R: Record>(
   records: [R],
   codes: [Code],
   take plan: Plan<R.Field>,
@@ -55,7 +55,7 @@ pub inline fn run<R: Record>(
   Reordering { positions, codes: new_codes, explanation: Explanation { plan, work } }
 }
 
-pub spec fn is_right<R: Record>(
+internal spec fn is_right<R: Record>(
   records: [R],
   plan: Plan<R.Field>,
   positions: [Int],
@@ -72,7 +72,7 @@ pub spec fn is_unmoved(positions: [Int]) -> Bool {
 
 // Like `run`, but moves the records and replaces their codes. It only needs room for the groups
 // that are being worked on.
-pub inline fn run_in_place<R: Record>(
+internal inline fn run_in_place<R: Record>(
   edit records: [R],
   edit codes: [Code],
   take plan: Plan<R.Field>,

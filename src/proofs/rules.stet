@@ -141,7 +141,7 @@ internal proof fn stable_order_rises<R: Record>(
   }
 }
 
-pub proof fn stable_order_is_complete<R: Record>(
+internal proof fn stable_order_is_complete<R: Record>(
   positions: [Int],
   records: [R],
   keys: [SortKey<R.Field>],
