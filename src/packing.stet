@@ -275,6 +275,8 @@ inline fn Packing.code_between(self, previous: u64, stretch: u64) -> Code {
     @number_fits(previous)
     @number_fits(stretch)
     @larger_number_may_follow(previous, stretch)
+  } else {
+    @same_number_is_a_tie(stretch)
   }
 
   Column { bits, first_rung } = @columns[(stretch ^ previous).bit_width()]

@@ -342,6 +342,7 @@ fn move_jobs<R: Record>(
     records,
     codes,
   )
+  proof shuffled_parts_join(old records, records, bounds[bounds.size / 2] - bounds[0])
   Moved {
     work: left.work.plus(right.work),
     positions: proof_only(joined(left.positions, right.positions)),

@@ -2,7 +2,7 @@
 
 import ./code { Code, OutOfOrder }
 import ./explanation as explanations { Explanation }
-import ./order as orders { Order }
+import ./order as orders { Order, SortKey }
 import ./plan { Plan }
 import ./record { Record }
 import ./resort { Reordering }
@@ -21,6 +21,29 @@ pub type Sorted<R: Record> {
   // before.
   claim code.is_coded(@records, @codes, @order.keys)
 
+  // The same, field by field, as a caller would check it.
+  claim every at in 1..@records.size {
+    looks_right(@records[at - 1], @records[at], @codes[at], @order.keys)
+  }
+
+// Where the earlier keys tie, a key never goes backward, and the code names it just if it differs.
+pub spec fn looks_right<R: Record>(
+  base: R,
+  record: R,
+  record_code: Code,
+  keys: [SortKey<R.Field>],
+) -> Bool {
+  every at, key in keys {
+    SortKey { field, direction } = key
+    if every earlier in 0..at {
+      base.value(keys[earlier].field) == record.value(keys[earlier].field)
+    } {
+      not rules.value_sorts_before(record.value(field), base.value(field), direction)
+        and (record_code.offset() == at) == (base.value(field) != record.value(field))
+    }
+  }
+}
+
 // Checks that the records are in this order, and codes them. Any records are in the empty order.
 pub fn Sorted.new(take records: List<R>, take order: Order<R.Field>) -> Sorted<R> fails OutOfOrder {
   claim if succeeds { identical(result.records, old records) }
@@ -33,6 +56,7 @@ pub fn Sorted.new(take records: List<R>, take order: Order<R.Field>) -> Sorted<R
   }
 
   codes = code.encode(records, order.keys)
+  proof codes_look_right(records, codes, order.keys)
   Sorted { records, order, codes }
 }
 
@@ -85,7 +109,19 @@ pub fn Sorted.resort(edit self, take new_order: Order<R.Field>) -> Explanation<R
 
   explanation = resort.run_in_place(edit @records, edit @codes, Plan(@order, new_order))
   @order = new_order
+  proof codes_look_right(@records, @codes, @order.keys)
   explanation
 }
 
 pub fn Sorted.into_records(take self) -> List<R> { @records }
+
+proof fn codes_look_right<R: Record>(records: [R], codes: [Code], keys: [SortKey<R.Field>]) {
+  require keys.size <= orders.max_keys, code.is_coded(records, codes, keys)
+  claim every at in 1..records.size {
+    looks_right(records[at - 1], records[at], codes[at], keys)
+  } by {
+    rules.first_difference_decides(records[at - 1], records[at], keys)
+    rules.first_difference_decides(records[at], records[at - 1], keys)
+    code.code_says_where_records_differ(records[at - 1], records[at], keys)
+  }
+}

@@ -179,6 +179,12 @@ internal proof fn Packing.larger_number_may_follow(self, a: u64, b: u64) {
   if (b ^ a).bit_width() > @marks.end() { @ranks_differ(a, b) } else { @ranks_tie(a, b) }
 }
 
+proof fn Packing.same_number_is_a_tie(self, stretch: u64) {
+  require @has_low_fields()
+  claim (stretch ^ stretch).bit_width() == 0
+  claim @columns[0].first_rung == 0 and @columns[0].bits.of(stretch) == 0
+}
+
 proof fn Packing.ranks_differ(self, a: u64, b: u64) {
   require @is_ready(), @is_packed(a), @is_packed(b), a < b, (b ^ a).bit_width() > @marks.end()
   claim @sketch.may_follow(@last_of(a), @start_of(b)) and @finds_code(a, b)

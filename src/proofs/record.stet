@@ -220,8 +220,35 @@ proof fn loads_pack(bytes: [u8], at: Int) {
     ((bytes.load_be64(bytes.size - 8) <<% (64 - 8 * left)) | u64(left)) == packed(bytes, at)
   } by {
     load_has_seven_bytes(bytes, bytes.size - 8)
+    last_bytes_are_shifted_up(bytes.load_be64(bytes.size - 8), left)
+    last_bytes_are_padded(bytes, at, bytes.load_be64(bytes.size - 8))
     unfold packed(bytes, at)
-    cases left
+  }
+}
+
+// A number's last `count` bytes, moved to the top of eight.
+spec fn last_bytes(number: Int, count: Int) -> Int {
+  opaque
+
+  if 0 < count < 8 { (number % (1 << (8 * count))) << (64 - 8 * count) } else { 0 }
+}
+
+proof fn last_bytes_are_shifted_up(loaded: u64, count: Int) {
+  require 0 < count < 8
+  claim ((loaded <<% (64 - 8 * count)) | u64(count)) == last_bytes(loaded, count) + count by {
+    cases count
+  }
+}
+
+proof fn last_bytes_are_padded(bytes: [u8], at: Int, loaded: Int) {
+  spec count = bytes.size - at
+
+  require bytes.size >= 8, 0 < count < 8
+  require loaded == seven_bytes(bytes, bytes.size - 8) * 256 + bytes[bytes.size - 1]
+
+  claim last_bytes(loaded, count) == seven_bytes(bytes, at) * 256 by {
+    unfold last_bytes(loaded, count)
+    cases count
   }
 }
 
@@ -237,7 +264,7 @@ proof fn byte_is_added(bytes: [u8], at: Int, done: Int, bits: u64) {
 }
 
 internal proof fn outline_is_whole(a: [u8], b: [u8]) {
-  require 8 <= a.size <= max_outlined, 8 <= b.size
+  require 8 <= a.size <= max_outlined, 8 <= b.size <= Size.max_items()
   claim (Outline.of(a) == Outline.of(b)) == (a == b)
 
   if a.size == b.size {

@@ -250,3 +250,9 @@ proof fn moved_parts_join<R: Record>(
 
   sorted_parts_join(before, codes, plan, 0, joined(left, right), new_codes, left.size)
 }
+
+proof fn shuffled_parts_join<R: Record>(before: [R], after: [R], cut: Int) {
+  require 0 <= cut <= min(before.size, after.size)
+  require is_permutation(after[..cut], before[..cut]), is_permutation(after[cut..], before[cut..])
+  claim is_permutation(after, before)
+}
