@@ -72,17 +72,6 @@ pub proof fn code_says_where_records_differ<R: Record>(
   } else {
     code.offset() is none and code.word_offset() is none and code.value() == 0
   }
-
-  at = first_difference(base, record, keys)
-  if keys.get(at) is some(SortKey { field, direction }) {
-    key_settles_or_ties(base, record, keys, at)
-    word_code_reads_back(
-      record.value(field),
-      direction,
-      at,
-      shared_words(base.value(field), record.value(field)),
-    )
-  }
 }
 
 // The code of a record that has no base, and starts to count at `key`.
@@ -232,8 +221,6 @@ internal fn compare<R: Record>(
   proof first_difference_decides(a, b, keys)
   proof order_is_total(a, b, keys)
   for key in first_key..keys.size {
-    invariant key <= first_difference(a, b, keys)
-
     SortKey { field, direction } = keys[key]
     a_value = a.value(field)
     b_value = b.value(field)
@@ -290,16 +277,13 @@ pub fn encode<R: Record>(records: [R], keys: [SortKey<R.Field>]) -> List<Code> f
   var wrong = List<Int?>.filled((records.size - 1).ceil_div(codes_per_job), none)
   edit rest = codes[1..]
   Cores<R>.in_chunks(edit rest, codes_per_job, edit wrong, (job, edit chunk) => {
-    invariant every at in job * codes_per_job..rest.size { rest[at] == Code.duplicate() }
     invariant are_jobs_coded(records, rest, keys, wrong, job)
 
     start = job * codes_per_job
     encode_job(records[start..], keys, edit chunk).map(pair => start + pair)
   })
 
-  for job, found in wrong {
-    invariant every earlier in 0..job { wrong[earlier] is none }
-
+  for found in wrong {
     if found is some(pair) { fail OutOfOrder { position: pair + 1 } }
   }
 
@@ -313,10 +297,6 @@ fn encode_job<R: Record>(records: [R], keys: [SortKey<R.Field>], edit codes: [Co
   claim if is_blank(old codes) { are_pairs_coded(records, codes, keys, result) }
 
   for at in 0..codes.size by codes_per_block {
-    invariant if is_blank(old codes) {
-      is_blank(codes[at..]) and are_pairs_coded(records, codes[..at], keys, none)
-    }
-
     end = min(at + codes_per_block, codes.size)
     if encode_block(records[at..], keys, edit codes[at..end]) is some(pair) { return at + pair }
   }
@@ -347,10 +327,6 @@ fn encode_block<R: Record>(records: [R], keys: [SortKey<R.Field>], edit codes: [
           and tied[slots[pair]] == pair
           and (key == 0 or codes[pair] == Code.duplicate())
       }
-    }
-
-    invariant every at in 0..tied_count {
-      tied[at] < codes.size and pair_offset(records, keys, tied[at]) >= key
     }
 
     var still_tied = 0
@@ -437,7 +413,6 @@ internal inline fn compare_past<R: Record>(
   claim result.is_right(a, b, keys)
 
   proof shared_code_is_passed(code, a, b, keys)
-  proof order_is_total(a, b, keys)
   key = code.key()
   if not code.word(keys[key].direction).is_last() {
     return compare(a, b, keys, key, code.word_number() + 1)

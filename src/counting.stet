@@ -46,28 +46,13 @@ internal proof fn piles_meet(keys: [Int], key: Int) {
   claim first_slot(keys, key + 1) == next_slot(keys, key, keys.size)
   claim if every other in keys { other >= key } { first_slot(keys, key) == 0 }
   claim if every other in keys { other < key } { first_slot(keys, key) == keys.size }
-
-  counts_add_up(keys, key, keys.size)
-  unfold first_slot(keys, key)
-  unfold first_slot(keys, key + 1)
-}
-
-proof fn counts_add_up(keys: [Int], key: Int, done: Int) {
-  require 0 <= done <= keys.size
-  claim keys[..done].count(other => other < key + 1)
-    == keys[..done].count(other => other < key) + tally(keys, key, done)
-
-  if done > 0 { counts_add_up(keys, key, done - 1) }
 }
 
 internal proof fn piles_rise(keys: [Int], key: Int, later: Int) {
   claim if key <= later { first_slot(keys, key) <= first_slot(keys, later) }
   decreases later - key
 
-  if key < later {
-    piles_meet(keys, key)
-    piles_rise(keys, key + 1, later)
-  }
+  if key < later { piles_rise(keys, key + 1, later) }
 }
 
 proof fn tally_rises(keys: [Int], key: Int, done: Int, later: Int) {
@@ -79,7 +64,6 @@ proof fn slot_is_in_pile(keys: [Int], item: Int) {
   require 0 <= item < keys.size
   claim first_slot(keys, keys[item]) <= slot_of(keys, item) < first_slot(keys, keys[item] + 1)
 
-  piles_meet(keys, keys[item])
   tally_rises(keys, keys[item], item + 1, keys.size)
 }
 
@@ -87,7 +71,6 @@ internal proof fn slots_rise(keys: [Int], a: Int, b: Int) {
   claim if goes_before(keys, a, b) { slot_of(keys, a) < slot_of(keys, b) } by {
     slot_is_in_pile(keys, a)
     piles_rise(keys, keys[a] + 1, keys[b])
-    if a < b { tally_rises(keys, keys[a], a + 1, b) }
   }
 }
 
@@ -119,8 +102,6 @@ internal proof fn slot_has_item(keys: [Int], slot: Int) {
   }
 
   pigeonhole_in_range(slots, taken => taken, 0, keys.size)
-  prove slots.has(slot)
-  unfold item_at(keys, slot)
 }
 
 internal proof fn slots_are_filled(keys: [Int]) {
@@ -135,7 +116,6 @@ internal proof fn items_rise(keys: [Int], slot: Int, later: Int) {
 
   slot_has_item(keys, slot)
   slot_has_item(keys, later)
-  slots_rise(keys, item_at(keys, later), item_at(keys, slot))
 }
 
 internal proof fn pile_has_key(keys: [Int], key: Int, slot: Int) {
@@ -145,8 +125,6 @@ internal proof fn pile_has_key(keys: [Int], key: Int, slot: Int) {
   item = item_at(keys, slot)
   slot_has_item(keys, slot)
   slot_is_in_pile(keys, item)
-  piles_rise(keys, keys[item] + 1, key)
-  piles_rise(keys, key, keys[item])
 }
 
 internal proof fn follower_has_a_tie(keys: [Int], slot: Int) {
@@ -170,7 +148,6 @@ internal proof fn pile_is_filled(keys: [Int], key: Int) {
 
   claim start < end and keys[item_at(keys, start)] == key and keys[item_at(keys, end - 1)] == key
 
-  slot_is_in_pile(keys, keys.find(key) else 0)
   prove every slot in first_slot(keys, key)..first_slot(keys, key + 1) {
     keys[item_at(keys, slot)] == key
   } by {

@@ -64,7 +64,6 @@ internal fn deal(
       == if marks == 0 { 0 } else { survey.marks.get(marks - 1)?.stretch else numbers.size }
     invariant ladder.codes == [Code.duplicate()] + sketch.marks()[..min(marks, survey.marks.size)]
     invariant are_piles(piles, sketch, ranks, bounds[start])
-    invariant are_dealt(positions, new_codes, sketch, first, bounds[start])
 
     end = survey.marks.get(marks)?.stretch else numbers.size
     proof marks_are_counted(survey.marks, numbers.size, marks)
@@ -131,6 +130,8 @@ fn deal_between_marks(
   top = ladder.top()
   for stretch, number in numbers {
     invariant are_piles(piles, sketch, table, bounds[stretch])
+
+    // Any extra positions that were written are in slots that later stretches will take.
     invariant are_dealt(positions, new_codes, sketch, first, bounds[stretch])
 
     spec (start, end, before) = (Int(bounds[stretch]), Int(bounds[stretch + 1]), piles)

@@ -113,7 +113,6 @@ fn Dictionary.add(edit self, word: Word, take value: Value) -> Int? {
 
       slot = try empty_slot(slots, known)
       entry = u32(earlier + 1)
-      proof next_word_is_found(slots, @words, earlier, slot)
       slots[slot] = entry
     }
 

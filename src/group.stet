@@ -89,8 +89,6 @@ fn Group.find_runs<R: Record>(
   @leaders.clear()
   @start_run(leading_code(records[0], keys, plan.merge_start))
 
-  proof rules.ties_with_itself(records[0], keys)
-  prove has_entry(@entries, 0, 1, @entries[0].position)
   for position in 1..codes.size {
     invariant @leaders.size == position
       and is_finding(@entries, @run_bounds, @leaders, records, keys, plan.merge_start)
@@ -140,7 +138,6 @@ fn Group.merge<R: Record>(edit self, records: [R], plan: Plan<R.Field>, edit wor
     @has_runs(records, plan)
   claim is_merged(@entries, @leaders, records, deciding_keys(plan), plan.merge_start)
 
-  proof group_has_deciding_keys(records, plan)
   keys = deciding_keys(plan)
   merge_runs(
     edit @entries,
@@ -180,7 +177,6 @@ inline fn Group.count_slots(edit self, ranks: ProofOnly<List<Int>>) {
   }
 
   var slot = 0
-  proof counting.piles_meet(ranks, 0)
   for done, entry in @entries {
     invariant slot == first_slot(ranks, done)
     invariant every rank, other in @entries {
@@ -188,7 +184,6 @@ inline fn Group.count_slots(edit self, ranks: ProofOnly<List<Int>>) {
         == if rank < done { first_slot(ranks, rank) } else { tally(ranks, rank, ranks.size) }
     }
 
-    proof counting.piles_meet(ranks, done)
     slot += replace(edit @slots[entry.position], slot)
   }
 }
@@ -234,7 +229,6 @@ fn Group.place<F: Key + Copy>(
   // Followers were coded as duplicates from the start, which is right if no keys are kept.
   has_kept_keys = plan.has_kept_keys()
   @trail.clear()
-  proof counting.slots_are_filled(ranks)
   for position, leader in @leaders {
     invariant every rank, entry in @entries {
       @slots[entry.position] == next_slot(ranks, rank, position)
@@ -254,10 +248,8 @@ fn Group.place<F: Key + Copy>(
 
     proof counting.item_has_slot(ranks, position)
     slot = @slots[leader]
-    prove item_at(ranks, slot) == position
     @slots[leader] = slot + 1
     positions[slot] = start + position
-    proof plans.nothing_is_kept(code_since_previous(codes, ranks, slot), plan)
     if has_kept_keys {
       @trail.push(codes[position], position)
       if leader != position {
@@ -265,7 +257,5 @@ fn Group.place<F: Key + Copy>(
         new_codes[slot] = plan.kept_code(@trail.code_since(positions[slot - 1] - start))
       }
     }
-
-    prove new_codes[slot] == slot_code(codes, plan, @entries, ranks, slot)
   }
 }

@@ -58,11 +58,7 @@ inline fn Ladder.code_below(self, base: Int, rung: Int, end: ProofOnly<Int>) -> 
   claim result == combined(@codes[base + 1..end])
 
   var at = rung
-  while @rungs[at].parent > base {
-    invariant if rung == 0 { at == 0 } else { base < at and is_peak(@codes, at, at, end) }
-
-    at = @rungs[at].parent
-  }
+  while @rungs[at].parent > base { at = @rungs[at].parent }
 
   proof if rung > 0 { peak_is_combined(@codes, base + 1, at, end) }
   @rungs[at].code
@@ -106,10 +102,6 @@ proof fn Ladder.top_has_peaks(self, top: Top, base: Int) {
   claim rungs[4] == 0 or is_peak(@codes, rungs[4], rungs[4], @codes.size)
   claim every at in 1..4 {
     if rungs[at + 1] <= base < rungs[at] { combined(@codes[base + 1..]) == @codes[rungs[at]] }
-  }
-
-  prove every at in 1..5 {
-    top.rungs[at] == 0 or is_peak(@codes, top.rungs[at], top.rungs[at], @codes.size)
   }
 
   prove every at in 1..4 {

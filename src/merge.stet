@@ -173,7 +173,6 @@ inline fn merge_two<R: Record>(
       entry.position == (old source)[at].position and (was_head or entry == (old source)[at])
     }
 
-    invariant are_leaders(leaders, records, keys)
     invariant has_leaders_of(
       target,
       done,
@@ -205,7 +204,6 @@ inline fn merge_two<R: Record>(
       work.field_comparisons += found.fields_compared
       right_wins = not found.is_in_order
       if found.code == Code.duplicate() {
-        proof entry_is_added(old source, old source, middle, right, leaders.size)
         leaders[second] = first
         right += 1
         proof if right < right_end { tie_is_as_good(first, second, source[right], records, keys) }
@@ -214,26 +212,8 @@ inline fn merge_two<R: Record>(
       }
     }
 
-    prove has_leaders_of(
-      target,
-      done,
-      old source,
-      (start, left),
-      (middle, right),
-      leaders,
-      old leaders,
-    )
-
     // The winner is hard to predict, so it's chosen by arithmetic and not by a branch.
-    spec written = target
     target[done] = source[left + (right - left) * Int(right_wins)]
-    proof entry_is_added(target, written, start, done, leaders.size)
-    proof if right_wins {
-      entry_is_added(old source, old source, middle, right, leaders.size)
-    } else {
-      entry_is_added(old source, old source, start, left, leaders.size)
-    }
-
     left += Int(not right_wins)
     right += Int(right_wins)
     done += 1
@@ -247,10 +227,6 @@ inline fn merge_two<R: Record>(
   spec merged = target
   target[done..done + rest.size].copy_from(rest)
   proof entries_are_added(target, merged, start, done, source, from, end, leaders.size)
-  prove every at, leader in leaders {
-    has_entry(source, from, end, at) == has_entry(old source, from, end, at)
-      and (leader == at or not has_entry(old source, from, end, at))
-  }
 
   done + rest.size
 }

@@ -26,7 +26,6 @@ pub fn Order.of(keys: [SortKey<F>]) -> Order<F> {
 
   var kept = List<SortKey<F>>(), seen = Set<F>()
   for done, key in keys {
-    invariant kept == first_keys(keys[..done])
     invariant every other in keys {
       seen.has(other.field) == has_field(keys[..done], other.field)
     }

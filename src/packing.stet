@@ -83,9 +83,6 @@ internal fn Packing.new(
   }
 
   for key, ranking in reverse rankings {
-    invariant packing.sketch == sketch and packing.followers == followers
-    invariant packing.has_low_fields() and packing.has_rank_fields(key)
-
     bits = try Bits.holding(ranking.codes.size - 1, packing.key_bits().end())
     packing.add_rank_field(bits, ranking.codes, proof_only(key))
   }
@@ -103,11 +100,7 @@ fn Packing.add_rank_field(edit self, bits: Bits, codes: [Code], key: ProofOnly<I
 
   @ranks.insert(0, bits)
   @add_column(bits, @ladder.size())
-  for at, code in codes {
-    invariant @ladder.codes == old @ladder.codes + codes[..at]
-
-    @ladder.push(code)
-  }
+  for code in codes { @ladder.push(code) }
 
   prove has_column(@columns, @ladder.codes, bits, codes)
   prove every at, lower in old @ranks {
@@ -156,7 +149,6 @@ internal fn Packing.pack(
   for marks in 0..survey.marks.size + 1 {
     invariant done
       == if marks == 0 { 0 } else { survey.marks.get(marks - 1)?.stretch else stretches.size }
-    invariant @are_packed(stretches, bounds, records_before, 0, done, 0)
 
     end = survey.marks.get(marks)?.stretch else stretches.size
     proof marks_are_counted(survey.marks, stretches.size, marks)
@@ -179,7 +171,6 @@ internal fn Packing.pack(
     var latest: u16 = 0
     for at, number in survey.numbers[key] {
       invariant @are_packed(stretches, bounds, records_before, 0, at, key + 1)
-      invariant @are_packed(stretches, bounds, records_before, at, stretches.size, key)
       invariant at == 0 or table.get(latest) == @sketch.rank(key, records_before + bounds[at - 1])
 
       if number != unchanged { latest = number }
@@ -220,7 +211,6 @@ internal fn Packing.unpack<F: Key + Copy>(
     and positions[positions.size - 1] == first + @last_of(stretch)
 
   has_follower_codes = plan.has_kept_keys_within_ties()
-  proof if not has_follower_codes { @sketch.followers_are_duplicates(codes, plan) }
   var slot = 0, previous = stretches[0]
   for done, stretch in stretches {
     invariant previous == stretches[max(done - 1, 0)] and 0 <= slot <= positions.size

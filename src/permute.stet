@@ -25,11 +25,8 @@ internal fn permute<T>(edit items: [T], edit positions: [Int]) {
     targets[source] = at
   }
 
-  prove every source, target in targets {
-    positions.has(source) and positions.get(target) == source
-  }
-
   for at in 0..items.size {
+    // The places so far are final, and the two lists undo each other on the rest.
     invariant every done in 0..at { identical(items[done], (old items)[(old positions)[done]]) }
     invariant every later in at..items.size {
       at <= positions[later] < items.size

@@ -138,10 +138,6 @@ fn kept_start<F: Key + Copy>(
     result > group_keys
   }
 
-  prove every key in 0..group_keys {
-    old_positions[key] == key and is_used_before(old_positions, group_keys, key)
-  }
-
   var is_used = List.filled(old_keys.size, false), first_unused = group_keys, start = group_keys
   for key in group_keys..new_keys.size {
     invariant if key == group_keys {
@@ -150,7 +146,6 @@ fn kept_start<F: Key + Copy>(
       start > group_keys or old_keys.get(group_keys) == new_keys[group_keys]
     }
 
-    invariant every earlier in start..key { is_free(earlier, old_keys, new_keys, old_positions) }
     invariant every old_key in 0..old_keys.size {
       if old_key < first_unused or is_used[old_key] { is_used_before(old_positions, key, old_key) }
     }

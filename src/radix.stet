@@ -44,6 +44,8 @@ internal fn sort_by_bits(edit numbers: List<u64>, bits: Bits) {
   for pass in 0..passes {
     invariant pass < passes or start == bits.end()
     invariant every number in numbers { (old numbers).has(number) }
+
+    // Each pass puts one more digit in order.
     invariant if rises_below(old numbers, bits.shift) { rises_below(numbers, start) }
 
     end = bits.shift + width * (pass + 1) / passes
@@ -94,7 +96,6 @@ internal fn Buckets.new(unsorted: [u64], digit: Bits) -> Buckets {
   }
 
   var numbers = List.filled(unsorted.size, u64(0))
-  proof counting.slots_are_filled(digits)
   for done, number in unsorted {
     invariant every at, next in ends { next == next_slot(digits, at, done) }
     invariant every slot, placed in numbers {

@@ -51,7 +51,6 @@ internal inline fn sort_by_ranks<R: Record>(
   (surveys, rankings) = survey_and_rank(records, codes, plan, cuts, edit work) else return false
   sketch: ProofOnly<Sketch> = proof_only(Sketch.of(records, codes, plan, rankings, cuts))
   if surveys is [only] and rankings is [ranking] and not plan.has_kept_keys_within_ties() {
-    proof sketch.followers_are_duplicates(codes, plan)
     work.runs += deal(only, ranking, first, sketch, edit positions, edit new_codes)
     proof sketch.order_is_right(records, codes, plan, positions, first)
   } else {
@@ -110,15 +109,8 @@ fn survey_and_rank<R: Record>(
 
   work.field_comparisons += found.sum(((survey, _)) => survey.field_comparisons)
 
-  spec all = found
-  prove every chunk, pair in all {
-    if pair.1 is some(listed) { is_survey(pair.0, listed, records, codes, plan, cuts, chunk) }
-  }
-
   var surveys = List<Survey>(), values = List<List<List<Value>>>()
-  for done, (chunk_survey, chunk_values) in take found {
-    invariant surveys.size == done and are_surveys(surveys, values, records, codes, plan, cuts)
-
+  for (chunk_survey, chunk_values) in take found {
     surveys.push(chunk_survey)
     values.push(try chunk_values)
   }

@@ -55,7 +55,6 @@ internal inline fn first_unequal_word(a: Value, b: Value, start: Size) -> Size? 
     if result is some(number) { a != b and number == shared_words(a, b) } else { a == b }
   }
 
-  proof values_sort_as_their_words(a, b)
   match (a, b) {
     (:int(x), :int(y)) => if x == y { none } else { 0 }
     (:text(x), :text(y)) => first_unequal_text_word(x, y, start)
@@ -117,7 +116,6 @@ internal inline fn Outline.of(bytes: [u8]) -> Outline {
 internal inline fn is_same_text(a: [u8], b: [u8]) -> Bool {
   claim result == (a == b)
 
-  proof if 8 <= a.size <= max_outlined and 8 <= b.size { outline_is_whole(a, b) }
   if a.size != b.size { return false }
   if 8 <= a.size <= max_outlined { Outline.of(a) == Outline.of(b) } else { a == b }
 }
@@ -141,8 +139,6 @@ inline fn pack(bytes: [u8], start: Int) -> u64 {
 
   var bits = u64(left)
   for i in 0..left {
-    invariant bits == seven_bytes(bytes[..start + i], start) * 256 + left
-
     proof byte_is_added(bytes, start, i, bits)
     bits |= u64(bytes[start + i]) << (56 - 8 * i)
   }

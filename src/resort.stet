@@ -51,7 +51,6 @@ internal inline fn run<R: Record>(
   var positions = List.filled(records.size, 0)
   bounds = job_bounds(codes, plan.merge_start, grain)
   work = sort_jobs(records, codes, bounds, plan, grain, edit positions, edit new_codes)
-  proof whole_is_right(records, codes, plan, positions, new_codes)
   Reordering { positions, codes: new_codes, explanation: Explanation { plan, work } }
 }
 
@@ -284,14 +283,6 @@ inline fn sort_groups<R: Record>(
 
     // All of a group's records differ from the group before in the same way.
     if plan.merge_start > 0 { new_codes[start] = codes[start] }
-    prove is_resorted(
-      members,
-      old_codes,
-      plan,
-      first + start,
-      positions[start..end],
-      new_codes[start..end],
-    )
     proof sorted_parts_join(
       records[..end],
       codes[..end],
@@ -373,7 +364,6 @@ inline fn move_groups<R: Record>(
       records[..start],
       codes[..start],
     )
-    invariant is_permutation(records, old records)
 
     end = next_group(codes, start + grain.move, plan.merge_start)
     done = move_together(

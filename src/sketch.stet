@@ -207,7 +207,6 @@ internal proof fn ranks_decide(
   claim combined(ranking.codes[rank + 1..later + 1])
     == value_code(ranking.values[rank], ranking.values[later], direction, key)
 
-  combined_grows(ranking.codes, rank + 1, later + 1)
   if rank < later - 1 {
     ranks_decide(ranking, direction, key, rank, later - 1)
     code.value_codes_combine(
@@ -273,10 +272,7 @@ proof fn Sketch.marks_miss_no_kept_key<F: Key + Copy>(
   claim not mark.differs_sooner(whole) and (at == base or not codes[base + 1].differs_sooner(whole))
   claim if plan.is_kept(whole.key()) and whole.key() < plan.first_tie() { mark == whole }
 
-  if base < at {
-    @marks_miss_no_kept_key(codes, plan, base, at - 1)
-    combined_grows(codes, base + 1, at + 1)
-  }
+  if base < at { @marks_miss_no_kept_key(codes, plan, base, at - 1) }
 }
 
 // The sketch's code is right, unless the record after `base` has to come between the two.
@@ -336,21 +332,12 @@ proof fn Sketch.ties_are_right<R: Record>(
   @marks_miss_no_kept_key(codes, plan, base, at)
   if at == base + 1 {
     combined_grows(codes, at, at + 1)
-    prove @code_after(base, at) == plan.kept_code(whole)
   } else if whole.key() < plan.first_tie() {
     code.chain_links(records, codes, plan.old_order.keys, base, at)
     plans.tie_is_kept(records[base], records[at], whole, plan)
     plans.nothing_is_kept(whole, plan)
-    plans.nothing_is_kept(@old_mark(codes, base, at), plan)
-    prove @code_after(base, at) == plan.kept_code(whole)
   } else {
     plans.late_code_is_a_tie(records[base], records[base + 1], codes[base + 1], plan)
-    rules.agreement_is_transitive(
-      records[base],
-      records[base + 1],
-      records[at],
-      plan.new_order.keys,
-    )
     tie_keeps_its_order(records, codes, plan, base, base + 1)
     tie_keeps_its_order(records, codes, plan, base + 1, at)
   }
@@ -380,9 +367,6 @@ proof fn Sketch.pair_is_right<R: Record>(
   if @deciding_key(base, at) is some(key) {
     new_key = plan.merge_start + key
     ranks_decide(@rankings[key], keys[new_key].direction, new_key, @rank(key, base), @rank(key, at))
-    code.key_settles_or_ties(a, b, keys, new_key)
-    rules.order_is_total(a, b, keys)
-    unfold @code_after(base, at)
   } else {
     @ties_are_right(records, codes, plan, base, at)
   }
@@ -446,8 +430,4 @@ internal proof fn Sketch.followers_are_duplicates<F: Key + Copy>(
 ) {
   require @follows_codes(codes, plan), not plan.has_kept_keys_within_ties()
   claim @has_blank_followers()
-
-  prove every at in 0..@size() { @is_start(at) or @kept_code(at) == Code.duplicate() } by {
-    plans.nothing_is_kept(codes[at], plan)
-  }
 }

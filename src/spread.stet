@@ -131,8 +131,6 @@ fn bucket_bounds(chunks: [PackedChunk], top: Bits) -> (List<Int>, List<Int>) {
 
   var digits = List<Int>(), bounds: List<Int> = [0]
   for digit in 0..=Int(top.mask) {
-    invariant rises(digits) and every earlier in digits { earlier < digit }
-
     count = chunks.sum(chunk => chunk.record_counts[digit])
     if count > 0 {
       bounds.push(bounds[digits.size] + count)

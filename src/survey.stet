@@ -80,10 +80,6 @@ fn stretch_bounds(codes: [Code], first_tie: Int) -> List<u32> {
 
   var bounds = List.filled(codes.size + 1, u32(0)), count = 1
   for position in 1..codes.size {
-    invariant 0 < count <= position and bounds[0] == 0 and bounds[count - 1] < position
-    invariant every at in 1..count { is_gap(codes, first_tie, bounds[at - 1], bounds[at]) }
-    invariant every at in Int(bounds[count - 1]) + 1..position { codes[at].key() >= first_tie }
-
     bounds[count] = u32(position)
     count += Int(codes[position].differs_before(first_tie))
   }
@@ -106,8 +102,6 @@ fn find_marks<F: Key + Copy>(codes: [Code], bounds: [u32], plan: Plan<F>) -> Lis
 
   var marks = List<Mark>()
   for stretch, start in bounds[..bounds.size - 1] {
-    invariant marks == marks_of(codes, bounds, plan, stretch)
-
     code = codes[start]
     if plan.is_kept(code.key()) { marks.push(Mark { stretch, code: plan.kept_code(code) }) }
   }
@@ -144,7 +138,6 @@ fn number_values<R: Record>(
       invariant 0 < unread_count <= stretch
         and dictionary.values.size <= limit
         and are_in_records(dictionary.values, records, field)
-      invariant every later in stretch..numbers.size { numbers[later] == unchanged }
       invariant every done in 0..stretch {
         unread[..unread_count].has(u32(done))
           or is_numbered(records, bounds, field, dictionary.values, done, numbers[done])
@@ -173,9 +166,6 @@ fn number_values<R: Record>(
   } else {
     for stretch in 0..starts.size { unread[stretch] = u32(stretch) }
     unread_count = starts.size
-    prove every stretch in 0..starts.size {
-      unread[stretch] == stretch and unread.has(u32(stretch))
-    }
   }
 
   from_codes = dictionary.values.size

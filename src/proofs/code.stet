@@ -27,16 +27,6 @@ internal spec fn share_code<R: Record>(code: Code, a: R, b: R, keys: [SortKey<R.
     and code == word_code(b.value(field), direction, key, number)
 }
 
-proof fn word_code_reads_back(value: Value, direction: Direction, key: Int, number: Int) {
-  spec code = word_code(value, direction, key, number)
-
-  require 0 <= key < max_keys, 0 <= number <= max_word
-
-  claim code.key() == key and code.word_number() == number
-  claim code.word(direction).kind == value.kind()
-    and code.word(direction).bits == value.bits(number)
-}
-
 proof fn values_sort_as_their_codes(a: Value, b: Value, direction: Direction, key: Int) {
   spec number = shared_words(a, b)
 
@@ -46,7 +36,6 @@ proof fn values_sort_as_their_codes(a: Value, b: Value, direction: Direction, ke
     == word_code(a, direction, key, number).is_before(word_code(b, direction, key, number))
 
   values_sort_as_their_words(a, b)
-  values_sort_as_their_words(b, a)
 }
 
 proof fn shared_code_is_passed<R: Record>(code: Code, a: R, b: R, keys: [SortKey<R.Field>]) {
@@ -58,11 +47,7 @@ proof fn shared_code_is_passed<R: Record>(code: Code, a: R, b: R, keys: [SortKey
       agree_before(a, b, keys, code.key(), code.word_number() + 1)
     }
 
-  unfold share_code(code, a, b, keys)
   SortKey { field, direction } = keys[code.key()]
-  first_difference_decides(a, b, keys)
-  word_code_reads_back(a.value(field), direction, code.key(), code.word_number())
-  word_code_reads_back(b.value(field), direction, code.key(), code.word_number())
   next_word_is_reached(a.value(field), b.value(field), code.word_number())
 }
 
@@ -146,10 +131,6 @@ internal proof fn key_settles_or_ties<R: Record>(a: R, b: R, keys: [SortKey<R.Fi
       and code_between(a, b, keys).place != 0
       and sorts_before(b, a, keys) == value_sorts_before(b.value(field), a.value(field), direction)
   }
-
-  first_difference_decides(a, b, keys)
-  first_difference_decides(b, a, keys)
-  unfold code_between(a, b, keys)
 }
 
 // The code of the last of some sorted records, whose base is the record before them all.
@@ -179,7 +160,6 @@ internal proof fn peak_is_combined(codes: [Code], start: Int, peak: Int, end: In
   decreases end
   claim combined(codes[start..end]) == codes[peak]
 
-  combined_grows(codes, start, end)
   if peak + 1 < end {
     peak_is_combined(codes, start, peak, end - 1)
   } else {
@@ -205,9 +185,7 @@ internal proof fn chain_links<R: Record>(
   decreases at
   claim is_link(records[base], records[at], combined(codes[base + 1..at + 1]), keys)
 
-  if base == at {
-    rules.ties_with_itself(records[at], keys)
-  } else {
+  if base == at {} else {
     chain_links(records, codes, keys, base, at - 1)
     combined_grows(codes, base + 1, at + 1)
     codes_combine(records[base], records[at - 1], records[at], keys)
@@ -256,7 +234,6 @@ internal proof fn value_codes_combine(
 
   first = min(min(shared_words(a, b), shared_words(b, c)), shared_words(a, c))
   word_codes_rise(a, b, direction, key, first)
-  word_codes_rise(b, c, direction, key, first)
   word_codes_rise(a, c, direction, key, first)
 }
 
@@ -295,8 +272,6 @@ internal proof fn one_base_makes_rivals<R: Record>(base: R, a: R, b: R, keys: [S
   require keys.size <= max_keys, sorts_before(base, a, keys), sorts_before(base, b, keys)
   claim are_rivals(a, code_between(base, a, keys), b, code_between(base, b, keys), keys)
 
-  order_is_total(base, a, keys)
-  order_is_total(base, b, keys)
   order_is_total(a, b, keys)
   if code_between(base, a, keys) == code_between(base, b, keys) {
     equal_codes_are_shared(base, a, b, keys)
@@ -313,14 +288,9 @@ proof fn equal_codes_are_shared<R: Record>(base: R, a: R, b: R, keys: [SortKey<R
   claim share_code(code_between(base, a, keys), a, b, keys)
 
   key = first_difference(base, a, keys)
-  key_settles_or_ties(base, a, keys, key)
-  key_settles_or_ties(base, b, keys, key)
-  order_is_total(base, a, keys)
-  rules.agreement_is_transitive(a, base, b, keys)
 
   SortKey { field, direction } = keys[key]
   equal_value_codes_are_shared(base.value(field), a.value(field), b.value(field), direction, key)
-  unfold share_code(code_between(base, a, keys), a, b, keys)
 }
 
 proof fn equal_value_codes_are_shared(
@@ -337,8 +307,6 @@ proof fn equal_value_codes_are_shared(
   claim code.word_number() == shared_words(base, a) and code.word_number() == shared_words(base, b)
   claim code.word_number() <= shared_words(a, b)
 
-  word_code_reads_back(a, direction, key, shared_words(base, a))
-  word_code_reads_back(b, direction, key, shared_words(base, b))
   record.sharing_is_transitive(base, a, b)
 }
 
@@ -352,17 +320,9 @@ internal proof fn first_codes_make_rivals<R: Record>(
   claim are_rivals(a, first_code(a, keys, key), b, first_code(b, keys, key), keys)
 
   SortKey { field, direction } = keys[key]
-  prove first_code(a, keys, key) == word_code(a.value(field), direction, key, 0)
-  prove first_code(b, keys, key) == word_code(b.value(field), direction, key, 0)
-  if first_code(a, keys, key) == first_code(b, keys, key) {
-    word_code_reads_back(a.value(field), direction, key, 0)
-    unfold share_code(first_code(a, keys, key), a, b, keys)
-  } else {
+  if first_code(a, keys, key) == first_code(b, keys, key) {} else {
     record.word_is_shared(a.value(field), b.value(field), 0)
     record.word_is_shared(b.value(field), a.value(field), 0)
-    order_is_total(a, b, keys)
-    key_settles_or_ties(a, b, keys, key)
-    key_settles_or_ties(b, a, keys, key)
     values_sort_as_their_codes(a.value(field), b.value(field), direction, key)
   }
 }
@@ -380,19 +340,6 @@ internal proof fn key_is_moved<R: Record>(
   require others[key] == keys[first_difference(a, b, keys)]
   claim first_difference(a, b, others) == key and sorts_before(a, b, others)
   claim is_link(a, b, code_between(a, b, keys).with_key(key), others)
-
-  SortKey { field, direction } = others[key]
-  old_key = first_difference(a, b, keys)
-  key_settles_or_ties(a, b, keys, old_key)
-  key_settles_or_ties(a, b, others, key)
-  order_is_total(a, b, others)
-  word_code_is_moved(
-    b.value(field),
-    direction,
-    old_key,
-    key,
-    shared_words(a.value(field), b.value(field)),
-  )
 }
 
 internal proof fn word_code_is_moved(
@@ -442,10 +389,7 @@ internal proof fn decoder_is_right<R: Record>(a: R, b: R, keys: [SortKey<R.Field
   }
 
   SortKey { field, direction } = keys[key]
-  word_code_reads_back(:int(0), direction, key, 0)
-  word_code_reads_back(:text(""), direction, key, 0)
   if first_difference(a, b, keys) == key {
-    key_settles_or_ties(a, b, keys, key)
     word_code_is_decoded(
       b.value(field),
       direction,

@@ -50,20 +50,15 @@ proof fn stretch_takes_next_slots(sketch: Sketch, table: [Int], start: Int, end:
 
   require can_deal(sketch, table), sketch.is_stretch(start, end)
 
-  claim every at in start..end { ranks[at] == ranks[start] } by {
-    sketch.stretch_is_even(start, end, at)
-  }
+  claim every at in start..end { ranks[at] == ranks[start] }
 
   claim every at in start..end {
     item_at(ranks, next + at - start) == at and counting.slot_of(ranks, at) == next + at - start
   } by {
-    counting.equal_keys_are_tallied(ranks, ranks[start], start, at)
     counting.item_has_slot(ranks, at)
   }
 
-  claim every slot in next..next + end - start { item_at(ranks, slot) == start + slot - next } by {
-    prove counting.slot_of(ranks, start + slot - next) == slot
-  }
+  claim every slot in next..next + end - start { item_at(ranks, slot) == start + slot - next }
 
   claim every slot in 0..ranks.size {
     if start <= item_at(ranks, slot) < end { next <= slot < next + end - start }
@@ -95,8 +90,6 @@ proof fn stretch_has_codes(
 
   claim every slot in pile.next + 1..pile.next + end - start {
     slot_code(sketch, ranks, slot) == Code.duplicate()
-  } by {
-    packing.follower_may_follow(sketch, item_at(ranks, slot))
   }
 
   claim if pile.next != first_slot(ranks, ranks[start]) {
@@ -104,8 +97,6 @@ proof fn stretch_has_codes(
   } by {
     counting.follower_has_a_tie(ranks, pile.next)
     sketch.marks_grow(start + 1, sketch.size())
-    prove rungs[pile.marks + 1..] == sketch.marks()[pile.marks..rungs.size - 1]
-    unfold sketch.code_after(item_at(ranks, pile.next - 1), start)
   }
 
   stretch_takes_next_slots(sketch, table, start, end)
@@ -156,8 +147,6 @@ proof fn stretch_is_tallied(sketch: Sketch, table: [Int], start: Int, end: Int) 
   } by {
     counting.equal_keys_are_tallied(ranks, rank, start, end)
   }
-
-  stretch_takes_next_slots(sketch, table, start, end)
 }
 
 spec fn uses_every_rank(sketch: Sketch) -> Bool {
@@ -178,16 +167,9 @@ proof fn pile_starts_with_its_code(sketch: Sketch, table: [Int], rank: Int) {
   claim if slot > 0 {
     slot_code(sketch, ranks, slot) == sketch.rankings[0].codes[rank]
   } by {
-    counting.pile_has_key(ranks, rank, slot - 1)
-    prove sketch.rank(0, item_at(ranks, slot - 1)) >= 0
     counting.pile_is_filled(ranks, rank - 1)
     code.combined_grows(sketch.rankings[0].codes, rank, rank + 1)
-    prove sketch.rank(0, item_at(ranks, slot - 1)) == rank - 1
-      and sketch.rank(0, item_at(ranks, slot)) == rank
-    unfold sketch.code_after(item_at(ranks, slot - 1), item_at(ranks, slot))
   }
-
-  counting.pile_is_filled(sketch.ranks[0], rank)
 }
 
 proof fn piles_are_in_order(sketch: Sketch, table: [Int]) {
@@ -195,10 +177,7 @@ proof fn piles_are_in_order(sketch: Sketch, table: [Int]) {
 
   require can_deal(sketch, table)
 
-  claim first_slot(ranks, 0) == 0 by {
-    prove every at, rank in ranks { rank == sketch.rank(0, at) and rank >= 0 }
-    counting.piles_meet(ranks, 0)
-  }
+  claim first_slot(ranks, 0) == 0
 
   claim every slot in 1..ranks.size {
     sketch.may_follow(item_at(ranks, slot - 1), item_at(ranks, slot))
@@ -207,8 +186,6 @@ proof fn piles_are_in_order(sketch: Sketch, table: [Int]) {
     counting.items_rise(ranks, slot - 1, slot)
     counting.slots_are_filled(ranks)
     counting.slots_rise(ranks, base, at - 1)
-    counting.slots_rise(ranks, at - 1, at)
-    prove sketch.rank(0, base) <= sketch.rank(0, at)
   }
 }
 

@@ -42,6 +42,4 @@ proof fn next_word_is_found(slots: [u32], words: [Word], count: Int, slot: Int) 
     slots.get(slot) == 0
   require is_reached(slots, home_slot(words[count].bits, slots.size), slot)
   claim are_found(slots.with_item_at(slot, u32(count + 1)), words, count + 1)
-
-  prove slots.with_item_at(slot, u32(count + 1))[slot] == count + 1
 }

@@ -99,10 +99,7 @@ proof fn record_is_taken<R: Record>(
   claim is_finding(after.entries, after.run_bounds, after.leaders, records, keys, first_key)
 
   (position, count) = (before.leaders.size, before.entries.size)
-  rules.ties_with_itself(records[position], keys)
   if after.entries.size > count {
-    prove after.entries[count].position == position
-      and are_leaders_entries(after.entries, after.leaders)
     if after.run_bounds.size == before.run_bounds.size {
       merge.tie_is_as_good(
         before.entries[count - 1].position,
@@ -140,36 +137,6 @@ proof fn neighbors_follow_the_plan<R: Record>(
   }
 
   plans.step_is_right(records[at - 1], records[at], codes[at], plan)
-  deciding_keys_agree(records[at - 1], records[at], plan)
-  rules.order_is_total(records[at - 1], records[at], deciding_keys(plan))
-}
-
-proof fn deciding_keys_agree<R: Record>(a: R, b: R, plan: Plan<R.Field>) {
-  spec keys = deciding_keys(plan)
-  spec all = plan.new_order.keys
-
-  claim first_difference(a, b, keys) == min(first_difference(a, b, all), keys.size)
-  claim if first_difference(a, b, keys) < keys.size {
-    sorts_before(a, b, keys) == sorts_before(a, b, all)
-      and code_between(a, b, keys) == code_between(a, b, all)
-  }
-
-  rules.common_keys_agree(a, b, deciding_keys(plan), plan.new_order.keys, plan.merge_end)
-  unfold code_between(a, b, deciding_keys(plan))
-  unfold code_between(a, b, plan.new_order.keys)
-}
-
-proof fn group_has_deciding_keys<R: Record>(records: [R], plan: Plan<R.Field>) {
-  require rules.is_group(records, plan.new_order.keys, plan.merge_start)
-  claim rules.is_group(records, deciding_keys(plan), plan.merge_start)
-
-  prove every a in 0..records.size {
-    every b in 0..records.size {
-      first_difference(records[a], records[b], deciding_keys(plan)) >= plan.merge_start
-    }
-  } by {
-    deciding_keys_agree(records[a], records[b], plan)
-  }
 }
 
 spec fn ranks_of(entries: [Entry], leaders: [Int]) -> [Int] {
@@ -233,12 +200,6 @@ proof fn leaders_reach_an_entry<R: Record>(
 
   if leaders[at] < at {
     leaders_reach_an_entry(entries, leaders, records, keys, leaders[at])
-    rules.agreement_is_transitive(
-      records[entries[rank_of(entries, leaders, at)].position],
-      records[leaders[at]],
-      records[at],
-      keys,
-    )
   }
 }
 
@@ -331,7 +292,6 @@ proof fn slot_is_next<R: Record>(
   rank = ranks[at]
   if slot == first_slot(ranks, rank) {
     counting.pile_has_key(ranks, rank, slot - 1)
-    counting.item_has_slot(ranks, entries[rank - 1].position)
     counting.pile_has_key(ranks, rank - 1, slot - 1)
     prove ranks[base] == rank - 1 and entries[rank].position == at by {
       leaders_come_first(ranks, entries)
@@ -354,13 +314,6 @@ proof fn leader_is_next<R: Record>(
   require 0 <= base < records.size, merge.follows(previous, entry, records, deciding_keys(plan))
   require first_difference(records[previous], records[base], deciding_keys(plan)) == plan.merge_end
   claim code.is_next(records, base, entry.position, entry.code, plan.new_order.keys)
-
-  keys = deciding_keys(plan)
-  rules.order_is_total(records[previous], records[base], keys)
-  merge.tie_is_as_good(base, previous, entry, records, keys)
-  rules.order_is_total(records[base], records[entry.position], keys)
-  rules.order_is_total(records[base], records[entry.position], plan.new_order.keys)
-  deciding_keys_agree(records[base], records[entry.position], plan)
 }
 
 proof fn follower_is_next<R: Record>(
@@ -384,7 +337,6 @@ proof fn follower_is_next<R: Record>(
   )
 
   rules.agreement_is_transitive(records[leader], records[base], records[at], deciding_keys(plan))
-  deciding_keys_agree(records[base], records[at], plan)
   code.chain_links(records, codes, plan.old_order.keys, base, at)
   plans.tie_is_kept(records[base], records[at], combined(codes[base + 1..at + 1]), plan)
 }
@@ -420,12 +372,4 @@ proof fn slots_are_in_order<R: Record>(
   } by {
     slot_is_next(records, codes, plan, entries, ranks, slot)
   }
-
-  prove positions[0] == start + entries[0].position and new_codes[0] == entries[0].code by {
-    counting.piles_meet(ranks, 0)
-    leaders_come_first(ranks, entries)
-  }
-
-  unfold code.first_code(records[entries[0].position], deciding_keys(plan), plan.merge_start)
-  unfold code.first_code(records[entries[0].position], plan.new_order.keys, plan.merge_start)
 }

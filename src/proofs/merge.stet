@@ -141,12 +141,6 @@ internal proof fn tie_is_as_good<R: Record>(
   require keys.size <= max_keys, 0 <= tie < records.size, follows(base, entry, records, keys)
   require first_difference(records[tie], records[base], keys) == keys.size
   claim follows(tie, entry, records, keys)
-
-  (a, b, c) = (records[tie], records[base], records[entry.position])
-  rules.order_is_total(a, b, keys)
-  rules.order_is_total(b, c, keys)
-  rules.order_is_transitive(a, b, c, keys)
-  code.codes_combine(a, b, c, keys)
 }
 
 internal proof fn run_rises<R: Record>(
@@ -166,10 +160,8 @@ internal proof fn run_rises<R: Record>(
   a = records[entries[at].position]
   b = records[entries[later - 1].position]
   c = records[entries[later].position]
-  rules.ties_with_itself(a, keys)
   if at < later - 1 {
     run_rises(entries, start, end, at, later - 1, records, keys)
-    rules.order_is_total(a, b, keys)
     rules.order_is_total(b, c, keys)
     rules.order_is_transitive(a, b, c, keys)
   }
@@ -224,14 +216,6 @@ spec fn has_leaders_of(
   }
 }
 
-proof fn entry_is_added(entries: [Entry], before: [Entry], start: Int, last: Int, count: Int) {
-  require 0 <= start <= last < entries.size, is_same_outside(entries, before, last, last + 1)
-  claim every position in 0..count {
-    has_entry(entries, start, last + 1, position)
-      == (has_entry(before, start, last, position) or entries[last].position == position)
-  }
-}
-
 // The source's entries from `from` to `end` have been copied to `done`.
 proof fn entries_are_added(
   entries: [Entry],
@@ -251,13 +235,5 @@ proof fn entries_are_added(
   claim every position in 0..count {
     has_entry(entries, start, last, position)
       == (has_entry(before, start, done, position) or has_entry(source, from, end, position))
-  }
-
-  prove every at in from..end {
-    entries[done + at - from] == source[at] and has_entry(entries, start, last, source[at].position)
-  }
-
-  prove every at in done..last {
-    entries[at] == source[from + at - done] and has_entry(source, from, end, entries[at].position)
   }
 }

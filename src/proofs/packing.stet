@@ -89,7 +89,6 @@ proof fn Packing.low_fields_are_written(self, marks: Int, start: Int, followers:
   three_fields_are_written(@followers, @start, @marks, followers, start, marks)
   number = @low_fields(marks, start, followers)
   prove every bits in @ranks { bits.of(number) == 0 } by { radix.short_number_misses(bits, number) }
-  unfold @is_packed_up_to(number, 0)
 }
 
 proof fn three_fields_are_written(low: Bits, middle: Bits, high: Bits, a: Int, b: Int, c: Int) {
@@ -108,7 +107,6 @@ proof fn three_fields_are_written(low: Bits, middle: Bits, high: Bits, a: Int, b
   radix.other_bits_are_kept(middle, u64(a), b, low)
   radix.short_number_misses(high, two)
   radix.value_is_written(high, two, c)
-  radix.other_bits_are_kept(high, two, c, low)
   radix.other_bits_are_kept(high, two, c, middle)
 }
 
@@ -124,16 +122,11 @@ proof fn Packing.rank_is_written(self, stretch: u64, key: Int) {
   radix.value_is_written(bits, stretch, rank)
   radix.other_bits_are_kept(bits, stretch, rank, @followers)
   radix.other_bits_are_kept(bits, stretch, rank, @start)
-  radix.other_bits_are_kept(bits, stretch, rank, @marks)
   prove every at, other in @ranks {
     if at != key {
       other.of(stretch | bits.with_value(rank)) == other.of(stretch)
     }
-  } by {
-    radix.other_bits_are_kept(bits, stretch, rank, other)
   }
-
-  unfold @is_packed_up_to(stretch | bits.with_value(rank), key + 1)
 }
 
 // Below their ranks, numbers are in the old order of their stretches.
@@ -202,7 +195,6 @@ proof fn Packing.ranks_differ(self, a: u64, b: u64) {
     @sketch.rank(key, base) + 1,
     @sketch.rank(key, at) + 1,
   )
-  unfold @sketch.code_after(base, at)
 }
 
 proof fn Packing.ranks_tie(self, a: u64, b: u64) {
@@ -251,8 +243,6 @@ proof fn Packing.higher_ranks_agree(self, a: u64, b: u64) {
 proof fn part_is_held(rungs: [Code], first: Int, codes: [Code], start: Int, end: Int) {
   require holds_at(rungs, first, codes), 0 <= start <= end <= codes.size
   claim combined(rungs[first + start..first + end]) == combined(codes[start..end])
-
-  prove rungs[first + start..first + end] == codes[start..end]
 }
 
 internal proof fn follower_may_follow(sketch: Sketch, at: Int) {
@@ -280,13 +270,6 @@ proof fn stretch_is_laid_out(
     or (sketch.may_follow(positions[slot - 1] - first, start)
       and codes[slot] == sketch.code_after(positions[slot - 1] - first, start))
   claim sketch.is_laid_out(positions, codes, first)
-
-  prove every at in slot + 1..positions.size {
-    (base, next) = (positions[at - 1] - first, positions[at] - first)
-    sketch.may_follow(base, next) and codes[at] == sketch.code_after(base, next)
-  } by {
-    follower_may_follow(sketch, positions[at] - first)
-  }
 }
 
 internal spec fn all_marks(surveys: [Survey], count: Int) -> [Code] {
@@ -324,10 +307,6 @@ proof fn Packing.chunk_rises(self, stretches: [u64], bounds: [u32], first: Int) 
   require @is_ready(), @are_packed(stretches, bounds, first, 0, stretches.size, @ranks.size)
   require every at in 0..stretches.size { bounds[at] < bounds[at + 1] }
   claim radix.rises_below(stretches, @low_width())
-
-  prove every later in 0..stretches.size {
-    every at in 0..later { bounds[at] < bounds[later] }
-  }
 
   prove every later in 0..stretches.size {
     every at in 0..later {

@@ -99,10 +99,7 @@ internal proof fn step_is_right<R: Record>(a: R, b: R, code: Code, plan: Plan<R.
 
   if plan.step(code) is :tie { keys_agree(a, b, plan, plan.merge_end) }
   if plan.step(code) is :unknown(key) { keys_agree(a, b, plan, key) }
-  if plan.step(code) is :in_order(key) {
-    keys_agree(a, b, plan, key)
-    key_is_moved(a, b, plan.old_order.keys, plan.new_order.keys, key)
-  }
+  if plan.step(code) is :in_order(key) { keys_agree(a, b, plan, key) }
 }
 
 proof fn keys_agree<R: Record>(a: R, b: R, plan: Plan<R.Field>, end: Int) {
@@ -114,8 +111,6 @@ proof fn keys_agree<R: Record>(a: R, b: R, plan: Plan<R.Field>, end: Int) {
   )
   claim first_difference(a, b, plan.new_order.keys) >= end
 
-  first_difference_decides(a, b, plan.old_order.keys)
-  first_difference_decides(a, b, plan.new_order.keys)
   key = first_difference(a, b, plan.new_order.keys)
   if key < end {
     position = if key < plan.merge_start { key } else { plan.old_positions[key] else 0 }

@@ -25,8 +25,6 @@ internal proof fn digit_decides(bits: Bits, a: u64, b: u64) {
       or (bits.of(a) == bits.of(b) and low_bits(a, bits.shift) < low_bits(b, bits.shift)))
 
   digit_is_on_top(bits, a)
-  digit_is_on_top(bits, b)
-  top_decides(low_bits(a, bits.end()), low_bits(b, bits.end()), bits.shift)
 }
 
 proof fn mask_is_ones(bits: Bits) {
@@ -38,7 +36,6 @@ proof fn digit_is_on_top(bits: Bits, number: u64) {
   claim low_bits(low_bits(number, bits.end()), bits.shift) == low_bits(number, bits.shift)
 
   mask_is_ones(bits)
-  masks_nest(number, bits.shift, bits.end())
 }
 
 proof fn masks_nest(number: u64, start: Int, end: Int) {
@@ -50,12 +47,10 @@ proof fn masks_nest(number: u64, start: Int, end: Int) {
 proof fn top_decides(a: u64, b: u64, count: Int) {
   require 0 <= count < 64
   claim (a < b)
-      == (a >> count < b >> count
-        or (a >> count == b >> count and low_bits(a, count) < low_bits(b, count))) by {
-    cases count
-  }
+    == (a >> count < b >> count
+      or (a >> count == b >> count and low_bits(a, count) < low_bits(b, count)))
 
-  claim ((b ^ a).bit_width() <= count) == (a >> count == b >> count) by { cases count }
+  claim ((b ^ a).bit_width() <= count) == (a >> count == b >> count)
 }
 
 internal proof fn short_number_is_low(number: u64, count: Int) {
@@ -105,18 +100,18 @@ proof fn value_stays_inside(bits: Bits, value: u64) {
 
   require value <= bits.mask
 
-  claim bits.of(shifted) == value and low_bits(shifted, bits.shift) == 0 by { cases bits.shift }
-  claim shifted.bit_width() <= bits.end() by { cases bits.shift }
+  claim bits.of(shifted) == value and low_bits(shifted, bits.shift) == 0
+  claim shifted.bit_width() <= bits.end()
 }
 
 internal proof fn difference_is_no_wider(a: u64, b: u64, width: Int) {
   require a.bit_width() <= width <= 64, b.bit_width() <= width
-  claim (b ^ a).bit_width() <= width by { cases width }
+  claim (b ^ a).bit_width() <= width
 }
 
 proof fn union_is_no_wider(a: u64, b: u64, width: Int) {
   require a.bit_width() <= width <= 64, b.bit_width() <= width
-  claim (a | b).bit_width() <= width by { cases width }
+  claim (a | b).bit_width() <= width
 }
 
 internal proof fn other_bits_are_kept(bits: Bits, number: u64, value: Int, other: Bits) {
@@ -136,7 +131,7 @@ internal proof fn other_bits_are_kept(bits: Bits, number: u64, value: Int, other
 
 proof fn zeros_change_nothing(bits: Bits, number: u64, other: u64) {
   require bits.of(other) == 0
-  claim bits.of(number | other) == bits.of(number) by { cases bits.shift }
+  claim bits.of(number | other) == bits.of(number)
 }
 
 proof fn Buckets.are_in_order(self, at: Int, later: Int, count: Int) {
@@ -176,7 +171,6 @@ proof fn Buckets.bucket_is_in_order(self, digit: Int, start: Int, end: Int) {
   }
 
   digits = digits_of(@unsorted, @digit)
-  counting.piles_meet(digits, 0)
   prove every slot in start..end { @digit.of(@numbers[slot]) == digit } by {
     counting.pile_has_key(digits, digit, slot)
     counting.pile_has_key(digits, digit + 1, slot)

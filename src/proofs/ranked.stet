@@ -32,11 +32,8 @@ proof fn samples_are_ranked(
   claim rules.value_sorts_before(base, value, keys[0].direction)
   claim codes[rank].with_key(key) == code.value_code(base, value, keys[0].direction, key)
 
-  (a, b) = (samples[sorted[rank - 1]], samples[sorted[rank]])
   values = samples.map(sample => sample.held)
   prove values[sorted[rank - 1]] != values[sorted[rank]]
-  code.key_settles_or_ties(a, b, keys, 0)
-  code.word_code_is_moved(b.held, keys[0].direction, 0, key, record.shared_words(a.held, b.held))
 }
 
 proof fn tables_compose(
@@ -116,8 +113,6 @@ proof fn chunk_lists_its_values<R: Record>(
   require 0 <= chunk < surveys.size, 0 <= key < plan.merge_keys().size
   claim every at in cuts[chunk]..cuts[chunk + 1] {
     values[chunk][key].has(sketches.merge_value(records[at], plan, key))
-  } by {
-    prove identical(records[at], records[cuts[chunk]..cuts[chunk + 1]][at - cuts[chunk]])
   }
 
   (start, end, found) = (cuts[chunk], cuts[chunk + 1], surveys[chunk])
@@ -171,7 +166,6 @@ proof fn Findings.record_has_a_rank(self, key: Int, at: Int) {
     chunk = chunk_with(@cuts, at, 0)
     chunk_lists_its_values(@surveys, @values, @records, @codes, @plan, @cuts, chunk, key)
     prove is_table(@rankings[key].ranks[chunk], @values[chunk][key], @rankings[key].values)
-    prove @rankings[key].values.has(sketches.merge_value(@records[at], @plan, key))
   }
 
   claim if not sketch.is_start(at) { sketch.rank(key, at) == sketch.rank(key, at - 1) } by {
@@ -199,7 +193,6 @@ proof fn Findings.chunk_has_ranks(self, chunk: Int, key: Int) {
     ranking.values.get(@sketch().rank(key, start + at)) == member.value(field)
   }
 
-  prove is_table(ranking.ranks[chunk], @values[chunk][key], ranking.values)
   found.numbers_give_ranks(
     @records[start..end],
     field,
@@ -223,10 +216,8 @@ proof fn Findings.rank_is_used(self, rank: Int) {
   (ranking, key) = (@rankings[0], @plan.new_order.keys[@plan.merge_start])
   prove @values[0][0].has(ranking.values[rank])
   prove @surveys[0].numbers_keys(@records, @plan, @values[0], 1)
-  prove @records.any(member => member.value(key.field) == ranking.values[rank])
   other = @sketch()
     .rank(0, @records.find_where(member => member.value(key.field) == ranking.values[rank]) else 0)
-  prove ranking.values.get(other) == ranking.values[rank]
   if other != rank {
     sketches.ranks_decide(
       ranking,
@@ -289,7 +280,6 @@ proof fn sketch_is_true<R: Record>(found: Findings<R>) {
     }
 
     prove record.are_distinct(found.values[0][0])
-    prove is_table(found.rankings[0].ranks[0], found.values[0][0], found.rankings[0].values)
   }
 
   records_have_ranks(found)

@@ -93,7 +93,6 @@ internal proof fn sharing_is_transitive(base: Value, a: Value, b: Value) {
   if (base, a, b) is (:text(z), :text(x), :text(y)) {
     text_word_is_shared(z, x, 0, shared_words(a, b))
     text_word_is_shared(z, y, 0, shared_words(a, b))
-    text_word_is_shared(x, y, 0, shared_words(a, b))
   }
 }
 
@@ -107,7 +106,6 @@ internal proof fn next_word_is_reached(a: Value, b: Value, number: Int) {
   }
 
   values_sort_as_their_words(a, b)
-  if (a, b) is (:text(x), :text(y)) { text_word_is_shared(x, y, 0, number) }
 }
 
 internal spec fn Word.is_all_of(self, value: Value) -> Bool {
@@ -117,8 +115,6 @@ internal spec fn Word.is_all_of(self, value: Value) -> Bool {
 internal proof fn one_word_is_one_value(word: Word, a: Value, b: Value) {
   require word.is_all_of(a), word.is_all_of(b)
   claim a == b
-
-  next_word_is_reached(a, b, 0)
 }
 
 proof fn text_word_is_shared(a: [u8], b: [u8], start: Int, number: Int) {
@@ -158,50 +154,14 @@ proof fn word_decides(a: [u8], b: [u8], at: Int, same: Int) {
 
   next = at + same
   less_past(a, b, next)
-  if next == min(a.size, b.size) or (same < 7 and a[next] != b[next]) {
-    smaller_word(a, b, at, same)
-    smaller_word(b, a, at, same)
-  } else if same < 7 {
+  if next == min(a.size, b.size) or (same < 7 and a[next] != b[next]) {} else if same < 7 {
     word_decides(a, b, at, same + 1)
-  } else {
-    prove packed(a, at) == packed(b, at) by {
-      unfold packed(a, at)
-      unfold packed(b, at)
-    }
   }
-}
-
-proof fn smaller_word(a: [u8], b: [u8], at: Int, same: Int) {
-  spec next = at + same
-
-  require at >= 0, 0 <= same <= 7, next <= min(a.size, b.size), every i in 0..next { a[i] == b[i] }
-
-  claim if next < b.size and (next == a.size or (same < 7 and a[next] < b[next])) {
-    packed(a, at) < packed(b, at)
-  } by {
-    unfold packed(a, at)
-    unfold packed(b, at)
-    cases same
-  }
-}
-
-proof fn load_has_seven_bytes(bytes: [u8], at: Int) {
-  require 0 <= at <= bytes.size - 8
-  claim bytes.load_be64(at) == seven_bytes(bytes, at) * 256 + bytes[at + 7]
-
-  loads_64(bytes, at)
-  unfold big_endian(bytes[at..at + 8]) 9
 }
 
 proof fn loads_differ(a: [u8], b: [u8], at: Int) {
   require 0 <= at <= min(a.size, b.size) - 8
   claim ((a.load_be64(at) ^ b.load_be64(at)) >> 8 == 0) == (packed(a, at) == packed(b, at))
-
-  (x, y) = (a.load_be64(at), b.load_be64(at))
-  loads_pack(a, at)
-  loads_pack(b, at)
-  prove ((x ^ y) >> 8 == 0)
-    == (((x & ~0xff) | more_follows) == ((y & ~0xff) | more_follows)) by bits
 }
 
 proof fn loads_pack(bytes: [u8], at: Int) {
@@ -211,18 +171,13 @@ proof fn loads_pack(bytes: [u8], at: Int) {
 
   claim if left >= 8 {
     ((bytes.load_be64(at) & ~0xff) | more_follows) == packed(bytes, at)
-  } by {
-    load_has_seven_bytes(bytes, at)
-    unfold packed(bytes, at)
   }
 
   claim if 0 < left < 8 and bytes.size >= 8 {
     ((bytes.load_be64(bytes.size - 8) <<% (64 - 8 * left)) | u64(left)) == packed(bytes, at)
   } by {
-    load_has_seven_bytes(bytes, bytes.size - 8)
     last_bytes_are_shifted_up(bytes.load_be64(bytes.size - 8), left)
     last_bytes_are_padded(bytes, at, bytes.load_be64(bytes.size - 8))
-    unfold packed(bytes, at)
   }
 }
 
@@ -235,9 +190,7 @@ spec fn last_bytes(number: Int, count: Int) -> Int {
 
 proof fn last_bytes_are_shifted_up(loaded: u64, count: Int) {
   require 0 < count < 8
-  claim ((loaded <<% (64 - 8 * count)) | u64(count)) == last_bytes(loaded, count) + count by {
-    cases count
-  }
+  claim ((loaded <<% (64 - 8 * count)) | u64(count)) == last_bytes(loaded, count) + count
 }
 
 proof fn last_bytes_are_padded(bytes: [u8], at: Int, loaded: Int) {
@@ -246,10 +199,7 @@ proof fn last_bytes_are_padded(bytes: [u8], at: Int, loaded: Int) {
   require bytes.size >= 8, 0 < count < 8
   require loaded == seven_bytes(bytes, bytes.size - 8) * 256 + bytes[bytes.size - 1]
 
-  claim last_bytes(loaded, count) == seven_bytes(bytes, at) * 256 by {
-    unfold last_bytes(loaded, count)
-    cases count
-  }
+  claim last_bytes(loaded, count) == seven_bytes(bytes, at) * 256 by { cases count }
 }
 
 proof fn byte_is_added(bytes: [u8], at: Int, done: Int, bits: u64) {
@@ -258,9 +208,7 @@ proof fn byte_is_added(bytes: [u8], at: Int, done: Int, bits: u64) {
   require at >= 0, 0 <= done < left < 8, bits == seven_bytes(bytes[..at + done], at) * 256 + left
 
   claim (bits | (u64(bytes[at + done]) << (56 - 8 * done)))
-      == seven_bytes(bytes[..at + done + 1], at) * 256 + left by {
-    cases done
-  }
+    == seven_bytes(bytes[..at + done + 1], at) * 256 + left
 }
 
 internal proof fn outline_is_whole(a: [u8], b: [u8]) {
@@ -269,10 +217,8 @@ internal proof fn outline_is_whole(a: [u8], b: [u8]) {
 
   if a.size == b.size {
     last = a.size - 8
-    loads_same(a, 0, b, 0)
     loads_same(a, min(8, last), b, min(8, last))
     loads_same(a, min(16, last), b, min(16, last))
-    loads_same(a, last, b, last)
   }
 }
 

@@ -47,8 +47,6 @@ spec fn are_jobs(bounds: [Int], codes: [Code], group_keys: Int) -> Bool {
 proof fn group_keys_are_common<R: Record>(a: R, b: R, plan: Plan<R.Field>) {
   claim are_in_one_group(a, b, plan)
     == (code.code_between(a, b, plan.old_order.keys).key() >= plan.merge_start)
-
-  rules.common_keys_agree(a, b, plan.old_order.keys, plan.new_order.keys, plan.merge_start)
 }
 
 proof fn group_agrees_with_its_first<R: Record>(
@@ -62,12 +60,9 @@ proof fn group_agrees_with_its_first<R: Record>(
   decreases at
   claim are_in_one_group(records[0], records[at], plan)
 
-  if at == 0 {
-    rules.ties_with_itself(records[0], plan.new_order.keys)
-  } else {
+  if at == 0 {} else {
     group_agrees_with_its_first(records, codes, plan, at - 1)
     group_keys_are_common(records[at - 1], records[at], plan)
-    rules.agreement_is_transitive(records[0], records[at - 1], records[at], plan.new_order.keys)
   }
 }
 
@@ -81,7 +76,6 @@ proof fn codes_show_one_group<R: Record>(records: [R], codes: [Code], plan: Plan
   } by {
     group_agrees_with_its_first(records, codes, plan, a)
     group_agrees_with_its_first(records, codes, plan, b)
-    rules.agreement_is_transitive(records[0], records[a], records[b], plan.new_order.keys)
   }
 }
 
@@ -101,10 +95,6 @@ proof fn groups_keep_their_link<R: Record>(
   (old_keys, keys) = (plan.old_order.keys, plan.new_order.keys)
   rules.first_difference_decides(new_a, a, keys)
   rules.first_difference_decides(new_b, b, keys)
-  prove rules.first_difference(new_a, new_b, keys) >= old_code.key() by {
-    rules.first_difference_decides(a, b, old_keys)
-    rules.first_difference_decides(new_a, new_b, keys)
-  }
 
   code.key_settles_or_ties(a, b, old_keys, old_code.key())
   code.key_settles_or_ties(new_a, new_b, keys, old_code.key())
@@ -133,12 +123,6 @@ proof fn sorted_parts_join<R: Record>(
     new_codes[cut..],
   )
   claim is_resorted(records, codes, plan, first, positions, new_codes)
-
-  prove every at, position in positions {
-    first <= position < first + records.size
-      and (at < cut) == (position < first + cut)
-      and are_in_one_group(records[position - first], records[at], plan)
-  }
 
   if 0 < cut < records.size {
     (a, b) = (records[positions[cut - 1] - first], records[positions[cut] - first])
@@ -190,22 +174,13 @@ proof fn prefix_is_resorted<R: Record>(
   claim is_resorted(records, codes, plan, 0, positions, new_codes)
 
   keys = plan.new_order.keys
-  prove every member in records { are_in_one_group(member, member, plan) } by {
-    rules.ties_with_itself(member, keys)
-  }
 
   prove every at in 1..records.size {
     code.is_link(records[at - 1], records[at], new_codes[at], keys)
   } by {
     (a, b) = (records[at - 1], records[at])
     group_keys_are_common(a, b, plan)
-    rules.order_is_total(a, b, keys)
     if codes[at].key() < plan.merge_start { groups_keep_their_link(a, b, a, b, codes[at], plan) }
-  }
-
-  if records.size > 0 {
-    unfold code.first_code(records[0], plan.old_order.keys, 0)
-    unfold code.first_code(records[0], keys, 0)
   }
 }
 

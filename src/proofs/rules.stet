@@ -12,9 +12,6 @@ internal proof fn first_difference_decides<R: Record>(a: R, b: R, keys: [SortKey
   } else {
     not sorts_before(a, b, keys)
   }
-
-  unfold first_difference(a, b, keys)
-  unfold sorts_before(a, b, keys)
 }
 
 // Two records either tie, or just one of them sorts before the other.
@@ -25,15 +22,10 @@ internal proof fn order_is_total<R: Record>(a: R, b: R, keys: [SortKey<R.Field>]
   } else {
     not sorts_before(a, b, keys) and not sorts_before(b, a, keys)
   }
-
-  first_difference_decides(a, b, keys)
-  first_difference_decides(b, a, keys)
 }
 
 internal proof fn ties_with_itself<R: Record>(a: R, keys: [SortKey<R.Field>]) {
   claim first_difference(a, a, keys) == keys.size and not sorts_before(a, a, keys)
-
-  first_difference_decides(a, a, keys)
 }
 
 // Of three records' first differences, the two smallest are equal.
@@ -52,8 +44,6 @@ internal proof fn agreement_is_transitive<R: Record>(a: R, b: R, c: R, keys: [So
   }
 
   first_difference_decides(a, b, keys)
-  first_difference_decides(b, c, keys)
-  first_difference_decides(a, c, keys)
 }
 
 internal proof fn order_is_transitive<R: Record>(a: R, b: R, c: R, keys: [SortKey<R.Field>]) {
@@ -67,9 +57,6 @@ internal proof fn order_is_transitive<R: Record>(a: R, b: R, c: R, keys: [SortKe
   order_is_total(a, b, keys)
   order_is_total(b, c, keys)
   order_is_total(a, c, keys)
-  first_difference_decides(a, b, keys)
-  first_difference_decides(b, c, keys)
-  first_difference_decides(a, c, keys)
 }
 
 // Two orders agree about records as far as their first `common` keys go.
@@ -86,9 +73,6 @@ internal proof fn common_keys_agree<R: Record>(
   claim if first_difference(a, b, keys) < common {
     sorts_before(a, b, keys) == sorts_before(a, b, others)
   }
-
-  first_difference_decides(a, b, keys)
-  first_difference_decides(a, b, others)
 }
 
 // All of these records agree on the first `count` keys.

@@ -134,17 +134,9 @@ internal proof fn gap_is_tied<R: Record>(
   decreases last
   claim plans.are_tied(records[start], records[last], plan)
 
-  if start == last {
-    rules.ties_with_itself(records[last], plan.new_order.keys)
-  } else {
+  if start == last {} else {
     gap_is_tied(records, codes, plan, start, last - 1)
     plans.late_code_is_a_tie(records[last - 1], records[last], codes[last], plan)
-    rules.agreement_is_transitive(
-      records[start],
-      records[last - 1],
-      records[last],
-      plan.new_order.keys,
-    )
   }
 }
 
@@ -174,10 +166,7 @@ proof fn code_gives_value_away<R: Record>(
   }
 
   (previous, start) = (Int(bounds[stretch - 1]), Int(bounds[stretch]))
-  prove start < bounds[stretch + 1]
   gap_is_tied(records, codes, plan, previous, start - 1)
-  rules.first_difference_decides(records[previous], records[start - 1], plan.new_order.keys)
-  rules.first_difference_decides(records[start - 1], records[start], plan.old_order.keys)
   code.decoder_is_right(records[start - 1], records[start], plan.old_order.keys, old_key)
 }
 
@@ -229,9 +218,6 @@ internal proof fn marks_are_counted(marks: [Mark], stretches: Int, count: Int) {
   claim every stretch in (marks.get(count - 1)?.stretch else 0)..(marks.get(count)?.stretch
       else stretches) {
     marks_up_to(marks, stretch) == count
-  } by {
-    prove marks_up_to(marks[..count], stretch) == count
-      and marks_up_to(marks[count..], stretch) == 0
   }
 }
 
@@ -266,10 +252,6 @@ proof fn gap_is_a_stretch<F: Key + Copy>(
   claim sketch.is_stretch(first + start, first + next)
   claim sketch.marks_before(first + next) == sketch.marks_before(first + start + 1)
 
-  prove every at in first + start + 1..first + next {
-    codes[first..end][at - first].key() >= plan.first_tie() and not sketch.is_start(at)
-  }
-
   sketch.stretch_is_even(first + start, first + next, first + next - 1)
 }
 
@@ -293,7 +275,6 @@ proof fn marks_match<F: Key + Copy>(
   if count > 0 {
     marks_match(sketch, codes, plan, first, end, bounds, count - 1)
     gap_is_a_stretch(sketch, codes, plan, first, end, bounds[count - 1], bounds[count])
-    plans.nothing_is_kept(codes[first + bounds[count - 1]], plan)
   }
 }
 
@@ -371,7 +352,6 @@ internal proof fn Survey.misses_no_value<R: Record>(
       records[at].value(field) == records[start].value(field)
     } by {
       gap_is_tied(records, codes, plan, start, at)
-      rules.first_difference_decides(records[start], records[at], plan.new_order.keys)
     }
   }
 }
@@ -410,9 +390,4 @@ internal proof fn Survey.numbers_give_ranks<R: Record>(
     }
 
   claim @has_ranks(sketch, first, key, table)
-
-  prove every stretch in 0..@bounds.size - 1 {
-    ranked.get(sketch.rank(key, first + @bounds[stretch]))
-      == first_value(records, @bounds, field, stretch)
-  }
 }
