@@ -100,22 +100,43 @@ them ten times and asks for five other orders. That takes 0.4 s on four cores, o
 times tiny and unusual inputs.
 
 ## What's proved, and what's tested
-Proved, for calls that return:
-- Asking for a prefix of the existing order moves nothing, and its `positions` are 0, 1, 2 and so on.
-- There's always one code for each record.
-- A plan groups by all of the leading keys that the two orders have in common, and has keys to merge
-  by unless the new order is a prefix of the old one.
-
-These proofs are checked for the demo's and the benchmarks' record types, and not for every type.
-
-The rest is only tested, against plain models on generated records and orders, and on a million
-speeches:
-- `resort` never loses, repeats or changes a record. That's proved of the step that moves them, but
-  not of the code that divides the work.
-- The result is in the new order, and ties keep their old order.
+These are proved, however the work is divided and whether a group is merged or ranked:
+- `resort` gives exactly what a stable sort by the new order would, and `reordering` gives that
+  sort's positions.
+- `resort` never loses, repeats or changes a record, and `reordering` gives each position once.
 - No record leaves its group.
-- The fresh codes are the ones that coding the result afresh would give.
-- Records that aren't in their stated order are refused.
-- The counts of groups and runs are right. Those of comparisons are tested on a few examples.
+- Asking for a prefix of the existing order moves nothing, and its `positions` are 0, 1, 2 and so on.
+- Every record has a code, and the code is right. It names the first key and word in which the record
+  differs from the one before it, and holds that word. That's true of the codes from `Sorted`, from
+  `reordering`, and after any number of re-sorts.
+- `Sorted` refuses records just when they're out of order, and names the first one that is.
+- An order has the first key that you gave for each field. A plan groups by all of the leading keys
+  that the two orders have in common, and has keys to merge by unless the new order is a prefix of the
+  old one.
 
-Indexes and arithmetic that the compiler can't prove safe are checked at run time.
+The claims about records are in src/sorted.stet. Their terms are defined in src/rules.stet, by
+`Value.is_less` in src/record.stet, and by `code_between` and `is_coded` in src/code.stet. The
+reasoning is in src/proofs/, src/counting.stet and src/sketch.stet.
+
+`stet prove` checks them for a type of which it only knows that it's a `Record`, shareable or not, as
+well as for the demo's and the benchmarks' types. If your own claims rely on these, your `stet prove`
+proves them again for your type, which can take a few minutes the first time. test/caller-proofs.sh
+does that. A caller that claims nothing has nothing to prove.
+
+Where the proofs stop:
+- They're about calls that return. That a call ends and doesn't panic is only tested. Indexes and
+  arithmetic that the compiler can't prove safe are checked at run time.
+- One fact that they rest on is checked each time a ranked group is unpacked, and isn't proved: that
+  its records fill the room that was counted for them. A miscount would panic (src/packing.stet).
+- They assume that your `value` returns, that the standard library keeps its claims, and that work on
+  several cores has the result that it would on one. A script compares one core and four with a plain
+  sort, on a million speeches.
+
+Apart from the plan's facts above, the explanation is only tested:
+- Its counts of groups and runs are compared with a plain model, on generated records and orders,
+  with and without `is_shareable`.
+- Its counts of comparisons are checked on examples that were worked by hand, for merged groups,
+  ranked ones, and those where ranking is given up. That merges skip most field comparisons is tested
+  on two examples.
+- What a plan calls a run is checked for every pair of orders of up to three fields, and its wording
+  on examples.
