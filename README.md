@@ -120,8 +120,9 @@ reasoning is in src/proofs/, src/counting.stet and src/sketch.stet.
 
 `stet prove` checks them for a type of which it only knows that it's a `Record`, shareable or not, as
 well as for the demo's and the benchmarks' types. If your own claims rely on these, your `stet prove`
-proves them again for your type, which can take a few minutes the first time. test/caller-proofs.sh
-does that. A caller that claims nothing has nothing to prove.
+proves them again for your type, which can take a few minutes the first time. A caller that claims
+nothing has nothing to prove. slow/caller-proofs.sh tries both kinds of caller. The gate doesn't run
+it, so run it from this folder after you change a proof.
 
 Where the proofs stop:
 - They're about calls that return. That a call ends and doesn't panic is only tested. Indexes and
