@@ -152,21 +152,38 @@ test "going to session, date and speaker compares only the dates at the ends of 
   expect work.merge_comparisons > 960 and work.settled_by_codes == work.merge_comparisons
 }
 
+// How many field comparisons the standard library's stable sort makes.
+fn plain_comparisons(rows: [Row], keys: [SortKey<Int>]) -> Int {
+  var count = 0
+  _ = rows.sorted_indexes((a, b) => {
+    count += 1 + (model.first_difference(a, b, keys) else (keys.size - 1))
+    model.sorts_before(a, b, keys)
+  })
+
+  count
+}
+
 test "even with no old order to reuse, codes skip most of a plain sort's field comparisons" {
   var rng = random.new(1)
   rows = List.filled_by(4000, _ => numbers(List.filled_by(4, _ => rng.below(8))))
   work = Sorted(rows, Order<Int>.by([])).reordering(Order.by([0, 1, 2, 3])).explanation.work
   expect work.field_comparisons <= 4 * rows.size
   expect work.settled_by_codes * 2 > work.merge_comparisons
+  expect work.field_comparisons * 2 < plain_comparisons(rows, Order.by([0, 1, 2, 3]).keys)
+}
 
-  keys = Order.by([0, 1, 2, 3]).keys
-  var plain_comparisons = 0
-  _ = rows.sorted_indexes((a, b) => {
-    plain_comparisons += 1 + (model.first_difference(a, b, keys) else 3)
-    model.sorts_before(a, b, keys)
-  })
+fn expect_most_are_skipped(rows: [Row], old_keys: [SortKey<Int>], new_keys: [SortKey<Int>]) {
+  var before = copy rows
+  before.sort_with((a, b) => model.sorts_before(a, b, old_keys))
+  plain = plain_comparisons(before, new_keys)
+  work = Sorted(before, Order.of(old_keys)).reordering(Order.of(new_keys)).explanation.work
+  expect work.field_comparisons * 2 < plain
+}
 
-  expect work.field_comparisons * 2 < plain_comparisons
+test "merging two chambers' speeches by four keys skips most field comparisons" {
+  var rng = random.new(1)
+  rows = List.filled_by(each(1023, 1024), _ => numbers([2, 200, 30, 30, 30].map(n => rng.below(n))))
+  expect_most_are_skipped(rows, Order.by([0, 1, 2, 3, 4]).keys, Order.by([1, 2, 3, 4, 0]).keys)
 }
 
 test "one re-sort after another matches one stable sort after another" (seed: u32) {
