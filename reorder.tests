@@ -186,6 +186,16 @@ test "merging two chambers' speeches by four keys skips most field comparisons" 
   expect_most_are_skipped(rows, Order.by([0, 1, 2, 3, 4]).keys, Order.by([1, 2, 3, 4, 0]).keys)
 }
 
+// The groups are large enough to be ranked, and usually repeat their values enough too.
+test "a merge skips most field comparisons, however many runs and keys it has" (seed: u32) {
+  var rng = random.new(seed)
+  runs = 1 + rng.below(1 << rng.below(10))
+  choices = [runs].list() + List.filled_by(1 + rng.below(9), _ => 2 + rng.below(2 << rng.below(8)))
+  rows = List.filled_by(1024, _ => numbers(choices.map(n => rng.below(n))))
+  keys = List.filled_by(choices.size, field => SortKey { ..model.random_key(edit rng, 1), field })
+  expect_most_are_skipped(rows, keys, keys[1..] + keys[..rng.below(2)])
+}
+
 test "one re-sort after another matches one stable sort after another" (seed: u32) {
   var rng = random.new(seed)
   var rows = model.random_rows(edit rng, rng.below(80), 4)
