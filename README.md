@@ -73,7 +73,8 @@ if a record holds an open file or a connection, which can't be shared.
 ## Speed
 Where a group's merge keys repeat a lot, as dates and speakers do, only the first appearance of each
 value is merged. That ranks the values, and the records follow them by counting (src/ranked.stet). In
-other groups, the records themselves are merged (src/group.stet).
+other groups, the records themselves are merged (src/group.stet). So are those of a group with so few
+runs that looking up its values would take more than half of a plain merge's comparisons.
 
 Build the benchmark with `stet build bench/main.stet -o tmp/bench`, and run `tmp/bench 5000000`. It
 starts from speeches in (session, speaker, date) order, and times `reordering` beside the standard

@@ -159,7 +159,9 @@ fn kept_start<F: Key + Copy>(
 }
 
 // The step from a record's predecessor to the record, given its old code.
-internal fn Plan.step(self, code: Code) -> Step { @steps[min(code.key(), @steps.size - 1)] }
+internal fn Plan.step(self, code: Code) -> Step { @steps[@step_number(code)] }
+
+internal fn Plan.step_number(self, code: Code) -> Int { min(code.key(), @steps.size - 1) }
 
 // Neighbors tie on the merge keys if their code's key is this one or a later one.
 internal fn Plan.first_tie(self) -> Int { @steps.find(:tie) else (max_keys + 1) }

@@ -6,6 +6,7 @@
 
 part proofs/ranked
 
+import parallel
 import ./code { Code, compare, is_blank, leading_code }
 import ./deal { deal, suits_dealing }
 import ./dictionary { Dictionary }
@@ -25,8 +26,47 @@ import ./survey { Survey, are_chunks, survey }
 // Ranking reads every merge key, where merging stops at the one that decides.
 const max_ranked_keys = 8
 
-// Does what `Group.sort` does. If ranking doesn't suit the group, it returns false and writes no
-// positions or codes.
+// Judges a group by its old codes, before any record is read.
+internal inline fn is_worth_ranking<F: Key + Copy>(
+  codes: [Code],
+  plan: Plan<F>,
+  grain: Grain,
+) -> Bool {
+  keys = plan.merge_keys().size
+  if codes.size < grain.rank or keys > max_ranked_keys { return false }
+
+  // With one key, too many lookups means too many values, which a survey finds for itself.
+  keys == 1 or has_few_lookups(codes, plan, grain)
+}
+
+// How many values ranking may have to look up, and in how many places a run may end.
+data Tally { lookups: Int = 0, breaks: Int = 0 }
+
+fn Tally.plus(self, other: Tally) -> Tally {
+  Tally { lookups: @lookups + other.lookups, breaks: @breaks + other.breaks }
+}
+
+// A plain merge sort compares each record once to find the runs, and once more each time that it
+// halves them. Ranking has to save at least half of that.
+fn has_few_lookups<F: Key + Copy>(codes: [Code], plan: Plan<F>, grain: Grain) -> Bool {
+  tallies = plan.steps.map(step => match step {
+    :new_group | :tie => Tally {}
+    :in_order(key) => Tally { lookups: plan.merge_end - key }
+    :unknown(key) => Tally { lookups: plan.merge_end - key, breaks: 1 }
+  })
+
+  total = parallel.fold(
+    codes.size - 1,
+    codes.size.ceil_div(grain.job),
+    Tally {},
+    (sum, at) => { sum = sum.plus(tallies[plan.step_number(codes[at + 1])]) },
+    (sum, later) => { sum = sum.plus(later) },
+  )
+  2 * total.lookups < codes.size * (1 + u64(total.breaks).bit_width())
+}
+
+// Does what `Group.sort` does. If the group turns out to have too many values, it returns false and
+// writes no positions or codes.
 internal inline fn sort_by_ranks<R: Record>(
   records: [R],
   codes: [Code],
@@ -44,8 +84,6 @@ internal inline fn sort_by_ranks<R: Record>(
   } else {
     is_blank(new_codes)
   }
-
-  if records.size < grain.rank or plan.merge_keys().size > max_ranked_keys { return false }
 
   cuts = chunk_bounds(records.size, grain.job)
   (surveys, rankings) = survey_and_rank(records, codes, plan, cuts, edit work) else return false

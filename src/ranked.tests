@@ -16,7 +16,7 @@ fn is_ranked(unsorted: [Row], plan: Plan<Int>, job: Int) -> Bool {
   }
 
   var ranked = copy blank, merged = copy blank, group = Group.new()
-  grain = Grain { job, rank: 0 }
+  grain = Grain { job }
   if not sort_by_ranks(
     rows,
     codes,
@@ -71,7 +71,7 @@ fn ranking_work(rows: [Row], plan: Plan<Int>, job: Int) -> Work {
   var positions = List.filled(rows.size, 0), work = Work {}
   var new_codes = List.filled(rows.size, Code.duplicate())
   codes = encode(rows, plan.old_order.keys)
-  grain = Grain { job, rank: 0 }
+  grain = Grain { job }
   _ = sort_by_ranks(rows, codes, plan, grain, 0, edit positions, edit new_codes, edit work)
   work
 }

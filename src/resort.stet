@@ -9,7 +9,7 @@ import ./group { Group }
 import ./jobs { Cores, Grain }
 import ./permute { permute }
 import ./plan { Plan }
-import ./ranked { sort_by_ranks }
+import ./ranked { is_worth_ranking, sort_by_ranks }
 import ./record { Record }
 import ./rules { is_stable_order, keeps_groups, picked }
 
@@ -259,16 +259,17 @@ inline fn sort_groups<R: Record>(
     proof codes_show_one_group(members, old_codes, plan)
     edit group_positions = positions[start..end]
     edit group_codes = new_codes[start..end]
-    is_ranked = sort_by_ranks(
-      members,
-      old_codes,
-      plan,
-      grain,
-      first + start,
-      edit group_positions,
-      edit group_codes,
-      edit work,
-    )
+    is_ranked = is_worth_ranking(old_codes, plan, grain)
+      and sort_by_ranks(
+        members,
+        old_codes,
+        plan,
+        grain,
+        first + start,
+        edit group_positions,
+        edit group_codes,
+        edit work,
+      )
     if not is_ranked {
       group.sort(
         members,
