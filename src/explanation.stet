@@ -28,7 +28,7 @@ pub Work is Shown {
     found = "{@runs.with_noun("run", "runs")} in {@groups.with_noun("group", "groups")}"
     merged = @merge_comparisons.with_noun("merge comparison", "merge comparisons")
     compared = @field_comparisons.with_noun("field comparison", "field comparisons")
-    "Found {found}. Codes settled {@settled_by_codes} of {merged}. Made {compared}."
+    "Found {found}. Codes settled {@settled_by_codes.with_commas()} of {merged}. Made {compared}."
   }
 }
 
