@@ -196,6 +196,17 @@ test "a merge skips most field comparisons, however many runs and keys it has" (
   expect_most_are_skipped(rows, keys, keys[1..] + keys[..rng.below(2)])
 }
 
+test "in a large group with many runs, only the distinct values are merged" {
+  var rng = random.new(1)
+  cells = List.filled_by(2000, n => [n / 40, rng.below(20), rng.below(5)].list()).sorted()
+  sorted = Sorted(cells.map(row => numbers(row)), Order.by([0, 1, 2]))
+  work = sorted.reordering(Order.by([1, 2][..each(1, 2)])).explanation.work
+  expect work.runs == 50
+
+  // 20 values take five levels of merging, and 5 take three.
+  expect work.merge_comparisons <= 20 * 5 + 5 * 3
+}
+
 test "one re-sort after another matches one stable sort after another" (seed: u32) {
   var rng = random.new(seed)
   var rows = model.random_rows(edit rng, rng.below(80), 4)

@@ -7,7 +7,7 @@ import ./record { Outline, Value, Word, max_outlined }
 // Most slots are kept empty, since a collision costs a mispredicted branch.
 const slots_per_value = 8
 
-// The hash isn't keyed, so values could be chosen to collide. A lookup gives up after this many.
+// The hash isn't keyed, so values could be chosen to collide. Adding gives up after this many.
 const max_probes = 32
 
 // A text of several words is filed under its hash, with a kind that no real word has.

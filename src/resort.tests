@@ -67,3 +67,13 @@ test "however the work is divided, related orders agree with the model" (seed: u
     check(rows, old_keys[..3 + rng.below(3)], new_keys[..2 + rng.below(4)], small_grain(edit rng))
   }
 }
+
+// These all hash to one slot, since the factor undoes the dictionary's.
+fn colliding(n: Int) -> Int { Int.wrap(u64(n) *% 0xf1de_83e1_9937_733d) }
+
+test "values that were chosen to collide are still sorted" {
+  // A dictionary gives up after 32. With the smaller jobs, that's only once both chunks are joined.
+  rows = List.filled_by(400, n => model.numbers([n / 200, colliding(n / 200 * 20 + n % 20)]))
+  old_keys = Order.by([0, 1][..each(0..=2)]).keys
+  check(rows, old_keys, Order.by([1, 0]).keys, Grain { job: each(200, 400), rank: 0 })
+}
