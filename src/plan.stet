@@ -51,9 +51,12 @@ pub type Plan<F: Key + Copy> {
   claim @kept_positions.size == @steps.size
     and are_kept(@kept_positions, @old_positions, @merge_end, @new_order.keys.size)
 
+pub spec fn Plan.is_for(self, old_order: Order<F>, new_order: Order<F>) -> Bool {
+  @old_order.keys == old_order.keys and @new_order.keys == new_order.keys
+}
+
 pub fn Plan.new(take old_order: Order<F>, take new_order: Order<F>) -> Plan<F> {
-  claim result.old_order.keys == (old old_order).keys
-    and result.new_order.keys == (old new_order).keys
+  claim result.is_for(old old_order, old new_order)
 
   // The group keys are all of the leading keys that the orders have in common.
   claim result.group_keys() == result.old_order.keys.common_prefix(result.new_order.keys)

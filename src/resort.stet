@@ -34,6 +34,7 @@ internal inline fn run<R: Record>(
   claim is_right(records, old plan, result.positions, result.codes)
   claim result.positions.size == records.size and result.codes.size == records.size
   claim if (old plan).merge_keys().is_empty() { is_unmoved(result.positions) }
+  claim result.explanation.plan == old plan
 
   var new_codes = List.filled(records.size, Code.duplicate())
   if plan.merge_keys().is_empty() {
@@ -88,6 +89,7 @@ internal inline fn run_in_place<R: Record>(
 
   claim keeps_groups(records, old records, (old plan).group_keys())
   claim is_coded(records, codes, (old plan).new_order.keys)
+  claim result.plan == old plan
 
   moved = if plan.merge_keys().is_empty() {
     work = shorten(edit codes, none, plan.merge_start, grain)

@@ -85,6 +85,9 @@ pub fn Sorted.reordering(self, new_order: Order<R.Field>) -> Reordering<R.Field>
   // Asking for a prefix of the existing order moves nothing.
   claim if @order.keys.starts_with(new_order.keys) { resort.is_unmoved(result.positions) }
 
+  // The explanation is about the orders that were given.
+  claim result.explanation.plan.is_for(@order, new_order)
+
   resort.run(@records, @codes, Plan(@order, new_order))
 }
 
@@ -106,6 +109,9 @@ pub fn Sorted.resort(edit self, take new_order: Order<R.Field>) -> Explanation<R
 
   // Asking for a prefix of the existing order moves nothing.
   claim if (old @order).keys.starts_with(@order.keys) { identical(@records, old @records) }
+
+  // The explanation is about the orders that were given.
+  claim result.plan.is_for(old @order, @order)
 
   explanation = resort.run_in_place(edit @records, edit @codes, Plan(@order, new_order))
   @order = new_order
