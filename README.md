@@ -114,6 +114,8 @@ These are proved, however the work is divided and whether a group is merged or r
 - An order has the first key that you gave for each field. A plan groups by all of the leading keys
   that the two orders have in common, and has keys to merge by unless the new order is a prefix of the
   old one.
+- An explanation's plan is for the two orders that were given. What it calls a run is already sorted,
+  and so are the records of a group that tie on its merge keys.
 
 The claims about records are in src/sorted.stet. Their terms are defined in src/rules.stet, by
 `Value.is_less` in src/record.stet, and by `code_between` and `is_coded` in src/code.stet. The
@@ -140,5 +142,5 @@ Apart from the plan's facts above, the explanation is only tested:
 - Its counts of comparisons are checked on examples that were worked by hand, for merged groups,
   ranked ones, and those where ranking is given up. That merges skip most field comparisons is tested
   on two examples.
-- What a plan calls a run is checked for every pair of orders of up to three fields, and its wording
-  on examples.
+- That a plan finds the runs and kept keys that there are to find is tested on examples, and so is its
+  wording.

@@ -9,7 +9,7 @@ part proofs/plan
 import ./code { Code, code_between, is_link, key_is_moved }
 import ./order { Order, SortKey, describe, max_keys }
 import ./record { Record }
-import ./rules { first_difference, first_difference_decides, sorts_before }
+import ./rules { agree_on, first_difference, first_difference_decides, sorts_before }
 
 // What the old order says about two neighbors, given the old key in which they first differ. The
 // numbers are positions in the new order.
@@ -202,6 +202,26 @@ pub fn Plan.run_keys(self) -> [SortKey<F>]? {
   last_unknown =
     @steps.find_last_where(step => step is :unknown(_)) else return @old_order.keys[..0]
   @old_order.keys.slice(@merge_start, last_unknown + 1)
+}
+
+// What a plan tells its reader is true of any two records of a group, of which `a` came first.
+pub proof fn plan_is_truthful<R: Record>(a: R, b: R, plan: Plan<R.Field>) {
+  spec is_in_new_order = not sorts_before(b, a, plan.new_order.keys)
+
+  require not sorts_before(b, a, plan.old_order.keys), agree_on(a, b, plan.group_keys())
+
+  // A run is already sorted.
+  claim if plan.run_keys() is some(keys) and agree_on(a, b, keys) { is_in_new_order }
+
+  // So are the ties of a merge.
+  claim if agree_on(a, b, plan.merge_keys()) { is_in_new_order }
+
+  code = code_between(a, b, plan.old_order.keys)
+  first_difference_decides(a, b, plan.old_order.keys)
+  first_difference_decides(a, b, plan.new_order.keys)
+  rules.order_is_total(a, b, plan.new_order.keys)
+  step_is_right(a, b, code, plan)
+  if are_tied(a, b, plan) { tie_is_kept(a, b, code, plan) }
 }
 
 pub Plan<F: Key + Copy + Shown> is Shown {

@@ -29,6 +29,10 @@ pub spec fn sorts_before<R: Record>(a: R, b: R, keys: [SortKey<R.Field>]) -> Boo
     and value_sorts_before(a.value(key.field), b.value(key.field), key.direction)
 }
 
+pub spec fn agree_on<R: Record>(a: R, b: R, keys: [SortKey<R.Field>]) -> Bool {
+  every key in keys { a.value(key.field) == b.value(key.field) }
+}
+
 pub spec fn is_in_order<R: Record>(records: [R], keys: [SortKey<R.Field>]) -> Bool {
   every at in 1..records.size { not sorts_before(records[at], records[at - 1], keys) }
 }
