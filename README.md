@@ -62,10 +62,15 @@ demo/main.stet goes on to use the fresh codes for headings. Build it with
 | `sorted.reordering(order)` | Moves nothing, and returns `positions`, `codes` and an `explanation`. The i-th record of the new order is `sorted.records[positions[i]]`. |
 | `sorted.into_records()` | Gives the records back. |
 | `Plan(old_order, new_order)` | The plan alone. Print it, or ask for its `group_keys()`, `run_keys()`, `merge_keys()` and `kept_keys()`. An `Explanation` has a `plan`, and counts in `work`. |
-| `code.offset()` | The position in `order.keys` of the first key that differs from the record before, or none for a tie. `word_offset()` says which seven bytes of a text differ, and `value()` is that piece of the field as a u64. |
+| `code.offset()` | The position in `order.keys` of the first key that differs from the record before, or none for a tie. `word_offset()` says which word of that field differs, and `value()` is that word. |
 
 A field's value is `:absent`, `:int(n)` or `:text(bytes)`, and they ascend in that order. Text is
 compared byte by byte, so for alphabetical order in a language, store a collation key and return that.
+
+A *word* is a u64 that sorts as its piece of the field does, so read the field itself from the record.
+A number's word is the number plus 2^63, and an absent value's is 0. A text has a word for every seven
+bytes, whose last byte says how many of them there are, or is 8 if more follow. So "Walpole" and
+"Walpoles" differ in word 0. A descending key's words are inverted.
 
 `is_shareable = true` lets every core read and move your records, and changes no answer. Leave it out
 if a record holds an open file or a connection, which can't be shared.

@@ -9,6 +9,17 @@ test "each code says where a record first differs from its predecessor" {
   expect sorted.into_records() == rows
 }
 
+test "a code's value is the word that the README describes" {
+  cells = [model.Cell.blank, :number(7), model.text("Walpole"), model.text("Walpoles")]
+  words: List<u64> = [0, (1 << 63) + 7, 0x5761_6c70_6f6c_6507, 0x5761_6c70_6f6c_6508]
+  var sorted = Sorted(cells.map(cell => Row { cells: [cell] }), Order.by([0]))
+  expect sorted.codes.all(code => code.word_offset() == 0)
+  expect sorted.codes.map(code => code.value()) == words
+
+  _ = sorted.resort(Order.of([SortKey.descending(0)]))
+  expect sorted.codes.map(code => ~code.value()) == words.reversed()
+}
+
 test "records that aren't in the stated order are refused" {
   rows = [[1, 1], [1, 3], [1, 2], [0, 0]].map(cells => numbers(cells))
   expect Sorted(rows, Order.by([0, 1])) fails OutOfOrder { position: 2 }
