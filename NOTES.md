@@ -5,6 +5,13 @@
   Turning sessions from oldest first to newest first has to move whole sessions, or the result
   wouldn't be sorted. So a leading field counts as common, and an order as a prefix, only where the
   directions match too.
+- **Must a ranked group skip most comparisons even if its records happen to be nearly in order?**
+  Whether to rank is judged by how many runs the old order allows. If there turn out to be far fewer,
+  ranking still looks up as many as eight fields of each record, which can be more than a plain sort
+  compares. Finding the real runs first would cost up to another pass over the records.
+- **Should `Sorted` give back the records that it refuses?** It drops them, so records that can't be
+  copied, such as open files, are gone. Giving the empty order and re-sorting never loses any. The
+  alternative is a call that only checks the order.
 
 ## Rules that must always hold
 1. I get exactly what a stable sort by my new fields would give: no record is lost or repeated, and
@@ -26,6 +33,8 @@
 - The first record has no predecessor, and its code has offset 0. In the empty order, every code is a
   tie.
 - Codes can't be supplied from outside. Checking them would cost as much as making them.
+- Codes can't skip a comparison that the old order says nothing about. Checking that records happen to
+  be in order, or that two runs tie in every field, costs about what it does in a plain sort.
 - Two runs that happen to be in order are counted and merged as one.
 - The counts of comparisons are of the work that was done, so they depend on whether a group was
   ranked. If it was, merge comparisons are between its distinct values, and matching a value that was

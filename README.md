@@ -93,12 +93,15 @@ library's stable sort of their positions. These are rough figures from a shared 
 | words, speaker | 40 ms | 125 ms | 2,300 ms | 5,064,405 |
 
 On four cores, coding the records takes 16 ms, which is paid once. A `resort` to the first of those
-orders takes about 22 ms with the records moved, and about 33 ms back. With no order to reuse and no
-repeated values, the merge runs on one core, and can take twice as long as the standard sort.
+orders takes about 22 ms with the records moved, and about 33 ms back.
+
+A group that isn't ranked is merged on one core. If it's large, and its fields are as cheap to compare
+as numbers are, that takes two to three times as long as the standard sort, even with runs to reuse.
+If its records happen to be in the new order already, or exactly backward, it's about 10 or 50 times.
 
 Codes take 16 bytes a record, and the result of `reordering` takes 24. Each group that's being worked
-on needs about 10 to 30 bytes a record if it's ranked, or 70 if it's merged, and `resort` needs 32
-more to move it.
+on needs about 5 to 60 bytes a record if it's ranked (the most where runs are short), or up to 75 if
+it's merged, and `resort` needs 32 more to move it.
 
 Two more benchmarks are built in the same way. bench/office.stet codes five million speeches, moves
 them ten times and asks for five other orders. That takes 0.4 s on four cores, or 1.2 s without
@@ -123,8 +126,9 @@ These are proved, however the work is divided and whether a group is merged or r
   and so are the records of a group that tie on its merge keys.
 
 The claims about records are in src/sorted.stet. Their terms are defined in src/rules.stet, by
-`Value.is_less` in src/record.stet, and by `code_between` and `is_coded` in src/code.stet. The
-reasoning is in src/proofs/, src/counting.stet and src/sketch.stet.
+`Value.is_less` in src/record.stet, by `code_between` and `is_coded` in src/code.stet, and for words,
+at the top of src/proofs/record.stet. Those about plans are in src/plan.stet. The reasoning is in
+src/proofs/, src/counting.stet and src/sketch.stet.
 
 `stet prove` checks them for a type of which it only knows that it's a `Record`, shareable or not, as
 well as for the demo's and the benchmarks' types. If your own claims rely on these, your `stet prove`
@@ -145,7 +149,8 @@ Apart from the plan's facts above, the explanation is only tested:
 - Its counts of groups and runs are compared with a plain model, on generated records and orders,
   with and without `is_shareable`.
 - Its counts of comparisons are checked on examples that were worked by hand, for merged groups,
-  ranked ones, and those where ranking is given up. That merges skip most field comparisons is tested
-  on two examples.
+  ranked ones, and those where ranking is given up.
+- That merges skip most field comparisons is tested by those counts, against the standard sort's, on
+  generated numbers in up to 512 runs with up to nine merge keys. NOTES.md has the exceptions.
 - That a plan finds the runs and kept keys that there are to find is tested on examples, and so is its
   wording.
