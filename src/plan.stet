@@ -217,9 +217,6 @@ pub proof fn plan_is_truthful<R: Record>(a: R, b: R, plan: Plan<R.Field>) {
   claim if agree_on(a, b, plan.merge_keys()) { is_in_new_order }
 
   code = code_between(a, b, plan.old_order.keys)
-  first_difference_decides(a, b, plan.old_order.keys)
-  first_difference_decides(a, b, plan.new_order.keys)
-  rules.order_is_total(a, b, plan.new_order.keys)
   step_is_right(a, b, code, plan)
   if are_tied(a, b, plan) { tie_is_kept(a, b, code, plan) }
 }
