@@ -256,3 +256,87 @@ test "texts that differ only after a megabyte are told apart" {
   expect found.positions == [2, 1, 4, 3, 0]
   expect found.codes.map(code => code.word_offset()) == [some(0), 171_428, none, 171_428, 171_428]
 }
+
+fn up(field: Int) -> SortKey<Int> { SortKey.ascending(field) }
+
+fn down(field: Int) -> SortKey<Int> { SortKey.descending(field) }
+
+fn offsets(codes: [Code]) -> List<Int?> { codes.map(code => code.offset()) }
+
+test "newest first compares nothing, and nor does going back" {
+  oldest_first = Sorted([10, 20, 30, 40, 50].map(time => numbers([time])), Order.by([0]))
+  found = oldest_first.reordering(Order.of([down(0)]))
+  expect found.positions == [4, 3, 2, 1, 0]
+  expect found.codes.all(code => code.offset() == 0)
+  expect found.explanation.work == Work { groups: 1, runs: 5 }
+
+  var sorted = copy oldest_first
+  expect sorted.resort(Order.of([down(0)])) == found.explanation
+  expect sorted.resort(Order.by([0])).work == Work { groups: 1, runs: 5 }
+  expect sorted.records == oldest_first.records and sorted.codes == oldest_first.codes
+}
+
+// In order of session, date and speaker.
+fn six_speeches() -> Sorted<Row> {
+  speeches = [
+    (1, 2, "Adeyemi"),
+    (1, 2, "Brandt"),
+    (1, 4, "Adeyemi"),
+    (2, 3, "Brandt"),
+    (2, 9, "Adeyemi"),
+    (2, 9, "Adeyemi"),
+  ]
+  rows = speeches.map(((session, date, speaker)) => {
+    Row { cells: [:number(session), :number(date), model.text(speaker)] }
+  })
+
+  Sorted(rows, Order.by([0, 1, 2])) catch _ { panic("the speeches are in order") }
+}
+
+test "each session's dates are reversed, and each day's speakers stay in order" {
+  found = six_speeches().reordering(Order.of([up(0), down(1), up(2)]))
+  expect found.positions == [2, 0, 1, 4, 5, 3]
+  expect offsets(found.codes) == [some(0), 1, 2, 0, none, 1]
+  expect "{found.explanation}" == """
+    From (0, 1, 2) to (0, 1 descending, 2):
+    - Records with the same (0) are a group, which is handled separately.
+    - In a group, records with the same (1) are already a sorted run.
+    - Runs are reversed by (1 descending).
+    - Ties keep their old order, which already sorts them by (2).
+    Found 4 runs in 2 groups. Codes settled 0 of 0 merge comparisons. Made 0 field comparisons.
+    """
+}
+
+test "two keys are reversed together, and their ties keep their old order" {
+  found = six_speeches().reordering(Order.of([down(0), down(1)]))
+  expect found.positions == [4, 5, 3, 2, 0, 1]
+  expect offsets(found.codes) == [some(0), none, 1, 0, 1, none]
+  expect found.explanation.work == Work { groups: 1, runs: 4 }
+}
+
+test "two turned keys with an unchanged one between them are merged" {
+  found = six_speeches().reordering(Order.of([down(0), up(1), down(2)]))
+  expect found.positions == [3, 4, 5, 1, 0, 2]
+  expect "{found.explanation.plan}".contains("Runs are merged by (0 descending, 1, 2 descending).")
+  expect "{found.explanation.work}"
+    == "Found 3 runs in 1 group. Codes settled 3 of 4 merge comparisons. Made 4 field comparisons."
+}
+
+test "a reversal's codes name the word in which two values differ" {
+  names = ["Walpole", "Walpoles", "Walpoles, Ann"].map(name => model.text(name))
+  rows = ([model.Cell.blank, :number(7)].list() + names).map(cell => Row { cells: [cell] })
+  found = Sorted(rows, Order.by([0])).reordering(Order.of([down(0)]))
+  expect found.positions == [4, 3, 2, 1, 0]
+  expect found.codes.map(code => code.word_offset()) == [some(0), 1, 0, 0, 0]
+  expect found.codes == Sorted(rows.reversed(), Order.of([down(0)])).codes
+  expect found.explanation.work == Work { groups: 1, runs: 5 }
+}
+
+test "300 sessions' dates are reversed with no comparison, shareable or not" {
+  rows = List.filled_by(300_000, n => numbers([n / 1000, n / 2]))
+  newest_first = Order.of([up(0), down(1)])
+  found = Sorted(rows, Order.by([0, 1])).reordering(newest_first)
+  expect found.positions[..4] == [998, 999, 996, 997]
+  expect found.explanation.work == Work { groups: 300, runs: 150_000 }
+  expect Sorted(model.unshared(rows), Order.by([0, 1])).reordering(newest_first) == found
+}
