@@ -23,6 +23,10 @@ pub data Work {
   field_comparisons: Int = 0,
 }
 
+pub spec fn Work.has_no_comparisons(self) -> Bool {
+  @merge_comparisons == 0 and @settled_by_codes == 0 and @field_comparisons == 0
+}
+
 pub Work is Shown {
   fn text(self) -> Text {
     found = "{@runs.with_noun("run", "runs")} in {@groups.with_noun("group", "groups")}"

@@ -60,6 +60,24 @@ pub fn sorts_before(a: Row, b: Row, keys: [SortKey<Int>]) -> Bool {
   }
 }
 
+pub fn turned(key: SortKey<Int>) -> SortKey<Int> {
+  SortKey { ..key, direction: if key.direction is :ascending { :descending } else { :ascending } }
+}
+
+// Every reversal of an order that names no field twice.
+pub fn reversals(keys: [SortKey<Int>]) -> List<List<SortKey<Int>>> {
+  var found = List<List<SortKey<Int>>>()
+  for start in 0..keys.size {
+    for end in start + 1..=keys.size {
+      for size in end..=keys.size {
+        found.push(keys[..start] + keys[start..end].map(turned) + keys[end..size])
+      }
+    }
+  }
+
+  found
+}
+
 // Cells that are easy to confuse: the ends of each kind, and texts that differ around a word's end.
 fn awkward_cells() -> List<Cell> {
   ints = [Int.min_value(), -1, 0, 1, 8, 247, Int.max_value()]

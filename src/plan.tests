@@ -34,6 +34,10 @@ test parts {
   "abcd", "acbd" => "a|b|c|b, d"
   "abcd", "acdb" => "a|b|c, d|b"
   "ab", "Ab"     => "|a|a descending|b"
+  "abc", "aB"    => "a|b|b descending|"
+  "aBcd", "Abc"  => "|a, b descending|a descending, b|c"
+  "aab", "AaB"   => "|a, b|a descending, b descending|"
+  "abc", "Ac"    => "|a, b|a descending, c|"
   "aB", "Ba"     => "|a|b descending|a"
   "ab", "bA"     => "|a|b, a descending|"
 }
@@ -89,6 +93,21 @@ fn is_right_about(plan: Plan<Int>, a: model.Row, b: model.Row) -> Bool {
     :tie => is_in_order and new_offset >= plan.merge_end
     :in_order(key) => is_in_order and new_offset == key
     :unknown(key) => new_offset >= key >= plan.merge_start
+  }
+}
+
+test "a plan says that runs are reversed just for a reversal, in every pair of small orders" {
+  orders = small_orders()
+  for old_order in orders {
+    reversals = model.reversals(old_order.keys)
+    for new_order in orders {
+      plan = Plan(old_order, new_order)
+      keys = describe(plan.merge_keys())
+      is_reversal = reversals.has(new_order.keys)
+      is_merge = not is_reversal and not old_order.keys.starts_with(new_order.keys)
+      expect "{plan}".contains("Runs are reversed by ({keys}).") == is_reversal
+      expect "{plan}".contains("Runs are merged by ({keys}).") == is_merge
+    }
   }
 }
 

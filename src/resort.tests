@@ -28,6 +28,9 @@ fn check(unsorted: [Row], old_keys: [SortKey<Int>], new_keys: [SortKey<Int>], gr
   }
 
   expect found.explanation.work.groups == groups and found.explanation.work.runs == runs
+  if model.reversals(plan.old_order.keys).has(plan.new_order.keys) {
+    expect found.explanation.work == Work { groups, runs }
+  }
 
   // Without `is_shareable`, every answer and every count is the same.
   var unshared = model.unshared(rows), unshared_codes = copy codes
@@ -65,6 +68,17 @@ test "however the work is divided, related orders agree with the model" (seed: u
 
     rows = model.random_rows(edit rng, rng.below(160), 5)
     check(rows, old_keys[..3 + rng.below(3)], new_keys[..2 + rng.below(4)], small_grain(edit rng))
+  }
+}
+
+test "however the work is divided, a reversal compares nothing" (seed: u32) {
+  var rng = random.new(seed)
+  for _ in 0..5 {
+    fields = rng.sample([0, 1, 2, 3, 4], 1 + rng.below(5))
+    old_keys = fields.map(field => SortKey { ..model.random_key(edit rng, 5), field })
+    reversals = model.reversals(old_keys)
+    rows = model.random_rows(edit rng, rng.below(160), 5)
+    check(rows, old_keys, reversals[rng.below(reversals.size)], small_grain(edit rng))
   }
 }
 

@@ -112,3 +112,25 @@ pub spec fn keeps_groups<R: Record>(
     every key in group_keys { after[at].value(key.field) == before[at].value(key.field) }
   }
 }
+
+// After the keys that both orders start with, the new one has the old one's next fields, each in
+// the opposite direction, and then none, some or all of the old keys that follow.
+pub spec fn is_reversal<F: Key + Copy>(old_keys: [SortKey<F>], new_keys: [SortKey<F>]) -> Bool {
+  opaque
+
+  start = old_keys.common_prefix(new_keys).size
+  any end in start + 1..=new_keys.size { reverses(old_keys, new_keys, start, end) }
+}
+
+// The keys from `start` to `end` are turned, and the rest of the new ones are unchanged.
+pub spec fn reverses<F: Key + Copy>(
+  old_keys: [SortKey<F>],
+  new_keys: [SortKey<F>],
+  start: Int,
+  end: Int,
+) -> Bool {
+  new_keys.size <= old_keys.size and every at, key in new_keys {
+    key.field == old_keys[at].field
+      and (key.direction != old_keys[at].direction) == (start <= at < end)
+  }
+}

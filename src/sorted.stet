@@ -85,6 +85,11 @@ pub fn Sorted.reordering(self, new_order: Order<R.Field>) -> Reordering<R.Field>
   // Asking for a prefix of the existing order moves nothing.
   claim if @order.keys.starts_with(new_order.keys) { resort.is_unmoved(result.positions) }
 
+  // A reversal compares nothing.
+  claim if rules.is_reversal(@order.keys, new_order.keys) {
+    result.explanation.work.has_no_comparisons()
+  }
+
   // The explanation is about the orders that were given.
   claim result.explanation.plan.is_for(@order, new_order)
 
@@ -109,6 +114,9 @@ pub fn Sorted.resort(edit self, take new_order: Order<R.Field>) -> Explanation<R
 
   // Asking for a prefix of the existing order moves nothing.
   claim if (old @order).keys.starts_with(@order.keys) { identical(@records, old @records) }
+
+  // A reversal compares nothing.
+  claim if rules.is_reversal((old @order).keys, @order.keys) { result.work.has_no_comparisons() }
 
   // The explanation is about the orders that were given.
   claim result.plan.is_for(old @order, @order)
