@@ -4,6 +4,7 @@ part proofs/resort
 
 import parallel
 import ./code { Code, is_blank, is_coded }
+import ./cuts { are_jobs, cuts_no_group, job_bounds, next_group }
 import ./explanation { Explanation, Work }
 import ./group { Group }
 import ./jobs { Cores, Grain }
@@ -143,36 +144,6 @@ inline fn shorten_chunk(edit codes: [Code], key_count: Int) -> Int {
   }
 
   count
-}
-
-// The first position from `start` on at which a group begins, or else the end.
-fn next_group(codes: [Code], start: Int, group_keys: Int) -> Int {
-  claim min(start, codes.size) <= result <= codes.size and cuts_no_group(codes, group_keys, result)
-  claim every at in max(start, 0)..result { codes[at].key() >= group_keys }
-
-  if group_keys == 0 { return codes.size }
-
-  for position in start..codes.size {
-    if codes[position].differs_before(group_keys) { return position }
-  }
-
-  codes.size
-}
-
-// Cuts the records into jobs, each of which is some whole groups.
-fn job_bounds(codes: [Code], group_keys: Int, grain: Grain) -> List<Int> {
-  claim result.first() == 0 and are_jobs(result, codes, group_keys)
-
-  if codes.size <= grain.job { return [0, codes.size] }
-
-  cuts = parallel.filled_by(codes.size / grain.job, job => {
-    start = (job + 1) * grain.job
-    end = min(start + grain.job, codes.size)
-    cut = next_group(codes[..end], start, group_keys)
-    if cut < end { some(cut) } else { none }
-  })
-
-  [0].list() + cuts.filter_map(cut => cut) + [codes.size]
 }
 
 // Writes the new order of some jobs. All four lists begin at bounds[0].

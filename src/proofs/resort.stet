@@ -34,16 +34,6 @@ spec fn can_merge<R: Record>(records: [R], codes: [Code], plan: Plan<R.Field>) -
   plan.merge_start < plan.merge_end and code.is_chain(records, codes, plan.old_order.keys)
 }
 
-spec fn cuts_no_group(codes: [Code], group_keys: Int, cut: Int) -> Bool {
-  cut <= 0 or cut >= codes.size or codes[cut].key() < group_keys
-}
-
-spec fn are_jobs(bounds: [Int], codes: [Code], group_keys: Int) -> Bool {
-  bounds.size >= 2
-    and bounds[bounds.size - 1] - bounds[0] == codes.size
-    and every bound in bounds { cuts_no_group(codes, group_keys, bound - bounds[0]) }
-}
-
 proof fn group_keys_are_common<R: Record>(a: R, b: R, plan: Plan<R.Field>) {
   claim are_in_one_group(a, b, plan)
     == (code.code_between(a, b, plan.old_order.keys).key() >= plan.merge_start)
