@@ -193,6 +193,24 @@ internal fn leading_code<R: Record>(record: R, keys: [SortKey<R.Field>], key: In
   Code.of(record.value(field), direction, key, 0)
 }
 
+// The code of a record whose base used to come after it, until the key that they differ in changed
+// direction. `own` and `later` are the old codes of the record and of that base. The offset stays
+// the same, so the record is only read if its own code has some other word.
+internal inline fn turned_code<R: Record>(
+  record: R,
+  own: Code,
+  later: Code,
+  keys: [SortKey<R.Field>],
+) -> Code {
+  if own.place >> 2 == later.place >> 2 {
+    word = own.word(:descending)
+    return Code { place: (own.place & ~3) | word.kind, bits: word.bits }
+  }
+
+  SortKey { field, direction } = keys[later.key()]
+  Code.of(record.value(field), direction, later.key(), later.word_number())
+}
+
 // `code` is for whichever record sorts later, with the other as its base.
 internal data Comparison { is_in_order: Bool, code: Code, fields_compared: Int }
 

@@ -12,6 +12,10 @@ pub fn SortKey.ascending(take field: F) -> SortKey<F> { SortKey { field, directi
 
 pub fn SortKey.descending(take field: F) -> SortKey<F> { SortKey { field, direction: :descending } }
 
+internal fn SortKey.is_opposite(self, other: SortKey<F>) -> Bool {
+  @field == other.field and @direction != other.direction
+}
+
 // The first key decides, and each later one breaks the ties that are left.
 pub type Order<F: Key + Copy> { pub readonly keys: List<SortKey<F>> } where keys.size <= max_keys
   // No field appears twice.

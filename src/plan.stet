@@ -27,6 +27,10 @@ pub type Plan<F: Key + Copy> {
   internal readonly merge_start: Int,
   internal readonly merge_end: Int,
 
+  // Whether the merge keys are the old keys in the same range, each in the opposite direction, and
+  // the kept keys are the old ones that follow. Then runs are reversed, and not merged.
+  internal readonly is_reversal: Bool,
+
   // There's a step for each old key, and a last one for neighbors that differ in none.
   internal readonly steps: List<Step>,
 
@@ -68,7 +72,9 @@ pub fn Plan.new(take old_order: Order<F>, take new_order: Order<F>) -> Plan<F> {
   new_keys = new_order.keys
   old_positions = positions_in(old_keys, new_keys)
   merge_start = old_keys.common_prefix(new_keys).size
-  merge_end = kept_start(old_keys, new_keys, old_positions, merge_start)
+  reversed = reversal_end(old_keys, new_keys, merge_start)
+  is_reversal = reversed is not none
+  merge_end = reversed else kept_start(old_keys, new_keys, old_positions, merge_start)
 
   var steps = List<Step>(), key = merge_start
   for offset in 0..old_keys.size + 1 {
@@ -105,7 +111,16 @@ pub fn Plan.new(take old_order: Order<F>, take new_order: Order<F>) -> Plan<F> {
     if old_positions[kept] is some(position) { kept_positions[position] = u16(kept) }
   }
 
-  Plan { old_order, new_order, merge_start, merge_end, steps, old_positions, kept_positions }
+  Plan {
+    old_order,
+    new_order,
+    merge_start,
+    merge_end,
+    is_reversal,
+    steps,
+    old_positions,
+    kept_positions,
+  }
 }
 
 // For each of `keys`, where `order` has the same field.
@@ -122,6 +137,19 @@ fn positions_in<F: Key + Copy>(order: [SortKey<F>], keys: [SortKey<F>]) -> List<
   }
 
   keys.map(key => positions.get(key.field))
+}
+
+// Where the reversed keys end, or none if the new order isn't a reversal.
+fn reversal_end<F: Key + Copy>(
+  old_keys: [SortKey<F>],
+  new_keys: [SortKey<F>],
+  group_keys: Int,
+) -> Int? {
+  if new_keys.size > old_keys.size { return none }
+
+  var end = group_keys
+  while end < new_keys.size and new_keys[end].is_opposite(old_keys[end]) { end += 1 }
+  if end > group_keys and new_keys[end..] == old_keys[end..new_keys.size] { end } else { none }
 }
 
 // Records that tie on some of the new keys are still sorted by the old keys that those leave out.
@@ -190,7 +218,7 @@ internal inline fn Plan.kept_code(self, code: Code) -> Code {
 // The leading keys that both orders have. Records that agree on them are a group, and stay in it.
 pub fn Plan.group_keys(self) -> [SortKey<F>] { @new_order.keys[..@merge_start] }
 
-// The keys that a group's runs are merged by. If there are none, nothing moves.
+// The keys that a group's runs are merged or reversed by. If there are none, nothing moves.
 pub fn Plan.merge_keys(self) -> [SortKey<F>] { @new_order.keys[@merge_start..@merge_end] }
 
 // The last of the new keys, by which the old order has already sorted the ties of a merge.
@@ -244,7 +272,8 @@ fn Plan.sentences<F: Key + Copy + Shown>(self) -> List<Text> {
     none => "The old order promises no sorted runs, so any that happen to be there are used."
   })
 
-  sentences.push("Runs are merged by ({describe(@merge_keys())}).")
+  verb = if @is_reversal { "reversed" } else { "merged" }
+  sentences.push("Runs are {verb} by ({describe(@merge_keys())}).")
   sentences.push(match @kept_keys() {
     [] => "Ties keep their old order."
     keys => "Ties keep their old order, which already sorts them by ({describe(keys)})."

@@ -12,6 +12,7 @@ import ./permute { permute }
 import ./plan { Plan }
 import ./ranked { is_worth_ranking, sort_by_ranks }
 import ./record { Record }
+import ./reversal { reverse_group }
 import ./rules { is_stable_order, keeps_groups, picked }
 
 pub data Reordering<F: Key + Copy> {
@@ -232,27 +233,38 @@ inline fn sort_groups<R: Record>(
     proof codes_show_one_group(members, old_codes, plan)
     edit group_positions = positions[start..end]
     edit group_codes = new_codes[start..end]
-    is_ranked = is_worth_ranking(old_codes, plan, grain)
-      and sort_by_ranks(
-        members,
-        old_codes,
-        plan,
-        grain,
-        first + start,
-        edit group_positions,
-        edit group_codes,
-        edit work,
-      )
-    if not is_ranked {
-      group.sort(
+    if plan.is_reversal {
+      work.runs += reverse_group(
         members,
         old_codes,
         plan,
         first + start,
         edit group_positions,
         edit group_codes,
-        edit work,
       )
+    } else {
+      is_ranked = is_worth_ranking(old_codes, plan, grain)
+        and sort_by_ranks(
+          members,
+          old_codes,
+          plan,
+          grain,
+          first + start,
+          edit group_positions,
+          edit group_codes,
+          edit work,
+        )
+      if not is_ranked {
+        group.sort(
+          members,
+          old_codes,
+          plan,
+          first + start,
+          edit group_positions,
+          edit group_codes,
+          edit work,
+        )
+      }
     }
 
     // All of a group's records differ from the group before in the same way.
