@@ -273,7 +273,7 @@ inline fn Packing.code_between(self, previous: u64, stretch: u64) -> Code {
   @ladder.code_between(first_rung + bits.of(previous), first_rung + bits.of(stretch))
 }
 
-inline fn keep_codes<F: Key + Copy>(codes: [Code], plan: Plan<F>, edit new_codes: [Code]) {
+internal inline fn keep_codes<F: Key + Copy>(codes: [Code], plan: Plan<F>, edit new_codes: [Code]) {
   require codes.size == new_codes.size
   claim every at, code in new_codes { code == plan.kept_code(codes[at]) }
 

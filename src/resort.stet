@@ -238,6 +238,7 @@ inline fn sort_groups<R: Record>(
         members,
         old_codes,
         plan,
+        grain,
         first + start,
         edit group_positions,
         edit group_codes,

@@ -4,7 +4,9 @@
 // runs just trade places, last for first, so nothing has to be compared.
 
 import ./code { Code, leading_code, turned_code }
-import ./cuts { next_group }
+import ./cuts { job_bounds, next_group }
+import ./jobs { Cores, Grain }
+import ./packing { keep_codes, write_positions }
 import ./plan { Plan }
 import ./record { Record }
 
@@ -13,25 +15,92 @@ internal inline fn reverse_group<R: Record>(
   records: [R],
   codes: [Code],
   plan: Plan<R.Field>,
+  grain: Grain,
+  first: Int,
+  edit positions: [Int],
+  edit new_codes: [Code],
+) -> Int {
+  size = records.size
+  if size <= grain.job {
+    whole = Job { start: 0, search_end: size, end: size }
+    return reverse_runs(records, codes, plan, whole, first, edit positions, edit new_codes)
+  }
+
+  slots = job_bounds(codes, plan.merge_end, grain).reversed().map(bound => size - bound)
+  reverse_jobs(records, codes, plan, grain, slots, first, edit positions, edit new_codes)
+}
+
+// Some whole runs, by their old positions. None starts at `search_end` or later.
+data Job { start: Int, search_end: Int, end: Int }
+
+// `slots` has the jobs' bounds in the new order, and the two lists begin at slots[0].
+fn reverse_jobs<R: Record>(
+  records: [R],
+  codes: [Code],
+  plan: Plan<R.Field>,
+  grain: Grain,
+  slots: [Int],
+  first: Int,
+  edit positions: [Int],
+  edit new_codes: [Code],
+) -> Int {
+  require slots.size >= 2
+
+  if slots.size == 2 {
+    (start, end) = (records.size - slots[1], records.size - slots[0])
+    job = Job { start, search_end: min((start / grain.job + 1) * grain.job, end), end }
+    return reverse_runs(records, codes, plan, job, first, edit positions, edit new_codes)
+  }
+
+  (left, right) = Cores<R>.in_halves(
+    edit positions,
+    edit new_codes,
+    slots,
+    (job, end_job, edit half_positions, edit half_codes) => {
+      // allow(may-not-terminate): Each level halves the jobs.
+      reverse_jobs(
+        records,
+        codes,
+        plan,
+        grain,
+        slots[job..=end_job],
+        first,
+        edit half_positions,
+        edit half_codes,
+      )
+    },
+  )
+  left + right
+}
+
+// The records and their codes are the whole group's, and the two lists are the job's.
+inline fn reverse_runs<R: Record>(
+  records: [R],
+  codes: [Code],
+  plan: Plan<R.Field>,
+  job: Job,
   first: Int,
   edit positions: [Int],
   edit new_codes: [Code],
 ) -> Int {
   keys = plan.new_order.keys
   has_kept_keys = plan.has_kept_keys()
-  var runs = 0, start = 0
-  while start < records.size {
-    end = next_group(codes, start + 1, plan.merge_end)
-    slot = records.size - end
-    for at in 0..end - start { positions[slot + at] = first + start + at }
+  searched = codes[..job.search_end]
+  var runs = 0, start = job.start
+  while start < job.end {
+    next = next_group(searched, start + 1, plan.merge_end)
+    end = if next < job.search_end { next } else { job.end }
+    (slot, slot_end) = (job.end - end, job.end - start)
+    write_positions(edit positions[slot..slot_end], first + start, end - start)
 
     // Within a run, each record has the same base as it had in the old order.
     if has_kept_keys {
-      for at in 1..end - start { new_codes[slot + at] = plan.kept_code(codes[start + at]) }
+      keep_codes(codes[start + 1..end], plan, edit new_codes[slot + 1..slot_end])
     }
 
     new_codes[slot] = if end < records.size {
-      turned_code(records[start], codes[start], codes[end], keys)
+      own = if start > 0 { codes[start] } else { Code.duplicate() }
+      turned_code(records[start], own, codes[end], keys)
     } else {
       leading_code(records[start], keys, plan.merge_start)
     }
