@@ -193,22 +193,22 @@ internal fn leading_code<R: Record>(record: R, keys: [SortKey<R.Field>], key: In
   Code.of(record.value(field), direction, key, 0)
 }
 
-// The code of a record whose base used to come after it, until the key that they differ in changed
-// direction. `own` and `later` are the old codes of the record and of that base. The offset stays
-// the same, so the record is only read if its own code has some other word.
+// The code of a record whose base used to follow it, until the key that they differ in changed
+// direction. `next` is that base's old code, whose offset stays the same. `known` is an old code
+// that holds one of the record's words, and the record is only read if that's the wrong one.
 internal inline fn turned_code<R: Record>(
   record: R,
-  own: Code,
-  later: Code,
+  known: Code,
+  next: Code,
   keys: [SortKey<R.Field>],
 ) -> Code {
-  if own.place >> 2 == later.place >> 2 {
-    word = own.word(:descending)
-    return Code { place: (own.place & ~3) | word.kind, bits: word.bits }
+  if known.place >> 2 == next.place >> 2 {
+    word = known.word(:descending)
+    return Code { place: ((next.place >> 2) << 2) | word.kind, bits: word.bits }
   }
 
-  SortKey { field, direction } = keys[later.key()]
-  Code.of(record.value(field), direction, later.key(), later.word_number())
+  SortKey { field, direction } = keys[next.key()]
+  Code.of(record.value(field), direction, next.key(), next.word_number())
 }
 
 // `code` is for whichever record sorts later, with the other as its base.

@@ -6,6 +6,7 @@
 import ./code { Code, leading_code, turned_code }
 import ./cuts { job_bounds, next_group }
 import ./jobs { Cores, Grain }
+import ./order { SortKey }
 import ./packing { keep_codes, write_positions }
 import ./plan { Plan }
 import ./record { Record }
@@ -86,7 +87,7 @@ inline fn reverse_runs<R: Record>(
   keys = plan.new_order.keys
   has_kept_keys = plan.has_kept_keys()
   searched = codes[..job.search_end]
-  var runs = 0, start = job.start
+  var runs = 0, start = job.start, known = KnownWords {}
   while start < job.end {
     next = next_group(searched, start + 1, plan.merge_end)
     end = if next < job.search_end { next } else { job.end }
@@ -99,8 +100,7 @@ inline fn reverse_runs<R: Record>(
     }
 
     new_codes[slot] = if end < records.size {
-      own = if start > 0 { codes[start] } else { Code.duplicate() }
-      turned_code(records[start], own, codes[end], keys)
+      known.turn(records[start], codes[end], keys)
     } else {
       leading_code(records[start], keys, plan.merge_start)
     }
@@ -110,4 +110,24 @@ inline fn reverse_runs<R: Record>(
   }
 
   runs
+}
+
+// The old codes that still hold a word of the current run, with rising offsets. A field may be slow
+// to read, so it's only read for a word that isn't here. The last code is kept out of the list,
+// which most reversals then never need.
+data KnownWords { earlier: List<Code> = [], last: Code = Code.duplicate() }
+
+// Returns the fresh code of a run's first record, and moves on to the run whose old code is `next`.
+inline fn KnownWords.turn<R: Record>(
+  edit self,
+  record: R,
+  next: Code,
+  keys: [SortKey<R.Field>],
+) -> Code {
+  while next.differs_sooner(@last) { @last = @earlier.pop() else break }
+
+  turned = turned_code(record, @last, next, keys)
+  if @last.differs_sooner(next) { @earlier.push(@last) }
+  @last = next
+  turned
 }
