@@ -144,6 +144,20 @@ internal inline fn Code.differs_before(self, key: Int) -> Bool {
 // Whether this code's offset, counting words as well as keys, is smaller than the other's.
 internal fn Code.differs_sooner(self, other: Code) -> Bool { (@place >> 2) > (other.place >> 2) }
 
+internal fn Code.has_offset_of(self, other: Code) -> Bool { (@place >> 2) == (other.place >> 2) }
+
+// The same word at the same offset, for a key that has changed direction.
+internal inline fn Code.turned(self) -> Code {
+  word = @word(:descending)
+  Code { place: ((@place >> 2) << 2) | word.kind, bits: word.bits }
+}
+
+// The code that has this offset, and the record's word there.
+internal inline fn Code.with_word_of<R: Record>(self, record: R, keys: [SortKey<R.Field>]) -> Code {
+  SortKey { field, direction } = keys[@key()]
+  Code.of(record.value(field), direction, @key(), @word_number())
+}
+
 // The same difference, for an order that has its key in another position. max_keys gives a
 // duplicate.
 internal inline fn Code.with_key(self, key: Int) -> Code {
@@ -191,24 +205,6 @@ internal fn leading_code<R: Record>(record: R, keys: [SortKey<R.Field>], key: In
 
   SortKey { field, direction } = keys.get(key) else return Code.duplicate()
   Code.of(record.value(field), direction, key, 0)
-}
-
-// The code of a record whose base used to follow it, until the key that they differ in changed
-// direction. `next` is that base's old code, whose offset stays the same. `known` is an old code
-// that holds one of the record's words, and the record is only read if that's the wrong one.
-internal inline fn turned_code<R: Record>(
-  record: R,
-  known: Code,
-  next: Code,
-  keys: [SortKey<R.Field>],
-) -> Code {
-  if known.place >> 2 == next.place >> 2 {
-    word = known.word(:descending)
-    return Code { place: ((next.place >> 2) << 2) | word.kind, bits: word.bits }
-  }
-
-  SortKey { field, direction } = keys[next.key()]
-  Code.of(record.value(field), direction, next.key(), next.word_number())
 }
 
 // `code` is for whichever record sorts later, with the other as its base.

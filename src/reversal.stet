@@ -3,13 +3,14 @@
 // Its runs are the records that tie on those keys, and the old codes say where each one starts. The
 // runs just trade places, last for first, so nothing has to be compared.
 
-import ./code { Code, leading_code, turned_code }
+import ./code { Code, leading_code }
 import ./cuts { job_bounds, next_group }
 import ./jobs { Cores, Grain }
 import ./order { SortKey }
 import ./packing { keep_codes, write_positions }
 import ./plan { Plan }
 import ./record { Record }
+import ./survey { prefetch_distance }
 
 // Does what `Group.sort` does, for a reversal, and returns how many runs there were.
 internal inline fn reverse_group<R: Record>(
@@ -22,13 +23,16 @@ internal inline fn reverse_group<R: Record>(
   edit new_codes: [Code],
 ) -> Int {
   size = records.size
-  if size <= grain.job {
+  runs = if size <= grain.job {
     whole = Job { start: 0, search_end: size, end: size }
-    return reverse_runs(records, codes, plan, whole, first, edit positions, edit new_codes)
+    reverse_runs(records, codes, plan, whole, first, edit positions, edit new_codes)
+  } else {
+    slots = job_bounds(codes, plan.merge_end, grain).reversed().map(bound => size - bound)
+    reverse_jobs(records, codes, plan, grain, slots, first, edit positions, edit new_codes)
   }
 
-  slots = job_bounds(codes, plan.merge_end, grain).reversed().map(bound => size - bound)
-  reverse_jobs(records, codes, plan, grain, slots, first, edit positions, edit new_codes)
+  new_codes[0] = leading_code(records[positions[0] - first], plan.new_order.keys, plan.merge_start)
+  runs
 }
 
 // Some whole runs, by their old positions. None starts at `search_end` or later.
@@ -84,13 +88,12 @@ inline fn reverse_runs<R: Record>(
   edit positions: [Int],
   edit new_codes: [Code],
 ) -> Int {
-  keys = plan.new_order.keys
   has_kept_keys = plan.has_kept_keys()
   searched = codes[..job.search_end]
-  var runs = 0, start = job.start, known = KnownWords {}
+  var runs = 0, start = job.start, known = KnownWords {}, unread = List<Int>()
   while start < job.end {
-    next = next_group(searched, start + 1, plan.merge_end)
-    end = if next < job.search_end { next } else { job.end }
+    cut = next_group(searched, start + 1, plan.merge_end)
+    end = if cut < job.search_end { cut } else { job.end }
     (slot, slot_end) = (job.end - end, job.end - start)
     write_positions(edit positions[slot..slot_end], first + start, end - start)
 
@@ -99,16 +102,21 @@ inline fn reverse_runs<R: Record>(
       keep_codes(codes[start + 1..end], plan, edit new_codes[slot + 1..slot_end])
     }
 
-    new_codes[slot] = if end < records.size {
-      known.turn(records[start], codes[end], keys)
-    } else {
-      leading_code(records[start], keys, plan.merge_start)
+    // This run now follows the next one, and still differs from it at the same offset.
+    if codes.get(end) is some(next) {
+      if known.move_on(next) is some(own) {
+        new_codes[slot] = own.turned()
+      } else {
+        new_codes[slot] = next
+        unread.push(slot)
+      }
     }
 
     runs += 1
     start = end
   }
 
+  read_words(records, plan.new_order.keys, first, positions, unread, edit new_codes)
   runs
 }
 
@@ -117,17 +125,33 @@ inline fn reverse_runs<R: Record>(
 // which most reversals then never need.
 data KnownWords { earlier: List<Code> = [], last: Code = Code.duplicate() }
 
-// Returns the fresh code of a run's first record, and moves on to the run whose old code is `next`.
-inline fn KnownWords.turn<R: Record>(
-  edit self,
-  record: R,
-  next: Code,
-  keys: [SortKey<R.Field>],
-) -> Code {
+// Moves on to the run whose old code is `next`. Returns the code that held the current run's word
+// at that offset, if there was one.
+inline fn KnownWords.move_on(edit self, next: Code) -> Code? {
   while next.differs_sooner(@last) { @last = @earlier.pop() else break }
 
-  turned = turned_code(record, @last, next, keys)
-  if @last.differs_sooner(next) { @earlier.push(@last) }
-  @last = next
-  turned
+  last = replace(edit @last, next)
+  if last.differs_sooner(next) { @earlier.push(last) }
+  if last.has_offset_of(next) { last } else { none }
+}
+
+// Finishes the codes in the `unread` slots, which only have the right offsets so far. The records
+// are far apart, so they're read together and fetched ahead.
+inline fn read_words<R: Record>(
+  records: [R],
+  keys: [SortKey<R.Field>],
+  first: Int,
+  positions: [Int],
+  unread: [Int],
+  edit new_codes: [Code],
+) {
+  for done, slot in unread {
+    if done + 2 * prefetch_distance < unread.size {
+      records.prefetch(positions[unread[done + 2 * prefetch_distance]] - first)
+      soon = unread[done + prefetch_distance]
+      records[positions[soon] - first].value(keys[new_codes[soon].key()].field).prefetch()
+    }
+
+    new_codes[slot] = new_codes[slot].with_word_of(records[positions[slot] - first], keys)
+  }
 }

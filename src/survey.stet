@@ -17,7 +17,7 @@ import ./sketch { Sketch }
 const records_per_value = 4
 
 // How many reads ahead a text is fetched. Its record is fetched twice as early.
-const prefetch_distance = 24
+internal const prefetch_distance = 24
 
 // In place of a value's number, for a stretch that has the same value as the one before it.
 internal const unchanged: u16 = 0xffff
