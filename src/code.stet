@@ -154,6 +154,8 @@ internal inline fn Code.turned(self) -> Code {
 
 // The code that has this offset, and the record's word there.
 internal inline fn Code.with_word_of<R: Record>(self, record: R, keys: [SortKey<R.Field>]) -> Code {
+  claim result == @word_in(record, keys)
+
   SortKey { field, direction } = keys[@key()]
   Code.of(record.value(field), direction, @key(), @word_number())
 }

@@ -17,6 +17,9 @@ pub data Grain {
   rank: Int = 1 << 10,
 }
 
+// The first multiple of `job` after this position.
+internal fn Grain.next_job(self, position: Size) -> Int { (position / @job + 1) * @job }
+
 // The cores that may touch records of type R.
 internal type Cores<R: Record> {}
 

@@ -43,6 +43,11 @@ pub type Plan<F: Key + Copy> {
   claim @merge_start <= @old_order.keys.size
     and every key in 0..@merge_start { @old_order.keys[key] == @new_order.keys[key] }
   claim @merge_start < @merge_end or @merge_start == @new_order.keys.size
+  claim @is_reversal == rules.is_reversal(@old_order.keys, @new_order.keys)
+  claim if @is_reversal {
+    @merge_start < @merge_end
+      and rules.reverses(@old_order.keys, @new_order.keys, @merge_start, @merge_end)
+  }
   claim are_positions(@old_positions, @old_order.keys, @new_order.keys)
   claim @steps.size == @old_order.keys.size + 1 and every offset, step in @steps {
     is_step(
@@ -145,6 +150,12 @@ fn reversal_end<F: Key + Copy>(
   new_keys: [SortKey<F>],
   group_keys: Int,
 ) -> Int? {
+  proved require group_keys == old_keys.common_prefix(new_keys).size
+  claim (result is not none) == rules.is_reversal(old_keys, new_keys)
+  claim if result is some(end) {
+    group_keys < end <= new_keys.size and rules.reverses(old_keys, new_keys, group_keys, end)
+  }
+
   if new_keys.size > old_keys.size { return none }
 
   var end = group_keys

@@ -37,6 +37,7 @@ internal inline fn run<R: Record>(
   claim result.positions.size == records.size and result.codes.size == records.size
   claim if (old plan).merge_keys().is_empty() { is_unmoved(result.positions) }
   claim result.explanation.plan == old plan
+  claim if (old plan).is_reversal { result.explanation.work.has_no_comparisons() }
 
   var new_codes = List.filled(records.size, Code.duplicate())
   if plan.merge_keys().is_empty() {
@@ -92,6 +93,7 @@ internal inline fn run_in_place<R: Record>(
   claim keeps_groups(records, old records, (old plan).group_keys())
   claim is_coded(records, codes, (old plan).new_order.keys)
   claim result.plan == old plan
+  claim if (old plan).is_reversal { result.work.has_no_comparisons() }
 
   moved = if plan.merge_keys().is_empty() {
     work = shorten(edit codes, none, plan.merge_start, grain)
@@ -161,6 +163,7 @@ fn sort_jobs<R: Record>(
   proved require can_merge(records, codes, plan), are_jobs(bounds, codes, plan.merge_start)
   proved require positions.size == records.size, new_codes.size == records.size, is_blank(new_codes)
   claim is_resorted(records, codes, plan, bounds[0], positions, new_codes)
+  claim if plan.is_reversal { result.has_no_comparisons() }
 
   first = bounds[0]
   if bounds.size == 2 {
@@ -213,12 +216,14 @@ inline fn sort_groups<R: Record>(
   proved require can_merge(records, codes, plan)
   proved require positions.size == records.size, new_codes.size == records.size, is_blank(new_codes)
   claim is_resorted(records, codes, plan, first, positions, new_codes)
+  claim if plan.is_reversal { result.has_no_comparisons() }
 
   var group = Group.new(), work = Work {}, start = 0
   while start < records.size {
     invariant 0 <= start <= records.size
       and cuts_no_group(codes, plan.merge_start, start)
       and is_blank(new_codes[start..])
+    invariant if plan.is_reversal { work.has_no_comparisons() }
     invariant is_resorted(
       records[..start],
       codes[..start],
@@ -298,6 +303,7 @@ fn move_jobs<R: Record>(
   proved require can_merge(records, codes, plan), are_jobs(bounds, codes, plan.merge_start)
   claim is_permutation(records, old records)
   claim is_moved(old records, old codes, plan, result.positions, records, codes)
+  claim if plan.is_reversal { result.work.has_no_comparisons() }
 
   if bounds.size == 2 { return move_groups(edit records, edit codes, plan, grain) }
 
@@ -336,6 +342,7 @@ inline fn move_groups<R: Record>(
   proved require can_merge(records, codes, plan)
   claim is_permutation(records, old records)
   claim is_moved(old records, old codes, plan, result.positions, records, codes)
+  claim if plan.is_reversal { result.work.has_no_comparisons() }
 
   var work = Work {}, start = 0, old_codes = List<Code>(), positions = List<Int>()
   spec var so_far: List<Int> = []
@@ -343,6 +350,7 @@ inline fn move_groups<R: Record>(
     invariant 0 <= start <= records.size and cuts_no_group(old codes, plan.merge_start, start)
     invariant identical(records[start..], (old records)[start..])
       and codes[start..] == (old codes)[start..]
+    invariant if plan.is_reversal { work.has_no_comparisons() }
     invariant is_moved(
       (old records)[..start],
       (old codes)[..start],
@@ -390,6 +398,7 @@ inline fn move_together<R: Record>(
   proved require can_merge(records, codes, plan)
   claim is_permutation(records, old records)
   claim is_moved(old records, old codes, plan, result.positions, records, codes)
+  claim if plan.is_reversal { result.work.has_no_comparisons() }
 
   old_codes.clear()
   old_codes.extend(codes)

@@ -3,13 +3,16 @@
 // Its runs are the records that tie on those keys, and the old codes say where each one starts. The
 // runs just trade places, last for first, so nothing has to be compared.
 
-import ./code { Code, leading_code }
-import ./cuts { job_bounds, next_group }
+part proofs/reversal
+
+import ./code { Code, is_blank, is_link, leading_code }
+import ./cuts { cuts_no_group, is_job, job_bounds, next_group }
 import ./jobs { Cores, Grain }
-import ./order { SortKey }
+import ./order { SortKey, max_keys }
 import ./packing { keep_codes, write_positions }
-import ./plan { Plan }
+import ./plan as plans { Plan, are_tied, is_new_group, is_old_group }
 import ./record { Record }
+import ./rules { first_difference, sorts_before }
 import ./survey { prefetch_distance }
 
 // Does what `Group.sort` does, for a reversal, and returns how many runs there were.
@@ -22,6 +25,10 @@ internal inline fn reverse_group<R: Record>(
   edit positions: [Int],
   edit new_codes: [Code],
 ) -> Int {
+  proved require can_reverse(records, codes, plan), is_blank(new_codes)
+  proved require positions.size == records.size, new_codes.size == records.size
+  claim is_new_group(records, plan, first, positions, new_codes)
+
   size = records.size
   runs = if size <= grain.job {
     whole = Job { start: 0, search_end: size, end: size }
@@ -31,6 +38,7 @@ internal inline fn reverse_group<R: Record>(
     reverse_jobs(records, codes, plan, grain, slots, first, edit positions, edit new_codes)
   }
 
+  proof reversed_is_placed(records, codes, plan, first, positions, new_codes)
   new_codes[0] = leading_code(records[positions[0] - first], plan.new_order.keys, plan.merge_start)
   runs
 }
@@ -50,10 +58,15 @@ fn reverse_jobs<R: Record>(
   edit new_codes: [Code],
 ) -> Int {
   require slots.size >= 2
+  proved require can_reverse(records, codes, plan), are_slots(slots, codes, plan.merge_end, grain)
+  proved require positions.size == slots[slots.size - 1] - slots[0],
+    new_codes.size == positions.size,
+    is_blank(new_codes)
+  claim is_reversed(records, codes, plan, first, records.size - slots[0], positions, new_codes)
 
   if slots.size == 2 {
     (start, end) = (records.size - slots[1], records.size - slots[0])
-    job = Job { start, search_end: min((start / grain.job + 1) * grain.job, end), end }
+    job = Job { start, search_end: min(grain.next_job(start), end), end }
     return reverse_runs(records, codes, plan, job, first, edit positions, edit new_codes)
   }
 
@@ -88,12 +101,39 @@ inline fn reverse_runs<R: Record>(
   edit positions: [Int],
   edit new_codes: [Code],
 ) -> Int {
+  proved require can_reverse(records, codes, plan), job.is_whole_runs(codes, plan.merge_end)
+  proved require positions.size == job.end - job.start,
+    new_codes.size == positions.size,
+    is_blank(new_codes)
+  claim is_reversed(records, codes, plan, first, job.end, positions, new_codes)
+
   has_kept_keys = plan.has_kept_keys()
   searched = codes[..job.search_end]
   var runs = 0, start = job.start, known = KnownWords {}, unread = List<Int>()
   while start < job.end {
+    invariant job.start <= start <= job.end and cuts_no_group(codes, plan.merge_end, start)
+    invariant known.rise()
+      and (start == codes.size or known.are_of(records[start], plan.old_order.keys))
+    invariant every slot in 0..job.end - start { new_codes[slot] == Code.duplicate() }
+    invariant every slot in job.end - start..positions.size {
+      positions[slot] == first + source(codes, plan.merge_end, job.end - 1 - slot)
+    }
+
+    invariant every slot in job.end - start..positions.size {
+      unread.has(slot) or new_codes[slot] == fresh_code(records, codes, plan, job.end - 1 - slot)
+    }
+
+    invariant every slot in unread {
+      job.end - start <= slot < positions.size
+        and new_codes[slot].word_in(
+          records[source(codes, plan.merge_end, job.end - 1 - slot)],
+          plan.new_order.keys,
+        ) == fresh_code(records, codes, plan, job.end - 1 - slot)
+    }
+
     cut = next_group(searched, start + 1, plan.merge_end)
     end = if cut < job.search_end { cut } else { job.end }
+    proof run_has_slots(records, codes, plan, start, end)
     (slot, slot_end) = (job.end - end, job.end - start)
     write_positions(edit positions[slot..slot_end], first + start, end - start)
 
@@ -104,6 +144,7 @@ inline fn reverse_runs<R: Record>(
 
     // This run now follows the next one, and still differs from it at the same offset.
     if codes.get(end) is some(next) {
+      proof words_are_passed_on(known, records, codes, plan, start, end)
       if known.move_on(next) is some(own) {
         new_codes[slot] = own.turned()
       } else {
@@ -128,7 +169,18 @@ data KnownWords { earlier: List<Code> = [], last: Code = Code.duplicate() }
 // Moves on to the run whose old code is `next`. Returns the code that held the current run's word
 // at that offset, if there was one.
 inline fn KnownWords.move_on(edit self, next: Code) -> Code? {
-  while next.differs_sooner(@last) { @last = @earlier.pop() else break }
+  spec before = old @earlier + [old @last]
+
+  proved require @rise()
+  claim @rise() and @last == next
+  claim every code in @earlier { before.has(code) }
+  claim if result is some(code) { before.has(code) and code.has_offset_of(next) }
+
+  while next.differs_sooner(@last) {
+    invariant @rise() and before.has(@last) and every code in @earlier { before.has(code) }
+
+    @last = @earlier.pop() else break
+  }
 
   last = replace(edit @last, next)
   if last.differs_sooner(next) { @earlier.push(last) }
@@ -145,7 +197,31 @@ inline fn read_words<R: Record>(
   unread: [Int],
   edit new_codes: [Code],
 ) {
+  proved require positions.size == new_codes.size, keys.size <= max_keys
+  proved require every slot in unread {
+    0 <= slot < positions.size and 0 <= positions[slot] - first < records.size
+  }
+
+  claim every slot, code in new_codes {
+    code
+      == if unread.has(slot) {
+        (old new_codes)[slot].word_in(records[positions[slot] - first], keys)
+      } else {
+        (old new_codes)[slot]
+      }
+  }
+
   for done, slot in unread {
+    invariant every at, code in new_codes {
+      code
+        == if unread[..done].has(at) {
+          (old new_codes)[at].word_in(records[positions[at] - first], keys)
+        } else {
+          (old new_codes)[at]
+        }
+    }
+
+    proof code.word_keeps_its_offset((old new_codes)[slot], records[positions[slot] - first], keys)
     if done + 2 * prefetch_distance < unread.size {
       records.prefetch(positions[unread[done + 2 * prefetch_distance]] - first)
       soon = unread[done + prefetch_distance]

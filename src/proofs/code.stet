@@ -410,3 +410,90 @@ proof fn word_code_is_decoded(value: Value, direction: Direction, key: Int, numb
 
   cases direction
 }
+
+// What `with_word_of` gives. A duplicate has no word, and stays as it is.
+internal spec fn Code.word_in<R: Record>(self, record: R, keys: [SortKey<R.Field>]) -> Code {
+  opaque
+
+  SortKey { field, direction } = keys.get(@key()) else return Code.duplicate()
+  word_code(record.value(field), direction, @key(), @word_number())
+}
+
+internal spec fn Code.is_word_of<R: Record>(self, record: R, keys: [SortKey<R.Field>]) -> Bool {
+  self == @word_in(record, keys)
+}
+
+// A record's code holds one of its words, and it has the same words as its base before that.
+internal proof fn sooner_word_is_shared<R: Record>(
+  code: Code,
+  a: R,
+  b: R,
+  keys: [SortKey<R.Field>],
+) {
+  spec next = code_between(a, b, keys)
+
+  require first_difference(a, b, keys) < keys.size <= max_keys
+
+  claim next.is_word_of(b, keys)
+  claim if code.differs_sooner(next) { code.word_in(a, keys) == code.word_in(b, keys) }
+
+  key = first_difference(a, b, keys)
+  first_difference_decides(a, b, keys)
+  key_settles_or_ties(a, b, keys, key)
+  record.word_is_shared(a.value(keys[key].field), b.value(keys[key].field), code.word_number())
+}
+
+// Two records differ at the same offset, whichever is the base.
+internal proof fn offset_is_mutual<R: Record>(
+  a: R,
+  b: R,
+  keys: [SortKey<R.Field>],
+  others: [SortKey<R.Field>],
+  key: Int,
+) {
+  require key == first_difference(a, b, keys), key == first_difference(b, a, others)
+  require key < keys.size <= max_keys,
+    key < others.size <= max_keys,
+    keys[key].field == others[key].field
+  claim code_between(b, a, others) == code_between(a, b, keys).word_in(a, others)
+
+  key_settles_or_ties(a, b, keys, key)
+  key_settles_or_ties(b, a, others, key)
+  values_sort_as_their_words(a.value(keys[key].field), b.value(keys[key].field))
+}
+
+internal proof fn word_is_turned<R: Record>(
+  code: Code,
+  next: Code,
+  record: R,
+  keys: [SortKey<R.Field>],
+  others: [SortKey<R.Field>],
+) {
+  spec key = next.key()
+
+  require code.is_word_of(record, keys), code.has_offset_of(next)
+  require key < keys.size <= max_keys, key < others.size, others[key].is_opposite(keys[key])
+
+  claim code.turned() == next.word_in(record, others)
+
+  prove code.key() == key and code.word_number() == next.word_number()
+  word_code_is_turned(record.value(keys[key].field), key, code.word_number())
+}
+
+proof fn word_code_is_turned(value: Value, key: Int, number: Int) {
+  spec up = word_code(value, :ascending, key, number)
+  spec down = word_code(value, :descending, key, number)
+
+  require 0 <= key < max_keys, 0 <= number <= max_word
+
+  claim up.turned() == down and down.turned() == up
+}
+
+internal proof fn word_keeps_its_offset<R: Record>(
+  code: Code,
+  record: R,
+  keys: [SortKey<R.Field>],
+) {
+  require keys.size <= max_keys
+  claim code.word_in(record, keys).is_word_of(record, keys)
+}

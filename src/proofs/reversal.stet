@@ -1,0 +1,290 @@
+// Where a reversal puts each record, and why that's the stable order.
+//
+// A slot's *mirror* is the old position that's as far from the group's end as the slot is from its
+// start. The slot takes a record from its mirror's run.
+
+part of reversal
+
+spec fn can_reverse<R: Record>(records: [R], codes: [Code], plan: Plan<R.Field>) -> Bool {
+  plan.is_reversal and is_old_group(records, codes, plan)
+}
+
+// No run starts after `start` and before `end`.
+spec fn is_unbroken(codes: [Code], key_count: Int, start: Int, end: Int) -> Bool {
+  0 <= start < end <= codes.size and every at in start + 1..end { codes[at].key() >= key_count }
+}
+
+spec fn run_start(codes: [Code], key_count: Int, at: Int) -> Int {
+  opaque
+
+  decreases at
+  claim if 0 <= at < codes.size {
+    is_unbroken(codes, key_count, result, at + 1) and cuts_no_group(codes, key_count, result)
+  }
+
+  if cuts_no_group(codes, key_count, at) { at } else { run_start(codes, key_count, at - 1) }
+}
+
+spec fn run_end(codes: [Code], key_count: Int, at: Int) -> Int {
+  opaque
+
+  decreases codes.size - at
+  claim if 0 <= at < codes.size {
+    is_unbroken(codes, key_count, at, result) and cuts_no_group(codes, key_count, result)
+  }
+
+  if cuts_no_group(codes, key_count, at + 1) { at + 1 } else { run_end(codes, key_count, at + 1) }
+}
+
+// The old position of the record that goes in the slot with this mirror.
+spec fn source(codes: [Code], key_count: Int, mirror: Int) -> Int {
+  opaque
+
+  claim if 0 <= mirror < codes.size { 0 <= result < codes.size }
+
+  run_start(codes, key_count, mirror) + run_end(codes, key_count, mirror) - 1 - mirror
+}
+
+// That record's fresh code. The group's first is left as a duplicate.
+spec fn fresh_code<R: Record>(
+  records: [R],
+  codes: [Code],
+  plan: Plan<R.Field>,
+  mirror: Int,
+) -> Code {
+  opaque
+
+  if not (0 <= mirror < codes.size - 1 and records.size == codes.size) { return Code.duplicate() }
+
+  position = source(codes, plan.merge_end, mirror)
+  next = codes[mirror + 1]
+  if next.key() < plan.merge_end {
+    next.word_in(records[position], plan.new_order.keys)
+  } else {
+    plan.kept_code(codes[position])
+  }
+}
+
+// The two lists hold the runs that were just before position `end`.
+spec fn is_reversed<R: Record>(
+  records: [R],
+  codes: [Code],
+  plan: Plan<R.Field>,
+  first: Int,
+  end: Int,
+  positions: [Int],
+  new_codes: [Code],
+) -> Bool {
+  new_codes.size == positions.size and every slot in 0..positions.size {
+    positions[slot] == first + source(codes, plan.merge_end, end - 1 - slot)
+      and new_codes[slot] == fresh_code(records, codes, plan, end - 1 - slot)
+  }
+}
+
+spec fn Job.is_whole_runs(self, codes: [Code], key_count: Int) -> Bool {
+  0 <= @start < @search_end <= @end <= codes.size
+    and cuts_no_group(codes, key_count, @start)
+    and cuts_no_group(codes, key_count, @end)
+    and every at in @search_end..@end { codes[at].key() >= key_count }
+}
+
+spec fn are_slots(slots: [Int], codes: [Code], key_count: Int, grain: Grain) -> Bool {
+  every at in 1..slots.size {
+    is_job(codes, key_count, grain, codes.size - slots[at], codes.size - slots[at - 1])
+  }
+}
+
+spec fn KnownWords.rise(self) -> Bool {
+  every at, code in @earlier {
+    code.differs_sooner(@last) and every before in 0..at { @earlier[before].differs_sooner(code) }
+  }
+}
+
+spec fn KnownWords.are_of<R: Record>(self, record: R, keys: [SortKey<R.Field>]) -> Bool {
+  @last.is_word_of(record, keys) and every code in @earlier { code.is_word_of(record, keys) }
+}
+
+proof fn fields_stay_in_place<R: Record>(a: R, b: R, plan: Plan<R.Field>) {
+  spec keys = plan.new_order.keys
+
+  require plan.is_reversal
+
+  claim first_difference(a, b, keys) == min(first_difference(a, b, plan.old_order.keys), keys.size)
+
+  rules.first_difference_decides(a, b, keys)
+  rules.first_difference_decides(a, b, plan.old_order.keys)
+}
+
+proof fn run_is_tied<R: Record>(
+  records: [R],
+  codes: [Code],
+  plan: Plan<R.Field>,
+  start: Int,
+  at: Int,
+) {
+  require can_reverse(records, codes, plan), is_unbroken(codes, plan.merge_end, start, at + 1)
+  decreases at
+  claim are_tied(records[start], records[at], plan)
+
+  if at == start {
+    rules.ties_with_itself(records[at], plan.new_order.keys)
+  } else {
+    run_is_tied(records, codes, plan, start, at - 1)
+    fields_stay_in_place(records[at - 1], records[at], plan)
+    rules.agreement_is_transitive(records[start], records[at - 1], records[at], plan.new_order.keys)
+  }
+}
+
+// Any records of two runs differ just as `a` and `b` do, and the new order has them the other way
+// round.
+proof fn runs_trade_places<R: Record>(a: R, b: R, x: R, y: R, next: Code, plan: Plan<R.Field>) {
+  spec old_keys = plan.old_order.keys
+  spec keys = plan.new_order.keys
+
+  require plan.is_reversal, is_link(a, b, next, old_keys), next.key() < plan.merge_end
+  require first_difference(a, b, keys) >= plan.merge_start,
+    are_tied(x, a, plan),
+    are_tied(b, y, plan)
+
+  claim is_link(x, y, next, old_keys) and next.key() >= plan.merge_start
+  claim sorts_before(y, x, keys) and is_link(y, x, next.word_in(x, keys), keys)
+
+  key = next.key()
+  fields_stay_in_place(a, b, plan)
+  fields_stay_in_place(x, y, plan)
+  rules.first_difference_decides(x, a, keys)
+  rules.first_difference_decides(b, y, keys)
+  rules.agreement_is_transitive(x, a, b, keys)
+  rules.agreement_is_transitive(x, b, y, keys)
+  rules.order_is_total(x, y, keys)
+  prove first_difference(x, y, keys) == key
+  code.key_settles_or_ties(a, b, old_keys, key)
+  code.key_settles_or_ties(x, y, old_keys, key)
+  code.key_settles_or_ties(y, x, keys, key)
+  code.key_settles_or_ties(x, y, keys, key)
+  code.offset_is_mutual(x, y, old_keys, keys, key)
+}
+
+// What's to be written for the run from `start` to `end`.
+proof fn run_has_slots<R: Record>(
+  records: [R],
+  codes: [Code],
+  plan: Plan<R.Field>,
+  start: Int,
+  end: Int,
+) {
+  spec key_count = plan.merge_end
+
+  require records.size == codes.size, is_unbroken(codes, key_count, start, end)
+  require cuts_no_group(codes, key_count, start), cuts_no_group(codes, key_count, end)
+
+  claim every mirror in start..end {
+    source(codes, key_count, mirror) == start + end - 1 - mirror
+  } by {
+    prove run_start(codes, key_count, mirror) == start and run_end(codes, key_count, mirror) == end
+    unfold source(codes, key_count, mirror)
+  }
+
+  claim every mirror in start..end - 1 {
+    fresh_code(records, codes, plan, mirror) == plan.kept_code(codes[start + end - 1 - mirror])
+  }
+
+  claim fresh_code(records, codes, plan, end - 1)
+    == if codes.get(end) is some(next) {
+      next.word_in(records[start], plan.new_order.keys)
+    } else {
+      Code.duplicate()
+    }
+}
+
+// The words that were known of one run give its fresh code, or else hold for the next run too.
+proof fn words_are_passed_on<R: Record>(
+  before: KnownWords,
+  records: [R],
+  codes: [Code],
+  plan: Plan<R.Field>,
+  start: Int,
+  end: Int,
+) {
+  spec old_keys = plan.old_order.keys
+  spec next = codes[end]
+
+  require can_reverse(records, codes, plan), is_unbroken(codes, plan.merge_end, start, end)
+  require end < codes.size, next.key() < plan.merge_end, before.are_of(records[start], old_keys)
+
+  claim next.is_word_of(records[end], old_keys)
+  claim every known in before.earlier + [before.last] {
+    (if known.differs_sooner(next) { known.is_word_of(records[end], old_keys) })
+      and if known.has_offset_of(next) {
+        known.turned() == next.word_in(records[start], plan.new_order.keys)
+      }
+  } by {
+    code.sooner_word_is_shared(known, records[start], records[end], old_keys)
+    if known.has_offset_of(next) {
+      code.word_is_turned(known, next, records[start], old_keys, plan.new_order.keys)
+    }
+  }
+
+  run_is_tied(records, codes, plan, start, end - 1)
+  rules.ties_with_itself(records[end], plan.new_order.keys)
+  runs_trade_places(records[end - 1], records[end], records[start], records[end], next, plan)
+  code.sooner_word_is_shared(next, records[start], records[end], old_keys)
+}
+
+proof fn slot_follows_the_one_before<R: Record>(
+  records: [R],
+  codes: [Code],
+  plan: Plan<R.Field>,
+  mirror: Int,
+) {
+  spec base = source(codes, plan.merge_end, mirror + 1)
+  spec at = source(codes, plan.merge_end, mirror)
+
+  require can_reverse(records, codes, plan), 0 <= mirror < codes.size - 1
+
+  claim code.is_next(
+    records,
+    base,
+    at,
+    fresh_code(records, codes, plan, mirror),
+    plan.new_order.keys,
+  )
+
+  start = run_start(codes, plan.merge_end, mirror)
+  end = run_end(codes, plan.merge_end, mirror + 1)
+  next = codes[mirror + 1]
+  if next.key() < plan.merge_end {
+    run_has_slots(records, codes, plan, start, mirror + 1)
+    run_has_slots(records, codes, plan, mirror + 1, end)
+    run_is_tied(records, codes, plan, start, mirror)
+    run_is_tied(records, codes, plan, mirror + 1, end - 1)
+    runs_trade_places(records[mirror], records[mirror + 1], records[at], records[base], next, plan)
+  } else {
+    run_has_slots(records, codes, plan, start, end)
+    prove base == at - 1
+    run_is_tied(records, codes, plan, base, at)
+    plans.tie_is_kept(records[base], records[at], codes[at], plan)
+  }
+}
+
+proof fn reversed_is_placed<R: Record>(
+  records: [R],
+  codes: [Code],
+  plan: Plan<R.Field>,
+  first: Int,
+  positions: [Int],
+  new_codes: [Code],
+) {
+  spec keys = plan.new_order.keys
+
+  require can_reverse(records, codes, plan), positions.size == records.size
+  require is_reversed(records, codes, plan, first, records.size, positions, new_codes)
+
+  claim code.is_placed(records, keys, first, positions, new_codes)
+
+  prove every at in 1..records.size {
+    code.is_next(records, positions[at - 1] - first, positions[at] - first, new_codes[at], keys)
+  } by {
+    slot_follows_the_one_before(records, codes, plan, records.size - 1 - at)
+  }
+}
