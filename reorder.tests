@@ -340,3 +340,11 @@ test "300 sessions' dates are reversed with no comparison, shareable or not" {
   expect found.explanation.work == Work { groups: 300, runs: 150_000 }
   expect Sorted(model.unshared(rows), Order.by([0, 1])).reordering(newest_first) == found
 }
+
+test "as many keys as a code can name may be reversed" {
+  keys = List.filled_by(orders.max_keys, field => up(field))
+  rows = List.filled_by(4, n => numbers([n / 2].list() + List.filled(keys.size - 2, 0) + [n % 2]))
+  found = Sorted(rows, Order.of(keys)).reordering(Order.of(keys.map(model.turned)))
+  expect found.positions == [3, 2, 1, 0] and offsets(found.codes) == [some(0), 65_534, 0, 65_534]
+  expect found.explanation.work == Work { groups: 1, runs: 4 }
+}
