@@ -42,6 +42,8 @@ fn race_all(archive: Sorted<Speech>) {
   race(archive, [up(:session), up(:speaker), up(:words)], s => (s.session, s.speaker[..], s.words))
   race(archive, [up(:words), up(:speaker)], s => (s.words, s.speaker[..]))
   race(archive, [down(:words), up(:speaker)], s => (-s.words, s.speaker[..]))
+  race(archive, [up(:session), up(:speaker), down(:date)], s => (s.session, s.speaker[..], -s.date))
+  race(archive, [down(:session), up(:speaker), up(:date)], s => (-s.session, s.speaker[..], s.date))
 }
 
 fn move_there_and_back(archive: Sorted<Speech>) {

@@ -83,4 +83,12 @@ fn main() {
   time("long texts that start alike", [], Order.by([:name]), _ => {
     Item { name: "Questions to the Secretary of State, number {rng.below(huge)}" }
   })
+
+  time("backward by chance", [:a], Order.by([:b]), n => Item { a: n, b: -n })
+  newest_first = Order.of([SortKey.descending(Field.a), SortKey.descending(Field.b)])
+  time("backward, with seven values", [:a, :b], newest_first, n => Item { a: n % 7 })
+  time("backward, with short runs", [:a, :b], newest_first, _ => Item {
+    a: rng.below(500),
+    b: rng.below(500),
+  })
 }
