@@ -1,17 +1,7 @@
 # Notes
 
 ## Open questions
-- **Is a field common to both orders if its direction changes?** SPEC.md doesn't mention directions.
-  Turning sessions from oldest first to newest first has to move whole sessions, or the result
-  wouldn't be sorted. So a leading field counts as common, and an order as a prefix, only where the
-  directions match too.
-- **Must a ranked group skip most comparisons even if its records happen to be nearly in order?**
-  Whether to rank is judged by how many runs the old order allows. If there turn out to be far fewer,
-  ranking still looks up as many as eight fields of each record, which can be more than a plain sort
-  compares. Finding the real runs first would cost up to another pass over the records.
-- **Should `Sorted` give back the records that it refuses?** It drops them, so records that can't be
-  copied, such as open files, are gone. Giving the empty order and re-sorting never loses any. The
-  alternative is a call that only checks the order.
+None.
 
 ## Rules that must always hold
 1. I get exactly what a stable sort by my new fields would give: no record is lost or repeated, and
@@ -23,18 +13,28 @@
    again without coding it afresh.
 5. If my records aren't in the order that I say they're in, I'm told, and don't get a wrong answer.
 6. Merges skip most field comparisons, and the explanation tells me truthfully what was done.
+7. A reversal, such as newest first after oldest first, compares nothing, and its explanation
+   truthfully says so. README.md says which orders are reversals.
 
 ## Other rules
 - "Stable" is relative to the order that the records are in now, so a tie remembers earlier re-sorts.
+- A leading field is common to both orders, and an order is a prefix, only where the directions match
+  too.
 - A field that an order names twice keeps its first key, and `order.keys` and code offsets leave the
   repeat out.
-- An order may list up to 65,535 keys, which is what a code can name. Listing more panics.
+- An order may list up to 65,535 keys, which is what a code can name. Listing more panics, even if
+  some are repeats.
 - A descending key reverses everything, so absent values come last. Ties still keep their old order.
 - The first record has no predecessor, and its code has offset 0. In the empty order, every code is a
   tie.
 - Codes can't be supplied from outside. Checking them would cost as much as making them.
 - Codes can't skip a comparison that the old order says nothing about. Checking that records happen to
   be in order, or that two runs tie in every field, costs about what it does in a plain sort.
+- Whether to rank a group is judged by the runs that the old order allows. So on records that only
+  happen to be nearly in order, ranking needn't skip most comparisons, and may make more than a plain
+  sort would.
+- Apart from reversals, a large merged group may be slower than the standard sort, by as much as
+  README.md says.
 - Two runs that happen to be in order are counted and merged as one.
 - The counts of comparisons are of the work that was done, so they depend on whether a group was
   ranked. If it was, merge comparisons are between its distinct values, and matching a value that was

@@ -57,7 +57,7 @@ demo/main.stet goes on to use the fresh codes for headings. Build it with
 |-|-|
 | `Order.by(fields)` | An order in which every field ascends. A field's name can be a variant's case, a number or a Text. |
 | `Order.of(keys)` | An order made of `SortKey.ascending(field)` and `SortKey.descending(field)`. |
-| `Sorted(records, order)` | Codes the records, or fails with `OutOfOrder { position }`. For unsorted records, give the empty order. You can read its `records`, `codes` and `order`. |
+| `Sorted(records, order)` | Codes the records, or fails with `OutOfOrder { position }`. You can read its `records`, `codes` and `order`. **It doesn't give back records that it refuses,** so ones that can't be copied, such as open files, are lost. For records that may be unsorted, give the empty order, which never loses any, and then `resort`. |
 | `sorted.resort(order)` | Moves the records into the new order, gives them fresh codes, and returns an `Explanation`. |
 | `sorted.reordering(order)` | Moves nothing, and returns `positions`, `codes` and an `explanation`. The i-th record of the new order is `sorted.records[positions[i]]`. |
 | `sorted.into_records()` | Gives the records back. |
@@ -75,11 +75,24 @@ bytes, whose last byte says how many of them there are, or is 8 if more follow. 
 `is_shareable = true` lets every core read and move your records, and changes no answer. Leave it out
 if a record holds an open file or a connection, which can't be shared.
 
+## Reversals
+A new order is a *reversal* if, after the leading keys common to both orders (perhaps none), it has
+the old order's next one or more fields, each in the opposite direction, and then none, some or all of
+the old keys that follow, unchanged and with no gap. From (session, date, speaker), both (session,
+date descending, speaker) and (session descending, date descending) are reversals, but (session
+descending, date, speaker descending) isn't.
+
+The old order settles all of a reversal, so it makes no comparison of either kind, and its time grows
+in step with the input (src/reversal.stet). Records that tie on the reversed keys keep their old
+order. Its plan says "Runs are reversed by (date descending).", and those are its `merge_keys()`. A
+field is only read to make a fresh code, which isn't a comparison.
+
 ## Speed
-Where a group's merge keys repeat a lot, as dates and speakers do, only the first appearance of each
-value is merged. That ranks the values, and the records follow them by counting (src/ranked.stet). In
-other groups, the records themselves are merged (src/group.stet). So are those of a group with so few
-runs that looking up its values would take more than half of a plain merge's comparisons.
+Other re-sorts merge. Where a group's merge keys repeat a lot, as dates and speakers do, only the first
+appearance of each value is merged. That ranks the values, and the records follow them by counting
+(src/ranked.stet). In other groups, the records themselves are merged (src/group.stet). So are those
+of a group with so few runs that looking up its values would take more than half of a plain merge's
+comparisons.
 
 Build the benchmark with `stet build bench/main.stet -o tmp/bench`, and run `tmp/bench 5000000`. It
 starts from speeches in (session, speaker, date) order, and times `reordering` beside the standard
@@ -91,17 +104,24 @@ library's stable sort of their positions. These are rough figures from a shared 
 | speaker, session, date | 14 ms | 40 ms | 700 ms | 64,412 |
 | date, speaker | 30 ms | 90 ms | 670 ms | 150,667 |
 | words, speaker | 40 ms | 125 ms | 2,300 ms | 5,064,405 |
+| session, speaker, date descending | 15 ms | 50 ms | 880 ms | 0 |
+| session descending, speaker, date | 6 ms | 15 ms | 240 ms | 0 |
 
 On four cores, coding the records takes 16 ms, which is paid once. A `resort` to the first of those
 orders takes about 22 ms with the records moved, and about 33 ms back.
 
-A group that isn't ranked is merged on one core. If it's large, and its fields are as cheap to compare
-as numbers are, that takes two to three times as long as the standard sort, even with runs to reuse.
-If its records happen to be in the new order already, or exactly backward, it's about 10 or 50 times.
+The last two rows are reversals. Turning five million distinct times to newest first takes about 10 ms
+on four cores and 25 ms on one, where the standard sort takes 11. A `resort` takes 35 to 60 ms, since
+one core moves a group's records.
+
+A group that's neither reversed nor ranked is merged on one core. If it's large, and its fields are as
+cheap to compare as numbers are, that takes up to three times as long as the standard sort, even with
+runs to reuse. If its records only happen to be in the new order already, or exactly backward, it's
+about 10 or 35 times.
 
 Codes take 16 bytes a record, and the result of `reordering` takes 24. Each group that's being worked
-on needs about 5 to 60 bytes a record if it's ranked (the most where runs are short), or up to 75 if
-it's merged, and `resort` needs 32 more to move it.
+on needs about 5 to 60 bytes a record if it's ranked (the most where runs are short), up to 75 if it's
+merged, or at most a few megabytes a core if it's reversed. `resort` needs 32 more a record to move it.
 
 Two more benchmarks are built in the same way. bench/office.stet codes five million speeches, moves
 them ten times and asks for five other orders. That takes 0.4 s on four cores, or 1.2 s without
@@ -109,7 +129,7 @@ them ten times and asks for five other orders. That takes 0.4 s on four cores, o
 times tiny and unusual inputs.
 
 ## What's proved, and what's tested
-These are proved, however the work is divided and whether a group is merged or ranked:
+These are proved, however the work is divided and whether a group is merged, ranked or reversed:
 - `resort` gives exactly what a stable sort by the new order would, and `reordering` gives that
   sort's positions.
 - `resort` never loses, repeats or changes a record, and `reordering` gives each position once.
@@ -124,6 +144,8 @@ These are proved, however the work is divided and whether a group is merged or r
   old one.
 - An explanation's plan is for the two orders that were given. What it calls a run is already sorted,
   and so are the records of a group that tie on its merge keys.
+- Runs are reversed just when the new order is a reversal, and its explanation then counts no
+  comparisons.
 
 The claims about records are in src/sorted.stet. Their terms are defined in src/rules.stet, by
 `Value.is_less` in src/record.stet, by `code_between` and `is_coded` in src/code.stet, and for words,
@@ -145,11 +167,13 @@ Where the proofs stop:
   several cores has the result that it would on one. A script compares one core and four with a plain
   sort, on a million speeches.
 
-Apart from the plan's facts above, the explanation is only tested:
+Apart from the facts above, the explanation is only tested:
 - Its counts of groups and runs are compared with a plain model, on generated records and orders,
   with and without `is_shareable`.
 - Its counts of comparisons are checked on examples that were worked by hand, for merged groups,
   ranked ones, and those where ranking is given up.
+- That a reversal makes no comparison without counting it is tested on one and two keys of numbers, by
+  making the records that it has no need to read unreadable. Its time is only measured.
 - That merges skip most field comparisons is tested by those counts, against the standard sort's, on
   generated numbers in up to 512 runs with up to nine merge keys. NOTES.md has the exceptions.
 - That a plan finds the runs and kept keys that there are to find is tested on examples, and so is its
