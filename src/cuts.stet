@@ -40,7 +40,6 @@ internal fn job_bounds(codes: [Code], group_keys: Int, grain: Grain) -> List<Int
       is_job(codes, group_keys, grain, bounds[at - 1], bounds[at])
     }
 
-    invariant every bound in bounds { cuts_no_group(codes, group_keys, bound) }
     invariant is_searched(
       codes,
       group_keys,

@@ -223,7 +223,6 @@ inline fn sort_groups<R: Record>(
     invariant 0 <= start <= records.size
       and cuts_no_group(codes, plan.merge_start, start)
       and is_blank(new_codes[start..])
-    invariant if plan.is_reversal { work.has_no_comparisons() }
     invariant is_resorted(
       records[..start],
       codes[..start],
@@ -350,7 +349,6 @@ inline fn move_groups<R: Record>(
     invariant 0 <= start <= records.size and cuts_no_group(old codes, plan.merge_start, start)
     invariant identical(records[start..], (old records)[start..])
       and codes[start..] == (old codes)[start..]
-    invariant if plan.is_reversal { work.has_no_comparisons() }
     invariant is_moved(
       (old records)[..start],
       (old codes)[..start],

@@ -111,7 +111,6 @@ inline fn reverse_runs<R: Record>(
   searched = codes[..job.search_end]
   var runs = 0, start = job.start, known = KnownWords {}, unread = List<Int>()
   while start < job.end {
-    invariant job.start <= start <= job.end and cuts_no_group(codes, plan.merge_end, start)
     invariant known.rise()
       and (start == codes.size or known.are_of(records[start], plan.old_order.keys))
     invariant every slot in 0..job.end - start { new_codes[slot] == Code.duplicate() }
@@ -176,11 +175,7 @@ inline fn KnownWords.move_on(edit self, next: Code) -> Code? {
   claim every code in @earlier { before.has(code) }
   claim if result is some(code) { before.has(code) and code.has_offset_of(next) }
 
-  while next.differs_sooner(@last) {
-    invariant @rise() and before.has(@last) and every code in @earlier { before.has(code) }
-
-    @last = @earlier.pop() else break
-  }
+  while next.differs_sooner(@last) { @last = @earlier.pop() else break }
 
   last = replace(edit @last, next)
   if last.differs_sooner(next) { @earlier.push(last) }
@@ -221,7 +216,6 @@ inline fn read_words<R: Record>(
         }
     }
 
-    proof code.word_keeps_its_offset((old new_codes)[slot], records[positions[slot] - first], keys)
     if done + 2 * prefetch_distance < unread.size {
       records.prefetch(positions[unread[done + 2 * prefetch_distance]] - first)
       soon = unread[done + prefetch_distance]

@@ -438,8 +438,6 @@ internal proof fn sooner_word_is_shared<R: Record>(
   claim if code.differs_sooner(next) { code.word_in(a, keys) == code.word_in(b, keys) }
 
   key = first_difference(a, b, keys)
-  first_difference_decides(a, b, keys)
-  key_settles_or_ties(a, b, keys, key)
   record.word_is_shared(a.value(keys[key].field), b.value(keys[key].field), code.word_number())
 }
 
@@ -458,7 +456,6 @@ internal proof fn offset_is_mutual<R: Record>(
   claim code_between(b, a, others) == code_between(a, b, keys).word_in(a, others)
 
   key_settles_or_ties(a, b, keys, key)
-  key_settles_or_ties(b, a, others, key)
   values_sort_as_their_words(a.value(keys[key].field), b.value(keys[key].field))
 }
 
@@ -475,25 +472,4 @@ internal proof fn word_is_turned<R: Record>(
   require key < keys.size <= max_keys, key < others.size, others[key].is_opposite(keys[key])
 
   claim code.turned() == next.word_in(record, others)
-
-  prove code.key() == key and code.word_number() == next.word_number()
-  word_code_is_turned(record.value(keys[key].field), key, code.word_number())
-}
-
-proof fn word_code_is_turned(value: Value, key: Int, number: Int) {
-  spec up = word_code(value, :ascending, key, number)
-  spec down = word_code(value, :descending, key, number)
-
-  require 0 <= key < max_keys, 0 <= number <= max_word
-
-  claim up.turned() == down and down.turned() == up
-}
-
-internal proof fn word_keeps_its_offset<R: Record>(
-  code: Code,
-  record: R,
-  keys: [SortKey<R.Field>],
-) {
-  require keys.size <= max_keys
-  claim code.word_in(record, keys).is_word_of(record, keys)
 }

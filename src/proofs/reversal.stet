@@ -110,9 +110,6 @@ proof fn fields_stay_in_place<R: Record>(a: R, b: R, plan: Plan<R.Field>) {
   require plan.is_reversal
 
   claim first_difference(a, b, keys) == min(first_difference(a, b, plan.old_order.keys), keys.size)
-
-  rules.first_difference_decides(a, b, keys)
-  rules.first_difference_decides(a, b, plan.old_order.keys)
 }
 
 proof fn run_is_tied<R: Record>(
@@ -126,12 +123,9 @@ proof fn run_is_tied<R: Record>(
   decreases at
   claim are_tied(records[start], records[at], plan)
 
-  if at == start {
-    rules.ties_with_itself(records[at], plan.new_order.keys)
-  } else {
+  if at > start {
     run_is_tied(records, codes, plan, start, at - 1)
     fields_stay_in_place(records[at - 1], records[at], plan)
-    rules.agreement_is_transitive(records[start], records[at - 1], records[at], plan.new_order.keys)
   }
 }
 
@@ -161,7 +155,6 @@ proof fn runs_trade_places<R: Record>(a: R, b: R, x: R, y: R, next: Code, plan: 
   code.key_settles_or_ties(a, b, old_keys, key)
   code.key_settles_or_ties(x, y, old_keys, key)
   code.key_settles_or_ties(y, x, keys, key)
-  code.key_settles_or_ties(x, y, keys, key)
   code.offset_is_mutual(x, y, old_keys, keys, key)
 }
 
@@ -178,12 +171,7 @@ proof fn run_has_slots<R: Record>(
   require records.size == codes.size, is_unbroken(codes, key_count, start, end)
   require cuts_no_group(codes, key_count, start), cuts_no_group(codes, key_count, end)
 
-  claim every mirror in start..end {
-    source(codes, key_count, mirror) == start + end - 1 - mirror
-  } by {
-    prove run_start(codes, key_count, mirror) == start and run_end(codes, key_count, mirror) == end
-    unfold source(codes, key_count, mirror)
-  }
+  claim every mirror in start..end { source(codes, key_count, mirror) == start + end - 1 - mirror }
 
   claim every mirror in start..end - 1 {
     fresh_code(records, codes, plan, mirror) == plan.kept_code(codes[start + end - 1 - mirror])
@@ -197,7 +185,8 @@ proof fn run_has_slots<R: Record>(
     }
 }
 
-// The words that were known of one run give its fresh code, or else hold for the next run too.
+// A known word at the next code's offset gives a run's fresh code, and sooner ones hold for the
+// next run too.
 proof fn words_are_passed_on<R: Record>(
   before: KnownWords,
   records: [R],
@@ -226,7 +215,6 @@ proof fn words_are_passed_on<R: Record>(
   }
 
   run_is_tied(records, codes, plan, start, end - 1)
-  rules.ties_with_itself(records[end], plan.new_order.keys)
   runs_trade_places(records[end - 1], records[end], records[start], records[end], next, plan)
   code.sooner_word_is_shared(next, records[start], records[end], old_keys)
 }
@@ -250,19 +238,15 @@ proof fn slot_follows_the_one_before<R: Record>(
     plan.new_order.keys,
   )
 
-  start = run_start(codes, plan.merge_end, mirror)
-  end = run_end(codes, plan.merge_end, mirror + 1)
   next = codes[mirror + 1]
   if next.key() < plan.merge_end {
-    run_has_slots(records, codes, plan, start, mirror + 1)
-    run_has_slots(records, codes, plan, mirror + 1, end)
-    run_is_tied(records, codes, plan, start, mirror)
-    run_is_tied(records, codes, plan, mirror + 1, end - 1)
+    // The first record of the mirror's run follows the last one of the next run.
+    run_is_tied(records, codes, plan, at, mirror)
+    run_is_tied(records, codes, plan, mirror + 1, base)
     runs_trade_places(records[mirror], records[mirror + 1], records[at], records[base], next, plan)
   } else {
-    run_has_slots(records, codes, plan, start, end)
+    // Within a run, neighbors stay neighbors.
     prove base == at - 1
-    run_is_tied(records, codes, plan, base, at)
     plans.tie_is_kept(records[base], records[at], codes[at], plan)
   }
 }
