@@ -144,8 +144,7 @@ These are proved, however the work is divided and whether a group is merged, ran
   old one.
 - An explanation's plan is for the two orders that were given. What it calls a run is already sorted,
   and so are the records of a group that tie on its merge keys.
-- Runs are reversed just when the new order is a reversal, and its explanation then counts no
-  comparisons.
+- A reversal's explanation counts no comparisons, from `resort` or from `reordering`.
 
 The claims about records are in src/sorted.stet. Their terms are defined in src/rules.stet, by
 `Value.is_less` in src/record.stet, by `code_between` and `is_coded` in src/code.stet, and for words,
@@ -177,4 +176,4 @@ Apart from the facts above, the explanation is only tested:
 - That merges skip most field comparisons is tested by those counts, against the standard sort's, on
   generated numbers in up to 512 runs with up to nine merge keys. NOTES.md has the exceptions.
 - That a plan finds the runs and kept keys that there are to find is tested on examples, and so is its
-  wording.
+  wording. Whether it says "reversed" or "merged" is tested on every pair of orders of three fields.
