@@ -15,6 +15,10 @@ None.
 6. Merges skip most field comparisons, and the explanation tells me truthfully what was done.
 7. A reversal, such as newest first after oldest first, compares nothing, and its explanation
    truthfully says so. README.md says which orders are reversals.
+8. A join gives exactly a stable sort, by the archive's order, of its records followed by the batch's
+   as they stood. Every code is right afterwards, and the preview agrees with the join.
+9. In a join, the records that I already hold keep their order among themselves, and no two of them
+   are compared.
 
 ## Other rules
 - "Stable" is relative to the order that the records are in now, so a tie remembers earlier re-sorts.
@@ -40,3 +44,8 @@ None.
   ranked. If it was, merge comparisons are between its distinct values, and matching a value that was
   read from a record with a known one is a field comparison. No count depends on the number of cores.
 - Work that touches no record may use several cores, even without `is_shareable`.
+- A join's merge comparisons include those of its search for the first newcomer's place. Each held
+  record that's passed after that is one more, so a small batch may make millions, nearly all settled
+  by codes.
+- A newcomer that ties with several held records counts as one tie. Two newcomers that tie with the
+  same held record count as two.
