@@ -5,6 +5,7 @@ pub module
 
 import ./src/code
 import ./src/explanation as explanations
+import ./src/join
 import ./src/order as orders
 import ./src/plan as plans
 import ./src/record
@@ -24,5 +25,9 @@ pub type Plan<F: Key + Copy> = plans.Plan<F>
 pub type Work = explanations.Work
 pub type Explanation<F: Key + Copy> = explanations.Explanation<F>
 pub type Reordering<F: Key + Copy> = resort.Reordering<F>
+
+pub type JoinWork = explanations.JoinWork
+pub type JoinExplanation<F: Key + Copy> = explanations.JoinExplanation<F>
+pub type Joining<F: Key + Copy> = join.Joining<F>
 
 pub type Sorted<R: Record> = archives.Sorted<R>

@@ -60,6 +60,11 @@ pub fn sorts_before(a: Row, b: Row, keys: [SortKey<Int>]) -> Bool {
   }
 }
 
+// How many of the added rows tie on every key with one that's held.
+pub fn count_ties(held: [Row], added: [Row], keys: [SortKey<Int>]) -> Int {
+  added.count(row => held.any(other => first_difference(other, row, keys) is none))
+}
+
 pub fn turned(key: SortKey<Int>) -> SortKey<Int> {
   SortKey { ..key, direction: if key.direction is :ascending { :descending } else { :ascending } }
 }

@@ -2,6 +2,7 @@
 
 import ./code { Code, OutOfOrder }
 import ./explanation as explanations { Explanation }
+import ./join as joins { Joining }
 import ./order as orders { Order, SortKey }
 import ./plan { Plan }
 import ./record { Record }
@@ -125,6 +126,11 @@ pub fn Sorted.resort(edit self, take new_order: Order<R.Field>) -> Explanation<R
   @order = new_order
   proof codes_look_right(@records, @codes, @order.keys)
   explanation
+}
+
+// Works out what joining the batch would do, and leaves both as they are.
+pub fn Sorted.joining(self, batch: Sorted<R>) -> Joining<R.Field> {
+  joins.preview(@records, @codes, batch.records, batch.reordering(@order), @order.keys)
 }
 
 pub fn Sorted.into_records(take self) -> List<R> { @records }

@@ -1,0 +1,134 @@
+import random
+import ./explanation { JoinWork, Work }
+import ./model { Row, numbers, text }
+import ./order { Order }
+import ./sorted { Sorted }
+
+fn coded(rows: [Row], keys: [SortKey<Int>]) -> Sorted<Row> {
+  Sorted(rows, Order.of(keys)) catch _ { panic("the test's rows are in order") }
+}
+
+fn by(fields: [Int]) -> List<SortKey<Int>> { Order.by(fields).keys }
+
+fn offsets(codes: [Code]) -> List<Int?> { codes.map(code => code.offset()) }
+
+// Checks a join against a plain stable sort, and returns its preview.
+fn check(archive: Sorted<Row>, batch: Sorted<Row>) -> Joining<Int> {
+  keys = archive.order.keys
+  all = archive.records + batch.records
+  found = archive.joining(batch)
+  expect found.positions == all.sorted_indexes((a, b) => model.sorts_before(a, b, keys))
+  after = coded(found.positions.map(position => all[position]), keys)
+  expect found.codes == after.codes
+
+  var alone = copy batch
+  expect found.explanation.batch == alone.resort(archive.order)
+
+  work = found.explanation.work
+  expect work.held == archive.records.size and work.added == batch.records.size
+  expect work.ties == model.count_ties(archive.records, batch.records, keys)
+  if work.held == 0 or work.added == 0 {
+    expect work == JoinWork { held: work.held, added: work.added }
+  }
+
+  // Without `is_shareable`, every answer and every count is the same.
+  var unshared = Sorted(model.unshared(archive.records), archive.order)
+  unshared_batch = Sorted(model.unshared(batch.records), batch.order)
+  expect unshared.joining(unshared_batch) == found
+  found
+}
+
+// The fields are the session, the speaker and the date.
+fn speeches(cells: [(Int, Str, Int)]) -> List<Row> {
+  cells.map(((session, speaker, date)) => Row {
+    cells: [:number(session), text(speaker), :number(date)],
+  })
+}
+
+fn single_numbers(cells: [Int]) -> List<Row> { cells.map(n => numbers([n])) }
+
+test "a batch in the archive's order is merged as it stands" {
+  held = speeches([(1, "Adeyemi", 2), (1, "Brandt", 4), (2, "Adeyemi", 3), (2, "Brandt", 9)])
+  added = speeches([(1, "Adeyemi", 7), (2, "Brandt", 1), (3, "Adeyemi", 1)])
+  found = check(coded(held, by([0, 1, 2])), coded(added, by([0, 1, 2])))
+  expect found.positions == [0, 4, 1, 2, 5, 3, 6]
+  expect offsets(found.codes) == [some(0), 2, 1, 0, 1, 2, 0]
+
+  // The search compares 1, 2 and 3 fields. Then the second newcomer has the same code as two of the
+  // three records that it meets, and the last newcomer's code settles its one comparison.
+  expect "{found.explanation}" == """
+    The batch is brought into the archive's order.
+    From (0, 1, 2) to (0, 1, 2):
+    - The new order is a prefix of the old one, so nothing moves.
+    Found 3 runs in 3 groups. Codes settled 0 of 0 merge comparisons. Made 0 field comparisons.
+    Held 4 records and added 3, of which 0 tie with a record held.
+    Codes settled 2 of 7 merge comparisons. Made 8 field comparisons.
+    """
+}
+
+fn five_by_speaker() -> Sorted<Row> {
+  added = [(1, "Adeyemi", 4), (1, "Brandt", 2), (1, "Chen", 4), (1, "Diaz", 1), (1, "Evans", 1)]
+  coded(speeches(added), by([1]))
+}
+
+test "among ties, the records held come first, and newcomers keep the batch's order" {
+  held = speeches([2, 4, 4, 9].map(date => (1, "Walpole"[..], date)))
+  found = check(coded(held, by([2])), five_by_speaker())
+  expect found.positions == [7, 8, 0, 5, 1, 2, 4, 6, 3]
+  expect offsets(found.codes) == [some(0), none, 0, none, 0, none, none, none, 0]
+  expect found.explanation.work.ties == 3
+}
+
+test "a batch in the opposite order is reversed with no comparison" {
+  archive = coded(single_numbers([50, 30, 10]), [SortKey.descending(0)])
+  found = check(archive, coded(single_numbers([20, 30, 60]), by([0])))
+  expect found.positions == [5, 0, 1, 4, 3, 2] and found.explanation.work.ties == 1
+  expect "{found.explanation}".contains("Runs are reversed by (0 descending).")
+  expect found.explanation.batch.work == Work { groups: 1, runs: 3 }
+}
+
+test "a join's codes name the word in which two values differ" {
+  held =
+    [model.Cell.blank, text("Walpole"), text("Walpoles, Ann")].map(cell => Row { cells: [cell] })
+  added = [text("Walpoles"), :number(7)].map(cell => Row { cells: [cell] })
+  found = check(coded(held, by([0])), coded(added, []))
+  expect found.positions == [0, 4, 1, 3, 2] and found.explanation.work.ties == 0
+  expect found.codes.map(code => code.word_offset()) == [some(0), 0, 0, 0, 1]
+}
+
+test "an empty batch changes nothing" {
+  archive = five_by_speaker()
+  found = check(archive, coded([], by([each(1, 2)])))
+  expect found.positions == [0, 1, 2, 3, 4] and found.codes == archive.codes
+  expect found.explanation.work == JoinWork { held: 5 }
+}
+
+test "an empty archive just sorts the batch" {
+  found = check(coded([], by([2])), five_by_speaker())
+  expect found.positions == [3, 4, 1, 0, 2] and found.explanation.work == JoinWork { added: 5 }
+}
+
+test "in the empty order, every newcomer ties and goes last" {
+  found =
+    check(coded(single_numbers([3, 1]), []), coded(single_numbers([2, 5]), by([0][..each(0, 1)])))
+  expect found.positions == [0, 1, 2, 3] and found.explanation.work.ties == 2
+}
+
+// Both sides draw on the same few cells, so that they tie with each other.
+fn random_sides(edit rng: random.Rng) -> (Sorted<Row>, Sorted<Row>) {
+  var held = model.random_rows(edit rng, rng.below(2 << rng.below(6)), 4)
+  var added = held.split_off(rng.below(held.size + 1))
+  keys = model.random_keys(edit rng, 4)
+  batch_keys = keys.first_items(rng.below(5)) + model.random_keys(edit rng, 4)
+  held.sort_with((a, b) => model.sorts_before(a, b, keys))
+  added.sort_with((a, b) => model.sorts_before(a, b, batch_keys))
+  (coded(held, keys), coded(added, batch_keys))
+}
+
+test "any join agrees with the model" (seed: u32) {
+  var rng = random.new(seed)
+  for _ in 0..10 {
+    (archive, batch) = random_sides(edit rng)
+    _ = check(archive, batch)
+  }
+}
