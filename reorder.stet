@@ -29,5 +29,6 @@ pub type Reordering<F: Key + Copy> = resort.Reordering<F>
 pub type JoinWork = explanations.JoinWork
 pub type JoinExplanation<F: Key + Copy> = explanations.JoinExplanation<F>
 pub type Joining<F: Key + Copy> = join.Joining<F>
+pub type Joined<F: Key + Copy> = join.Joined<F>
 
 pub type Sorted<R: Record> = archives.Sorted<R>

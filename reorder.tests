@@ -71,6 +71,22 @@ test "records may hold what cores can't share" {
   expect sorted.records.map(volume => volume.number) == [1, 2, 3]
 }
 
+test "records that can't be copied or shared may be joined" {
+  var archive = Sorted([1, 3].map(number => Volume { number }), Order.by([0]))
+  batch = Sorted([4, 0, 2].map(number => Volume { number }), Order<Int>.by([]))
+  expect archive.joining(batch).positions == [3, 0, 4, 1, 2]
+  expect archive.join(batch).landings == [4, 0, 2]
+  expect archive.records.map(volume => volume.number) == [0, 1, 2, 3, 4]
+}
+
+test "records that borrow their text may be joined" {
+  (file, other): (Text, Text) = ("aye\nno", "no\nabstain")
+  var archive = Sorted(file.lines().map(text => Line { text }), Order<Text>.by(["vote"]))
+  batch = Sorted(other.lines().map(text => Line { text }), Order<Text>.by([]))
+  expect archive.join(batch).landings == [3, 0]
+  expect archive.records.map(line => line.text) == ["abstain", "aye", "no", "no"]
+}
+
 // Sorts the rows by the old keys, re-sorts them by the new ones, and checks the rules in NOTES.md.
 fn check_against_model(rows: [Row], old_keys: [SortKey<Int>], new_keys: [SortKey<Int>]) {
   var before = copy rows

@@ -4,6 +4,7 @@ import ./code { Code }
 import ./explanation { JoinExplanation }
 import ./interleave { interleave }
 import ./order { SortKey }
+import ./permute { permute }
 import ./record { Record }
 import ./resort { Reordering }
 import ./slots { Slots, find_slots }
@@ -15,6 +16,13 @@ pub data Joining<F: Key + Copy> {
 
   // The fresh codes, in the joined order.
   codes: List<Code>,
+
+  explanation: JoinExplanation<F>,
+}
+
+pub data Joined<F: Key + Copy> {
+  // Each newcomer's position in the archive, listed as the batch stood.
+  landings: List<Int>,
 
   explanation: JoinExplanation<F>,
 }
@@ -34,4 +42,25 @@ internal fn preview<R: Record>(
   interleave(edit codes, batch_codes, slots)
   interleave(edit positions, sorted.positions.map(position => held.size + position), slots)
   Joining { positions, codes, explanation: JoinExplanation { batch: sorted.explanation, work } }
+}
+
+// Like `preview`, but moves the batch in among the held records, and their codes too. It only needs
+// room in step with the batch.
+internal fn run<R: Record>(
+  edit held: List<R>,
+  edit codes: List<Code>,
+  take batch: List<R>,
+  take sorted: Reordering<R.Field>,
+  keys: [SortKey<R.Field>],
+) -> Joined<R.Field> {
+  var ranking = take sorted.positions, batch_codes = take sorted.codes
+  Slots { slots, work } = find_slots(held, edit codes, batch, ranking, edit batch_codes, keys)
+
+  var landings = List.filled(batch.size, 0)
+  for rank, position in ranking { landings[position] = slots[rank] }
+
+  permute(edit batch, edit ranking)
+  interleave(edit held, batch, slots)
+  interleave(edit codes, batch_codes, slots)
+  Joined { landings, explanation: JoinExplanation { batch: sorted.explanation, work } }
 }

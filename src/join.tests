@@ -12,7 +12,7 @@ fn by(fields: [Int]) -> List<SortKey<Int>> { Order.by(fields).keys }
 
 fn offsets(codes: [Code]) -> List<Int?> { codes.map(code => code.offset()) }
 
-// Checks a join against a plain stable sort, and returns its preview.
+// Checks a join and its preview against a plain stable sort, and returns the preview.
 fn check(archive: Sorted<Row>, batch: Sorted<Row>) -> Joining<Int> {
   keys = archive.order.keys
   all = archive.records + batch.records
@@ -31,11 +31,24 @@ fn check(archive: Sorted<Row>, batch: Sorted<Row>) -> Joining<Int> {
     expect work == JoinWork { held: work.held, added: work.added }
   }
 
+  var joined = copy archive
+  done = joined.join(batch)
+  expect joined.records == after.records and joined.codes == after.codes
+  expect joined.order.keys == keys and done.explanation == found.explanation
+  expect done.landings.map(at => found.positions[at] - work.held)
+    == List.filled_by(work.added, position => position)
+
   // Without `is_shareable`, every answer and every count is the same.
   var unshared = Sorted(model.unshared(archive.records), archive.order)
   unshared_batch = Sorted(model.unshared(batch.records), batch.order)
   expect unshared.joining(unshared_batch) == found
+  expect unshared.join(unshared_batch) == done
+  expect unshared.records == model.unshared(after.records) and unshared.codes == after.codes
   found
+}
+
+fn landings(take archive: Sorted<Row>, batch: Sorted<Row>) -> List<Int> {
+  archive.join(batch).landings
 }
 
 // The fields are the session, the speaker and the date.
@@ -50,7 +63,9 @@ fn single_numbers(cells: [Int]) -> List<Row> { cells.map(n => numbers([n])) }
 test "a batch in the archive's order is merged as it stands" {
   held = speeches([(1, "Adeyemi", 2), (1, "Brandt", 4), (2, "Adeyemi", 3), (2, "Brandt", 9)])
   added = speeches([(1, "Adeyemi", 7), (2, "Brandt", 1), (3, "Adeyemi", 1)])
-  found = check(coded(held, by([0, 1, 2])), coded(added, by([0, 1, 2])))
+  (archive, batch) = (coded(held, by([0, 1, 2])), coded(added, by([0, 1, 2])))
+  found = check(archive, batch)
+  expect landings(archive, batch) == [1, 4, 6]
   expect found.positions == [0, 4, 1, 2, 5, 3, 6]
   expect offsets(found.codes) == [some(0), 2, 1, 0, 1, 2, 0]
 
@@ -74,6 +89,7 @@ fn five_by_speaker() -> Sorted<Row> {
 test "among ties, the records held come first, and newcomers keep the batch's order" {
   held = speeches([2, 4, 4, 9].map(date => (1, "Walpole"[..], date)))
   found = check(coded(held, by([2])), five_by_speaker())
+  expect landings(coded(held, by([2])), five_by_speaker()) == [6, 3, 7, 0, 1]
   expect found.positions == [7, 8, 0, 5, 1, 2, 4, 6, 3]
   expect offsets(found.codes) == [some(0), none, 0, none, 0, none, none, none, 0]
   expect found.explanation.work.ties == 3
@@ -81,7 +97,9 @@ test "among ties, the records held come first, and newcomers keep the batch's or
 
 test "a batch in the opposite order is reversed with no comparison" {
   archive = coded(single_numbers([50, 30, 10]), [SortKey.descending(0)])
-  found = check(archive, coded(single_numbers([20, 30, 60]), by([0])))
+  batch = coded(single_numbers([20, 30, 60]), by([0]))
+  found = check(archive, batch)
+  expect landings(archive, batch) == [4, 3, 0]
   expect found.positions == [5, 0, 1, 4, 3, 2] and found.explanation.work.ties == 1
   expect "{found.explanation}".contains("Runs are reversed by (0 descending).")
   expect found.explanation.batch.work == Work { groups: 1, runs: 3 }
@@ -92,6 +110,7 @@ test "a join's codes name the word in which two values differ" {
     [model.Cell.blank, text("Walpole"), text("Walpoles, Ann")].map(cell => Row { cells: [cell] })
   added = [text("Walpoles"), :number(7)].map(cell => Row { cells: [cell] })
   found = check(coded(held, by([0])), coded(added, []))
+  expect landings(coded(held, by([0])), coded(added, [])) == [3, 1]
   expect found.positions == [0, 4, 1, 3, 2] and found.explanation.work.ties == 0
   expect found.codes.map(code => code.word_offset()) == [some(0), 0, 0, 0, 1]
 }
@@ -130,5 +149,22 @@ test "any join agrees with the model" (seed: u32) {
   for _ in 0..10 {
     (archive, batch) = random_sides(edit rng)
     _ = check(archive, batch)
+  }
+}
+
+test "joins and re-sorts, one after another, match stable sorts" (seed: u32) {
+  var rng = random.new(seed)
+  var unused = model.random_rows(edit rng, 120, 4), rows = List<Row>(), archive = coded([], [])
+  for _ in 0..12 {
+    if rng.chance(0.3) {
+      _ = archive.resort(Order.of(model.random_keys(edit rng, 4)))
+    } else {
+      added = unused.split_off(unused.size - rng.below(11))
+      rows.extend(added)
+      _ = archive.join(coded(added, []))
+    }
+
+    rows.sort_with((a, b) => model.sorts_before(a, b, archive.order.keys))
+    expect archive.records == rows and archive.codes == coded(rows, archive.order.keys).codes
   }
 }

@@ -2,7 +2,7 @@
 
 import ./code { Code, OutOfOrder }
 import ./explanation as explanations { Explanation }
-import ./join as joins { Joining }
+import ./join as joins { Joined, Joining }
 import ./order as orders { Order, SortKey }
 import ./plan { Plan }
 import ./record { Record }
@@ -131,6 +131,13 @@ pub fn Sorted.resort(edit self, take new_order: Order<R.Field>) -> Explanation<R
 // Works out what joining the batch would do, and leaves both as they are.
 pub fn Sorted.joining(self, batch: Sorted<R>) -> Joining<R.Field> {
   joins.preview(@records, @codes, batch.records, batch.reordering(@order), @order.keys)
+}
+
+// Adds the batch's records where a stable sort by this order would put them, if they came after the
+// ones that are held.
+pub fn Sorted.join(edit self, take batch: Sorted<R>) -> Joined<R.Field> {
+  sorted = batch.reordering(@order)
+  joins.run(edit @records, edit @codes, batch.into_records(), sorted, @order.keys)
 }
 
 pub fn Sorted.into_records(take self) -> List<R> { @records }
