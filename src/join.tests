@@ -168,3 +168,52 @@ test "joins and re-sorts, one after another, match stable sorts" (seed: u32) {
     expect archive.records == rows and archive.codes == coded(rows, archive.order.keys).codes
   }
 }
+
+// The counts can't show which records were compared. So each held record keeps its code, and loses
+// the cells that no newcomer has to be compared with. Reading one of those panics.
+test "a held record is only read as far as some newcomer agrees with it" (seed: u32) {
+  var rng = random.new(seed)
+  keys = by([0, 1, 2, 3])
+  var held = model.random_rows(edit rng, 60, 4)
+  batch = coded(held.split_off(60 - rng.below(4)), [])
+  held.sort_with((a, b) => model.sorts_before(a, b, keys))
+  archive = coded(held, keys)
+
+  var cut = held.map(row => {
+    needed = batch.records.map(newcomer => 1 + (model.first_difference(row, newcomer, keys) else 3))
+    Row { cells: row.cells[..needed.max() else 0] }
+  })
+
+  sorted = batch.reordering(archive.order)
+  expected = archive.joining(batch)
+  expect preview(cut, archive.codes, batch.records, sorted, keys) == expected
+
+  var codes = copy archive.codes
+  expect run(edit cut, edit codes, batch.records, sorted, keys).explanation == expected.explanation
+}
+
+test "a small batch takes few field comparisons, whatever the archive is like" (seed: u32) {
+  var rng = random.new(seed)
+  choices = List.filled_by(1 + rng.below(5), _ => 1 + rng.below(1 << rng.below(11)))
+  var cells = List.filled_by(1024 + 8, _ => choices.map(n => rng.below(n)))
+  added = cells.split_off(1024).map(row => numbers(row))
+  archive = coded(cells.sorted().map(row => numbers(row)), by(List.filled_by(choices.size, n => n)))
+
+  // The search takes up to 11 comparisons, and each other newcomer compares a key at most once.
+  expect archive.joining(coded(added, [])).explanation.work.field_comparisons
+    <= (11 + 7) * choices.size
+}
+
+test "a batch that belongs at the end takes one comparison" {
+  archive = coded(single_numbers([1, 2, 3, 4, 4]), by([0]))
+  work = check(archive, coded(single_numbers([6, each(4, 5), 7]), [])).explanation.work
+  expect work.merge_comparisons == 1 and work.field_comparisons == 1
+}
+
+test "a join may have as many keys as a code can name" {
+  keys = by(List.filled_by(order.max_keys, field => field))
+  rows = List.filled_by(4, n => numbers(List.filled(keys.size - 1, 0) + [n]))
+  found = check(coded([rows[0], rows[2]], keys), coded(rows[1..], keys))
+  expect found.positions == [0, 2, 1, 3, 4] and found.explanation.work.ties == 1
+  expect offsets(found.codes) == [some(0), 65_534, 65_534, none, 65_534]
+}
