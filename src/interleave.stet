@@ -10,6 +10,7 @@ internal fn interleave<T>(edit items: List<T>, take newcomers: List<T>, slots: [
 
   var at = slots.first() else return
   var waiting = Deque<T>()
+  waiting.reserve(longest_queue(items.size, slots))
   items.reserve(newcomers.size)
   for arrived, newcomer in take newcomers {
     resume(edit items, edit waiting, at, slots[arrived])
@@ -31,3 +32,6 @@ inline fn resume<T>(edit items: List<T>, edit waiting: Deque<T>, start: Int, end
 inline fn put<T>(edit items: List<T>, edit waiting: Deque<T>, at: Int, take item: T) {
   if at < items.size { waiting.push_back(replace(edit items[at], item)) } else { items.push(item) }
 }
+
+// Each newcomer that takes an old item's place makes the queue one longer.
+fn longest_queue(size: Int, slots: [Int]) -> Int { slots.partition_point(slot => slot < size) }
