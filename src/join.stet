@@ -1,5 +1,6 @@
 // Joins a batch to the records that are held, once it's known how the batch sorts.
 
+import parallel
 import ./code { Code }
 import ./explanation { JoinExplanation }
 import ./interleave { interleave }
@@ -39,8 +40,8 @@ internal fn preview<R: Record>(
   var batch_codes = take sorted.codes
   Slots { slots, work } =
     find_slots(held, edit codes, batch, sorted.positions, edit batch_codes, keys)
-  interleave(edit codes, batch_codes, slots)
-  interleave(edit positions, sorted.positions.map(position => held.size + position), slots)
+  batch_positions = sorted.positions.map(position => held.size + position)
+  interleave_both(edit positions, batch_positions, edit codes, batch_codes, slots)
   Joining { positions, codes, explanation: JoinExplanation { batch: sorted.explanation, work } }
 }
 
@@ -60,7 +61,20 @@ internal fn run<R: Record>(
   for rank, position in ranking { landings[position] = slots[rank] }
 
   permute(edit batch, edit ranking)
-  interleave(edit held, batch, slots)
-  interleave(edit codes, batch_codes, slots)
+  interleave_both(edit held, batch, edit codes, batch_codes, slots)
   Joined { landings, explanation: JoinExplanation { batch: sorted.explanation, work } }
+}
+
+// The items stay on this core, so they needn't be shareable, and the codes may go to another.
+inline fn interleave_both<T>(
+  edit items: List<T>,
+  take newcomers: List<T>,
+  edit codes: List<Code>,
+  take new_codes: List<Code>,
+  slots: [Int],
+) {
+  _ = parallel.both_complete(
+    () => interleave(edit items, newcomers.take(), slots),
+    () => interleave(edit codes, new_codes.take(), slots),
+  )
 }
