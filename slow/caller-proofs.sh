@@ -36,9 +36,16 @@ fn put_newest_first(edit bills: Sorted<Bill>) {
   prove bills.order.keys[0] == SortKey.descending(:year)
 }
 
+fn add_bills(edit bills: Sorted<Bill>, take more: Sorted<Bill>) {
+  claim is_permutation(bills.records, old bills.records + (old more).records)
+
+  _ = bills.join(more)
+}
+
 fn main() {
   var bills = Sorted([Bill { year: 1832, title: "Reform" }].list(), Order<Field>.by([:title]))
   put_newest_first(edit bills)
+  add_bills(edit bills, Sorted([Bill { year: 1867, title: none }].list(), Order<Field>.by([])))
 }
 STET
 

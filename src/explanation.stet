@@ -75,6 +75,10 @@ pub data JoinWork {
   field_comparisons: Int = 0,
 }
 
+pub spec fn JoinWork.has_no_comparisons(self) -> Bool {
+  @merge_comparisons == 0 and @settled_by_codes == 0 and @field_comparisons == 0
+}
+
 pub JoinWork is Shown {
   fn text(self) -> Text {
     joined = "Held {@held.with_noun("record", "records")} and added {@added.with_commas()}"

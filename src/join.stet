@@ -1,14 +1,17 @@
 // Joins a batch to the records that are held, once it's known how the batch sorts.
 
+part proofs/join
+
 import parallel
-import ./code { Code }
-import ./explanation { JoinExplanation }
-import ./interleave { interleave }
-import ./order { SortKey }
+import ./code { Code, is_coded }
+import ./explanation { JoinExplanation, JoinWork }
+import ./interleave { are_slots, interleave, is_interleaved, newcomer_is_in_its_slot, source }
+import ./order { SortKey, max_keys }
 import ./permute { permute }
 import ./record { Record }
 import ./resort { Reordering }
-import ./slots { Slots, find_slots }
+import ./rules { is_stable_order, picked }
+import ./slots as slot_search { Slots, find_slots }
 
 pub data Joining<F: Key + Copy> {
   // Where each record of the joined order comes from. The archive's records are numbered from 0,
@@ -36,12 +39,22 @@ internal fn preview<R: Record>(
   take sorted: Reordering<R.Field>,
   keys: [SortKey<R.Field>],
 ) -> Joining<R.Field> {
+  proved require can_join(held, held_codes, batch, sorted, keys)
+  claim is_right(held, batch, keys, result.positions, result.codes)
+  claim result.explanation.batch == (old sorted).explanation
+  claim is_counted(result.explanation.work, held, batch, keys)
+
   var codes = copy held_codes, positions = List.filled_by(held.size, position => position)
+  ranking = take sorted.positions
   var batch_codes = take sorted.codes
-  Slots { slots, work } =
-    find_slots(held, edit codes, batch, sorted.positions, edit batch_codes, keys)
-  batch_positions = sorted.positions.map(position => held.size + position)
+  Slots { slots, work } = find_slots(held, edit codes, batch, ranking, edit batch_codes, keys)
+  proof merge_is_right(held, held_codes, codes, batch, ranking, batch_codes, slots, keys)
+  proof ties_are_counted(held, batch, ranking, keys)
+  spec merged_codes = picked_codes(codes, batch_codes, slots)
+  batch_positions = ranking.map(position => held.size + position)
   interleave_both(edit positions, batch_positions, edit codes, batch_codes, slots)
+  prove positions == joined_positions(held.size, ranking, slots)
+  prove codes == merged_codes
   Joining { positions, codes, explanation: JoinExplanation { batch: sorted.explanation, work } }
 }
 
@@ -54,14 +67,39 @@ internal fn run<R: Record>(
   take sorted: Reordering<R.Field>,
   keys: [SortKey<R.Field>],
 ) -> Joined<R.Field> {
+  proved require can_join(held, codes, batch, sorted, keys)
+  claim any positions: List<Int> {
+    is_right(old held, old batch, keys, positions, codes)
+      and identical(held, picked(old held + old batch, positions))
+      and rules.are_landings(result.landings, positions, (old held).size)
+  }
+
+  claim is_permutation(held, old held + old batch)
+  claim result.explanation.batch == (old sorted).explanation
+  claim is_counted(result.explanation.work, old held, old batch, keys)
+
   var ranking = take sorted.positions, batch_codes = take sorted.codes
   Slots { slots, work } = find_slots(held, edit codes, batch, ranking, edit batch_codes, keys)
 
+  proof rules.stable_order_is_complete(ranking, batch, keys, 0)
   var landings = List.filled(batch.size, 0)
-  for rank, position in ranking { landings[position] = slots[rank] }
+  for rank, position in ranking {
+    invariant every done in 0..rank { landings[ranking[done]] == slots[done] }
+
+    landings[position] = slots[rank]
+  }
+
+  proof merge_is_right(held, old codes, codes, batch, ranking, batch_codes, slots, keys)
+  proof ties_are_counted(held, batch, ranking, keys)
+  proof landings_are_right(held.size, ranking, slots, landings)
+  spec joined = joined_positions(held.size, ranking, slots)
+  spec merged_codes = picked_codes(codes, batch_codes, slots)
 
   permute(edit batch, edit ranking)
   interleave_both(edit held, batch, edit codes, batch_codes, slots)
+  prove codes == merged_codes
+  prove identical(held, picked(old held + old batch, joined))
+  proof rules.stable_order_is_a_permutation(joined, old held + old batch, keys)
   Joined { landings, explanation: JoinExplanation { batch: sorted.explanation, work } }
 }
 
@@ -73,6 +111,10 @@ inline fn interleave_both<T>(
   take new_codes: List<Code>,
   slots: [Int],
 ) {
+  proved require are_slots(slots, items.size), codes.size == items.size
+  claim is_interleaved(items, old items, old newcomers, slots)
+  claim is_interleaved(codes, old codes, old new_codes, slots)
+
   _ = parallel.both_complete(
     () => interleave(edit items, newcomers.take(), slots),
     () => interleave(edit codes, new_codes.take(), slots),

@@ -113,6 +113,32 @@ pub spec fn keeps_groups<R: Record>(
   }
 }
 
+// How many of the added records tie on every key with one that's held.
+pub spec fn count_ties<R: Record>(held: [R], added: [R], keys: [SortKey<R.Field>]) -> Int {
+  added.count(record => has_tie(held, record, keys))
+}
+
+pub spec fn has_tie<R: Record>(records: [R], record: R, keys: [SortKey<R.Field>]) -> Bool {
+  opaque
+
+  any other in records { agree_on(other, record, keys) }
+}
+
+// The records numbered from `first` up are at these places in `positions`.
+pub spec fn are_landings(landings: [Int], positions: [Int], first: Int) -> Bool {
+  landings.size == positions.size - first
+    and every at, landing in landings { positions.get(landing) == first + at }
+}
+
+// The positions below `count` come in their own order, whatever is between them.
+pub spec fn keeps_order_below(positions: [Int], count: Int) -> Bool {
+  every later in 0..positions.size {
+    every at in 0..later {
+      if positions[at] < count and positions[later] < count { positions[at] < positions[later] }
+    }
+  }
+}
+
 // After the keys that both orders start with, the new one has the old one's next fields, each in
 // the opposite direction, and then none, some or all of the old keys that follow.
 pub spec fn is_reversal<F: Key + Copy>(old_keys: [SortKey<F>], new_keys: [SortKey<F>]) -> Bool {

@@ -5,10 +5,14 @@
 // either has its place or is known to share one more word. So its field comparisons don't grow with
 // the number of records that it passes.
 
-import ./code { Code, compare, compare_past }
+part proofs/slots
+
+import ./code { Code, code_between, compare, compare_past, first_code, is_chain, is_coded, is_link }
 import ./explanation { JoinWork }
-import ./order { SortKey }
+import ./interleave { are_slots, source }
+import ./order { SortKey, max_keys }
 import ./record { Record }
+import ./rules { first_difference, picked, sorts_before }
 
 // `slots` has each newcomer's position in the joined order, and they rise.
 internal data Slots { slots: List<Int>, work: JoinWork }
@@ -23,10 +27,34 @@ internal fn find_slots<R: Record>(
   edit batch_codes: [Code],
   keys: [SortKey<R.Field>],
 ) -> Slots {
+  spec newcomers = picked(batch, ranking)
+
+  proved require keys.size <= max_keys, every position in ranking { 0 <= position < batch.size }
+  proved require is_coded(held, held_codes, keys), is_coded(newcomers, batch_codes, keys)
+  claim result.slots.size == ranking.size
+  claim is_merged(held, held_codes, newcomers, batch_codes, result.slots, keys)
+  claim result.work.held == held.size and result.work.added == batch.size
+  claim result.work.ties == rules.count_ties(held, newcomers, keys)
+  claim if held.is_empty() or ranking.is_empty() { result.work.has_no_comparisons() }
+
   var slots = List<Int>(), work = JoinWork { held: held.size, added: batch.size }
   var passed = 0, is_tied = false
   slots.reserve_exact(ranking.size)
   for rank, position in ranking {
+    invariant slots.size == rank and passed == passed_by(slots)
+    invariant is_merged(held, held_codes, newcomers, batch_codes, slots, keys)
+    invariant every later in rank..ranking.size { batch_codes[later] == (old batch_codes)[later] }
+    invariant if rank > 0 { is_between(held, passed, newcomers[rank - 1], keys) }
+    invariant is_tied == (rank > 0 and ties_before(held, passed, newcomers[rank - 1], keys))
+    invariant work.held == held.size and work.added == batch.size
+    invariant work.ties == rules.count_ties(held, newcomers[..rank], keys)
+    invariant if held.is_empty() or rank == 0 { work.has_no_comparisons() }
+
+    spec (held_before, batch_before) = (held_codes, batch_codes)
+    proof if rank > 0 and passed < held.size {
+      heads_have_one_base(held, held_codes, newcomers, batch_codes, slots, keys)
+    }
+
     start = passed
     edit code = batch_codes[rank]
     passed = if rank == 0 {
@@ -37,6 +65,15 @@ internal fn find_slots<R: Record>(
 
     // Its base is a held record if it passed any, and otherwise the newcomer before it.
     is_tied = code == Code.duplicate() and (passed > start or is_tied)
+    proof newcomer_is_merged(
+      held, held_before, held_codes, newcomers, batch_before, batch_codes, slots, passed, keys,
+    )
+    proof if rank > 0 and passed == start and start > 0 {
+      rules.order_is_transitive(held[start - 1], newcomers[rank - 1], newcomers[rank], keys)
+    }
+
+    proof tie_is_next_to_it(held, old held_codes, passed, newcomers[rank], keys)
+    prove is_tied == ties_before(held, passed, newcomers[rank], keys)
     work.ties += Int(is_tied)
     slots.push(passed + rank)
   }
@@ -54,8 +91,19 @@ fn search<R: Record>(
   keys: [SortKey<R.Field>],
   edit work: JoinWork,
 ) -> Int {
+  proved require keys.size <= max_keys, held_codes.size == held.size
+  claim is_placed(held, old held_codes, held_codes, 0, result, newcomer, old code, code, keys)
+  claim has_same_totals(work, old work) and if held.is_empty() { work == old work }
+
   var low = 0, high = held.size, next_code = Code.duplicate()
   while low < high {
+    invariant 0 <= low <= high <= held.size and has_same_totals(work, old work)
+    invariant if held.is_empty() { work == old work }
+    invariant if low == 0 { code == old code } else { is_link(held[low - 1], newcomer, code, keys) }
+    invariant high == held.size
+      or (sorts_before(newcomer, held[high], keys)
+        and next_code == code_between(newcomer, held[high], keys))
+
     at = if high == held.size { high - 1 } else { (low + high) / 2 }
     found = compare(held[at], newcomer, keys)
     work.count_comparison(found.fields_compared)
@@ -82,7 +130,24 @@ inline fn scan<R: Record>(
   keys: [SortKey<R.Field>],
   edit work: JoinWork,
 ) -> Int {
+  proved require keys.size <= max_keys, held_codes.size == held.size, 0 <= start <= held.size
+  proved require is_chain(held[start..], held_codes[start..], keys)
+  proved require start == held.size
+    or are_heads(held[start], held_codes[start], newcomer, code, keys)
+  claim is_placed(held, old held_codes, held_codes, start, result, newcomer, old code, code, keys)
+  claim has_same_totals(work, old work) and if held.is_empty() { work == old work }
+
   for at in start..held.size {
+    invariant held_codes == old held_codes and has_same_totals(work, old work)
+    invariant if at == start {
+      code == old code and work == old work
+    } else {
+      is_link(held[at - 1], newcomer, code, keys)
+    }
+
+    proof if at > start { one_base_makes_heads(held[at - 1], held[at], newcomer, keys) }
+    proof rules.order_is_total(held[at], newcomer, keys)
+
     // Two duplicates tie with each other, and then the held record goes first.
     if code == held_codes[at] and code != Code.duplicate() {
       found = compare_past(code, held[at], newcomer, keys)

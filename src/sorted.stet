@@ -130,17 +130,77 @@ pub fn Sorted.resort(edit self, take new_order: Order<R.Field>) -> Explanation<R
 
 // Works out what joining the batch would do, and leaves both as they are.
 pub fn Sorted.joining(self, batch: Sorted<R>) -> Joining<R.Field> {
-  joins.preview(@records, @codes, batch.records, batch.reordering(@order), @order.keys)
+  spec all = @records + batch.records
+  spec work = result.explanation.work
+
+  // The positions are those of a stable sort of both, and the fresh codes are right for it.
+  claim rules.is_stable_order(result.positions, all, @order.keys)
+  claim code.is_coded(rules.picked(all, result.positions), result.codes, @order.keys)
+
+  // The records that are held keep their order among themselves.
+  claim rules.keeps_order_below(result.positions, @records.size)
+
+  // The explanation is about the batch's order and this one, and counts both sides and their ties.
+  claim explains_resort(result.explanation.batch, batch.order, @order)
+  claim work.held == @records.size and work.added == batch.records.size
+  claim work.ties == rules.count_ties(@records, batch.records, @order.keys)
+  claim if @records.is_empty() or batch.records.is_empty() { work.has_no_comparisons() }
+
+  joins.preview(@records, @codes, batch.records, batch.sorted_by(@order), @order.keys)
 }
 
 // Adds the batch's records where a stable sort by this order would put them, if they came after the
 // ones that are held.
 pub fn Sorted.join(edit self, take batch: Sorted<R>) -> Joined<R.Field> {
-  sorted = batch.reordering(@order)
-  joins.run(edit @records, edit @codes, batch.into_records(), sorted, @order.keys)
+  spec all = old @records + (old batch).records
+  spec work = result.explanation.work
+
+  claim @order.keys == (old @order).keys
+
+  // No record is lost, repeated or changed, and each newcomer is where it's said to be.
+  claim is_permutation(@records, all)
+  claim result.landings.size == (old batch).records.size and every at, landing in result.landings {
+    0 <= landing < @records.size and identical(@records[landing], (old batch).records[at])
+  }
+
+  // The result equals a stable sort of both, in which the records that were held keep their order.
+  claim any positions: List<Int> {
+    rules.is_stable_order(positions, all, @order.keys)
+      and identical(@records, rules.picked(all, positions))
+      and rules.are_landings(result.landings, positions, (old @records).size)
+      and rules.keeps_order_below(positions, (old @records).size)
+  }
+
+  // The explanation is about the batch's order and this one, and counts both sides and their ties.
+  claim explains_resort(result.explanation.batch, (old batch).order, @order)
+  claim work.held == (old @records).size and work.added == (old batch).records.size
+  claim work.ties == rules.count_ties(old @records, (old batch).records, @order.keys)
+  claim if work.held == 0 or work.added == 0 { work.has_no_comparisons() }
+
+  sorted = batch.sorted_by(@order)
+  joined = joins.run(edit @records, edit @codes, batch.into_records(), sorted, @order.keys)
+  proof codes_look_right(@records, @codes, @order.keys)
+  joined
+}
+
+// The same as `reordering`, whose claims the prover can't use here, since it isn't `inline`.
+inline fn Sorted.sorted_by(self, order: Order<R.Field>) -> Reordering<R.Field> {
+  resort.run(@records, @codes, Plan(@order, order))
 }
 
 pub fn Sorted.into_records(take self) -> List<R> { @records }
+
+// It's about these two orders, and counts no comparisons if they make a reversal.
+pub spec fn explains_resort<F: Key + Copy>(
+  explanation: Explanation<F>,
+  old_order: Order<F>,
+  new_order: Order<F>,
+) -> Bool {
+  explanation.plan.is_for(old_order, new_order)
+    and if rules.is_reversal(old_order.keys, new_order.keys) {
+      explanation.work.has_no_comparisons()
+    }
+}
 
 proof fn codes_look_right<R: Record>(records: [R], codes: [Code], keys: [SortKey<R.Field>]) {
   require keys.size <= orders.max_keys, code.is_coded(records, codes, keys)

@@ -199,3 +199,39 @@ proof fn stable_orders_start_alike<R: Record>(
     stable_order_rises(b, records, keys, 0, last, b.find(a[last]) else 0)
   }
 }
+
+internal proof fn stable_order_is_a_permutation<R: Record>(
+  positions: [Int],
+  records: [R],
+  keys: [SortKey<R.Field>],
+) {
+  require is_stable_order(positions, records, keys)
+  claim is_permutation(picked(records, positions), records)
+
+  stable_order_is_complete(positions, records, keys, 0)
+  all = range_list(0, records.size)
+  prove every position in positions + all {
+    positions.count_of(position) == all.count_of(position)
+  } by {
+    prove 0 <= position < records.size
+    prove positions.has(position)
+    prove all[position] == position
+    distinct_item_is_counted_once(positions, position)
+    distinct_item_is_counted_once(all, position)
+    prove positions.count_of(position) == 1
+    prove all.count_of(position) == 1
+  }
+
+  permutation_map(positions, all, position => records[position])
+  prove identical(picked(records, all), records)
+}
+
+proof fn distinct_item_is_counted_once(numbers: [Int], number: Int) {
+  require numbers.all_distinct(each_one => each_one)
+  decreases numbers.size
+  claim numbers.count_of(number) == Int(numbers.has(number))
+
+  if numbers.size > 0 {
+    distinct_item_is_counted_once(numbers[..numbers.size - 1], number)
+  }
+}

@@ -1,0 +1,75 @@
+// What it is to put newcomers among a list's items.
+
+part of interleave
+
+// The slots rise, and none has more than `size` old items before it.
+internal spec fn are_slots(slots: [Int], size: Int) -> Bool {
+  (every at, slot in slots { at <= slot <= size + at })
+    and every at in 1..slots.size { slots[at - 1] < slots[at] }
+}
+
+// Which item goes to this position, if the old ones are numbered from 0 to `size` and the newcomers
+// after them.
+internal spec fn source(slots: [Int], size: Int, at: Int) -> Int {
+  slot = slots.last() else return at
+  if at > slot { return at - slots.size }
+  if at == slot { size + slots.size - 1 } else { source(slots[..slots.size - 1], size, at) }
+}
+
+internal spec fn is_interleaved<T>(after: [T], items: [T], newcomers: [T], slots: [Int]) -> Bool {
+  after.size == items.size + newcomers.size
+    and is_filled(after, after.size, items, newcomers, slots)
+}
+
+// The places before `end` have their items.
+spec fn is_filled<T>(after: [T], end: Int, items: [T], newcomers: [T], slots: [Int]) -> Bool {
+  end <= after.size and every at in 0..end {
+    from = source(slots, items.size, at)
+    0 <= from < items.size + newcomers.size and identical(after[at], (items + newcomers)[from])
+  }
+}
+
+proof fn slot_is_filled<T>(
+  after: [T],
+  before: [T],
+  start: Int,
+  items: [T],
+  newcomers: [T],
+  slots: [Int],
+) {
+  spec last = slots.size - 1
+
+  require 0 < slots.size <= newcomers.size,
+    last <= start <= slots[last] <= items.size + last,
+    slots[last] < after.size
+  require last == 0 or slots[last - 1] < start
+  require is_filled(before, start, items, newcomers, slots[..last])
+  require every at in 0..start { identical(after[at], before[at]) }
+  require every at in start..slots[last] { identical(after[at], items[at - last]) }
+  require identical(after[slots[last]], newcomers[last])
+
+  claim is_filled(after, slots[last] + 1, items, newcomers, slots)
+}
+
+// Up to the last slot, the old items are just those that it has before it.
+internal proof fn source_is_in_range(slots: [Int], size: Int, at: Int) {
+  spec from = source(slots, size, at)
+
+  require are_slots(slots, size), 0 <= at < size + slots.size
+  decreases slots.size
+
+  claim 0 <= from < size + slots.size
+  claim if slots.last() is some(slot) and at <= slot { from <= slot - slots.size or from >= size }
+
+  if slots.last() is some(slot) and at < slot {
+    source_is_in_range(slots[..slots.size - 1], size, at)
+  }
+}
+
+internal proof fn newcomer_is_in_its_slot(slots: [Int], size: Int, rank: Int) {
+  require are_slots(slots, size), 0 <= rank < slots.size
+  decreases slots.size
+  claim source(slots, size, slots[rank]) == size + rank and slots[rank] <= slots[slots.size - 1]
+
+  if rank < slots.size - 1 { newcomer_is_in_its_slot(slots[..slots.size - 1], size, rank) }
+}
