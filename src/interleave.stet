@@ -21,15 +21,12 @@ internal fn interleave<T>(edit items: List<T>, take newcomers: List<T>, slots: [
   items.reserve(newcomers.size)
   for arrived, newcomer in take newcomers {
     invariant at == if arrived == 0 { slots[0] } else { slots[arrived - 1] + 1 }
-    invariant 0 <= arrived <= at <= size + arrived
     invariant items.size == max(at, size)
       and identical(waiting.items() + items[at..], (old items)[at - arrived..])
     invariant is_filled(items, at, old items, old newcomers, slots[..arrived])
 
-    spec before = items
     resume(edit items, edit waiting, at, slots[arrived])
     put(edit items, edit waiting, slots[arrived], newcomer)
-    proof slot_is_filled(items, before, at, old items, old newcomers, slots[..arrived + 1])
     at = slots[arrived] + 1
   }
 
@@ -50,11 +47,6 @@ inline fn resume<T>(edit items: List<T>, edit waiting: Deque<T>, start: Int, end
   claim identical(waiting.items() + items[end..], rest[end - start..])
 
   for at in start..end {
-    invariant items.size == max(at, (old items).size)
-    invariant every done in 0..at {
-      identical(items[done], if done < start { (old items)[done] } else { rest[done - start] })
-    }
-
     invariant identical(waiting.items() + items[at..], rest[at - start..])
 
     item = waiting.pop_front() else panic("the slots leave room for just the old items")

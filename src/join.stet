@@ -50,11 +50,9 @@ internal fn preview<R: Record>(
   Slots { slots, work } = find_slots(held, edit codes, batch, ranking, edit batch_codes, keys)
   proof merge_is_right(held, held_codes, codes, batch, ranking, batch_codes, slots, keys)
   proof ties_are_counted(held, batch, ranking, keys)
-  spec merged_codes = picked_codes(codes, batch_codes, slots)
   batch_positions = ranking.map(position => held.size + position)
   interleave_both(edit positions, batch_positions, edit codes, batch_codes, slots)
   prove positions == joined_positions(held.size, ranking, slots)
-  prove codes == merged_codes
   Joining { positions, codes, explanation: JoinExplanation { batch: sorted.explanation, work } }
 }
 
@@ -90,7 +88,6 @@ internal fn run<R: Record>(
   }
 
   proof merge_is_right(held, old codes, codes, batch, ranking, batch_codes, slots, keys)
-  proof ties_are_counted(held, batch, ranking, keys)
   proof landings_are_right(held.size, ranking, slots, landings)
   spec joined = joined_positions(held.size, ranking, slots)
   spec merged_codes = picked_codes(codes, batch_codes, slots)

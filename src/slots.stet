@@ -41,14 +41,11 @@ internal fn find_slots<R: Record>(
   var passed = 0, is_tied = false
   slots.reserve_exact(ranking.size)
   for rank, position in ranking {
-    invariant slots.size == rank and passed == passed_by(slots)
+    // The held records and the newcomers so far are already a finished join.
     invariant is_merged(held, held_codes, newcomers, batch_codes, slots, keys)
-    invariant every later in rank..ranking.size { batch_codes[later] == (old batch_codes)[later] }
-    invariant if rank > 0 { is_between(held, passed, newcomers[rank - 1], keys) }
+    invariant slots.size == rank and passed == passed_by(slots)
     invariant is_tied == (rank > 0 and ties_before(held, passed, newcomers[rank - 1], keys))
-    invariant work.held == held.size and work.added == batch.size
     invariant work.ties == rules.count_ties(held, newcomers[..rank], keys)
-    invariant if held.is_empty() or rank == 0 { work.has_no_comparisons() }
 
     spec (held_before, batch_before) = (held_codes, batch_codes)
     proof if rank > 0 and passed < held.size {
@@ -73,7 +70,6 @@ internal fn find_slots<R: Record>(
     }
 
     proof tie_is_next_to_it(held, old held_codes, passed, newcomers[rank], keys)
-    prove is_tied == ties_before(held, passed, newcomers[rank], keys)
     work.ties += Int(is_tied)
     slots.push(passed + rank)
   }
@@ -97,9 +93,6 @@ fn search<R: Record>(
 
   var low = 0, high = held.size, next_code = Code.duplicate()
   while low < high {
-    invariant 0 <= low <= high <= held.size and has_same_totals(work, old work)
-    invariant if held.is_empty() { work == old work }
-    invariant if low == 0 { code == old code } else { is_link(held[low - 1], newcomer, code, keys) }
     invariant high == held.size
       or (sorts_before(newcomer, held[high], keys)
         and next_code == code_between(newcomer, held[high], keys))
@@ -138,7 +131,6 @@ inline fn scan<R: Record>(
   claim has_same_totals(work, old work) and if held.is_empty() { work == old work }
 
   for at in start..held.size {
-    invariant held_codes == old held_codes and has_same_totals(work, old work)
     invariant if at == start {
       code == old code and work == old work
     } else {

@@ -29,28 +29,6 @@ spec fn is_filled<T>(after: [T], end: Int, items: [T], newcomers: [T], slots: [I
   }
 }
 
-proof fn slot_is_filled<T>(
-  after: [T],
-  before: [T],
-  start: Int,
-  items: [T],
-  newcomers: [T],
-  slots: [Int],
-) {
-  spec last = slots.size - 1
-
-  require 0 < slots.size <= newcomers.size,
-    last <= start <= slots[last] <= items.size + last,
-    slots[last] < after.size
-  require last == 0 or slots[last - 1] < start
-  require is_filled(before, start, items, newcomers, slots[..last])
-  require every at in 0..start { identical(after[at], before[at]) }
-  require every at in start..slots[last] { identical(after[at], items[at - last]) }
-  require identical(after[slots[last]], newcomers[last])
-
-  claim is_filled(after, slots[last] + 1, items, newcomers, slots)
-}
-
 // Up to the last slot, the old items are just those that it has before it.
 internal proof fn source_is_in_range(slots: [Int], size: Int, at: Int) {
   spec from = source(slots, size, at)

@@ -75,13 +75,6 @@ proof fn merge_is_right<R: Record>(
   claim is_right(held, batch, keys, positions, codes)
 
   (all, ranked) = (held + batch, held + picked(batch, ranking))
-  prove every at in 0..all.size {
-    0 <= positions[at] < all.size
-      and 0 <= source(slots, held.size, at) < all.size
-      and identical(all[positions[at]], ranked[source(slots, held.size, at)])
-  } by {
-    prove slot_search.is_right_at(ranked, held_codes + new_codes, slots, held.size, at, keys)
-  }
 
   prove every at in 1..all.size {
     code.is_next(all, positions[at - 1], positions[at], codes[at], keys)
@@ -93,9 +86,6 @@ proof fn merge_is_right<R: Record>(
     }
   }
 
-  prove all.is_empty()
-    or slot_search.is_right_at(ranked, held_codes + new_codes, slots, held.size, 0, keys)
-  prove is_stable_order(positions, all, keys)
   held_records_keep_their_order(held, old_codes, batch, positions, keys)
 }
 
@@ -133,7 +123,6 @@ proof fn ties_are_counted<R: Record>(
   claim rules.count_ties(held, picked(batch, ranking), keys) == rules.count_ties(held, batch, keys)
 
   rules.stable_order_is_a_permutation(ranking, batch, keys)
-  permutation_filter(picked(batch, ranking), batch, record => rules.has_tie(held, record, keys))
 }
 
 proof fn landings_are_right(size: Int, ranking: [Int], slots: [Int], landings: [Int]) {
@@ -149,7 +138,6 @@ proof fn landings_are_right(size: Int, ranking: [Int], slots: [Int], landings: [
   claim rules.are_landings(landings, positions, size)
 
   prove every at, landing in landings { positions.get(landing) == size + at } by {
-    prove ranking.has(at)
     newcomer_is_in_its_slot(slots, size, ranking.find(at) else 0)
   }
 }

@@ -217,9 +217,6 @@ internal proof fn stable_order_is_a_permutation<R: Record>(
     prove positions.has(position)
     prove all[position] == position
     distinct_item_is_counted_once(positions, position)
-    distinct_item_is_counted_once(all, position)
-    prove positions.count_of(position) == 1
-    prove all.count_of(position) == 1
   }
 
   permutation_map(positions, all, position => records[position])

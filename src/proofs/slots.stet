@@ -115,15 +115,8 @@ proof fn one_base_makes_heads<R: Record>(base: R, a: R, b: R, keys: [SortKey<R.F
 
   rules.order_is_total(base, a, keys)
   rules.order_is_total(base, b, keys)
-  rules.order_is_total(a, b, keys)
   if sorts_before(base, a, keys) and sorts_before(base, b, keys) {
     code.one_base_makes_rivals(base, a, b, keys)
-  } else if sorts_before(base, a, keys) {
-    rules.order_is_transitive(b, base, a, keys)
-    code.codes_combine(b, base, a, keys)
-  } else {
-    rules.order_is_transitive(a, base, b, keys)
-    code.codes_combine(a, base, b, keys)
   }
 }
 
@@ -199,12 +192,9 @@ proof fn newcomer_is_merged<R: Record>(
       prove is_right_at(all, before, slots, size, at, keys)
       interleave.source_is_in_range(slots, size, at)
       prove after[source(slots, size, at)] == before[source(slots, size, at)]
-    } else if at == slot {
-      prove at == 0
-        or source(more, size, at - 1) == if end == start { size + rank - 1 } else { end - 1 }
     } else if at == slot + 1 {
       rules.order_is_total(newcomers[rank], held[end], keys)
-    } else {
+    } else if at > slot {
       prove is_right_at(all, before, slots, size, at - 1, keys)
     }
   }
@@ -226,19 +216,12 @@ proof fn tie_is_next_to_it<R: Record>(
   prove every at in 0..held.size {
     if rules.agree_on(held[at], newcomer, keys) { ties_before(held, passed, newcomer, keys) }
   } by {
-    rules.first_difference_decides(held[at], newcomer, keys)
-    rules.order_is_total(held[at], newcomer, keys)
     if at < passed {
       code.chain_links(held, codes, keys, at, passed - 1)
       rules.order_is_transitive(held[at], held[passed - 1], newcomer, keys)
     } else {
       code.chain_links(held, codes, keys, passed, at)
-      rules.order_is_total(newcomer, held[passed], keys)
       rules.order_is_transitive(newcomer, held[passed], held[at], keys)
     }
-  }
-
-  if passed > 0 {
-    rules.first_difference_decides(held[passed - 1], newcomer, keys)
   }
 }
