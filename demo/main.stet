@@ -45,4 +45,13 @@ fn main() {
 
     Console.print("  {speech.speaker}: {speech.subject}")
   }
+
+  // Late arrivals needn't be sorted, since any records are in the empty order.
+  late: List<Speech> = [
+    Speech { session: 2, speaker: "Brandt", date: day(10, 19), subject: "Roads" },
+    Speech { session: 1, speaker: "Costa", date: day(3, 4), subject: "Budget" },
+  ]
+
+  joined = archive.join(Sorted(late, Order<Field>.by([])))
+  Console.print("\n{joined.explanation.work}\nThey landed at {joined.landings}.")
 }

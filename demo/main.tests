@@ -1,6 +1,6 @@
 import system { FakeLog, FakeStdout }
 
-test "the demo explains its plan, and lists the speeches day by day" {
+test "the demo explains its plan, lists the speeches day by day, and joins two more" {
   var stdout = FakeStdout.new()
   code = with Console = edit stdout, Log = FakeLog.new() { main() }
   expect code == 0
@@ -24,6 +24,10 @@ test "the demo explains its plan, and lists the speeches day by day" {
       Costa: Housing
     Session 2, 2026-10-14
       Adeyemi: Housing
+
+    Held 7 records and added 2, of which 1 ties with a record held.
+    Codes settled 2 of 7 merge comparisons. Made 8 field comparisons.
+    They landed at [8, 4].
 
     """
 }
