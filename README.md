@@ -2,7 +2,8 @@
 Re-sorts records from one multi-field order to another, reusing the groups and runs that the old
 order left behind. The result is what a stable sort by the new fields would give. Each record has an
 *offset-value code*, which says where it first differs from the record before it, so most
-comparisons never read a record.
+comparisons never read a record. New records can be *joined* to sorted ones, reusing the order and
+codes of both.
 
 Add it to your project with `stet add PATH/TO/THIS/FOLDER office/reorder`.
 
@@ -49,7 +50,7 @@ Found 2 runs in 1 group. Codes settled 2 of 2 merge comparisons. Made 1 field co
 20260304 Brandt
 20260309 Adeyemi
 ```
-demo/main.stet goes on to use the fresh codes for headings. Build it with
+demo/main.stet goes on to use the fresh codes for headings, and then joins a batch. Build it with
 `stet build demo/main.stet -o tmp/demo`, and run `tmp/demo`.
 
 ## Calls
@@ -60,6 +61,8 @@ demo/main.stet goes on to use the fresh codes for headings. Build it with
 | `Sorted(records, order)` | Codes the records, or fails with `OutOfOrder { position }`. You can read its `records`, `codes` and `order`. **It doesn't give back records that it refuses,** so ones that can't be copied, such as open files, are lost. For records that may be unsorted, give the empty order, which never loses any, and then `resort`. |
 | `sorted.resort(order)` | Moves the records into the new order, gives them fresh codes, and returns an `Explanation`. |
 | `sorted.reordering(order)` | Moves nothing, and returns `positions`, `codes` and an `explanation`. The i-th record of the new order is `sorted.records[positions[i]]`. |
+| `sorted.join(batch)` | Uses up another `Sorted`, in any order, and moves its records into this one. Returns `landings`, each newcomer's position as the batch stood, and an `explanation`. |
+| `sorted.joining(batch)` | Changes neither, and returns `positions`, `codes` and the same `explanation`. Positions number the archive's records from 0, and the batch's after them. |
 | `sorted.into_records()` | Gives the records back. |
 | `Plan(old_order, new_order)` | The plan alone. Print it, or ask for its `group_keys()`, `run_keys()`, `merge_keys()` and `kept_keys()`. An `Explanation` has a `plan`, and counts in `work`. |
 | `code.offset()` | The position in `order.keys` of the first key that differs from the record before, or none for a tie. `word_offset()` says which word of that field differs, and `value()` is that word. |
@@ -86,6 +89,61 @@ The old order settles all of a reversal, so it makes no comparison of either kin
 in step with the input (src/reversal.stet). Records that tie on the reversed keys keep their old
 order. Its plan says "Runs are reversed by (date descending).", and those are its `merge_keys()`. A
 field is only read to make a fresh code, which isn't a comparison.
+
+## Joins
+A join gives a stable sort, by the archive's order, of its own records followed by the batch's. So
+among ties, the records already held come first, and newcomers keep the batch's order. It refuses
+nothing. To go on from the example above:
+
+```stet
+sitting: List<Speech> = [
+  Speech { session: 1, speaker: "Costa", date: 20260311 },
+  Speech { session: 1, speaker: "Brandt", date: 20260304 },
+]
+
+joined = archive.join(Sorted(sitting, Order<Field>.by([])))  // Any records are in the empty order.
+Console.print("{joined.explanation}\nThey landed at {joined.landings}.")
+```
+```text
+The batch is brought into the archive's order.
+From () to (session, date, speaker):
+- The orders start differently, so all of the records are one group.
+- The old order promises no sorted runs, so any that happen to be there are used.
+- Runs are merged by (session, date, speaker).
+- Ties keep their old order.
+Found 2 runs in 1 group. Codes settled 0 of 1 merge comparison. Made 3 field comparisons.
+Held 3 records and added 2, of which 1 ties with a record held.
+Codes settled 1 of 3 merge comparisons. Made 5 field comparisons.
+They landed at [4, 2].
+```
+The explanation's `batch` is what re-sorting the batch alone would explain. Its `work` has `held`,
+`added` and `ties`, and the join's own `merge_comparisons`, `settled_by_codes` and
+`field_comparisons`. A newcomer counts in `ties` if it ties on every key with a record already held,
+which is how to notice a sitting that was delivered twice.
+
+The first newcomer's place is found by a binary search that tries the end first, and the others' by
+merging codes from there (src/slots.stet). Only the records after that place are moved
+(src/interleave.stet). So a join's time follows the size of the batch, and the number of held records
+after its first newcomer. A preview lists every record, so its time follows both sizes.
+
+Build bench/joins.stet as under Speed, and run it. It ends with five million speeches, and starts with
+each batch in the archive's order. "Afresh" is appending the batch and re-sorting from the empty order.
+These are rough figures for four cores, from a shared server. On one, a join takes about a fifth longer.
+
+| Batch | Order | Join | Preview | Afresh | Field comparisons, join and afresh |
+|-|-|-:|-:|-:|-:|
+| The latest 400 | speaker, time | 55 ms | 110 ms | 520 ms | 399 and 15 million |
+| The latest 400 | time | 0.1 ms | 10 ms | 120 to 220 ms | 1 and 5 million |
+| 400 from any time | time | 55 ms | 35 ms | 300 to 460 ms | 24 and 5 million |
+| A random half | speaker, time | 260 ms | 95 ms | 610 ms | 880 and 15 million |
+| A random half | time | 180 to 330 ms | 95 ms | 340 ms | 23 and 5 million |
+
+Most of that is moving records, on one core, and getting new memory from the system. So a join gains
+least, about 1.3 to 1.8 times, where the two sides are alike in size and the order is one number.
+10,000 joins of ten records, each at the end of five million, take 10 to 20 ms in all.
+
+Beside the archive's growth and the batch's re-sort, a join needs about 70 bytes for each newcomer, and
+room for at most one more record for each.
 
 ## Speed
 Other re-sorts merge. Where a group's merge keys repeat a lot, as dates and speakers do, only the first
@@ -146,6 +204,17 @@ These are proved, however the work is divided and whether a group is merged, ran
   and so are the records of a group that tie on its merge keys.
 - A reversal's explanation counts no comparisons, from `resort` or from `reordering`.
 
+These are proved of joins:
+- `join` gives exactly a stable sort of the archive's records followed by the batch's, and `joining`
+  gives that sort's positions. There's only one such order, so the two agree.
+- `join` never loses, repeats or changes a record, and the archive keeps its order. The records that
+  were held keep their order among themselves.
+- Every code is right, from `joining` and after any number of joins and re-sorts.
+- Each newcomer is at its place in `landings`.
+- The explanation's `held`, `added` and `ties` are right. If either side is empty, it counts no
+  comparisons of the join's own. Its `batch` is about the batch's order and the archive's, and counts
+  no comparisons if that's a reversal.
+
 The claims about records are in src/sorted.stet. Their terms are defined in src/rules.stet, by
 `Value.is_less` in src/record.stet, by `code_between` and `is_coded` in src/code.stet, and for words,
 at the top of src/proofs/record.stet. Those about plans are in src/plan.stet. The reasoning is in
@@ -164,9 +233,9 @@ Where the proofs stop:
   its records fill the room that was counted for them. A miscount would panic (src/packing.stet).
 - They assume that your `value` returns, that the standard library keeps its claims, and that work on
   several cores has the result that it would on one. A script compares one core and four with a plain
-  sort, on a million speeches.
+  sort, on a million speeches, and with sorting afresh, on joins of 400,000.
 
-Apart from the facts above, the explanation is only tested:
+Apart from the facts above, a re-sort's explanation is only tested:
 - Its counts of groups and runs are compared with a plain model, on generated records and orders,
   with and without `is_shareable`.
 - Its counts of comparisons are checked on examples that were worked by hand, for merged groups,
@@ -177,3 +246,15 @@ Apart from the facts above, the explanation is only tested:
   generated numbers in up to 512 runs with up to nine merge keys. NOTES.md has the exceptions.
 - That a plan finds the runs and kept keys that there are to find is tested on examples, and so is its
   wording. Whether it says "reversed" or "merged" is tested on every pair of orders of three fields.
+
+These are only tested of joins (src/join.tests and test/large-joins.stet):
+- That no two held records are compared. Each comparison in src/slots.stet takes one record from each
+  side, and a test makes a held record's fields unreadable past where any newcomer agrees with it.
+- That `join` and `joining` count the same comparisons, with and without `is_shareable`, and that
+  `batch` is all that re-sorting the batch alone would explain. Those are tested on generated records
+  and orders.
+- The counts of comparisons themselves, and the wording, on examples that were worked by hand.
+- That a small batch takes few field comparisons, on generated numbers and on five million records,
+  and that codes settle most comparisons, on two archives of a million.
+- That 10,000 joins at the end of five million records take under two seconds. Other times are only
+  measured.
