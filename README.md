@@ -142,7 +142,7 @@ Most of that is moving records, on one core, and getting new memory from the sys
 least, about 1.3 to 1.8 times, where the two sides are alike in size and the order is one number.
 10,000 joins of ten records, each at the end of five million, take 10 to 20 ms in all.
 
-Beside the archive's growth and the batch's re-sort, a join needs about 70 bytes for each newcomer, and
+Beside the archive's growth and the batch's re-sort, a join needs up to 50 bytes for each newcomer, and
 room for at most one more record for each.
 
 ## Speed
