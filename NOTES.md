@@ -19,6 +19,9 @@ None.
    as they stood. Every code is right afterwards, and the preview agrees with the join.
 9. In a join, the records that I already hold keep their order among themselves, and no two of them
    are compared.
+10. In a withdrawal, just the records that I list leave, each is handed back once, and the rest keep
+    their order among themselves. Rule 4 holds afterwards.
+11. A withdrawal that's refused changes nothing.
 
 ## Other rules
 - "Stable" is relative to the order that the records are in now, so a tie remembers earlier re-sorts.
@@ -49,3 +52,6 @@ None.
   by codes.
 - A newcomer that ties with several held records counts as one tie. Two newcomers that tie with the
   same held record count as two.
+- A withdrawal changes the code of a record that stays only if the record just before it leaves.
+- A refusal holds the position itself, and not where it comes in my list. A position is "repeated" at
+  its second appearance, so 1, 2, 2, 1 is refused for 2.
