@@ -11,6 +11,7 @@ import ./src/plan as plans
 import ./src/record
 import ./src/resort
 import ./src/sorted as archives
+import ./src/withdrawal
 
 pub trait Record = record.Record
 pub type Value = record.Value
@@ -30,5 +31,7 @@ pub type JoinWork = explanations.JoinWork
 pub type JoinExplanation<F: Key + Copy> = explanations.JoinExplanation<F>
 pub type Joining<F: Key + Copy> = join.Joining<F>
 pub type Joined<F: Key + Copy> = join.Joined<F>
+
+pub type BadPosition = withdrawal.BadPosition
 
 pub type Sorted<R: Record> = archives.Sorted<R>

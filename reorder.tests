@@ -87,6 +87,21 @@ test "records that borrow their text may be joined" {
   expect archive.records.map(line => line.text) == ["abstain", "aye", "no", "no"]
 }
 
+test "records that can't be copied or shared may be withdrawn" {
+  var archive = Sorted([0, 1, 2, 3, 4].map(number => Volume { number }), Order.by([0]))
+  expect archive.withdraw([1, 5]) fails BadPosition.out_of_range(5)
+  expect archive.withdraw([3, 0]).map(volume => volume.number) == [3, 0]
+  expect archive.records.map(volume => volume.number) == [1, 2, 4]
+}
+
+test "records that borrow their text may be withdrawn" {
+  file: Text = "abstain\naye\nno"
+  var archive = Sorted(file.lines().map(text => Line { text }), Order<Text>.by(["vote"]))
+  withdrawn = archive.withdraw([2, 0])
+  expect archive.records.map(line => line.text) == ["aye"]
+  expect archive.join(Sorted(withdrawn, Order<Text>.by([]))).landings == [2, 0]
+}
+
 // Sorts the rows by the old keys, re-sorts them by the new ones, and checks the rules in NOTES.md.
 fn check_against_model(rows: [Row], old_keys: [SortKey<Int>], new_keys: [SortKey<Int>]) {
   var before = copy rows

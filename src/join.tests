@@ -1,6 +1,6 @@
 import random
 import ./explanation { JoinWork, Work }
-import ./model { Row, numbers, text }
+import ./model { Row, numbers, single_numbers, speeches, text }
 import ./order { Order }
 import ./sorted { Sorted }
 
@@ -50,15 +50,6 @@ fn check(archive: Sorted<Row>, batch: Sorted<Row>) -> Joining<Int> {
 fn landings(take archive: Sorted<Row>, batch: Sorted<Row>) -> List<Int> {
   archive.join(batch).landings
 }
-
-// The fields are the session, the speaker and the date.
-fn speeches(cells: [(Int, Str, Int)]) -> List<Row> {
-  cells.map(((session, speaker, date)) => Row {
-    cells: [:number(session), text(speaker), :number(date)],
-  })
-}
-
-fn single_numbers(cells: [Int]) -> List<Row> { cells.map(n => numbers([n])) }
 
 test "a batch in the archive's order is merged as it stands" {
   held = speeches([(1, "Adeyemi", 2), (1, "Brandt", 4), (2, "Adeyemi", 3), (2, "Brandt", 9)])

@@ -37,6 +37,15 @@ pub fn numbers(cells: [Int]) -> Row { Row { cells: cells.map(n => Cell.number(n)
 
 pub fn text(words: Str) -> Cell { :words(copy words.bytes) }
 
+// The fields are the session, the speaker and the date.
+pub fn speeches(cells: [(Int, Str, Int)]) -> List<Row> {
+  cells.map(((session, speaker, date)) => Row {
+    cells: [:number(session), text(speaker), :number(date)],
+  })
+}
+
+pub fn single_numbers(cells: [Int]) -> List<Row> { cells.map(n => numbers([n])) }
+
 fn is_less(a: Cell, b: Cell) -> Bool {
   match (a, b) {
     (_, :blank) => false

@@ -8,6 +8,7 @@ import ./plan { Plan }
 import ./record { Record }
 import ./resort { Reordering }
 import ./rules
+import ./withdrawal { BadPosition }
 
 // Records in a known order, each with its code. Other code can't change them, since a stale code
 // would lead to a wrong order without anyone noticing.
@@ -186,6 +187,12 @@ pub fn Sorted.join(edit self, take batch: Sorted<R>) -> Joined<R.Field> {
 // The same as `reordering`, whose claims the prover can't use here, since it isn't `inline`.
 inline fn Sorted.sorted_by(self, order: Order<R.Field>) -> Reordering<R.Field> {
   resort.run(@records, @codes, Plan(@order, order))
+}
+
+// Takes out the records at these positions, and returns them as they're listed. The positions all
+// count from 0 in the records as they stand before the call.
+pub fn Sorted.withdraw(edit self, positions: [Int]) -> List<R> fails BadPosition {
+  withdrawal.run(edit @records, edit @codes, positions)
 }
 
 pub fn Sorted.into_records(take self) -> List<R> { @records }
