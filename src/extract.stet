@@ -1,32 +1,32 @@
 // Takes items out from among those of a list, in place.
 
-// Returns the items at the gaps, which are rising positions, and copies no item. The others close
-// up, and keep their order.
-//
-// It works from the end, which is the only place that a list can leave empty, and doesn't touch the
-// items before the first gap. Each later one waits in a queue until its new place is reached, so
-// the queue is never longer than the list of gaps.
-internal fn extract<T>(edit items: List<T>, gaps: [Int]) -> List<T> {
-  new_size = items.size - gaps.size
-  var extracted = List<T>(), waiting = Deque<T>(), end = items.size
-  extracted.reserve_exact(gaps.size)
-  waiting.reserve(gaps.partition_point(gap => gap < new_size))
-  for gap in reverse gaps {
-    for at in reverse gap + 1..end {
-      waiting.push_front(lift(edit items, edit waiting, at, new_size))
-    }
+import ./permute { permute }
 
-    extracted.push(lift(edit items, edit waiting, gap, new_size))
-    end = gap
-  }
-
-  extracted.reverse()
+// Returns the items at the gaps, which are rising positions, and copies no item. The item from
+// gaps[i] is at targets[i] in the result. The others close up, and keep their order.
+internal fn extract<T>(edit items: List<T>, gaps: [Int], targets: [Int]) -> List<T> {
+  swept = sweep_to_end(edit items, gaps, targets)
+  var extracted = items.split_off(items.size - gaps.size), sources = List.filled(gaps.size, 0)
+  for at, target in swept { sources[target] = at }
+  permute(edit extracted, edit sources)
   extracted
 }
 
-// Takes out the item at this place. If the list keeps the place, it goes to the last item waiting.
-inline fn lift<T>(edit items: List<T>, edit waiting: Deque<T>, at: Int, new_size: Int) -> T {
-  if at >= new_size { return items.pop() else panic("the list ends at this place") }
+// Gathers the gaps' items at the end, and returns their targets in the order that they arrive in.
+// The items before the first gap aren't touched.
+//
+// Those that have been gathered travel as a block. An item passes it with one swap, which sends the
+// block's first item to its back.
+fn sweep_to_end<T>(edit items: [T], gaps: [Int], targets: [Int]) -> List<Int> {
+  var block = Deque<Int>()
+  block.reserve(gaps.size)
+  for rank, gap in gaps {
+    block.push_back(targets[rank])
+    for at in gap + 1..(gaps.get(rank + 1) else items.size) {
+      items.swap(at - rank - 1, at)
+      block.push_back(block.pop_front() else panic("the block has this gap's item"))
+    }
+  }
 
-  replace(edit items[at], waiting.pop_back() else panic("an item waits for each place that's kept"))
+  block.into_list()
 }

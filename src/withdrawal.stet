@@ -1,9 +1,7 @@
 // Takes listed records out from among those that are held, and mends the codes after them.
 
-import parallel
 import ./code { Code }
 import ./extract { extract }
-import ./permute { permute }
 
 // The first position in a list that can't be withdrawn.
 pub type BadPosition = out_of_range(Int) | repeated(Int)
@@ -25,19 +23,8 @@ internal fn run<T>(edit records: List<T>, edit codes: List<Code>, positions: [In
   if first_bad(positions, ranking, records.size) is some(bad) { fail bad }
 
   gaps = ranking.map(at => positions[at])
-  pass_codes_on(edit codes, gaps)
-
-  // The records stay on this core, so they needn't be shareable, and the codes may go to another.
-  var withdrawn = List<T>()
-  _ = parallel.both_complete(
-    () => { withdrawn = extract(edit records, gaps) },
-    () => extract(edit codes, gaps),
-  )
-
-  var ranks = List.filled(ranking.size, 0)
-  for rank, at in ranking { ranks[at] = rank }
-  permute(edit withdrawn, edit ranks)
-  withdrawn
+  close_codes(edit codes, gaps)
+  extract(edit records, gaps, ranking)
 }
 
 // The list's indexes, from that of its smallest position to that of its largest.
@@ -62,11 +49,15 @@ fn first_bad(positions: [Int], ranking: [Int], count: Int) -> BadPosition? {
   :repeated(try positions.get(first_repeat))
 }
 
-// Gives the record after each gap the base of the record that leaves it.
-fn pass_codes_on(edit codes: [Code], gaps: [Int]) {
-  for gap in gaps {
-    if gap + 1 < codes.size and codes[gap].differs_sooner(codes[gap + 1]) {
-      codes[gap + 1] = codes[gap]
-    }
+// Drops the gaps' codes. The record after a gap first differs from its new base where it did from
+// the record that left, unless that one differed sooner.
+fn close_codes(edit codes: List<Code>, gaps: [Int]) {
+  for rank, gap in gaps {
+    next = gap + 1
+    if next < codes.size and codes[gap].differs_sooner(codes[next]) { codes[next] = codes[gap] }
+    end = gaps.get(rank + 1) else codes.size
+    codes.copy_items(next, gap - rank, end - next)
   }
+
+  codes.truncate(codes.size - gaps.size)
 }
