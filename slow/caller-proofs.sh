@@ -42,10 +42,19 @@ fn add_bills(edit bills: Sorted<Bill>, take more: Sorted<Bill>) {
   _ = bills.join(more)
 }
 
+fn strike_first(edit bills: Sorted<Bill>) -> List<Bill> {
+  claim fails == (old bills.records).is_empty()
+  claim if succeeds { is_permutation(bills.records + result, old bills.records) }
+  claim if fails { bills.records == old bills.records }
+
+  bills.withdraw([0])
+}
+
 fn main() {
   var bills = Sorted([Bill { year: 1832, title: "Reform" }].list(), Order<Field>.by([:title]))
   put_newest_first(edit bills)
   add_bills(edit bills, Sorted([Bill { year: 1867, title: none }].list(), Order<Field>.by([])))
+  _ = strike_first(edit bills)
 }
 STET
 

@@ -139,6 +139,24 @@ pub spec fn keeps_order_below(positions: [Int], count: Int) -> Bool {
   }
 }
 
+// The positions below `count` that aren't listed, in rising order.
+pub spec fn unlisted(positions: [Int], count: Int) -> [Int] {
+  decreases count
+  claim every position in result { 0 <= position < count }
+  claim every position in 0..count { result.has(position) != positions.has(position) }
+  claim every at in 1..result.size { result[at - 1] < result[at] }
+
+  if count <= 0 { return [] }
+  earlier = unlisted(positions, count - 1)
+  if positions.has(count - 1) { earlier } else { earlier + [count - 1] }
+}
+
+// Each is the position of one of `count` records, and none is listed twice.
+pub spec fn can_withdraw(positions: [Int], count: Int) -> Bool {
+  (every position in positions { 0 <= position < count })
+    and positions.all_distinct(position => position)
+}
+
 // After the keys that both orders start with, the new one has the old one's next fields, each in
 // the opposite direction, and then none, some or all of the old keys that follow.
 pub spec fn is_reversal<F: Key + Copy>(old_keys: [SortKey<F>], new_keys: [SortKey<F>]) -> Bool {

@@ -192,7 +192,30 @@ inline fn Sorted.sorted_by(self, order: Order<R.Field>) -> Reordering<R.Field> {
 // Takes out the records at these positions, and returns them as they're listed. The positions all
 // count from 0 in the records as they stand before the call.
 pub fn Sorted.withdraw(edit self, positions: [Int]) -> List<R> fails BadPosition {
-  withdrawal.run(edit @records, edit @codes, positions)
+  spec count = (old @records).size
+
+  claim @order.keys == (old @order).keys
+
+  // Just the listed records leave, each is handed back once, and the rest keep their order.
+  claim if succeeds { identical(result, rules.picked(old @records, positions)) }
+  claim if succeeds {
+    identical(@records, rules.picked(old @records, rules.unlisted(positions, count)))
+  }
+
+  // No record is lost, repeated or changed.
+  claim if succeeds { is_permutation(@records + result, old @records) }
+
+  // It refuses just the lists that have a bad position, and names the first.
+  claim succeeds == rules.can_withdraw(positions, count)
+  claim if fails BadPosition(bad) { bad.is_first_in(positions, count) }
+
+  // A refusal changes nothing, and nor does an empty list.
+  claim if fails or positions.is_empty() { identical(self, old self) }
+
+  withdrawn = withdrawal.run(edit @records, edit @codes, positions)
+  proof withdrawal.rest_is_coded(old @records, old @codes, @order.keys, positions, count)
+  proof codes_look_right(@records, @codes, @order.keys)
+  withdrawn
 }
 
 pub fn Sorted.into_records(take self) -> List<R> { @records }

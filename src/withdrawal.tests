@@ -1,6 +1,6 @@
 import random
 import ./model { Row, numbers, single_numbers, speeches }
-import ./order { Order, SortKey }
+import ./order { Order }
 import ./sorted { Sorted }
 
 // The archive has just these rows and this order, and the codes that coding them afresh would give.
