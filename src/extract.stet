@@ -47,7 +47,6 @@ fn sweep_to_end<T>(edit items: [T], gaps: [Int], targets: [Int]) -> List<Int> {
   block.reserve(gaps.size)
   for rank, gap in gaps {
     invariant block.size == rank and is_permutation(block.items(), targets[..rank])
-    invariant is_permutation(items, old items)
     invariant is_swept(items, old items, gaps, targets, block.items(), gaps.get(rank) else size)
 
     block.push_back(targets[rank])

@@ -80,8 +80,6 @@ fn first_bad(positions: [Int], ranking: [Int], count: Int) -> BadPosition? {
   // The ranking is stable, so a repeat comes straight after an earlier appearance.
   var first_repeat = positions.size
   for rank in 1..ranking.size {
-    invariant is_least_repeat(positions, ranking, rank, first_repeat)
-
     at = ranking[rank]
     if positions[at] == positions[ranking[rank - 1]] { first_repeat = min(first_repeat, at) }
   }

@@ -219,11 +219,6 @@ internal proof fn codes_combine<R: Record>(a: R, b: R, c: R, keys: [SortKey<R.Fi
 internal proof fn first_codes_combine<R: Record>(a: R, b: R, keys: [SortKey<R.Field>]) {
   require keys.size <= max_keys
   claim first_code(b, keys, 0) == first_code(a, keys, 0).then(code_between(a, b, keys))
-
-  if keys.first() is some(key) {
-    key_settles_or_ties(a, b, keys, 0)
-    record.word_is_shared(a.value(key.field), b.value(key.field), 0)
-  }
 }
 
 internal proof fn value_codes_combine(

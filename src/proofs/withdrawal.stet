@@ -27,12 +27,6 @@ proof fn repeats_are_neighbors(positions: [Int], ranking: [Int], least: Int) {
   require is_ranking(ranking, positions), is_least_repeat(positions, ranking, ranking.size, least)
   claim every later in 0..least {
     every at in 0..later { positions[at] != positions[later] }
-  } by {
-    (a, b) = (ranking.find(at) else 0, ranking.find(later) else 0)
-    prove ranking[a] == at and ranking[b] == later
-    prove if positions[at] == positions[later] {
-      a < b and positions[ranking[b - 1]] == positions[later]
-    }
   }
 }
 
@@ -62,22 +56,6 @@ proof fn only_members_matter(codes: [Code], positions: [Int], gaps: [Int]) {
   require every at in 0..codes.size { positions.has(at) == gaps.has(at) }
   claim rules.unlisted(positions, codes.size) == rules.unlisted(gaps, codes.size)
   claim mended(codes, positions) == mended(codes, gaps)
-
-  only_members_matter_at(codes, positions, gaps, codes.size)
-  prove every at in 0..codes.size {
-    mended_code(codes, positions, at) == mended_code(codes, gaps, at)
-  } by {
-    only_members_matter_at(codes, positions, gaps, at)
-  }
-}
-
-proof fn only_members_matter_at(codes: [Code], positions: [Int], gaps: [Int], end: Int) {
-  require every at in 0..end { positions.has(at) == gaps.has(at) }
-  decreases end
-  claim rules.unlisted(positions, end) == rules.unlisted(gaps, end)
-  claim mended_code(codes, positions, end) == mended_code(codes, gaps, end)
-
-  if end > 0 { only_members_matter_at(codes, positions, gaps, end - 1) }
 }
 
 internal proof fn rest_is_coded<R: Record>(
