@@ -54,4 +54,9 @@ fn main() {
 
   joined = archive.join(Sorted(late, Order<Field>.by([])))
   Console.print("\n{joined.explanation.work}\nThey landed at {joined.landings}.")
+
+  // Costa's speech was delivered twice, so the second copy is taken out again.
+  for speech in archive.withdraw([joined.landings[1]]) {
+    Console.print("Withdrew {speech.speaker}: {speech.subject}, leaving {archive.records.size}.")
+  }
 }

@@ -1,6 +1,6 @@
 import system { FakeLog, FakeStdout }
 
-test "the demo explains its plan, lists the speeches day by day, and joins two more" {
+test "the demo explains its plan, lists the speeches day by day, joins two and withdraws one" {
   var stdout = FakeStdout.new()
   code = with Console = edit stdout, Log = FakeLog.new() { main() }
   expect code == 0
@@ -28,6 +28,7 @@ test "the demo explains its plan, lists the speeches day by day, and joins two m
     Held 7 records and added 2, of which 1 ties with a record held.
     Codes settled 2 of 7 merge comparisons. Made 8 field comparisons.
     They landed at [8, 4].
+    Withdrew Costa: Budget, leaving 8.
 
     """
 }
