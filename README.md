@@ -3,7 +3,7 @@ Re-sorts records from one multi-field order to another, reusing the groups and r
 order left behind. The result is what a stable sort by the new fields would give. Each record has an
 *offset-value code*, which says where it first differs from the record before it, so most
 comparisons never read a record. New records can be *joined* to sorted ones, reusing the order and
-codes of both.
+codes of both, and any records can be *withdrawn*.
 
 Add it to your project with `stet add PATH/TO/THIS/FOLDER office/reorder`.
 
@@ -50,8 +50,8 @@ Found 2 runs in 1 group. Codes settled 2 of 2 merge comparisons. Made 1 field co
 20260304 Brandt
 20260309 Adeyemi
 ```
-demo/main.stet goes on to use the fresh codes for headings, and then joins a batch. Build it with
-`stet build demo/main.stet -o tmp/demo`, and run `tmp/demo`.
+demo/main.stet goes on to use the fresh codes for headings, joins a batch and withdraws a speech.
+Build it with `stet build demo/main.stet -o tmp/demo`, and run `tmp/demo`.
 
 ## Calls
 | Call | What it does |
@@ -63,6 +63,7 @@ demo/main.stet goes on to use the fresh codes for headings, and then joins a bat
 | `sorted.reordering(order)` | Moves nothing, and returns `positions`, `codes` and an `explanation`. The i-th record of the new order is `sorted.records[positions[i]]`. |
 | `sorted.join(batch)` | Uses up another `Sorted`, in any order, and moves its records into this one. Returns `landings`, each newcomer's position as the batch stood, and an `explanation`. |
 | `sorted.joining(batch)` | Changes neither, and returns `positions`, `codes` and the same `explanation`. Positions number the archive's records from 0, and the batch's after them. |
+| `sorted.withdraw(positions)` | Takes out the records at those positions, and returns them as you listed them. Or it fails with a `BadPosition`, and changes nothing. |
 | `sorted.into_records()` | Gives the records back. |
 | `Plan(old_order, new_order)` | The plan alone. Print it, or ask for its `group_keys()`, `run_keys()`, `merge_keys()` and `kept_keys()`. An `Explanation` has a `plan`, and counts in `work`. |
 | `code.offset()` | The position in `order.keys` of the first key that differs from the record before, or none for a tie. `word_offset()` says which word of that field differs, and `value()` is that word. |
@@ -145,6 +146,49 @@ least, about 1.3 to 1.8 times, where the two sides are alike in size and the ord
 Beside the archive's growth and the batch's re-sort, a join needs up to 50 bytes for each newcomer, and
 room for at most one more record for each.
 
+## Withdrawals
+A withdrawal takes a list of positions, in any order, which all count from 0 in the archive as it
+stands before the call. The other records close up, and keep their order. It copies no record. To take
+out the sitting that was joined above:
+
+```stet
+withdrawn = archive.withdraw(joined.landings) catch bad {
+  Console.print("Nothing was withdrawn, since {bad}.")
+  return
+}
+
+for speech in withdrawn { Console.print("Withdrew {speech.date} {speech.speaker}") }
+```
+```text
+Withdrew 20260311 Costa
+Withdrew 20260304 Brandt
+```
+**Landings only hold until the archive next changes.** After another join, re-sort or withdrawal, the
+same positions may name other records.
+
+A list is refused for its first bad position. The `BadPosition` is `:out_of_range(position)` for one
+that's negative or past the last record, or `:repeated(position)` for one that's already in the list.
+
+The list is sorted, and only the records after the earliest one withdrawn are moved (src/extract.stet).
+Their codes are mended from those of the records that left, so no field is read (src/withdrawal.stet).
+So the time follows the length of the list, and the number of those records. A withdrawal needs about
+50 bytes for each position, beside the records that it returns.
+
+Build bench/withdrawals.stet as under Speed, and run it. It starts with five million speeches, by
+speaker and date. "Afresh" is at its quickest here: it drops the records in place with `retain`, hands
+none back, and codes the rest on four cores. These are rough figures from a shared server.
+
+| List | Withdrawal | Afresh |
+|-|-:|-:|
+| The last 400 | under 0.1 ms | 40 to 100 ms |
+| 400 from anywhere | 35 to 60 ms | 45 to 90 ms |
+| 50,000 from anywhere | 60 to 105 ms | 60 to 110 ms |
+| A random half, shuffled | 530 to 850 ms | 130 to 205 ms |
+
+With a short list, the time goes to moving the later records, on one core. With a very long one, it
+goes to sorting the list and handing its records back in order. 10,000 withdrawals of the last ten
+records, from five million, take a few milliseconds in all.
+
 ## Speed
 Other re-sorts merge. Where a group's merge keys repeat a lot, as dates and speakers do, only the first
 appearance of each value is merged. That ranks the values, and the records follow them by counting
@@ -215,10 +259,20 @@ These are proved of joins:
   comparisons of the join's own. Its `batch` is about the batch's order and the archive's, and counts
   no comparisons if that's a reversal.
 
+These are proved of withdrawals:
+- `withdraw` returns just the records at the listed positions, in the list's order. The archive keeps
+  its order, and has just the others, as they were and in the order that they had. So no record is
+  lost, repeated or changed.
+- Every code is right, after any number of withdrawals, joins and re-sorts.
+- It refuses a list just when a position is out of range or repeated. It names the first such position,
+  and says which of the two it is.
+- A refusal changes nothing, and nor does an empty list.
+
 The claims about records are in src/sorted.stet. Their terms are defined in src/rules.stet, by
-`Value.is_less` in src/record.stet, by `code_between` and `is_coded` in src/code.stet, and for words,
-at the top of src/proofs/record.stet. Those about plans are in src/plan.stet. The reasoning is in
-src/proofs/, src/counting.stet and src/sketch.stet.
+`Value.is_less` in src/record.stet, by `code_between` and `is_coded` in src/code.stet, by
+`BadPosition.is_first_in` in src/withdrawal.stet, and for words, at the top of src/proofs/record.stet.
+Those about plans are in src/plan.stet. The reasoning is in src/proofs/, src/counting.stet and
+src/sketch.stet.
 
 `stet prove` checks them for a type of which it only knows that it's a `Record`, shareable or not, as
 well as for the demo's and the benchmarks' types. If your own claims rely on these, your `stet prove`
@@ -258,3 +312,10 @@ These are only tested of joins (src/join.tests and test/large-joins.stet):
   and that codes settle most comparisons, on two archives of a million.
 - That 10,000 joins at the end of five million records take under two seconds. Other times are only
   measured.
+
+These are only tested of withdrawals (src/withdrawal.tests, reorder.tests and
+test/large-withdrawals.stet):
+- That they work for records that can't be copied or shared, or that borrow their text.
+- The wording of a refusal.
+- That 10,000 withdrawals from the end of five million records take under two seconds, and that a
+  shuffled list of all five million can be withdrawn. Other times are only measured.
