@@ -231,39 +231,42 @@ them ten times and asks for five other orders. That takes 0.4 s on four cores, o
 times tiny and unusual inputs.
 
 ## What's proved, and what's tested
-These are proved, however the work is divided and whether a group is merged, ranked or reversed:
+These are proved of every archive:
+- `Sorted` refuses records just when they're out of order, and names the first one that is.
+- Every record has a code, and the code is right. It names the first key and word in which the record
+  differs from the one before it, and holds that word. That's true after any number of re-sorts, joins
+  and withdrawals, and of the codes from `reordering` and `joining`.
+- An order has the keys that you listed. If you name a field twice, it keeps just the first of those
+  keys.
+- A join or a withdrawal never changes which keys the archive is sorted by.
+
+These are proved of re-sorts, however the work is divided and whether a group is merged, ranked or
+reversed:
 - `resort` gives exactly what a stable sort by the new order would, and `reordering` gives that
   sort's positions.
 - `resort` never loses, repeats or changes a record, and `reordering` gives each position once.
 - No record leaves its group.
 - Asking for a prefix of the existing order moves nothing, and its `positions` are 0, 1, 2 and so on.
-- Every record has a code, and the code is right. It names the first key and word in which the record
-  differs from the one before it, and holds that word. That's true of the codes from `Sorted`, from
-  `reordering`, and after any number of re-sorts.
-- `Sorted` refuses records just when they're out of order, and names the first one that is.
-- An order has the first key that you gave for each field. A plan groups by all of the leading keys
-  that the two orders have in common, and has keys to merge by unless the new order is a prefix of the
-  old one.
-- An explanation's plan is for the two orders that were given. What it calls a run is already sorted,
-  and so are the records of a group that tie on its merge keys.
+- An explanation's plan is for the two orders that were given. It groups by all of the leading keys
+  that they have in common, and has keys to merge by unless the new order is a prefix of the old one.
+- Records of a group that agree on the plan's `run_keys()` are already in the new order. So are those
+  that agree on its `merge_keys()`.
 - A reversal's explanation counts no comparisons, from `resort` or from `reordering`.
 
 These are proved of joins:
 - `join` gives exactly a stable sort of the archive's records followed by the batch's, and `joining`
   gives that sort's positions. There's only one such order, so the two agree.
-- `join` never loses, repeats or changes a record, and the archive keeps its order. The records that
-  were held keep their order among themselves.
-- Every code is right, from `joining` and after any number of joins and re-sorts.
-- Each newcomer is at its place in `landings`.
-- The explanation's `held`, `added` and `ties` are right. If either side is empty, it counts no
-  comparisons of the join's own. Its `batch` is about the batch's order and the archive's, and counts
-  no comparisons if that's a reversal.
+- `join` never loses, repeats or changes a record. The records that were held keep their order among
+  themselves.
+- When `join` returns, each newcomer is where `landings` says.
+- The explanation's `held`, `added` and `ties` are right. If either side is empty, its `work` counts no
+  comparisons.
+- The explanation's `batch` has the plan from the batch's order to the archive's, and counts no
+  comparisons if that's a reversal.
 
 These are proved of withdrawals:
-- `withdraw` returns just the records at the listed positions, in the list's order. The archive keeps
-  its order, and has just the others, as they were and in the order that they had. So no record is
-  lost, repeated or changed.
-- Every code is right, after any number of withdrawals, joins and re-sorts.
+- `withdraw` returns just the records at the listed positions, in the list's order. All of the others
+  stay, in the order that they had. No record is lost, repeated or changed.
 - It refuses a list just when a position is out of range or repeated. It names the first such position,
   and says which of the two it is.
 - A refusal changes nothing, and nor does an empty list.
@@ -281,13 +284,15 @@ nothing has nothing to prove. slow/caller-proofs.sh tries both kinds of caller. 
 it, so run it from this folder after you change a proof.
 
 Where the proofs stop:
-- They're about calls that return. That a call ends and doesn't panic is only tested. Indexes and
-  arithmetic that the compiler can't prove safe are checked at run time.
+- They're about calls that give an answer or a refusal. That a call ends and doesn't panic is only
+  tested. Indexes and arithmetic that the compiler can't prove safe are checked at run time.
 - One fact that they rest on is checked each time a ranked group is unpacked, and isn't proved: that
   its records fill the room that was counted for them. A miscount would panic (src/packing.stet).
 - They assume that your `value` returns, that the standard library keeps its claims, and that work on
   several cores has the result that it would on one. A script compares one core and four with a plain
   sort, on a million speeches, and with sorting afresh, on joins of 400,000.
+- That the calls accept records that can't be copied or shared, or that borrow their text, is only
+  tested (reorder.tests).
 
 Apart from the facts above, a re-sort's explanation is only tested:
 - Its counts of groups and runs are compared with a plain model, on generated records and orders,
@@ -313,9 +318,7 @@ These are only tested of joins (src/join.tests and test/large-joins.stet):
 - That 10,000 joins at the end of five million records take under two seconds. Other times are only
   measured.
 
-These are only tested of withdrawals (src/withdrawal.tests, reorder.tests and
-test/large-withdrawals.stet):
-- That they work for records that can't be copied or shared, or that borrow their text.
+These are only tested of withdrawals (src/withdrawal.tests and test/large-withdrawals.stet):
 - The wording of a refusal.
 - That 10,000 withdrawals from the end of five million records take under two seconds, and that a
   shuffled list of all five million can be withdrawn. Other times are only measured.
