@@ -379,3 +379,63 @@ test "as many keys as a code can name may be reversed" {
   expect found.positions == [3, 2, 1, 0] and offsets(found.codes) == [some(0), 65_534, 0, 65_534]
   expect found.explanation.work == Work { groups: 1, runs: 4 }
 }
+
+fn in_field_order(rows: [List<Int>]) -> Sorted<Row> {
+  order = Order.by(List.filled_by(rows[0].size, field => field))
+  Sorted(rows.map(cells => numbers(cells)), order) catch _ { panic("the test's rows are in order") }
+}
+
+test "newest first across two chambers compares only where the chambers meet" {
+  archive = in_field_order([[1, 10], [1, 30], [1, 50], [2, 20], [2, 40]])
+  found = archive.reordering(Order.of([down(1)]))
+  expect found.positions == [2, 4, 1, 3, 0]
+  expect found.codes.all(code => code.offset() == 0)
+  expect found.explanation.work.field_comparisons <= 2
+  expect "{archive.reordering(Order.by([1])).explanation.work}"
+    == "Found 2 runs in 1 group. Codes settled 4 of 4 merge comparisons. Made 1 field comparison."
+}
+
+test "newest first across two chambers keeps ties in their old order" {
+  archive = in_field_order([[1, 10], [1, 20], [1, 20], [2, 10], [2, 20], [2, 30]])
+  found = archive.reordering(Order.of([down(1)]))
+  expect found.positions == [5, 1, 2, 4, 0, 3]
+  expect offsets(found.codes) == [some(0), 0, none, none, 0, none]
+
+  by_chamber = archive.reordering(Order.of([down(1), up(0)]))
+  expect by_chamber.positions == found.positions
+  expect offsets(by_chamber.codes) == [some(0), 0, none, 1, 0, 1]
+}
+
+// In order of session, chamber and time.
+fn two_sessions() -> Sorted<Row> {
+  in_field_order([[1, 1, 1], [1, 1, 4], [1, 2, 2], [1, 2, 3], [2, 1, 6], [2, 2, 5], [2, 2, 7]])
+}
+
+test "newest first within each session has a group for each" {
+  found = two_sessions().reordering(Order.of([up(0), down(2)]))
+  expect found.positions == [1, 3, 2, 0, 6, 4, 5]
+  expect offsets(found.codes) == [some(0), 1, 1, 1, 0, 1, 1]
+  expect found.explanation.work.groups == 2
+}
+
+test "newest first with the newest session first is one group" {
+  found = two_sessions().reordering(Order.of([down(0), down(2)]))
+  expect found.positions == [6, 4, 5, 1, 3, 2, 0]
+  expect offsets(found.codes) == [some(0), 1, 1, 0, 1, 1, 1]
+  expect found.explanation.work.groups == 1
+}
+
+test "turning four texts that start alike skips most field comparisons" {
+  rows = List.filled_by(20_000, n => Row {
+    cells: [n % 5, n / 5 % 100, 7 * n % 299, n].map(
+      number => model.text("Member of somewhere, " + "{number}".pad_start(9))
+    ),
+  })
+
+  (old_keys, new_keys) = ([0, 1, 2, 3].map(up), [1, 0, 2, 3].map(down))
+  check_against_model(rows, old_keys, new_keys)
+
+  var archive = Sorted(rows, Order<Int>.by([]))
+  _ = archive.resort(Order.of(old_keys))
+  expect archive.resort(Order.of(new_keys)).work.field_comparisons <= 5000
+}

@@ -96,6 +96,16 @@ test "a batch in the opposite order is reversed with no comparison" {
   expect found.explanation.batch.work == Work { groups: 1, runs: 3 }
 }
 
+test "a batch by chamber and time is brought to newest first as it would be alone" {
+  held = [45, 15].map(time => numbers([1, time]))
+  added = [[1, 10], [1, 30], [1, 50], [2, 20], [2, 40]].map(cells => numbers(cells))
+  (archive, batch) = (coded(held, [SortKey.descending(1)]), coded(added, by([0, 1])))
+  found = check(archive, batch)
+  expect landings(archive, batch) == [6, 3, 0, 4, 2] and found.explanation.work.ties == 0
+  expect found.explanation.batch == batch.reordering(archive.order).explanation
+  expect found.explanation.batch.work.field_comparisons <= 2
+}
+
 test "a join's codes name the word in which two values differ" {
   held =
     [model.Cell.blank, text("Walpole"), text("Walpoles, Ann")].map(cell => Row { cells: [cell] })
