@@ -92,6 +92,17 @@ pub fn reversals(keys: [SortKey<Int>]) -> List<List<SortKey<Int>>> {
   found
 }
 
+// The new order with its merge keys turned back, or none if the request isn't backward.
+pub fn twin(
+  old_keys: [SortKey<Int>],
+  new_keys: [SortKey<Int>],
+  merge_keys: [SortKey<Int>],
+) -> List<SortKey<Int>>? {
+  if merge_keys.is_empty() or reversals(old_keys).any(keys => keys == new_keys) { return none }
+  if not merge_keys.all(key => old_keys.has(turned(key))) { return none }
+  new_keys.map(key => if merge_keys.has(key) { turned(key) } else { key })
+}
+
 // Cells that are easy to confuse: the ends of each kind, and texts that differ around a word's end.
 fn awkward_cells() -> List<Cell> {
   ints = [Int.min_value(), -1, 0, 1, 8, 247, Int.max_value()]

@@ -32,6 +32,17 @@ fn check(unsorted: [Row], old_keys: [SortKey<Int>], new_keys: [SortKey<Int>], gr
     expect found.explanation.work == Work { groups, runs }
   }
 
+  if model.twin(plan.old_order.keys, plan.new_order.keys, plan.merge_keys()) is some(twin_keys) {
+    work = found.explanation.work
+    twin = run(rows, codes, Plan(plan.old_order, Order.of(twin_keys)), grain).explanation.work
+    expect work.merge_comparisons == twin.merge_comparisons
+      and work.settled_by_codes == twin.settled_by_codes
+
+    // A ranked group that has several chunks compares where its buckets meet, which may differ.
+    leeway = if rows.size > grain.job { twin.field_comparisons + twin_keys.size } else { 0 }
+    expect (work.field_comparisons - twin.field_comparisons).abs() <= leeway
+  }
+
   // Without `is_shareable`, every answer and every count is the same.
   var unshared = model.unshared(rows), unshared_codes = copy codes
   expect run(unshared, codes, plan, grain) == found
@@ -79,6 +90,41 @@ test "however the work is divided, a reversal compares nothing" (seed: u32) {
     reversals = model.reversals(old_keys)
     rows = model.random_rows(edit rng, rng.below(160), 5)
     check(rows, old_keys, reversals[rng.below(reversals.size)], small_grain(edit rng))
+  }
+}
+
+// Every order of some of these fields, in the directions that they have here.
+fn arrangements(keys: [SortKey<Int>]) -> List<List<SortKey<Int>>> {
+  var found: List<List<SortKey<Int>>> = [[]], at = 0
+  while at < found.size {
+    for key in keys {
+      if not found[at].has(key) { found.push(found[at] + [key]) }
+    }
+
+    at += 1
+  }
+
+  found
+}
+
+// Every backward request is one of those, with some neighboring keys turned.
+fn backward_requests(old_keys: [SortKey<Int>]) -> List<List<SortKey<Int>>> {
+  arrangements(old_keys)
+    .flat_map(keys => model.reversals(keys).filter(turned => turned.size == keys.size))
+    .filter(keys => {
+      merge_keys = Plan(Order.of(old_keys), Order.of(keys)).merge_keys().list()
+      model.twin(old_keys, keys, merge_keys) is not none
+    })
+}
+
+test "however the work is divided, a backward request costs what its twin does" (seed: u32) {
+  var rng = random.new(seed)
+  fields = rng.sample([0, 1, 2, 3], 2 + rng.below(3))
+  old_keys = fields.map(field => SortKey { ..model.random_key(edit rng, 4), field })
+  requests = backward_requests(old_keys)
+  for _ in 0..5 {
+    rows = model.random_rows(edit rng, rng.below(160), 4)
+    check(rows, old_keys, requests[rng.below(requests.size)], small_grain(edit rng))
   }
 }
 
