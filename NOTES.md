@@ -22,6 +22,8 @@ None.
 10. In a withdrawal, just the records that I list leave, each is handed back once, and the rest keep
     their order among themselves. Rule 4 holds afterwards.
 11. A withdrawal that's refused changes nothing.
+12. A backward request, such as newest first across chambers, reuses the old order about as well as
+    its twin does. README.md says which requests are backward, and what their twins are.
 
 ## Other rules
 - "Stable" is relative to the order that the records are in now, so a tie remembers earlier re-sorts.
@@ -42,7 +44,8 @@ None.
   sort would.
 - Apart from reversals, a large merged group may be slower than the standard sort, by as much as
   README.md says.
-- Two runs that happen to be in order are counted and merged as one.
+- Two runs that happen to be in order are counted and merged as one. So are two backward runs that
+  happen to be backward together, unless the twin has them in different groups.
 - The counts of comparisons are of the work that was done, so they depend on whether a group was
   ranked. If it was, merge comparisons are between its distinct values, and matching a value that was
   read from a record with a known one is a field comparison. No count depends on the number of cores.

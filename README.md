@@ -91,6 +91,20 @@ in step with the input (src/reversal.stet). Records that tie on the reversed key
 order. Its plan says "Runs are reversed by (date descending).", and those are its `merge_keys()`. A
 field is only read to make a fresh code, which isn't a comparison.
 
+## Backward requests
+A request is *backward* if it isn't a reversal, and it has merge keys, each of which is a field that
+the old order has in the opposite direction. Its *twin* is the same order with those keys turned back.
+From (chamber, time), the request (time descending, chamber) is backward, and its twin is (time,
+chamber).
+
+Each group is sorted as it would be for the twin, and the result is reversed (src/backward.stet).
+Records that tie keep their old order. So a backward request makes the comparisons that its twin does,
+and takes about one reversal longer, in a preview, a re-sort or a join.
+
+Its explanation counts its own groups, and its twin's runs. So a stretch that the old order leaves
+backward is one run, and the plan says so: "Those with the same (chamber) are a backward run, and count
+as one." Its `run_keys()` are still those of the runs that are already in the new order.
+
 ## Joins
 A join gives a stable sort, by the archive's order, of its own records followed by the batch's. So
 among ties, the records already held come first, and newcomers keep the batch's order. It refuses

@@ -390,7 +390,15 @@ test "newest first across two chambers compares only where the chambers meet" {
   found = archive.reordering(Order.of([down(1)]))
   expect found.positions == [2, 4, 1, 3, 0]
   expect found.codes.all(code => code.offset() == 0)
-  expect found.explanation.work.field_comparisons <= 2
+  expect "{found.explanation}" == """
+    From (0, 1) to (1 descending):
+    - The orders start differently, so all of the records are one group.
+    - In a group, records with the same (0, 1) are already a sorted run.
+    - Those with the same (0) are a backward run, and count as one.
+    - Runs are merged by (1 descending).
+    - Ties keep their old order.
+    Found 2 runs in 1 group. Codes settled 4 of 4 merge comparisons. Made 1 field comparison.
+    """
   expect "{archive.reordering(Order.by([1])).explanation.work}"
     == "Found 2 runs in 1 group. Codes settled 4 of 4 merge comparisons. Made 1 field comparison."
 }
@@ -422,7 +430,7 @@ test "newest first with the newest session first is one group" {
   found = two_sessions().reordering(Order.of([down(0), down(2)]))
   expect found.positions == [6, 4, 5, 1, 3, 2, 0]
   expect offsets(found.codes) == [some(0), 1, 1, 0, 1, 1, 1]
-  expect found.explanation.work.groups == 1
+  expect found.explanation.work.groups == 1 and found.explanation.work.runs == 4
 }
 
 test "turning four texts that start alike skips most field comparisons" {

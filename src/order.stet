@@ -12,6 +12,10 @@ pub fn SortKey.ascending(take field: F) -> SortKey<F> { SortKey { field, directi
 
 pub fn SortKey.descending(take field: F) -> SortKey<F> { SortKey { field, direction: :descending } }
 
+internal fn SortKey.turned(self) -> SortKey<F> {
+  SortKey { ..self, direction: if @direction is :ascending { :descending } else { :ascending } }
+}
+
 internal fn SortKey.is_opposite(self, other: SortKey<F>) -> Bool {
   @field == other.field and @direction != other.direction
 }
@@ -59,6 +63,17 @@ pub fn Order.by(fields: [F]) -> Order<F> {
   claim result.keys == first_keys(fields.map(field => SortKey { field, direction: :ascending }))
 
   Order.of(fields.map(field => SortKey.ascending(field)))
+}
+
+// The same order, but with the keys from `start` to `end` in the opposite direction.
+internal fn Order.turned(self, start: Int, end: Int) -> Order<F> {
+  Order {
+    keys: List.filled_by(@keys.size, at => if start <= at < end {
+      @keys[at].turned()
+    } else {
+      @keys[at]
+    }),
+  }
 }
 
 // Lists keys for a reader, as in "session, date descending".

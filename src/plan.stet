@@ -200,6 +200,32 @@ fn kept_start<F: Key + Copy>(
   start
 }
 
+// Whether the old order has every merge key the other way round, and yet this isn't a reversal.
+internal fn Plan.is_backward(self) -> Bool {
+  if @is_reversal or @merge_keys().is_empty() { return false }
+
+  every key in @merge_start..@merge_end {
+    @old_positions[key] is some(position)
+      and @old_order.keys[position].is_opposite(@new_order.keys[key])
+  }
+}
+
+// The two steps that carry out a backward plan. Its twin has the merge keys turned back, and so can
+// use the old order's runs. The reversal goes on from the twin's order to the new one.
+internal data Detour<F: Key + Copy> { twin: Plan<F>, reversal: Plan<F> }
+
+// It's none unless the plan is backward.
+internal fn Plan.detour(self) -> Detour<F>? {
+  if not @is_backward() { return none }
+
+  twin_order = @new_order.turned(@merge_start, @merge_end)
+  Detour { twin: Plan(@old_order, twin_order), reversal: Plan(twin_order, @new_order) }
+}
+
+// Whether the twin has more group keys, as (session, time) has from (session, chamber, time), where
+// (session descending, time descending) has none.
+internal fn Detour.splits_groups(self) -> Bool { @twin.merge_start > @reversal.merge_start }
+
 // The step from a record's predecessor to the record, given its old code.
 internal fn Plan.step(self, code: Code) -> Step { @steps[@step_number(code)] }
 
@@ -243,6 +269,12 @@ pub fn Plan.run_keys(self) -> [SortKey<F>]? {
   @old_order.keys.slice(@merge_start, last_unknown + 1)
 }
 
+// The records of a group that agree on these old keys are a run of the twin's, and so are backward.
+fn Plan.backward_run_keys(self) -> [SortKey<F>]? {
+  twin = (try @detour()).twin
+  @old_order.keys[@merge_start..twin.merge_start + (try twin.run_keys()).size]
+}
+
 // What a plan tells its reader is true of any two records of a group, of which `a` came first.
 pub proof fn plan_is_truthful<R: Record>(a: R, b: R, plan: Plan<R.Field>) {
   spec is_in_new_order = not sorts_before(b, a, plan.new_order.keys)
@@ -282,6 +314,10 @@ fn Plan.sentences<F: Key + Copy + Shown>(self) -> List<Text> {
     some(keys) => "In a group, records with the same ({describe(keys)}) are already a sorted run."
     none => "The old order promises no sorted runs, so any that happen to be there are used."
   })
+
+  if @backward_run_keys() is some(keys) {
+    sentences.push("Those with the same ({describe(keys)}) are a backward run, and count as one.")
+  }
 
   verb = if @is_reversal { "reversed" } else { "merged" }
   sentences.push("Runs are {verb} by ({describe(@merge_keys())}).")

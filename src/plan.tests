@@ -111,6 +111,33 @@ test "a plan says that runs are reversed just for a reversal, in every pair of s
   }
 }
 
+test "a plan names backward runs just for a backward request, in every pair of small orders" {
+  orders = small_orders()
+  for old_order in orders {
+    for new_order in orders {
+      plan = Plan(old_order, new_order)
+      twin = model.twin(old_order.keys, new_order.keys, plan.merge_keys())
+      expect "{plan}".contains("backward run") == (twin is not none)
+      expect plan.detour()?.twin.new_order.keys == twin
+    }
+  }
+}
+
+fn backward_runs(old_letters: Str, new_letters: Str) -> Text {
+  describe(Plan(order_of(old_letters), order_of(new_letters)).backward_run_keys() else [])
+}
+
+test backward_runs {
+  "ab", "B"      => "a"
+  "aB", "ba"     => "a"
+  "ab", "BA"     => "a"
+  "abc", "C"     => "a, b"
+  "abc", "aCb"   => "b"
+  "abc", "AC"    => "a, b"
+  "abcd", "BACD" => "a"
+  "abcd", "aBD"  => "b, c"
+}
+
 test "a prefix is explained in one line" {
   expect "{Plan(order_of("ab"), order_of("a"))}" == """
     From (a, b) to (a):

@@ -1,6 +1,6 @@
 // Carries out a plan. The groups are shared among cores, and each is handled separately.
 
-part proofs/resort
+part backward, proofs/resort
 
 import parallel
 import ./code { Code, is_blank, is_coded }
@@ -9,10 +9,10 @@ import ./explanation { Explanation, Work }
 import ./group { Group }
 import ./jobs { Cores, Grain }
 import ./permute { permute }
-import ./plan { Plan }
+import ./plan { Detour, Plan }
 import ./ranked { is_worth_ranking, sort_by_ranks }
 import ./record { Record }
-import ./reversal { reverse_group }
+import ./reversal { reverse_group, reverse_sorted }
 import ./rules { is_stable_order, keeps_groups, picked }
 
 pub data Reordering<F: Key + Copy> {
@@ -99,9 +99,10 @@ internal inline fn run_in_place<R: Record>(
     work = shorten(edit codes, none, plan.merge_start, grain)
     proof prefix_is_resorted(records, old codes, plan, range_list(0, records.size), codes)
     Moved { work, positions: proof_only(range_list(0, records.size)) }
+  } else if plan.detour() is some(detour) and detour.splits_groups() {
+    move_twice(edit records, edit codes, detour, grain)
   } else {
-    bounds = job_bounds(codes, plan.merge_start, grain)
-    move_jobs(edit records, edit codes, bounds, plan, grain)
+    move_all(edit records, edit codes, plan, grain)
   }
 
   proof whole_is_right(old records, old codes, plan, moved.positions, codes)
@@ -218,6 +219,7 @@ inline fn sort_groups<R: Record>(
   claim is_resorted(records, codes, plan, first, positions, new_codes)
   claim if plan.is_reversal { result.has_no_comparisons() }
 
+  backward = plan.detour()
   var group = Group.new(), work = Work {}, start = 0
   while start < records.size {
     invariant 0 <= start <= records.size
@@ -247,29 +249,30 @@ inline fn sort_groups<R: Record>(
         edit group_positions,
         edit group_codes,
       )
+    } else if backward is some(detour) {
+      sort_backward(
+        members,
+        old_codes,
+        detour,
+        grain,
+        first + start,
+        edit group,
+        edit group_positions,
+        edit group_codes,
+        edit work,
+      )
     } else {
-      is_ranked = is_worth_ranking(old_codes, plan, grain)
-        and sort_by_ranks(
-          members,
-          old_codes,
-          plan,
-          grain,
-          first + start,
-          edit group_positions,
-          edit group_codes,
-          edit work,
-        )
-      if not is_ranked {
-        group.sort(
-          members,
-          old_codes,
-          plan,
-          first + start,
-          edit group_positions,
-          edit group_codes,
-          edit work,
-        )
-      }
+      rank_or_merge(
+        members,
+        old_codes,
+        plan,
+        grain,
+        first + start,
+        edit group,
+        edit group_positions,
+        edit group_codes,
+        edit work,
+      )
     }
 
     // All of a group's records differ from the group before in the same way.
@@ -288,6 +291,35 @@ inline fn sort_groups<R: Record>(
   }
 
   work
+}
+
+// Does what `Group.sort` does, by ranks if it can.
+inline fn rank_or_merge<R: Record>(
+  records: [R],
+  codes: [Code],
+  plan: Plan<R.Field>,
+  grain: Grain,
+  first: Int,
+  edit group: Group,
+  edit positions: [Int],
+  edit new_codes: [Code],
+  edit work: Work,
+) {
+  is_ranked = is_worth_ranking(codes, plan, grain)
+    and sort_by_ranks(records, codes, plan, grain, first, edit positions, edit new_codes, edit work)
+  if not is_ranked {
+    group.sort(records, codes, plan, first, edit positions, edit new_codes, edit work)
+  }
+}
+
+inline fn move_all<R: Record>(
+  edit records: [R],
+  edit codes: [Code],
+  plan: Plan<R.Field>,
+  grain: Grain,
+) -> Moved {
+  bounds = job_bounds(codes, plan.merge_start, grain)
+  move_jobs(edit records, edit codes, bounds, plan, grain)
 }
 
 // The records begin at bounds[0].

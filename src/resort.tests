@@ -19,12 +19,17 @@ fn check(unsorted: [Row], old_keys: [SortKey<Int>], new_keys: [SortKey<Int>], gr
   after = found.positions.map(position => rows[position])
   expect found.codes == encode(after, plan.new_order.keys)
 
+  // A backward request counts its twin's runs.
+  backward = model.twin(plan.old_order.keys, plan.new_order.keys, plan.merge_keys())
+  run_order = backward else plan.new_order.keys
+  run_groups = plan.old_order.keys.common_prefix(run_order)
   var groups = 0, runs = 0
   for at, row in rows {
-    starts_group =
+    groups += Int(
       at == 0 or model.first_difference(rows[at - 1], row, plan.group_keys()) is not none
-    groups += Int(starts_group)
-    runs += Int(starts_group or model.sorts_before(row, rows[at - 1], new_keys))
+    )
+    starts_group = at == 0 or model.first_difference(rows[at - 1], row, run_groups) is not none
+    runs += Int(starts_group or model.sorts_before(row, rows[at - 1], run_order))
   }
 
   expect found.explanation.work.groups == groups and found.explanation.work.runs == runs
@@ -32,7 +37,7 @@ fn check(unsorted: [Row], old_keys: [SortKey<Int>], new_keys: [SortKey<Int>], gr
     expect found.explanation.work == Work { groups, runs }
   }
 
-  if model.twin(plan.old_order.keys, plan.new_order.keys, plan.merge_keys()) is some(twin_keys) {
+  if backward is some(twin_keys) {
     work = found.explanation.work
     twin = run(rows, codes, Plan(plan.old_order, Order.of(twin_keys)), grain).explanation.work
     expect work.merge_comparisons == twin.merge_comparisons

@@ -29,13 +29,41 @@ internal inline fn reverse_group<R: Record>(
   proved require positions.size == records.size, new_codes.size == records.size
   claim is_new_group(records, plan, first, positions, new_codes)
 
+  reverse_lined_up(records, none, codes, plan, grain, first, edit positions, edit new_codes)
+}
+
+// The same, for records that haven't been moved into the plan's old order. `lineup` has their
+// positions in that order, counting from 0, and `codes` are their codes in it.
+internal inline fn reverse_sorted<R: Record>(
+  records: [R],
+  lineup: [Int],
+  codes: [Code],
+  plan: Plan<R.Field>,
+  grain: Grain,
+  first: Int,
+  edit positions: [Int],
+  edit new_codes: [Code],
+) {
+  _ = reverse_lined_up(records, lineup, codes, plan, grain, first, edit positions, edit new_codes)
+}
+
+inline fn reverse_lined_up<R: Record>(
+  records: [R],
+  lineup: [Int]?,
+  codes: [Code],
+  plan: Plan<R.Field>,
+  grain: Grain,
+  first: Int,
+  edit positions: [Int],
+  edit new_codes: [Code],
+) -> Int {
   size = records.size
   runs = if size <= grain.job {
     whole = Job { start: 0, search_end: size, end: size }
-    reverse_runs(records, codes, plan, whole, first, edit positions, edit new_codes)
+    reverse_runs(records, lineup, codes, plan, whole, first, edit positions, edit new_codes)
   } else {
     slots = job_bounds(codes, plan.merge_end, grain).reversed().map(bound => size - bound)
-    reverse_jobs(records, codes, plan, grain, slots, first, edit positions, edit new_codes)
+    reverse_jobs(records, lineup, codes, plan, grain, slots, first, edit positions, edit new_codes)
   }
 
   proof reversed_is_placed(records, codes, plan, first, positions, new_codes)
@@ -49,6 +77,7 @@ data Job { start: Int, search_end: Int, end: Int }
 // `slots` has the jobs' bounds in the new order, and the two lists begin at slots[0].
 fn reverse_jobs<R: Record>(
   records: [R],
+  lineup: [Int]?,
   codes: [Code],
   plan: Plan<R.Field>,
   grain: Grain,
@@ -67,7 +96,7 @@ fn reverse_jobs<R: Record>(
   if slots.size == 2 {
     (start, end) = (records.size - slots[1], records.size - slots[0])
     job = Job { start, search_end: min(grain.next_job(start), end), end }
-    return reverse_runs(records, codes, plan, job, first, edit positions, edit new_codes)
+    return reverse_runs(records, lineup, codes, plan, job, first, edit positions, edit new_codes)
   }
 
   (left, right) = Cores<R>.in_halves(
@@ -78,6 +107,7 @@ fn reverse_jobs<R: Record>(
       // allow(may-not-terminate): Each level halves the jobs.
       reverse_jobs(
         records,
+        lineup,
         codes,
         plan,
         grain,
@@ -94,6 +124,7 @@ fn reverse_jobs<R: Record>(
 // The records and their codes are the whole group's, and the two lists are the job's.
 inline fn reverse_runs<R: Record>(
   records: [R],
+  lineup: [Int]?,
   codes: [Code],
   plan: Plan<R.Field>,
   job: Job,
@@ -154,6 +185,10 @@ inline fn reverse_runs<R: Record>(
 
     runs += 1
     start = end
+  }
+
+  if lineup is some(sources) {
+    for edit position in positions { position = first + sources[position - first] }
   }
 
   read_words(records, plan.new_order.keys, first, positions, unread, edit new_codes)

@@ -1,0 +1,67 @@
+// Carries out a backward plan. Its twin can use the old order's groups and runs, and the new order
+// is a reversal of the twin's, which compares nothing.
+
+part of resort
+
+// Does what `Group.sort` does.
+inline fn sort_backward<R: Record>(
+  records: [R],
+  codes: [Code],
+  detour: Detour<R.Field>,
+  grain: Grain,
+  first: Int,
+  edit group: Group,
+  edit positions: [Int],
+  edit new_codes: [Code],
+  edit work: Work,
+) {
+  twin = detour.twin
+  var lineup = List.filled(records.size, 0)
+  var twin_codes = List.filled(records.size, Code.duplicate())
+  if detour.splits_groups() {
+    bounds = job_bounds(codes, twin.merge_start, grain)
+
+    // allow(may-not-terminate): A twin isn't backward, so it doesn't come back here.
+    done = sort_jobs(records, codes, bounds, twin, grain, edit lineup, edit twin_codes)
+    work = work.plus(Work { ..done, groups: 0 })
+  } else {
+    rank_or_merge(
+      records,
+      codes,
+      twin,
+      grain,
+      0,
+      edit group,
+      edit lineup,
+      edit twin_codes,
+      edit work,
+    )
+  }
+
+  reverse_sorted(
+    records,
+    lineup,
+    twin_codes,
+    detour.reversal,
+    grain,
+    first,
+    edit positions,
+    edit new_codes,
+  )
+}
+
+// Moves the records into the twin's order, and then reverses them. Where the twin has smaller
+// groups, that's much quicker than moving each record straight to its place in a large one.
+inline fn move_twice<R: Record>(
+  edit records: [R],
+  edit codes: [Code],
+  detour: Detour<R.Field>,
+  grain: Grain,
+) -> Moved {
+  sorted = move_all(edit records, edit codes, detour.twin, grain)
+  reversed = move_all(edit records, edit codes, detour.reversal, grain)
+  Moved {
+    work: Work { ..sorted.work, groups: reversed.work.groups },
+    positions: reversed.positions,
+  }
+}
