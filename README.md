@@ -99,7 +99,9 @@ chamber).
 
 Each group is sorted as it would be for the twin, and the result is reversed (src/backward.stet).
 Records that tie keep their old order. So a backward request makes the comparisons that its twin does,
-and takes about one reversal longer, in a preview, a re-sort or a join.
+and takes about one reversal longer, in a preview, a re-sort or a join. Where a group is ranked (see
+Speed) by the same keys as for the twin, only its distinct values are reversed. If such a group has
+over 131,072 records, it may make up to 255 more or fewer field comparisons for each merge key.
 
 Its explanation counts its own groups, and its twin's runs. So a stretch that the old order leaves
 backward is one run, and the plan says so: "Those with the same (chamber) are a backward run, and count

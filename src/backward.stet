@@ -7,6 +7,7 @@ part of resort
 inline fn sort_backward<R: Record>(
   records: [R],
   codes: [Code],
+  plan: Plan<R.Field>,
   detour: Detour<R.Field>,
   grain: Grain,
   first: Int,
@@ -16,6 +17,14 @@ inline fn sort_backward<R: Record>(
   edit work: Work,
 ) {
   twin = detour.twin
+
+  // Ranking only has to reverse the distinct values, unless the twin merges by fewer keys.
+  is_alike = twin.merge_keys().size == plan.merge_keys().size
+  is_ranked = is_alike
+    and is_worth_ranking(codes, twin, grain)
+    and sort_by_ranks(records, codes, plan, grain, first, edit positions, edit new_codes, edit work)
+  if is_ranked { return }
+
   var lineup = List.filled(records.size, 0)
   var twin_codes = List.filled(records.size, Code.duplicate())
   if detour.splits_groups() {
@@ -24,6 +33,8 @@ inline fn sort_backward<R: Record>(
     // allow(may-not-terminate): A twin isn't backward, so it doesn't come back here.
     done = sort_jobs(records, codes, bounds, twin, grain, edit lineup, edit twin_codes)
     work = work.plus(Work { ..done, groups: 0 })
+  } else if is_alike {
+    group.sort(records, codes, twin, 0, edit lineup, edit twin_codes, edit work)
   } else {
     rank_or_merge(
       records,

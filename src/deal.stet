@@ -14,10 +14,12 @@ import ./survey { Survey, marks_are_counted }
 data Pile { next: Int = 0, end: Int = 0, marks: Int = 0 }
 
 // Writes the new order of a group that begins at position `first`, and returns how many runs it
-// had. `new_codes` have to start as duplicates, and all but the first of each stretch are left so.
+// had, or how many backward ones. `new_codes` have to start as duplicates, and all but the first of
+// each stretch are left so.
 internal fn deal(
   survey: Survey,
   ranking: Ranking,
+  is_backward: Bool,
   first: Int,
   sketch: ProofOnly<Sketch>,
   edit positions: [Int],
@@ -34,7 +36,8 @@ internal fn deal(
   spec keys = sketch.ranks[0]
   proof piles_are_in_order(sketch, ranking.ranks[0])
   (bounds, numbers, ranks) = (survey.bounds[..], survey.numbers[0][..], ranking.ranks[0][..])
-  var starts = List.filled(ranks.size + 1, 0), runs = 1, previous = 0
+  run_mask = -Int(is_backward)  // Inverting the ranks makes a backward run rise.
+  var starts = List.filled(ranks.size + 1, 0), runs = 1, previous = Int.min_value()
   for stretch, number in numbers {
     invariant every at, count in starts {
       count == if at == 0 { 0 } else { tally(keys, at - 1, bounds[stretch]) }
@@ -43,8 +46,8 @@ internal fn deal(
     proof stretch_is_tallied(sketch, ranks, bounds[stretch], bounds[stretch + 1])
     rank = ranks[number]
     starts[rank + 1] += bounds[stretch + 1] - bounds[stretch]
-    runs += Int(rank < previous)
-    previous = rank
+    runs += Int((rank ^ run_mask) < previous)
+    previous = rank ^ run_mask
   }
 
   for rank in 0..ranks.size {

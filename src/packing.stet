@@ -120,6 +120,12 @@ internal fn Packing.key_bits(self) -> Bits {
   Bits.between(@marks.end(), (@ranks.first() else @marks).end())
 }
 
+// The bits to invert so that the stretches of a run rise, which are the ranks if it's backward.
+internal fn Packing.run_mask<F: Key + Copy>(self, plan: Plan<F>) -> u64 {
+  bits = @key_bits()
+  if plan.is_backward() { bits.mask << bits.shift } else { 0 }
+}
+
 internal fn Packing.record_count(self, stretches: [u64]) -> Int {
   stretches.size + stretches.sum(stretch => @followers.of(stretch))
 }

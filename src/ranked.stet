@@ -18,6 +18,7 @@ import ./packing { Packing, Ranking, all_marks }
 import ./plan as plans { Plan, is_new_group, is_old_group }
 import ./radix { sort_by_bits }
 import ./record { Record, Value }
+import ./reversal { reverse_sorted }
 import ./rules { are_cuts }
 import ./sketch as sketches { Sketch }
 import ./spread { descents, spread }
@@ -66,7 +67,7 @@ fn has_few_lookups<F: Key + Copy>(codes: [Code], plan: Plan<F>, grain: Grain) ->
 }
 
 // Does what `Group.sort` does. If the group turns out to have too many values, it returns false and
-// writes no positions or codes.
+// writes no positions or codes. For a backward plan, it counts backward runs.
 internal inline fn sort_by_ranks<R: Record>(
   records: [R],
   codes: [Code],
@@ -89,14 +90,22 @@ internal inline fn sort_by_ranks<R: Record>(
   (surveys, rankings) = survey_and_rank(records, codes, plan, cuts, edit work) else return false
   sketch: ProofOnly<Sketch> = proof_only(Sketch.of(records, codes, plan, rankings, cuts))
   if surveys is [only] and rankings is [ranking] and not plan.has_kept_keys_within_ties() {
-    work.runs += deal(only, ranking, first, sketch, edit positions, edit new_codes)
+    work.runs += deal(
+      only,
+      ranking,
+      plan.is_backward(),
+      first,
+      sketch,
+      edit positions,
+      edit new_codes,
+    )
     proof sketch.order_is_right(records, codes, plan, positions, first)
   } else {
     proof chunks_have_all_marks(surveys, sketch, cuts, surveys.size)
     packing = Packing.new(records.size, surveys, rankings, sketch) else return false
     if surveys is [only] {
       var stretches = packing.pack(only, rankings, 0, 0, 0)
-      work.runs += 1 + descents(stretches)
+      work.runs += 1 + descents(stretches, packing.run_mask(plan))
       sort_by_bits(edit stretches, packing.key_bits())
       packing.unpack(stretches, codes, plan, first, edit positions, edit new_codes)
       proof sketch.order_is_right(records, codes, plan, positions, first)
@@ -160,7 +169,9 @@ fn survey_and_rank<R: Record>(
     proof chunk_lists_its_values(surveys, values, records, codes, plan, cuts, 0, at)
     prove values[0][at].has(sketches.merge_value(records[0], plan, at))
     chunks = values.map(chunk => chunk[at][..])
-    rankings.push(try rank(chunks, plan.merge_start + at, key.direction, edit work))
+    rankings.push(
+      try rank(chunks, plan.merge_start + at, key.direction, plan.is_backward(), edit work)
+    )
   }
 
   proof sketch_is_true(Findings { records, codes, plan, cuts, surveys, values, rankings })
@@ -231,7 +242,13 @@ Sample is Record {
 
 // Merges the values that each chunk found for one key. They're in the order that they were met, so
 // those that came from one run of records are still a run.
-fn rank(chunks: [[Value]], key: Int, direction: Direction, edit work: Work) -> Ranking? {
+fn rank(
+  chunks: [[Value]],
+  key: Int,
+  direction: Direction,
+  is_backward: Bool,
+  edit work: Work,
+) -> Ranking? {
   proved require 0 <= key < max_keys, chunks.size > 0, chunks[0].size > 0
   claim if result is some(ranking) {
     sketches.is_ranking(ranking, direction, key)
@@ -258,24 +275,22 @@ fn rank(chunks: [[Value]], key: Int, direction: Direction, edit work: Work) -> R
   }
 
   samples = dictionary.values.map(held => Sample { held })
-  unordered = List.filled(samples.size, Code.duplicate())
-  plan = Plan(Order<Int>.by([]), Order.of([SortKey { field: 0, direction }]))
-  var sorted = List.filled(samples.size, 0)
-  var codes = copy unordered
-  var merging = Work {}
-  var group = Group.new()
-  group.sort(samples, unordered, plan, 0, edit sorted, edit codes, edit merging)
-  work = work.plus(Work { ..merging, runs: 0 })
+  order = Order.of([SortKey { field: 0, direction }])
+  (sorted, codes) = if is_backward {
+    merge_backward(samples, order, edit work)
+  } else {
+    merge_samples(samples, order, edit work)
+  }
 
   spec values = sorted.map(number => dictionary.values[number])
   prove every at in 1..samples.size {
     rules.value_sorts_before(values[at - 1], values[at], direction)
       and codes[at].with_key(key) == code.value_code(values[at - 1], values[at], direction, key)
   } by {
-    samples_are_ranked(samples, sorted, codes, plan.new_order.keys, key, at)
+    samples_are_ranked(samples, sorted, codes, order.keys, key, at)
   }
 
-  proof rules.stable_order_is_complete(sorted, samples, plan.new_order.keys, 0)
+  proof rules.stable_order_is_complete(sorted, samples, order.keys, 0)
   var ranks = List.filled(samples.size, 0)
   for place, number in sorted {
     invariant every at in 0..place { ranks[sorted[at]] == at }
@@ -297,4 +312,39 @@ fn rank(chunks: [[Value]], key: Int, direction: Direction, edit work: Work) -> R
     codes: codes.map(code => code.with_key(key)),
     values: proof_only(values),
   }
+}
+
+// The samples' positions in this order, and their codes.
+fn merge_samples(samples: [Sample], order: Order<Int>, edit work: Work) -> (List<Int>, List<Code>) {
+  unordered = List.filled(samples.size, Code.duplicate())
+  plan = Plan(Order<Int>.by([]), order)
+  var sorted = List.filled(samples.size, 0)
+  var codes = copy unordered
+  var merging = Work {}
+  var group = Group.new()
+  group.sort(samples, unordered, plan, 0, edit sorted, edit codes, edit merging)
+  work = work.plus(Work { ..merging, runs: 0 })
+  (sorted, codes)
+}
+
+// The same, for samples whose runs are backward.
+fn merge_backward(
+  samples: [Sample],
+  order: Order<Int>,
+  edit work: Work,
+) -> (List<Int>, List<Code>) {
+  twin_order = order.turned(0, 1)
+  (lineup, twin_codes) = merge_samples(samples, twin_order, edit work)
+  var sorted = List.filled(samples.size, 0), codes = List.filled(samples.size, Code.duplicate())
+  reverse_sorted(
+    samples,
+    lineup,
+    twin_codes,
+    Plan(twin_order, order),
+    Grain {},
+    0,
+    edit sorted,
+    edit codes,
+  )
+  (sorted, codes)
 }

@@ -35,7 +35,17 @@ fn is_ranked(unsorted: [Row], plan: Plan<Int>, job: Int) -> Bool {
 
   group.sort(rows, codes, plan, 7, edit merged.positions, edit merged.codes, edit merged.work)
   expect ranked.positions == merged.positions and ranked.codes == merged.codes
-  expect ranked.work.runs == merged.work.runs
+
+  // A backward plan's runs are those of its twin's order.
+  if plan.detour() is some(detour) {
+    keys = detour.twin.new_order.keys
+    starts =
+      List.filled_by(rows.size, at => at == 0 or model.sorts_before(rows[at], rows[at - 1], keys))
+    expect ranked.work.runs == starts.count(is_start => is_start)
+  } else {
+    expect ranked.work.runs == merged.work.runs
+  }
+
   true
 }
 
@@ -87,6 +97,18 @@ test "a ranked group counts the comparisons of its surveys, its merge and its se
 
   // In two chunks, the second's days are matched with the first's, and the days meet at a seam.
   expect ranking_work(rows, plan, 12) == Work { ..merged, field_comparisons: 5 + 5 + 2 + 1 + 1 }
+}
+
+test "a backward group is ranked with its twin's runs and comparisons" {
+  // Each of two chambers sits on 30 days, and hears four speeches a day.
+  rows = List.filled_by(240, n => numbers([n / 120, n % 120 / 4, n]))
+  old_order = Order.by([0, 1, 2])
+  twin = Order.by([1, 0, 2][..each(1..=3)])
+  plan = Plan(old_order, Order.of([SortKey.descending(1)].list() + twin.keys[1..]))
+  job = each(120, 240)
+  expect is_ranked(rows, plan, job)
+  expect ranking_work(rows, plan, job) == ranking_work(rows, Plan(old_order, twin), job)
+  expect ranking_work(rows, plan, job).runs == 2
 }
 
 test "with no old order, every value but the first is compared once, for each key" {

@@ -253,6 +253,7 @@ inline fn sort_groups<R: Record>(
       sort_backward(
         members,
         old_codes,
+        plan,
         detour,
         grain,
         first + start,

@@ -40,7 +40,7 @@ internal inline fn spread<R: Record>(
 
   key_bits = packing.key_bits()
   top = Bits.between(max(key_bits.shift, key_bits.end() - bucket_bits), key_bits.end())
-  chunks = pack_chunks(surveys, rankings, cuts, packing, top)
+  chunks = pack_chunks(surveys, rankings, cuts, packing, top, packing.run_mask(plan))
   runs += count_runs(chunks)
 
   (digits, bounds) = bucket_bounds(chunks, top)
@@ -50,13 +50,17 @@ internal inline fn spread<R: Record>(
 }
 
 // Each of these starts a new run.
-internal fn descents(stretches: [u64]) -> Int {
+internal fn descents(stretches: [u64], run_mask: u64) -> Int {
   var count = 0
-  for at in 1..stretches.size { count += Int(stretches[at] < stretches[at - 1]) }
+  for at in 1..stretches.size {
+    count += Int((stretches[at] ^ run_mask) < (stretches[at - 1] ^ run_mask))
+  }
+
   count
 }
 
-// `first`, `last` and `descents` are about the chunk's stretches in their old order.
+// `first`, `last` and `descents` are about the chunk's stretches in their old order, with the run
+// mask's bits inverted.
 data PackedChunk {
   buckets: Buckets,
   record_counts: List<Int>,
@@ -71,6 +75,7 @@ fn pack_chunks(
   cuts: [Int],
   packing: Packing,
   top: Bits,
+  run_mask: u64,
 ) -> List<PackedChunk> {
   proved require can_pack(packing, surveys, rankings, cuts)
   claim are_packed(result, packing, top)
@@ -92,7 +97,7 @@ fn pack_chunks(
 
       found = replace(edit part[0], Survey { bounds: [] })
       stretches = packing.pack(found, rankings, chunk, cuts[chunk], marks_before[chunk])
-      PackedChunk(stretches, packing, top)
+      PackedChunk(stretches, packing, top, run_mask)
     },
   )
 
@@ -100,7 +105,7 @@ fn pack_chunks(
   chunks
 }
 
-fn PackedChunk.new(stretches: [u64], packing: Packing, top: Bits) -> PackedChunk {
+fn PackedChunk.new(stretches: [u64], packing: Packing, top: Bits, run_mask: u64) -> PackedChunk {
   claim result.buckets.unsorted == stretches and result.buckets.digit == top
 
   buckets = Buckets(stretches, top)
@@ -110,9 +115,9 @@ fn PackedChunk.new(stretches: [u64], packing: Packing, top: Bits) -> PackedChunk
       digit => packing.record_count(buckets.get(digit)),
     ),
     buckets,
-    first: stretches[0],
-    last: stretches[stretches.size - 1],
-    descents: descents(stretches),
+    first: stretches[0] ^ run_mask,
+    last: stretches[stretches.size - 1] ^ run_mask,
+    descents: descents(stretches, run_mask),
   }
 }
 
