@@ -16,7 +16,14 @@ inline fn sort_backward<R: Record>(
   edit new_codes: [Code],
   edit work: Work,
 ) {
+  proved require is_old_group(records, codes, plan), detour.is_for(plan), is_blank(new_codes)
+  proved require positions.size == records.size, new_codes.size == records.size
+  claim is_new_group(records, plan, first, positions, new_codes)
+
   twin = detour.twin
+  proof rules.directions_keep_groups(
+    records, plan.new_order.keys, twin.new_order.keys, plan.merge_start,
+  )
 
   // Ranking only has to reverse the distinct values, unless the twin merges by fewer keys.
   is_alike = twin.merge_keys().size == plan.merge_keys().size
@@ -49,7 +56,7 @@ inline fn sort_backward<R: Record>(
     )
   }
 
-  reverse_sorted(
+  _ = reverse_group(
     records,
     lineup,
     twin_codes,
@@ -66,13 +73,30 @@ inline fn sort_backward<R: Record>(
 inline fn move_twice<R: Record>(
   edit records: [R],
   edit codes: [Code],
+  plan: ProofOnly<Plan<R.Field>>,
   detour: Detour<R.Field>,
   grain: Grain,
 ) -> Moved {
+  proved require can_merge(records, codes, plan), detour.is_for(plan)
+  claim is_permutation(records, old records)
+  claim is_moved(old records, old codes, plan, result.positions, records, codes)
+
   sorted = move_all(edit records, edit codes, detour.twin, grain)
+  spec (between, twin_codes) = (records, codes)
   reversed = move_all(edit records, edit codes, detour.reversal, grain)
+  proof steps_compose(
+    old records,
+    old codes,
+    plan,
+    detour,
+    sorted.positions,
+    between,
+    twin_codes,
+    reversed.positions,
+    codes,
+  )
   Moved {
     work: Work { ..sorted.work, groups: reversed.work.groups },
-    positions: reversed.positions,
+    positions: proof_only(composed(sorted.positions, reversed.positions)),
   }
 }

@@ -67,6 +67,10 @@ pub fn Order.by(fields: [F]) -> Order<F> {
 
 // The same order, but with the keys from `start` to `end` in the opposite direction.
 internal fn Order.turned(self, start: Int, end: Int) -> Order<F> {
+  claim result.keys.size == @keys.size and every at, key in result.keys {
+    key.field == @keys[at].field and (key.direction != @keys[at].direction) == (start <= at < end)
+  }
+
   Order {
     keys: List.filled_by(@keys.size, at => if start <= at < end {
       @keys[at].turned()

@@ -216,9 +216,18 @@ internal data Detour<F: Key + Copy> { twin: Plan<F>, reversal: Plan<F> }
 
 // It's none unless the plan is backward.
 internal fn Plan.detour(self) -> Detour<F>? {
+  claim if result is some(detour) { detour.is_for(self) }
+
   if not @is_backward() { return none }
 
   twin_order = @new_order.turned(@merge_start, @merge_end)
+  proof rules.turning_is_a_reversal(twin_order.keys, @new_order.keys, @merge_start, @merge_end)
+
+  // If the twin had nothing to merge, this plan would be a reversal.
+  proof if @old_order.keys.starts_with(twin_order.keys) {
+    rules.turning_is_a_reversal(@old_order.keys, @new_order.keys, @merge_start, @merge_end)
+  }
+
   Detour { twin: Plan(@old_order, twin_order), reversal: Plan(twin_order, @new_order) }
 }
 
@@ -290,6 +299,26 @@ pub proof fn plan_is_truthful<R: Record>(a: R, b: R, plan: Plan<R.Field>) {
   code = code_between(a, b, plan.old_order.keys)
   step_is_right(a, b, code, plan)
   if are_tied(a, b, plan) { tie_is_kept(a, b, code, plan) }
+}
+
+// So is what it says of backward runs, which are sorted by the new order with its merge keys
+// turned.
+pub proof fn backward_runs_are_truthful<R: Record>(a: R, b: R, plan: Plan<R.Field>) {
+  require not sorts_before(b, a, plan.old_order.keys), agree_on(a, b, plan.group_keys())
+  claim if plan.backward_run_keys() is some(keys) and agree_on(a, b, keys) {
+    not sorts_before(b, a, plan.new_order.turned(plan.merge_start, plan.merge_end).keys)
+  }
+
+  if plan.detour() is some(detour)
+      and plan.backward_run_keys() is some(keys)
+      and agree_on(a, b, keys) {
+    twin = detour.twin
+    prove every at in 0..twin.merge_start + (twin.run_keys() else []).size {
+      a.value(plan.old_order.keys[at].field) == b.value(plan.old_order.keys[at].field)
+    }
+
+    plan_is_truthful(a, b, twin)
+  }
 }
 
 pub Plan<F: Key + Copy + Shown> is Shown {

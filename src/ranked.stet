@@ -18,7 +18,7 @@ import ./packing { Packing, Ranking, all_marks }
 import ./plan as plans { Plan, is_new_group, is_old_group }
 import ./radix { sort_by_bits }
 import ./record { Record, Value }
-import ./reversal { reverse_sorted }
+import ./reversal { reverse_group }
 import ./rules { are_cuts }
 import ./sketch as sketches { Sketch }
 import ./spread { descents, spread }
@@ -316,6 +316,9 @@ fn rank(
 
 // The samples' positions in this order, and their codes.
 fn merge_samples(samples: [Sample], order: Order<Int>, edit work: Work) -> (List<Int>, List<Code>) {
+  proved require samples.size > 0, order.keys.size == 1
+  claim code.is_placed(samples, order.keys, 0, result.0, result.1)
+
   unordered = List.filled(samples.size, Code.duplicate())
   plan = Plan(Order<Int>.by([]), order)
   var sorted = List.filled(samples.size, 0)
@@ -333,10 +336,14 @@ fn merge_backward(
   order: Order<Int>,
   edit work: Work,
 ) -> (List<Int>, List<Code>) {
+  proved require samples.size > 0, order.keys.size == 1
+  claim code.is_placed(samples, order.keys, 0, result.0, result.1)
+
   twin_order = order.turned(0, 1)
   (lineup, twin_codes) = merge_samples(samples, twin_order, edit work)
   var sorted = List.filled(samples.size, 0), codes = List.filled(samples.size, Code.duplicate())
-  reverse_sorted(
+  proof rules.turning_is_a_reversal(twin_order.keys, order.keys, 0, 1)
+  _ = reverse_group(
     samples,
     lineup,
     twin_codes,

@@ -9,10 +9,10 @@ import ./explanation { Explanation, Work }
 import ./group { Group }
 import ./jobs { Cores, Grain }
 import ./permute { permute }
-import ./plan { Detour, Plan }
+import ./plan { Detour, Plan, is_new_group, is_old_group }
 import ./ranked { is_worth_ranking, sort_by_ranks }
 import ./record { Record }
-import ./reversal { reverse_group, reverse_sorted }
+import ./reversal { reverse_group }
 import ./rules { is_stable_order, keeps_groups, picked }
 
 pub data Reordering<F: Key + Copy> {
@@ -100,7 +100,7 @@ internal inline fn run_in_place<R: Record>(
     proof prefix_is_resorted(records, old codes, plan, range_list(0, records.size), codes)
     Moved { work, positions: proof_only(range_list(0, records.size)) }
   } else if plan.detour() is some(detour) and detour.splits_groups() {
-    move_twice(edit records, edit codes, detour, grain)
+    move_twice(edit records, edit codes, proof_only(plan), detour, grain)
   } else {
     move_all(edit records, edit codes, plan, grain)
   }
@@ -242,6 +242,7 @@ inline fn sort_groups<R: Record>(
     if plan.is_reversal {
       work.runs += reverse_group(
         members,
+        none,
         old_codes,
         plan,
         grain,
@@ -306,6 +307,10 @@ inline fn rank_or_merge<R: Record>(
   edit new_codes: [Code],
   edit work: Work,
 ) {
+  proved require is_old_group(records, codes, plan), is_blank(new_codes)
+  proved require positions.size == records.size, new_codes.size == records.size
+  claim is_new_group(records, plan, first, positions, new_codes)
+
   is_ranked = is_worth_ranking(codes, plan, grain)
     and sort_by_ranks(records, codes, plan, grain, first, edit positions, edit new_codes, edit work)
   if not is_ranked {
@@ -319,6 +324,11 @@ inline fn move_all<R: Record>(
   plan: Plan<R.Field>,
   grain: Grain,
 ) -> Moved {
+  proved require can_merge(records, codes, plan)
+  claim is_permutation(records, old records)
+  claim is_moved(old records, old codes, plan, result.positions, records, codes)
+  claim if plan.is_reversal { result.work.has_no_comparisons() }
+
   bounds = job_bounds(codes, plan.merge_start, grain)
   move_jobs(edit records, edit codes, bounds, plan, grain)
 }

@@ -15,39 +15,10 @@ import ./record { Record }
 import ./rules { first_difference, sorts_before }
 import ./survey { prefetch_distance }
 
-// Does what `Group.sort` does, for a reversal, and returns how many runs there were.
+// Does what `Group.sort` does, for a reversal, and returns how many runs there were. If the records
+// haven't been moved into the plan's old order, `lineup` has their positions in it, counting
+// from 0. Either way, `codes` are in that order.
 internal inline fn reverse_group<R: Record>(
-  records: [R],
-  codes: [Code],
-  plan: Plan<R.Field>,
-  grain: Grain,
-  first: Int,
-  edit positions: [Int],
-  edit new_codes: [Code],
-) -> Int {
-  proved require can_reverse(records, codes, plan), is_blank(new_codes)
-  proved require positions.size == records.size, new_codes.size == records.size
-  claim is_new_group(records, plan, first, positions, new_codes)
-
-  reverse_lined_up(records, none, codes, plan, grain, first, edit positions, edit new_codes)
-}
-
-// The same, for records that haven't been moved into the plan's old order. `lineup` has their
-// positions in that order, counting from 0, and `codes` are their codes in it.
-internal inline fn reverse_sorted<R: Record>(
-  records: [R],
-  lineup: [Int],
-  codes: [Code],
-  plan: Plan<R.Field>,
-  grain: Grain,
-  first: Int,
-  edit positions: [Int],
-  edit new_codes: [Code],
-) {
-  _ = reverse_lined_up(records, lineup, codes, plan, grain, first, edit positions, edit new_codes)
-}
-
-inline fn reverse_lined_up<R: Record>(
   records: [R],
   lineup: [Int]?,
   codes: [Code],
@@ -57,6 +28,11 @@ inline fn reverse_lined_up<R: Record>(
   edit positions: [Int],
   edit new_codes: [Code],
 ) -> Int {
+  proved require is_ready(records, lineup, codes, plan), is_blank(new_codes)
+  proved require positions.size == records.size, new_codes.size == records.size
+  claim is_new_group(records, plan, first, positions, new_codes)
+
+  proof lineup_is_an_old_group(records, lineup, codes, plan)
   size = records.size
   runs = if size <= grain.job {
     whole = Job { start: 0, search_end: size, end: size }
@@ -66,7 +42,7 @@ inline fn reverse_lined_up<R: Record>(
     reverse_jobs(records, lineup, codes, plan, grain, slots, first, edit positions, edit new_codes)
   }
 
-  proof reversed_is_placed(records, codes, plan, first, positions, new_codes)
+  proof reversed_is_placed(records, lineup, codes, plan, first, positions, new_codes)
   new_codes[0] = leading_code(records[positions[0] - first], plan.new_order.keys, plan.merge_start)
   runs
 }
@@ -87,11 +63,22 @@ fn reverse_jobs<R: Record>(
   edit new_codes: [Code],
 ) -> Int {
   require slots.size >= 2
-  proved require can_reverse(records, codes, plan), are_slots(slots, codes, plan.merge_end, grain)
+  proved require can_reverse(lined_up(records, lineup), codes, plan),
+    is_lineup(lineup, records.size),
+    are_slots(slots, codes, plan.merge_end, grain)
   proved require positions.size == slots[slots.size - 1] - slots[0],
     new_codes.size == positions.size,
     is_blank(new_codes)
-  claim is_reversed(records, codes, plan, first, records.size - slots[0], positions, new_codes)
+  claim is_reversed(
+    records,
+    lineup,
+    codes,
+    plan,
+    first,
+    records.size - slots[0],
+    positions,
+    new_codes,
+  )
 
   if slots.size == 2 {
     (start, end) = (records.size - slots[1], records.size - slots[0])
@@ -132,38 +119,42 @@ inline fn reverse_runs<R: Record>(
   edit positions: [Int],
   edit new_codes: [Code],
 ) -> Int {
-  proved require can_reverse(records, codes, plan), job.is_whole_runs(codes, plan.merge_end)
+  spec lined = lined_up(records, lineup)
+
+  proved require is_lineup(lineup, records.size),
+    can_reverse(lined, codes, plan),
+    job.is_whole_runs(codes, plan.merge_end)
   proved require positions.size == job.end - job.start,
     new_codes.size == positions.size,
     is_blank(new_codes)
-  claim is_reversed(records, codes, plan, first, job.end, positions, new_codes)
+  claim is_reversed(records, lineup, codes, plan, first, job.end, positions, new_codes)
 
   has_kept_keys = plan.has_kept_keys()
   searched = codes[..job.search_end]
   var runs = 0, start = job.start, known = KnownWords {}, unread = List<Int>()
   while start < job.end {
     invariant known.rise()
-      and (start == codes.size or known.are_of(records[start], plan.old_order.keys))
+      and (start == codes.size or known.are_of(lined[start], plan.old_order.keys))
     invariant every slot in 0..job.end - start { new_codes[slot] == Code.duplicate() }
     invariant every slot in job.end - start..positions.size {
       positions[slot] == first + source(codes, plan.merge_end, job.end - 1 - slot)
     }
 
     invariant every slot in job.end - start..positions.size {
-      unread.has(slot) or new_codes[slot] == fresh_code(records, codes, plan, job.end - 1 - slot)
+      unread.has(slot) or new_codes[slot] == fresh_code(lined, codes, plan, job.end - 1 - slot)
     }
 
     invariant every slot in unread {
       job.end - start <= slot < positions.size
         and new_codes[slot].word_in(
-          records[source(codes, plan.merge_end, job.end - 1 - slot)],
+          lined[source(codes, plan.merge_end, job.end - 1 - slot)],
           plan.new_order.keys,
-        ) == fresh_code(records, codes, plan, job.end - 1 - slot)
+        ) == fresh_code(lined, codes, plan, job.end - 1 - slot)
     }
 
     cut = next_group(searched, start + 1, plan.merge_end)
     end = if cut < job.search_end { cut } else { job.end }
-    proof run_has_slots(records, codes, plan, start, end)
+    proof run_has_slots(lined, codes, plan, start, end)
     (slot, slot_end) = (job.end - end, job.end - start)
     write_positions(edit positions[slot..slot_end], first + start, end - start)
 
@@ -174,7 +165,7 @@ inline fn reverse_runs<R: Record>(
 
     // This run now follows the next one, and still differs from it at the same offset.
     if codes.get(end) is some(next) {
-      proof words_are_passed_on(known, records, codes, plan, start, end)
+      proof words_are_passed_on(known, lined, codes, plan, start, end)
       if known.move_on(next) is some(own) {
         new_codes[slot] = own.turned()
       } else {
@@ -189,6 +180,10 @@ inline fn reverse_runs<R: Record>(
 
   if lineup is some(sources) {
     for edit position in positions { position = first + sources[position - first] }
+  }
+
+  prove every slot, position in positions {
+    position == first + original(lineup, source(codes, plan.merge_end, job.end - 1 - slot))
   }
 
   read_words(records, plan.new_order.keys, first, positions, unread, edit new_codes)

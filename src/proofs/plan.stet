@@ -183,3 +183,15 @@ internal proof fn nothing_is_kept<F: Key + Copy>(code: Code, plan: Plan<F>) {
 
   claim if not plan.is_kept(code.key()) { plan.kept_code(code) == Code.duplicate() }
 }
+
+// The two steps lead from the plan's old order to its new one, and neither leaves its groups.
+internal spec fn Detour.is_for(self, plan: Plan<F>) -> Bool {
+  @twin.old_order.keys == plan.old_order.keys
+    and @reversal.old_order.keys == @twin.new_order.keys
+    and @reversal.new_order.keys == plan.new_order.keys
+    and rules.have_same_fields(plan.new_order.keys, @twin.new_order.keys)
+    and @reversal.is_reversal
+    and not plan.is_reversal
+    and @reversal.merge_start == plan.merge_start
+    and plan.merge_start <= @twin.merge_start < @twin.merge_end
+}

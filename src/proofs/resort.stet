@@ -221,3 +221,42 @@ proof fn shuffled_parts_join<R: Record>(before: [R], after: [R], cut: Int) {
   require is_permutation(after[..cut], before[..cut]), is_permutation(after[cut..], before[cut..])
   claim is_permutation(after, before)
 }
+
+// Where each record was before two moves.
+spec fn composed(earlier: [Int], later: [Int]) -> [Int] {
+  require every position in later { 0 <= position < earlier.size }
+
+  later.map(position => earlier[position])
+}
+
+// Moving the records into the twin's order and then reversing them carries out the plan.
+proof fn steps_compose<R: Record>(
+  before: [R],
+  codes: [Code],
+  plan: Plan<R.Field>,
+  detour: Detour<R.Field>,
+  lineup: [Int],
+  between: [R],
+  twin_codes: [Code],
+  slots: [Int],
+  new_codes: [Code],
+) {
+  require detour.is_for(plan), is_moved(before, codes, detour.twin, lineup, between, twin_codes)
+  require is_resorted(between, twin_codes, detour.reversal, 0, slots, new_codes)
+  claim is_resorted(before, codes, plan, 0, composed(lineup, slots), new_codes)
+
+  (keys, twin_keys) = (plan.new_order.keys, detour.twin.new_order.keys)
+  positions = composed(lineup, slots)
+  prove every at in 1..before.size {
+    code.is_next(before, positions[at - 1], positions[at], new_codes[at], keys)
+  } by {
+    rules.ties_survive_a_detour(before, lineup, slots[at - 1], slots[at], keys, twin_keys)
+  }
+
+  prove every at, position in positions {
+    are_in_one_group(before[position], before[at], plan)
+  } by {
+    rules.directions_keep_differences(between[at], before[at], keys, twin_keys)
+    rules.agreement_is_transitive(before[position], between[at], before[at], keys)
+  }
+}

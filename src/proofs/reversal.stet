@@ -9,6 +9,58 @@ spec fn can_reverse<R: Record>(records: [R], codes: [Code], plan: Plan<R.Field>)
   plan.is_reversal and is_old_group(records, codes, plan)
 }
 
+// What `reverse_group` needs.
+internal spec fn is_ready<R: Record>(
+  records: [R],
+  lineup: [Int]?,
+  codes: [Code],
+  plan: Plan<R.Field>,
+) -> Bool {
+  (old_keys, keys) = (plan.old_order.keys, plan.new_order.keys)
+  positions = lineup else return can_reverse(records, codes, plan)
+  plan.is_reversal
+    and records.size > 0
+    and rules.have_same_fields(keys, old_keys)
+    and rules.is_group(records, keys, plan.merge_start)
+    and code.is_placed(records, old_keys, 0, positions, codes)
+}
+
+spec fn is_lineup(lineup: [Int]?, count: Int) -> Bool {
+  positions = lineup else return true
+  positions.size == count and every position in positions { 0 <= position < count }
+}
+
+// The position of the record that the old order has at `at`.
+spec fn original(lineup: [Int]?, at: Int) -> Int {
+  if lineup is some(positions) and 0 <= at < positions.size { positions[at] } else { at }
+}
+
+// The records in the old order.
+spec fn lined_up<R: Record>(records: [R], lineup: [Int]?) -> [R] {
+  opaque
+
+  claim result.size == records.size
+  claim if is_lineup(lineup, records.size) {
+    every at in 0..records.size { identical(result[at], records[original(lineup, at)]) }
+  }
+
+  if lineup is some(positions) and is_lineup(lineup, records.size) {
+    rules.picked(records, positions)
+  } else {
+    records
+  }
+}
+
+proof fn lineup_is_an_old_group<R: Record>(
+  records: [R],
+  lineup: [Int]?,
+  codes: [Code],
+  plan: Plan<R.Field>,
+) {
+  require is_ready(records, lineup, codes, plan)
+  claim is_lineup(lineup, records.size) and can_reverse(lined_up(records, lineup), codes, plan)
+}
+
 // No run starts after `start` and before `end`.
 spec fn is_unbroken(codes: [Code], key_count: Int, start: Int, end: Int) -> Bool {
   0 <= start < end <= codes.size and every at in start + 1..end { codes[at].key() >= key_count }
@@ -68,6 +120,7 @@ spec fn fresh_code<R: Record>(
 // The two lists hold the runs that were just before position `end`.
 spec fn is_reversed<R: Record>(
   records: [R],
+  lineup: [Int]?,
   codes: [Code],
   plan: Plan<R.Field>,
   first: Int,
@@ -76,8 +129,8 @@ spec fn is_reversed<R: Record>(
   new_codes: [Code],
 ) -> Bool {
   new_codes.size == positions.size and every slot in 0..positions.size {
-    positions[slot] == first + source(codes, plan.merge_end, end - 1 - slot)
-      and new_codes[slot] == fresh_code(records, codes, plan, end - 1 - slot)
+    positions[slot] == first + original(lineup, source(codes, plan.merge_end, end - 1 - slot))
+      and new_codes[slot] == fresh_code(lined_up(records, lineup), codes, plan, end - 1 - slot)
   }
 }
 
@@ -253,6 +306,7 @@ proof fn slot_follows_the_one_before<R: Record>(
 
 proof fn reversed_is_placed<R: Record>(
   records: [R],
+  lineup: [Int]?,
   codes: [Code],
   plan: Plan<R.Field>,
   first: Int,
@@ -261,14 +315,20 @@ proof fn reversed_is_placed<R: Record>(
 ) {
   spec keys = plan.new_order.keys
 
-  require can_reverse(records, codes, plan), positions.size == records.size
-  require is_reversed(records, codes, plan, first, records.size, positions, new_codes)
+  require is_ready(records, lineup, codes, plan), positions.size == records.size
+  require is_reversed(records, lineup, codes, plan, first, records.size, positions, new_codes)
 
   claim code.is_placed(records, keys, first, positions, new_codes)
 
+  lineup_is_an_old_group(records, lineup, codes, plan)
   prove every at in 1..records.size {
     code.is_next(records, positions[at - 1] - first, positions[at] - first, new_codes[at], keys)
   } by {
-    slot_follows_the_one_before(records, codes, plan, records.size - 1 - at)
+    mirror = records.size - 1 - at
+    slot_follows_the_one_before(lined_up(records, lineup), codes, plan, mirror)
+    if lineup is some(sources) {
+      (a, b) = (source(codes, plan.merge_end, mirror + 1), source(codes, plan.merge_end, mirror))
+      rules.ties_survive_a_detour(records, sources, a, b, keys, plan.old_order.keys)
+    }
   }
 }
