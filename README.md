@@ -233,9 +233,24 @@ on four cores and 25 ms on one, where the standard sort takes 11. A `resort` tak
 one core moves a group's records.
 
 A group that's neither reversed nor ranked is merged on one core. If it's large, and its fields are as
-cheap to compare as numbers are, that takes up to three times as long as the standard sort, even with
-runs to reuse. If its records only happen to be in the new order already, or exactly backward, it's
-about 10 or 35 times.
+cheap to compare as numbers are, that's slower than the standard sort, by a factor that depends on the
+records. bench/merges.stet times previews of these shapes, each of five million speeches whose times
+are numbers that seldom repeat. They're rough figures for four cores, from a shared server, and aren't
+limits for other shapes.
+
+| Old order | The records | To (time) | To (time descending) |
+|-|-|-:|-:|
+| chamber, time | Two chambers take turns, or the second has just 400 | 1.5 times | 1.5 times |
+| speaker, time | 650 speakers take turns | 2 times | 2 times |
+| empty | The times are random | 2 to 3 times | 2 to 3 times |
+| empty | They rise, but 1 in 100 is random | 2 to 3 times | 2 to 3 times |
+| empty | They rise, but each pair is swapped | 5 to 6 times | 2 to 3 times |
+| empty | They rise, but the last is 17 | 1.5 times | 5 to 6 times |
+| empty | They rise | 8 to 12 times | 25 to 40 times |
+
+So with runs to reuse, or on random records, expect up to three times. **Records that only happen to
+be nearly in the new order, or nearly backward, can take about six times,** and far more if they're
+exactly so. The standard sort is at its quickest on those, and the old order says nothing of them.
 
 Codes take 16 bytes a record, and the result of `reordering` takes 24. Each group that's being worked
 on needs about 5 to 60 bytes a record if it's ranked (the most where runs are short), up to 75 if it's
