@@ -42,13 +42,16 @@ None.
 - Whether to rank a group is judged by the runs that the old order allows. So on records that only
   happen to be nearly in order, ranking needn't skip most comparisons, and may make more than a plain
   sort would.
-- Apart from reversals, a large merged group may be slower than the standard sort, by as much as
-  README.md says.
+- Apart from reversals, a large merged group may be slower than the standard sort. README.md says by
+  how much, for the shapes that were measured.
+- A request that turns only some of its merge keys isn't backward, and doesn't reuse backward runs.
+  From (chamber, time), that's so of (time descending, speaker), since the speaker is a merge key too.
 - Two runs that happen to be in order are counted and merged as one. So are two backward runs that
   happen to be backward together, unless the twin has them in different groups.
 - The counts of comparisons are of the work that was done, so they depend on whether a group was
   ranked. If it was, merge comparisons are between its distinct values, and matching a value that was
   read from a record with a known one is a field comparison. No count depends on the number of cores.
+- Other packages can't compare two plans or explanations with `==`, but can compare their texts.
 - Work that touches no record may use several cores, even without `is_shareable`.
 - A join's merge comparisons include those of its search for the first newcomer's place. Each held
   record that's passed after that is one more, so a small batch may make millions, nearly all settled

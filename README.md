@@ -254,7 +254,8 @@ exactly so. The standard sort is at its quickest on those, and the old order say
 
 Codes take 16 bytes a record, and the result of `reordering` takes 24. Each group that's being worked
 on needs about 5 to 60 bytes a record if it's ranked (the most where runs are short), up to 75 if it's
-merged, or at most a few megabytes a core if it's reversed. `resort` needs 32 more a record to move it.
+merged, or at most a few megabytes a core if it's reversed. A backward request may need 24 more a
+record, for its twin's order, and `resort` needs 32 more to move the group.
 
 Two more benchmarks are built in the same way. bench/office.stet codes five million speeches, moves
 them ten times and asks for five other orders. That takes 0.4 s on four cores, or 1.2 s without
@@ -271,8 +272,8 @@ These are proved of every archive:
   keys.
 - A join or a withdrawal never changes which keys the archive is sorted by.
 
-These are proved of re-sorts, however the work is divided and whether a group is merged, ranked or
-reversed:
+These are proved of re-sorts, backward ones included, however the work is divided and whether a group
+is merged, ranked or reversed:
 - `resort` gives exactly what a stable sort by the new order would, and `reordering` gives that
   sort's positions.
 - `resort` never loses, repeats or changes a record, and `reordering` gives each position once.
@@ -281,7 +282,7 @@ reversed:
 - An explanation's plan is for the two orders that were given. It groups by all of the leading keys
   that they have in common, and has keys to merge by unless the new order is a prefix of the old one.
 - Records of a group that agree on the plan's `run_keys()` are already in the new order. So are those
-  that agree on its `merge_keys()`.
+  that agree on its `merge_keys()`. Those that it calls a backward run are already in the twin's order.
 - A reversal's explanation counts no comparisons, from `resort` or from `reordering`.
 
 These are proved of joins:
@@ -332,10 +333,15 @@ Apart from the facts above, a re-sort's explanation is only tested:
   ranked ones, and those where ranking is given up.
 - That a reversal makes no comparison without counting it is tested on one and two keys of numbers, by
   making the records that it has no need to read unreadable. Its time is only measured.
+- That a backward request makes its twin's comparisons is tested by those counts, on generated
+  records and orders. test/large-backward.stet tries five million speeches, and fails if newest first
+  across two chambers takes over three times as long as the standard sort. Other times are only
+  measured.
 - That merges skip most field comparisons is tested by those counts, against the standard sort's, on
   generated numbers in up to 512 runs with up to nine merge keys. NOTES.md has the exceptions.
 - That a plan finds the runs and kept keys that there are to find is tested on examples, and so is its
-  wording. Whether it says "reversed" or "merged" is tested on every pair of orders of three fields.
+  wording. Whether it says "reversed" or "merged", and whether it names backward runs, is tested on
+  every pair of orders of three fields.
 
 These are only tested of joins (src/join.tests and test/large-joins.stet):
 - That no two held records are compared. Each comparison in src/slots.stet takes one record from each
