@@ -312,12 +312,7 @@ pub proof fn backward_runs_are_truthful<R: Record>(a: R, b: R, plan: Plan<R.Fiel
   if plan.detour() is some(detour)
       and plan.backward_run_keys() is some(keys)
       and agree_on(a, b, keys) {
-    twin = detour.twin
-    prove every at in 0..twin.merge_start + (twin.run_keys() else []).size {
-      a.value(plan.old_order.keys[at].field) == b.value(plan.old_order.keys[at].field)
-    }
-
-    plan_is_truthful(a, b, twin)
+    plan_is_truthful(a, b, detour.twin)
   }
 }
 

@@ -32,7 +32,6 @@ internal inline fn reverse_group<R: Record>(
   proved require positions.size == records.size, new_codes.size == records.size
   claim is_new_group(records, plan, first, positions, new_codes)
 
-  proof lineup_is_an_old_group(records, lineup, codes, plan)
   size = records.size
   runs = if size <= grain.job {
     whole = Job { start: 0, search_end: size, end: size }
@@ -180,10 +179,6 @@ inline fn reverse_runs<R: Record>(
 
   if lineup is some(sources) {
     for edit position in positions { position = first + sources[position - first] }
-  }
-
-  prove every slot, position in positions {
-    position == first + original(lineup, source(codes, plan.merge_end, job.end - 1 - slot))
   }
 
   read_words(records, plan.new_order.keys, first, positions, unread, edit new_codes)

@@ -245,9 +245,6 @@ internal proof fn directions_keep_differences<R: Record>(
 ) {
   require have_same_fields(keys, others)
   claim first_difference(a, b, keys) == first_difference(a, b, others)
-
-  first_difference_decides(a, b, keys)
-  first_difference_decides(a, b, others)
 }
 
 internal proof fn directions_keep_groups<R: Record>(
@@ -258,12 +255,6 @@ internal proof fn directions_keep_groups<R: Record>(
 ) {
   require have_same_fields(keys, others), is_group(records, keys, count)
   claim is_group(records, others, count)
-
-  prove every a in 0..records.size {
-    every b in 0..records.size { first_difference(records[a], records[b], others) >= count }
-  } by {
-    directions_keep_differences(records[a], records[b], keys, others)
-  }
 }
 
 // Sorting first by the same fields, in any directions, leaves ties in the order that they had.
@@ -279,10 +270,6 @@ internal proof fn ties_survive_a_detour<R: Record>(
   require comes_before(picked(records, lineup), a, b, keys)
   claim comes_before(records, lineup[a], lineup[b], keys)
 
-  (x, y) = (records[lineup[a]], records[lineup[b]])
-  order_is_total(x, y, keys)
-  order_is_total(x, y, others)
-  directions_keep_differences(x, y, keys, others)
   if a < b { stable_order_rises(lineup, records, others, 0, a, b) }
 }
 
@@ -294,10 +281,4 @@ internal proof fn turning_is_a_reversal<F: Key + Copy>(
 ) {
   require 0 <= start < end <= new_keys.size, reverses(old_keys, new_keys, start, end)
   claim old_keys.common_prefix(new_keys).size == start and is_reversal(old_keys, new_keys)
-
-  prove old_keys[start] != new_keys[start]
-  prove every at in 0..start { old_keys[at] == new_keys[at] }
-  prove old_keys.common_prefix(new_keys).size == start
-
-  unfold is_reversal(old_keys, new_keys)
 }
