@@ -447,3 +447,12 @@ test "turning four texts that start alike skips most field comparisons" {
   _ = archive.resort(Order.of(old_keys))
   expect archive.resort(Order.of(new_keys)).work.field_comparisons <= 5000
 }
+
+test "a backward request may have as many keys as a code can name" {
+  keys = List.filled_by(orders.max_keys, field => up(field))
+  rows = List.filled_by(4, n => numbers([n / 2].list() + List.filled(keys.size - 2, 0) + [n % 2]))
+  var sorted = Sorted(rows, Order.of(keys))
+  work = sorted.resort(Order.of(keys.reversed().map(model.turned))).work
+  expect sorted.records == [rows[3], rows[1], rows[2], rows[0]]
+  expect offsets(sorted.codes) == [some(0), 65_534, 0, 65_534] and work.runs == 2
+}
