@@ -456,3 +456,46 @@ test "a backward request may have as many keys as a code can name" {
   expect sorted.records == [rows[3], rows[1], rows[2], rows[0]]
   expect offsets(sorted.codes) == [some(0), 65_534, 0, 65_534] and work.runs == 2
 }
+
+test "a request that turns only some of its merge keys isn't backward" {
+  held = [(1, 10, "Brandt"), (1, 20, "Brandt"), (2, 10, "Adeyemi"), (2, 20, "Chen")]
+  rows = held.map(((chamber, time, speaker)) => {
+    Row { cells: [:number(chamber), :number(time), model.text(speaker)] }
+  })
+
+  found = Sorted(rows, Order.by([0, 1])).reordering(Order.of([down(1), up(2)]))
+  expect found.positions == [1, 3, 2, 0] and offsets(found.codes) == [some(0), 1, 0, 1]
+  expect not "{found.explanation.plan}".contains("backward run")
+  expect found.explanation.work.runs == 3 and found.explanation.work.groups == 1
+}
+
+test "two chambers that happen to be backward together are one run" {
+  found = in_field_order([[1, 10], [1, 20], [2, 30], [2, 40]]).reordering(Order.of([down(1)]))
+  expect found.positions == [3, 2, 1, 0]
+  expect "{found.explanation.work}"
+    == "Found 1 run in 1 group. Codes settled 0 of 0 merge comparisons. Made 1 field comparison."
+}
+
+test "backward runs that the twin has in different groups are counted apart" {
+  archive = in_field_order([[1, 1, 10], [1, 2, 20], [2, 1, 30], [2, 2, 40]])
+  found = archive.reordering(Order.of([down(0), down(2)]))
+  expect found.positions == [3, 2, 1, 0] and offsets(found.codes) == [some(0), 1, 0, 1]
+  expect found.explanation.work.runs == 2 and found.explanation.work.groups == 1
+}
+
+test "a tie remembers earlier re-sorts" {
+  rows = [numbers([1, 2, 5]), numbers([2, 1, 5])].list()
+  var direct = Sorted(rows, Order.by([0])), indirect = copy direct
+  _ = direct.resort(Order.by([2]))
+  expect direct.records == rows and offsets(direct.codes) == [some(0), none]
+
+  _ = indirect.resort(Order.by([1]))
+  _ = indirect.resort(Order.by([2]))
+  expect indirect.records == rows.reversed() and offsets(indirect.codes) == [some(0), none]
+}
+
+test "a field that's named twice is left out of the keys and the offsets" {
+  rows = [[1, 9], [1, 4], [2, 7]].map(cells => numbers(cells))
+  sorted = Sorted(rows, Order.of([up(0), down(0), down(1)]))
+  expect sorted.order.keys.size == 2 and offsets(sorted.codes) == [some(0), 1, 0]
+}

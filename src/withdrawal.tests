@@ -62,6 +62,24 @@ test "withdrawing a join's landings undoes it" {
   expect_archive(archive, held, [SortKey.ascending(2)])
 }
 
+test "landings name other records once the archive has changed" {
+  var archive = Sorted(single_numbers([2, 4, 9]), Order.by([0]))
+  landings = archive.join(Sorted(single_numbers([5]), Order.by([0]))).landings
+  expect landings == [2]
+  _ = archive.join(Sorted(single_numbers([1]), Order.by([0])))
+  expect archive.withdraw(landings) == single_numbers([4])
+  expect_archive(archive, single_numbers([1, 2, 5, 9]), [SortKey.ascending(0)])
+}
+
+test "a duplicate takes over the code of the record that leaves before it" {
+  rows = ["Pitt", "Walpole", "Walpoles", "Walpoles"].map(name => Row { cells: [model.text(name)] })
+  var archive = Sorted(rows, Order.by([0]))
+  expect archive.codes.map(code => code.offset()) == [some(0), 0, 0, none]
+  expect archive.withdraw([2]) == [rows[2]]
+  expect archive.codes.map(code => code.offset()) == [some(0), 0, 0]
+  expect archive.codes.all(code => code.word_offset() == 0)
+}
+
 test "a newcomer doesn't tie with a record that was withdrawn" {
   var archive = Sorted(single_numbers([50, 30, 20, 10]), Order.of([SortKey.descending(0)]))
   expect archive.withdraw([1, 2]) == single_numbers([30, 20])
