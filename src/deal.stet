@@ -8,23 +8,22 @@ import ./counting { first_slot, item_at, next_slot, tally }
 import ./ladder { Ladder }
 import ./packing { Ranking, write_positions }
 import ./sketch as sketches { Sketch }
+import ./slopes { Slopes }
 import ./survey { Survey, marks_are_counted }
 
 // The slots that are left for a value's records, and how many marks came up to its latest stretch.
 data Pile { next: Int = 0, end: Int = 0, marks: Int = 0 }
 
-// Writes the new order of a group that begins at position `first`, and returns how many runs it
-// had, or how many backward ones. `new_codes` have to start as duplicates, and all but the first of
-// each stretch are left so.
+// Writes the new order of a group that begins at position `first`. `new_codes` have to start as
+// duplicates, and all but the first of each stretch are left so.
 internal fn deal(
   survey: Survey,
   ranking: Ranking,
-  is_backward: Bool,
   first: Int,
   sketch: ProofOnly<Sketch>,
   edit positions: [Int],
   edit new_codes: [Code],
-) -> Int {
+) -> Slopes {
   proved require suits_dealing(sketch), sketch.rankings == [ranking], sketch.has_blank_followers()
   proved require survey.is_chunk(sketch, 0, sketch.size()),
     survey.has_ranks(sketch, 0, 0, ranking.ranks[0])
@@ -36,8 +35,8 @@ internal fn deal(
   spec keys = sketch.ranks[0]
   proof piles_are_in_order(sketch, ranking.ranks[0])
   (bounds, numbers, ranks) = (survey.bounds[..], survey.numbers[0][..], ranking.ranks[0][..])
-  run_mask = -Int(is_backward)  // Inverting the ranks makes a backward run rise.
-  var starts = List.filled(ranks.size + 1, 0), runs = 1, previous = Int.min_value()
+  var starts = List.filled(ranks.size + 1, 0)
+  var slopes = Slopes {}, previous = u64(ranks[numbers[0]])
   for stretch, number in numbers {
     invariant every at, count in starts {
       count == if at == 0 { 0 } else { tally(keys, at - 1, bounds[stretch]) }
@@ -45,9 +44,9 @@ internal fn deal(
 
     proof stretch_is_tallied(sketch, ranks, bounds[stretch], bounds[stretch + 1])
     rank = ranks[number]
+    slopes.count(previous, u64(rank))
+    previous = u64(rank)
     starts[rank + 1] += bounds[stretch + 1] - bounds[stretch]
-    runs += Int((rank ^ run_mask) < previous)
-    previous = rank ^ run_mask
   }
 
   for rank in 0..ranks.size {
@@ -102,7 +101,7 @@ internal fn deal(
     new_codes[starts[rank]] = rank_code
   }
 
-  runs
+  slopes
 }
 
 // The ladder has the marks so far.

@@ -12,6 +12,7 @@ import ./plan { Plan }
 import ./radix { Bits }
 import ./record { Value }
 import ./sketch as sketches { Sketch }
+import ./slopes { Slopes }
 import ./survey { Survey, marks_are_counted, unchanged }
 
 // A merge key's distinct values in a whole group.
@@ -120,10 +121,17 @@ internal fn Packing.key_bits(self) -> Bits {
   Bits.between(@marks.end(), (@ranks.first() else @marks).end())
 }
 
-// The bits to invert so that the stretches of a run rise, which are the ranks if it's backward.
-internal fn Packing.run_mask<F: Key + Copy>(self, plan: Plan<F>) -> u64 {
-  bits = @key_bits()
-  if plan.is_backward() { bits.mask << bits.shift } else { 0 }
+// All of a stretch's ranks, as one number.
+internal inline fn Packing.ranks_of(self, stretch: u64) -> u64 { stretch >> @marks.end() }
+
+// The stretches have to be in their old order.
+internal fn Packing.slopes(self, stretches: [u64]) -> Slopes {
+  var slopes = Slopes {}
+  for at in 1..stretches.size {
+    slopes.count(@ranks_of(stretches[at - 1]), @ranks_of(stretches[at]))
+  }
+
+  slopes
 }
 
 internal fn Packing.record_count(self, stretches: [u64]) -> Int {

@@ -21,7 +21,8 @@ import ./record { Record, Value }
 import ./reversal { reverse_group }
 import ./rules { are_cuts }
 import ./sketch as sketches { Sketch }
-import ./spread { descents, spread }
+import ./slopes { Slopes }
+import ./spread { spread }
 import ./survey { Survey, are_chunks, survey }
 
 // Ranking reads every merge key, where merging stops at the one that decides.
@@ -89,28 +90,21 @@ internal inline fn sort_by_ranks<R: Record>(
   cuts = chunk_bounds(records.size, grain.job)
   (surveys, rankings) = survey_and_rank(records, codes, plan, cuts, edit work) else return false
   sketch: ProofOnly<Sketch> = proof_only(Sketch.of(records, codes, plan, rankings, cuts))
+  var slopes = Slopes {}
   if surveys is [only] and rankings is [ranking] and not plan.has_kept_keys_within_ties() {
-    work.runs += deal(
-      only,
-      ranking,
-      plan.is_backward(),
-      first,
-      sketch,
-      edit positions,
-      edit new_codes,
-    )
+    slopes = deal(only, ranking, first, sketch, edit positions, edit new_codes)
     proof sketch.order_is_right(records, codes, plan, positions, first)
   } else {
     proof chunks_have_all_marks(surveys, sketch, cuts, surveys.size)
     packing = Packing.new(records.size, surveys, rankings, sketch) else return false
     if surveys is [only] {
       var stretches = packing.pack(only, rankings, 0, 0, 0)
-      work.runs += 1 + descents(stretches, packing.run_mask(plan))
+      slopes = packing.slopes(stretches)
       sort_by_bits(edit stretches, packing.key_bits())
       packing.unpack(stretches, codes, plan, first, edit positions, edit new_codes)
       proof sketch.order_is_right(records, codes, plan, positions, first)
     } else {
-      bounds = spread<R>(
+      (bounds, spread_slopes) = spread<R>(
         surveys,
         rankings,
         cuts,
@@ -120,8 +114,8 @@ internal inline fn sort_by_ranks<R: Record>(
         first,
         edit positions,
         edit new_codes,
-        edit work.runs,
       )
+      slopes = spread_slopes
       proof sketch.order_is_right(records, codes, plan, positions, first)
       code_seams(records, plan, first, positions, bounds, edit new_codes, edit work)
     }
@@ -129,6 +123,7 @@ internal inline fn sort_by_ranks<R: Record>(
 
   prove code.is_placed(records, plan.new_order.keys, first, positions, new_codes)
   new_codes[0] = leading_code(records[positions[0] - first], plan.new_order.keys, plan.merge_start)
+  work.runs += 1 + if plan.is_backward() { slopes.rises } else { slopes.falls }
   true
 }
 

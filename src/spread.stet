@@ -12,13 +12,14 @@ import ./radix { Bits, Buckets, low_bits, rises_below, sort_by_bits }
 import ./record { Record }
 import ./rules { rises }
 import ./sketch { Sketch }
+import ./slopes { Slopes }
 import ./survey { Survey, are_chunks }
 
 // A group is cut into buckets by this many of its keys' top bits.
 const bucket_bits = 8
 
-// Writes the new order of a group that begins at position `first`, and adds up its runs. It returns
-// the buckets' bounds, and leaves the codes there for its caller, which can read the records.
+// Writes the new order of a group that begins at position `first`. It returns the buckets' bounds,
+// and leaves the codes there for its caller, which can read the records.
 internal inline fn spread<R: Record>(
   take surveys: List<Survey>,
   rankings: [Ranking],
@@ -29,44 +30,31 @@ internal inline fn spread<R: Record>(
   first: Int,
   edit positions: [Int],
   edit new_codes: [Code],
-  edit runs: Int,
-) -> List<Int> {
+) -> (List<Int>, Slopes) {
   proved require can_pack(packing, surveys, rankings, cuts),
     packing.sketch.follows_codes(codes, plan)
   proved require new_codes.size == positions.size, is_blank(new_codes)
-  claim is_spread(packing.sketch, positions, new_codes, first, result)
-    and result.first() == 0
-    and rises(result)
+  claim is_spread(packing.sketch, positions, new_codes, first, result.0)
+    and result.0.first() == 0
+    and rises(result.0)
 
   key_bits = packing.key_bits()
   top = Bits.between(max(key_bits.shift, key_bits.end() - bucket_bits), key_bits.end())
-  chunks = pack_chunks(surveys, rankings, cuts, packing, top, packing.run_mask(plan))
-  runs += count_runs(chunks)
-
+  chunks = pack_chunks(surveys, rankings, cuts, packing, top)
   (digits, bounds) = bucket_bounds(chunks, top)
   group = PackedGroup { chunks, packing, top, codes, plan, first }
   place_buckets<R>(group, digits, bounds, edit positions, edit new_codes)
-  bounds
+  (bounds, joined_slopes(chunks))
 }
 
-// Each of these starts a new run.
-internal fn descents(stretches: [u64], run_mask: u64) -> Int {
-  var count = 0
-  for at in 1..stretches.size {
-    count += Int((stretches[at] ^ run_mask) < (stretches[at - 1] ^ run_mask))
-  }
-
-  count
-}
-
-// `first`, `last` and `descents` are about the chunk's stretches in their old order, with the run
-// mask's bits inverted.
 data PackedChunk {
   buckets: Buckets,
   record_counts: List<Int>,
-  first: u64,
-  last: u64,
-  descents: Int,
+
+  // These are about the chunk's stretches in their old order.
+  first_ranks: u64,
+  last_ranks: u64,
+  slopes: Slopes,
 }
 
 fn pack_chunks(
@@ -75,7 +63,6 @@ fn pack_chunks(
   cuts: [Int],
   packing: Packing,
   top: Bits,
-  run_mask: u64,
 ) -> List<PackedChunk> {
   proved require can_pack(packing, surveys, rankings, cuts)
   claim are_packed(result, packing, top)
@@ -97,7 +84,7 @@ fn pack_chunks(
 
       found = replace(edit part[0], Survey { bounds: [] })
       stretches = packing.pack(found, rankings, chunk, cuts[chunk], marks_before[chunk])
-      PackedChunk(stretches, packing, top, run_mask)
+      PackedChunk(stretches, packing, top)
     },
   )
 
@@ -105,7 +92,7 @@ fn pack_chunks(
   chunks
 }
 
-fn PackedChunk.new(stretches: [u64], packing: Packing, top: Bits, run_mask: u64) -> PackedChunk {
+fn PackedChunk.new(stretches: [u64], packing: Packing, top: Bits) -> PackedChunk {
   claim result.buckets.unsorted == stretches and result.buckets.digit == top
 
   buckets = Buckets(stretches, top)
@@ -115,16 +102,20 @@ fn PackedChunk.new(stretches: [u64], packing: Packing, top: Bits, run_mask: u64)
       digit => packing.record_count(buckets.get(digit)),
     ),
     buckets,
-    first: stretches[0] ^ run_mask,
-    last: stretches[stretches.size - 1] ^ run_mask,
-    descents: descents(stretches, run_mask),
+    first_ranks: packing.ranks_of(stretches[0]),
+    last_ranks: packing.ranks_of(stretches[stretches.size - 1]),
+    slopes: packing.slopes(stretches),
   }
 }
 
-fn count_runs(chunks: [PackedChunk]) -> Int {
-  var runs = 1 + chunks.sum(chunk => chunk.descents)
-  for at in 1..chunks.size { runs += Int(chunks[at].first < chunks[at - 1].last) }
-  runs
+fn joined_slopes(chunks: [PackedChunk]) -> Slopes {
+  var slopes = chunks[0].slopes
+  for at in 1..chunks.size {
+    slopes.count(chunks[at - 1].last_ranks, chunks[at].first_ranks)
+    slopes = slopes.plus(chunks[at].slopes)
+  }
+
+  slopes
 }
 
 // The digits whose buckets aren't empty, and where their records start and end in the new order.
