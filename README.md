@@ -208,7 +208,7 @@ records, from five million, take a few milliseconds in all.
 ## Speed
 Other re-sorts merge. Where a group's merge keys repeat a lot, as dates and speakers do, only the first
 appearance of each value is merged. That ranks the values, and the records follow them by counting
-(src/ranked.stet). In other groups, the records themselves are merged (src/group.stet). So are those
+(src/ranked.stet). In other groups, the records themselves are merged (src/merger.stet). So are those
 of a group with so few runs that looking up its values would take more than half of a plain merge's
 comparisons.
 

@@ -3,7 +3,7 @@
 
 part of resort
 
-// Does what `Group.sort` does.
+// Does what `Merger.sort` does.
 inline fn sort_backward<R: Record>(
   records: [R],
   codes: [Code],
@@ -11,7 +11,7 @@ inline fn sort_backward<R: Record>(
   detour: Detour<R.Field>,
   grain: Grain,
   first: Int,
-  edit group: Group,
+  edit merger: Merger,
   edit positions: [Int],
   edit new_codes: [Code],
   edit work: Work,
@@ -41,7 +41,7 @@ inline fn sort_backward<R: Record>(
     done = sort_jobs(records, codes, bounds, twin, grain, edit lineup, edit twin_codes)
     work = work.plus(Work { ..done, groups: 0 })
   } else if is_alike {
-    group.sort(records, codes, twin, 0, edit lineup, edit twin_codes, edit work)
+    merger.sort(records, codes, twin, 0, edit lineup, edit twin_codes, edit work)
   } else {
     rank_or_merge(
       records,
@@ -49,7 +49,7 @@ inline fn sort_backward<R: Record>(
       twin,
       grain,
       0,
-      edit group,
+      edit merger,
       edit lineup,
       edit twin_codes,
       edit work,

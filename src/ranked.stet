@@ -11,7 +11,7 @@ import ./code { Code, compare, is_blank, leading_code }
 import ./deal { deal, suits_dealing }
 import ./dictionary { Dictionary }
 import ./explanation { Work }
-import ./group { Group }
+import ./merger { Merger }
 import ./jobs { Cores, Grain }
 import ./order { Direction, Order, SortKey, max_keys }
 import ./packing { Packing, Ranking, all_marks }
@@ -67,8 +67,8 @@ fn has_few_lookups<F: Key + Copy>(codes: [Code], plan: Plan<F>, grain: Grain) ->
   2 * total.lookups < codes.size * (1 + u64(total.breaks).bit_width())
 }
 
-// Does what `Group.sort` does. If the group turns out to have too many values, it returns false and
-// writes no positions or codes. For a backward plan, it counts backward runs.
+// Does what `Merger.sort` does. If the group turns out to have too many values, it returns false
+// and writes no positions or codes. For a backward plan, it counts backward runs.
 internal inline fn sort_by_ranks<R: Record>(
   records: [R],
   codes: [Code],
@@ -319,8 +319,8 @@ fn merge_samples(samples: [Sample], order: Order<Int>, edit work: Work) -> (List
   var sorted = List.filled(samples.size, 0)
   var codes = copy unordered
   var merging = Work {}
-  var group = Group.new()
-  group.sort(samples, unordered, plan, 0, edit sorted, edit codes, edit merging)
+  var merger = Merger.new()
+  merger.sort(samples, unordered, plan, 0, edit sorted, edit codes, edit merging)
   work = work.plus(Work { ..merging, runs: 0 })
   (sorted, codes)
 }

@@ -15,7 +15,7 @@ fn is_ranked(unsorted: [Row], plan: Plan<Int>, job: Int) -> Bool {
     codes: List.filled(rows.size, Code.duplicate()),
   }
 
-  var ranked = copy blank, merged = copy blank, group = Group.new()
+  var ranked = copy blank, merged = copy blank, merger = Merger.new()
   grain = Grain { job }
   if not sort_by_ranks(
     rows,
@@ -33,7 +33,7 @@ fn is_ranked(unsorted: [Row], plan: Plan<Int>, job: Int) -> Bool {
     return false
   }
 
-  group.sort(rows, codes, plan, 7, edit merged.positions, edit merged.codes, edit merged.work)
+  merger.sort(rows, codes, plan, 7, edit merged.positions, edit merged.codes, edit merged.work)
   expect ranked.positions == merged.positions and ranked.codes == merged.codes
 
   // A backward plan's runs are those of its twin's order.

@@ -6,7 +6,7 @@ import parallel
 import ./code { Code, is_blank, is_coded }
 import ./cuts { are_jobs, cuts_no_group, job_bounds, next_group }
 import ./explanation { Explanation, Work }
-import ./group { Group }
+import ./merger { Merger }
 import ./jobs { Cores, Grain }
 import ./permute { permute }
 import ./plan { Detour, Plan, is_new_group, is_old_group }
@@ -220,7 +220,7 @@ inline fn sort_groups<R: Record>(
   claim if plan.is_reversal { result.has_no_comparisons() }
 
   backward = plan.detour()
-  var group = Group.new(), work = Work {}, start = 0
+  var merger = Merger.new(), work = Work {}, start = 0
   while start < records.size {
     invariant 0 <= start <= records.size
       and cuts_no_group(codes, plan.merge_start, start)
@@ -258,7 +258,7 @@ inline fn sort_groups<R: Record>(
         detour,
         grain,
         first + start,
-        edit group,
+        edit merger,
         edit group_positions,
         edit group_codes,
         edit work,
@@ -270,7 +270,7 @@ inline fn sort_groups<R: Record>(
         plan,
         grain,
         first + start,
-        edit group,
+        edit merger,
         edit group_positions,
         edit group_codes,
         edit work,
@@ -295,14 +295,14 @@ inline fn sort_groups<R: Record>(
   work
 }
 
-// Does what `Group.sort` does, by ranks if it can.
+// Does what `Merger.sort` does, by ranks if it can.
 inline fn rank_or_merge<R: Record>(
   records: [R],
   codes: [Code],
   plan: Plan<R.Field>,
   grain: Grain,
   first: Int,
-  edit group: Group,
+  edit merger: Merger,
   edit positions: [Int],
   edit new_codes: [Code],
   edit work: Work,
@@ -314,7 +314,7 @@ inline fn rank_or_merge<R: Record>(
   is_ranked = is_worth_ranking(codes, plan, grain)
     and sort_by_ranks(records, codes, plan, grain, first, edit positions, edit new_codes, edit work)
   if not is_ranked {
-    group.sort(records, codes, plan, first, edit positions, edit new_codes, edit work)
+    merger.sort(records, codes, plan, first, edit positions, edit new_codes, edit work)
   }
 }
 

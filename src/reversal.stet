@@ -15,9 +15,9 @@ import ./record { Record }
 import ./rules { first_difference, sorts_before }
 import ./survey { prefetch_distance }
 
-// Does what `Group.sort` does, for a reversal, and returns how many runs there were. If the records
-// haven't been moved into the plan's old order, `lineup` has their positions in it, counting
-// from 0. Either way, `codes` are in that order.
+// Does what `Merger.sort` does, for a reversal, and returns how many runs there were. If the
+// records haven't been moved into the plan's old order, `lineup` has their positions in it,
+// counting from 0. Either way, `codes` are in that order.
 internal inline fn reverse_group<R: Record>(
   records: [R],
   lineup: [Int]?,

@@ -1,10 +1,10 @@
-// Re-sorts one group.
+// Re-sorts a group by merging its records.
 //
 // The old codes cut a group into runs, which are merged. Of the records that tie on the merge keys,
 // only the first, their leader, comes out of the merge. The others are then placed after it in
 // their old order, which is what makes the sort stable.
 
-part proofs/group
+part proofs/merger
 
 import ./code { Code, code_between, combined, compare, is_blank, leading_code }
 import ./counting { first_slot, item_at, next_slot, tally }
@@ -16,9 +16,9 @@ import ./record { Record }
 import ./rules { first_difference, rises, sorts_before }
 import ./trail { Trail }
 
-// The group that's being worked on. Positions in here count from its first record, and its lists
-// are reused for the next group.
-internal type Group {
+// The state of one group's merge. Positions in here count from the group's first record, and the
+// lists are reused for the next group.
+internal type Merger {
   entries: List<Entry> = [],
   run_bounds: List<Int> = [],
   spare: List<Entry> = [],
@@ -32,37 +32,37 @@ internal type Group {
   trail: Trail = Trail.new(),
 }
 
-internal fn Group.new() -> Group { Group {} }
+internal fn Merger.new() -> Merger { Merger {} }
 
-// Writes the new order of one group, which begins at position `start`. `new_codes` have to start as
+// Writes the new order of one group, which begins at position `first`. `new_codes` have to start as
 // duplicates.
-internal fn Group.sort<R: Record>(
+internal fn Merger.sort<R: Record>(
   edit self,
   records: [R],
   codes: [Code],
   plan: Plan<R.Field>,
-  start: Int,
+  first: Int,
   edit positions: [Int],
   edit new_codes: [Code],
   edit work: Work,
 ) {
   proved require is_old_group(records, codes, plan), is_blank(new_codes)
   proved require positions.size == records.size, new_codes.size == records.size
-  claim is_new_group(records, plan, start, positions, new_codes)
+  claim is_new_group(records, plan, first, positions, new_codes)
 
   @find_runs(records, codes, plan, edit work)
   @merge(records, plan, edit work)
   spec (entries, leaders) = (@entries, @leaders)
   proof merge_gives_ranks(entries, leaders, records, deciding_keys(plan), plan.merge_start)
   @count_slots(proof_only(ranks_of(entries, leaders)))
-  @place(codes, plan, start, proof_only(ranks_of(entries, leaders)), edit positions, edit new_codes)
+  @place(codes, plan, first, proof_only(ranks_of(entries, leaders)), edit positions, edit new_codes)
   proof slots_are_in_order(
     records,
     codes,
     plan,
     entries,
     ranks_of(entries, leaders),
-    start,
+    first,
     positions,
     new_codes,
   )
@@ -73,7 +73,7 @@ fn deciding_keys<F: Key + Copy>(plan: Plan<F>) -> [SortKey<F>] {
   plan.new_order.keys[..plan.merge_end]
 }
 
-fn Group.find_runs<R: Record>(
+fn Merger.find_runs<R: Record>(
   edit self,
   records: [R],
   codes: [Code],
@@ -119,20 +119,20 @@ fn Group.find_runs<R: Record>(
   @run_bounds.push(@entries.size)
 }
 
-inline fn Group.start_run(edit self, code: Code) {
+inline fn Merger.start_run(edit self, code: Code) {
   @run_bounds.push(@entries.size)
   @extend_run(code)
 }
 
-inline fn Group.extend_run(edit self, code: Code) {
+inline fn Merger.extend_run(edit self, code: Code) {
   position = @leaders.size
   @entries.push(Entry { code, position })
   @leaders.push(position)
 }
 
-inline fn Group.follow_previous(edit self) { @leaders.push(@leaders.size - 1) }
+inline fn Merger.follow_previous(edit self) { @leaders.push(@leaders.size - 1) }
 
-fn Group.merge<R: Record>(edit self, records: [R], plan: Plan<R.Field>, edit work: Work) {
+fn Merger.merge<R: Record>(edit self, records: [R], plan: Plan<R.Field>, edit work: Work) {
   proved require plan.merge_start < plan.merge_end,
     rules.is_group(records, plan.new_order.keys, plan.merge_start),
     @has_runs(records, plan)
@@ -153,7 +153,7 @@ fn Group.merge<R: Record>(edit self, records: [R], plan: Plan<R.Field>, edit wor
 
 // Finds where each leader's records start, as a counting sort would. A record's rank is the number
 // of the entry that it ties with.
-inline fn Group.count_slots(edit self, ranks: ProofOnly<List<Int>>) {
+inline fn Merger.count_slots(edit self, ranks: ProofOnly<List<Int>>) {
   proved require are_ranks(ranks, @entries), leads_to_ranks(@leaders, ranks, @entries)
   claim @entries == old @entries and @leaders == ranks.map(rank => @entries[rank].position)
   claim @slots.size == ranks.size
@@ -190,11 +190,11 @@ inline fn Group.count_slots(edit self, ranks: ProofOnly<List<Int>>) {
 
 // Writes the group's part of the output. It's only given that part, so it can't put a record
 // outside its group.
-fn Group.place<F: Key + Copy>(
+fn Merger.place<F: Key + Copy>(
   edit self,
   codes: [Code],
   plan: Plan<F>,
-  start: Int,
+  first: Int,
   ranks: ProofOnly<List<Int>>,
   edit positions: [Int],
   edit new_codes: [Code],
@@ -207,7 +207,7 @@ fn Group.place<F: Key + Copy>(
     new_codes.size == ranks.size,
     is_blank(new_codes)
   claim every slot in 0..ranks.size {
-    positions[slot] == start + item_at(ranks, slot)
+    positions[slot] == first + item_at(ranks, slot)
       and new_codes[slot] == slot_code(codes, plan, old @entries, ranks, slot)
   }
 
@@ -226,7 +226,7 @@ fn Group.place<F: Key + Copy>(
     new_codes[@slots[entry.position]] = entry.code
   }
 
-  // Followers were coded as duplicates from the start, which is right if no keys are kept.
+  // Followers were coded as duplicates from the first, which is right if no keys are kept.
   has_kept_keys = plan.has_kept_keys()
   @trail.clear()
   for position, leader in @leaders {
@@ -236,7 +236,7 @@ fn Group.place<F: Key + Copy>(
 
     invariant if has_kept_keys { @trail.codes == codes[..position] }
     invariant every at in 0..ranks.size {
-      if item_at(ranks, at) < position { positions[at] == start + item_at(ranks, at) }
+      if item_at(ranks, at) < position { positions[at] == first + item_at(ranks, at) }
     }
 
     invariant every at, new_code in new_codes {
@@ -249,12 +249,12 @@ fn Group.place<F: Key + Copy>(
     proof counting.item_has_slot(ranks, position)
     slot = @slots[leader]
     @slots[leader] = slot + 1
-    positions[slot] = start + position
+    positions[slot] = first + position
     if has_kept_keys {
       @trail.push(codes[position], position)
       if leader != position {
         proof counting.follower_has_a_tie(ranks, slot)
-        new_codes[slot] = plan.kept_code(@trail.code_since(positions[slot - 1] - start))
+        new_codes[slot] = plan.kept_code(@trail.code_since(positions[slot - 1] - first))
       }
     }
   }

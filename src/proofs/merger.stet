@@ -1,12 +1,12 @@
-// What a group holds after each stage, and why the last is its stable order.
+// What a merger holds after each stage, and why the last is its group's stable order.
 
-part of group
+part of merger
 
 spec fn are_leaders_entries(entries: [Entry], leaders: [Int]) -> Bool {
   every at, leader in leaders { has_entry(entries, 0, entries.size, at) == (leader == at) }
 }
 
-spec fn Group.has_runs<R: Record>(self, records: [R], plan: Plan<R.Field>) -> Bool {
+spec fn Merger.has_runs<R: Record>(self, records: [R], plan: Plan<R.Field>) -> Bool {
   are_runs(@entries, @run_bounds, records, deciding_keys(plan), plan.merge_start)
     and @run_bounds[0] == 0
     and @run_bounds[@run_bounds.size - 1] == @entries.size
@@ -60,8 +60,8 @@ spec fn is_finding<R: Record>(
 
 // The next record has followed the one before it, extended its run or started another.
 spec fn is_taken<R: Record>(
-  before: Group,
-  after: Group,
+  before: Merger,
+  after: Merger,
   records: [R],
   keys: [SortKey<R.Field>],
   first_key: Int,
@@ -88,8 +88,8 @@ spec fn is_taken<R: Record>(
 }
 
 proof fn record_is_taken<R: Record>(
-  before: Group,
-  after: Group,
+  before: Merger,
+  after: Merger,
   records: [R],
   keys: [SortKey<R.Field>],
   first_key: Int,
@@ -347,7 +347,7 @@ proof fn slots_are_in_order<R: Record>(
   plan: Plan<R.Field>,
   entries: [Entry],
   ranks: [Int],
-  start: Int,
+  first: Int,
   positions: [Int],
   new_codes: [Code],
 ) {
@@ -355,17 +355,17 @@ proof fn slots_are_in_order<R: Record>(
     positions.size == ranks.size,
     new_codes.size == ranks.size
   require every slot in 0..ranks.size {
-    positions[slot] == start + item_at(ranks, slot)
+    positions[slot] == first + item_at(ranks, slot)
       and new_codes[slot] == slot_code(codes, plan, entries, ranks, slot)
   }
 
-  claim is_new_group(records, plan, start, positions, new_codes)
+  claim is_new_group(records, plan, first, positions, new_codes)
 
   prove every slot in 1..ranks.size {
     code.is_next(
       records,
-      positions[slot - 1] - start,
-      positions[slot] - start,
+      positions[slot - 1] - first,
+      positions[slot] - first,
       new_codes[slot],
       plan.new_order.keys,
     )
