@@ -67,36 +67,3 @@ inline fn sort_backward<R: Record>(
     edit new_codes,
   )
 }
-
-// Moves the records into the twin's order, and then reverses them. Where the twin has smaller
-// groups, that's much quicker than moving each record straight to its place in a large one.
-inline fn move_twice<R: Record>(
-  edit records: [R],
-  edit codes: [Code],
-  plan: ProofOnly<Plan<R.Field>>,
-  detour: Detour<R.Field>,
-  grain: Grain,
-) -> Moved {
-  proved require can_merge(records, codes, plan), detour.is_for(plan)
-  claim is_permutation(records, old records)
-  claim is_moved(old records, old codes, plan, result.positions, records, codes)
-
-  sorted = move_all(edit records, edit codes, detour.twin, grain)
-  spec (between, twin_codes) = (records, codes)
-  reversed = move_all(edit records, edit codes, detour.reversal, grain)
-  proof steps_compose(
-    old records,
-    old codes,
-    plan,
-    detour,
-    sorted.positions,
-    between,
-    twin_codes,
-    reversed.positions,
-    codes,
-  )
-  Moved {
-    work: Work { ..sorted.work, groups: reversed.work.groups },
-    positions: proof_only(composed(sorted.positions, reversed.positions)),
-  }
-}

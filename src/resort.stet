@@ -1,4 +1,5 @@
-// Carries out a plan. The groups are shared among cores, and each is handled separately.
+// Works out a re-sort's positions and codes, and moves no record. The groups are shared among
+// cores, and each is handled separately.
 
 part backward, proofs/resort
 
@@ -8,8 +9,8 @@ import ./cuts { are_jobs, cuts_no_group, job_bounds, next_group }
 import ./explanation { Explanation, Work }
 import ./merger { Merger }
 import ./jobs { Cores, Grain }
-import ./permute { permute }
 import ./plan { Detour, Plan, is_new_group, is_old_group }
+import ./prefix { shorten, shortened }
 import ./ranked { is_worth_ranking, sort_by_ranks }
 import ./record { Record }
 import ./reversal { reverse_group }
@@ -25,7 +26,7 @@ pub data Reordering<F: Key + Copy> {
   explanation: Explanation<F>,
 }
 
-internal inline fn run<R: Record>(
+internal inline fn preview<R: Record>(
   records: [R],
   codes: [Code],
   take plan: Plan<R.Field>,
@@ -71,83 +72,6 @@ internal spec fn is_right<R: Record>(
 
 pub spec fn is_unmoved(positions: [Int]) -> Bool {
   every at, position in positions { position == at }
-}
-
-// Like `run`, but moves the records and replaces their codes. It only needs room for the groups
-// that are being worked on.
-internal inline fn run_in_place<R: Record>(
-  edit records: [R],
-  edit codes: [Code],
-  take plan: Plan<R.Field>,
-  grain: Grain = Grain {},
-) -> Explanation<R.Field> {
-  require codes.size == records.size
-  proved require is_coded(records, codes, plan.old_order.keys)
-  claim is_permutation(records, old records)
-  claim if (old plan).merge_keys().is_empty() { identical(records, old records) }
-  claim any positions: List<Int> {
-    is_stable_order(positions, old records, (old plan).new_order.keys)
-      and identical(records, picked(old records, positions))
-  }
-
-  claim keeps_groups(records, old records, (old plan).group_keys())
-  claim is_coded(records, codes, (old plan).new_order.keys)
-  claim result.plan == old plan
-  claim if (old plan).is_reversal { result.work.has_no_comparisons() }
-
-  moved = if plan.merge_keys().is_empty() {
-    work = shorten(edit codes, none, plan.merge_start, grain)
-    proof prefix_is_resorted(records, old codes, plan, range_list(0, records.size), codes)
-    Moved { work, positions: proof_only(range_list(0, records.size)) }
-  } else if plan.detour() is some(detour) and detour.splits_groups() {
-    move_twice(edit records, edit codes, proof_only(plan), detour, grain)
-  } else {
-    move_all(edit records, edit codes, plan, grain)
-  }
-
-  proof whole_is_right(old records, old codes, plan, moved.positions, codes)
-  prove identical(records, picked(old records, moved.positions))
-  Explanation { plan, work: moved.work }
-}
-
-// The proofs need to know where each record came from, which the code has no room to keep.
-data Moved { work: Work, positions: ProofOnly<List<Int>> }
-
-// For a prefix of the old order, all that changes is that some records become duplicates. The old
-// codes are copied from `source`, if they aren't in `codes` already.
-fn shorten(edit codes: [Code], source: [Code]?, key_count: Int, grain: Grain) -> Work {
-  proved require (source else codes).size == codes.size
-  claim every at, code in codes { code == shortened((source else old codes)[at], key_count) }
-
-  var counts = List.filled(codes.size.ceil_div(grain.job), 0)
-  size = grain.job
-  spec before = codes
-  parallel.each_index(counts.size, job => {
-    invariant every at, code in codes {
-      code
-        == if at < job * size { shortened((source else before)[at], key_count) } else { before[at] }
-    }
-
-    edit chunk = codes.chunk_up_to(job, size)
-    if source is some(old_codes) { chunk.copy_from(old_codes.chunk_up_to(job, size)) }
-    counts[job] = shorten_chunk(edit chunk, key_count)
-  })
-
-  // In the empty order, even the first code is a duplicate.
-  groups = if key_count == 0 { min(codes.size, 1) } else { counts.sum() }
-  Work { groups, runs: groups }
-}
-
-// Returns how many of the codes aren't duplicates.
-inline fn shorten_chunk(edit codes: [Code], key_count: Int) -> Int {
-  claim every at, code in codes { code == shortened((old codes)[at], key_count) }
-
-  var count = 0
-  for edit code in codes {
-    if code.key() < key_count { count += 1 } else { code = Code.duplicate() }
-  }
-
-  count
 }
 
 // Writes the new order of some jobs. All four lists begin at bounds[0].
@@ -205,7 +129,7 @@ fn sort_jobs<R: Record>(
 
 // Writes the new order of some whole groups, which begin at position `first`. `new_codes` have to
 // start as duplicates.
-inline fn sort_groups<R: Record>(
+internal inline fn sort_groups<R: Record>(
   records: [R],
   codes: [Code],
   plan: Plan<R.Field>,
@@ -316,140 +240,4 @@ inline fn rank_or_merge<R: Record>(
   if not is_ranked {
     merger.sort(records, codes, plan, first, edit positions, edit new_codes, edit work)
   }
-}
-
-inline fn move_all<R: Record>(
-  edit records: [R],
-  edit codes: [Code],
-  plan: Plan<R.Field>,
-  grain: Grain,
-) -> Moved {
-  proved require can_merge(records, codes, plan)
-  claim is_permutation(records, old records)
-  claim is_moved(old records, old codes, plan, result.positions, records, codes)
-  claim if plan.is_reversal { result.work.has_no_comparisons() }
-
-  bounds = job_bounds(codes, plan.merge_start, grain)
-  move_jobs(edit records, edit codes, bounds, plan, grain)
-}
-
-// The records begin at bounds[0].
-fn move_jobs<R: Record>(
-  edit records: [R],
-  edit codes: [Code],
-  bounds: [Int],
-  plan: Plan<R.Field>,
-  grain: Grain,
-) -> Moved {
-  require bounds.size >= 2
-  proved require can_merge(records, codes, plan), are_jobs(bounds, codes, plan.merge_start)
-  claim is_permutation(records, old records)
-  claim is_moved(old records, old codes, plan, result.positions, records, codes)
-  claim if plan.is_reversal { result.work.has_no_comparisons() }
-
-  if bounds.size == 2 { return move_groups(edit records, edit codes, plan, grain) }
-
-  (left, right) = Cores<R>.in_halves(
-    edit records,
-    edit codes,
-    bounds,
-    (job, end, edit half_records, edit half_codes) => {
-      // allow(may-not-terminate): Each level halves the jobs.
-      move_jobs(edit half_records, edit half_codes, bounds[job..=end], plan, grain)
-    },
-  )
-
-  proof moved_parts_join(
-    old records,
-    old codes,
-    plan,
-    left.positions,
-    right.positions,
-    records,
-    codes,
-  )
-  proof shuffled_parts_join(old records, records, bounds[bounds.size / 2] - bounds[0])
-  Moved {
-    work: left.work.plus(right.work),
-    positions: proof_only(joined(left.positions, right.positions)),
-  }
-}
-
-inline fn move_groups<R: Record>(
-  edit records: [R],
-  edit codes: [Code],
-  plan: Plan<R.Field>,
-  grain: Grain,
-) -> Moved {
-  proved require can_merge(records, codes, plan)
-  claim is_permutation(records, old records)
-  claim is_moved(old records, old codes, plan, result.positions, records, codes)
-  claim if plan.is_reversal { result.work.has_no_comparisons() }
-
-  var work = Work {}, start = 0, old_codes = List<Code>(), positions = List<Int>()
-  spec var so_far: List<Int> = []
-  while start < records.size {
-    invariant 0 <= start <= records.size and cuts_no_group(old codes, plan.merge_start, start)
-    invariant identical(records[start..], (old records)[start..])
-      and codes[start..] == (old codes)[start..]
-    invariant is_moved(
-      (old records)[..start],
-      (old codes)[..start],
-      plan,
-      so_far,
-      records[..start],
-      codes[..start],
-    )
-
-    end = next_group(codes, start + grain.move, plan.merge_start)
-    done = move_together(
-      edit records[start..end],
-      edit codes[start..end],
-      plan,
-      grain,
-      edit old_codes,
-      edit positions,
-    )
-    proof moved_parts_join(
-      (old records)[..end],
-      (old codes)[..end],
-      plan,
-      so_far,
-      done.positions,
-      records[..end],
-      codes[..end],
-    )
-    spec so_far = joined(so_far, done.positions)
-    work = work.plus(done.work)
-    start = end
-  }
-
-  Moved { work, positions: proof_only(so_far) }
-}
-
-// Moves a large group, or a few small ones. `old_codes` and `positions` are scratch space.
-inline fn move_together<R: Record>(
-  edit records: [R],
-  edit codes: [Code],
-  plan: Plan<R.Field>,
-  grain: Grain,
-  edit old_codes: List<Code>,
-  edit positions: List<Int>,
-) -> Moved {
-  proved require can_merge(records, codes, plan)
-  claim is_permutation(records, old records)
-  claim is_moved(old records, old codes, plan, result.positions, records, codes)
-  claim if plan.is_reversal { result.work.has_no_comparisons() }
-
-  old_codes.clear()
-  old_codes.extend(codes)
-  codes.fill(Code.duplicate())
-  positions.grow_to(records.size, 0)
-
-  edit order = positions[..records.size]
-  work = sort_groups(records, old_codes, plan, grain, 0, edit order, edit codes)
-  moved = Moved { work, positions: proof_only(order) }
-  proof rules.stable_order_is_complete(order, records, plan.new_order.keys, 0)
-  permute(edit records, edit order)
-  moved
 }

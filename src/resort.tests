@@ -1,5 +1,6 @@
 import random
 import ./code { encode }
+import ./in_place
 import ./model { Row }
 import ./order { Order, SortKey }
 
@@ -14,7 +15,7 @@ fn check(unsorted: [Row], old_keys: [SortKey<Int>], new_keys: [SortKey<Int>], gr
   plan = Plan(Order.of(old_keys), Order.of(new_keys))
   var codes = encode(rows, plan.old_order.keys)
 
-  found = run(rows, codes, plan, grain)
+  found = preview(rows, codes, plan, grain)
   expect found.positions == rows.sorted_indexes((a, b) => model.sorts_before(a, b, new_keys))
   after = found.positions.map(position => rows[position])
   expect found.codes == encode(after, plan.new_order.keys)
@@ -39,7 +40,7 @@ fn check(unsorted: [Row], old_keys: [SortKey<Int>], new_keys: [SortKey<Int>], gr
 
   if backward is some(twin_keys) {
     work = found.explanation.work
-    twin = run(rows, codes, Plan(plan.old_order, Order.of(twin_keys)), grain).explanation.work
+    twin = preview(rows, codes, Plan(plan.old_order, Order.of(twin_keys)), grain).explanation.work
     expect work.merge_comparisons == twin.merge_comparisons
       and work.settled_by_codes == twin.settled_by_codes
 
@@ -50,11 +51,11 @@ fn check(unsorted: [Row], old_keys: [SortKey<Int>], new_keys: [SortKey<Int>], gr
 
   // Without `is_shareable`, every answer and every count is the same.
   var unshared = model.unshared(rows), unshared_codes = copy codes
-  expect run(unshared, codes, plan, grain) == found
-  expect run_in_place(edit unshared, edit unshared_codes, plan, grain) == found.explanation
+  expect preview(unshared, codes, plan, grain) == found
+  expect in_place.run(edit unshared, edit unshared_codes, plan, grain) == found.explanation
   expect unshared == model.unshared(after) and unshared_codes == found.codes
 
-  explanation = run_in_place(edit rows, edit codes, plan, grain)
+  explanation = in_place.run(edit rows, edit codes, plan, grain)
   expect rows == after and codes == found.codes
   expect explanation.work == found.explanation.work
 }

@@ -14,7 +14,7 @@ test "a reversal reads only the words that no old code holds" (seed: u32) {
   plan = Plan(old_order, Order.of(old_order.keys[..each(1, 2)].map(model.turned)))
   codes = encode(rows, old_order.keys)
 
-  expected = resort.run(rows, codes, plan)
+  expected = resort.preview(rows, codes, plan)
   emptied = List.filled_by(rows.size, at => {
     leads = at == expected.positions[0]
     lacks_second_key = plan.merge_keys().size == 2 and codes[at].offset() == 0
@@ -22,5 +22,5 @@ test "a reversal reads only the words that no old code holds" (seed: u32) {
     if leads or lacks_second_key or has_first_value { rows[at] } else { numbers([]) }
   })
 
-  expect resort.run(emptied, codes, plan) == expected
+  expect resort.preview(emptied, codes, plan) == expected
 }

@@ -2,6 +2,7 @@
 
 import ./code { Code, OutOfOrder }
 import ./explanation as explanations { Explanation }
+import ./in_place
 import ./join as joins { Joined, Joining }
 import ./order as orders { Order, SortKey }
 import ./plan { Plan }
@@ -95,7 +96,7 @@ pub fn Sorted.reordering(self, new_order: Order<R.Field>) -> Reordering<R.Field>
   // The explanation is about the orders that were given.
   claim result.explanation.plan.is_for(@order, new_order)
 
-  resort.run(@records, @codes, Plan(@order, new_order))
+  resort.preview(@records, @codes, Plan(@order, new_order))
 }
 
 // Puts the records in the new order, as a stable sort would, and gives them fresh codes.
@@ -123,7 +124,7 @@ pub fn Sorted.resort(edit self, take new_order: Order<R.Field>) -> Explanation<R
   // The explanation is about the orders that were given.
   claim result.plan.is_for(old @order, @order)
 
-  explanation = resort.run_in_place(edit @records, edit @codes, Plan(@order, new_order))
+  explanation = in_place.run(edit @records, edit @codes, Plan(@order, new_order))
   @order = new_order
   proof codes_look_right(@records, @codes, @order.keys)
   explanation
@@ -186,7 +187,7 @@ pub fn Sorted.join(edit self, take batch: Sorted<R>) -> Joined<R.Field> {
 
 // The same as `reordering`, whose claims the prover can't use here, since it isn't `inline`.
 inline fn Sorted.sorted_by(self, order: Order<R.Field>) -> Reordering<R.Field> {
-  resort.run(@records, @codes, Plan(@order, order))
+  resort.preview(@records, @codes, Plan(@order, order))
 }
 
 // Takes out the records at these positions, and returns them as they're listed. The positions all
