@@ -3,67 +3,47 @@
 
 part of resort
 
-// Does what `Merger.sort` does.
 inline fn sort_backward<R: Record>(
-  records: [R],
-  codes: [Code],
-  plan: Plan<R.Field>,
+  group: Group<R>,
   detour: Detour<R.Field>,
-  grain: Grain,
-  first: Int,
   edit merger: Merger,
   edit positions: [Int],
   edit new_codes: [Code],
   edit work: Work,
-) {
-  proved require is_old_group(records, codes, plan), detour.is_for(plan), is_blank(new_codes)
-  proved require positions.size == records.size, new_codes.size == records.size
-  claim is_new_group(records, plan, first, positions, new_codes)
+) -> Int {
+  proved require group.can_be_sorted(), group.fits(positions, new_codes)
+  claim group.is_sorted_as(positions, new_codes)
 
-  twin = detour.twin
+  Group { records, codes, plan, grain, .. } = group
+  twin = Group { ..group, first: 0, plan: detour.twin }
   proof rules.directions_keep_groups(
-    records, plan.new_order.keys, twin.new_order.keys, plan.merge_start,
+    records, plan.new_order.keys, twin.plan.new_order.keys, plan.merge_start,
   )
 
   // Ranking only has to reverse the distinct values, unless the twin merges by fewer keys.
-  is_alike = twin.merge_keys().size == plan.merge_keys().size
-  is_ranked = is_alike
-    and is_worth_ranking(codes, twin, grain)
-    and sort_by_ranks(records, codes, plan, grain, first, edit positions, edit new_codes, edit work)
-  if is_ranked { return }
+  is_alike = twin.plan.merge_keys().size == plan.merge_keys().size
+  if is_alike
+      and is_worth_ranking(codes, twin.plan, grain)
+      and sort_by_ranks(group, edit positions, edit new_codes, edit work) is some(runs) {
+    return runs
+  }
 
   var lineup = List.filled(records.size, 0)
   var twin_codes = List.filled(records.size, Code.duplicate())
-  if detour.splits_groups() {
-    bounds = job_bounds(codes, twin.merge_start, grain)
+  runs = if detour.splits_groups() {
+    bounds = job_bounds(codes, twin.plan.merge_start, grain)
 
     // allow(may-not-terminate): A twin isn't backward, so it doesn't come back here.
-    done = sort_jobs(records, codes, bounds, twin, grain, edit lineup, edit twin_codes)
-    work = work.plus(Work { ..done, groups: 0 })
+    done = sort_jobs(records, codes, bounds, twin.plan, grain, edit lineup, edit twin_codes)
+    work = work.plus(Work { ..done, groups: 0, runs: 0 })
+    done.runs
   } else if is_alike {
-    merger.sort(records, codes, twin, 0, edit lineup, edit twin_codes, edit work)
+    merger.sort(twin, edit lineup, edit twin_codes, edit work)
   } else {
-    rank_or_merge(
-      records,
-      codes,
-      twin,
-      grain,
-      0,
-      edit merger,
-      edit lineup,
-      edit twin_codes,
-      edit work,
-    )
+    rank_or_merge(twin, edit merger, edit lineup, edit twin_codes, edit work)
   }
 
-  _ = reverse_group(
-    records,
-    lineup,
-    twin_codes,
-    detour.reversal,
-    grain,
-    first,
-    edit positions,
-    edit new_codes,
-  )
+  sorted = Group { ..group, codes: twin_codes, plan: detour.reversal }
+  _ = reverse_group(sorted, lineup, edit positions, edit new_codes)
+  runs
 }

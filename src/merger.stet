@@ -9,6 +9,7 @@ part proofs/merger
 import ./code { Code, code_between, combined, compare, is_blank, leading_code }
 import ./counting { first_slot, item_at, next_slot, tally }
 import ./explanation { Work }
+import ./group { Group }
 import ./merge { Entry, are_leaders, are_runs, has_entry, is_run, merge_runs }
 import ./order { SortKey, max_keys }
 import ./plan as plans { Plan, is_new_group, is_old_group }
@@ -34,23 +35,19 @@ internal type Merger {
 
 internal fn Merger.new() -> Merger { Merger {} }
 
-// Writes the new order of one group, which begins at position `first`. `new_codes` have to start as
-// duplicates.
+// Sorts a group as src/group.stet describes.
 internal fn Merger.sort<R: Record>(
   edit self,
-  records: [R],
-  codes: [Code],
-  plan: Plan<R.Field>,
-  first: Int,
+  group: Group<R>,
   edit positions: [Int],
   edit new_codes: [Code],
   edit work: Work,
-) {
-  proved require is_old_group(records, codes, plan), is_blank(new_codes)
-  proved require positions.size == records.size, new_codes.size == records.size
-  claim is_new_group(records, plan, first, positions, new_codes)
+) -> Int {
+  proved require group.can_be_sorted(), group.fits(positions, new_codes)
+  claim group.is_sorted_as(positions, new_codes)
 
-  @find_runs(records, codes, plan, edit work)
+  Group { records, codes, first, plan, .. } = group
+  runs = @find_runs(records, codes, plan, edit work)
   @merge(records, plan, edit work)
   spec (entries, leaders) = (@entries, @leaders)
   proof merge_gives_ranks(entries, leaders, records, deciding_keys(plan), plan.merge_start)
@@ -66,6 +63,7 @@ internal fn Merger.sort<R: Record>(
     positions,
     new_codes,
   )
+  runs
 }
 
 // The keys that an entry's code is about.
@@ -73,13 +71,14 @@ fn deciding_keys<F: Key + Copy>(plan: Plan<F>) -> [SortKey<F>] {
   plan.new_order.keys[..plan.merge_end]
 }
 
+// Returns how many there are.
 fn Merger.find_runs<R: Record>(
   edit self,
   records: [R],
   codes: [Code],
   plan: Plan<R.Field>,
   edit work: Work,
-) {
+) -> Int {
   proved require is_old_group(records, codes, plan)
   claim @has_runs(records, plan)
 
@@ -115,8 +114,8 @@ fn Merger.find_runs<R: Record>(
     proof record_is_taken(before, self, records, keys, plan.merge_start)
   }
 
-  work.runs += @run_bounds.size
   @run_bounds.push(@entries.size)
+  @run_bounds.size - 1
 }
 
 inline fn Merger.start_run(edit self, code: Code) {
@@ -226,7 +225,7 @@ fn Merger.place<F: Key + Copy>(
     new_codes[@slots[entry.position]] = entry.code
   }
 
-  // Followers were coded as duplicates from the first, which is right if no keys are kept.
+  // Followers were coded as duplicates from the start, which is right if no keys are kept.
   has_kept_keys = plan.has_kept_keys()
   @trail.clear()
   for position, leader in @leaders {

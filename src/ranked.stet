@@ -11,11 +11,12 @@ import ./code { Code, compare, is_blank, leading_code }
 import ./deal { deal, suits_dealing }
 import ./dictionary { Dictionary }
 import ./explanation { Work }
-import ./merger { Merger }
+import ./group { Group }
 import ./jobs { Cores, Grain }
+import ./merger { Merger }
 import ./order { Direction, Order, SortKey, max_keys }
 import ./packing { Packing, Ranking, all_marks }
-import ./plan as plans { Plan, is_new_group, is_old_group }
+import ./plan as plans { Plan, is_old_group }
 import ./radix { sort_by_bits }
 import ./record { Record, Value }
 import ./reversal { reverse_group }
@@ -67,28 +68,20 @@ fn has_few_lookups<F: Key + Copy>(codes: [Code], plan: Plan<F>, grain: Grain) ->
   2 * total.lookups < codes.size * (1 + u64(total.breaks).bit_width())
 }
 
-// Does what `Merger.sort` does. If the group turns out to have too many values, it returns false
-// and writes no positions or codes. For a backward plan, it counts backward runs.
+// Sorts a group as src/group.stet describes. If the group turns out to have too many values, it
+// returns none and writes no positions or codes.
 internal inline fn sort_by_ranks<R: Record>(
-  records: [R],
-  codes: [Code],
-  plan: Plan<R.Field>,
-  grain: Grain,
-  first: Int,
+  group: Group<R>,
   edit positions: [Int],
   edit new_codes: [Code],
   edit work: Work,
-) -> Bool {
-  proved require is_old_group(records, codes, plan), is_blank(new_codes)
-  proved require positions.size == records.size, new_codes.size == records.size
-  claim if result {
-    is_new_group(records, plan, first, positions, new_codes)
-  } else {
-    is_blank(new_codes)
-  }
+) -> Int? {
+  proved require group.can_be_sorted(), group.fits(positions, new_codes)
+  claim if result is none { is_blank(new_codes) } else { group.is_sorted_as(positions, new_codes) }
 
+  Group { records, codes, first, plan, grain } = group
   cuts = chunk_bounds(records.size, grain.job)
-  (surveys, rankings) = survey_and_rank(records, codes, plan, cuts, edit work) else return false
+  (surveys, rankings) = survey_and_rank(records, codes, plan, cuts, edit work) else return none
   sketch: ProofOnly<Sketch> = proof_only(Sketch.of(records, codes, plan, rankings, cuts))
   var slopes = Slopes {}
   if surveys is [only] and rankings is [ranking] and not plan.has_kept_keys_within_ties() {
@@ -96,7 +89,7 @@ internal inline fn sort_by_ranks<R: Record>(
     proof sketch.order_is_right(records, codes, plan, positions, first)
   } else {
     proof chunks_have_all_marks(surveys, sketch, cuts, surveys.size)
-    packing = Packing.new(records.size, surveys, rankings, sketch) else return false
+    packing = Packing.new(records.size, surveys, rankings, sketch) else return none
     if surveys is [only] {
       var stretches = packing.pack(only, rankings, 0, 0, 0)
       slopes = packing.slopes(stretches)
@@ -123,8 +116,7 @@ internal inline fn sort_by_ranks<R: Record>(
 
   prove code.is_placed(records, plan.new_order.keys, first, positions, new_codes)
   new_codes[0] = leading_code(records[positions[0] - first], plan.new_order.keys, plan.merge_start)
-  work.runs += 1 + if plan.is_backward() { slopes.rises } else { slopes.falls }
-  true
+  1 + if plan.is_backward() { slopes.rises } else { slopes.falls }
 }
 
 // Surveys each chunk, and ranks each merge key's values. It's none if there are too many of those.
@@ -318,10 +310,9 @@ fn merge_samples(samples: [Sample], order: Order<Int>, edit work: Work) -> (List
   plan = Plan(Order<Int>.by([]), order)
   var sorted = List.filled(samples.size, 0)
   var codes = copy unordered
-  var merging = Work {}
   var merger = Merger.new()
-  merger.sort(samples, unordered, plan, 0, edit sorted, edit codes, edit merging)
-  work = work.plus(Work { ..merging, runs: 0 })
+  group = Group { records: samples, codes: unordered, first: 0, plan, grain: Grain {} }
+  _ = merger.sort(group, edit sorted, edit codes, edit work)
   (sorted, codes)
 }
 
@@ -338,15 +329,8 @@ fn merge_backward(
   (lineup, twin_codes) = merge_samples(samples, twin_order, edit work)
   var sorted = List.filled(samples.size, 0), codes = List.filled(samples.size, Code.duplicate())
   proof rules.turning_is_a_reversal(twin_order.keys, order.keys, 0, 1)
-  _ = reverse_group(
-    samples,
-    lineup,
-    twin_codes,
-    Plan(twin_order, order),
-    Grain {},
-    0,
-    edit sorted,
-    edit codes,
-  )
+  plan = Plan(twin_order, order)
+  group = Group { records: samples, codes: twin_codes, first: 0, plan, grain: Grain {} }
+  _ = reverse_group(group, lineup, edit sorted, edit codes)
   (sorted, codes)
 }

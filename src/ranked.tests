@@ -16,24 +16,15 @@ fn is_ranked(unsorted: [Row], plan: Plan<Int>, job: Int) -> Bool {
   }
 
   var ranked = copy blank, merged = copy blank, merger = Merger.new()
-  grain = Grain { job }
-  if not sort_by_ranks(
-    rows,
-    codes,
-    plan,
-    grain,
-    7,
-    edit ranked.positions,
-    edit ranked.codes,
-    edit ranked.work,
-  ) {
+  group = Group { records: rows, codes, first: 7, plan, grain: Grain { job } }
+  runs = sort_by_ranks(group, edit ranked.positions, edit ranked.codes, edit ranked.work) else {
     expect ranked.positions == blank.positions
       and ranked.codes == blank.codes
       and ranked.work.runs == 0
     return false
   }
 
-  merger.sort(rows, codes, plan, 7, edit merged.positions, edit merged.codes, edit merged.work)
+  merged_runs = merger.sort(group, edit merged.positions, edit merged.codes, edit merged.work)
   expect ranked.positions == merged.positions and ranked.codes == merged.codes
 
   // A backward plan's runs are those of its twin's order.
@@ -41,9 +32,9 @@ fn is_ranked(unsorted: [Row], plan: Plan<Int>, job: Int) -> Bool {
     keys = detour.twin.new_order.keys
     starts =
       List.filled_by(rows.size, at => at == 0 or model.sorts_before(rows[at], rows[at - 1], keys))
-    expect ranked.work.runs == starts.count(is_start => is_start)
+    expect runs == starts.count(is_start => is_start)
   } else {
-    expect ranked.work.runs == merged.work.runs
+    expect runs == merged_runs
   }
 
   true
@@ -81,9 +72,9 @@ fn ranking_work(rows: [Row], plan: Plan<Int>, job: Int) -> Work {
   var positions = List.filled(rows.size, 0), work = Work {}
   var new_codes = List.filled(rows.size, Code.duplicate())
   codes = encode(rows, plan.old_order.keys)
-  grain = Grain { job }
-  _ = sort_by_ranks(rows, codes, plan, grain, 0, edit positions, edit new_codes, edit work)
-  work
+  group = Group { records: rows, codes, first: 0, plan, grain: Grain { job } }
+  runs = sort_by_ranks(group, edit positions, edit new_codes, edit work) else return work
+  Work { ..work, runs }
 }
 
 test "a ranked group counts the comparisons of its surveys, its merge and its seams" {

@@ -7,9 +7,10 @@ import parallel
 import ./code { Code, is_blank, is_coded }
 import ./cuts { are_jobs, cuts_no_group, job_bounds, next_group }
 import ./explanation { Explanation, Work }
-import ./merger { Merger }
+import ./group { Group }
 import ./jobs { Cores, Grain }
-import ./plan { Detour, Plan, is_new_group, is_old_group }
+import ./merger { Merger }
+import ./plan { Detour, Plan }
 import ./prefix { shorten, shortened }
 import ./ranked { is_worth_ranking, sort_by_ranks }
 import ./record { Record }
@@ -159,46 +160,23 @@ internal inline fn sort_groups<R: Record>(
     )
 
     end = next_group(codes, start + 1, plan.merge_start)
-    (members, old_codes) = (records[start..end], codes[start..end])
-    proof codes_show_one_group(members, old_codes, plan)
+    group = Group {
+      records: records[start..end],
+      codes: codes[start..end],
+      first: first + start,
+      plan,
+      grain,
+    }
+
+    proof codes_show_one_group(group.records, group.codes, plan)
     edit group_positions = positions[start..end]
     edit group_codes = new_codes[start..end]
-    if plan.is_reversal {
-      work.runs += reverse_group(
-        members,
-        none,
-        old_codes,
-        plan,
-        grain,
-        first + start,
-        edit group_positions,
-        edit group_codes,
-      )
+    runs = if plan.is_reversal {
+      reverse_group(group, none, edit group_positions, edit group_codes)
     } else if backward is some(detour) {
-      sort_backward(
-        members,
-        old_codes,
-        plan,
-        detour,
-        grain,
-        first + start,
-        edit merger,
-        edit group_positions,
-        edit group_codes,
-        edit work,
-      )
+      sort_backward(group, detour, edit merger, edit group_positions, edit group_codes, edit work)
     } else {
-      rank_or_merge(
-        members,
-        old_codes,
-        plan,
-        grain,
-        first + start,
-        edit merger,
-        edit group_positions,
-        edit group_codes,
-        edit work,
-      )
+      rank_or_merge(group, edit merger, edit group_positions, edit group_codes, edit work)
     }
 
     // All of a group's records differ from the group before in the same way.
@@ -213,31 +191,27 @@ internal inline fn sort_groups<R: Record>(
       start,
     )
     work.groups += 1
+    work.runs += runs
     start = end
   }
 
   work
 }
 
-// Does what `Merger.sort` does, by ranks if it can.
 inline fn rank_or_merge<R: Record>(
-  records: [R],
-  codes: [Code],
-  plan: Plan<R.Field>,
-  grain: Grain,
-  first: Int,
+  group: Group<R>,
   edit merger: Merger,
   edit positions: [Int],
   edit new_codes: [Code],
   edit work: Work,
-) {
-  proved require is_old_group(records, codes, plan), is_blank(new_codes)
-  proved require positions.size == records.size, new_codes.size == records.size
-  claim is_new_group(records, plan, first, positions, new_codes)
+) -> Int {
+  proved require group.can_be_sorted(), group.fits(positions, new_codes)
+  claim group.is_sorted_as(positions, new_codes)
 
-  is_ranked = is_worth_ranking(codes, plan, grain)
-    and sort_by_ranks(records, codes, plan, grain, first, edit positions, edit new_codes, edit work)
-  if not is_ranked {
-    merger.sort(records, codes, plan, first, edit positions, edit new_codes, edit work)
+  if is_worth_ranking(group.codes, group.plan, group.grain)
+      and sort_by_ranks(group, edit positions, edit new_codes, edit work) is some(runs) {
+    return runs
   }
+
+  merger.sort(group, edit positions, edit new_codes, edit work)
 }

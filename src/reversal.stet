@@ -7,31 +7,29 @@ part proofs/reversal
 
 import ./code { Code, is_blank, is_link, leading_code }
 import ./cuts { cuts_no_group, is_job, job_bounds, next_group }
+import ./group { Group }
 import ./jobs { Cores, Grain }
 import ./order { SortKey, max_keys }
 import ./packing { keep_codes, write_positions }
-import ./plan as plans { Plan, are_tied, is_new_group, is_old_group }
+import ./plan as plans { Plan, are_tied, is_old_group }
 import ./record { Record }
 import ./rules { first_difference, sorts_before }
 import ./survey { prefetch_distance }
 
-// Does what `Merger.sort` does, for a reversal, and returns how many runs there were. If the
-// records haven't been moved into the plan's old order, `lineup` has their positions in it,
-// counting from 0. Either way, `codes` are in that order.
+// Sorts a group as src/group.stet describes. If the records haven't been moved into the plan's old
+// order, `lineup` has their positions in it, counting from 0. Either way, the group's codes are in
+// that order.
 internal inline fn reverse_group<R: Record>(
-  records: [R],
+  group: Group<R>,
   lineup: [Int]?,
-  codes: [Code],
-  plan: Plan<R.Field>,
-  grain: Grain,
-  first: Int,
   edit positions: [Int],
   edit new_codes: [Code],
 ) -> Int {
-  proved require is_ready(records, lineup, codes, plan), is_blank(new_codes)
-  proved require positions.size == records.size, new_codes.size == records.size
-  claim is_new_group(records, plan, first, positions, new_codes)
+  proved require is_ready(group.records, lineup, group.codes, group.plan)
+  proved require group.fits(positions, new_codes)
+  claim group.is_sorted_as(positions, new_codes)
 
+  Group { records, codes, first, plan, grain } = group
   size = records.size
   runs = if size <= grain.job {
     whole = Job { start: 0, search_end: size, end: size }

@@ -161,7 +161,7 @@ internal spec fn is_old_group<R: Record>(records: [R], codes: [Code], plan: Plan
     and rules.is_group(records, plan.new_order.keys, plan.merge_start)
 }
 
-// What both ways of sorting a group have to write.
+// What every way of sorting a group has to write.
 internal spec fn is_new_group<R: Record>(
   records: [R],
   plan: Plan<R.Field>,
