@@ -1,9 +1,34 @@
-// Carries out a backward plan. Its twin can use the old order's groups and runs, and the new order
-// is a reversal of the twin's, which compares nothing.
+// Sorts a group by way of its plan's twin. The twin can use the old order's runs, and the new order
+// is a reversal of the twin's, which compares nothing. src/route.stet says when that's done.
 
-part of resort
+import ./code { Code }
+import ./explanation { Work }
+import ./group { Group }
+import ./merger { Merger }
+import ./plan { Detour }
+import ./record { Record }
+import ./reversal { reverse_group }
+import ./rules
 
-inline fn sort_backward<R: Record>(
+// Sorts a group as src/group.stet describes, and counts the twin's runs. `sort_twin` has to do the
+// same for the group that it's given. The claims depend on that, so they're on the callers.
+internal inline fn via_twin<R: Record>(
+  group: Group<R>,
+  detour: Detour<R.Field>,
+  edit positions: [Int],
+  edit new_codes: [Code],
+  sort_twin: fn(Group<R>, edit [Int], edit [Code]) -> Int,
+) -> Int {
+  size = group.records.size
+  var lineup = List.filled(size, 0), codes = List.filled(size, Code.duplicate())
+  runs = sort_twin(twin_of(group, detour), edit lineup, edit codes)
+  sorted = Group { ..group, codes, plan: detour.reversal }
+  _ = reverse_group(sorted, lineup, edit positions, edit new_codes)
+  runs
+}
+
+// The same, by merging. A ranked group's distinct values come this way too.
+internal inline fn merge_backward<R: Record>(
   group: Group<R>,
   detour: Detour<R.Field>,
   edit merger: Merger,
@@ -12,38 +37,21 @@ inline fn sort_backward<R: Record>(
   edit work: Work,
 ) -> Int {
   proved require group.can_be_sorted(), group.fits(positions, new_codes)
+  proved require detour.is_for(group.plan), detour.twin.merge_start == group.plan.merge_start
   claim group.is_sorted_as(positions, new_codes)
 
-  Group { records, codes, plan, grain, .. } = group
-  twin = Group { ..group, first: 0, plan: detour.twin }
+  via_twin(group, detour, edit positions, edit new_codes, (twin, edit lineup, edit codes) => {
+    merger.sort(twin, edit lineup, edit codes, edit work)
+  })
+}
+
+// The same records with the twin's plan. Their positions count from 0, as a lineup's do.
+inline fn twin_of<R: Record>(group: Group<R>, detour: Detour<R.Field>) -> Group<R> {
+  proved require group.can_be_sorted(), detour.is_for(group.plan)
+  claim if detour.twin.merge_start == group.plan.merge_start { result.can_be_sorted() }
+
   proof rules.directions_keep_groups(
-    records, plan.new_order.keys, twin.plan.new_order.keys, plan.merge_start,
+    group.records, group.plan.new_order.keys, detour.twin.new_order.keys, group.plan.merge_start,
   )
-
-  // Ranking only has to reverse the distinct values, unless the twin merges by fewer keys.
-  is_alike = twin.plan.merge_keys().size == plan.merge_keys().size
-  if is_alike
-      and is_worth_ranking(codes, twin.plan, grain)
-      and sort_by_ranks(group, edit positions, edit new_codes, edit work) is some(runs) {
-    return runs
-  }
-
-  var lineup = List.filled(records.size, 0)
-  var twin_codes = List.filled(records.size, Code.duplicate())
-  runs = if detour.splits_groups() {
-    bounds = job_bounds(codes, twin.plan.merge_start, grain)
-
-    // allow(may-not-terminate): A twin isn't backward, so it doesn't come back here.
-    done = sort_jobs(records, codes, bounds, twin.plan, grain, edit lineup, edit twin_codes)
-    work = work.plus(Work { ..done, groups: 0, runs: 0 })
-    done.runs
-  } else if is_alike {
-    merger.sort(twin, edit lineup, edit twin_codes, edit work)
-  } else {
-    rank_or_merge(twin, edit merger, edit lineup, edit twin_codes, edit work)
-  }
-
-  sorted = Group { ..group, codes: twin_codes, plan: detour.reversal }
-  _ = reverse_group(sorted, lineup, edit positions, edit new_codes)
-  runs
+  Group { ..group, first: 0, plan: detour.twin }
 }

@@ -15,6 +15,7 @@ import ./resort {
   are_in_one_group, can_merge, is_resorted, prefix_is_resorted, sort_groups, sorted_parts_join,
   whole_is_right,
 }
+import ./route { Route }
 import ./rules { is_stable_order, keeps_groups, picked }
 
 internal inline fn run<R: Record>(
@@ -41,7 +42,7 @@ internal inline fn run<R: Record>(
     work = shorten(edit codes, none, plan.merge_start, grain)
     proof prefix_is_resorted(records, old codes, plan, range_list(0, records.size), codes)
     Moved { work, positions: proof_only(range_list(0, records.size)) }
-  } else if plan.detour() is some(detour) and detour.splits_groups() {
+  } else if Route.of(plan) is :twin_has_smaller_groups(detour) {
     move_twice(edit records, edit codes, proof_only(plan), detour, grain)
   } else {
     move_all(edit records, edit codes, plan, grain)

@@ -47,7 +47,7 @@ internal fn Merger.sort<R: Record>(
   claim group.is_sorted_as(positions, new_codes)
 
   Group { records, codes, first, plan, .. } = group
-  runs = @find_runs(records, codes, plan, edit work)
+  @find_runs(records, codes, plan, edit work)
   @merge(records, plan, edit work)
   spec (entries, leaders) = (@entries, @leaders)
   proof merge_gives_ranks(entries, leaders, records, deciding_keys(plan), plan.merge_start)
@@ -63,7 +63,7 @@ internal fn Merger.sort<R: Record>(
     positions,
     new_codes,
   )
-  runs
+  @run_bounds.size - 1
 }
 
 // The keys that an entry's code is about.
@@ -71,14 +71,13 @@ fn deciding_keys<F: Key + Copy>(plan: Plan<F>) -> [SortKey<F>] {
   plan.new_order.keys[..plan.merge_end]
 }
 
-// Returns how many there are.
 fn Merger.find_runs<R: Record>(
   edit self,
   records: [R],
   codes: [Code],
   plan: Plan<R.Field>,
   edit work: Work,
-) -> Int {
+) {
   proved require is_old_group(records, codes, plan)
   claim @has_runs(records, plan)
 
@@ -115,7 +114,6 @@ fn Merger.find_runs<R: Record>(
   }
 
   @run_bounds.push(@entries.size)
-  @run_bounds.size - 1
 }
 
 inline fn Merger.start_run(edit self, code: Code) {

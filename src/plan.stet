@@ -218,22 +218,24 @@ internal data Detour<F: Key + Copy> { twin: Plan<F>, reversal: Plan<F> }
 internal fn Plan.detour(self) -> Detour<F>? {
   claim if result is some(detour) { detour.is_for(self) }
 
-  if not @is_backward() { return none }
-
-  twin_order = @new_order.turned(@merge_start, @merge_end)
-  proof rules.turning_is_a_reversal(twin_order.keys, @new_order.keys, @merge_start, @merge_end)
-
-  // If the twin had nothing to merge, this plan would be a reversal.
-  proof if @old_order.keys.starts_with(twin_order.keys) {
-    rules.turning_is_a_reversal(@old_order.keys, @new_order.keys, @merge_start, @merge_end)
-  }
-
-  Detour { twin: Plan(@old_order, twin_order), reversal: Plan(twin_order, @new_order) }
+  if @is_backward() { Detour(self) } else { none }
 }
 
-// Whether the twin has more group keys, as (session, time) has from (session, chamber, time), where
-// (session descending, time descending) has none.
-internal fn Detour.splits_groups(self) -> Bool { @twin.merge_start > @reversal.merge_start }
+internal fn Detour.new(plan: Plan<F>) -> Detour<F> {
+  proved require not plan.is_reversal, plan.merge_start < plan.merge_end
+  claim result.is_for(plan)
+
+  Plan { old_order, new_order, merge_start, merge_end, .. } = plan
+  twin_order = new_order.turned(merge_start, merge_end)
+  proof rules.turning_is_a_reversal(twin_order.keys, new_order.keys, merge_start, merge_end)
+
+  // If the twin had nothing to merge, this plan would be a reversal.
+  proof if old_order.keys.starts_with(twin_order.keys) {
+    rules.turning_is_a_reversal(old_order.keys, new_order.keys, merge_start, merge_end)
+  }
+
+  Detour { twin: Plan(old_order, twin_order), reversal: Plan(twin_order, new_order) }
+}
 
 // The step from a record's predecessor to the record, given its old code.
 internal fn Plan.step(self, code: Code) -> Step { @steps[@step_number(code)] }

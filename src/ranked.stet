@@ -7,6 +7,7 @@
 part proofs/ranked
 
 import parallel
+import ./backward { merge_backward }
 import ./code { Code, compare, is_blank, leading_code }
 import ./deal { deal, suits_dealing }
 import ./dictionary { Dictionary }
@@ -14,12 +15,11 @@ import ./explanation { Work }
 import ./group { Group }
 import ./jobs { Cores, Grain }
 import ./merger { Merger }
-import ./order { Direction, Order, SortKey, max_keys }
+import ./order { Order, SortKey, max_keys }
 import ./packing { Packing, Ranking, all_marks }
-import ./plan as plans { Plan, is_old_group }
+import ./plan as plans { Detour, Plan, is_old_group }
 import ./radix { sort_by_bits }
 import ./record { Record, Value }
-import ./reversal { reverse_group }
 import ./rules { are_cuts }
 import ./sketch as sketches { Sketch }
 import ./slopes { Slopes }
@@ -150,15 +150,13 @@ fn survey_and_rank<R: Record>(
   }
 
   var rankings = List<Ranking>()
-  for at, key in plan.merge_keys() {
+  for at in 0..plan.merge_keys().size {
     invariant rankings.size == at and are_rankings(rankings, values, plan)
 
     proof chunk_lists_its_values(surveys, values, records, codes, plan, cuts, 0, at)
     prove values[0][at].has(sketches.merge_value(records[0], plan, at))
     chunks = values.map(chunk => chunk[at][..])
-    rankings.push(
-      try rank(chunks, plan.merge_start + at, key.direction, plan.is_backward(), edit work)
-    )
+    rankings.push(try rank(chunks, plan, plan.merge_start + at, edit work))
   }
 
   proof sketch_is_true(Findings { records, codes, plan, cuts, surveys, values, rankings })
@@ -229,16 +227,10 @@ Sample is Record {
 
 // Merges the values that each chunk found for one key. They're in the order that they were met, so
 // those that came from one run of records are still a run.
-fn rank(
-  chunks: [[Value]],
-  key: Int,
-  direction: Direction,
-  is_backward: Bool,
-  edit work: Work,
-) -> Ranking? {
-  proved require 0 <= key < max_keys, chunks.size > 0, chunks[0].size > 0
+fn rank<F: Key + Copy>(chunks: [[Value]], plan: Plan<F>, key: Int, edit work: Work) -> Ranking? {
+  proved require 0 <= key < plan.merge_end, chunks.size > 0, chunks[0].size > 0
   claim if result is some(ranking) {
-    sketches.is_ranking(ranking, direction, key)
+    sketches.is_ranking(ranking, plan.new_order.keys[key].direction, key)
       and ranking.ranks.size == chunks.size
       and are_tables(ranking.ranks, chunks, ranking.values)
   }
@@ -262,12 +254,9 @@ fn rank(
   }
 
   samples = dictionary.values.map(held => Sample { held })
+  direction = plan.new_order.keys[key].direction
   order = Order.of([SortKey { field: 0, direction }])
-  (sorted, codes) = if is_backward {
-    merge_backward(samples, order, edit work)
-  } else {
-    merge_samples(samples, order, edit work)
-  }
+  (sorted, codes) = merge_samples(samples, order, plan, edit work)
 
   spec values = sorted.map(number => dictionary.values[number])
   prove every at in 1..samples.size {
@@ -301,36 +290,26 @@ fn rank(
   }
 }
 
-// The samples' positions in this order, and their codes.
-fn merge_samples(samples: [Sample], order: Order<Int>, edit work: Work) -> (List<Int>, List<Code>) {
-  proved require samples.size > 0, order.keys.size == 1
-  claim code.is_placed(samples, order.keys, 0, result.0, result.1)
-
-  unordered = List.filled(samples.size, Code.duplicate())
-  plan = Plan(Order<Int>.by([]), order)
-  var sorted = List.filled(samples.size, 0)
-  var codes = copy unordered
-  var merger = Merger.new()
-  group = Group { records: samples, codes: unordered, first: 0, plan, grain: Grain {} }
-  _ = merger.sort(group, edit sorted, edit codes, edit work)
-  (sorted, codes)
-}
-
-// The same, for samples whose runs are backward.
-fn merge_backward(
+// The samples' positions in this order, and their codes. Their runs go the way that their group's
+// do.
+fn merge_samples<F: Key + Copy>(
   samples: [Sample],
   order: Order<Int>,
+  group_plan: Plan<F>,
   edit work: Work,
 ) -> (List<Int>, List<Code>) {
   proved require samples.size > 0, order.keys.size == 1
   claim code.is_placed(samples, order.keys, 0, result.0, result.1)
 
-  twin_order = order.turned(0, 1)
-  (lineup, twin_codes) = merge_samples(samples, twin_order, edit work)
-  var sorted = List.filled(samples.size, 0), codes = List.filled(samples.size, Code.duplicate())
-  proof rules.turning_is_a_reversal(twin_order.keys, order.keys, 0, 1)
-  plan = Plan(twin_order, order)
-  group = Group { records: samples, codes: twin_codes, first: 0, plan, grain: Grain {} }
-  _ = reverse_group(group, lineup, edit sorted, edit codes)
+  unordered = List.filled(samples.size, Code.duplicate())
+  plan = Plan(Order<Int>.by([]), order)
+  group = Group { records: samples, codes: unordered, first: 0, plan, grain: Grain {} }
+  var sorted = List.filled(samples.size, 0), codes = copy unordered, merger = Merger.new()
+  _ = if group_plan.is_backward() {
+    merge_backward(group, Detour(plan), edit merger, edit sorted, edit codes, edit work)
+  } else {
+    merger.sort(group, edit sorted, edit codes, edit work)
+  }
+
   (sorted, codes)
 }

@@ -1,7 +1,7 @@
 // Works out a re-sort's positions and codes, and moves no record. The groups are shared among
 // cores, and each is handled separately.
 
-part backward, proofs/resort
+part proofs/resort
 
 import parallel
 import ./code { Code, is_blank, is_coded }
@@ -10,11 +10,10 @@ import ./explanation { Explanation, Work }
 import ./group { Group }
 import ./jobs { Cores, Grain }
 import ./merger { Merger }
-import ./plan { Detour, Plan }
+import ./plan { Plan }
 import ./prefix { shorten, shortened }
-import ./ranked { is_worth_ranking, sort_by_ranks }
 import ./record { Record }
-import ./reversal { reverse_group }
+import ./route { Route, sort_group }
 import ./rules { is_stable_order, keeps_groups, picked }
 
 pub data Reordering<F: Key + Copy> {
@@ -76,7 +75,7 @@ pub spec fn is_unmoved(positions: [Int]) -> Bool {
 }
 
 // Writes the new order of some jobs. All four lists begin at bounds[0].
-fn sort_jobs<R: Record>(
+internal fn sort_jobs<R: Record>(
   records: [R],
   codes: [Code],
   bounds: [Int],
@@ -144,7 +143,7 @@ internal inline fn sort_groups<R: Record>(
   claim is_resorted(records, codes, plan, first, positions, new_codes)
   claim if plan.is_reversal { result.has_no_comparisons() }
 
-  backward = plan.detour()
+  route = Route.of(plan)
   var merger = Merger.new(), work = Work {}, start = 0
   while start < records.size {
     invariant 0 <= start <= records.size
@@ -171,13 +170,7 @@ internal inline fn sort_groups<R: Record>(
     proof codes_show_one_group(group.records, group.codes, plan)
     edit group_positions = positions[start..end]
     edit group_codes = new_codes[start..end]
-    runs = if plan.is_reversal {
-      reverse_group(group, none, edit group_positions, edit group_codes)
-    } else if backward is some(detour) {
-      sort_backward(group, detour, edit merger, edit group_positions, edit group_codes, edit work)
-    } else {
-      rank_or_merge(group, edit merger, edit group_positions, edit group_codes, edit work)
-    }
+    runs = sort_group(group, route, edit merger, edit group_positions, edit group_codes, edit work)
 
     // All of a group's records differ from the group before in the same way.
     if plan.merge_start > 0 { new_codes[start] = codes[start] }
@@ -196,22 +189,4 @@ internal inline fn sort_groups<R: Record>(
   }
 
   work
-}
-
-inline fn rank_or_merge<R: Record>(
-  group: Group<R>,
-  edit merger: Merger,
-  edit positions: [Int],
-  edit new_codes: [Code],
-  edit work: Work,
-) -> Int {
-  proved require group.can_be_sorted(), group.fits(positions, new_codes)
-  claim group.is_sorted_as(positions, new_codes)
-
-  if is_worth_ranking(group.codes, group.plan, group.grain)
-      and sort_by_ranks(group, edit positions, edit new_codes, edit work) is some(runs) {
-    return runs
-  }
-
-  merger.sort(group, edit positions, edit new_codes, edit work)
 }
