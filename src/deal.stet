@@ -6,7 +6,8 @@ part proofs/deal
 import ./code { Code, combined, is_blank }
 import ./counting { first_slot, item_at, next_slot, tally }
 import ./ladder { Ladder }
-import ./packing { Ranking, write_positions }
+import ./neighbors { write_positions }
+import ./packing { Ranking }
 import ./sketch as sketches { Sketch }
 import ./slopes { Slopes }
 import ./survey { Survey, marks_are_counted }

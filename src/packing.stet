@@ -8,6 +8,7 @@ part proofs/packing
 
 import ./code { Code, combined, is_blank }
 import ./ladder { Ladder }
+import ./neighbors { keep_codes, write_positions }
 import ./plan { Plan }
 import ./radix { Bits }
 import ./record { Value }
@@ -285,23 +286,4 @@ inline fn Packing.code_between(self, previous: u64, stretch: u64) -> Code {
 
   Column { bits, first_rung } = @columns[(stretch ^ previous).bit_width()]
   @ladder.code_between(first_rung + bits.of(previous), first_rung + bits.of(stretch))
-}
-
-internal inline fn keep_codes<F: Key + Copy>(codes: [Code], plan: Plan<F>, edit new_codes: [Code]) {
-  require codes.size == new_codes.size
-  claim every at, code in new_codes { code == plan.kept_code(codes[at]) }
-
-  for at, code in codes { new_codes[at] = plan.kept_code(code) }
-}
-
-// A short stretch's size is hard to predict, so this may write too many positions. The next stretch
-// has to write over the extra ones.
-internal inline fn write_positions(edit room: [Int], start: Size, size: Int) {
-  claim size <= room.size and every at in 0..size { room[at] == start + at }
-
-  if size <= 4 and room.size >= 4 {
-    for at in 0..4 { room[at] = start + at }
-  } else {
-    for at in 0..size { room[at] = start + at }
-  }
 }

@@ -120,6 +120,9 @@ internal inline fn is_same_text(a: [u8], b: [u8]) -> Bool {
   if 8 <= a.size <= max_outlined { Outline.of(a) == Outline.of(b) } else { a == b }
 }
 
+// How many reads ahead a text is fetched. Its record is fetched twice as early.
+internal const prefetch_distance = 24
+
 // Starts to fetch a text that will soon be read.
 internal inline fn Value.prefetch(self) {
   if self is :text(bytes) { bytes.prefetch(0) }

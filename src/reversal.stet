@@ -9,12 +9,11 @@ import ./code { Code, is_blank, is_link, leading_code }
 import ./cuts { cuts_no_group, is_job, job_bounds, next_group }
 import ./group { Group }
 import ./jobs { Cores, Grain }
+import ./neighbors { keep_codes, write_positions }
 import ./order { SortKey, max_keys }
-import ./packing { keep_codes, write_positions }
 import ./plan as plans { Plan, are_tied, is_old_group }
-import ./record { Record }
+import ./record { Record, prefetch_distance }
 import ./rules { first_difference, sorts_before }
-import ./survey { prefetch_distance }
 
 // Sorts a group as src/group.stet describes. If the records haven't been moved into the plan's old
 // order, `lineup` has their positions in it, counting from 0. Either way, the group's codes are in

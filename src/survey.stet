@@ -8,16 +8,13 @@ part proofs/survey
 import ./code { Code, Decoder, is_chain }
 import ./dictionary { Dictionary }
 import ./plan as plans { Plan }
-import ./record { Record, Value }
+import ./record { Record, Value, prefetch_distance }
 import ./rules
 import ./sketch { Sketch }
 
 // With fewer records than this for each distinct value, it's quicker to merge the records
 // themselves.
 const records_per_value = 4
-
-// How many reads ahead a text is fetched. Its record is fetched twice as early.
-internal const prefetch_distance = 24
 
 // In place of a value's number, for a stretch that has the same value as the one before it.
 internal const unchanged: u16 = 0xffff
