@@ -306,8 +306,7 @@ These are proved of withdrawals:
 The claims about records are in src/sorted.stet. Their terms are defined in src/rules.stet, by
 `Value.is_less` in src/record.stet, by `code_between` and `is_coded` in src/code.stet, by
 `BadPosition.is_first_in` in src/withdrawal.stet, and for words, at the top of src/proofs/record.stet.
-Those about plans are in src/plan.stet. The reasoning is in src/proofs/, src/counting.stet and
-src/sketch.stet.
+Those about plans are in src/plan.stet. The reasoning is in src/proofs/.
 
 `stet prove` checks them for a type of which it only knows that it's a `Record`, shareable or not, as
 well as for the demo's and the benchmarks' types. If your own claims rely on these, your `stet prove`

@@ -4,11 +4,11 @@
 part proofs/deal
 
 import ./code { Code, combined, is_blank }
-import ./counting { first_slot, item_at, next_slot, tally }
+import ./proofs/counting { first_slot, item_at, next_slot, tally }
 import ./ladder { Ladder }
 import ./neighbors { write_positions }
 import ./packing { Ranking }
-import ./sketch as sketches { Sketch }
+import ./proofs/sketch as sketches { Sketch }
 import ./slopes { Slopes }
 import ./survey { Survey, marks_are_counted }
 

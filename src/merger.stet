@@ -7,7 +7,7 @@
 part proofs/merger
 
 import ./code { Code, code_between, combined, compare, is_blank, leading_code }
-import ./counting { first_slot, item_at, next_slot, tally }
+import ./proofs/counting { first_slot, item_at, next_slot, tally }
 import ./explanation { Work }
 import ./group { Group }
 import ./merge { Entry, are_leaders, are_runs, has_entry, is_run, merge_runs }

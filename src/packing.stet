@@ -12,7 +12,7 @@ import ./neighbors { keep_codes, write_positions }
 import ./plan { Plan }
 import ./radix { Bits }
 import ./record { Value }
-import ./sketch as sketches { Sketch }
+import ./proofs/sketch as sketches { Sketch }
 import ./slopes { Slopes }
 import ./survey { Survey, marks_are_counted, unchanged }
 

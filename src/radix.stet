@@ -2,7 +2,7 @@
 
 part proofs/radix
 
-import ./counting { first_slot, item_at, next_slot, tally }
+import ./proofs/counting { first_slot, item_at, next_slot, tally }
 
 // The counts of a digit this wide still fit in the nearest cache.
 const max_digit_bits = 11

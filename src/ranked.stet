@@ -21,7 +21,7 @@ import ./plan as plans { Detour, Plan, is_old_group }
 import ./radix { sort_by_bits }
 import ./record { Record, Value }
 import ./rules { are_cuts }
-import ./sketch as sketches { Sketch }
+import ./proofs/sketch as sketches { Sketch }
 import ./slopes { Slopes }
 import ./spread { spread }
 import ./survey { Survey, are_chunks, survey }

@@ -11,7 +11,7 @@ import ./plan { Plan }
 import ./radix { Bits, Buckets, low_bits, rises_below, sort_by_bits }
 import ./record { Record }
 import ./rules { rises }
-import ./sketch { Sketch }
+import ./proofs/sketch { Sketch }
 import ./slopes { Slopes }
 import ./survey { Survey, are_chunks }
 

@@ -10,7 +10,7 @@ import ./dictionary { Dictionary }
 import ./plan as plans { Plan }
 import ./record { Record, Value, prefetch_distance }
 import ./rules
-import ./sketch { Sketch }
+import ./proofs/sketch { Sketch }
 
 // With fewer records than this for each distinct value, it's quicker to merge the records
 // themselves.

@@ -1,14 +1,14 @@
 // A ranked group as its proofs see it. Dealing and packing are proved to follow a sketch, which has
 // no records in it, and the lemmas here show that doing so gives the stable order and its codes.
 
-import ./code { Code, code_between, combined, combined_grows, value_code }
-import ./order { Direction, max_keys }
-import ./packing { Ranking }
-import ./plan as plans { Plan, are_tied, is_old_group }
-import ./record { Record, Value }
-import ./rules { comes_before, first_difference, value_sorts_before }
+import ../code { Code, code_between, combined, combined_grows, value_code }
+import ../order { Direction, max_keys }
+import ../packing { Ranking }
+import ../plan as plans { Plan, are_tied, is_old_group }
+import ../record { Record, Value }
+import ../rules { comes_before, first_difference, value_sorts_before }
 
-internal spec data Sketch {
+pub spec data Sketch {
   // For each record, whether it starts a stretch, and its new code if it follows its old base.
   starts: List<Bool>,
   kept_codes: List<Code>,
@@ -19,7 +19,7 @@ internal spec data Sketch {
 }
 
 // `cuts` has where each chunk starts.
-internal spec fn Sketch.of<R: Record>(
+pub spec fn Sketch.of<R: Record>(
   records: [R],
   codes: [Code],
   plan: Plan<R.Field>,
@@ -51,30 +51,28 @@ internal spec fn Sketch.of<R: Record>(
   }
 }
 
-internal spec fn Sketch.size(self) -> Int { @starts.size }
+pub spec fn Sketch.size(self) -> Int { @starts.size }
 
-internal spec fn Sketch.is_start(self, at: Int) -> Bool { 0 <= at < @size() and @starts[at] }
+pub spec fn Sketch.is_start(self, at: Int) -> Bool { 0 <= at < @size() and @starts[at] }
 
-internal spec fn Sketch.kept_code(self, at: Int) -> Code {
-  @kept_codes.get(at) else Code.duplicate()
-}
+pub spec fn Sketch.kept_code(self, at: Int) -> Code { @kept_codes.get(at) else Code.duplicate() }
 
-internal spec fn Sketch.rank(self, key: Int, at: Int) -> Int {
+pub spec fn Sketch.rank(self, key: Int, at: Int) -> Int {
   if 0 <= key < @ranks.size and 0 <= at < @ranks[key].size { @ranks[key][at] } else { -1 }
 }
 
-internal spec fn Sketch.is_stretch(self, start: Int, end: Int) -> Bool {
+pub spec fn Sketch.is_stretch(self, start: Int, end: Int) -> Bool {
   @is_start(start)
     and start < end
     and (end == @size() or @is_start(end))
     and every at in start + 1..end { not @is_start(at) }
 }
 
-internal spec fn Sketch.is_mark(self, at: Int) -> Bool {
+pub spec fn Sketch.is_mark(self, at: Int) -> Bool {
   @is_start(at) and @kept_code(at) != Code.duplicate()
 }
 
-internal spec fn Sketch.marks_before(self, end: Int) -> [Code] {
+pub spec fn Sketch.marks_before(self, end: Int) -> [Code] {
   decreases end
 
   if end <= 0 { return [] }
@@ -85,10 +83,10 @@ internal spec fn Sketch.marks_before(self, end: Int) -> [Code] {
   }
 }
 
-internal spec fn Sketch.marks(self) -> [Code] { @marks_before(@size()) }
+pub spec fn Sketch.marks(self) -> [Code] { @marks_before(@size()) }
 
 // Every record has a rank for each key, which only changes where a stretch starts.
-internal spec fn Sketch.is_ranked(self) -> Bool {
+pub spec fn Sketch.is_ranked(self) -> Bool {
   every key in 0..@rankings.size {
     every at in 0..@size() {
       0 <= @rank(key, at) < @rankings[key].codes.size
@@ -98,7 +96,7 @@ internal spec fn Sketch.is_ranked(self) -> Bool {
 }
 
 // The first merge key in which two records' ranks differ.
-internal spec fn Sketch.deciding_key(self, a: Int, b: Int) -> Int? {
+pub spec fn Sketch.deciding_key(self, a: Int, b: Int) -> Int? {
   opaque
 
   claim if result is some(key) { 0 <= key < @rankings.size and @rank(key, a) != @rank(key, b) }
@@ -107,13 +105,13 @@ internal spec fn Sketch.deciding_key(self, a: Int, b: Int) -> Int? {
   range_list(0, @rankings.size).find_where(key => @rank(key, a) != @rank(key, b))
 }
 
-internal spec fn Sketch.may_follow(self, base: Int, at: Int) -> Bool {
+pub spec fn Sketch.may_follow(self, base: Int, at: Int) -> Bool {
   if not (0 <= base < @size() and 0 <= at < @size()) { return false }
   if @deciding_key(base, at) is some(key) { return @rank(key, base) < @rank(key, at) }
   base < at and (@is_start(at) or at == base + 1)
 }
 
-internal spec fn Sketch.code_after(self, base: Int, at: Int) -> Code {
+pub spec fn Sketch.code_after(self, base: Int, at: Int) -> Code {
   opaque
 
   if @deciding_key(base, at) is some(key) {
@@ -129,7 +127,7 @@ spec fn combined_part(codes: [Code], start: Int, end: Int) -> Code {
 }
 
 // The values rise, and each one's code has the one before as its base.
-internal spec fn is_ranking(ranking: Ranking, direction: Direction, key: Int) -> Bool {
+pub spec fn is_ranking(ranking: Ranking, direction: Direction, key: Int) -> Bool {
   ranking.codes.size == ranking.values.size and every rank in 1..ranking.values.size {
     value_sorts_before(ranking.values[rank - 1], ranking.values[rank], direction)
       and ranking.codes[rank]
@@ -137,7 +135,7 @@ internal spec fn is_ranking(ranking: Ranking, direction: Direction, key: Int) ->
   }
 }
 
-internal spec fn merge_value<R: Record>(record: R, plan: Plan<R.Field>, key: Int) -> Value {
+pub spec fn merge_value<R: Record>(record: R, plan: Plan<R.Field>, key: Int) -> Value {
   if plan.new_order.keys.get(plan.merge_start + key) is some(found) {
     record.value(found.field)
   } else {
@@ -145,7 +143,7 @@ internal spec fn merge_value<R: Record>(record: R, plan: Plan<R.Field>, key: Int
   }
 }
 
-internal spec fn Sketch.is_of<R: Record>(
+pub spec fn Sketch.is_of<R: Record>(
   self,
   records: [R],
   codes: [Code],
@@ -166,13 +164,13 @@ internal spec fn Sketch.is_of<R: Record>(
     }
 }
 
-internal spec fn Sketch.follows_codes<F: Key + Copy>(self, codes: [Code], plan: Plan<F>) -> Bool {
+pub spec fn Sketch.follows_codes<F: Key + Copy>(self, codes: [Code], plan: Plan<F>) -> Bool {
   @size() == codes.size and every at, code in codes {
     @kept_code(at) == plan.kept_code(code) and (@is_start(at) or code.key() >= plan.first_tie())
   }
 }
 
-internal proof fn Sketch.marks_grow(self, at: Int, later: Int) {
+pub proof fn Sketch.marks_grow(self, at: Int, later: Int) {
   require 0 <= at <= later
   decreases later
   claim @marks_before(at).is_prefix_of(@marks_before(later))
@@ -181,7 +179,7 @@ internal proof fn Sketch.marks_grow(self, at: Int, later: Int) {
 }
 
 // A stretch's records all have the same ranks, and only its first can be a mark.
-internal proof fn Sketch.stretch_is_even(self, start: Int, end: Int, at: Int) {
+pub proof fn Sketch.stretch_is_even(self, start: Int, end: Int, at: Int) {
   require @is_stretch(start, end), start <= at < end
   decreases at
   claim @marks_before(at + 1) == @marks_before(start + 1)
@@ -192,13 +190,7 @@ internal proof fn Sketch.stretch_is_even(self, start: Int, end: Int, at: Int) {
   if start < at { @stretch_is_even(start, end, at - 1) }
 }
 
-internal proof fn ranks_decide(
-  ranking: Ranking,
-  direction: Direction,
-  key: Int,
-  rank: Int,
-  later: Int,
-) {
+pub proof fn ranks_decide(ranking: Ranking, direction: Direction, key: Int, rank: Int, later: Int) {
   require is_ranking(ranking, direction, key),
     0 <= key < max_keys,
     0 <= rank < later < ranking.values.size
@@ -372,20 +364,20 @@ proof fn Sketch.pair_is_right<R: Record>(
   }
 }
 
-internal spec fn Sketch.is_order(self, positions: [Int], first: Int) -> Bool {
+pub spec fn Sketch.is_order(self, positions: [Int], first: Int) -> Bool {
   (every position in positions { first <= position < first + @size() })
     and every slot in 1..positions.size {
       @may_follow(positions[slot - 1] - first, positions[slot] - first)
     }
 }
 
-internal spec fn Sketch.is_laid_out(self, positions: [Int], codes: [Code], first: Int) -> Bool {
+pub spec fn Sketch.is_laid_out(self, positions: [Int], codes: [Code], first: Int) -> Bool {
   @is_order(positions, first) and codes.size == positions.size and every slot in 1..codes.size {
     codes[slot] == @code_after(positions[slot - 1] - first, positions[slot] - first)
   }
 }
 
-internal proof fn Sketch.order_is_right<R: Record>(
+pub proof fn Sketch.order_is_right<R: Record>(
   self,
   records: [R],
   codes: [Code],
@@ -419,15 +411,11 @@ internal proof fn Sketch.order_is_right<R: Record>(
   }
 }
 
-internal spec fn Sketch.has_blank_followers(self) -> Bool {
+pub spec fn Sketch.has_blank_followers(self) -> Bool {
   every at in 0..@size() { @is_start(at) or @kept_code(at) == Code.duplicate() }
 }
 
-internal proof fn Sketch.followers_are_duplicates<F: Key + Copy>(
-  self,
-  codes: [Code],
-  plan: Plan<F>,
-) {
+pub proof fn Sketch.followers_are_duplicates<F: Key + Copy>(self, codes: [Code], plan: Plan<F>) {
   require @follows_codes(codes, plan), not plan.has_kept_keys_within_ties()
   claim @has_blank_followers()
 }

@@ -4,19 +4,19 @@
 // own.
 
 // Where the next item with this key goes, once the first `done` items are placed.
-internal spec fn next_slot(keys: [Int], key: Int, done: Int) -> Int {
+pub spec fn next_slot(keys: [Int], key: Int, done: Int) -> Int {
   first_slot(keys, key) + tally(keys, key, done)
 }
 
 // How many of the first `done` items have this key.
-internal spec fn tally(keys: [Int], key: Int, done: Int) -> Int {
+pub spec fn tally(keys: [Int], key: Int, done: Int) -> Int {
   decreases done
   claim result >= 0
 
   if 0 < done <= keys.size { tally(keys, key, done - 1) + Int(keys[done - 1] == key) } else { 0 }
 }
 
-internal spec fn first_slot(keys: [Int], key: Int) -> Int {
+pub spec fn first_slot(keys: [Int], key: Int) -> Int {
   opaque
 
   claim 0 <= result <= keys.size
@@ -24,11 +24,9 @@ internal spec fn first_slot(keys: [Int], key: Int) -> Int {
   keys.count(other => other < key)
 }
 
-internal spec fn slot_of(keys: [Int], item: Int) -> Int {
-  next_slot(keys, keys.get(item) else 0, item)
-}
+pub spec fn slot_of(keys: [Int], item: Int) -> Int { next_slot(keys, keys.get(item) else 0, item) }
 
-internal spec fn item_at(keys: [Int], slot: Int) -> Int {
+pub spec fn item_at(keys: [Int], slot: Int) -> Int {
   opaque
 
   claim keys.size == 0 or 0 <= result < keys.size
@@ -36,19 +34,19 @@ internal spec fn item_at(keys: [Int], slot: Int) -> Int {
   range_list(0, keys.size).find_where(item => slot_of(keys, item) == slot) else 0
 }
 
-internal spec fn goes_before(keys: [Int], a: Int, b: Int) -> Bool {
+pub spec fn goes_before(keys: [Int], a: Int, b: Int) -> Bool {
   0 <= a < keys.size
     and 0 <= b < keys.size
     and (keys[a] < keys[b] or (keys[a] == keys[b] and a < b))
 }
 
-internal proof fn piles_meet(keys: [Int], key: Int) {
+pub proof fn piles_meet(keys: [Int], key: Int) {
   claim first_slot(keys, key + 1) == next_slot(keys, key, keys.size)
   claim if every other in keys { other >= key } { first_slot(keys, key) == 0 }
   claim if every other in keys { other < key } { first_slot(keys, key) == keys.size }
 }
 
-internal proof fn piles_rise(keys: [Int], key: Int, later: Int) {
+pub proof fn piles_rise(keys: [Int], key: Int, later: Int) {
   claim if key <= later { first_slot(keys, key) <= first_slot(keys, later) }
   decreases later - key
 
@@ -67,14 +65,14 @@ proof fn slot_is_in_pile(keys: [Int], item: Int) {
   tally_rises(keys, keys[item], item + 1, keys.size)
 }
 
-internal proof fn slots_rise(keys: [Int], a: Int, b: Int) {
+pub proof fn slots_rise(keys: [Int], a: Int, b: Int) {
   claim if goes_before(keys, a, b) { slot_of(keys, a) < slot_of(keys, b) } by {
     slot_is_in_pile(keys, a)
     piles_rise(keys, keys[a] + 1, keys[b])
   }
 }
 
-internal proof fn item_has_slot(keys: [Int], item: Int) {
+pub proof fn item_has_slot(keys: [Int], item: Int) {
   require 0 <= item < keys.size
   claim first_slot(keys, keys[item]) <= slot_of(keys, item) < first_slot(keys, keys[item] + 1)
   claim item_at(keys, slot_of(keys, item)) == item
@@ -85,7 +83,7 @@ internal proof fn item_has_slot(keys: [Int], item: Int) {
   slots_rise(keys, item_at(keys, slot_of(keys, item)), item)
 }
 
-internal proof fn slot_has_item(keys: [Int], slot: Int) {
+pub proof fn slot_has_item(keys: [Int], slot: Int) {
   require 0 <= slot < keys.size
   claim slot_of(keys, item_at(keys, slot)) == slot
 
@@ -104,13 +102,13 @@ internal proof fn slot_has_item(keys: [Int], slot: Int) {
   pigeonhole_in_range(slots, taken => taken, 0, keys.size)
 }
 
-internal proof fn slots_are_filled(keys: [Int]) {
+pub proof fn slots_are_filled(keys: [Int]) {
   claim every slot in 0..keys.size { slot_of(keys, item_at(keys, slot)) == slot } by {
     slot_has_item(keys, slot)
   }
 }
 
-internal proof fn items_rise(keys: [Int], slot: Int, later: Int) {
+pub proof fn items_rise(keys: [Int], slot: Int, later: Int) {
   require 0 <= slot < later < keys.size
   claim goes_before(keys, item_at(keys, slot), item_at(keys, later))
 
@@ -118,7 +116,7 @@ internal proof fn items_rise(keys: [Int], slot: Int, later: Int) {
   slot_has_item(keys, later)
 }
 
-internal proof fn pile_has_key(keys: [Int], key: Int, slot: Int) {
+pub proof fn pile_has_key(keys: [Int], key: Int, slot: Int) {
   require 0 <= slot < keys.size
   claim (keys[item_at(keys, slot)] < key) == (slot < first_slot(keys, key))
 
@@ -127,7 +125,7 @@ internal proof fn pile_has_key(keys: [Int], key: Int, slot: Int) {
   slot_is_in_pile(keys, item)
 }
 
-internal proof fn follower_has_a_tie(keys: [Int], slot: Int) {
+pub proof fn follower_has_a_tie(keys: [Int], slot: Int) {
   spec at = item_at(keys, slot)
 
   require 0 <= slot < keys.size, slot != first_slot(keys, keys[at])
@@ -140,7 +138,7 @@ internal proof fn follower_has_a_tie(keys: [Int], slot: Int) {
   items_rise(keys, slot - 1, slot)
 }
 
-internal proof fn pile_is_filled(keys: [Int], key: Int) {
+pub proof fn pile_is_filled(keys: [Int], key: Int) {
   spec start = first_slot(keys, key)
   spec end = first_slot(keys, key + 1)
 
@@ -156,7 +154,7 @@ internal proof fn pile_is_filled(keys: [Int], key: Int) {
   }
 }
 
-internal proof fn equal_keys_are_tallied(keys: [Int], key: Int, start: Int, end: Int) {
+pub proof fn equal_keys_are_tallied(keys: [Int], key: Int, start: Int, end: Int) {
   require 0 <= start <= end <= keys.size,
     start < keys.size,
     every item in start..end { keys[item] == keys[start] }
