@@ -68,7 +68,7 @@ fn main() {
 
   time("two long runs", [:a, :b], Order.by([:b, :a]), n => Item { a: n % 2, b: rng.below(huge) })
   time("already in order", [:a], Order.by([:b]), n => Item { a: n, b: n })
-  time("backward", [:a], Order.of([SortKey.descending(:a)]), n => Item { a: n })
+  time("a reversal", [:a], Order.of([SortKey.descending(:a)]), n => Item { a: n })
   time("all alike", [], Order.by([:a, :name]), _ => Item { name: "Hear, hear!" })
   time("random numbers", [], Order.by([:a]), _ => Item { a: rng.below(huge) })
   time("three keys with many ties", [], Order.by([:a, :b, :c]), _ => {
@@ -84,10 +84,10 @@ fn main() {
     Item { name: "Questions to the Secretary of State, number {rng.below(huge)}" }
   })
 
-  time("backward by chance", [:a], Order.by([:b]), n => Item { a: n, b: -n })
+  time("falling by chance", [:a], Order.by([:b]), n => Item { a: n, b: -n })
   newest_first = Order.of([SortKey.descending(Field.a), SortKey.descending(Field.b)])
-  time("backward, with seven values", [:a, :b], newest_first, n => Item { a: n % 7 })
-  time("backward, with short runs", [:a, :b], newest_first, _ => Item {
+  time("a reversal, with seven values", [:a, :b], newest_first, n => Item { a: n % 7 })
+  time("a reversal, with short runs", [:a, :b], newest_first, _ => Item {
     a: rng.below(500),
     b: rng.below(500),
   })

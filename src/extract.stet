@@ -11,7 +11,7 @@ internal fn extract<T>(edit items: List<T>, gaps: [Int], targets: [Int]) -> List
   proved require are_gaps(gaps, items.size), is_shuffle(targets, gaps.size)
   claim identical(items, remaining(old items, gaps, (old items).size))
   claim result.size == gaps.size
-    and every rank, gap in gaps { identical(result[targets[rank]], (old items)[gap]) }
+    and every index, gap in gaps { identical(result[targets[index]], (old items)[gap]) }
   claim is_permutation(items + result, old items)
   claim if gaps.is_empty() { identical(items, old items) } by {
     stretch_remains(old items, gaps, 0)
@@ -45,17 +45,17 @@ fn sweep_to_end<T>(edit items: [T], gaps: [Int], targets: [Int]) -> List<Int> {
   proof stretch_remains(items, gaps, 0)
   var block = Deque<Int>()
   block.reserve(gaps.size)
-  for rank, gap in gaps {
-    invariant block.size == rank and is_permutation(block.items(), targets[..rank])
-    invariant is_swept(items, old items, gaps, targets, block.items(), gaps.get(rank) else size)
+  for index, gap in gaps {
+    invariant block.size == index and is_permutation(block.items(), targets[..index])
+    invariant is_swept(items, old items, gaps, targets, block.items(), gaps.get(index) else size)
 
-    block.push_back(targets[rank])
-    for at in gap + 1..(gaps.get(rank + 1) else items.size) {
-      invariant block.size == rank + 1 and is_permutation(block.items(), targets[..rank + 1])
+    block.push_back(targets[index])
+    for at in gap + 1..(gaps.get(index + 1) else items.size) {
+      invariant block.size == index + 1 and is_permutation(block.items(), targets[..index + 1])
       invariant is_permutation(items, old items)
       invariant is_swept(items, old items, gaps, targets, block.items(), at)
 
-      items.swap(at - rank - 1, at)
+      items.swap(at - index - 1, at)
       block.push_back(block.pop_front() else panic("the block has this gap's item"))
     }
   }

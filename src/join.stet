@@ -45,14 +45,14 @@ internal fn preview<R: Record>(
   claim is_counted(result.explanation.work, held, batch, keys)
 
   var codes = copy held_codes, positions = List.filled_by(held.size, position => position)
-  ranking = take sorted.positions
+  lineup = take sorted.positions
   var batch_codes = take sorted.codes
-  Slots { slots, work } = find_slots(held, edit codes, batch, ranking, edit batch_codes, keys)
-  proof merge_is_right(held, held_codes, codes, batch, ranking, batch_codes, slots, keys)
-  proof ties_are_counted(held, batch, ranking, keys)
-  batch_positions = ranking.map(position => held.size + position)
+  Slots { slots, work } = find_slots(held, edit codes, batch, lineup, edit batch_codes, keys)
+  proof merge_is_right(held, held_codes, codes, batch, lineup, batch_codes, slots, keys)
+  proof ties_are_counted(held, batch, lineup, keys)
+  batch_positions = lineup.map(position => held.size + position)
   interleave_both(edit positions, batch_positions, edit codes, batch_codes, slots)
-  prove positions == joined_positions(held.size, ranking, slots)
+  prove positions == joined_positions(held.size, lineup, slots)
   Joining { positions, codes, explanation: JoinExplanation { batch: sorted.explanation, work } }
 }
 
@@ -76,23 +76,23 @@ internal fn run<R: Record>(
   claim result.explanation.batch == (old sorted).explanation
   claim is_counted(result.explanation.work, old held, old batch, keys)
 
-  var ranking = take sorted.positions, batch_codes = take sorted.codes
-  Slots { slots, work } = find_slots(held, edit codes, batch, ranking, edit batch_codes, keys)
+  var lineup = take sorted.positions, batch_codes = take sorted.codes
+  Slots { slots, work } = find_slots(held, edit codes, batch, lineup, edit batch_codes, keys)
 
-  proof rules.stable_order_is_complete(ranking, batch, keys, 0)
+  proof rules.stable_order_is_complete(lineup, batch, keys, 0)
   var landings = List.filled(batch.size, 0)
-  for rank, position in ranking {
-    invariant every done in 0..rank { landings[ranking[done]] == slots[done] }
+  for index, position in lineup {
+    invariant every done in 0..index { landings[lineup[done]] == slots[done] }
 
-    landings[position] = slots[rank]
+    landings[position] = slots[index]
   }
 
-  proof merge_is_right(held, old codes, codes, batch, ranking, batch_codes, slots, keys)
-  proof landings_are_right(held.size, ranking, slots, landings)
-  spec joined = joined_positions(held.size, ranking, slots)
+  proof merge_is_right(held, old codes, codes, batch, lineup, batch_codes, slots, keys)
+  proof landings_are_right(held.size, lineup, slots, landings)
+  spec joined = joined_positions(held.size, lineup, slots)
   spec merged_codes = picked_codes(codes, batch_codes, slots)
 
-  permute(edit batch, edit ranking)
+  permute(edit batch, edit lineup)
   interleave_both(edit held, batch, edit codes, batch_codes, slots)
   prove codes == merged_codes
   prove identical(held, picked(old held + old batch, joined))

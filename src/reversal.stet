@@ -34,8 +34,8 @@ internal inline fn reverse_group<R: Record>(
     whole = Job { start: 0, search_end: size, end: size }
     reverse_runs(records, lineup, codes, plan, whole, first, edit positions, edit new_codes)
   } else {
-    slots = job_bounds(codes, plan.merge_end, grain).reversed().map(bound => size - bound)
-    reverse_jobs(records, lineup, codes, plan, grain, slots, first, edit positions, edit new_codes)
+    bounds = job_bounds(codes, plan.merge_end, grain).reversed().map(bound => size - bound)
+    reverse_jobs(records, lineup, codes, plan, grain, bounds, first, edit positions, edit new_codes)
   }
 
   proof reversed_is_placed(records, lineup, codes, plan, first, positions, new_codes)
@@ -46,23 +46,23 @@ internal inline fn reverse_group<R: Record>(
 // Some whole runs, by their old positions. None starts at `search_end` or later.
 data Job { start: Int, search_end: Int, end: Int }
 
-// `slots` has the jobs' bounds in the new order, and the two lists begin at slots[0].
+// The jobs' `bounds` are in the new order, and the two lists begin at bounds[0].
 fn reverse_jobs<R: Record>(
   records: [R],
   lineup: [Int]?,
   codes: [Code],
   plan: Plan<R.Field>,
   grain: Grain,
-  slots: [Int],
+  bounds: [Int],
   first: Int,
   edit positions: [Int],
   edit new_codes: [Code],
 ) -> Int {
-  require slots.size >= 2
+  require bounds.size >= 2
   proved require can_reverse(lined_up(records, lineup), codes, plan),
     is_lineup(lineup, records.size),
-    are_slots(slots, codes, plan.merge_end, grain)
-  proved require positions.size == slots[slots.size - 1] - slots[0],
+    are_mirrored_jobs(bounds, codes, plan.merge_end, grain)
+  proved require positions.size == bounds[bounds.size - 1] - bounds[0],
     new_codes.size == positions.size,
     is_blank(new_codes)
   claim is_reversed(
@@ -71,13 +71,13 @@ fn reverse_jobs<R: Record>(
     codes,
     plan,
     first,
-    records.size - slots[0],
+    records.size - bounds[0],
     positions,
     new_codes,
   )
 
-  if slots.size == 2 {
-    (start, end) = (records.size - slots[1], records.size - slots[0])
+  if bounds.size == 2 {
+    (start, end) = (records.size - bounds[1], records.size - bounds[0])
     job = Job { start, search_end: min(grain.next_job(start), end), end }
     return reverse_runs(records, lineup, codes, plan, job, first, edit positions, edit new_codes)
   }
@@ -85,7 +85,7 @@ fn reverse_jobs<R: Record>(
   (left, right) = Cores<R>.in_halves(
     edit positions,
     edit new_codes,
-    slots,
+    bounds,
     (job, end_job, edit half_positions, edit half_codes) => {
       // allow(may-not-terminate): Each level halves the jobs.
       reverse_jobs(
@@ -94,7 +94,7 @@ fn reverse_jobs<R: Record>(
         codes,
         plan,
         grain,
-        slots[job..=end_job],
+        bounds[job..=end_job],
         first,
         edit half_positions,
         edit half_codes,

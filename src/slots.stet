@@ -17,44 +17,44 @@ import ./rules { first_difference, picked, sorts_before }
 // `slots` has each newcomer's position in the joined order, and they rise.
 internal data Slots { slots: List<Int>, work: JoinWork }
 
-// `ranking` is the batch's stable order, and `batch_codes` are in that order. Each code of both
-// sides is left with the base that it has in the joined order.
+// `lineup` has the batch's positions in their stable order, and `batch_codes` are in that order.
+// Each code of both sides is left with the base that it has in the joined order.
 internal fn find_slots<R: Record>(
   held: [R],
   edit held_codes: [Code],
   batch: [R],
-  ranking: [Int],
+  lineup: [Int],
   edit batch_codes: [Code],
   keys: [SortKey<R.Field>],
 ) -> Slots {
-  spec newcomers = picked(batch, ranking)
+  spec newcomers = picked(batch, lineup)
 
-  proved require keys.size <= max_keys, every position in ranking { 0 <= position < batch.size }
+  proved require keys.size <= max_keys, every position in lineup { 0 <= position < batch.size }
   proved require is_coded(held, held_codes, keys), is_coded(newcomers, batch_codes, keys)
-  claim result.slots.size == ranking.size
+  claim result.slots.size == lineup.size
   claim is_merged(held, held_codes, newcomers, batch_codes, result.slots, keys)
   claim result.work.held == held.size and result.work.added == batch.size
   claim result.work.ties == rules.count_ties(held, newcomers, keys)
-  claim if held.is_empty() or ranking.is_empty() { result.work.has_no_comparisons() }
+  claim if held.is_empty() or lineup.is_empty() { result.work.has_no_comparisons() }
 
   var slots = List<Int>(), work = JoinWork { held: held.size, added: batch.size }
   var passed = 0, is_tied = false
-  slots.reserve_exact(ranking.size)
-  for rank, position in ranking {
+  slots.reserve_exact(lineup.size)
+  for index, position in lineup {
     // The held records and the newcomers so far are already a finished join.
     invariant is_merged(held, held_codes, newcomers, batch_codes, slots, keys)
-    invariant slots.size == rank and passed == passed_by(slots)
-    invariant is_tied == (rank > 0 and ties_before(held, passed, newcomers[rank - 1], keys))
-    invariant work.ties == rules.count_ties(held, newcomers[..rank], keys)
+    invariant slots.size == index and passed == passed_by(slots)
+    invariant is_tied == (index > 0 and ties_before(held, passed, newcomers[index - 1], keys))
+    invariant work.ties == rules.count_ties(held, newcomers[..index], keys)
 
     spec (held_before, batch_before) = (held_codes, batch_codes)
-    proof if rank > 0 and passed < held.size {
+    proof if index > 0 and passed < held.size {
       heads_have_one_base(held, held_codes, newcomers, batch_codes, slots, keys)
     }
 
     start = passed
-    edit code = batch_codes[rank]
-    passed = if rank == 0 {
+    edit code = batch_codes[index]
+    passed = if index == 0 {
       search(held, edit held_codes, batch[position], edit code, keys, edit work)
     } else {
       scan(held, edit held_codes, start, batch[position], edit code, keys, edit work)
@@ -65,13 +65,13 @@ internal fn find_slots<R: Record>(
     proof newcomer_is_merged(
       held, held_before, held_codes, newcomers, batch_before, batch_codes, slots, passed, keys,
     )
-    proof if rank > 0 and passed == start and start > 0 {
-      rules.order_is_transitive(held[start - 1], newcomers[rank - 1], newcomers[rank], keys)
+    proof if index > 0 and passed == start and start > 0 {
+      rules.order_is_transitive(held[start - 1], newcomers[index - 1], newcomers[index], keys)
     }
 
-    proof tie_is_next_to_it(held, old held_codes, passed, newcomers[rank], keys)
+    proof tie_is_next_to_it(held, old held_codes, passed, newcomers[index], keys)
     work.ties += Int(is_tied)
-    slots.push(passed + rank)
+    slots.push(passed + index)
   }
 
   Slots { slots, work }

@@ -7,28 +7,29 @@
 
 import ./code { Code, combined, is_peak, peak_is_combined }
 
-data Mark { code: Code, position: Int }
+// A code that's remembered, since every later one has a larger offset.
+data Peak { code: Code, position: Int }
 
-// The marks' positions and offsets both rise, so there's at most one for each word of a record, and
+// The peaks' positions and offsets both rise, so there's at most one for each word of a record, and
 // one for a duplicate.
-internal type Trail { marks: List<Mark>, internal readonly codes: ProofOnly<List<Code>> }
-  claim @codes.size == if @marks.last() is some(last) { last.position + 1 } else { 0 }
-  claim are_marks(@marks, @codes)
+internal type Trail { peaks: List<Peak>, internal readonly codes: ProofOnly<List<Code>> }
+  claim @codes.size == if @peaks.last() is some(last) { last.position + 1 } else { 0 }
+  claim are_peaks(@peaks, @codes)
 
-// Each mark stands for all the codes since the mark before it.
-spec fn are_marks(marks: [Mark], codes: [Code]) -> Bool {
-  every at, mark in marks {
-    start = if at == 0 { 0 } else { marks[at - 1].position + 1 }
-    is_peak(codes, start, mark.position, codes.size) and mark.code == codes[mark.position]
+// Each peak stands for all the codes since the peak before it.
+spec fn are_peaks(peaks: [Peak], codes: [Code]) -> Bool {
+  every at, peak in peaks {
+    start = if at == 0 { 0 } else { peaks[at - 1].position + 1 }
+    is_peak(codes, start, peak.position, codes.size) and peak.code == codes[peak.position]
   }
 }
 
-internal fn Trail.new() -> Trail { Trail { marks: [], codes: proof_only([]) } }
+internal fn Trail.new() -> Trail { Trail { peaks: [], codes: proof_only([]) } }
 
 internal fn Trail.clear(edit self) {
   claim @codes.is_empty()
 
-  @marks.clear()
+  @peaks.clear()
   @codes = proof_only([])
 }
 
@@ -37,16 +38,16 @@ internal inline fn Trail.push(edit self, code: Code, position: Int) {
   proved require position == @codes.size
   claim @codes == old @codes + [code]
 
-  while @marks.last() is some(last) and not last.code.differs_sooner(code) {
-    invariant are_marks(@marks, @codes)
-    invariant every at in (@marks.last()?.position else -1) + 1..@codes.size {
+  while @peaks.last() is some(last) and not last.code.differs_sooner(code) {
+    invariant are_peaks(@peaks, @codes)
+    invariant every at in (@peaks.last()?.position else -1) + 1..@codes.size {
       not @codes[at].differs_sooner(code)
     }
 
-    _ = @marks.pop()
+    _ = @peaks.pop()
   }
 
-  @marks.push(Mark { code, position })
+  @peaks.push(Peak { code, position })
   @codes = proof_only(@codes + [code])
 }
 
@@ -55,8 +56,8 @@ internal inline fn Trail.code_since(self, base: Int) -> Code {
   proved require 0 <= base < @codes.size - 1
   claim result == combined(@codes[base + 1..])
 
-  var at = @marks.size - 1
-  while at > 0 and @marks[at - 1].position > base { at -= 1 }
-  proof peak_is_combined(@codes, base + 1, @marks[at].position, @codes.size)
-  @marks[at].code
+  var at = @peaks.size - 1
+  while at > 0 and @peaks[at - 1].position > base { at -= 1 }
+  proof peak_is_combined(@codes, base + 1, @peaks[at].position, @codes.size)
+  @peaks[at].code
 }

@@ -54,37 +54,37 @@ internal fn run<T>(edit records: List<T>, edit codes: List<Code>, positions: [In
 
   claim if succeeds { is_permutation(records + result, old records) }
 
-  ranking = ranking_of(positions)
-  if first_bad(positions, ranking, records.size) is some(bad) { fail bad }
+  lineup = lineup_of(positions)
+  if first_bad(positions, lineup, records.size) is some(bad) { fail bad }
 
-  gaps = ranking.map(at => positions[at])
+  gaps = lineup.map(at => positions[at])
   proof only_members_matter(codes, positions, gaps)
   close_codes(edit codes, gaps)
-  extract(edit records, gaps, ranking)
+  extract(edit records, gaps, lineup)
 }
 
 // The list's indexes, from that of its smallest position to that of its largest.
-fn ranking_of(positions: [Int]) -> List<Int> {
-  claim is_ranking(result, positions)
+fn lineup_of(positions: [Int]) -> List<Int> {
+  claim is_lined_up(result, positions)
 
-  var ranking = List.filled_by(positions.size, at => at)
-  ranking.sort_by_int(at => positions[at])
-  ranking
+  var lineup = List.filled_by(positions.size, at => at)
+  lineup.sort_by_int(at => positions[at])
+  lineup
 }
 
-fn first_bad(positions: [Int], ranking: [Int], count: Int) -> BadPosition? {
-  proved require is_ranking(ranking, positions)
+fn first_bad(positions: [Int], lineup: [Int], count: Int) -> BadPosition? {
+  proved require is_lined_up(lineup, positions)
   claim (result is none) == can_withdraw(positions, count)
   claim if result is some(bad) { bad.is_first_in(positions, count) }
 
-  // The ranking is stable, so a repeat comes straight after an earlier appearance.
+  // The lineup is stable, so a repeat comes straight after an earlier appearance.
   var first_repeat = positions.size
-  for rank in 1..ranking.size {
-    at = ranking[rank]
-    if positions[at] == positions[ranking[rank - 1]] { first_repeat = min(first_repeat, at) }
+  for index in 1..lineup.size {
+    at = lineup[index]
+    if positions[at] == positions[lineup[index - 1]] { first_repeat = min(first_repeat, at) }
   }
 
-  proof repeats_are_neighbors(positions, ranking, first_repeat)
+  proof repeats_are_neighbors(positions, lineup, first_repeat)
   for position in positions[..first_repeat] {
     if not (0 <= position < count) { return :out_of_range(position) }
   }
@@ -102,15 +102,15 @@ fn close_codes(edit codes: List<Code>, gaps: [Int]) {
   claim if gaps.is_empty() { codes == old codes }
 
   proof stretch_remains(all, gaps, 0)
-  for rank, gap in gaps {
+  for index, gap in gaps {
     invariant codes.size == all.size
-    invariant is_closed_before(codes, old codes, gaps, rank)
+    invariant is_closed_before(codes, old codes, gaps, index)
 
-    proof stretch_remains(all, gaps, rank + 1)
+    proof stretch_remains(all, gaps, index + 1)
     next = gap + 1
     if next < codes.size and codes[gap].differs_sooner(codes[next]) { codes[next] = codes[gap] }
-    end = gaps.get(rank + 1) else codes.size
-    codes.copy_items(next, gap - rank, end - next)
+    end = gaps.get(index + 1) else codes.size
+    codes.copy_items(next, gap - index, end - next)
   }
 
   codes.truncate(codes.size - gaps.size)

@@ -3,8 +3,8 @@
 part of extract
 
 internal spec fn are_gaps(gaps: [Int], size: Int) -> Bool {
-  every rank, gap in gaps {
-    0 <= gap < size and every earlier in 0..rank { gaps[earlier] < gap }
+  every index, gap in gaps {
+    0 <= gap < size and every earlier in 0..index { gaps[earlier] < gap }
   }
 }
 
@@ -41,20 +41,20 @@ spec fn is_swept<T>(
     and identical(after[..start], remaining(items, gaps, end))
     and (every at in end..items.size { identical(after[at], items[at]) })
     and every at, target in block {
-      every rank, gap in gaps {
-        if targets[rank] == target {
+      every index, gap in gaps {
+        if targets[index] == target {
           0 <= gap < items.size and identical(after[start + at], items[gap])
         }
       }
     }
 }
 
-// The items between the gap of this rank and the one before it all stay.
-internal proof fn stretch_remains<T>(items: [T], gaps: [Int], rank: Int) {
-  spec start = gaps.get(rank - 1) else -1
-  spec end = gaps.get(rank) else items.size
+// The items between the gap at this index and the one before it all stay.
+internal proof fn stretch_remains<T>(items: [T], gaps: [Int], index: Int) {
+  spec start = gaps.get(index - 1) else -1
+  spec end = gaps.get(index) else items.size
 
-  require are_gaps(gaps, items.size), 0 <= rank <= gaps.size
+  require are_gaps(gaps, items.size), 0 <= index <= gaps.size
 
   claim identical(
     remaining(items, gaps, end),

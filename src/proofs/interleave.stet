@@ -44,10 +44,12 @@ internal proof fn source_is_in_range(slots: [Int], size: Int, at: Int) {
   }
 }
 
-internal proof fn newcomer_is_in_its_slot(slots: [Int], size: Int, rank: Int) {
-  require are_slots(slots, size), 0 <= rank < slots.size
+internal proof fn newcomer_is_in_its_slot(slots: [Int], size: Int, index: Int) {
+  require are_slots(slots, size), 0 <= index < slots.size
   decreases slots.size
-  claim source(slots, size, slots[rank]) == size + rank and slots[rank] <= slots[slots.size - 1]
+  claim source(slots, size, slots[index]) == size + index and slots[index] <= slots[slots.size - 1]
 
-  if rank < slots.size - 1 { newcomer_is_in_its_slot(slots[..slots.size - 1], size, rank) }
+  if index < slots.size - 1 {
+    newcomer_is_in_its_slot(slots[..slots.size - 1], size, index)
+  }
 }

@@ -40,13 +40,13 @@ internal spec fn is_counted<R: Record>(
 }
 
 // The position that the record at this place had, before the batch was sorted.
-spec fn origin(size: Int, ranking: [Int], slots: [Int], at: Int) -> Int {
+spec fn origin(size: Int, lineup: [Int], slots: [Int], at: Int) -> Int {
   from = source(slots, size, at)
-  if ranking.get(from - size) is some(position) { size + position } else { from }
+  if lineup.get(from - size) is some(position) { size + position } else { from }
 }
 
-spec fn joined_positions(size: Int, ranking: [Int], slots: [Int]) -> [Int] {
-  range_list(0, size + ranking.size).map(at => origin(size, ranking, slots, at))
+spec fn joined_positions(size: Int, lineup: [Int], slots: [Int]) -> [Int] {
+  range_list(0, size + lineup.size).map(at => origin(size, lineup, slots, at))
 }
 
 spec fn picked_codes(held_codes: [Code], new_codes: [Code], slots: [Int]) -> [Code] {
@@ -60,29 +60,29 @@ proof fn merge_is_right<R: Record>(
   old_codes: [Code],
   held_codes: [Code],
   batch: [R],
-  ranking: [Int],
+  lineup: [Int],
   new_codes: [Code],
   slots: [Int],
   keys: [SortKey<R.Field>],
 ) {
-  spec positions = joined_positions(held.size, ranking, slots)
+  spec positions = joined_positions(held.size, lineup, slots)
   spec codes = picked_codes(held_codes, new_codes, slots)
 
   require keys.size <= max_keys, is_coded(held, old_codes, keys)
-  require is_stable_order(ranking, batch, keys), slots.size == batch.size
-  require slot_search.is_merged(held, held_codes, picked(batch, ranking), new_codes, slots, keys)
+  require is_stable_order(lineup, batch, keys), slots.size == batch.size
+  require slot_search.is_merged(held, held_codes, picked(batch, lineup), new_codes, slots, keys)
 
   claim is_right(held, batch, keys, positions, codes)
 
-  (all, ranked) = (held + batch, held + picked(batch, ranking))
+  (all, lined) = (held + batch, held + picked(batch, lineup))
 
   prove every at in 1..all.size {
     code.is_next(all, positions[at - 1], positions[at], codes[at], keys)
   } by {
-    prove slot_search.is_right_at(ranked, held_codes + new_codes, slots, held.size, at, keys)
+    prove slot_search.is_right_at(lined, held_codes + new_codes, slots, held.size, at, keys)
     (a, b) = (source(slots, held.size, at - 1), source(slots, held.size, at))
     if held.size <= a < b {
-      rules.stable_order_rises(ranking, batch, keys, 0, a - held.size, b - held.size)
+      rules.stable_order_rises(lineup, batch, keys, 0, a - held.size, b - held.size)
     }
   }
 
@@ -116,28 +116,25 @@ proof fn held_records_keep_their_order<R: Record>(
 proof fn ties_are_counted<R: Record>(
   held: [R],
   batch: [R],
-  ranking: [Int],
+  lineup: [Int],
   keys: [SortKey<R.Field>],
 ) {
-  require is_stable_order(ranking, batch, keys)
-  claim rules.count_ties(held, picked(batch, ranking), keys) == rules.count_ties(held, batch, keys)
+  require is_stable_order(lineup, batch, keys)
+  claim rules.count_ties(held, picked(batch, lineup), keys) == rules.count_ties(held, batch, keys)
 
-  rules.stable_order_is_a_permutation(ranking, batch, keys)
+  rules.stable_order_is_a_permutation(lineup, batch, keys)
 }
 
-proof fn landings_are_right(size: Int, ranking: [Int], slots: [Int], landings: [Int]) {
-  spec positions = joined_positions(size, ranking, slots)
+proof fn landings_are_right(size: Int, lineup: [Int], slots: [Int], landings: [Int]) {
+  spec positions = joined_positions(size, lineup, slots)
 
-  require size >= 0,
-    are_slots(slots, size),
-    slots.size == ranking.size,
-    landings.size == ranking.size
-  require every at in 0..ranking.size { ranking.has(at) }
-  require every rank, position in ranking { landings.get(position) == slots[rank] }
+  require size >= 0, are_slots(slots, size), slots.size == lineup.size, landings.size == lineup.size
+  require every at in 0..lineup.size { lineup.has(at) }
+  require every index, position in lineup { landings.get(position) == slots[index] }
 
   claim rules.are_landings(landings, positions, size)
 
   prove every at, landing in landings { positions.get(landing) == size + at } by {
-    newcomer_is_in_its_slot(slots, size, ranking.find(at) else 0)
+    newcomer_is_in_its_slot(slots, size, lineup.find(at) else 0)
   }
 }

@@ -141,9 +141,9 @@ spec fn Job.is_whole_runs(self, codes: [Code], key_count: Int) -> Bool {
     and every at in @search_end..@end { codes[at].key() >= key_count }
 }
 
-spec fn are_slots(slots: [Int], codes: [Code], key_count: Int, grain: Grain) -> Bool {
-  every at in 1..slots.size {
-    is_job(codes, key_count, grain, codes.size - slots[at], codes.size - slots[at - 1])
+spec fn are_mirrored_jobs(bounds: [Int], codes: [Code], key_count: Int, grain: Grain) -> Bool {
+  every at in 1..bounds.size {
+    is_job(codes, key_count, grain, codes.size - bounds[at], codes.size - bounds[at - 1])
   }
 }
 

@@ -129,22 +129,22 @@ proof fn heads_have_one_base<R: Record>(
   slots: [Int],
   keys: [SortKey<R.Field>],
 ) {
-  spec rank = slots.size
+  spec index = slots.size
   spec start = passed_by(slots)
 
-  require keys.size <= max_keys, 0 < rank < newcomers.size, start < held.size
+  require keys.size <= max_keys, 0 < index < newcomers.size, start < held.size
   require is_merged(held, held_codes, newcomers, new_codes, slots, keys)
-  require is_link(newcomers[rank - 1], newcomers[rank], new_codes[rank], keys)
+  require is_link(newcomers[index - 1], newcomers[index], new_codes[index], keys)
 
-  claim are_heads(held[start], held_codes[start], newcomers[rank], new_codes[rank], keys)
+  claim are_heads(held[start], held_codes[start], newcomers[index], new_codes[index], keys)
   claim every at in start + 1..held.size {
     is_link(held[at - 1], held[at], held_codes[at], keys)
   } by {
-    prove is_right_at(held + newcomers, held_codes + new_codes, slots, held.size, at + rank, keys)
+    prove is_right_at(held + newcomers, held_codes + new_codes, slots, held.size, at + index, keys)
   }
 
-  prove is_right_at(held + newcomers, held_codes + new_codes, slots, held.size, start + rank, keys)
-  one_base_makes_heads(newcomers[rank - 1], held[start], newcomers[rank], keys)
+  prove is_right_at(held + newcomers, held_codes + new_codes, slots, held.size, start + index, keys)
+  one_base_makes_heads(newcomers[index - 1], held[start], newcomers[index], keys)
 }
 
 proof fn newcomer_is_merged<R: Record>(
@@ -158,15 +158,15 @@ proof fn newcomer_is_merged<R: Record>(
   end: Int,
   keys: [SortKey<R.Field>],
 ) {
-  spec rank = slots.size
+  spec index = slots.size
   spec start = passed_by(slots)
 
-  require is_merged(held, held_before, newcomers, new_before, slots, keys), rank < newcomers.size
-  require new_codes.size == newcomers.size, every at in 0..rank { new_codes[at] == new_before[at] }
-  require if rank == 0 {
+  require is_merged(held, held_before, newcomers, new_before, slots, keys), index < newcomers.size
+  require new_codes.size == newcomers.size, every at in 0..index { new_codes[at] == new_before[at] }
+  require if index == 0 {
     new_before[0] == first_code(newcomers[0], keys, 0)
   } else {
-    is_link(newcomers[rank - 1], newcomers[rank], new_before[rank], keys)
+    is_link(newcomers[index - 1], newcomers[index], new_before[index], keys)
   }
 
   require is_placed(
@@ -175,25 +175,25 @@ proof fn newcomer_is_merged<R: Record>(
     held_codes,
     start,
     end,
-    newcomers[rank],
-    new_before[rank],
-    new_codes[rank],
+    newcomers[index],
+    new_before[index],
+    new_codes[index],
     keys,
   )
 
-  claim is_merged(held, held_codes, newcomers, new_codes, slots + [end + rank], keys)
+  claim is_merged(held, held_codes, newcomers, new_codes, slots + [end + index], keys)
 
-  (all, slot, size) = (held + newcomers, end + rank, held.size)
-  (before, after, more) = (held_before + new_before, held_codes + new_codes, slots + [end + rank])
-  prove more[..rank] == slots
+  (all, slot, size) = (held + newcomers, end + index, held.size)
+  (before, after, more) = (held_before + new_before, held_codes + new_codes, slots + [end + index])
+  prove more[..index] == slots
   prove every at in 0..slot { source(more, size, at) == source(slots, size, at) }
-  prove every at in 0..size + rank + 1 { is_right_at(all, after, more, size, at, keys) } by {
+  prove every at in 0..size + index + 1 { is_right_at(all, after, more, size, at, keys) } by {
     if at < slot {
       prove is_right_at(all, before, slots, size, at, keys)
       interleave.source_is_in_range(slots, size, at)
       prove after[source(slots, size, at)] == before[source(slots, size, at)]
     } else if at == slot + 1 {
-      rules.order_is_total(newcomers[rank], held[end], keys)
+      rules.order_is_total(newcomers[index], held[end], keys)
     } else if at > slot {
       prove is_right_at(all, before, slots, size, at - 1, keys)
     }

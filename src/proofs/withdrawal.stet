@@ -1,30 +1,30 @@
-// Why a ranking shows the first repeat, and why the codes are right once the gaps are closed.
+// Why a lineup shows the first repeat, and why the codes are right once the gaps are closed.
 
 part of withdrawal
 
-spec fn is_ranking(ranking: [Int], positions: [Int]) -> Bool {
-  is_shuffle(ranking, positions.size) and every later in 0..ranking.size {
-    every rank in 0..later {
-      (a, b) = (ranking[rank], ranking[later])
+spec fn is_lined_up(lineup: [Int], positions: [Int]) -> Bool {
+  is_shuffle(lineup, positions.size) and every later in 0..lineup.size {
+    every index in 0..later {
+      (a, b) = (lineup[index], lineup[later])
       positions[a] < positions[b] or (positions[a] == positions[b] and a < b)
     }
   }
 }
 
-// `least` is the list's end or a repeat's index, and the first `done` ranks show no earlier repeat.
-spec fn is_least_repeat(positions: [Int], ranking: [Int], done: Int, least: Int) -> Bool {
-  require is_shuffle(ranking, positions.size)
+// `least` is the list's end or a repeat's index, and `lineup[..done]` shows no earlier repeat.
+spec fn is_least_repeat(positions: [Int], lineup: [Int], done: Int, least: Int) -> Bool {
+  require is_shuffle(lineup, positions.size)
 
   0 <= least <= positions.size
     and (least == positions.size
       or any earlier in 0..least { positions[earlier] == positions[least] })
-    and every rank in 1..min(done, ranking.size) {
-      if positions[ranking[rank]] == positions[ranking[rank - 1]] { least <= ranking[rank] }
+    and every index in 1..min(done, lineup.size) {
+      if positions[lineup[index]] == positions[lineup[index - 1]] { least <= lineup[index] }
     }
 }
 
-proof fn repeats_are_neighbors(positions: [Int], ranking: [Int], least: Int) {
-  require is_ranking(ranking, positions), is_least_repeat(positions, ranking, ranking.size, least)
+proof fn repeats_are_neighbors(positions: [Int], lineup: [Int], least: Int) {
+  require is_lined_up(lineup, positions), is_least_repeat(positions, lineup, lineup.size, least)
   claim every later in 0..least {
     every at in 0..later { positions[at] != positions[later] }
   }
@@ -42,12 +42,12 @@ internal spec fn mended(codes: [Code], gaps: [Int]) -> [Code] {
   range_list(0, codes.size).map(at => mended_code(codes, gaps, at))
 }
 
-// The gaps before this rank are closed, and the code at this one is mended.
-spec fn is_closed_before(after: [Code], codes: [Code], gaps: [Int], rank: Int) -> Bool {
-  end = gaps.get(rank) else codes.size
-  0 <= rank <= end <= codes.size
+// The gaps before this index are closed, and the code at this one is mended.
+spec fn is_closed_before(after: [Code], codes: [Code], gaps: [Int], index: Int) -> Bool {
+  end = gaps.get(index) else codes.size
+  0 <= index <= end <= codes.size
     and after.size == codes.size
-    and after[..end - rank] == remaining(mended(codes, gaps), gaps, end)
+    and after[..end - index] == remaining(mended(codes, gaps), gaps, end)
     and (end == codes.size or after[end] == mended_code(codes, gaps, end))
     and every at in end + 1..codes.size { after[at] == codes[at] }
 }
