@@ -151,10 +151,6 @@ inline fn pack(bytes: [u8], start: Int) -> u64 {
 
 internal fn Word.is_last(self) -> Bool { @kind != text_kind or (@bits & 0xff) != more_follows }
 
-pub proof fn numbers_sort_as_their_words(a: Int, b: Int) {
-  claim (a < b) == (Value.int(a).word(0).bits < Value.int(b).word(0).bits)
-}
-
 // A word that sorts the opposite way. Doing this twice gives the word back.
 internal fn Word.reversed(self) -> Word {
   require @kind <= text_kind

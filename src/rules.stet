@@ -83,6 +83,7 @@ pub spec fn is_stable_from<R: Record>(
     }
 }
 
+// So any two calls that promise a stable sort of the same records agree.
 pub proof fn there_is_one_stable_order<R: Record>(
   positions: [Int],
   others: [Int],

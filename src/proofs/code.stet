@@ -348,18 +348,6 @@ internal proof fn key_is_moved<R: Record>(
   claim is_link(a, b, code_between(a, b, keys).with_key(key), others)
 }
 
-internal proof fn word_code_is_moved(
-  value: Value,
-  direction: Direction,
-  old_key: Int,
-  key: Int,
-  number: Int,
-) {
-  require 0 <= old_key < max_keys, 0 <= key < max_keys, 0 <= number <= max_word
-  claim word_code(value, direction, old_key, number).with_key(key)
-    == word_code(value, direction, key, number)
-}
-
 // The positions, which count from `first`, are these records' stable order. Each code but the first
 // is right.
 internal spec fn is_placed<R: Record>(

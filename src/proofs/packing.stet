@@ -245,11 +245,6 @@ proof fn part_is_held(rungs: [Code], first: Int, codes: [Code], start: Int, end:
   claim combined(rungs[first + start..first + end]) == combined(codes[start..end])
 }
 
-internal proof fn follower_may_follow(sketch: Sketch, at: Int) {
-  require sketch.is_ranked(), 0 < at < sketch.size(), not sketch.is_start(at)
-  claim sketch.may_follow(at - 1, at) and sketch.code_after(at - 1, at) == sketch.kept_code(at)
-}
-
 // The records from `start` on have been written from `slot` to the end of the positions.
 proof fn stretch_is_laid_out(
   sketch: Sketch,

@@ -24,10 +24,6 @@ internal proof fn order_is_total<R: Record>(a: R, b: R, keys: [SortKey<R.Field>]
   }
 }
 
-internal proof fn ties_with_itself<R: Record>(a: R, keys: [SortKey<R.Field>]) {
-  claim first_difference(a, a, keys) == keys.size and not sorts_before(a, a, keys)
-}
-
 // Of three records' first differences, the two smallest are equal.
 internal proof fn agreement_is_transitive<R: Record>(a: R, b: R, c: R, keys: [SortKey<R.Field>]) {
   spec ab = first_difference(a, b, keys)
@@ -57,22 +53,6 @@ internal proof fn order_is_transitive<R: Record>(a: R, b: R, c: R, keys: [SortKe
   order_is_total(a, b, keys)
   order_is_total(b, c, keys)
   order_is_total(a, c, keys)
-}
-
-// Two orders agree about records as far as their first `common` keys go.
-internal proof fn common_keys_agree<R: Record>(
-  a: R,
-  b: R,
-  keys: [SortKey<R.Field>],
-  others: [SortKey<R.Field>],
-  common: Int,
-) {
-  require 0 <= common <= min(keys.size, others.size),
-    every at in 0..common { keys[at] == others[at] }
-  claim min(first_difference(a, b, keys), common) == min(first_difference(a, b, others), common)
-  claim if first_difference(a, b, keys) < common {
-    sorts_before(a, b, keys) == sorts_before(a, b, others)
-  }
 }
 
 // All of these records agree on the first `count` keys.

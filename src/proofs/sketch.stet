@@ -414,8 +414,3 @@ pub proof fn Sketch.order_is_right<R: Record>(
 pub spec fn Sketch.has_blank_followers(self) -> Bool {
   every at in 0..@size() { @is_start(at) or @kept_code(at) == Code.duplicate() }
 }
-
-pub proof fn Sketch.followers_are_duplicates<F: Key + Copy>(self, codes: [Code], plan: Plan<F>) {
-  require @follows_codes(codes, plan), not plan.has_kept_keys_within_ties()
-  claim @has_blank_followers()
-}
