@@ -2,9 +2,9 @@
 // disagree. Its one argument is the number of speeches.
 import random
 import reorder { Order, Sorted }
+import /support/check { check }
+import ./report { milliseconds }
 import ./speeches { Field, Speech, made_up_archive, requested_count }
-
-data Disagreement { title: Text }
 
 fn race(title: Str, held: [Speech], added: [Speech], fields: [Field]) {
   order = Order.by(fields)
@@ -22,11 +22,9 @@ fn race(title: Str, held: [Speech], added: [Speech], fields: [Field]) {
   plain_work = afresh.resort(order).work
   end = Clock.monotonic()
 
-  if archive.records != afresh.records
-      or archive.codes != afresh.codes
-      or found.codes != afresh.codes {
-    fail Disagreement { title }
-  }
+  check(archive.records == afresh.records, "{title}: the records are a stable sort's")
+  check(archive.codes == afresh.codes, "{title}: the join's codes are right")
+  check(found.codes == afresh.codes, "{title}: the preview's codes are right")
 
   Console.print("{title}, by ({fields.map(field => "{field}").join(", ")})")
   Console.print("  preview {milliseconds(previewed - start)}")
@@ -42,10 +40,6 @@ fn in_order(speeches: [Speech], order: Order<Field>) -> Sorted<Speech> {
   var sorted = Sorted(copy speeches, Order<Field>.by([]))
   _ = sorted.resort(order)
   sorted
-}
-
-fn milliseconds(time: Duration) -> Text {
-  "{(F64(time.micros()) / 1000.0).to_fixed(1)} ms".pad_start(10)
 }
 
 fn main() -> u8 {

@@ -1,9 +1,9 @@
 // Times re-sorts of a made-up archive of speeches beside a plain stable sort, and fails if the two
 // ever disagree. Its one argument is the number of speeches.
 import reorder { Order, SortKey, Sorted }
+import /support/check { check }
+import ./report { milliseconds }
 import ./speeches { Field, Speech, down, made_up_archive, requested_count, up }
-
-data Disagreement { title: Text }
 
 // `key` is the same order as `keys`, for the plain sort.
 fn race<K: Ordered>(archive: Sorted<Speech>, keys: [SortKey<Field>], key: fn(Speech) -> K) {
@@ -15,10 +15,10 @@ fn race<K: Ordered>(archive: Sorted<Speech>, keys: [SortKey<Field>], key: fn(Spe
   var expected = List.filled_by(archive.records.size, position => position)
   expected.sort_by(position => key(archive.records[position]))
   end = Clock.monotonic()
-  if found.positions != expected { fail Disagreement { title } }
+  check(found.positions == expected, "{title}: the positions are a stable sort's")
 
   afresh = Sorted(expected.map(position => archive.records[position]), order)
-  if found.codes != afresh.codes { fail Disagreement { title } }
+  check(found.codes == afresh.codes, "{title}: the codes are right")
 
   times = "{milliseconds(middle - start)} against {milliseconds(end - middle)}"
   print_row(title, "{times}, {found.explanation.work.field_comparisons} field comparisons")
@@ -27,8 +27,6 @@ fn race<K: Ordered>(archive: Sorted<Speech>, keys: [SortKey<Field>], key: fn(Spe
 fn key_name(key: SortKey<Field>) -> Text {
   if key.direction is :descending { "{key.field} descending" } else { "{key.field}" }
 }
-
-fn milliseconds(time: Duration) -> Text { "{time.ms()} ms".pad_start(9) }
 
 fn print_row(title: Str, figures: Str) { Console.print("{title.pad_end(34)}{figures}") }
 
@@ -52,9 +50,7 @@ fn move_there_and_back(archive: Sorted<Speech>) {
   _ = moved.resort(Order.by([:session, :date, :speaker]))
   _ = moved.resort(archive.order)
   print_row("moving there and back", milliseconds(Clock.monotonic() - start))
-  if moved.records != archive.records or moved.codes != archive.codes {
-    fail Disagreement { title: "there and back" }
-  }
+  check(moved.records == archive.records and moved.codes == archive.codes, "all are moved back")
 }
 
 fn main() -> u8 {

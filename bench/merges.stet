@@ -2,6 +2,7 @@
 // README.md gives figures for. It fails if the two ever disagree.
 import random
 import reorder { Order, Record, SortKey, Sorted, Value }
+import /support/check { check }
 
 const count = 5_000_000
 
@@ -21,8 +22,6 @@ Speech is Record {
   }
 }
 
-data Disagreement { title: Text }
-
 // Prints each side's best of five times.
 fn race(title: Str, archive: Sorted<Speech>, key: SortKey<Field>) {
   sign = if key.direction is :ascending { 1 } else { -1 }
@@ -35,7 +34,7 @@ fn race(title: Str, archive: Sorted<Speech>, key: SortKey<Field>) {
     expected.sort_by(position => sign * archive.records[position].time)
     preview = min(preview, middle - start)
     plain = min(plain, Clock.monotonic() - middle)
-    if found.positions != expected { fail Disagreement { title } }
+    check(found.positions == expected, "{title}: the positions are a stable sort's")
   }
 
   ratio = (F64(preview.micros()) / F64(plain.micros())).to_fixed(1)

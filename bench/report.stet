@@ -3,9 +3,11 @@
 import reorder { Code, Reordering }
 import unix { Stderr }
 
-pub fn log_time(title: Str, time: Duration) {
-  _ = Stderr.write("{(F64(time.micros()) / 1000.0).to_fixed(1).pad_start(8)} ms  {title}\n")
+pub fn milliseconds(time: Duration) -> Text {
+  "{(F64(time.micros()) / 1000.0).to_fixed(1).pad_start(8)} ms"
 }
+
+pub fn log_time(title: Str, time: Duration) { _ = Stderr.write("{milliseconds(time)}  {title}\n") }
 
 pub fn mix(digest: u64, n: u64) -> u64 { (digest.rotate_left(23) ^ n) *% 0x9e37_79b9_7f4a_7c15 }
 

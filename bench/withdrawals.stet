@@ -2,10 +2,9 @@
 // ever disagree. Its one argument is the number of speeches.
 import random
 import reorder { Order, Sorted }
+import /support/check { check }
 import ./report { log_time }
 import ./speeches { Field, Speech, made_up_archive, requested_count }
-
-data Disagreement { title: Text }
 
 fn race(title: Str, whole: Sorted<Speech>, positions: [Int]) {
   var archive = copy whole, rest = copy whole.records
@@ -19,11 +18,9 @@ fn race(title: Str, whole: Sorted<Speech>, positions: [Int]) {
   afresh = Sorted(rest, whole.order)
   end = Clock.monotonic()
 
-  if archive.records != afresh.records
-      or archive.codes != afresh.codes
-      or withdrawn != positions.map(at => whole.records[at]) {
-    fail Disagreement { title }
-  }
+  check(archive.records == afresh.records, "{title}: just the others remain")
+  check(archive.codes == afresh.codes, "{title}: the codes are right")
+  check(withdrawn == positions.map(at => whole.records[at]), "{title}: they come back as listed")
 
   log_time(title, middle - start)
   log_time("{title}, afresh", end - middle)

@@ -1,5 +1,6 @@
 // A script for the backward requests that are too large for a plain test.
 import reorder { Order, Record, SortKey, Sorted, Value, Work }
+import /support/check { check }
 
 const count = 5_000_000
 
@@ -16,12 +17,6 @@ Speech is Record {
       :time => :int(@time)
     }
   }
-}
-
-data Unmet { expectation: Text }
-
-fn check(holds: Bool, expectation: Str) {
-  if not holds { fail Unmet { expectation } }
 }
 
 fn newest_first() -> Order<Field> { Order.of([SortKey.descending(:time)]) }

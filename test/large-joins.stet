@@ -1,5 +1,6 @@
 // A script for the joins that are too large for a plain test.
 import reorder { JoinWork, Order, Record, SortKey, Sorted, Value, Work }
+import /support/check { check }
 
 type Field = session | date
 data Speech { session: Int = 0, date: Int }
@@ -22,12 +23,6 @@ UnsharedSpeech is Record {
   Field = Field
 
   fn value(self, field: Field) -> Value { @speech.value(field) }
-}
-
-data Unmet { expectation: Text }
-
-fn check(holds: Bool, expectation: Str) {
-  if not holds { fail Unmet { expectation } }
 }
 
 // Joins two lists that are both in this order. Newcomer n has to land at `landing(n)`.

@@ -1,6 +1,7 @@
 // A script for the withdrawals that are too large for a plain test.
 import random
 import reorder { BadPosition, Order, Record, Sorted, Value }
+import /support/check { check }
 
 const count = 5_000_000
 
@@ -11,12 +12,6 @@ Speech is Record {
   Field = Field
 
   fn value(self, _field: Field) -> Value { :int(@time) }
-}
-
-data Unmet { expectation: Text }
-
-fn check(holds: Bool, expectation: Str) {
-  if not holds { fail Unmet { expectation } }
 }
 
 fn archive_of(times: [Int]) -> Sorted<Speech> {
