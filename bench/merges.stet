@@ -1,52 +1,20 @@
 // Times the merge of one large group of numbers beside a plain stable sort, for the shapes that
 // README.md gives figures for. It fails if the two ever disagree.
 import random
-import reorder { Order, Record, SortKey, Sorted, Value }
-import /support/check { check }
+import reorder { Order, SortKey, Sorted }
+import /support/race { race }
+import /support/small_speech { Field, Speech }
 
 const count = 5_000_000
-
-// A speech's source is its chamber or its speaker.
-type Field = source | time
-data Speech { source: Int = 0, time: Int }
-
-Speech is Record {
-  Field = Field
-  is_shareable = true
-
-  fn value(self, field: Field) -> Value {
-    match field {
-      :source => :int(@source)
-      :time => :int(@time)
-    }
-  }
-}
-
-// Prints each side's best of five times.
-fn race(title: Str, archive: Sorted<Speech>, key: SortKey<Field>) {
-  sign = if key.direction is :ascending { 1 } else { -1 }
-  var preview = 1h, plain = 1h
-  for _ in 0..5 {
-    start = Clock.monotonic()
-    found = archive.reordering(Order.of([key]))
-    middle = Clock.monotonic()
-    var expected = List.filled_by(count, position => position)
-    expected.sort_by(position => sign * archive.records[position].time)
-    preview = min(preview, middle - start)
-    plain = min(plain, Clock.monotonic() - middle)
-    check(found.positions == expected, "{title}: the positions are a stable sort's")
-  }
-
-  ratio = (F64(preview.micros()) / F64(plain.micros())).to_fixed(1)
-  Console.print("{title.pad_end(52)}{preview.ms()} ms against {plain.ms()}, or {ratio} times")
-}
 
 // Asks for oldest first and for newest first.
 fn race_both(title: Str, old_fields: [Field], speech: fn(Int) -> Speech) {
   var archive = Sorted(List.filled_by(count, n => speech(n)), Order<Field>.by([]))
   _ = archive.resort(Order.by(old_fields))
-  race("{title}, to time", archive, SortKey.ascending(:time))
-  race("{title}, to time descending", archive, SortKey.descending(:time))
+  rising = race(archive, Order.by([Field.time]), held => held.time)
+  Console.print("{"{title}, to time".pad_end(52)}{rising}")
+  falling = race(archive, Order.of([SortKey.descending(Field.time)]), held => -held.time)
+  Console.print("{"{title}, to time descending".pad_end(52)}{falling}")
 }
 
 fn main() {

@@ -1,29 +1,7 @@
 // A script for the joins that are too large for a plain test.
-import reorder { JoinWork, Order, Record, SortKey, Sorted, Value, Work }
+import reorder { JoinWork, Order, Record, SortKey, Sorted, Work }
 import /support/check { check }
-
-type Field = session | date
-data Speech { session: Int = 0, date: Int }
-
-Speech is Record {
-  Field = Field
-  is_shareable = true
-
-  fn value(self, field: Field) -> Value {
-    match field {
-      :session => :int(@session)
-      :date => :int(@date)
-    }
-  }
-}
-
-data UnsharedSpeech { speech: Speech }
-
-UnsharedSpeech is Record {
-  Field = Field
-
-  fn value(self, field: Field) -> Value { @speech.value(field) }
-}
+import /support/small_speech { Field, Speech, unshared }
 
 // Joins two lists that are both in this order. Newcomer n has to land at `landing(n)`.
 fn check_join<R: Record + Copy + Equal>(
@@ -58,50 +36,46 @@ fn check_join<R: Record + Copy + Equal>(
   work
 }
 
-fn thousand_a_session(count: Size, first_date: Int) -> List<Speech> {
-  List.filled_by(count, n => Speech { session: n / 1000, date: 2 * n + first_date })
+fn thousand_a_session(count: Size, first_time: Int) -> List<Speech> {
+  List.filled_by(count, n => Speech { source: n / 1000, time: 2 * n + first_time })
 }
 
 fn join_a_small_batch() {
-  added = List.filled_by(400, n => Speech { session: 10 * n, date: 20_000 * n + 1 })
+  added = List.filled_by(400, n => Speech { source: 10 * n, time: 20_000 * n + 1 })
   _ = check_join(
     thousand_a_session(5_000_000, 0),
     added,
-    Order<Field>.by([:session, :date]),
+    Order<Field>.by([:source, :time]),
     n => 10_001 * n + 1,
   )
 }
 
 fn join_two_archives() {
   (held, added) = (thousand_a_session(1_000_000, 0), thousand_a_session(1_000_000, 1))
-  order = Order<Field>.by([:session, :date])
+  order = Order<Field>.by([:source, :time])
   work = check_join(held, added, order, n => 2 * n + 1)
   unshared_work = check_join(unshared(held), unshared(added), order, n => 2 * n + 1)
   check(work == unshared_work, "sharing changes no count")
 }
 
-fn unshared(speeches: [Speech]) -> List<UnsharedSpeech> {
-  speeches.map(speech => UnsharedSpeech { speech })
-}
-
 fn join_at_the_end() {
-  order = Order<Field>.by([:date])
-  var archive = Sorted(List.filled_by(5_000_000, date => Speech { date }), order)
+  order = Order<Field>.by([:time])
+  var archive = Sorted(List.filled_by(5_000_000, time => Speech { time }), order)
   start = Clock.monotonic()
   for first in 5_000_000..5_100_000 by 10 {
-    dates = List.filled_by(10, n => first + n)
-    joined = archive.join(Sorted(dates.map(date => Speech { date }), order))
-    check(joined.landings == dates, "each newcomer lands at its time")
+    times = List.filled_by(10, n => first + n)
+    joined = archive.join(Sorted(times.map(time => Speech { time }), order))
+    check(joined.landings == times, "each newcomer lands at its time")
   }
 
-  time = Clock.monotonic() - start
-  Console.print("10,000 joins at the end took {time.ms()} ms")
-  check(time < 2s, "joins at the end take under two seconds")
+  elapsed = Clock.monotonic() - start
+  Console.print("10,000 joins at the end took {elapsed.ms()} ms")
+  check(elapsed < 2s, "joins at the end take under two seconds")
 
-  work = archive.resort(Order.of([SortKey.descending(:date)])).work
+  work = archive.resort(Order.of([SortKey.descending(:time)])).work
   check(work == Work { groups: 1, runs: 5_100_000 }, "the reversal compares nothing")
   check(
-    archive.records == List.filled_by(5_100_000, n => Speech { date: 5_099_999 - n }),
+    archive.records == List.filled_by(5_100_000, n => Speech { time: 5_099_999 - n }),
     "all are reversed",
   )
 }

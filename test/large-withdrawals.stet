@@ -1,34 +1,26 @@
 // A script for the withdrawals that are too large for a plain test.
 import random
-import reorder { BadPosition, Order, Record, Sorted, Value }
+import reorder { BadPosition, Order, Sorted }
 import /support/check { check }
+import /support/small_speech { Field, Speech, UnsharedSpeech, unshared }
 
 const count = 5_000_000
 
-type Field = time
-data Speech { time: Int }
-
-Speech is Record {
-  Field = Field
-
-  fn value(self, _field: Field) -> Value { :int(@time) }
-}
-
-fn archive_of(times: [Int]) -> Sorted<Speech> {
-  Sorted(times.map(time => Speech { time }), Order<Field>.by([:time]))
+fn archive_of(times: [Int]) -> Sorted<UnsharedSpeech> {
+  Sorted(unshared(times.map(time => Speech { time })), Order<Field>.by([:time]))
 }
 
 fn times_below(end: Size) -> List<Int> { List.filled_by(end, time => time) }
 
-fn check_holds(archive: Sorted<Speech>, times: [Int]) {
+fn check_holds(archive: Sorted<UnsharedSpeech>, times: [Int]) {
   afresh = archive_of(times)
   check(archive.records == afresh.records, "just the others remain")
   check(archive.codes == afresh.codes, "the codes are right")
 }
 
 // Each of these records has to be at the position that's its time.
-fn withdraw_times(edit archive: Sorted<Speech>, times: [Int]) {
-  check(archive.withdraw(times).map(speech => speech.time) == times, "they come back as listed")
+fn withdraw_times(edit archive: Sorted<UnsharedSpeech>, times: [Int]) {
+  check(archive.withdraw(times).map(held => held.speech.time) == times, "they come back as listed")
 }
 
 fn withdraw_from_the_end() {
