@@ -1,11 +1,12 @@
 import io
 import random
-import ./src/model { Row, numbers }
+import ./src/helpers { by, check_stable_sort, coded, down, offsets, up }
+import ./src/model { Row, number_rows, numbers }
 
 test "each code says where a record first differs from its predecessor" {
-  rows = [[1, 1, 5], [1, 1, 7], [1, 2, 3], [1, 2, 3], [2, 1, 1]].map(cells => numbers(cells))
+  rows = number_rows([[1, 1, 5], [1, 1, 7], [1, 2, 3], [1, 2, 3], [2, 1, 1]])
   sorted = Sorted(rows, Order.by([0, 1, 2]))
-  expect sorted.codes.map(code => code.offset()) == [some(0), 2, 1, none, 0]
+  expect offsets(sorted.codes) == [some(0), 2, 1, none, 0]
   expect sorted.into_records() == rows
 }
 
@@ -21,7 +22,7 @@ test "a code's value is the word that the README describes" {
 }
 
 test "records that aren't in the stated order are refused" {
-  rows = [[1, 1], [1, 3], [1, 2], [0, 0]].map(cells => numbers(cells))
+  rows = number_rows([[1, 1], [1, 3], [1, 2], [0, 0]])
   expect Sorted(rows, Order.by([0, 1])) fails OutOfOrder { position: 2 }
   expect "{OutOfOrder { position: 2 }}" == "record 2 sorts before the one ahead of it"
 }
@@ -29,8 +30,7 @@ test "records that aren't in the stated order are refused" {
 test "swapping two neighbors is noticed unless they tie" (seed: u32) {
   var rng = random.new(seed)
   keys = model.random_keys(edit rng, 4)
-  var rows = model.random_rows(edit rng, 20, 4)
-  rows.sort_with((a, b) => model.sorts_before(a, b, keys))
+  var rows = model.sorted(model.random_rows(edit rng, 20, 4), keys)
   position = 1 + rng.below(rows.size - 1)
   rows.swap(position - 1, position)
   if model.first_difference(rows[position - 1], rows[position], keys) is none {
@@ -52,7 +52,7 @@ Line is Record {
 test "records may borrow their text" {
   file: Text = "aye\naye\nno"
   sorted = Sorted(file.lines().map(text => Line { text }), Order<Text>.by(["vote"]))
-  expect sorted.codes.map(code => code.offset()) == [some(0), none, 0]
+  expect offsets(sorted.codes) == [some(0), none, 0]
 }
 
 // An open file has to stay on its own thread.
@@ -104,13 +104,9 @@ test "records that borrow their text may be withdrawn" {
 
 // Sorts the rows by the old keys, re-sorts them by the new ones, and checks the rules in NOTES.md.
 fn check_against_model(rows: [Row], old_keys: [SortKey<Int>], new_keys: [SortKey<Int>]) {
-  var before = copy rows
-  before.sort_with((a, b) => model.sorts_before(a, b, old_keys))
+  before = model.sorted(rows, old_keys)
   found = Sorted(before, Order.of(old_keys)).reordering(Order.of(new_keys))
-  expect found.positions == before.sorted_indexes((a, b) => model.sorts_before(a, b, new_keys))
-
-  after = found.positions.map(position => before[position])
-  expect found.codes == Sorted(after, Order.of(new_keys)).codes
+  after = check_stable_sort(before, new_keys, found.positions, found.codes)
 
   common = old_keys.common_prefix(new_keys)
   for at, row in after {
@@ -119,11 +115,10 @@ fn check_against_model(rows: [Row], old_keys: [SortKey<Int>], new_keys: [SortKey
 }
 
 test "speeches go from session, speaker and date to session, date and speaker" {
-  rows = [[1, 1, 3], [1, 1, 9], [1, 2, 3], [1, 2, 3], [1, 2, 5], [2, 1, 2], [2, 2, 1]]
-  found =
-    Sorted(rows.map(cells => numbers(cells)), Order.by([0, 1, 2])).reordering(Order.by([0, 2, 1]))
+  rows = number_rows([[1, 1, 3], [1, 1, 9], [1, 2, 3], [1, 2, 3], [1, 2, 5], [2, 1, 2], [2, 2, 1]])
+  found = Sorted(rows, Order.by([0, 1, 2])).reordering(Order.by([0, 2, 1]))
   expect found.positions == [0, 2, 3, 4, 1, 6, 5]
-  expect found.codes.map(code => code.offset()) == [some(0), 2, none, 1, 1, 0, 1]
+  expect offsets(found.codes) == [some(0), 2, none, 1, 1, 0, 1]
   expect "{found.explanation}" == """
     From (0, 1, 2) to (0, 2, 1):
     - Records with the same (0) are a group, which is handled separately.
@@ -168,8 +163,7 @@ test "related orders agree with the model" (seed: u32) {
 test "a prefix of the order moves nothing, and compares nothing" (seed: u32) {
   var rng = random.new(seed)
   keys = model.random_keys(edit rng, 4)
-  var rows = model.random_rows(edit rng, 40, 4)
-  rows.sort_with((a, b) => model.sorts_before(a, b, keys))
+  rows = model.sorted(model.random_rows(edit rng, 40, 4), keys)
   for size in 0..=keys.size {
     found = Sorted(rows, Order.of(keys)).reordering(Order.of(keys[..size]))
     expect found.positions == List.filled_by(40, position => position)
@@ -180,15 +174,15 @@ test "a prefix of the order moves nothing, and compares nothing" (seed: u32) {
 }
 
 // Three sessions, in each of which 32 speakers give 10 speeches on any of 20 days.
-fn speeches() -> List<Row> {
+fn three_sessions() -> List<Row> {
   var rng = random.new(1)
   var cells = List.filled_by(960, n => [n / 320, n / 10 % 32, rng.below(20)].list())
   cells.sort()
-  cells.map(row => numbers(row))
+  number_rows(cells)
 }
 
 test "going to session, date and speaker compares only the dates at the ends of runs" {
-  found = Sorted(speeches(), Order.by([0, 1, 2])).reordering(Order.by([0, 2, 1]))
+  found = Sorted(three_sessions(), Order.by([0, 1, 2])).reordering(Order.by([0, 2, 1]))
   work = found.explanation.work
   expect work.field_comparisons == 3 * 31
   expect work.merge_comparisons > 960 and work.settled_by_codes == work.merge_comparisons
@@ -215,8 +209,7 @@ test "even with no old order to reuse, codes skip most of a plain sort's field c
 }
 
 fn expect_most_are_skipped(rows: [Row], old_keys: [SortKey<Int>], new_keys: [SortKey<Int>]) {
-  var before = copy rows
-  before.sort_with((a, b) => model.sorts_before(a, b, old_keys))
+  before = model.sorted(rows, old_keys)
   plain = plain_comparisons(before, new_keys)
   work = Sorted(before, Order.of(old_keys)).reordering(Order.of(new_keys)).explanation.work
   expect work.field_comparisons * 2 < plain
@@ -241,7 +234,7 @@ test "a merge skips most field comparisons, however many runs and keys it has" (
 test "in a large group with many runs, only the distinct values are merged" {
   var rng = random.new(1)
   cells = List.filled_by(2000, n => [n / 40, rng.below(20), rng.below(5)].list()).sorted()
-  sorted = Sorted(cells.map(row => numbers(row)), Order.by([0, 1, 2]))
+  sorted = Sorted(number_rows(cells), Order.by([0, 1, 2]))
   work = sorted.reordering(Order.by([1, 2][..each(1, 2)])).explanation.work
   expect work.runs == 50
 
@@ -257,7 +250,7 @@ test "one re-sort after another matches one stable sort after another" (seed: u3
     kept = sorted.order.keys.first_items(rng.below(3))
     keys = kept + model.random_keys(edit rng, 4)
     _ = sorted.resort(Order.of(keys))
-    rows.sort_with((a, b) => model.sorts_before(a, b, keys))
+    rows = model.sorted(rows, keys)
     expect sorted.records == rows
     expect sorted.order.keys == Order.of(keys).keys
     expect sorted.codes == Sorted(rows, Order.of(keys)).codes
@@ -274,10 +267,10 @@ test "an order may have as many keys as a code can name" {
   })
 
   var sorted = Sorted(rows, Order.by(fields))
-  expect sorted.codes.map(code => code.offset()) == [some(0), 65_534, 0, 65_534]
+  expect offsets(sorted.codes) == [some(0), 65_534, 0, 65_534]
   _ = sorted.resort(Order.by(fields.reversed()))
   expect sorted.records == [rows[0], rows[2], rows[1], rows[3]]
-  expect sorted.codes.map(code => code.offset()) == [some(0), 65_534, 0, 65_534]
+  expect offsets(sorted.codes) == [some(0), 65_534, 0, 65_534]
 }
 
 test "texts that differ only after a megabyte are told apart" {
@@ -287,12 +280,6 @@ test "texts that differ only after a megabyte are told apart" {
   expect found.positions == [2, 1, 4, 3, 0]
   expect found.codes.map(code => code.word_offset()) == [some(0), 171_428, none, 171_428, 171_428]
 }
-
-fn up(field: Int) -> SortKey<Int> { SortKey.ascending(field) }
-
-fn down(field: Int) -> SortKey<Int> { SortKey.descending(field) }
-
-fn offsets(codes: [Code]) -> List<Int?> { codes.map(code => code.offset()) }
 
 test "newest first compares nothing, and nor does going back" {
   oldest_first = Sorted([10, 20, 30, 40, 50].map(time => numbers([time])), Order.by([0]))
@@ -321,7 +308,7 @@ fn six_speeches() -> Sorted<Row> {
     Row { cells: [:number(session), :number(date), model.text(speaker)] }
   })
 
-  Sorted(rows, Order.by([0, 1, 2])) catch _ { panic("the speeches are in order") }
+  coded(rows, by([0, 1, 2]))
 }
 
 test "each session's dates are reversed, and each day's speakers stay in order" {
@@ -380,13 +367,8 @@ test "as many keys as a code can name may be reversed" {
   expect found.explanation.work == Work { groups: 1, runs: 4 }
 }
 
-fn in_field_order(rows: [List<Int>]) -> Sorted<Row> {
-  order = Order.by(List.filled_by(rows[0].size, field => field))
-  Sorted(rows.map(cells => numbers(cells)), order) catch _ { panic("the test's rows are in order") }
-}
-
 test "newest first across two chambers compares only where the chambers meet" {
-  archive = in_field_order([[1, 10], [1, 30], [1, 50], [2, 20], [2, 40]])
+  archive = coded(number_rows([[1, 10], [1, 30], [1, 50], [2, 20], [2, 40]]), by([0, 1]))
   found = archive.reordering(Order.of([down(1)]))
   expect found.positions == [2, 4, 1, 3, 0]
   expect found.codes.all(code => code.offset() == 0)
@@ -404,7 +386,7 @@ test "newest first across two chambers compares only where the chambers meet" {
 }
 
 test "newest first across two chambers keeps ties in their old order" {
-  archive = in_field_order([[1, 10], [1, 20], [1, 20], [2, 10], [2, 20], [2, 30]])
+  archive = coded(number_rows([[1, 10], [1, 20], [1, 20], [2, 10], [2, 20], [2, 30]]), by([0, 1]))
   found = archive.reordering(Order.of([down(1)]))
   expect found.positions == [5, 1, 2, 4, 0, 3]
   expect offsets(found.codes) == [some(0), 0, none, none, 0, none]
@@ -416,7 +398,8 @@ test "newest first across two chambers keeps ties in their old order" {
 
 // In order of session, chamber and time.
 fn two_sessions() -> Sorted<Row> {
-  in_field_order([[1, 1, 1], [1, 1, 4], [1, 2, 2], [1, 2, 3], [2, 1, 6], [2, 2, 5], [2, 2, 7]])
+  rows = number_rows([[1, 1, 1], [1, 1, 4], [1, 2, 2], [1, 2, 3], [2, 1, 6], [2, 2, 5], [2, 2, 7]])
+  coded(rows, by([0, 1, 2]))
 }
 
 test "newest first within each session has a group for each" {
@@ -470,14 +453,15 @@ test "a request that turns only some of its merge keys isn't backward" {
 }
 
 test "two chambers that happen to be backward together are one run" {
-  found = in_field_order([[1, 10], [1, 20], [2, 30], [2, 40]]).reordering(Order.of([down(1)]))
+  archive = coded(number_rows([[1, 10], [1, 20], [2, 30], [2, 40]]), by([0, 1]))
+  found = archive.reordering(Order.of([down(1)]))
   expect found.positions == [3, 2, 1, 0]
   expect "{found.explanation.work}"
     == "Found 1 run in 1 group. Codes settled 0 of 0 merge comparisons. Made 1 field comparison."
 }
 
 test "backward runs that the twin has in different groups are counted apart" {
-  archive = in_field_order([[1, 1, 10], [1, 2, 20], [2, 1, 30], [2, 2, 40]])
+  archive = coded(number_rows([[1, 1, 10], [1, 2, 20], [2, 1, 30], [2, 2, 40]]), by([0, 1, 2]))
   found = archive.reordering(Order.of([down(0), down(2)]))
   expect found.positions == [3, 2, 1, 0] and offsets(found.codes) == [some(0), 1, 0, 1]
   expect found.explanation.work.runs == 2 and found.explanation.work.groups == 1
@@ -495,7 +479,7 @@ test "a tie remembers earlier re-sorts" {
 }
 
 test "a field that's named twice is left out of the keys and the offsets" {
-  rows = [[1, 9], [1, 4], [2, 7]].map(cells => numbers(cells))
+  rows = number_rows([[1, 9], [1, 4], [2, 7]])
   sorted = Sorted(rows, Order.of([up(0), down(0), down(1)]))
   expect sorted.order.keys.size == 2 and offsets(sorted.codes) == [some(0), 1, 0]
 }

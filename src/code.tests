@@ -32,8 +32,7 @@ test "comparing agrees with the model" (seed: u32) {
 test "different codes with one base settle the order, and the later code stays right" (seed: u32) {
   var rng = random.new(seed)
   keys = model.random_keys(edit rng, 3)
-  var rows = model.random_rows(edit rng, 12, 3)
-  rows.sort_with((a, b) => model.sorts_before(a, b, keys))
+  rows = model.sorted(model.random_rows(edit rng, 12, 3), keys)
   for at in 1..rows.size {
     for later in rows[at..] {
       earlier_code = compare(rows[0], rows[at], keys).code
@@ -57,8 +56,7 @@ fn plain_encode(rows: [Row], keys: [SortKey<Int>]) -> List<Code> {
 test "coding key by key gives the plain version's codes, or its first complaint" (seed: u32) {
   var rng = random.new(seed)
   keys = model.random_keys(edit rng, 3)
-  var rows = model.random_rows(edit rng, 1 + rng.below(3 * codes_per_block), 3)
-  rows.sort_with((a, b) => model.sorts_before(a, b, keys))
+  var rows = model.sorted(model.random_rows(edit rng, 1 + rng.below(3 * codes_per_block), 3), keys)
   for _ in 0..rng.below(3) { rows.swap(rng.below(rows.size), rng.below(rows.size)) }
 
   expected = plain_encode(rows, keys) catch complaint {

@@ -1,25 +1,15 @@
 import random
 import ./explanation { JoinWork, Work }
-import ./model { Row, numbers, single_numbers, speeches, text }
+import ./helpers { by, check_stable_sort, coded, offsets }
+import ./model { Row, number_rows, numbers, single_numbers, speeches, text }
 import ./order { Order }
 import ./sorted { Sorted }
-
-fn coded(rows: [Row], keys: [SortKey<Int>]) -> Sorted<Row> {
-  Sorted(rows, Order.of(keys)) catch _ { panic("the test's rows are in order") }
-}
-
-fn by(fields: [Int]) -> List<SortKey<Int>> { Order.by(fields).keys }
-
-fn offsets(codes: [Code]) -> List<Int?> { codes.map(code => code.offset()) }
 
 // Checks a join and its preview against a plain stable sort, and returns the preview.
 fn check(archive: Sorted<Row>, batch: Sorted<Row>) -> Joining<Int> {
   keys = archive.order.keys
-  all = archive.records + batch.records
   found = archive.joining(batch)
-  expect found.positions == all.sorted_indexes((a, b) => model.sorts_before(a, b, keys))
-  after = coded(found.positions.map(position => all[position]), keys)
-  expect found.codes == after.codes
+  after = check_stable_sort(archive.records + batch.records, keys, found.positions, found.codes)
 
   var alone = copy batch
   expect found.explanation.batch == alone.resort(archive.order)
@@ -33,7 +23,7 @@ fn check(archive: Sorted<Row>, batch: Sorted<Row>) -> Joining<Int> {
 
   var joined = copy archive
   done = joined.join(batch)
-  expect joined.records == after.records and joined.codes == after.codes
+  expect joined.records == after and joined.codes == found.codes
   expect joined.order.keys == keys and done.explanation == found.explanation
   expect done.landings.map(at => found.positions[at] - work.held)
     == List.filled_by(work.added, position => position)
@@ -43,7 +33,7 @@ fn check(archive: Sorted<Row>, batch: Sorted<Row>) -> Joining<Int> {
   unshared_batch = Sorted(model.unshared(batch.records), batch.order)
   expect unshared.joining(unshared_batch) == found
   expect unshared.join(unshared_batch) == done
-  expect unshared.records == model.unshared(after.records) and unshared.codes == after.codes
+  expect unshared.records == model.unshared(after) and unshared.codes == found.codes
   found
 }
 
@@ -98,7 +88,7 @@ test "a batch in the opposite order is reversed with no comparison" {
 
 test "a batch by chamber and time is brought to newest first as it would be alone" {
   held = [45, 15].map(time => numbers([1, time]))
-  added = [[1, 10], [1, 30], [1, 50], [2, 20], [2, 40]].map(cells => numbers(cells))
+  added = number_rows([[1, 10], [1, 30], [1, 50], [2, 20], [2, 40]])
   (archive, batch) = (coded(held, [SortKey.descending(1)]), coded(added, by([0, 1])))
   found = check(archive, batch)
   expect landings(archive, batch) == [6, 3, 0, 4, 2] and found.explanation.work.ties == 0
@@ -140,9 +130,7 @@ fn random_sides(edit rng: random.Rng) -> (Sorted<Row>, Sorted<Row>) {
   var added = held.split_off(rng.below(held.size + 1))
   keys = model.random_keys(edit rng, 4)
   batch_keys = keys.first_items(rng.below(5)) + model.random_keys(edit rng, 4)
-  held.sort_with((a, b) => model.sorts_before(a, b, keys))
-  added.sort_with((a, b) => model.sorts_before(a, b, batch_keys))
-  (coded(held, keys), coded(added, batch_keys))
+  (coded(model.sorted(held, keys), keys), coded(model.sorted(added, batch_keys), batch_keys))
 }
 
 test "any join agrees with the model" (seed: u32) {
@@ -165,7 +153,7 @@ test "joins and re-sorts, one after another, match stable sorts" (seed: u32) {
       _ = archive.join(coded(added, []))
     }
 
-    rows.sort_with((a, b) => model.sorts_before(a, b, archive.order.keys))
+    rows = model.sorted(rows, archive.order.keys)
     expect archive.records == rows and archive.codes == coded(rows, archive.order.keys).codes
   }
 }
@@ -177,10 +165,9 @@ test "a held record is only read as far as some newcomer agrees with it" (seed: 
   keys = by([0, 1, 2, 3])
   var held = model.random_rows(edit rng, 60, 4)
   batch = coded(held.split_off(60 - rng.below(4)), [])
-  held.sort_with((a, b) => model.sorts_before(a, b, keys))
-  archive = coded(held, keys)
+  archive = coded(model.sorted(held, keys), keys)
 
-  var cut = held.map(row => {
+  var cut = archive.records.map(row => {
     needed = batch.records.map(newcomer => 1 + (model.first_difference(row, newcomer, keys) else 3))
     Row { cells: row.cells[..needed.max() else 0] }
   })
@@ -197,8 +184,8 @@ test "a small batch takes few field comparisons, whatever the archive is like" (
   var rng = random.new(seed)
   choices = List.filled_by(1 + rng.below(5), _ => 1 + rng.below(1 << rng.below(11)))
   var cells = List.filled_by(1024 + 8, _ => choices.map(n => rng.below(n)))
-  added = cells.split_off(1024).map(row => numbers(row))
-  archive = coded(cells.sorted().map(row => numbers(row)), by(List.filled_by(choices.size, n => n)))
+  added = number_rows(cells.split_off(1024))
+  archive = coded(number_rows(cells.sorted()), by(List.filled_by(choices.size, n => n)))
 
   // The search takes up to 11 comparisons, and each other newcomer compares a key at most once.
   expect archive.joining(coded(added, [])).explanation.work.field_comparisons

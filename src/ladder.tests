@@ -7,8 +7,7 @@ test "the ladder gives the code that comparing would, whatever is below the base
   var rng = random.new(seed), ladder = Ladder.new()
   for _ in 0..2 {
     keys = model.random_keys(edit rng, 3)
-    var rows = model.random_rows(edit rng, 25, 3)
-    rows.sort_with((a, b) => model.sorts_before(a, b, keys))
+    rows = model.sorted(model.random_rows(edit rng, 25, 3), keys)
     first = ladder.size()
     for code in encode(rows, keys) { ladder.push(code) }
 

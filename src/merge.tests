@@ -28,8 +28,7 @@ fn merged(runs: [List<Row>], keys: [SortKey<Int>]) -> Merged {
 
 // The position of the first row of each set that ties, in sorted order.
 fn sorted_firsts(rows: [Row], keys: [SortKey<Int>]) -> List<Int> {
-  rows
-    .sorted_indexes((a, b) => model.sorts_before(a, b, keys))
+  model.stable_order(rows, keys)
     .filter(at => rows[..at].all(row => model.first_difference(row, rows[at], keys) is not none))
 }
 

@@ -44,6 +44,8 @@ pub fn speeches(cells: [(Int, Str, Int)]) -> List<Row> {
   })
 }
 
+pub fn number_rows(rows: [List<Int>]) -> List<Row> { rows.map(cells => numbers(cells)) }
+
 pub fn single_numbers(cells: [Int]) -> List<Row> { cells.map(n => numbers([n])) }
 
 fn is_less(a: Cell, b: Cell) -> Bool {
@@ -67,6 +69,15 @@ pub fn sorts_before(a: Row, b: Row, keys: [SortKey<Int>]) -> Bool {
     :ascending => is_less(a.cells[field], b.cells[field])
     :descending => is_less(b.cells[field], a.cells[field])
   }
+}
+
+// The rows' positions, in the order that a stable sort gives.
+pub fn stable_order(rows: [Row], keys: [SortKey<Int>]) -> List<Int> {
+  rows.sorted_indexes((a, b) => sorts_before(a, b, keys))
+}
+
+pub fn sorted(rows: [Row], keys: [SortKey<Int>]) -> List<Row> {
+  stable_order(rows, keys).map(position => rows[position])
 }
 
 // How many of the added rows tie on every key with one that's held.

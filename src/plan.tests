@@ -66,8 +66,7 @@ test "what a plan says holds for every pair of rows, in every pair of small orde
 
   rows = List.filled_by(8, n => numbers([n & 1, (n >> 1) & 1, n >> 2]))
   for old_order in orders {
-    var sorted = copy rows
-    sorted.sort_with((a, b) => model.sorts_before(a, b, old_order.keys))
+    sorted = model.sorted(rows, old_order.keys)
     for new_order in orders {
       plan = Plan(old_order, new_order)
       for at, a in sorted {

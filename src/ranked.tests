@@ -7,8 +7,7 @@ data Answer { positions: List<Int>, codes: List<Code>, work: Work = Work {} }
 // Says whether the rows could be ranked as one group. If so, the answer has to be that of merging
 // them, and if not, nothing may be written.
 fn is_ranked(unsorted: [Row], plan: Plan<Int>, job: Int) -> Bool {
-  var rows = copy unsorted
-  rows.sort_with((a, b) => model.sorts_before(a, b, plan.old_order.keys))
+  rows = model.sorted(unsorted, plan.old_order.keys)
   codes = encode(rows, plan.old_order.keys)
   blank = Answer {
     positions: List.filled(rows.size, 0),

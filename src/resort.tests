@@ -1,5 +1,6 @@
 import random
 import ./code { encode }
+import ./helpers { check_stable_sort }
 import ./in_place
 import ./model { Row }
 import ./order { Order, SortKey }
@@ -10,15 +11,12 @@ fn small_grain(edit rng: random.Rng) -> Grain {
 
 // Checks both kinds of re-sort against a plain stable sort, with their counts of groups and runs.
 fn check(unsorted: [Row], old_keys: [SortKey<Int>], new_keys: [SortKey<Int>], grain: Grain) {
-  var rows = copy unsorted
-  rows.sort_with((a, b) => model.sorts_before(a, b, old_keys))
+  var rows = model.sorted(unsorted, old_keys)
   plan = Plan(Order.of(old_keys), Order.of(new_keys))
   var codes = encode(rows, plan.old_order.keys)
 
   found = preview(rows, codes, plan, grain)
-  expect found.positions == rows.sorted_indexes((a, b) => model.sorts_before(a, b, new_keys))
-  after = found.positions.map(position => rows[position])
-  expect found.codes == encode(after, plan.new_order.keys)
+  after = check_stable_sort(rows, new_keys, found.positions, found.codes)
 
   // A backward request counts its twin's runs.
   backward = model.twin(plan.old_order.keys, plan.new_order.keys, plan.merge_keys())

@@ -1,6 +1,6 @@
 import random
 import ./code { encode }
-import ./model { numbers }
+import ./model { number_rows, numbers }
 import ./order { Order }
 import ./resort
 
@@ -9,7 +9,7 @@ import ./resort
 test "a reversal reads only the words that no old code holds" (seed: u32) {
   var rng = random.new(seed)
   cells = List.filled_by(1 + rng.below(200), _ => [rng.below(20), rng.below(4)].list()).sorted()
-  rows = cells.map(row => numbers(row))
+  rows = number_rows(cells)
   old_order = Order.by([0, 1])
   plan = Plan(old_order, Order.of(old_order.keys[..each(1, 2)].map(model.turned)))
   codes = encode(rows, old_order.keys)

@@ -5,8 +5,7 @@ import ./model
 test "the trail gives the code that comparing the two records would" (seed: u32) {
   var rng = random.new(seed)
   keys = model.random_keys(edit rng, 3)
-  var rows = model.random_rows(edit rng, 30, 3)
-  rows.sort_with((a, b) => model.sorts_before(a, b, keys))
+  rows = model.sorted(model.random_rows(edit rng, 30, 3), keys)
   codes = encode(rows, keys)
 
   var trail = Trail.new()

@@ -1,4 +1,5 @@
 import random
+import ./helpers { offsets }
 import ./model { Row, numbers, single_numbers, speeches }
 import ./order { Order }
 import ./sorted { Sorted }
@@ -48,7 +49,7 @@ test "records come back as they're listed, and the rest can be re-sorted" {
   var archive = Sorted(rows, Order.by([0, 1, 2]))
   expect archive.withdraw([5, 1]) == speeches([(2, "Brandt", 9), (1, "Adeyemi", 7)])
   expect archive.records == [0, 2, 3, 4, 6].map(at => rows[at])
-  expect archive.codes.map(code => code.offset()) == [some(0), 1, 0, 1, 0]
+  expect offsets(archive.codes) == [some(0), 1, 0, 1, 0]
   expect archive.reordering(Order.by([0, 2, 1])).positions == [0, 1, 3, 2, 4]
 }
 
@@ -74,9 +75,9 @@ test "landings name other records once the archive has changed" {
 test "a duplicate takes over the code of the record that leaves before it" {
   rows = ["Pitt", "Walpole", "Walpoles", "Walpoles"].map(name => Row { cells: [model.text(name)] })
   var archive = Sorted(rows, Order.by([0]))
-  expect archive.codes.map(code => code.offset()) == [some(0), 0, 0, none]
+  expect offsets(archive.codes) == [some(0), 0, 0, none]
   expect archive.withdraw([2]) == [rows[2]]
-  expect archive.codes.map(code => code.offset()) == [some(0), 0, 0]
+  expect offsets(archive.codes) == [some(0), 0, 0]
   expect archive.codes.all(code => code.word_offset() == 0)
 }
 
@@ -147,5 +148,5 @@ test "a withdrawal may have as many keys as a code can name" {
   rows = [0, 1, 1, 1].map(n => numbers(List.filled(fields.size - 1, 0) + [n]))
   var archive = Sorted(rows, Order.by(fields))
   check(edit archive, [1])
-  expect archive.codes.map(code => code.offset()) == [some(0), 65_534, none]
+  expect offsets(archive.codes) == [some(0), 65_534, none]
 }
