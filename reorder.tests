@@ -1,7 +1,91 @@
+// Tests of the public calls. Most of those of joins and withdrawals are beside their modules.
 import io
 import random
 import ./src/helpers { by, check_stable_sort, coded, down, offsets, up }
 import ./src/model { Row, number_rows, numbers }
+
+// ---- Records and helpers ----
+
+// Its text is borrowed, as it would be from a file that was read whole.
+data Line { text: Str }
+
+Line is Record {
+  Field = Text
+
+  fn value(self, _field: Text) -> Value { :text(@text) }
+}
+
+// An open file has to stay on its own thread.
+type Volume { number: Int, file: io.File? = none }
+
+Volume is Record {
+  Field = Int
+
+  fn value(self, _field: Int) -> Value { :int(@number) }
+}
+
+// In order of session, date and speaker.
+fn six_speeches() -> Sorted<Row> {
+  speeches = [
+    (1, 2, "Adeyemi"),
+    (1, 2, "Brandt"),
+    (1, 4, "Adeyemi"),
+    (2, 3, "Brandt"),
+    (2, 9, "Adeyemi"),
+    (2, 9, "Adeyemi"),
+  ]
+  rows = speeches.map(((session, date, speaker)) => {
+    Row { cells: [:number(session), :number(date), model.text(speaker)] }
+  })
+
+  coded(rows, by([0, 1, 2]))
+}
+
+// In order of session, chamber and time.
+fn two_sessions() -> Sorted<Row> {
+  rows = number_rows([[1, 1, 1], [1, 1, 4], [1, 2, 2], [1, 2, 3], [2, 1, 6], [2, 2, 5], [2, 2, 7]])
+  coded(rows, by([0, 1, 2]))
+}
+
+// Three sessions, in each of which 32 speakers give 10 speeches on any of 20 days.
+fn three_sessions() -> List<Row> {
+  var rng = random.new(1)
+  var cells = List.filled_by(960, n => [n / 320, n / 10 % 32, rng.below(20)].list())
+  cells.sort()
+  number_rows(cells)
+}
+
+// Sorts the rows by the old keys, re-sorts them by the new ones, and checks the rules in NOTES.md.
+fn check_against_model(rows: [Row], old_keys: [SortKey<Int>], new_keys: [SortKey<Int>]) {
+  before = model.sorted(rows, old_keys)
+  found = Sorted(before, Order.of(old_keys)).reordering(Order.of(new_keys))
+  after = check_stable_sort(before, new_keys, found.positions, found.codes)
+
+  common = old_keys.common_prefix(new_keys)
+  for at, row in after {
+    expect model.first_difference(row, before[at], common) is none
+  }
+}
+
+// How many field comparisons the standard library's stable sort makes.
+fn plain_comparisons(rows: [Row], keys: [SortKey<Int>]) -> Int {
+  var count = 0
+  _ = rows.sorted_indexes((a, b) => {
+    count += 1 + (model.first_difference(a, b, keys) else (keys.size - 1))
+    model.sorts_before(a, b, keys)
+  })
+
+  count
+}
+
+fn expect_most_are_skipped(rows: [Row], old_keys: [SortKey<Int>], new_keys: [SortKey<Int>]) {
+  before = model.sorted(rows, old_keys)
+  plain = plain_comparisons(before, new_keys)
+  work = Sorted(before, Order.of(old_keys)).reordering(Order.of(new_keys)).explanation.work
+  expect work.field_comparisons * 2 < plain
+}
+
+// ---- Coding and refusing records ----
 
 test "each code says where a record first differs from its predecessor" {
   rows = number_rows([[1, 1, 5], [1, 1, 7], [1, 2, 3], [1, 2, 3], [2, 1, 1]])
@@ -19,6 +103,12 @@ test "a code's value is the word that the README describes" {
 
   _ = sorted.resort(Order.of([SortKey.descending(0)]))
   expect sorted.codes.map(code => ~code.value()) == words.reversed()
+}
+
+test "a field that's named twice is left out of the keys and the offsets" {
+  rows = number_rows([[1, 9], [1, 4], [2, 7]])
+  sorted = Sorted(rows, Order.of([up(0), down(0), down(1)]))
+  expect sorted.order.keys.size == 2 and offsets(sorted.codes) == [some(0), 1, 0]
 }
 
 test "records that aren't in the stated order are refused" {
@@ -40,79 +130,7 @@ test "swapping two neighbors is noticed unless they tie" (seed: u32) {
   }
 }
 
-// Its text is borrowed, as it would be from a file that was read whole.
-data Line { text: Str }
-
-Line is Record {
-  Field = Text
-
-  fn value(self, _field: Text) -> Value { :text(@text) }
-}
-
-test "records may borrow their text" {
-  file: Text = "aye\naye\nno"
-  sorted = Sorted(file.lines().map(text => Line { text }), Order<Text>.by(["vote"]))
-  expect offsets(sorted.codes) == [some(0), none, 0]
-}
-
-// An open file has to stay on its own thread.
-type Volume { number: Int, file: io.File? = none }
-
-Volume is Record {
-  Field = Int
-
-  fn value(self, _field: Int) -> Value { :int(@number) }
-}
-
-test "records may hold what cores can't share" {
-  var sorted = Sorted([2, 3, 1].map(number => Volume { number }), Order<Int>.by([]))
-  expect sorted.reordering(Order.by([0])).positions == [2, 0, 1]
-  _ = sorted.resort(Order.by([0]))
-  expect sorted.records.map(volume => volume.number) == [1, 2, 3]
-}
-
-test "records that can't be copied or shared may be joined" {
-  var archive = Sorted([1, 3].map(number => Volume { number }), Order.by([0]))
-  batch = Sorted([4, 0, 2].map(number => Volume { number }), Order<Int>.by([]))
-  expect archive.joining(batch).positions == [3, 0, 4, 1, 2]
-  expect archive.join(batch).landings == [4, 0, 2]
-  expect archive.records.map(volume => volume.number) == [0, 1, 2, 3, 4]
-}
-
-test "records that borrow their text may be joined" {
-  (file, other): (Text, Text) = ("aye\nno", "no\nabstain")
-  var archive = Sorted(file.lines().map(text => Line { text }), Order<Text>.by(["vote"]))
-  batch = Sorted(other.lines().map(text => Line { text }), Order<Text>.by([]))
-  expect archive.join(batch).landings == [3, 0]
-  expect archive.records.map(line => line.text) == ["abstain", "aye", "no", "no"]
-}
-
-test "records that can't be copied or shared may be withdrawn" {
-  var archive = Sorted([0, 1, 2, 3, 4].map(number => Volume { number }), Order.by([0]))
-  expect archive.withdraw([1, 5]) fails BadPosition.out_of_range(5)
-  expect archive.withdraw([3, 0]).map(volume => volume.number) == [3, 0]
-  expect archive.records.map(volume => volume.number) == [1, 2, 4]
-}
-
-test "records that borrow their text may be withdrawn" {
-  file: Text = "abstain\naye\nno"
-  var archive = Sorted(file.lines().map(text => Line { text }), Order<Text>.by(["vote"]))
-  withdrawn = archive.withdraw([2, 0])
-  expect archive.records.map(line => line.text) == ["aye"]
-  expect archive.join(Sorted(withdrawn, Order<Text>.by([]))).landings == [2, 0]
-}
-
-// Sorts the rows by the old keys, re-sorts them by the new ones, and checks the rules in NOTES.md.
-fn check_against_model(rows: [Row], old_keys: [SortKey<Int>], new_keys: [SortKey<Int>]) {
-  before = model.sorted(rows, old_keys)
-  found = Sorted(before, Order.of(old_keys)).reordering(Order.of(new_keys))
-  after = check_stable_sort(before, new_keys, found.positions, found.codes)
-
-  common = old_keys.common_prefix(new_keys)
-  for at, row in after {
-    expect model.first_difference(row, before[at], common) is none
-  }
-}
+// ---- A re-sort is a stable sort ----
 
 test "speeches go from session, speaker and date to session, date and speaker" {
   rows = number_rows([[1, 1, 3], [1, 1, 9], [1, 2, 3], [1, 2, 3], [1, 2, 5], [2, 1, 2], [2, 2, 1]])
@@ -173,30 +191,39 @@ test "a prefix of the order moves nothing, and compares nothing" (seed: u32) {
   }
 }
 
-// Three sessions, in each of which 32 speakers give 10 speeches on any of 20 days.
-fn three_sessions() -> List<Row> {
-  var rng = random.new(1)
-  var cells = List.filled_by(960, n => [n / 320, n / 10 % 32, rng.below(20)].list())
-  cells.sort()
-  number_rows(cells)
+test "one re-sort after another matches one stable sort after another" (seed: u32) {
+  var rng = random.new(seed)
+  var rows = model.random_rows(edit rng, rng.below(80), 4)
+  var sorted = Sorted(rows, Order<Int>.by([]))
+  for _ in 0..12 {
+    kept = sorted.order.keys.first_items(rng.below(3))
+    keys = kept + model.random_keys(edit rng, 4)
+    _ = sorted.resort(Order.of(keys))
+    rows = model.sorted(rows, keys)
+    expect sorted.records == rows
+    expect sorted.order.keys == Order.of(keys).keys
+    expect sorted.codes == Sorted(rows, Order.of(keys)).codes
+  }
 }
+
+test "a tie remembers earlier re-sorts" {
+  rows = [numbers([1, 2, 5]), numbers([2, 1, 5])].list()
+  var direct = Sorted(rows, Order.by([0])), indirect = copy direct
+  _ = direct.resort(Order.by([2]))
+  expect direct.records == rows and offsets(direct.codes) == [some(0), none]
+
+  _ = indirect.resort(Order.by([1]))
+  _ = indirect.resort(Order.by([2]))
+  expect indirect.records == rows.reversed() and offsets(indirect.codes) == [some(0), none]
+}
+
+// ---- Merges skip field comparisons ----
 
 test "going to session, date and speaker compares only the dates at the ends of runs" {
   found = Sorted(three_sessions(), Order.by([0, 1, 2])).reordering(Order.by([0, 2, 1]))
   work = found.explanation.work
   expect work.field_comparisons == 3 * 31
   expect work.merge_comparisons > 960 and work.settled_by_codes == work.merge_comparisons
-}
-
-// How many field comparisons the standard library's stable sort makes.
-fn plain_comparisons(rows: [Row], keys: [SortKey<Int>]) -> Int {
-  var count = 0
-  _ = rows.sorted_indexes((a, b) => {
-    count += 1 + (model.first_difference(a, b, keys) else (keys.size - 1))
-    model.sorts_before(a, b, keys)
-  })
-
-  count
 }
 
 test "even with no old order to reuse, codes skip most of a plain sort's field comparisons" {
@@ -206,13 +233,6 @@ test "even with no old order to reuse, codes skip most of a plain sort's field c
   expect work.field_comparisons <= 4 * rows.size
   expect work.settled_by_codes * 2 > work.merge_comparisons
   expect work.field_comparisons * 2 < plain_comparisons(rows, Order.by([0, 1, 2, 3]).keys)
-}
-
-fn expect_most_are_skipped(rows: [Row], old_keys: [SortKey<Int>], new_keys: [SortKey<Int>]) {
-  before = model.sorted(rows, old_keys)
-  plain = plain_comparisons(before, new_keys)
-  work = Sorted(before, Order.of(old_keys)).reordering(Order.of(new_keys)).explanation.work
-  expect work.field_comparisons * 2 < plain
 }
 
 test "merging two chambers' speeches by four keys skips most field comparisons" {
@@ -242,44 +262,7 @@ test "in a large group with many runs, only the distinct values are merged" {
   expect work.merge_comparisons <= 20 * 5 + 5 * 3
 }
 
-test "one re-sort after another matches one stable sort after another" (seed: u32) {
-  var rng = random.new(seed)
-  var rows = model.random_rows(edit rng, rng.below(80), 4)
-  var sorted = Sorted(rows, Order<Int>.by([]))
-  for _ in 0..12 {
-    kept = sorted.order.keys.first_items(rng.below(3))
-    keys = kept + model.random_keys(edit rng, 4)
-    _ = sorted.resort(Order.of(keys))
-    rows = model.sorted(rows, keys)
-    expect sorted.records == rows
-    expect sorted.order.keys == Order.of(keys).keys
-    expect sorted.codes == Sorted(rows, Order.of(keys)).codes
-  }
-}
-
-test "an order may have as many keys as a code can name" {
-  fields = List.filled_by(orders.max_keys, field => field)
-  rows = List.filled_by(4, n => {
-    var cells = List.filled(fields.size, 0)
-    cells[0] = n / 2
-    cells[fields.size - 1] = n % 2
-    numbers(cells)
-  })
-
-  var sorted = Sorted(rows, Order.by(fields))
-  expect offsets(sorted.codes) == [some(0), 65_534, 0, 65_534]
-  _ = sorted.resort(Order.by(fields.reversed()))
-  expect sorted.records == [rows[0], rows[2], rows[1], rows[3]]
-  expect offsets(sorted.codes) == [some(0), 65_534, 0, 65_534]
-}
-
-test "texts that differ only after a megabyte are told apart" {
-  stem = "hear, hear! ".repeat(100_000)
-  rows = ["c", "a", "", "b", "a"].map(end => Row { cells: [model.text(stem + end)] })
-  found = Sorted(rows, Order<Int>.by([])).reordering(Order.by([0]))
-  expect found.positions == [2, 1, 4, 3, 0]
-  expect found.codes.map(code => code.word_offset()) == [some(0), 171_428, none, 171_428, 171_428]
-}
+// ---- Reversals ----
 
 test "newest first compares nothing, and nor does going back" {
   oldest_first = Sorted([10, 20, 30, 40, 50].map(time => numbers([time])), Order.by([0]))
@@ -292,23 +275,6 @@ test "newest first compares nothing, and nor does going back" {
   expect sorted.resort(Order.of([down(0)])) == found.explanation
   expect sorted.resort(Order.by([0])).work == Work { groups: 1, runs: 5 }
   expect sorted.records == oldest_first.records and sorted.codes == oldest_first.codes
-}
-
-// In order of session, date and speaker.
-fn six_speeches() -> Sorted<Row> {
-  speeches = [
-    (1, 2, "Adeyemi"),
-    (1, 2, "Brandt"),
-    (1, 4, "Adeyemi"),
-    (2, 3, "Brandt"),
-    (2, 9, "Adeyemi"),
-    (2, 9, "Adeyemi"),
-  ]
-  rows = speeches.map(((session, date, speaker)) => {
-    Row { cells: [:number(session), :number(date), model.text(speaker)] }
-  })
-
-  coded(rows, by([0, 1, 2]))
 }
 
 test "each session's dates are reversed, and each day's speakers stay in order" {
@@ -359,13 +325,7 @@ test "300 sessions' dates are reversed with no comparison, shareable or not" {
   expect Sorted(model.unshared(rows), Order.by([0, 1])).reordering(newest_first) == found
 }
 
-test "as many keys as a code can name may be reversed" {
-  keys = List.filled_by(orders.max_keys, field => up(field))
-  rows = List.filled_by(4, n => numbers([n / 2].list() + List.filled(keys.size - 2, 0) + [n % 2]))
-  found = Sorted(rows, Order.of(keys)).reordering(Order.of(keys.map(model.turned)))
-  expect found.positions == [3, 2, 1, 0] and offsets(found.codes) == [some(0), 65_534, 0, 65_534]
-  expect found.explanation.work == Work { groups: 1, runs: 4 }
-}
+// ---- Backward requests ----
 
 test "newest first across two chambers compares only where the chambers meet" {
   archive = coded(number_rows([[1, 10], [1, 30], [1, 50], [2, 20], [2, 40]]), by([0, 1]))
@@ -396,12 +356,6 @@ test "newest first across two chambers keeps ties in their old order" {
   expect offsets(by_chamber.codes) == [some(0), 0, none, 1, 0, 1]
 }
 
-// In order of session, chamber and time.
-fn two_sessions() -> Sorted<Row> {
-  rows = number_rows([[1, 1, 1], [1, 1, 4], [1, 2, 2], [1, 2, 3], [2, 1, 6], [2, 2, 5], [2, 2, 7]])
-  coded(rows, by([0, 1, 2]))
-}
-
 test "newest first within each session has a group for each" {
   found = two_sessions().reordering(Order.of([up(0), down(2)]))
   expect found.positions == [1, 3, 2, 0, 6, 4, 5]
@@ -414,42 +368,6 @@ test "newest first with the newest session first is one group" {
   expect found.positions == [6, 4, 5, 1, 3, 2, 0]
   expect offsets(found.codes) == [some(0), 1, 1, 0, 1, 1, 1]
   expect found.explanation.work.groups == 1 and found.explanation.work.runs == 4
-}
-
-test "turning four texts that start alike skips most field comparisons" {
-  rows = List.filled_by(20_000, n => Row {
-    cells: [n % 5, n / 5 % 100, 7 * n % 299, n].map(
-      number => model.text("Member of somewhere, " + "{number}".pad_start(9))
-    ),
-  })
-
-  (old_keys, new_keys) = ([0, 1, 2, 3].map(up), [1, 0, 2, 3].map(down))
-  check_against_model(rows, old_keys, new_keys)
-
-  var archive = Sorted(rows, Order<Int>.by([]))
-  _ = archive.resort(Order.of(old_keys))
-  expect archive.resort(Order.of(new_keys)).work.field_comparisons <= 5000
-}
-
-test "a backward request may have as many keys as a code can name" {
-  keys = List.filled_by(orders.max_keys, field => up(field))
-  rows = List.filled_by(4, n => numbers([n / 2].list() + List.filled(keys.size - 2, 0) + [n % 2]))
-  var sorted = Sorted(rows, Order.of(keys))
-  work = sorted.resort(Order.of(keys.reversed().map(model.turned))).work
-  expect sorted.records == [rows[3], rows[1], rows[2], rows[0]]
-  expect offsets(sorted.codes) == [some(0), 65_534, 0, 65_534] and work.runs == 2
-}
-
-test "a request that turns only some of its merge keys isn't backward" {
-  held = [(1, 10, "Brandt"), (1, 20, "Brandt"), (2, 10, "Adeyemi"), (2, 20, "Chen")]
-  rows = held.map(((chamber, time, speaker)) => {
-    Row { cells: [:number(chamber), :number(time), model.text(speaker)] }
-  })
-
-  found = Sorted(rows, Order.by([0, 1])).reordering(Order.of([down(1), up(2)]))
-  expect found.positions == [1, 3, 2, 0] and offsets(found.codes) == [some(0), 1, 0, 1]
-  expect not "{found.explanation.plan}".contains("backward run")
-  expect found.explanation.work.runs == 3 and found.explanation.work.groups == 1
 }
 
 test "two chambers that happen to be backward together are one run" {
@@ -467,19 +385,118 @@ test "backward runs that the twin has in different groups are counted apart" {
   expect found.explanation.work.runs == 2 and found.explanation.work.groups == 1
 }
 
-test "a tie remembers earlier re-sorts" {
-  rows = [numbers([1, 2, 5]), numbers([2, 1, 5])].list()
-  var direct = Sorted(rows, Order.by([0])), indirect = copy direct
-  _ = direct.resort(Order.by([2]))
-  expect direct.records == rows and offsets(direct.codes) == [some(0), none]
+test "turning four texts that start alike skips most field comparisons" {
+  rows = List.filled_by(20_000, n => Row {
+    cells: [n % 5, n / 5 % 100, 7 * n % 299, n].map(
+      number => model.text("Member of somewhere, " + "{number}".pad_start(9))
+    ),
+  })
 
-  _ = indirect.resort(Order.by([1]))
-  _ = indirect.resort(Order.by([2]))
-  expect indirect.records == rows.reversed() and offsets(indirect.codes) == [some(0), none]
+  (old_keys, new_keys) = ([0, 1, 2, 3].map(up), [1, 0, 2, 3].map(down))
+  check_against_model(rows, old_keys, new_keys)
+
+  var archive = Sorted(rows, Order<Int>.by([]))
+  _ = archive.resort(Order.of(old_keys))
+  expect archive.resort(Order.of(new_keys)).work.field_comparisons <= 5000
 }
 
-test "a field that's named twice is left out of the keys and the offsets" {
-  rows = number_rows([[1, 9], [1, 4], [2, 7]])
-  sorted = Sorted(rows, Order.of([up(0), down(0), down(1)]))
-  expect sorted.order.keys.size == 2 and offsets(sorted.codes) == [some(0), 1, 0]
+test "a request that turns only some of its merge keys isn't backward" {
+  held = [(1, 10, "Brandt"), (1, 20, "Brandt"), (2, 10, "Adeyemi"), (2, 20, "Chen")]
+  rows = held.map(((chamber, time, speaker)) => {
+    Row { cells: [:number(chamber), :number(time), model.text(speaker)] }
+  })
+
+  found = Sorted(rows, Order.by([0, 1])).reordering(Order.of([down(1), up(2)]))
+  expect found.positions == [1, 3, 2, 0] and offsets(found.codes) == [some(0), 1, 0, 1]
+  expect not "{found.explanation.plan}".contains("backward run")
+  expect found.explanation.work.runs == 3 and found.explanation.work.groups == 1
+}
+
+// ---- Records that borrow, or can't be copied or shared ----
+
+test "records may borrow their text" {
+  file: Text = "aye\naye\nno"
+  sorted = Sorted(file.lines().map(text => Line { text }), Order<Text>.by(["vote"]))
+  expect offsets(sorted.codes) == [some(0), none, 0]
+}
+
+test "records that borrow their text may be joined" {
+  (file, other): (Text, Text) = ("aye\nno", "no\nabstain")
+  var archive = Sorted(file.lines().map(text => Line { text }), Order<Text>.by(["vote"]))
+  batch = Sorted(other.lines().map(text => Line { text }), Order<Text>.by([]))
+  expect archive.join(batch).landings == [3, 0]
+  expect archive.records.map(line => line.text) == ["abstain", "aye", "no", "no"]
+}
+
+test "records that borrow their text may be withdrawn" {
+  file: Text = "abstain\naye\nno"
+  var archive = Sorted(file.lines().map(text => Line { text }), Order<Text>.by(["vote"]))
+  withdrawn = archive.withdraw([2, 0])
+  expect archive.records.map(line => line.text) == ["aye"]
+  expect archive.join(Sorted(withdrawn, Order<Text>.by([]))).landings == [2, 0]
+}
+
+test "records may hold what cores can't share" {
+  var sorted = Sorted([2, 3, 1].map(number => Volume { number }), Order<Int>.by([]))
+  expect sorted.reordering(Order.by([0])).positions == [2, 0, 1]
+  _ = sorted.resort(Order.by([0]))
+  expect sorted.records.map(volume => volume.number) == [1, 2, 3]
+}
+
+test "records that can't be copied or shared may be joined" {
+  var archive = Sorted([1, 3].map(number => Volume { number }), Order.by([0]))
+  batch = Sorted([4, 0, 2].map(number => Volume { number }), Order<Int>.by([]))
+  expect archive.joining(batch).positions == [3, 0, 4, 1, 2]
+  expect archive.join(batch).landings == [4, 0, 2]
+  expect archive.records.map(volume => volume.number) == [0, 1, 2, 3, 4]
+}
+
+test "records that can't be copied or shared may be withdrawn" {
+  var archive = Sorted([0, 1, 2, 3, 4].map(number => Volume { number }), Order.by([0]))
+  expect archive.withdraw([1, 5]) fails BadPosition.out_of_range(5)
+  expect archive.withdraw([3, 0]).map(volume => volume.number) == [3, 0]
+  expect archive.records.map(volume => volume.number) == [1, 2, 4]
+}
+
+// ---- The most keys, and long texts ----
+
+test "an order may have as many keys as a code can name" {
+  fields = List.filled_by(orders.max_keys, field => field)
+  rows = List.filled_by(4, n => {
+    var cells = List.filled(fields.size, 0)
+    cells[0] = n / 2
+    cells[fields.size - 1] = n % 2
+    numbers(cells)
+  })
+
+  var sorted = Sorted(rows, Order.by(fields))
+  expect offsets(sorted.codes) == [some(0), 65_534, 0, 65_534]
+  _ = sorted.resort(Order.by(fields.reversed()))
+  expect sorted.records == [rows[0], rows[2], rows[1], rows[3]]
+  expect offsets(sorted.codes) == [some(0), 65_534, 0, 65_534]
+}
+
+test "as many keys as a code can name may be reversed" {
+  keys = List.filled_by(orders.max_keys, field => up(field))
+  rows = List.filled_by(4, n => numbers([n / 2].list() + List.filled(keys.size - 2, 0) + [n % 2]))
+  found = Sorted(rows, Order.of(keys)).reordering(Order.of(keys.map(model.turned)))
+  expect found.positions == [3, 2, 1, 0] and offsets(found.codes) == [some(0), 65_534, 0, 65_534]
+  expect found.explanation.work == Work { groups: 1, runs: 4 }
+}
+
+test "a backward request may have as many keys as a code can name" {
+  keys = List.filled_by(orders.max_keys, field => up(field))
+  rows = List.filled_by(4, n => numbers([n / 2].list() + List.filled(keys.size - 2, 0) + [n % 2]))
+  var sorted = Sorted(rows, Order.of(keys))
+  work = sorted.resort(Order.of(keys.reversed().map(model.turned))).work
+  expect sorted.records == [rows[3], rows[1], rows[2], rows[0]]
+  expect offsets(sorted.codes) == [some(0), 65_534, 0, 65_534] and work.runs == 2
+}
+
+test "texts that differ only after a megabyte are told apart" {
+  stem = "hear, hear! ".repeat(100_000)
+  rows = ["c", "a", "", "b", "a"].map(end => Row { cells: [model.text(stem + end)] })
+  found = Sorted(rows, Order<Int>.by([])).reordering(Order.by([0]))
+  expect found.positions == [2, 1, 4, 3, 0]
+  expect found.codes.map(code => code.word_offset()) == [some(0), 171_428, none, 171_428, 171_428]
 }
