@@ -385,6 +385,19 @@ test "backward runs that the twin has in different groups are counted apart" {
   expect found.explanation.work.runs == 2 and found.explanation.work.groups == 1
 }
 
+test "a backward request puts absent values last, and keeps their ties in order" {
+  held: List<(Int, model.Cell)> = [
+    (1, :blank),
+    (1, model.text("Walpole")),
+    (2, :blank),
+    (2, :number(7)),
+    (2, model.text("Walpoles")),
+  ]
+  rows = held.map(((chamber, speaker)) => Row { cells: [:number(chamber), speaker] })
+  found = coded(rows, by([0, 1])).reordering(Order.of([down(1)]))
+  expect found.positions == [4, 1, 3, 0, 2] and offsets(found.codes) == [some(0), 0, 0, 0, none]
+}
+
 test "turning four texts that start alike skips most field comparisons" {
   rows = List.filled_by(20_000, n => Row {
     cells: [n % 5, n / 5 % 100, 7 * n % 299, n].map(
