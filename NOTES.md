@@ -32,6 +32,11 @@ Orders
 Codes
 - The first record has no predecessor, and its code has offset 0. In the empty order, every code is a
   tie.
+- A field is cut into *words*, each a u64 that sorts as its piece of the field does. A code's
+  `word_offset()` is the number of the first word that differs, and its `value()` is that word.
+- A number's word is the number plus 2^63, and an absent value's is 0. A text has a word for every seven
+  bytes, whose last byte says how many of them there are, or is 8 if more follow. So "Walpole" and
+  "Walpoles" differ in word 0. A descending key's words are inverted.
 - Codes can't be supplied from outside. Checking them would cost as much as making them.
 - Codes can't skip a comparison that the old order says nothing about. Checking that records happen to
   be in order, or that two runs tie in every field, costs about what it does in a plain sort.
@@ -46,6 +51,11 @@ The work, and its explanation
 - The counts of comparisons are of the work that was done, so they depend on whether a group was
   ranked. If it was, merge comparisons are between its distinct values, and matching a value that was
   read from a record with a known one is a field comparison. No count depends on the number of cores.
+- A backward request's plan says which records are a backward run, but its `run_keys()` are those of the
+  runs that are already in the new order.
+- In a ranked group of over 131,072 records, a backward request may make up to 255 more or fewer field
+  comparisons than its twin, for each merge key.
+- A reversal may read a field to make a fresh code, which isn't a comparison.
 - Other packages can't compare two plans or explanations with `==`, but can compare their texts.
 
 Joins and withdrawals
@@ -54,5 +64,6 @@ Joins and withdrawals
   by codes.
 - A newcomer that ties with several held records counts as one tie. Two newcomers that tie with the
   same held record count as two.
+- A withdrawal reads no field, and copies no record.
 - A refusal holds the position itself, and not where it comes in my list. A position is "repeated" at
   its second appearance, so 1, 2, 2, 1 is refused for 2.

@@ -94,7 +94,7 @@ test "each code says where a record first differs from its predecessor" {
   expect sorted.into_records() == rows
 }
 
-test "a code's value is the word that the README describes" {
+test "a code's value is the word that NOTES.md describes" {
   cells = [model.Cell.blank, :number(7), model.text("Walpole"), model.text("Walpoles")]
   words: List<u64> = [0, (1 << 63) + 7, 0x5761_6c70_6f6c_6507, 0x5761_6c70_6f6c_6508]
   var sorted = Sorted(cells.map(cell => Row { cells: [cell] }), Order.by([0]))
