@@ -4,10 +4,10 @@
 part proofs/deal
 
 import ./code { Code, combined, is_blank }
-import ./proofs/counting { first_slot, item_at, next_slot, tally }
 import ./ladder { Ladder }
 import ./neighbors { write_positions }
 import ./packing { Ranking }
+import ./proofs/counting { first_slot, item_at, next_slot, tally }
 import ./proofs/sketch as sketches { Sketch }
 import ./slopes { Slopes }
 import ./survey { Survey, marks_are_counted }

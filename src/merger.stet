@@ -7,12 +7,12 @@
 part proofs/merger
 
 import ./code { Code, code_between, combined, compare, is_blank, leading_code }
-import ./proofs/counting { first_slot, item_at, next_slot, tally }
 import ./explanation { Work }
 import ./group { Group }
 import ./merge { Entry, are_leaders, are_runs, has_entry, is_run, merge_runs }
 import ./order { SortKey, max_keys }
 import ./plan as plans { Plan, is_new_group, is_old_group }
+import ./proofs/counting { first_slot, item_at, next_slot, tally }
 import ./record { Record }
 import ./rules { first_difference, rises, sorts_before }
 import ./trail { Trail }

@@ -10,9 +10,9 @@ import ./code { Code, combined, is_blank }
 import ./ladder { Ladder }
 import ./neighbors { keep_codes, write_positions }
 import ./plan { Plan }
+import ./proofs/sketch as sketches { Sketch }
 import ./radix { Bits }
 import ./record { Value }
-import ./proofs/sketch as sketches { Sketch }
 import ./slopes { Slopes }
 import ./survey { Survey, marks_are_counted, unchanged }
 

@@ -18,10 +18,10 @@ import ./merger { Merger }
 import ./order { Order, SortKey, max_keys }
 import ./packing { Packing, Ranking, all_marks }
 import ./plan as plans { Detour, Plan, is_old_group }
+import ./proofs/sketch as sketches { Sketch }
 import ./radix { sort_by_bits }
 import ./record { Record, Value }
 import ./rules { are_cuts }
-import ./proofs/sketch as sketches { Sketch }
 import ./slopes { Slopes }
 import ./spread { spread }
 import ./survey { Survey, are_chunks, survey }
@@ -97,17 +97,8 @@ internal inline fn sort_by_ranks<R: Record>(
       packing.unpack(stretches, codes, plan, first, edit positions, edit new_codes)
       proof sketch.order_is_right(records, codes, plan, positions, first)
     } else {
-      (bounds, spread_slopes) = spread<R>(
-        surveys,
-        rankings,
-        cuts,
-        packing,
-        codes,
-        plan,
-        first,
-        edit positions,
-        edit new_codes,
-      )
+      (bounds, spread_slopes) =
+        spread(group, surveys, rankings, cuts, packing, edit positions, edit new_codes)
       slopes = spread_slopes
       proof sketch.order_is_right(records, codes, plan, positions, first)
       code_seams(records, plan, first, positions, bounds, edit new_codes, edit work)

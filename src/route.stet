@@ -23,9 +23,9 @@ internal type Route<F: Key + Copy> =
   // The group is ranked if its values repeat enough, and otherwise merged.
   | forward
 
-  // The twin merges by the same fields, as for (time descending). So it would rank the same values,
-  // and it's enough to reverse those, which is much quicker than reversing the records. A group
-  // that can't be ranked is merged as the twin's, and then reversed.
+  // The twin merges by the same fields, as for (time descending), so it would rank the same values.
+  // Only those go by way of the twin, which is much quicker than reversing the records, and ranking
+  // counts the runs backward. A group that isn't ranked is merged as the twin's, and then reversed.
   | twin_is_alike(Detour<F>)
 
   // The twin gets its last merge keys from the old order, as for (time descending, session

@@ -5,45 +5,45 @@ part proofs/spread
 
 import parallel
 import ./code { Code, is_blank }
+import ./group { Group }
 import ./jobs { Cores }
 import ./packing { Packing, Ranking }
 import ./plan { Plan }
+import ./proofs/sketch { Sketch }
 import ./radix { Bits, Buckets, low_bits, rises_below, sort_by_bits }
 import ./record { Record }
 import ./rules { rises }
-import ./proofs/sketch { Sketch }
 import ./slopes { Slopes }
 import ./survey { Survey, are_chunks }
 
 // A group is cut into buckets by this many of its keys' top bits.
 const bucket_bits = 8
 
-// Writes the new order of a group that begins at position `first`. It returns the buckets' bounds,
-// and leaves the codes there for its caller, which can read the records.
+// Writes the group's new order. It returns the buckets' bounds, and leaves the codes there for its
+// caller to find by comparing records.
 internal inline fn spread<R: Record>(
+  group: Group<R>,
   take surveys: List<Survey>,
   rankings: [Ranking],
   cuts: [Int],
   packing: Packing,
-  codes: [Code],
-  plan: Plan<R.Field>,
-  first: Int,
   edit positions: [Int],
   edit new_codes: [Code],
 ) -> (List<Int>, Slopes) {
   proved require can_pack(packing, surveys, rankings, cuts),
-    packing.sketch.follows_codes(codes, plan)
+    packing.sketch.follows_codes(group.codes, group.plan)
   proved require new_codes.size == positions.size, is_blank(new_codes)
-  claim is_spread(packing.sketch, positions, new_codes, first, result.0)
+  claim is_spread(packing.sketch, positions, new_codes, group.first, result.0)
     and result.0.first() == 0
     and rises(result.0)
 
+  Group { codes, first, plan, .. } = group
   key_bits = packing.key_bits()
   top = Bits.between(max(key_bits.shift, key_bits.end() - bucket_bits), key_bits.end())
   chunks = pack_chunks(surveys, rankings, cuts, packing, top)
   (digits, bounds) = bucket_bounds(chunks, top)
-  group = PackedGroup { chunks, packing, top, codes, plan, first }
-  place_buckets<R>(group, digits, bounds, edit positions, edit new_codes)
+  packed = PackedGroup { chunks, packing, top, codes, plan, first }
+  place_buckets<R>(packed, digits, bounds, edit positions, edit new_codes)
   (bounds, joined_slopes(chunks))
 }
 

@@ -8,9 +8,9 @@ part proofs/survey
 import ./code { Code, Decoder, is_chain }
 import ./dictionary { Dictionary }
 import ./plan as plans { Plan }
+import ./proofs/sketch { Sketch }
 import ./record { Record, Value, prefetch_distance }
 import ./rules
-import ./proofs/sketch { Sketch }
 
 // With fewer records than this for each distinct value, it's quicker to merge the records
 // themselves.
