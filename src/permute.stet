@@ -7,8 +7,9 @@ const prefetch_distance = 48
 // appear once, and `positions` is used up as scratch space.
 //
 // It fills the places from left to right. Following each cycle would be simpler, but there every
-// swap has to wait for the one before it.
-internal fn permute<T>(edit items: [T], edit positions: [Int]) {
+// swap has to wait for the one before it. It's `simd` so that items are swapped in wide pieces,
+// even where it isn't inlined.
+internal simd fn permute<T>(edit items: [T], edit positions: [Int]) {
   require positions.size == items.size
   proved require positions.all_distinct(source => source),
     every source in positions { 0 <= source < items.size }
