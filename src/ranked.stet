@@ -260,6 +260,7 @@ fn rank<F: Key + Copy>(chunks: [[Value]], plan: Plan<F>, key: Int, edit work: Wo
   proof rules.stable_order_is_complete(sorted, samples, order.keys, 0)
   var ranks = List.filled(samples.size, 0)
   for place, number in sorted {
+    // The ranks undo the sorted order.
     invariant every at in 0..place { ranks[sorted[at]] == at }
 
     ranks[number] = place
@@ -270,6 +271,8 @@ fn rank<F: Key + Copy>(chunks: [[Value]], plan: Plan<F>, key: Int, edit work: Wo
   }
 
   tables = numbers.map(chunk => chunk.map(number => ranks[number]))
+
+  // With this function's steps pruned, a caller's prover can't find its proof.
   prove every chunk, table in tables { is_table(table, chunks[chunk], values) } by {
     tables_compose(numbers[chunk], ranks, table, chunks[chunk], dictionary.values, values)
   }
